@@ -5,9 +5,10 @@ import json { Json }
 import keys
 import sql { Row }
 import server/auth
-import server/http { Staff }
+import server/http { SignedIn, Staff }
 import server/row_ids
 import server/tables
+import server/verbs { NoDatabase }
 
 // ## Callers
 
@@ -15,6 +16,30 @@ import server/tables
 pub type Role = supplier | captain | officer | admin
 pub Role is Json
 pub Role is Row
+
+// Anyone with an account.
+pub check User { pub readonly id: Int, pub readonly role: Role }
+
+pub User is verbs.Caller<Text> {
+  checks = []
+  fn admit(take by: SignedIn<Text>, _given: (), edit _tx: NoDatabase) -> User { user_of(by) }
+}
+
+// An officer or an admin.
+pub check Officer { pub readonly user: User }
+
+pub Officer is verbs.Caller<Text> {
+  checks = ["officer"]
+  role = Int(Role.officer)
+  fn admit(take by: SignedIn<Text>, _given: (), edit _tx: NoDatabase) -> Officer {
+    Officer { user: user_of(by) }
+  }
+}
+
+fn user_of(caller: SignedIn<Text>) -> User {
+  id = caller.id.to_int() else panic("sign_in gives an account's id")
+  User { id, role: Role.all[caller.role] }
+}
 
 // An officer who also manages the accounts and the office's tables.
 pub type Admin = Staff<Text>
@@ -51,6 +76,13 @@ Accounts is tables.OfMember {
 
 pub fn accounts(admin: Admin) -> sql.Writable<Accounts, sql.Everyone> {
   Accounts.whole().for_staff(admin)
+}
+
+pub data Account is Json, Row { id: Int, name: Text, role: Role }
+
+// The accounts without their tokens, from which an officer picks a yacht's captain.
+pub fn directory(_: Officer) -> sql.Rows<Account> {
+  Accounts.whole().any_owner_read<Account>("true")
 }
 
 // ## The office's tables

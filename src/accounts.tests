@@ -13,3 +13,15 @@ test "only an admin hands out tokens, and a new token ends the last one" {
     expect ann.client.post("/accounts/{ann.id}/token", "").status() == 401
   })
 }
+
+test "an officer lists the accounts until their token is revoked" {
+  with_server(() => {
+    (ann, bo) = (enrol("ann", "officer"), enrol("bo", "captain"))
+    expect bo.client.get("/accounts").status() == 403
+    expect ann.client.get("/accounts").json_at("items.2") == `{"id":3,"name":"bo","role":"captain"}`
+
+    expect ann.client.delete("/accounts/{bo.id}/token").status() == 403
+    expect admin().delete("/accounts/{ann.id}/token").status() == 204
+    expect ann.client.get("/accounts").status() == 401
+  })
+}
