@@ -100,4 +100,13 @@ pub Categories is row_ids.Table {
   fn column() -> row_ids.Column { Categories.whole().ids_in("id") }
 }
 
+pub fn categories() -> sql.Rows<Categories> { Categories.rows().read_only() }
+
 pub fn editable_categories(_: Admin) -> sql.Writable<Categories, sql.Everyone> { Categories.rows() }
+
+pub type Rates {}
+Rates is tables.Shared { name = "rate" }
+
+pub fn rates() -> sql.Rows<Rates> { Rates.rows().read_only() }
+
+pub fn editable_rates(_: Admin) -> sql.Writable<Rates, sql.Everyone> { Rates.rows() }

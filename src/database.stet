@@ -33,5 +33,18 @@ pub Migrations is db.Schema {
           base_unit text not null check (base_unit in ('ml', 'g', 'piece')))
         """,
     ),
+    db.step(
+      "create_rate",
+      """
+        create table rate (
+          category_id bigint not null references category,
+          starts_on date not null,
+          crew bigint not null check (crew >= 0),
+          guest bigint not null check (guest >= 0),
+          child bigint not null check (child >= 0),
+          duty_per_1000 numeric(8, 2) not null check (duty_per_1000 >= 0),
+          primary key (category_id, starts_on))
+        """,
+    ),
   ]
 }

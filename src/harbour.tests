@@ -3,7 +3,7 @@
 import json
 import keys { FakeKeys }
 import server/db { Schema }
-import server/scenarios { Reply, TestClient, as_user }
+import server/scenarios { Reply, TestClient, as_user, kill, start, wait }
 import server/test_db
 import ./database
 import ./main
@@ -15,7 +15,17 @@ pub fn test_keys() -> FakeKeys {
   FakeKeys.with_keys([("DATABASE_URL", "".bytes), ("ADMIN_TOKEN", admin_token.bytes)])
 }
 
-pub fn with_server(scene: fn()) { test_db.run(main.main, database.Migrations.steps, scene) }
+// The island is four hours behind UTC.
+pub fn with_server(scene: fn()) {
+  test_db.run(main.main, database.Migrations.steps, settings: ["TZ=AST4"], scene)
+}
+
+// Time passes quickest while the server is off.
+pub fn skip(time: Duration) {
+  kill()
+  wait(time)
+  start([])
+}
 
 fn with_token(name: Str, token: Str) -> TestClient {
   as_user(name).with_header("authorization", "Bearer {token}")
@@ -34,3 +44,16 @@ pub fn enrol(name: Str, role: Str) -> Account {
 
 // Returns the status and the code of a refusal, as in "409 name_taken".
 pub fn refusal(reply: Reply) -> Text { "{reply.status()} {reply.text_at("code")}" }
+
+// The ids of the categories that `add_categories` adds.
+pub const wine = 1
+pub const cigars = 2
+
+pub fn add_categories() {
+  for body in [
+    `{"name":"wine","base_unit":"ml","terms":{"crew":500,"guest":750,"child":0,"duty_per_1000":4}}`,
+    `{"name":"cigars","base_unit":"piece","terms":{"crew":1,"guest":2,"child":0,"duty_per_1000":350}}`,
+  ] {
+    expect admin().post("/categories", body).status() == 201
+  }
+}
