@@ -36,6 +36,21 @@ pub Officer is verbs.Caller<Text> {
   }
 }
 
+// Someone who deals with a visit's records: a captain with their own, or an officer with anyone's.
+pub check Party { pub readonly user: User }
+
+pub Party is verbs.Caller<Text> {
+  checks = ["captain"]
+  role = Int(Role.captain)
+  fn admit(take by: SignedIn<Text>, _given: (), edit _tx: NoDatabase) -> Party {
+    Party { user: user_of(by) }
+  }
+}
+
+pub fn Officer.as_party(self) -> Party { Party { user: @user } }
+
+pub fn User.is_officer(self) -> Bool { @role is :officer | :admin }
+
 fn user_of(caller: SignedIn<Text>) -> User {
   id = caller.id.to_int() else panic("sign_in gives an account's id")
   User { id, role: Role.all[caller.role] }
@@ -110,3 +125,29 @@ Rates is tables.Shared { name = "rate" }
 pub fn rates() -> sql.Rows<Rates> { Rates.rows().read_only() }
 
 pub fn editable_rates(_: Admin) -> sql.Writable<Rates, sql.Everyone> { Rates.rows() }
+
+// ## Visits
+
+pub type Visits {}
+
+Visits is tables.Shared {
+  name = "visit"
+  fixed = ["arrived_on"]
+}
+
+pub Visits is row_ids.Table {
+  Key = Int
+  fn column() -> row_ids.Column { Visits.whole().ids_in("id") }
+}
+
+pub fn visits(caller: Party) -> sql.Writable<Visits, sql.Everyone> {
+  if caller.user.is_officer() { return Visits.rows() }
+  Visits.rows().restrict_to("captain_id = {caller.user.id}")
+}
+
+pub data YachtInPort is Json, Row { id: Int, yacht: Text, country: Text }
+
+// What anyone on the quay can see, so that a delivery or a transfer can name its visit.
+pub fn yachts_in_port() -> sql.Rows<YachtInPort> {
+  "select id, yacht, country from {Visits.rows()} where not is_cleared"
+}

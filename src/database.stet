@@ -1,5 +1,6 @@
 // The tables. `stet test` checks every statement in the program against them.
 import server/db
+import server/db_rules
 import server/idempotency_sql
 
 pub type Migrations {}
@@ -46,5 +47,22 @@ pub Migrations is db.Schema {
           primary key (category_id, starts_on))
         """,
     ),
+    db.step(
+      "create_visit",
+      """
+        create table visit (
+          id bigserial primary key,
+          yacht text not null,
+          country text not null,
+          number text not null,
+          captain_id bigint not null references account,
+          arrived_on date not null,
+          departs_on date not null check (departs_on >= arrived_on),
+          is_cleared boolean not null default false);
+        create unique index one_open_visit on visit (country, number) where not is_cleared;
+        create index visit_by_captain on visit (captain_id, id)
+        """,
+    ),
+    db_rules.on_update("cleared_visit_is_final", "visit", "not old.is_cleared"),
   ]
 }

@@ -57,3 +57,25 @@ pub fn add_categories() {
     expect admin().post("/categories", body).status() == 201
   }
 }
+
+// Returns the body that opens a visit by the yacht with this name.
+pub fn arrival(name: Str, captain_id: Int, departs_on: Str) -> json.Writer {
+  json.object()
+    .put("yacht", name)
+    .object("registration", json.object().put("country", "CYM").put("number", name))
+    .put("captain_id", captain_id)
+    .put("departs_on", departs_on)
+}
+
+pub data Yacht { id: Int, path: Text, captain: TestClient }
+
+// Opens a visit with a captain of its own. By default it's for ten days, from 1 March.
+pub fn arrive(name: Str, departs_on: Str = "2027-03-10") -> Yacht {
+  captain = enrol("captain of {name}", "captain")
+  id = admin().post("/visits", arrival(name, captain.id, departs_on).finish()).int_at("id")
+  Yacht { id, path: "/visits/{id}", captain: captain.client }
+}
+
+pub fn Yacht.depart_on(self, day: Str) -> Reply {
+  @captain.put("{@path}/departure", json.object().put("departs_on", day).finish())
+}

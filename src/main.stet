@@ -14,10 +14,12 @@ import ./access { Role }
 import ./accounts
 import ./categories
 import ./database
+import ./visits
 
 fn add_routes(edit router: http.Router<Text>) {
   accounts.add_routes(edit router)
   categories.add_routes(edit router)
+  visits.add_routes(edit router)
   router.health("/healthz", () => true)
 }
 

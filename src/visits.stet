@@ -1,0 +1,129 @@
+// A visit is one yacht's time in port, from its arrival until an officer clears it to leave.
+import error
+import json { Json }
+import sql { Row }
+import time { Date }
+import server/db { Page, Tx }
+import server/http { Created }
+import server/owned
+import server/row_ids { Id }
+import server/verbs { Verbs }
+import ./access { Account, Party, Officer, Role, User, Visits, YachtInPort }
+import ./calendar { Day }
+import ./papers { Paper }
+
+pub fn add_routes(edit router: http.Router<Text>) {
+  router.change("POST /visits", open_visit)
+  router.read("GET /visits", list_visits)
+  router.query("GET /visits/:id", show_visit)
+  router.change("PUT /visits/:id/departure", set_departure)
+  router.change("PUT /visits/:id/captain", set_captain)
+  router.read("GET /in-port", list_in_port)
+}
+
+pub data Visit is Json, Row {
+  id: Id<Visits>,
+  yacht: Text,
+  registration: Paper,
+  captain_id: Int,
+  arrived_on: Date,
+  departs_on: Date,  // A plan, until the yacht is cleared.
+  is_cleared: Bool,
+}
+
+pub Visit is row_ids.Searchable { skip registration }
+
+// Another captain's visit gets 404, as if it didn't exist.
+pub fn find(caller: Party, edit tx: Tx, id: Int) -> Visit {
+  error.found(tx.find<Visit>(access.visits(caller), id))
+}
+
+// Every change to a visit's records starts here.
+pub fn find_open(caller: Party, edit tx: Tx, id: Int) -> Visit {
+  visit = find(caller, edit tx, id)
+  if visit.is_cleared {
+    fail error.conflict("the yacht has been cleared", code: "cleared")
+  }
+
+  visit
+}
+
+type Name = Text where 1 <= it.char_count() <= 100
+
+data NewVisit is Json {
+  yacht: Name,
+  registration: Paper,
+  captain_id: Int,
+  arrived_on: Day?,
+  departs_on: Day,
+}
+
+// An officer opens a visit, since its day of arrival is when allowances can begin.
+fn open_visit(officer: Officer, edit tx: Tx, new: NewVisit) -> Created<Visit> {
+  today = calendar.today()
+  arrived_on = new.arrived_on else today
+  if arrived_on > today {
+    fail error.bad_request("the yacht has to have arrived", code: "bad_dates")
+  }
+
+  check_departure(new.departs_on)
+  check_captain(officer, edit tx, new.captain_id)
+
+  paper = new.registration.canonical()
+  Created(
+    tx.execute_one<Visit>("""
+      insert into {access.visits(officer.as_party())}
+        (yacht, country, number, captain_id, arrived_on, departs_on)
+      values
+        ({new.yacht}, {paper.country}, {paper.number}, {new.captain_id}, {arrived_on}, {new.departs_on})
+      on conflict do nothing returning *
+      """)
+      else fail error.conflict("that yacht is in port already", code: "already_in_port")
+  )
+}
+
+fn check_departure(departs_on: Date) {
+  if departs_on < calendar.today() {
+    fail error.bad_request(
+      "a departure can't be planned for a day that has passed",
+      code: "bad_dates",
+    )
+  }
+}
+
+fn check_captain(officer: Officer, edit tx: Tx, id: Int) {
+  if tx.find<Account>(access.directory(officer), id)?.role != Role.captain {
+    fail error.bad_request("captain_id has to be a captain's account", code: "not_a_captain")
+  }
+}
+
+fn list_visits(caller: Party, paging: owned.Wanted<100>) -> Page<Visit> {
+  db.page<Visit>(access.visits(caller), "id desc", paging.page())
+}
+
+fn show_visit(caller: Party, edit tx: Tx, id: Int) -> Visit { find(caller, edit tx, id) }
+
+data Departure is Json { departs_on: Day }
+
+// This is allowed even if more has been released than the shorter visit earns. Duty settles that.
+fn set_departure(caller: Party, edit tx: Tx, id: Int, new: Departure) -> Visit {
+  visit = find_open(caller, edit tx, id)
+  check_departure(new.departs_on)
+  changed = Visit { ..visit, departs_on: new.departs_on }
+  tx.save(access.visits(caller), visit, changed)
+  changed
+}
+
+data NewCaptain is Json { captain_id: Int }
+
+fn set_captain(officer: Officer, edit tx: Tx, id: Int, new: NewCaptain) -> Visit {
+  visit = find_open(officer.as_party(), edit tx, id)
+  check_captain(officer, edit tx, new.captain_id)
+  changed = Visit { ..visit, captain_id: new.captain_id }
+  tx.save(access.visits(officer.as_party()), visit, changed)
+  changed
+}
+
+fn list_in_port(_: User, paging: owned.Wanted<100>) -> Page<YachtInPort> {
+  db.page<YachtInPort>(access.yachts_in_port(), "id", paging.page())
+}

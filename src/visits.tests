@@ -1,0 +1,67 @@
+import keys { KeyChecks }
+import server/scenarios
+import ./harbour { admin, arrival, arrive, enrol, refusal, with_server }
+
+with scenarios
+with Keys, KeyChecks = harbour.test_keys()
+
+test "an officer opens a visit, and a yacht has one at a time however it's spelled" {
+  with_server(() => {
+    (officer, ann) = (enrol("olga", "officer"), enrol("ann", "captain"))
+    body = arrival("Tern 2", ann.id, "2027-03-10").finish()
+    expect ann.client.post("/visits", body).status() == 403
+    expect officer.client.post("/visits", body).text_at("arrived_on") == "2027-03-01"
+
+    again = arrival("tern-2", ann.id, "2027-03-10").finish()
+    expect refusal(officer.client.post("/visits", again)) == "409 already_in_port"
+  })
+}
+
+test "a visit needs a captain, and dates that can be true" {
+  with_server(() => {
+    ann = enrol("ann", "captain")
+    for id in [1, 99] {
+      body = arrival("Tern", id, "2027-03-10").finish()
+      expect refusal(admin().post("/visits", body)) == "400 not_a_captain"
+    }
+
+    for (arrived_on, departs_on, status) in [
+      ("2027-03-02", "2027-03-10", 400),
+      ("0000-01-01", "2027-03-10", 400),
+      ("2027-02-20", "2027-02-28", 400),
+      ("2027-02-20", "2027-03-01", 201),
+    ] {
+      body = arrival("Tern", ann.id, departs_on).put("arrived_on", arrived_on).finish()
+      expect admin().post("/visits", body).status() == status
+    }
+  })
+}
+
+test "a captain moves their own departure, and sees only the names of other yachts" {
+  with_server(() => {
+    (tern, skua) = (arrive("Tern"), arrive("Skua"))
+    expect tern.depart_on("2027-03-04").status() == 200
+    expect refusal(tern.depart_on("2027-02-28")) == "400 bad_dates"
+    expect skua.captain.put("{tern.path}/departure", `{"departs_on":"2027-03-05"}`).status() == 404
+    expect tern.captain.get(tern.path).text_at("departs_on") == "2027-03-04"
+
+    expect skua.captain.get(tern.path).status() == 404
+    expect skua.captain.get("/visits").int_at("items.size") == 1
+    expect admin().get("/visits").int_at("items.size") == 2
+
+    supplier = enrol("sam", "supplier").client
+    expect supplier.get("/visits").status() == 403
+    expect supplier.get("/in-port").json_at("items.0") == `{"id":1,"yacht":"Tern","country":"CYM"}`
+  })
+}
+
+test "a captain who is replaced loses the visit" {
+  with_server(() => {
+    (tern, relief) = (arrive("Tern"), enrol("relief", "captain"))
+    body = json.object().put("captain_id", relief.id).finish()
+    expect tern.captain.put("{tern.path}/captain", body).status() == 403
+    expect admin().put("{tern.path}/captain", body).status() == 200
+    expect relief.client.get(tern.path).status() == 200
+    expect tern.captain.get(tern.path).status() == 404
+  })
+}
