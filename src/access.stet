@@ -151,3 +151,20 @@ pub data YachtInPort is Json, Row { id: Int, yacht: Text, country: Text }
 pub fn yachts_in_port() -> sql.Rows<YachtInPort> {
   "select id, yacht, country from {Visits.rows()} where not is_cleared"
 }
+
+pub type Stays {}
+
+Stays is tables.Shared {
+  name = "stay"
+  fixed = ["visit_id"]
+}
+
+pub Stays is row_ids.Table {
+  Key = Int
+  fn column() -> row_ids.Column { Stays.whole().ids_in("id") }
+}
+
+pub fn stays(caller: Party) -> sql.Writable<Stays, sql.Everyone> {
+  if caller.user.is_officer() { return Stays.rows() }
+  Stays.rows().restrict_to("visit_id in (select visit.id from {visits(caller)})")
+}

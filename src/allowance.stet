@@ -5,6 +5,10 @@ import time { Date }
 
 pub type Money = Decimal(2)
 
+pub type Capacity = crew | guest | child
+pub Capacity is Json
+pub Capacity is Row
+
 // What one person earns in a day, in a category's base units.
 pub type Daily = Int where 0 <= it <= 1_000_000
 

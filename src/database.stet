@@ -64,5 +64,23 @@ pub Migrations is db.Schema {
         """,
     ),
     db_rules.on_update("cleared_visit_is_final", "visit", "not old.is_cleared"),
+    db.step(
+      "create_stay",
+      """
+        create extension if not exists btree_gist;
+        create table stay (
+          id bigserial primary key,
+          visit_id bigint not null references visit,
+          name text not null,
+          country text not null,
+          number text not null,
+          capacity text not null check (capacity in ('crew', 'guest', 'child')),
+          first_day date not null,
+          last_day date check (last_day >= first_day),
+          constraint one_yacht_a_day exclude using gist
+            (number with =, country with =, daterange(first_day, last_day, '[]') with &&));
+        create index stay_by_visit on stay (visit_id, id)
+        """,
+    ),
   ]
 }

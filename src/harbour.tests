@@ -79,3 +79,19 @@ pub fn arrive(name: Str, departs_on: Str = "2027-03-10") -> Yacht {
 pub fn Yacht.depart_on(self, day: Str) -> Reply {
   @captain.put("{@path}/departure", json.object().put("departs_on", day).finish())
 }
+
+// Returns the body that declares a person, whose name is also their passport's number.
+pub fn person(name: Str, capacity: Str = "crew") -> json.Writer {
+  json.object()
+    .put("name", name)
+    .object("passport", json.object().put("country", "GBR").put("number", name))
+    .put("capacity", capacity)
+}
+
+pub fn Yacht.board(self, take who: json.Writer) -> Reply {
+  @captain.post("{@path}/stays", who.finish())
+}
+
+pub fn end_stay(client: TestClient, id: Int, last_day: Str) -> Reply {
+  client.put("/stays/{id}/last-day", json.object().put("last_day", last_day).finish())
+}

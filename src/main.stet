@@ -14,12 +14,14 @@ import ./access { Role }
 import ./accounts
 import ./categories
 import ./database
+import ./stays
 import ./visits
 
 fn add_routes(edit router: http.Router<Text>) {
   accounts.add_routes(edit router)
   categories.add_routes(edit router)
   visits.add_routes(edit router)
+  stays.add_routes(edit router)
   router.health("/healthz", () => true)
 }
 
@@ -55,7 +57,7 @@ pub fn main() {
         port,
         http_config,
         request => access.sign_in(request, admin_token),
-        http.json_errors,
+        (request, e) => http.json_errors(request, stays.explain(e)),
         add_routes,
       )
     }

@@ -1,0 +1,135 @@
+// A stay is the run of days on which one person earns an allowance on one yacht. The database
+// refuses two stays of one person that share a day. A stay with no last day holds every later day,
+// so putting off a departure can never make two of them overlap.
+import error
+import json { Json }
+import sql { Row }
+import time { Date }
+import server/db { Page, Tx }
+import server/http { Created }
+import server/owned
+import server/row
+import server/row_ids { Id }
+import server/verbs { Verbs }
+import ./access { Party, Stays }
+import ./allowance { Capacity }
+import ./calendar { Day }
+import ./papers { Paper }
+import ./visits { Visit }
+
+pub fn add_routes(edit router: http.Router<Text>) {
+  router.change("POST /visits/:id/stays", add_stay)
+  router.query("GET /visits/:id/stays", list_stays)
+  router.change("PUT /stays/:id/last-day", set_last_day)
+  router.change("DELETE /stays/:id", cancel_stay)
+}
+
+const max_stays = 2_000
+
+pub data Stay is Row {
+  id: Id<Stays>,
+  visit_id: Int,
+  name: Text,
+  passport: Paper,
+  capacity: Capacity,
+  first_day: Date,
+  last_day: Date?,  // None means until the yacht leaves.
+}
+
+pub Stay is Json { writes_null = true }
+pub Stay is row_ids.Searchable { skip passport }
+
+// Puts the database's refusal of overlapping stays into a captain's words.
+pub fn explain(e: error.Error) -> error.Error {
+  if e.cause != :duplicate("one_yacht_a_day") { return e }
+  error.conflict(
+    "that person is already aboard a yacht on one of those days",
+    code: "already_aboard",
+  )
+}
+
+type Name = Text where 1 <= it.char_count() <= 100
+
+data NewStay is Json {
+  name: Name,
+  passport: Paper,
+  capacity: Capacity,
+  first_day: Day?,
+  last_day: Day?,
+}
+
+fn add_stay(caller: Party, edit tx: Tx, id: Int, new: NewStay) -> Created<Stay> {
+  Created(join(caller, edit tx, visits.find_open(caller, edit tx, id), new))
+}
+
+fn join(caller: Party, edit tx: Tx, visit: Visit, new: NewStay) -> Stay {
+  first_day = new.first_day else calendar.today()
+  if first_day < visit.arrived_on {
+    fail error.bad_request("a stay can't begin before the yacht arrived", code: "bad_dates")
+  }
+
+  check_order(first_day, new.last_day)
+  check_may_change(caller, first_day)
+
+  stays = access.stays(caller)
+  count = row.required(tx.one<Int>("select count(*) from {stays} where visit_id = {visit.id}"))
+  if count >= max_stays {
+    fail error.conflict("a visit can have {max_stays} stays", code: "over_quota")
+  }
+
+  paper = new.passport.canonical()
+  row.required(tx.execute_one<Stay>("""
+    insert into {stays} (visit_id, name, country, number, capacity, first_day, last_day)
+    values ({visit.id}, {new.name}, {paper.country}, {paper.number}, {new.capacity}, {first_day}, {new.last_day})
+    returning *
+    """))
+}
+
+fn check_order(first_day: Date, last_day: Date?) {
+  if last_day is some(last) and last < first_day {
+    fail error.bad_request("a stay can't end before it begins", code: "bad_dates")
+  }
+}
+
+// Otherwise a captain who had drawn too much could escape the duty by backdating a crew.
+fn check_may_change(caller: Party, day: Date) {
+  if day < calendar.today() and not caller.user.is_officer() {
+    fail error.forbidden("only an officer can change a day that has passed", code: "day_has_passed")
+  }
+}
+
+fn list_stays(caller: Party, edit tx: Tx, id: Int, paging: owned.Wanted<100>) -> Page<Stay> {
+  _ = visits.find(caller, edit tx, id)
+  tx.page<Stay>(access.stays(caller).where("visit_id = {id}"), "id", paging.page())
+}
+
+fn find_open(caller: Party, edit tx: Tx, id: Int) -> Stay {
+  stay = error.found(tx.find<Stay>(access.stays(caller), id))
+  _ = visits.find_open(caller, edit tx, stay.visit_id)
+  stay
+}
+
+data LastDay is Json { last_day: Day?? }
+
+fn set_last_day(caller: Party, edit tx: Tx, id: Int, new: LastDay) -> Stay {
+  stay = find_open(caller, edit tx, id)
+  last_day: Date? = error.check_field("last_day", new.last_day, "is needed, though it may be null")
+  check_order(stay.first_day, last_day)
+  if first_changed_day(stay.last_day, last_day) is some(day) { check_may_change(caller, day) }
+
+  changed = Stay { ..stay, last_day }
+  tx.save(access.stays(caller), stay, changed)
+  changed
+}
+
+// Returns the first day that a stay gains or loses when its last day moves.
+fn first_changed_day(before: Date?, after: Date?) -> Date? {
+  if before == after { return none }
+  (try [before, after].filter_map(day => day).min()).plus_days(1)
+}
+
+fn cancel_stay(caller: Party, edit tx: Tx, id: Int) {
+  stay = find_open(caller, edit tx, id)
+  check_may_change(caller, stay.first_day)
+  tx.delete(access.stays(caller), stay)
+}

@@ -1,0 +1,83 @@
+import keys { KeyChecks }
+import tasks
+import server/scenarios { day }
+import ./harbour { admin, arrive, end_stay, person, refusal, skip, with_server }
+
+with scenarios
+with Keys, KeyChecks = harbour.test_keys()
+
+test "a person is aboard one yacht a day, however their passport is spelled" {
+  with_server(() => {
+    (tern, skua) = (arrive("Tern"), arrive("Skua"))
+    id = tern.board(person("AB12")).int_at("id")
+    expect refusal(tern.board(person("AB12", "guest"))) == "409 already_aboard"
+    expect refusal(skua.board(person("ab 1-2").put("first_day", "2031-01-01")))
+      == "409 already_aboard"
+
+    expect end_stay(tern.captain, id, "2027-03-04").status() == 200
+    expect refusal(skua.board(person("AB12").put("first_day", "2027-03-04")))
+      == "409 already_aboard"
+    expect skua.board(person("AB12").put("first_day", "2027-03-05")).status() == 201
+
+    expect refusal(end_stay(tern.captain, id, "2027-03-05")) == "409 already_aboard"
+    expect refusal(tern.captain.put("/stays/{id}/last-day", `{"last_day":null}`))
+      == "409 already_aboard"
+    expect tern.captain.get("{tern.path}/stays").text_at("items.0.last_day") == "2027-03-04"
+  })
+}
+
+test "when several captains declare one person at once, one of them gets the person" {
+  with_server(() => {
+    yachts = [arrive("Tern"), arrive("Skua"), arrive("Auk")]
+    statuses = tasks.map_index(3, at => yachts[at].board(person("ann")).status())
+    expect statuses.sorted() == [201, 409, 409]
+  })
+}
+
+test "a stay has to begin after the arrival, and end after it begins" {
+  with_server(() => {
+    tern = arrive("Tern")
+    expect refusal(tern.board(person("ann").put("first_day", "2027-02-28"))) == "400 bad_dates"
+    expect refusal(tern.board(person("ann").put("last_day", "2027-02-28"))) == "400 bad_dates"
+
+    id = tern.board(person("ann").put("last_day", "9999-12-31")).int_at("id")
+    expect refusal(end_stay(tern.captain, id, "2027-02-28")) == "400 bad_dates"
+    expect tern.captain.put("/stays/{id}/last-day", `{}`).status() == 400
+    expect tern.captain.put("/stays/{id}/last-day", `{"last_day":null}`).json_at("last_day")
+      == "null"
+  })
+}
+
+test "only an officer changes who was aboard on a day that has passed" {
+  with_server(() => {
+    tern = arrive("Tern")
+    id = tern.board(person("ann")).int_at("id")
+    skip(day * 4)  // It's 5 March.
+
+    late = person("bo").put("first_day", "2027-03-04").finish()
+    expect refusal(tern.captain.post("{tern.path}/stays", late)) == "403 day_has_passed"
+    expect admin().post("{tern.path}/stays", late).status() == 201
+
+    expect refusal(end_stay(tern.captain, id, "2027-03-03")) == "403 day_has_passed"
+    expect end_stay(tern.captain, id, "2027-03-04").status() == 200
+    expect end_stay(admin(), id, "2027-03-03").status() == 200
+    expect refusal(end_stay(tern.captain, id, "2027-03-09")) == "403 day_has_passed"
+
+    expect refusal(tern.captain.delete("/stays/{id}")) == "403 day_has_passed"
+    expect admin().delete("/stays/{id}").status() == 204
+  })
+}
+
+test "a captain can cancel a stay that begins today, and can't reach another yacht's" {
+  with_server(() => {
+    (tern, skua) = (arrive("Tern"), arrive("Skua"))
+    id = tern.board(person("ann")).int_at("id")
+    expect skua.captain.get("{tern.path}/stays").status() == 404
+    expect skua.captain.post("{tern.path}/stays", person("bo").finish()).status() == 404
+    expect end_stay(skua.captain, id, "2027-03-02").status() == 404
+    expect skua.captain.delete("/stays/{id}").status() == 404
+
+    expect tern.captain.delete("/stays/{id}").status() == 204
+    expect skua.board(person("ann")).status() == 201
+  })
+}
