@@ -11,7 +11,7 @@ import server/owned
 import server/row
 import server/row_ids { Id }
 import server/verbs { Verbs }
-import ./access { Party, Stays }
+import ./access { Officer, Party, Stays }
 import ./allowance { Capacity }
 import ./calendar { Day }
 import ./papers { Paper }
@@ -22,6 +22,7 @@ pub fn add_routes(edit router: http.Router<Text>) {
   router.query("GET /visits/:id/stays", list_stays)
   router.change("PUT /stays/:id/last-day", set_last_day)
   router.change("DELETE /stays/:id", cancel_stay)
+  router.change("POST /stays/:id/transfer", transfer)
 }
 
 const max_stays = 2_000
@@ -132,4 +133,36 @@ fn cancel_stay(caller: Party, edit tx: Tx, id: Int) {
   stay = find_open(caller, edit tx, id)
   check_may_change(caller, stay.first_day)
   tx.delete(access.stays(caller), stay)
+}
+
+data Transfer is Json { to_visit_id: Int, first_day: Day?, capacity: Capacity? }
+
+// Hands the rest of a stay to another yacht. The day of the move is earned on the new one.
+fn transfer(officer: Officer, edit tx: Tx, id: Int, move: Transfer) -> Created<Stay> {
+  caller = officer.as_party()
+  stay = find_open(caller, edit tx, id)
+  destination = visits.find_open(caller, edit tx, move.to_visit_id)
+  if move.to_visit_id == stay.visit_id {
+    fail error.bad_request("a transfer has to be to another yacht", code: "same_yacht")
+  }
+
+  first_day = move.first_day else calendar.today()
+  if first_day < stay.first_day or (stay.last_day is some(last) and last < first_day) {
+    fail error.bad_request("the person isn't aboard on that day", code: "bad_dates")
+  }
+
+  if first_day == stay.first_day {
+    tx.delete(access.stays(caller), stay)
+  } else {
+    last_day = first_day.plus_days(-1) else panic("the stay has an earlier day")
+    tx.save(access.stays(caller), stay, Stay { ..stay, last_day })
+  }
+
+  Created(join(caller, edit tx, destination, NewStay {
+    name: stay.name,
+    passport: stay.passport,
+    capacity: move.capacity else stay.capacity,
+    first_day,
+    last_day: stay.last_day,
+  }))
 }

@@ -81,3 +81,39 @@ test "a captain can cancel a stay that begins today, and can't reach another yac
     expect skua.board(person("ann")).status() == 201
   })
 }
+
+test "an officer moves a person, who earns that day on the new yacht" {
+  with_server(() => {
+    (tern, skua) = (arrive("Tern"), arrive("Skua"))
+    id = tern.board(person("ann").put("last_day", "2027-03-08")).int_at("id")
+    skip(day * 3)
+
+    body = json.object().put("to_visit_id", skua.id).put("capacity", "guest").finish()
+    expect tern.captain.post("/stays/{id}/transfer", body).status() == 403
+    moved = admin().post("/stays/{id}/transfer", body)
+    expect moved.text_at("first_day") == "2027-03-04" and moved.text_at("last_day") == "2027-03-08"
+    expect moved.int_at("visit_id") == skua.id and moved.text_at("capacity") == "guest"
+    expect tern.captain.get("{tern.path}/stays").text_at("items.0.last_day") == "2027-03-03"
+    expect refusal(admin().post("/stays/{id}/transfer", body)) == "400 bad_dates"
+
+    // Moving back on the same day leaves no day on the second yacht.
+    back = json.object().put("to_visit_id", tern.id).finish()
+    expect admin().post("/stays/{moved.int_at("id")}/transfer", back).status() == 201
+    expect skua.captain.get("{skua.path}/stays").int_at("items.size") == 0
+  })
+}
+
+test "a move that's refused leaves the person where they were" {
+  with_server(() => {
+    tern = arrive("Tern")
+    id = tern.board(person("ann")).int_at("id")
+    skip(day * 3)
+    skua = arrive("Skua")
+
+    too_early = json.object().put("to_visit_id", skua.id).put("first_day", "2027-03-02").finish()
+    expect refusal(admin().post("/stays/{id}/transfer", too_early)) == "400 bad_dates"
+    to_itself = json.object().put("to_visit_id", tern.id).finish()
+    expect refusal(admin().post("/stays/{id}/transfer", to_itself)) == "400 same_yacht"
+    expect tern.captain.get("{tern.path}/stays").json_at("items.0.last_day") == "null"
+  })
+}
