@@ -19,3 +19,104 @@ pub data Terms is Json, Row { crew: Daily, guest: Daily, child: Daily, duty_per_
 
 // A row of a category's table, which is in force until a later one starts.
 pub data Rate is Json, Row { starts_on: Date, terms: Terms }
+
+// The days that a person is aboard. With no last day, they stay until the yacht leaves.
+pub data Presence is Row { capacity: Capacity, first_day: Date, last_day: Date? }
+
+// Returns what a person earns of one category, up to and including the day `through`.
+pub fn earned_by(person: Presence, rates: [Rate], through: Date) -> Int {
+  claim result == earned_day_by_day(person, rates, through)
+  claim result >= 0
+
+  first = person.first_day.day_number()
+  spec whole_end = end_of(person, through)
+
+  // Each rate, from the latest back, takes the days that no later one has taken.
+  var end = min((person.last_day else through).day_number(), through.day_number()) + 1, total = 0
+  for at, rate in reverse rates {
+    invariant total >= 0
+    invariant total + sum_of_days(rates[..at], person.capacity, first, end)
+      == sum_of_days(rates, person.capacity, first, whole_end)
+
+    proof split_at_last_rate(rates[..at + 1], person.capacity, first, end)
+
+    start = max(rate.starts_on.day_number(), first)
+    if start < end {
+      total += (end - start) * rate.terms.daily(person.capacity)
+      end = start
+    }
+  }
+
+  proof nothing_without_rates(rates[..0], person.capacity, first, end)
+  total
+}
+
+pub fn earned_by_all(people: [Presence], rates: [Rate], through: Date) -> Int {
+  claim result == people.sum(person => earned_day_by_day(person, rates, through))
+
+  var total = 0
+  for person in people { total += earned_by(person, rates, through) }
+  total
+}
+
+fn Terms.daily(self, capacity: Capacity) -> Daily {
+  match capacity {
+    :crew => @crew
+    :guest => @guest
+    :child => @child
+  }
+}
+
+// ## The same, a day at a time
+
+spec fn earned_day_by_day(person: Presence, rates: [Rate], through: Date) -> Int {
+  sum_of_days(rates, person.capacity, person.first_day.day_number(), end_of(person, through))
+}
+
+// The day after the last one that counts.
+spec fn end_of(person: Presence, through: Date) -> Int {
+  if person.last_day is some(last) and last.day_number() < through.day_number() {
+    return last.day_number() + 1
+  }
+
+  through.day_number() + 1
+}
+
+spec fn sum_of_days(rates: [Rate], capacity: Capacity, first: Int, end: Int) -> Int {
+  decreases max(end - first, 0)
+
+  if end <= first { return 0 }
+  sum_of_days(rates, capacity, first, end - 1) + earned_on(rates, capacity, end - 1)
+}
+
+// What the last rate that has started by `day` gives.
+spec fn earned_on(rates: [Rate], capacity: Capacity, day: Int) -> Int {
+  rate = rates.last() else return 0
+  if rate.starts_on.day_number() > day { return earned_on(rates[..rates.size - 1], capacity, day) }
+  match capacity {
+    :crew => rate.terms.crew
+    :guest => rate.terms.guest
+    :child => rate.terms.child
+  }
+}
+
+proof fn split_at_last_rate(rates: [Rate], capacity: Capacity, first: Int, end: Int) {
+  require rates.size > 0
+  decreases max(end - first, 0)
+
+  spec rate = rates[rates.size - 1]
+  spec start = max(rate.starts_on.day_number(), first)
+  claim sum_of_days(rates, capacity, first, end)
+    == sum_of_days(rates[..rates.size - 1], capacity, first, min(start, end))
+      + max(end - start, 0) * rate.terms.daily(capacity)
+
+  if first < end { split_at_last_rate(rates, capacity, first, end - 1) }
+}
+
+proof fn nothing_without_rates(rates: [Rate], capacity: Capacity, first: Int, end: Int) {
+  require rates.size == 0
+  decreases max(end - first, 0)
+  claim sum_of_days(rates, capacity, first, end) == 0
+
+  if first < end { nothing_without_rates(rates, capacity, first, end - 1) }
+}
