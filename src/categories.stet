@@ -11,6 +11,7 @@ import server/verbs { Verbs }
 import ./access { Admin, Categories, User }
 import ./allowance { Rate, Terms }
 import ./calendar
+import ./units { BaseUnit }
 
 pub fn add_routes(edit router: http.Router<Text>) {
   router.change("POST /categories", add_category)
@@ -19,10 +20,6 @@ pub fn add_routes(edit router: http.Router<Text>) {
 }
 
 const max_categories = 200
-
-type BaseUnit = ml | g | piece
-BaseUnit is Json
-BaseUnit is Row
 
 // Its rates are in order of date, and the first starts on `calendar.earliest`.
 pub data Category is Json { id: Id<Categories>, name: Text, base_unit: BaseUnit, rates: List<Rate> }
