@@ -168,3 +168,44 @@ pub fn stays(caller: Party) -> sql.Writable<Stays, sql.Everyone> {
   if caller.user.is_officer() { return Stays.rows() }
   Stays.rows().restrict_to("visit_id in (select visit.id from {visits(caller)})")
 }
+
+// ## Stores
+
+pub type Entries {}
+
+Entries is tables.Shared {
+  name = "entry"
+  fixed = ["kind", "visit_id", "to_visit_id"]
+}
+
+pub Entries is row_ids.Table {
+  Key = Int
+  fn column() -> row_ids.Column { Entries.whole().ids_in("id") }
+}
+
+pub fn entries(user: User) -> sql.Writable<Entries, sql.Everyone> {
+  match user.role {
+    :officer | :admin => Entries.rows()
+    :supplier => Entries.rows().restrict_to("recorded_by = {user.id}")
+    :captain => {
+      own = visits(Party { user })
+      Entries.rows().restrict_to("""
+        visit_id in (select visit.id from {own}) or to_visit_id in (select visit.id from {own})
+        """)
+    }
+  }
+}
+
+pub type EntryAmounts {}
+EntryAmounts is tables.Shared { name = "entry_amount" }
+
+pub fn entry_amounts(user: User) -> sql.Writable<EntryAmounts, sql.Everyone> {
+  EntryAmounts.rows().restrict_to("entry_id in (select entry.id from {entries(user)})")
+}
+
+pub type Stocks {}
+Stocks is tables.Shared { name = "stock" }
+
+// Every yacht's, since a delivery or a transfer changes books that its author can't see.
+// package.stet lets only ledger.stet call this.
+pub fn all_stock() -> sql.Writable<Stocks, sql.Everyone> { Stocks.rows() }

@@ -82,5 +82,59 @@ pub Migrations is db.Schema {
         create index stay_by_visit on stay (visit_id, id)
         """,
     ),
+    db.step(
+      "create_journal",
+      """
+        create table entry (
+          id bigserial primary key,
+          kind text not null
+            check (kind in ('declaration', 'delivery', 'unsealing', 'loss', 'transfer')),
+          status text not null check (status in ('pending', 'accepted', 'rejected', 'voided')),
+          visit_id bigint not null references visit,
+          to_visit_id bigint references visit check (to_visit_id <> visit_id),
+          note text not null,
+          recorded_by bigint not null references account,
+          recorded_at timestamptz not null default now(),
+          check ((kind = 'transfer') = (to_visit_id is not null)));
+        create index entry_by_visit on entry (visit_id, id);
+        create index entry_by_receiver on entry (to_visit_id, id) where to_visit_id is not null;
+        create index entry_by_author on entry (recorded_by, id);
+
+        create table entry_amount (
+          entry_id bigint not null references entry,
+          category_id bigint not null references category,
+          quantity bigint not null check (quantity >= 0),
+          primary key (entry_id, category_id));
+
+        create table stock (
+          visit_id bigint not null references visit,
+          category_id bigint not null references category,
+          declared bigint not null,
+          delivered bigint not null,
+          transferred_in bigint not null,
+          transferred_out bigint not null,
+          released bigint not null,
+          lost bigint not null,
+          primary key (visit_id, category_id),
+          check (transferred_out + released + lost <= declared + delivered + transferred_in))
+        """,
+    ),
+    db_rules.on_update("amount_is_final", "entry_amount", "false"),
+    db_rules.always(
+      "stock_matches_journal",
+      "stock",
+      """
+        (declared, delivered, transferred_out, released, lost) = (
+          select
+            coalesce(sum(amount.quantity) filter (where entry.kind = 'declaration'), 0),
+            coalesce(sum(amount.quantity) filter (where entry.kind = 'delivery'), 0),
+            coalesce(sum(amount.quantity) filter (where entry.kind = 'transfer'), 0),
+            coalesce(sum(amount.quantity) filter (where entry.kind = 'unsealing'), 0),
+            coalesce(sum(amount.quantity) filter (where entry.kind = 'loss'), 0)
+          from entry join entry_amount amount on amount.entry_id = entry.id
+          where entry.visit_id = stock.visit_id and amount.category_id = stock.category_id
+            and entry.status = 'accepted')
+        """,
+    ),
   ]
 }

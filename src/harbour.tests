@@ -7,6 +7,7 @@ import server/scenarios { Reply, TestClient, as_user, kill, start, wait }
 import server/test_db
 import ./database
 import ./main
+import ./packs { Packs }
 
 const admin_token: Str = "the admin's token for tests"
 
@@ -94,4 +95,15 @@ pub fn Yacht.board(self, take who: json.Writer) -> Reply {
 
 pub fn end_stay(client: TestClient, id: Int, last_day: Str) -> Reply {
   client.put("/stays/{id}/last-day", json.object().put("last_day", last_day).finish())
+}
+
+// A line of goods in the base unit of wine or of cigars.
+pub fn line(category_id: Int, quantity: Int) -> Packs {
+  Packs { category_id, count: quantity, unit: if category_id == wine { :ml } else { :piece } }
+}
+
+pub fn goods(lines: List<Packs>) -> json.Writer { json.object().put("goods", lines) }
+
+pub fn Yacht.declare(self, lines: List<Packs>) -> Reply {
+  @captain.post("{@path}/declarations", goods(lines).finish())
 }

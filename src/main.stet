@@ -14,6 +14,7 @@ import ./access { Role }
 import ./accounts
 import ./categories
 import ./database
+import ./entries
 import ./stays
 import ./visits
 
@@ -22,6 +23,7 @@ fn add_routes(edit router: http.Router<Text>) {
   categories.add_routes(edit router)
   visits.add_routes(edit router)
   stays.add_routes(edit router)
+  entries.add_routes(edit router)
   router.health("/healthz", () => true)
 }
 

@@ -25,7 +25,7 @@ pub type Quantity = Int where 0 <= it <= max_quantity
 
 pub type PackCount = Int where 0 <= it <= 1_000_000
 
-type Thousandths = Decimal(3)
+pub type Thousandths = Decimal(3)
 pub type PackSize = Thousandths where 0 < it <= 1_000_000
 
 pub type Misfit = wrong_unit | not_whole | too_large

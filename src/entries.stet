@@ -1,0 +1,121 @@
+// The journal. An entry records one movement of stores, and is never deleted. A yacht's books are
+// the sum of its accepted entries, which the database checks at each commit.
+import error
+import json { Json }
+import sql { Row }
+import server/db { Page, Tx }
+import server/http { Created }
+import server/owned
+import server/row
+import server/row_ids { Id }
+import server/verbs { Verbs }
+import ./access { Entries, Party, User }
+import ./categories
+import ./ledger
+import ./packs { Amount, Goods }
+import ./visits
+
+pub fn add_routes(edit router: http.Router<Text>) {
+  router.change("POST /visits/:id/declarations", declare)
+  router.query("GET /entries", list_entries)
+}
+
+// Each account has its own quota, so that nobody can use up an officer's or a captain's.
+const max_entries_each = 2_000
+
+type Kind = declaration
+Kind is Json
+Kind is Row
+
+type Status = accepted
+Status is Json
+Status is Row
+
+data Entry is Json {
+  id: Id<Entries>,
+  kind: Kind,
+  status: Status,
+  visit_id: Int,
+  note: Text,
+  recorded_by: Int,
+  recorded_at: Moment,
+  amounts: List<Amount> = [],
+}
+
+Entry is Row { skip amounts }
+Entry is row_ids.Searchable
+
+data AmountRow is Row { entry_id: Int, amount: Amount }
+
+// ## Recording
+
+type Note = Text where it.char_count() <= 500
+
+data NewGoods is Json { goods: Goods, note: Note = "" }
+
+data Draft { kind: Kind, status: Status, visit_id: Int, note: Text }
+
+fn declare(caller: Party, edit tx: Tx, id: Int, new: NewGoods) -> Created<Entry> {
+  _ = visits.find_open(caller, edit tx, id)
+  draft = Draft { kind: :declaration, status: :accepted, visit_id: id, note: new.note }
+  entry = record(caller.user, edit tx, draft, new.goods)
+  ledger.post(edit tx, id, entry.amounts, (books, amount) => books.with_declared(amount.quantity))
+  Created(entry)
+}
+
+// Adds an entry to the journal. If it's accepted, the caller has to post it to the books.
+fn record(user: User, edit tx: Tx, draft: Draft, goods: Goods) -> Entry {
+  if goods.is_empty() {
+    fail error.bad_request("goods can't be empty", code: "no_goods")
+  }
+
+  amounts = packs.add_up(goods, categories.load(edit tx))
+
+  entries = access.entries(user)
+  count = row.required(tx.one<Int>("""
+    select count(*) from {entries} where visit_id = {draft.visit_id} and recorded_by = {user.id}
+    """))
+  if count >= max_entries_each {
+    fail error.conflict(
+      "an account can record {max_entries_each} entries for a visit",
+      code: "over_quota",
+    )
+  }
+
+  entry = row.required(tx.execute_one<Entry>("""
+    insert into {entries} (kind, status, visit_id, note, recorded_by)
+    values ({draft.kind}, {draft.status}, {draft.visit_id}, {draft.note}, {user.id})
+    returning *
+    """))
+  rows = amounts.map(amount => AmountRow { entry_id: entry.id.value, amount })
+  _ = tx.insert_all(access.entry_amounts(user), rows)
+  Entry { ..entry, amounts }
+}
+
+// ## Reading
+
+data Filter is http.Query { visit_id: Int?, status: Status? }
+
+fn list_entries(user: User, edit tx: Tx, filter: Filter, paging: owned.Wanted<100>) -> Page<Entry> {
+  var entries = access.entries(user)
+  if filter.visit_id is some(id) { entries = entries.where("visit_id = {id}") }
+  if filter.status is some(status) { entries = entries.where("status = {status}") }
+
+  var page = tx.page<Entry>(entries, "id", paging.page())
+  fill_amounts(user, edit tx, edit page.items)
+  page
+}
+
+fn fill_amounts(user: User, edit tx: Tx, edit entries: [Entry]) {
+  ids = entries.map(entry => entry.id.value)
+  by_entry = tx.all<AmountRow>("""
+    select * from {access.entry_amounts(user)} where entry_id = any({ids}) order by category_id
+    """)
+    .group_by(found => found.entry_id)
+
+  for edit entry in entries {
+    if by_entry.get(entry.id.value) is some(rows) {
+      entry.amounts = rows.map(found => found.amount)
+    }
+  }
+}

@@ -1,0 +1,77 @@
+import keys { KeyChecks }
+import server/scenarios
+import server/test_db
+import ./stock
+import ./harbour { admin, arrive, cigars, line, refusal, wine }
+
+with scenarios
+with Keys, KeyChecks = harbour.test_keys()
+
+fn with_categories(scene: fn()) {
+  harbour.with_server(() => {
+    harbour.add_categories()
+    scene()
+  })
+}
+
+// Returns what a visit has of a category under seal, as the database has it.
+fn sealed(visit_id: Int, category_id: Int = wine) -> Int {
+  with db.Pool = db.new_pool(), db.Db = test_db.of_scene() {
+    db.transaction(
+      tx => (ledger.load(edit tx, visit_id).get(category_id) else stock.empty).sealed()
+    )
+  }
+}
+
+test "a declaration adds up its packs in base units" {
+  with_categories(() => {
+    tern = arrive("Tern")
+    declared = tern.captain.post(
+      "{tern.path}/declarations",
+      `
+        {"goods":[
+        {"category_id":2,"count":2,"size":25,"unit":"piece"},
+        {"category_id":1,"count":12,"size":0.75,"unit":"l"},
+        {"category_id":1,"count":3,"size":37.5,"unit":"cl"}]}
+        `,
+    )
+    amounts = `[{"category_id":1,"quantity":10125},{"category_id":2,"quantity":50}]`
+    expect declared.json_at("amounts") == amounts
+    expect tern.captain.get("/entries").json_at("items.0.amounts") == amounts
+
+    _ = tern.declare([line(wine, 1)])
+    expect sealed(tern.id) == 10_126 and sealed(tern.id, cigars) == 50
+  })
+}
+
+test "goods that don't fit their category are refused whole" {
+  with_categories(() => {
+    tern = arrive("Tern")
+    most = packs.Packs { category_id: wine, count: 1_000_000, size: 1_000, unit: :l }
+    expect refusal(tern.declare([])) == "400 no_goods"
+    for (bad, code) in [
+      (line(9, 1), "unknown_category"),
+      (packs.Packs { ..line(wine, 1), unit: :kg }, "wrong_unit"),
+      (packs.Packs { ..line(wine, 1), size: 0.5 }, "not_whole"),
+      (most, "too_large"),
+    ] {
+      expect refusal(tern.declare([line(wine, 1), bad])) == "400 {code}"
+    }
+
+    expect tern.declare([most]).status() == 201
+    expect refusal(tern.declare([line(wine, 1)])) == "409 too_large"
+    expect admin().get("/entries").int_at("items.size") == 1
+  })
+}
+
+test "a captain declares for their own yacht, and sees only its entries" {
+  with_categories(() => {
+    (tern, skua) = (arrive("Tern"), arrive("Skua"))
+    _ = tern.declare([line(wine, 5)])
+    body = harbour.goods([line(wine, 5)]).finish()
+    expect skua.captain.post("{tern.path}/declarations", body).status() == 404
+    expect skua.captain.get("/entries?visit_id={tern.id}").int_at("items.size") == 0
+    expect admin().get("/entries?visit_id={tern.id}").int_at("items.size") == 1
+    expect admin().get("/entries?visit_id={skua.id}").int_at("items.size") == 0
+  })
+}

@@ -1,0 +1,64 @@
+// Loads and saves the yachts' books. Its callers have checked who may reach the visit.
+import error
+import sql { Row }
+import server/db { Tx }
+import ./access
+import ./packs { Amount }
+import ./stock { Stock }
+
+data StockRow is Row { visit_id: Int, category_id: Int, stock: Stock }
+
+// Returns a visit's books by category, for each category that it has ever had.
+pub fn load(edit tx: Tx, visit_id: Int) -> Map<Int, Stock> {
+  rows = tx.all<StockRow>(
+    "select * from {access.all_stock()} where visit_id = {visit_id} order by category_id"
+  )
+  Map.of(rows, found => (found.category_id, found.stock))
+}
+
+// Changes a visit's books for each amount. If one is refused, the whole transaction fails.
+pub fn post(
+  edit tx: Tx,
+  visit_id: Int,
+  amounts: [Amount],
+  change: fn(Stock, Amount) -> Stock fails stock.Refusal,
+) {
+  books = load(edit tx, visit_id)
+  for amount in amounts {
+    after = change(books.get(amount.category_id) else stock.empty, amount) catch refusal {
+      fail explain(refusal, amount.category_id)
+    }
+
+    save(edit tx, visit_id, amount.category_id, after)
+  }
+}
+
+fn save(edit tx: Tx, visit_id: Int, category_id: Int, books: Stock) {
+  tx.execute("""
+    insert into {access.all_stock()}
+      (visit_id, category_id, declared, delivered, transferred_in, transferred_out, released, lost)
+    values ({visit_id}, {category_id}, {books.declared}, {books.delivered}, {books.transferred_in},
+      {books.transferred_out}, {books.released}, {books.lost})
+    on conflict (visit_id, category_id) do update set
+      declared = excluded.declared, delivered = excluded.delivered,
+      transferred_in = excluded.transferred_in, transferred_out = excluded.transferred_out,
+      released = excluded.released, lost = excluded.lost
+    """)
+}
+
+fn explain(refusal: stock.Refusal, category_id: Int) -> error.Error {
+  match refusal {
+    :not_under_seal => error.conflict(
+      "that's more of category {category_id} than is under seal",
+      code: "not_under_seal",
+    )
+    :over_allowance => error.conflict(
+      "that's more of category {category_id} than the allowance leaves",
+      code: "over_allowance",
+    )
+    :too_large => error.conflict(
+      "that's more of category {category_id} than the books can hold",
+      code: "too_large",
+    )
+  }
+}

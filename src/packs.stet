@@ -1,0 +1,43 @@
+// Lists of goods as a request gives them, and as the books keep them.
+import error
+import json { Json }
+import sql { Row }
+import ./categories { Category }
+import ./units { PackCount, PackSize, Quantity, Unit }
+
+// Such as 12 bottles of 0.75 l.
+pub data Packs is Json { category_id: Int, count: PackCount, size: PackSize = 1, unit: Unit }
+
+pub type Goods = List<Packs> where it.size <= 500, "can have up to 500 lines"
+
+pub data Amount is Json, Row { category_id: Int, quantity: Quantity }
+
+// Returns one amount for each category that the goods name, in order of id.
+pub fn add_up(goods: [Packs], known: Map<Int, Category>) -> List<Amount> {
+  var totals = Map<Int, Quantity>()
+  for at, packs in goods {
+    category = known.get(packs.category_id)
+      else fail error.bad_request("goods[{at}] names no category", code: "unknown_category")
+    quantity = units.to_base(packs.count, packs.size, packs.unit, category.base_unit) catch misfit {
+      fail explain(misfit, at)
+    }
+
+    edit total = totals.get_or_insert(packs.category_id, 0)
+    total = Quantity.of(total + quantity) else fail explain(:too_large, at)
+  }
+
+  totals
+    .map((category_id, quantity) => Amount { category_id, quantity })
+    .sorted_by(amount => amount.category_id)
+}
+
+fn explain(misfit: units.Misfit, at: Int) -> error.Error {
+  match misfit {
+    :wrong_unit =>
+      error.bad_request("goods[{at}] has a unit that doesn't suit its category", code: "wrong_unit")
+    :not_whole =>
+      error.bad_request("goods[{at}] isn't a whole number of base units", code: "not_whole")
+    :too_large =>
+      error.bad_request("goods[{at}] is more than the books can hold", code: "too_large")
+  }
+}
