@@ -1,6 +1,7 @@
 // Who is calling, and which rows they may reach. A statement takes each table from one of these
 // functions, which narrow it to the caller's rows, so a handler can't forget to.
 
+import error
 import json { Json }
 import keys
 import sql { Row }
@@ -44,6 +45,17 @@ pub Party is verbs.Caller<Text> {
   role = Int(Role.captain)
   fn admit(take by: SignedIn<Text>, _given: (), edit _tx: NoDatabase) -> Party {
     Party { user: user_of(by) }
+  }
+}
+
+pub check Supplier { pub readonly user: User }
+
+pub Supplier is verbs.Caller<Text> {
+  checks = ["supplier"]
+  fn admit(take by: SignedIn<Text>, _given: (), edit _tx: NoDatabase) -> Supplier {
+    user = user_of(by)
+    if user.role != :supplier { fail error.forbidden() }
+    Supplier { user }
   }
 }
 

@@ -9,7 +9,7 @@ import server/owned
 import server/row
 import server/row_ids { Id }
 import server/verbs { Verbs }
-import ./access { Entries, Party, User }
+import ./access { Entries, Party, Supplier, User }
 import ./categories
 import ./ledger
 import ./packs { Amount, Goods }
@@ -17,13 +17,14 @@ import ./visits
 
 pub fn add_routes(edit router: http.Router<Text>) {
   router.change("POST /visits/:id/declarations", declare)
+  router.change("POST /visits/:id/deliveries", deliver)
   router.query("GET /entries", list_entries)
 }
 
 // Each account has its own quota, so that nobody can use up an officer's or a captain's.
 const max_entries_each = 2_000
 
-type Kind = declaration
+type Kind = declaration | delivery
 Kind is Json
 Kind is Row
 
@@ -60,6 +61,14 @@ fn declare(caller: Party, edit tx: Tx, id: Int, new: NewGoods) -> Created<Entry>
   draft = Draft { kind: :declaration, status: :accepted, visit_id: id, note: new.note }
   entry = record(caller.user, edit tx, draft, new.goods)
   ledger.post(edit tx, id, entry.amounts, (books, amount) => books.with_declared(amount.quantity))
+  Created(entry)
+}
+
+fn deliver(supplier: Supplier, edit tx: Tx, id: Int, new: NewGoods) -> Created<Entry> {
+  visits.check_in_port(edit tx, id)
+  draft = Draft { kind: :delivery, status: :accepted, visit_id: id, note: new.note }
+  entry = record(supplier.user, edit tx, draft, new.goods)
+  ledger.post(edit tx, id, entry.amounts, (books, amount) => books.with_delivered(amount.quantity))
   Created(entry)
 }
 

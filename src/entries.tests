@@ -2,7 +2,7 @@ import keys { KeyChecks }
 import server/scenarios
 import server/test_db
 import ./stock
-import ./harbour { admin, arrive, cigars, line, refusal, wine }
+import ./harbour { admin, arrive, cigars, enrol, goods, line, refusal, wine }
 
 with scenarios
 with Keys, KeyChecks = harbour.test_keys()
@@ -68,10 +68,38 @@ test "a captain declares for their own yacht, and sees only its entries" {
   with_categories(() => {
     (tern, skua) = (arrive("Tern"), arrive("Skua"))
     _ = tern.declare([line(wine, 5)])
-    body = harbour.goods([line(wine, 5)]).finish()
+    body = goods([line(wine, 5)]).finish()
     expect skua.captain.post("{tern.path}/declarations", body).status() == 404
     expect skua.captain.get("/entries?visit_id={tern.id}").int_at("items.size") == 0
     expect admin().get("/entries?visit_id={tern.id}").int_at("items.size") == 1
     expect admin().get("/entries?visit_id={skua.id}").int_at("items.size") == 0
+  })
+}
+
+test "a supplier delivers to any yacht in port, and sees only their own deliveries" {
+  with_categories(() => {
+    (tern, sam, sue) = (arrive("Tern"), enrol("sam", "supplier"), enrol("sue", "supplier"))
+    _ = tern.declare([line(wine, 5)])
+    body = goods([line(wine, 20)]).put("note", "Delivery note 114").finish()
+    expect tern.captain.post("{tern.path}/deliveries", body).status() == 403
+    expect sam.client.post("{tern.path}/declarations", body).status() == 403
+    expect sam.client.post("/visits/9/deliveries", body).status() == 404
+    expect sam.client.post("{tern.path}/deliveries", body).int_at("recorded_by") == sam.id
+
+    expect sealed(tern.id) == 25
+    expect [tern.captain, sam.client, sue.client].map(
+      who => who.get("/entries").int_at("items.size")
+    ) == [2, 1, 0]
+  })
+}
+
+test "a retry doesn't deliver twice, even if a reply is lost" {
+  with_categories(() => {
+    (tern, sam) =
+      (arrive("Tern"), enrol("sam", "supplier").client.with_header("idempotency-key", "k"))
+    body = goods([line(wine, 20)]).finish()
+    _ = simulate(only: [:lost_reply], () => sam.post("{tern.path}/deliveries", body))
+    expect sam.post("{tern.path}/deliveries", body).status() == 201
+    expect sealed(tern.id) == 20
   })
 }

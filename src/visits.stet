@@ -38,7 +38,7 @@ pub fn find(caller: Party, edit tx: Tx, id: Int) -> Visit {
   error.found(tx.find<Visit>(access.visits(caller), id))
 }
 
-// Every change to a visit's records starts here.
+// Every change to a visit's records starts here, or with `check_in_port`.
 pub fn find_open(caller: Party, edit tx: Tx, id: Int) -> Visit {
   visit = find(caller, edit tx, id)
   if visit.is_cleared {
@@ -46,6 +46,13 @@ pub fn find_open(caller: Party, edit tx: Tx, id: Int) -> Visit {
   }
 
   visit
+}
+
+// For a caller who sends stores to a yacht whose visit they can't see.
+pub fn check_in_port(edit tx: Tx, id: Int) {
+  if tx.find<YachtInPort>(access.yachts_in_port(), id) is none {
+    fail error.not_found("that yacht isn't in port")
+  }
 }
 
 type Name = Text where 1 <= it.char_count() <= 100
