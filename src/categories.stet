@@ -66,11 +66,11 @@ fn add_category(admin: Admin, edit tx: Tx, new: NewCategory) -> Created<Category
   Created(error.found(load(edit tx).get(id)))
 }
 
-// A day that has passed keeps its rate, so that what people have earned stays earned.
+// A day that has begun keeps its rate, so that what people have earned stays earned.
 fn set_rate(admin: Admin, edit tx: Tx, id: Int, starts_on: Date, terms: Terms) -> Category {
   _ = error.found(tx.find<CategoryRow>(access.categories(), id))
-  if starts_on < calendar.today() {
-    fail error.conflict("a rate can't start on a day that has passed", code: "day_has_passed")
+  if starts_on <= calendar.today() {
+    fail error.conflict("a rate has to start after today", code: "day_has_begun")
   }
 
   save_rate(admin, edit tx, id, Rate { starts_on, terms })

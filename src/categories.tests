@@ -42,12 +42,12 @@ test "a table lists its rates by date, and a second rate for a day replaces the 
   })
 }
 
-test "a day's rate can't change once the day has ended on the island" {
+test "a day's rate can't change once the day has begun on the island" {
   with_server(() => {
     harbour.add_categories()
     skip(18h)  // It's 03:00 on 2 March in UTC, and 23:00 on 1 March on the island.
-    expect put_rate(admin(), "2027-03-01", 1).status() == 200
+    expect put_rate(admin(), "2027-03-02", 1).status() == 200
     skip(1h)
-    expect refusal(put_rate(admin(), "2027-03-01", 2)) == "409 day_has_passed"
+    expect refusal(put_rate(admin(), "2027-03-02", 2)) == "409 day_has_begun"
   })
 }
