@@ -2,17 +2,10 @@ import keys { KeyChecks }
 import server/scenarios
 import server/test_db
 import ./stock
-import ./harbour { admin, arrive, cigars, enrol, goods, line, refusal, wine }
+import ./harbour { admin, arrive, cigars, enrol, goods, line, refusal, wine, with_categories }
 
 with scenarios
 with Keys, KeyChecks = harbour.test_keys()
-
-fn with_categories(scene: fn()) {
-  harbour.with_server(() => {
-    harbour.add_categories()
-    scene()
-  })
-}
 
 // Returns what a visit has of a category under seal, as the database has it.
 fn sealed(visit_id: Int, category_id: Int = wine) -> Int {

@@ -50,6 +50,13 @@ pub fn refusal(reply: Reply) -> Text { "{reply.status()} {reply.text_at("code")}
 pub const wine = 1
 pub const cigars = 2
 
+pub fn with_categories(scene: fn()) {
+  with_server(() => {
+    add_categories()
+    scene()
+  })
+}
+
 pub fn add_categories() {
   for body in [
     `{"name":"wine","base_unit":"ml","terms":{"crew":500,"guest":750,"child":0,"duty_per_1000":4}}`,
@@ -106,4 +113,9 @@ pub fn goods(lines: List<Packs>) -> json.Writer { json.object().put("goods", lin
 
 pub fn Yacht.declare(self, lines: List<Packs>) -> Reply {
   @captain.post("{@path}/declarations", goods(lines).finish())
+}
+
+// Returns a field of the statement's first line.
+pub fn Yacht.figure(self, field: Str) -> Int {
+  @captain.get("{@path}/statement").int_at("lines.0.{field}")
 }

@@ -14,6 +14,7 @@ import ./access { Role }
 import ./accounts
 import ./categories
 import ./database
+import ./statements
 import ./entries
 import ./stays
 import ./visits
@@ -24,6 +25,7 @@ fn add_routes(edit router: http.Router<Text>) {
   visits.add_routes(edit router)
   stays.add_routes(edit router)
   entries.add_routes(edit router)
+  statements.add_routes(edit router)
   router.health("/healthz", () => true)
 }
 

@@ -12,7 +12,7 @@ import server/row
 import server/row_ids { Id }
 import server/verbs { Verbs }
 import ./access { Officer, Party, Stays }
-import ./allowance { Capacity }
+import ./allowance { Capacity, Presence }
 import ./calendar { Day }
 import ./papers { Paper }
 import ./visits { Visit }
@@ -104,8 +104,18 @@ fn list_stays(caller: Party, edit tx: Tx, id: Int, paging: owned.Wanted<100>) ->
   tx.page<Stay>(access.stays(caller).where("visit_id = {id}"), "id", paging.page())
 }
 
+pub fn people(caller: Party, edit tx: Tx, visit: Visit) -> List<Presence> {
+  tx.all<Presence>(
+    "select capacity, first_day, last_day from {access.stays(caller)} where visit_id = {visit.id}"
+  )
+}
+
+pub fn find(caller: Party, edit tx: Tx, id: Int) -> Stay {
+  error.found(tx.find<Stay>(access.stays(caller), id))
+}
+
 fn find_open(caller: Party, edit tx: Tx, id: Int) -> Stay {
-  stay = error.found(tx.find<Stay>(access.stays(caller), id))
+  stay = find(caller, edit tx, id)
   _ = visits.find_open(caller, edit tx, stay.visit_id)
   stay
 }

@@ -1,0 +1,58 @@
+import keys { KeyChecks }
+import server/scenarios { day }
+import ./harbour { admin, arrive, end_stay, line, person, skip, wine, with_categories }
+
+with scenarios
+with Keys, KeyChecks = harbour.test_keys()
+
+test "what may be released follows the crew, the departure and the office's table" {
+  with_categories(() => {
+    tern = arrive("Tern")
+    _ = tern.declare([line(wine, 20_000)])
+    expect tern.figure("may_release") == 0
+
+    ann = tern.board(person("ann")).int_at("id")
+    _ = tern.board(person("bo", "guest").put("first_day", "2027-03-09"))
+    _ = tern.board(person("cy", "child"))
+    expect tern.figure("earned") == 500 and tern.figure("may_release") == 10 * 500 + 2 * 750
+
+    _ = tern.depart_on("2027-03-08")
+    expect tern.figure("may_release") == 8 * 500
+    _ = end_stay(tern.captain, ann, "2027-03-06")
+    expect tern.figure("may_release") == 6 * 500
+
+    terms = `{"crew":100,"guest":750,"child":0,"duty_per_1000":4}`
+    _ = admin().put("/categories/{wine}/rates/2027-03-05", terms)
+    expect tern.figure("may_release") == 4 * 500 + 2 * 100
+
+    _ = tern.depart_on("9999-12-31")
+    expect tern.figure("may_release") == 20_000 and tern.figure("should_remain") == 20_000
+  })
+}
+
+test "a yacht that overstays goes on earning" {
+  with_categories(() => {
+    tern = arrive("Tern", "2027-03-02")
+    _ = tern.declare([line(wine, 20_000)])
+    _ = tern.board(person("ann"))
+    skip(day * 4)
+    expect tern.figure("earned") == 5 * 500 and tern.figure("allowance") == 5 * 500
+  })
+}
+
+test "a person who changes yachts earns each day once" {
+  with_categories(() => {
+    (tern, skua) = (arrive("Tern"), arrive("Skua"))
+    first = tern.board(person("ann")).int_at("id")
+    skip(day * 3)
+    body = json.object().put("to_visit_id", skua.id).finish()
+    second = admin().post("/stays/{first}/transfer", body).int_at("id")
+
+    expect tern.captain.get("/stays/{first}/allowance").json_at("lines.0")
+      == `{"category_id":1,"base_unit":"ml","earned":1500,"allowance":1500}`
+    expect skua.captain.get("/stays/{second}/allowance").json_at("lines.1")
+      == `{"category_id":2,"base_unit":"piece","earned":1,"allowance":7}`
+    expect tern.captain.get("/stays/{second}/allowance").status() == 404
+    expect tern.captain.get("{skua.path}/statement").status() == 404
+  })
+}
