@@ -136,5 +136,12 @@ pub Migrations is db.Schema {
             and entry.status = 'accepted')
         """,
     ),
+    db.step(
+      "add_seals",
+      """
+        alter table entry add locker text, add new_seal text,
+          add check ((kind = 'unsealing') = (locker is not null))
+        """,
+    ),
   ]
 }

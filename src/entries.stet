@@ -9,22 +9,24 @@ import server/owned
 import server/row
 import server/row_ids { Id }
 import server/verbs { Verbs }
-import ./access { Entries, Party, Supplier, User }
+import ./access { Entries, Officer, Party, Supplier, User }
 import ./categories
 import ./ledger
 import ./packs { Amount, Goods }
+import ./statements
 import ./visits
 
 pub fn add_routes(edit router: http.Router<Text>) {
   router.change("POST /visits/:id/declarations", declare)
   router.change("POST /visits/:id/deliveries", deliver)
+  router.change("POST /visits/:id/unsealings", unseal)
   router.query("GET /entries", list_entries)
 }
 
 // Each account has its own quota, so that nobody can use up an officer's or a captain's.
 const max_entries_each = 2_000
 
-type Kind = declaration | delivery
+type Kind = declaration | delivery | unsealing
 Kind is Json
 Kind is Row
 
@@ -37,6 +39,8 @@ data Entry is Json {
   kind: Kind,
   status: Status,
   visit_id: Int,
+  locker: Text?,
+  new_seal: Text?,
   note: Text,
   recorded_by: Int,
   recorded_at: Moment,
@@ -54,7 +58,14 @@ type Note = Text where it.char_count() <= 500
 
 data NewGoods is Json { goods: Goods, note: Note = "" }
 
-data Draft { kind: Kind, status: Status, visit_id: Int, note: Text }
+data Draft {
+  kind: Kind,
+  status: Status,
+  visit_id: Int,
+  locker: Text? = none,
+  new_seal: Text? = none,
+  note: Text,
+}
 
 fn declare(caller: Party, edit tx: Tx, id: Int, new: NewGoods) -> Created<Entry> {
   _ = visits.find_open(caller, edit tx, id)
@@ -72,9 +83,28 @@ fn deliver(supplier: Supplier, edit tx: Tx, id: Int, new: NewGoods) -> Created<E
   Created(entry)
 }
 
+type Label = Text where 1 <= it.char_count() <= 100
+
+// An inspection releases no goods, and a locker that's left empty needs no new seal.
+data Unsealing is Json { locker: Label, new_seal: Label?, goods: Goods, note: Note = "" }
+
+fn unseal(officer: Officer, edit tx: Tx, id: Int, new: Unsealing) -> Created<Entry> {
+  visit = visits.find_open(officer.as_party(), edit tx, id)
+  Unsealing { locker, new_seal, goods, note } = new
+  draft = Draft { kind: :unsealing, status: :accepted, visit_id: id, locker, new_seal, note }
+  entry = record(officer.user, edit tx, draft, goods)
+
+  accrued = statements.accrual(officer.as_party(), edit tx, visit)
+  ledger.post(edit tx, id, entry.amounts, (books, amount) => {
+    books.with_released(amount.quantity, accrued.planned(amount.category_id))
+  })
+
+  Created(entry)
+}
+
 // Adds an entry to the journal. If it's accepted, the caller has to post it to the books.
 fn record(user: User, edit tx: Tx, draft: Draft, goods: Goods) -> Entry {
-  if goods.is_empty() {
+  if goods.is_empty() and draft.kind != :unsealing {
     fail error.bad_request("goods can't be empty", code: "no_goods")
   }
 
@@ -92,8 +122,9 @@ fn record(user: User, edit tx: Tx, draft: Draft, goods: Goods) -> Entry {
   }
 
   entry = row.required(tx.execute_one<Entry>("""
-    insert into {entries} (kind, status, visit_id, note, recorded_by)
-    values ({draft.kind}, {draft.status}, {draft.visit_id}, {draft.note}, {user.id})
+    insert into {entries} (kind, status, visit_id, locker, new_seal, note, recorded_by)
+    values ({draft.kind}, {draft.status}, {draft.visit_id}, {draft.locker}, {draft.new_seal},
+      {draft.note}, {user.id})
     returning *
     """))
   rows = amounts.map(amount => AmountRow { entry_id: entry.id.value, amount })

@@ -1,8 +1,11 @@
 import keys { KeyChecks }
+import tasks
 import server/scenarios
 import server/test_db
 import ./stock
-import ./harbour { admin, arrive, cigars, enrol, goods, line, refusal, wine, with_categories }
+import ./harbour {
+  admin, arrive, cigars, enrol, goods, line, person, refusal, wine, with_categories,
+}
 
 with scenarios
 with Keys, KeyChecks = harbour.test_keys()
@@ -94,5 +97,38 @@ test "a retry doesn't deliver twice, even if a reply is lost" {
     _ = simulate(only: [:lost_reply], () => sam.post("{tern.path}/deliveries", body))
     expect sam.post("{tern.path}/deliveries", body).status() == 201
     expect sealed(tern.id) == 20
+  })
+}
+
+test "an officer releases up to the allowance, and no more than is under seal" {
+  with_categories(() => {
+    tern = arrive("Tern")
+    _ = tern.declare([line(wine, 9_000), line(cigars, 4)])
+    _ = tern.board(person("ann"))
+
+    body = goods([line(wine, 3_000)]).put("locker", "aft").put("new_seal", "S-77").finish()
+    expect tern.captain.post("{tern.path}/unsealings", body).status() == 403
+    expect admin().post("{tern.path}/unsealings", body).text_at("new_seal") == "S-77"
+
+    expect refusal(tern.unseal([line(wine, 2_000), line(wine, 1)])) == "409 over_allowance"
+    expect refusal(tern.unseal([line(wine, 2_000), line(cigars, 5)])) == "409 not_under_seal"
+    expect tern.figure("may_release") == 2_000 and tern.figure("should_remain") == 6_000
+    expect tern.unseal([line(wine, 2_000), line(cigars, 4)]).status() == 201
+
+    // An earlier departure leaves the yacht overdrawn, but its locker can still be inspected.
+    _ = tern.depart_on("2027-03-02")
+    expect tern.figure("may_release") == 0
+    expect tern.unseal([]).status() == 201
+  })
+}
+
+test "officers who unseal at once share one allowance" {
+  with_categories(() => {
+    tern = arrive("Tern")
+    _ = tern.declare([line(wine, 9_000)])
+    _ = tern.board(person("ann"))
+    statuses = tasks.map_index(4, _ => tern.unseal([line(wine, 2_000)]).status())
+    expect statuses.sorted() == [201, 201, 409, 409]
+    expect sealed(tern.id) == 5_000
   })
 }

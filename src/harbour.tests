@@ -119,3 +119,7 @@ pub fn Yacht.declare(self, lines: List<Packs>) -> Reply {
 pub fn Yacht.figure(self, field: Str) -> Int {
   @captain.get("{@path}/statement").int_at("lines.0.{field}")
 }
+
+pub fn Yacht.unseal(self, lines: List<Packs>) -> Reply {
+  admin().post("{@path}/unsealings", goods(lines).put("locker", "aft").finish())
+}

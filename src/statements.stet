@@ -8,7 +8,7 @@ import server/verbs { Verbs }
 import ./access { Party }
 import ./allowance { Presence }
 import ./calendar
-import ./categories
+import ./categories { Category }
 import ./ledger
 import ./stays
 import ./stock { Stock }
@@ -25,11 +25,37 @@ data Horizon is Json { earned_through: Date, allowance_through: Date }
 
 // A yacht that stays past its planned departure goes on earning until it's cleared.
 fn horizon_of(visit: Visit) -> Horizon {
-  last = if visit.is_cleared { visit.departs_on } else { max(visit.departs_on, calendar.today()) }
-  Horizon { earned_through: min(calendar.today(), last), allowance_through: last }
+  today = calendar.today()
+  last = if visit.is_cleared { visit.departs_on } else { max(visit.departs_on, today) }
+  Horizon { earned_through: min(today, last), allowance_through: last }
 }
 
-pub data Line is Json {
+// All that decides a visit's allowances.
+pub type Accrual { known: Map<Int, Category>, people: List<Presence>, horizon: Horizon }
+
+pub fn accrual(caller: Party, edit tx: Tx, visit: Visit) -> Accrual {
+  Accrual {
+    known: categories.load(edit tx),
+    people: stays.people(caller, edit tx, visit),
+    horizon: horizon_of(visit),
+  }
+}
+
+pub fn Accrual.category(self, id: Int) -> read Category {
+  @known.get(id) else panic("a category is never deleted")
+}
+
+// What the yacht's people have earned so far.
+pub fn Accrual.earned(self, category_id: Int) -> Int {
+  allowance.earned_by_all(@people, @category(category_id).rates, @horizon.earned_through)
+}
+
+// What they will have earned when it leaves, if nothing changes.
+pub fn Accrual.planned(self, category_id: Int) -> Int {
+  allowance.earned_by_all(@people, @category(category_id).rates, @horizon.allowance_through)
+}
+
+data Line is Json {
   category_id: Int,
   base_unit: BaseUnit,
   books: Stock,
@@ -39,31 +65,26 @@ pub data Line is Json {
   may_release: Int,
 }
 
-// Returns a line for each category that the yacht has had.
-pub fn lines(caller: Party, edit tx: Tx, visit: Visit) -> List<Line> {
-  (known, people) = (categories.load(edit tx), stays.people(caller, edit tx, visit))
-  horizon = horizon_of(visit)
-  ledger.load(edit tx, visit.id.value).map((category_id, books) => {
-    category = known.get(category_id) else panic("stock has a category")
-    planned = allowance.earned_by_all(people, category.rates, horizon.allowance_through)
-    Line {
-      category_id,
-      base_unit: category.base_unit,
-      books,
-      should_remain: books.sealed(),
-      earned: allowance.earned_by_all(people, category.rates, horizon.earned_through),
-      allowance: planned,
-      may_release: books.may_release(planned),
-    }
-  })
-}
-
 data Report<T> { days: format.Flat<Horizon>, lines: List<T> }
 Report<T: Json> is Json
 
 fn show_statement(caller: Party, edit tx: Tx, id: Int) -> Report<Line> {
   visit = visits.find_open(caller, edit tx, id)
-  Report { days: format.Flat(horizon_of(visit)), lines: lines(caller, edit tx, visit) }
+  accrued = accrual(caller, edit tx, visit)
+  lines = ledger.load(edit tx, id).map((category_id, books) => {
+    planned = accrued.planned(category_id)
+    Line {
+      category_id,
+      base_unit: accrued.category(category_id).base_unit,
+      books,
+      should_remain: books.sealed(),
+      earned: accrued.earned(category_id),
+      allowance: planned,
+      may_release: books.may_release(planned),
+    }
+  })
+
+  Report { days: format.Flat(accrued.horizon), lines }
 }
 
 data Earnings is Json { category_id: Int, base_unit: BaseUnit, earned: Int, allowance: Int }
