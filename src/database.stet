@@ -143,5 +143,12 @@ pub Migrations is db.Schema {
           add check ((kind = 'unsealing') = (locker is not null))
         """,
     ),
+    db.step(
+      "add_decisions",
+      """
+        alter table entry add decided_by bigint references account, add decided_at timestamptz;
+        create index pending_entry on entry (id) where status = 'pending'
+        """,
+    ),
   ]
 }

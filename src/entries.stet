@@ -20,21 +20,22 @@ pub fn add_routes(edit router: http.Router<Text>) {
   router.change("POST /visits/:id/declarations", declare)
   router.change("POST /visits/:id/deliveries", deliver)
   router.change("POST /visits/:id/unsealings", unseal)
+  router.change("POST /visits/:id/losses", report_loss)
   router.query("GET /entries", list_entries)
 }
 
 // Each account has its own quota, so that nobody can use up an officer's or a captain's.
 const max_entries_each = 2_000
 
-type Kind = declaration | delivery | unsealing
-Kind is Json
-Kind is Row
+pub type Kind = declaration | delivery | unsealing | loss
+pub Kind is Json
+pub Kind is Row
 
-type Status = accepted
-Status is Json
-Status is Row
+pub type Status = pending | accepted | rejected
+pub Status is Json
+pub Status is Row
 
-data Entry is Json {
+pub data Entry is Json {
   id: Id<Entries>,
   kind: Kind,
   status: Status,
@@ -44,11 +45,13 @@ data Entry is Json {
   note: Text,
   recorded_by: Int,
   recorded_at: Moment,
+  decided_by: Int?,
+  decided_at: Moment?,
   amounts: List<Amount> = [],
 }
 
-Entry is Row { skip amounts }
-Entry is row_ids.Searchable
+pub Entry is Row { skip amounts }
+pub Entry is row_ids.Searchable
 
 data AmountRow is Row { entry_id: Int, amount: Amount }
 
@@ -102,6 +105,12 @@ fn unseal(officer: Officer, edit tx: Tx, id: Int, new: Unsealing) -> Created<Ent
   Created(entry)
 }
 
+fn report_loss(caller: Party, edit tx: Tx, id: Int, new: NewGoods) -> Created<Entry> {
+  _ = visits.find_open(caller, edit tx, id)
+  draft = Draft { kind: :loss, status: :pending, visit_id: id, note: new.note }
+  Created(record(caller.user, edit tx, draft, new.goods))
+}
+
 // Adds an entry to the journal. If it's accepted, the caller has to post it to the books.
 fn record(user: User, edit tx: Tx, draft: Draft, goods: Goods) -> Entry {
   if goods.is_empty() and draft.kind != :unsealing {
@@ -133,6 +142,12 @@ fn record(user: User, edit tx: Tx, draft: Draft, goods: Goods) -> Entry {
 }
 
 // ## Reading
+
+pub fn find(user: User, edit tx: Tx, id: Int) -> Entry {
+  var found = [error.found(tx.find<Entry>(access.entries(user), id))]
+  fill_amounts(user, edit tx, edit found)
+  found[0]
+}
 
 data Filter is http.Query { visit_id: Int?, status: Status? }
 

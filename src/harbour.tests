@@ -123,3 +123,11 @@ pub fn Yacht.figure(self, field: Str) -> Int {
 pub fn Yacht.unseal(self, lines: List<Packs>) -> Reply {
   admin().post("{@path}/unsealings", goods(lines).put("locker", "aft").finish())
 }
+
+// Returns the pending entry's id.
+pub fn Yacht.report_loss(self, lines: List<Packs>) -> Int {
+  @captain.post("{@path}/losses", goods(lines).finish()).int_at("id")
+}
+
+// Has an officer accept, reject or void an entry.
+pub fn rule_on(id: Int, verb: Str) -> Reply { admin().post("/entries/{id}/{verb}", "") }

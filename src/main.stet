@@ -14,6 +14,7 @@ import ./access { Role }
 import ./accounts
 import ./categories
 import ./database
+import ./decisions
 import ./statements
 import ./entries
 import ./stays
@@ -26,6 +27,7 @@ fn add_routes(edit router: http.Router<Text>) {
   stays.add_routes(edit router)
   entries.add_routes(edit router)
   statements.add_routes(edit router)
+  decisions.add_routes(edit router)
   router.health("/healthz", () => true)
 }
 
