@@ -150,5 +150,16 @@ pub Migrations is db.Schema {
         create index pending_entry on entry (id) where status = 'pending'
         """,
     ),
+    db_rules.always(
+      "transfers_arrive_whole",
+      "stock",
+      """
+        transferred_in = (
+          select coalesce(sum(amount.quantity), 0)
+          from entry join entry_amount amount on amount.entry_id = entry.id
+          where entry.to_visit_id = stock.visit_id and amount.category_id = stock.category_id
+            and entry.status = 'accepted')
+        """,
+    ),
   ]
 }

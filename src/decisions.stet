@@ -1,4 +1,5 @@
-// What becomes of an entry after it's recorded. A loss counts only once an officer accepts it.
+// What becomes of an entry after it's recorded. A loss or a transfer counts only once an officer
+// accepts it.
 import error
 import server/db { Tx }
 import server/http
@@ -14,14 +15,22 @@ pub fn add_routes(edit router: http.Router<Text>) {
 
 fn accept(officer: Officer, edit tx: Tx, id: Int) -> Entry {
   entry = decide(officer.user, edit tx, id, :accepted)
-  ledger.post(edit tx, entry.visit_id, entry.amounts, (books, amount) => {
-    books.with_lost(amount.quantity)
-  })
+  match entry.kind {
+    :transfer => ledger.transfer(edit tx, entry.visit_id, receiver_of(entry), entry.amounts)
+    :loss => ledger.post(edit tx, entry.visit_id, entry.amounts, (books, amount) => {
+      books.with_lost(amount.quantity)
+    })
+    :declaration | :delivery | :unsealing => panic("only losses and transfers are ever pending")
+  }
 
   entry
 }
 
-// A captain may use this too, to withdraw a request.
+fn receiver_of(transfer: Entry) -> Int {
+  transfer.to_visit_id else panic("a transfer has a receiver")
+}
+
+// A captain may use this too, to withdraw a request or to decline a transfer.
 fn reject(caller: Party, edit tx: Tx, id: Int) -> Entry {
   decide(caller.user, edit tx, id, :rejected)
 }

@@ -1,4 +1,5 @@
 import keys { KeyChecks }
+import tasks
 import server/scenarios
 import ./harbour { admin, arrive, line, refusal, rule_on, wine, with_categories }
 
@@ -32,5 +33,42 @@ test "a loss of more than is under seal can only be rejected or withdrawn" {
     expect tern.captain.post("/entries/{id}/reject", "").text_at("status") == "rejected"
     expect refusal(rule_on(id, "accept")) == "409 not_pending"
     expect tern.figure("should_remain") == 500
+  })
+}
+
+test "a transfer moves stores once, when an officer accepts it" {
+  with_categories(() => {
+    (tern, skua, auk) = (arrive("Tern"), arrive("Skua"), arrive("Auk"))
+    _ = tern.declare([line(wine, 9_000)])
+    expect refusal(tern.send(tern.id, [line(wine, 1)])) == "400 same_yacht"
+    expect tern.send(99, [line(wine, 1)]).status() == 404
+
+    id = tern.send(skua.id, [line(wine, 3_000)]).int_at("id")
+    expect tern.figure("should_remain") == 9_000
+    expect skua.captain.get("/entries?visit_id={skua.id}").int_at("items.0.amounts.0.quantity")
+      == 3_000
+    expect auk.captain.get("/entries").int_at("items.size") == 0
+    expect skua.captain.post("/entries/{id}/accept", "").status() == 403
+
+    statuses = tasks.map_index(3, _ => rule_on(id, "accept").status())
+    expect statuses.sorted() == [200, 409, 409]
+    expect tern.figure("should_remain") == 6_000 and skua.figure("should_remain") == 3_000
+    expect tern.figure("books.released") == 0 and skua.figure("books.transferred_in") == 3_000
+  })
+}
+
+test "stores that are promised to two yachts at once reach one of them" {
+  with_categories(() => {
+    (tern, others) = (arrive("Tern"), [arrive("Skua"), arrive("Auk")])
+    _ = tern.declare([line(wine, 900)])
+    ids = others.map(other => tern.send(other.id, [line(wine, 600)]).int_at("id"))
+    statuses = tasks.map_index(2, at => rule_on(ids[at], "accept").status())
+    expect statuses.sorted() == [200, 409]
+    expect tern.figure("should_remain") == 300
+
+    // The yacht that got nothing can decline what's still pending.
+    at = if statuses[0] == 409 { 0 } else { 1 }
+    expect others[at].captain.post("/entries/{ids[at]}/reject", "").status() == 200
+    expect others[at].captain.get("{others[at].path}/statement").int_at("lines.size") == 0
   })
 }

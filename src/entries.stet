@@ -21,13 +21,14 @@ pub fn add_routes(edit router: http.Router<Text>) {
   router.change("POST /visits/:id/deliveries", deliver)
   router.change("POST /visits/:id/unsealings", unseal)
   router.change("POST /visits/:id/losses", report_loss)
+  router.change("POST /visits/:id/transfers", request_transfer)
   router.query("GET /entries", list_entries)
 }
 
 // Each account has its own quota, so that nobody can use up an officer's or a captain's.
 const max_entries_each = 2_000
 
-pub type Kind = declaration | delivery | unsealing | loss
+pub type Kind = declaration | delivery | unsealing | loss | transfer
 pub Kind is Json
 pub Kind is Row
 
@@ -40,6 +41,7 @@ pub data Entry is Json {
   kind: Kind,
   status: Status,
   visit_id: Int,
+  to_visit_id: Int?,  // A transfer is one entry, which both yachts share.
   locker: Text?,
   new_seal: Text?,
   note: Text,
@@ -65,6 +67,7 @@ data Draft {
   kind: Kind,
   status: Status,
   visit_id: Int,
+  to_visit_id: Int? = none,
   locker: Text? = none,
   new_seal: Text? = none,
   note: Text,
@@ -111,6 +114,21 @@ fn report_loss(caller: Party, edit tx: Tx, id: Int, new: NewGoods) -> Created<En
   Created(record(caller.user, edit tx, draft, new.goods))
 }
 
+data NewTransfer is Json { to_visit_id: Int, goods: Goods, note: Note = "" }
+
+// The stores pass between sealed lockers, so nothing moves until an officer accepts the request.
+fn request_transfer(caller: Party, edit tx: Tx, id: Int, new: NewTransfer) -> Created<Entry> {
+  NewTransfer { to_visit_id, goods, note } = new
+  _ = visits.find_open(caller, edit tx, id)
+  visits.check_in_port(edit tx, to_visit_id)
+  if to_visit_id == id {
+    fail error.bad_request("a transfer has to be to another yacht", code: "same_yacht")
+  }
+
+  draft = Draft { kind: :transfer, status: :pending, visit_id: id, to_visit_id, note }
+  Created(record(caller.user, edit tx, draft, goods))
+}
+
 // Adds an entry to the journal. If it's accepted, the caller has to post it to the books.
 fn record(user: User, edit tx: Tx, draft: Draft, goods: Goods) -> Entry {
   if goods.is_empty() and draft.kind != :unsealing {
@@ -131,9 +149,9 @@ fn record(user: User, edit tx: Tx, draft: Draft, goods: Goods) -> Entry {
   }
 
   entry = row.required(tx.execute_one<Entry>("""
-    insert into {entries} (kind, status, visit_id, locker, new_seal, note, recorded_by)
-    values ({draft.kind}, {draft.status}, {draft.visit_id}, {draft.locker}, {draft.new_seal},
-      {draft.note}, {user.id})
+    insert into {entries} (kind, status, visit_id, to_visit_id, locker, new_seal, note, recorded_by)
+    values ({draft.kind}, {draft.status}, {draft.visit_id}, {draft.to_visit_id}, {draft.locker},
+      {draft.new_seal}, {draft.note}, {user.id})
     returning *
     """))
   rows = amounts.map(amount => AmountRow { entry_id: entry.id.value, amount })
@@ -153,7 +171,10 @@ data Filter is http.Query { visit_id: Int?, status: Status? }
 
 fn list_entries(user: User, edit tx: Tx, filter: Filter, paging: owned.Wanted<100>) -> Page<Entry> {
   var entries = access.entries(user)
-  if filter.visit_id is some(id) { entries = entries.where("visit_id = {id}") }
+  if filter.visit_id is some(id) {
+    entries = entries.where_any(["visit_id = {id}", "to_visit_id = {id}"])
+  }
+
   if filter.status is some(status) { entries = entries.where("status = {status}") }
 
   var page = tx.page<Entry>(entries, "id", paging.page())

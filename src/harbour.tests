@@ -131,3 +131,7 @@ pub fn Yacht.report_loss(self, lines: List<Packs>) -> Int {
 
 // Has an officer accept, reject or void an entry.
 pub fn rule_on(id: Int, verb: Str) -> Reply { admin().post("/entries/{id}/{verb}", "") }
+
+pub fn Yacht.send(self, to_visit_id: Int, lines: List<Packs>) -> Reply {
+  @captain.post("{@path}/transfers", goods(lines).put("to_visit_id", to_visit_id).finish())
+}

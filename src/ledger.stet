@@ -33,6 +33,23 @@ pub fn post(
   }
 }
 
+// Moves each amount from one visit's books to another's.
+pub fn transfer(edit tx: Tx, from_id: Int, to_id: Int, amounts: [Amount]) {
+  require from_id != to_id
+
+  (sender, receiver) = (load(edit tx, from_id), load(edit tx, to_id))
+  for amount in amounts {
+    id = amount.category_id
+    (from, to) = (sender.get(id) else stock.empty, receiver.get(id) else stock.empty)
+    (from_after, to_after) = stock.transfer(from, to, amount.quantity) catch refusal {
+      fail explain(refusal, id)
+    }
+
+    save(edit tx, from_id, id, from_after)
+    save(edit tx, to_id, id, to_after)
+  }
+}
+
 fn save(edit tx: Tx, visit_id: Int, category_id: Int, books: Stock) {
   tx.execute("""
     insert into {access.all_stock()}
