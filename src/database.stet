@@ -161,5 +161,9 @@ pub Migrations is db.Schema {
             and entry.status = 'accepted')
         """,
     ),
+    db.step(
+      "add_voids",
+      "alter table entry add voided_by bigint references account, add voided_at timestamptz",
+    ),
   ]
 }

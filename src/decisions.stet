@@ -1,5 +1,5 @@
 // What becomes of an entry after it's recorded. A loss or a transfer counts only once an officer
-// accepts it.
+// accepts it, and an officer can void any accepted entry that was a mistake.
 import error
 import server/db { Tx }
 import server/http
@@ -7,16 +7,19 @@ import server/verbs { Verbs }
 import ./access { Officer, Party, User }
 import ./entries { Entry, Status }
 import ./ledger
+import ./visits
 
 pub fn add_routes(edit router: http.Router<Text>) {
   router.change("POST /entries/:id/accept", accept)
   router.change("POST /entries/:id/reject", reject)
+  router.change("POST /entries/:id/void", void)
 }
 
 fn accept(officer: Officer, edit tx: Tx, id: Int) -> Entry {
   entry = decide(officer.user, edit tx, id, :accepted)
   match entry.kind {
-    :transfer => ledger.transfer(edit tx, entry.visit_id, receiver_of(entry), entry.amounts)
+    :transfer =>
+      ledger.transfer(edit tx, entry.visit_id, receiver_of(entry), entry.amounts, :forward)
     :loss => ledger.post(edit tx, entry.visit_id, entry.amounts, (books, amount) => {
       books.with_lost(amount.quantity)
     })
@@ -46,4 +49,32 @@ fn decide(user: User, edit tx: Tx, id: Int, status: Status) -> Entry {
     where id = {id}
     """)
   entries.find(user, edit tx, id)
+}
+
+// The entry stays in the journal. This is refused if the stores that it brought have since gone.
+fn void(officer: Officer, edit tx: Tx, id: Int) -> Entry {
+  entry = entries.find(officer.user, edit tx, id)
+  if entry.status != :accepted {
+    fail error.conflict("the entry is {entry.status}, and not accepted", code: "not_accepted")
+  }
+
+  _ = visits.find_open(officer.as_party(), edit tx, entry.visit_id)
+  if entry.to_visit_id is some(to_id) {
+    _ = visits.find_open(officer.as_party(), edit tx, to_id)
+    ledger.transfer(edit tx, entry.visit_id, to_id, entry.amounts, :back)
+  } else {
+    ledger.post(edit tx, entry.visit_id, entry.amounts, (books, amount) => match entry.kind {
+      :declaration => books.with_declared(-amount.quantity)
+      :delivery => books.with_delivered(-amount.quantity)
+      :unsealing => books.with_released(-amount.quantity, allowance: 0)
+      :loss => books.with_lost(-amount.quantity)
+      :transfer => panic("a transfer has a receiver")
+    })
+  }
+
+  tx.must_change("""
+    update {access.entries(officer.user)}
+    set status = 'voided', voided_by = {officer.user.id}, voided_at = now() where id = {id}
+    """)
+  entries.find(officer.user, edit tx, id)
 }

@@ -1,7 +1,9 @@
 import keys { KeyChecks }
 import tasks
 import server/scenarios
-import ./harbour { admin, arrive, line, refusal, rule_on, wine, with_categories }
+import ./harbour {
+  admin, arrive, enrol, goods, line, person, refusal, rule_on, wine, with_categories,
+}
 
 with scenarios
 with Keys, KeyChecks = harbour.test_keys()
@@ -70,5 +72,38 @@ test "stores that are promised to two yachts at once reach one of them" {
     at = if statuses[0] == 409 { 0 } else { 1 }
     expect others[at].captain.post("/entries/{ids[at]}/reject", "").status() == 200
     expect others[at].captain.get("{others[at].path}/statement").int_at("lines.size") == 0
+  })
+}
+
+test "an officer voids each kind of entry, unless its stores have since gone" {
+  with_categories(() => {
+    (tern, skua, sam) = (arrive("Tern"), arrive("Skua"), enrol("sam", "supplier").client)
+    _ = skua.board(person("ann"))
+    declared = tern.declare([line(wine, 100)]).int_at("id")
+    delivered = sam.post("{tern.path}/deliveries", goods([line(wine, 20)]).finish()).int_at("id")
+    sent = tern.send(skua.id, [line(wine, 50)]).int_at("id")
+    expect refusal(rule_on(sent, "void")) == "409 not_accepted"
+    _ = rule_on(sent, "accept")
+    lost = tern.report_loss([line(wine, 5)])
+    _ = rule_on(lost, "accept")
+    released = skua.unseal([line(wine, 1)]).int_at("id")
+
+    expect tern.captain.post("/entries/{declared}/void", "").status() == 403
+    expect refusal(rule_on(declared, "void")) == "409 not_under_seal"
+    expect refusal(rule_on(sent, "void")) == "409 not_under_seal"
+
+    for (id, on_tern, on_skua) in [
+      (released, 65, 50),
+      (sent, 115, 0),
+      (lost, 120, 0),
+      (delivered, 100, 0),
+      (declared, 0, 0),
+    ] {
+      expect rule_on(id, "void").int_at("voided_by") == 1
+      expect refusal(rule_on(id, "void")) == "409 not_accepted"
+      expect tern.figure("should_remain") == on_tern and skua.figure("should_remain") == on_skua
+    }
+
+    expect admin().get("/entries?status=voided").int_at("items.size") == 5
   })
 }

@@ -32,7 +32,7 @@ pub type Kind = declaration | delivery | unsealing | loss | transfer
 pub Kind is Json
 pub Kind is Row
 
-pub type Status = pending | accepted | rejected
+pub type Status = pending | accepted | rejected | voided
 pub Status is Json
 pub Status is Row
 
@@ -49,6 +49,8 @@ pub data Entry is Json {
   recorded_at: Moment,
   decided_by: Int?,
   decided_at: Moment?,
+  voided_by: Int?,
+  voided_at: Moment?,
   amounts: List<Amount> = [],
 }
 

@@ -33,15 +33,18 @@ pub fn post(
   }
 }
 
-// Moves each amount from one visit's books to another's.
-pub fn transfer(edit tx: Tx, from_id: Int, to_id: Int, amounts: [Amount]) {
+pub type Direction = forward | back
+
+// Moves each amount from one visit's books to another's, or takes that move back.
+pub fn transfer(edit tx: Tx, from_id: Int, to_id: Int, amounts: [Amount], direction: Direction) {
   require from_id != to_id
 
   (sender, receiver) = (load(edit tx, from_id), load(edit tx, to_id))
   for amount in amounts {
     id = amount.category_id
     (from, to) = (sender.get(id) else stock.empty, receiver.get(id) else stock.empty)
-    (from_after, to_after) = stock.transfer(from, to, amount.quantity) catch refusal {
+    change = if direction is :back { -amount.quantity } else { amount.quantity }
+    (from_after, to_after) = stock.transfer(from, to, change) catch refusal {
       fail explain(refusal, id)
     }
 
