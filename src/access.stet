@@ -221,3 +221,16 @@ Stocks is tables.Shared { name = "stock" }
 // Every yacht's, since a delivery or a transfer changes books that its author can't see.
 // package.stet lets only ledger.stet call this.
 pub fn all_stock() -> sql.Writable<Stocks, sql.Everyone> { Stocks.rows() }
+
+// ## Clearances
+
+pub type Assessments {}
+Assessments is tables.Shared { name = "assessment" }
+
+pub fn assessments(caller: Party) -> sql.Rows<Assessments> {
+  Assessments.rows().where("visit_id in (select visit.id from {visits(caller)})").read_only()
+}
+
+pub fn editable_assessments(_: Officer) -> sql.Writable<Assessments, sql.Everyone> {
+  Assessments.rows()
+}

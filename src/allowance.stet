@@ -20,6 +20,11 @@ pub data Terms is Json, Row { crew: Daily, guest: Daily, child: Daily, duty_per_
 // A row of a category's table, which is in force until a later one starts.
 pub data Rate is Json, Row { starts_on: Date, terms: Terms }
 
+// Returns the rate that's in force on a day, from a table that's in order of date.
+pub fn in_force(rates: [Rate], day: Date) -> read Rate? {
+  rates.last_where(rate => rate.starts_on <= day)
+}
+
 // The days that a person is aboard. With no last day, they stay until the yacht leaves.
 pub data Presence is Row { capacity: Capacity, first_day: Date, last_day: Date? }
 

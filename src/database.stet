@@ -165,5 +165,25 @@ pub Migrations is db.Schema {
       "add_voids",
       "alter table entry add voided_by bigint references account, add voided_at timestamptz",
     ),
+    db.step(
+      "create_assessment",
+      """
+        alter table visit add cleared_by bigint references account,
+          add check (is_cleared = (cleared_by is not null));
+
+        create table assessment (
+          visit_id bigint not null references visit,
+          category_id bigint not null references category,
+          should_remain bigint not null,
+          counted bigint not null,
+          gap bigint not null,
+          earned bigint not null,
+          may_release bigint not null,
+          dutiable bigint not null,
+          duty_per_1000 numeric(8, 2) not null,
+          duty numeric(17, 2) not null,
+          primary key (visit_id, category_id))
+        """,
+    ),
   ]
 }

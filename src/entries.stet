@@ -169,6 +169,14 @@ pub fn find(user: User, edit tx: Tx, id: Int) -> Entry {
   found[0]
 }
 
+pub fn has_pending(user: User, edit tx: Tx, visit_id: Int) -> Bool {
+  first = tx.one<Int>("""
+    select id from {access.entries(user)}
+    where status = 'pending' and (visit_id = {visit_id} or to_visit_id = {visit_id}) limit 1
+    """)
+  first is not none
+}
+
 data Filter is http.Query { visit_id: Int?, status: Status? }
 
 fn list_entries(user: User, edit tx: Tx, filter: Filter, paging: owned.Wanted<100>) -> Page<Entry> {

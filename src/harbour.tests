@@ -135,3 +135,9 @@ pub fn rule_on(id: Int, verb: Str) -> Reply { admin().post("/entries/{id}/{verb}
 pub fn Yacht.send(self, to_visit_id: Int, lines: List<Packs>) -> Reply {
   @captain.post("{@path}/transfers", goods(lines).put("to_visit_id", to_visit_id).finish())
 }
+
+pub fn count(lines: List<Packs>) -> json.Writer { json.object().put("counted", lines) }
+
+pub fn Yacht.clear(self, take counted: json.Writer) -> Reply {
+  admin().post("{@path}/clearance", counted.finish())
+}

@@ -14,6 +14,7 @@ import ./access { Role }
 import ./accounts
 import ./categories
 import ./database
+import ./clearances
 import ./decisions
 import ./statements
 import ./entries
@@ -28,6 +29,7 @@ fn add_routes(edit router: http.Router<Text>) {
   entries.add_routes(edit router)
   statements.add_routes(edit router)
   decisions.add_routes(edit router)
+  clearances.add_routes(edit router)
   router.health("/healthz", () => true)
 }
 

@@ -176,3 +176,12 @@ fn transfer(officer: Officer, edit tx: Tx, id: Int, move: Transfer) -> Created<S
     last_day: stay.last_day,
   }))
 }
+
+// Ends a visit's stays at its departure, which frees its people to earn elsewhere afterward.
+pub fn end_all(officer: Officer, edit tx: Tx, visit_id: Int, departs_on: Date) {
+  stays = access.stays(officer.as_party()).where("visit_id = {visit_id}")
+  tx.execute("delete from {stays} where first_day > {departs_on}")
+  tx.execute(
+    "update {stays} set last_day = {departs_on} where last_day is null or last_day > {departs_on}"
+  )
+}

@@ -29,6 +29,7 @@ pub data Visit is Json, Row {
   arrived_on: Date,
   departs_on: Date,  // A plan, until the yacht is cleared.
   is_cleared: Bool,
+  cleared_by: Int?,
 }
 
 pub Visit is row_ids.Searchable { skip registration }

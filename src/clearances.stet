@@ -1,0 +1,119 @@
+// Departure: an officer counts the lockers, the duty is assessed, and the visit is closed for good.
+import error
+import format
+import json { Json }
+import sql { Row }
+import time { Date }
+import server/db { Tx }
+import server/http { Created }
+import server/verbs { Verbs }
+import ./access { Officer, Party }
+import ./allowance { Money }
+import ./calendar { Day }
+import ./categories
+import ./duty { Assessment }
+import ./entries
+import ./ledger
+import ./packs { Goods }
+import ./statements
+import ./stays
+import ./stock { Stock }
+import ./units { BaseUnit }
+import ./visits { Visit }
+
+pub fn add_routes(edit router: http.Router<Text>) {
+  router.change("POST /visits/:id/clearance", clear)
+  router.query("GET /visits/:id/clearance", show_clearance)
+}
+
+data Count is Json { counted: Goods, departs_on: Day? }
+
+data Assessed is Row { visit_id: Int, category_id: Int, assessment: Assessment }
+
+fn clear(officer: Officer, edit tx: Tx, id: Int, count: Count) -> Created<Report> {
+  caller = officer.as_party()
+  visit = visits.find_open(caller, edit tx, id)
+  cleared = as_cleared(visit, count)
+  if cleared.departs_on > calendar.today() {
+    fail error.bad_request("a yacht can't be cleared for a later day", code: "bad_dates")
+  }
+
+  // Otherwise a captain could be charged for a loss that nobody had looked at.
+  if entries.has_pending(officer.user, edit tx, id) {
+    fail error.conflict("a loss or a transfer is still pending", code: "pending_entries")
+  }
+
+  assessed = assess(caller, edit tx, cleared, count.counted)
+  _ = tx.insert_all(access.editable_assessments(officer), assessed)
+  stays.end_all(officer, edit tx, id, cleared.departs_on)
+  tx.save(access.visits(caller), visit, Visit { ..cleared, cleared_by: officer.user.id })
+  Created(report(edit tx, cleared, assessed))
+}
+
+fn as_cleared(visit: Visit, count: Count) -> Visit {
+  departs_on = count.departs_on else calendar.today()
+  if departs_on < visit.arrived_on {
+    fail error.bad_request("a yacht can't leave before it arrived", code: "bad_dates")
+  }
+
+  Visit { ..visit, departs_on, is_cleared: true }
+}
+
+// Assesses each category that's in the books or in the count.
+fn assess(caller: Party, edit tx: Tx, cleared: Visit, goods: Goods) -> List<Assessed> {
+  visit_id = cleared.id.value
+  amounts = packs.add_up(goods, categories.load(edit tx))
+  counts = Map.of(amounts, amount => (amount.category_id, amount.quantity))
+  all_books = ledger.load(edit tx, visit_id)
+  accrued = statements.accrual(caller, edit tx, cleared)
+
+  Set.of(all_books.keys() + counts.keys()).keys().sorted().map(category_id => {
+    books = all_books.get(category_id) else stock.empty
+
+    // A line that was forgotten mustn't be taken for an empty locker, or for a full one.
+    if books.sealed() > 0 and not counts.has(category_id) {
+      fail error.bad_request("category {category_id} has to be counted", code: "not_counted")
+    }
+
+    rate = allowance.in_force(accrued.category(category_id).rates, cleared.departs_on)
+      else panic("a category's first rate starts before any visit")
+    counted = counts.get(category_id) else 0
+    assessment = duty.assess(books, counted, accrued.planned(category_id), rate.terms.duty_per_1000)
+    Assessed { visit_id, category_id, assessment }
+  })
+}
+
+// ## The report
+
+data Line is Json {
+  category_id: Int,
+  base_unit: BaseUnit,
+  books: Stock,
+  assessment: format.Flat<Assessment>,
+}
+
+data Report is Json { visit_id: Int, departs_on: Date, lines: List<Line>, duty: Money }
+
+fn report(edit tx: Tx, cleared: Visit, assessed: [Assessed]) -> Report {
+  (known, all_books) = (categories.load(edit tx), ledger.load(edit tx, cleared.id.value))
+  Report {
+    visit_id: cleared.id.value,
+    departs_on: cleared.departs_on,
+    lines: assessed.map(line => Line {
+      category_id: line.category_id,
+      base_unit: (known.get(line.category_id) else panic("a category is never deleted")).base_unit,
+      books: all_books.get(line.category_id) else stock.empty,
+      assessment: format.Flat(line.assessment),
+    }),
+    duty: assessed.sum(line => line.assessment.duty),
+  }
+}
+
+fn show_clearance(caller: Party, edit tx: Tx, id: Int) -> Report {
+  visit = visits.find(caller, edit tx, id)
+  if not visit.is_cleared { fail error.not_found("the yacht hasn't been cleared") }
+  assessed = tx.all<Assessed>(
+    "select * from {access.assessments(caller)} where visit_id = {id} order by category_id"
+  )
+  report(edit tx, visit, assessed)
+}

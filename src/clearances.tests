@@ -1,0 +1,75 @@
+import keys { KeyChecks }
+import server/scenarios { day }
+import ./harbour {
+  admin, arrive, cigars, count, line, person, refusal, rule_on, skip, wine, with_categories,
+}
+
+with scenarios
+with Keys, KeyChecks = harbour.test_keys()
+
+test "a yacht that leaves early owes duty on what it didn't earn or lose" {
+  with_categories(() => {
+    tern = arrive("Tern")
+    _ = tern.declare([line(wine, 9_000), line(cigars, 50)])
+    _ = tern.board(person("ann"))
+    _ = tern.unseal([line(wine, 5_000)])
+    _ = rule_on(tern.report_loss([line(wine, 750)]), "accept")
+    for (starts_on, duty) in [("2027-03-04", 6), ("2027-03-05", 99)] {
+      terms = json.object().put("crew", 500).put("guest", 0).put("child", 0)
+      _ = admin()
+        .put("/categories/{wine}/rates/{starts_on}", terms.put("duty_per_1000", duty).finish())
+    }
+
+    skip(day * 3)
+    counted = count([line(wine, 3_000), line(cigars, 49)])
+    expect tern.captain.post("{tern.path}/clearance", counted.finish()).status() == 403
+    expect tern.captain.get("{tern.path}/clearance").status() == 404
+
+    cleared = tern.clear(counted)
+    fields = ["should_remain", "gap", "earned", "may_release", "dutiable"]
+    expect fields.map(field => cleared.int_at("lines.0.{field}")) == [3_250, 250, 2_000, 0, 3_250]
+    expect fields.map(field => cleared.int_at("lines.1.{field}")) == [50, 1, 4, 3, 0]
+    expect cleared.json_at("duty") == "19.50"
+
+    skip(day * 30)
+    expect tern.captain.get("{tern.path}/clearance").body == cleared.body
+    expect arrive("Skua", "2027-12-31").captain.get("{tern.path}/clearance").status() == 404
+  })
+}
+
+test "a clearance needs a full count, a possible day and nothing pending" {
+  with_categories(() => {
+    (tern, skua) = (arrive("Tern"), arrive("Skua"))
+    _ = tern.declare([line(wine, 900)])
+    expect refusal(tern.clear(count([]))) == "400 not_counted"
+    for bad_day in ["2027-02-28", "2027-03-02"] {
+      expect refusal(tern.clear(count([line(wine, 900)]).put("departs_on", bad_day)))
+        == "400 bad_dates"
+    }
+
+    sent = tern.send(skua.id, [line(wine, 900)]).int_at("id")
+    expect refusal(tern.clear(count([line(wine, 900)]))) == "409 pending_entries"
+    expect refusal(skua.clear(count([]))) == "409 pending_entries"
+
+    // What was transferred is untaxed on both yachts, and undeclared stores show as a surplus.
+    _ = rule_on(sent, "accept")
+    expect tern.clear(count([])).json_at("duty") == "0.00"
+    cleared = skua.clear(count([line(wine, 900), line(cigars, 5)]))
+    expect cleared.json_at("duty") == "0.00" and cleared.int_at("lines.1.gap") == -5
+  })
+}
+
+test "a clearance frees the yacht, and frees its people from the next day" {
+  with_categories(() => {
+    (tern, skua) = (arrive("Tern"), arrive("Skua"))
+    _ = tern.board(person("ann"))
+    _ = tern.board(person("bo").put("first_day", "2027-03-03"))
+    skip(day * 2)
+    expect tern.clear(count([]).put("departs_on", "2027-03-02")).status() == 201
+
+    earlier = person("ann").put("first_day", "2027-03-02").finish()
+    expect refusal(admin().post("{skua.path}/stays", earlier)) == "409 already_aboard"
+    expect skua.board(person("ann")).status() == 201 and skua.board(person("bo")).status() == 201
+    expect arrive("Tern").id == 3
+  })
+}
