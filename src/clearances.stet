@@ -24,6 +24,7 @@ import ./visits { Visit }
 pub fn add_routes(edit router: http.Router<Text>) {
   router.change("POST /visits/:id/clearance", clear)
   router.query("GET /visits/:id/clearance", show_clearance)
+  router.query("POST /visits/:id/clearance/preview", preview)
 }
 
 data Count is Json { counted: Goods, departs_on: Day? }
@@ -48,6 +49,13 @@ fn clear(officer: Officer, edit tx: Tx, id: Int, count: Count) -> Created<Report
   stays.end_all(officer, edit tx, id, cleared.departs_on)
   tx.save(access.visits(caller), visit, Visit { ..cleared, cleared_by: officer.user.id })
   Created(report(edit tx, cleared, assessed))
+}
+
+// Reports what a clearance would, on any day of departure, and saves nothing.
+fn preview(caller: Party, edit tx: Tx, id: Int, count: Count) -> Report {
+  cleared = as_cleared(visits.find_open(caller, edit tx, id), count)
+  assessed = assess(caller, edit tx, cleared, count.counted)
+  report(edit tx, cleared, assessed)
 }
 
 fn as_cleared(visit: Visit, count: Count) -> Visit {

@@ -73,3 +73,20 @@ test "a clearance frees the yacht, and frees its people from the next day" {
     expect arrive("Tern").id == 3
   })
 }
+
+test "a captain can see what leaving on a day would cost" {
+  with_categories(() => {
+    tern = arrive("Tern")
+    _ = tern.declare([line(wine, 9_000)])
+    _ = tern.board(person("ann"))
+    _ = tern.unseal([line(wine, 5_000)])
+
+    (path, counted) = ("{tern.path}/clearance/preview", count([line(wine, 4_000)]))
+    later = count([line(wine, 4_000)]).put("departs_on", "2027-03-09").finish()
+    expect tern.captain.post(path, later).json_at("duty") == "2.00"
+    today = tern.captain.post(path, counted.finish())
+    expect today.json_at("duty") == "18.00"
+    expect arrive("Skua").captain.post(path, later).status() == 404
+    expect tern.clear(counted).body == today.body
+  })
+}
