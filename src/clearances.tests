@@ -1,4 +1,5 @@
 import keys { KeyChecks }
+import tasks
 import server/scenarios { day }
 import ./harbour {
   admin, arrive, cigars, count, line, person, refusal, rule_on, skip, wine, with_categories,
@@ -88,5 +89,56 @@ test "a captain can see what leaving on a day would cost" {
     expect today.json_at("duty") == "18.00"
     expect arrive("Skua").captain.post(path, later).status() == 404
     expect tern.clear(counted).body == today.body
+  })
+}
+
+test "no route changes a yacht that has been cleared" {
+  with_categories(() => {
+    (tern, skua, sam) = (arrive("Tern"), arrive("Skua"), harbour.enrol("sam", "supplier").client)
+    (ann, bo) = (tern.board(person("ann")).int_at("id"), skua.board(person("bo")).int_at("id"))
+    declared = tern.declare([line(wine, 900)]).int_at("id")
+    _ = skua.declare([line(wine, 900)])
+    received = skua.send(tern.id, [line(wine, 100)]).int_at("id")
+    _ = rule_on(received, "accept")
+    cleared = tern.clear(count([line(wine, 0)]))
+
+    one = harbour.goods([line(wine, 1)]).finish()
+    for reply in [
+      tern.declare([line(wine, 1)]),
+      tern.unseal([]),
+      tern.send(skua.id, [line(wine, 1)]),
+      tern.captain.post("{tern.path}/losses", one),
+      tern.depart_on("2027-03-20"),
+      admin().put("{tern.path}/captain", `{"captain_id":3}`),
+      tern.board(person("cy")),
+      harbour.end_stay(admin(), ann, "2027-03-20"),
+      admin().delete("/stays/{ann}"),
+      admin().post("/stays/{ann}/transfer", json.object().put("to_visit_id", skua.id).finish()),
+      admin().post("/stays/{bo}/transfer", json.object().put("to_visit_id", tern.id).finish()),
+      rule_on(declared, "void"),
+      rule_on(received, "void"),
+      tern.clear(count([line(wine, 1_000)])),
+    ] {
+      expect refusal(reply) == "409 cleared"
+    }
+
+    expect sam.post("{tern.path}/deliveries", one).status() == 404
+    expect skua.send(tern.id, [line(wine, 1)]).status() == 404
+    expect tern.captain.get("{tern.path}/clearance").body == cleared.body
+  })
+}
+
+test "a delivery during a clearance is either assessed or refused" {
+  with_categories(() => {
+    (tern, sam) = (arrive("Tern"), harbour.enrol("sam", "supplier").client)
+    _ = tern.declare([line(wine, 1_000)])
+    body = harbour.goods([line(wine, 500)]).finish()
+    replies = simulate(only: [], () => tasks.map_index(2, at => match at {
+      0 => sam.post("{tern.path}/deliveries", body)
+      else => tern.clear(count([line(wine, 1_000)]))
+    }))
+
+    expect (replies[0].status(), replies[1].int_at("lines.0.gap")) is (201, 500) | (404, 0)
+    expect tern.captain.get("{tern.path}/clearance").body == replies[1].body
   })
 }

@@ -185,5 +185,21 @@ pub Migrations is db.Schema {
           primary key (visit_id, category_id))
         """,
     ),
+    db_rules.on_insert(
+      "no_entry_after_clearance",
+      "entry",
+      """
+        not exists (
+          select 1 from visit where visit.id in (new.visit_id, new.to_visit_id) and visit.is_cleared)
+        """,
+    ),
+    db_rules.on_update(
+      "cleared_stock_is_final",
+      "stock",
+      "not (select visit.is_cleared from visit where visit.id = old.visit_id)",
+    ),
+    db_rules.on_update("assessment_is_final", "assessment", "false"),
+    db_rules.on_delete("assessment_is_kept", "assessment", "false"),
+    db_rules.on_delete("amount_is_kept", "entry_amount", "false"),
   ]
 }
