@@ -8,14 +8,15 @@ import ./harbour { arrive, count, line, rule_on, wine, with_categories }
 with scenarios
 with Keys, KeyChecks = harbour.test_keys()
 
-fn commits(statements: [sql.Statement]) -> Bool {
+// Tells whether the statements, in one transaction, are refused by the rule with this name.
+fn breaks(rule: Str, statements: [sql.Statement]) -> Bool {
   with db.Pool = db.new_pool(), db.Db = test_db.of_scene() {
-    db.transaction(tx => for statement in statements { tx.execute(statement) }) catch _ {
-      return false
+    db.transaction(tx => for statement in statements { tx.execute(statement) }) catch e {
+      return e.cause == :constraint(rule) or "{e}" == "it broke the rule {rule}"
     }
   }
 
-  true
+  false
 }
 
 test "the books can't disagree with the journal" {
@@ -24,15 +25,18 @@ test "the books can't disagree with the journal" {
     _ = tern.declare([line(wine, 900)])
     _ = rule_on(tern.send(skua.id, [line(wine, 100)]).int_at("id"), "accept")
 
-    expect commits(["update stock set declared = declared"])
-    expect not commits(["update stock set declared = 901 where visit_id = 1"])
-    expect not commits(["update stock set transferred_in = 200 where visit_id = 2"])
-    expect not commits(["update entry set status = 'voided' where kind = 'transfer'"])
-    expect not commits([
+    expect breaks("stock_matches_journal", ["update stock set declared = 901 where visit_id = 1"])
+    expect breaks("transfers_arrive_whole", [
+      "update stock set transferred_in = 200 where visit_id = 2",
+    ])
+    expect breaks("stock_matches_journal", [
+      "update entry set status = 'voided' where kind = 'transfer'",
+    ])
+    expect breaks("stock_check", [
       "update entry set status = 'voided' where kind = 'declaration'",
       "update stock set declared = 0",
     ])
-    expect not commits([
+    expect breaks("amount_is_final", [
       "update entry_amount set quantity = 901 where entry_id = 1",
       "update stock set declared = 901 where visit_id = 1",
     ])
@@ -45,12 +49,17 @@ test "a cleared yacht's books and duty can't be rewritten" {
     _ = tern.declare([line(wine, 900)])
     _ = tern.clear(count([line(wine, 0)]))
 
-    expect not commits(["update visit set is_cleared = false, cleared_by = null"])
-    expect not commits(["update assessment set duty = 0"])
-    expect not commits(["delete from assessment"])
-    expect not commits(["delete from stock", "delete from entry_amount"])
-    expect not commits(["update entry set status = 'voided'", "update stock set declared = 0"])
-    expect not commits([
+    expect breaks("cleared_visit_is_final", [
+      "update visit set is_cleared = false, cleared_by = null",
+    ])
+    expect breaks("assessment_is_final", ["update assessment set duty = 0"])
+    expect breaks("assessment_is_kept", ["delete from assessment"])
+    expect breaks("amount_is_kept", ["delete from stock", "delete from entry_amount"])
+    expect breaks("cleared_stock_is_final", [
+      "update entry set status = 'voided'",
+      "update stock set declared = 0",
+    ])
+    expect breaks("no_entry_after_clearance", [
       "insert into entry (kind, status, visit_id, note, recorded_by) values ('loss', 'pending', 1, '', 1)",
     ])
   })
