@@ -1,0 +1,138 @@
+#!/usr/bin/env python3
+"""Runs the built server at its limits, and with many callers at once."""
+import json, os, subprocess, sys, time, urllib.error, urllib.request
+from concurrent.futures import ThreadPoolExecutor
+
+URL, TOKEN = os.environ["URL"], "a token for the full-size test"
+CATEGORIES, STAYS, LINES = 200, 2000, 500
+
+# Each write checks the visit's books against all of its entries, so many more than this take
+# minutes. To try that, give their number as an argument.
+ENTRIES = int(sys.argv[1]) if len(sys.argv) > 1 else 20
+slowest = {}
+
+
+def call(method, path, body=None, expect=(200, 201)):
+    request = urllib.request.Request(
+        URL + path, None if body is None else json.dumps(body).encode(), method=method,
+        headers={"authorization": "Bearer " + TOKEN, "content-type": "application/json"})
+    began = time.monotonic()
+    try:
+        reply = urllib.request.urlopen(request, timeout=60)
+    except urllib.error.HTTPError as refusal:
+        reply = refusal
+    text = reply.read()
+    route = method + " " + "/".join(":" if part[:1].isdigit() else part for part in path.split("/"))
+    slowest[route] = max(slowest.get(route, 0), time.monotonic() - began)
+    assert reply.status in expect, (route, reply.status, text)
+    return json.loads(text)
+
+
+def arrive(name, captain, departs_on="9999-12-31"):
+    return call("POST", "/visits", {
+        "yacht": name, "registration": {"country": "CYM", "number": name},
+        "captain_id": captain, "departs_on": departs_on})["id"]
+
+
+def board(visit, name, **days):
+    return call("POST", f"/visits/{visit}/stays", {
+        "name": name, "passport": {"country": "GBR", "number": name}, "capacity": "crew", **days},
+        expect=(201, 409))
+
+
+def ml(quantity, category=1):
+    return {"category_id": category, "count": quantity, "unit": "ml"}
+
+
+def terms(daily):
+    return {"crew": daily, "guest": daily, "child": 0, "duty_per_1000": 100000}
+
+
+def set_up_tables():
+    for n in range(CATEGORIES):
+        call("POST", "/categories", {"name": f"c{n}", "base_unit": "ml", "terms": terms(1000)})
+    call("POST", "/categories", {"name": "more", "base_unit": "ml", "terms": terms(1)}, expect=(409,))
+
+
+def many_callers(captain):
+    """Eight officers work on their own yachts, and then all on one."""
+    def own_yacht(n):
+        visit = arrive(f"own{n}", captain)
+        assert "id" in board(visit, f"own{n}")
+        for _ in range(10):
+            call("POST", f"/visits/{visit}/declarations", {"goods": [ml(10)]})
+            call("POST", f"/visits/{visit}/unsealings", {"locker": "aft", "goods": [ml(3)]})
+        return call("GET", f"/visits/{visit}/statement")["lines"][0]["should_remain"]
+
+    shared = arrive("shared", captain)
+    board(shared, "shared", first_day="9999-12-31")  # One day, so 1,000 ml.
+    call("POST", f"/visits/{shared}/declarations", {"goods": [ml(5000)]})
+
+    def draw(_):
+        body = {"locker": "aft", "goods": [ml(100)]}
+        return call("POST", f"/visits/{shared}/unsealings", body, expect=(201, 409)).get("code")
+
+    with ThreadPoolExecutor(8) as pool:
+        assert list(pool.map(own_yacht, range(8))) == [70] * 8
+        codes = list(pool.map(draw, range(24)))
+    assert codes.count(None) == 10 and codes.count("over_allowance") == 14, codes
+
+
+def largest_visit(captain):
+    for category in range(1, CATEGORIES + 1):
+        for year in range(9000, 9003):
+            call("PUT", f"/categories/{category}/rates/{year}-01-01", terms(1000000))
+
+    visit, other = arrive("largest", captain), arrive("other", captain)
+    for n in range(STAYS):
+        stay = board(visit, f"p{n}")["id"]
+    assert board(visit, "one more")["code"] == "over_quota"
+
+    goods = [ml(1000000, n % CATEGORIES + 1) for n in range(LINES)]
+    for _ in range(ENTRIES):
+        entry = call("POST", f"/visits/{visit}/declarations", {"goods": goods})
+    call("POST", f"/entries/{entry['id']}/void")
+    call("POST", f"/visits/{visit}/unsealings", {"locker": "aft", "goods": goods})
+    for path, extra in [("losses", {}), ("transfers", {"to_visit_id": other})]:
+        entry = call("POST", f"/visits/{visit}/{path}", {"goods": goods, **extra})
+        call("POST", f"/entries/{entry['id']}/accept")
+
+    lines = call("GET", f"/visits/{visit}/statement")["lines"]
+    assert sum(line["should_remain"] for line in lines) == (ENTRIES - 4) * LINES * 1000000
+    for path in ["/categories", "/entries", f"/entries?visit_id={visit}", f"/visits/{visit}/stays",
+                 f"/stays/{stay}/allowance"]:
+        call("GET", path)
+
+    count = {"counted": [ml(0, n % CATEGORIES + 1) for n in range(LINES)]}
+    call("POST", f"/visits/{visit}/clearance/preview", count)
+    report = call("POST", f"/visits/{visit}/clearance", count)
+    earned = sum(line["earned"] for line in report["lines"])
+    assert report["duty"] == ((ENTRIES - 3) * LINES * 1000000 - earned) * 100
+    assert call("GET", f"/visits/{visit}/clearance") == report
+
+
+def wait_until_up():
+    for _ in range(300):
+        try:
+            return urllib.request.urlopen(URL + "/healthz", timeout=5)
+        except OSError:
+            time.sleep(0.1)
+    sys.exit("the server didn't start")
+
+
+server = subprocess.Popen(
+    [os.environ["PROGRAM"]], env={**os.environ, "ADMIN_TOKEN": TOKEN}, stderr=open("server.log", "w"))
+try:
+    wait_until_up()
+    captain = call("POST", "/accounts", {"name": "ann", "role": "captain"})["id"]
+    set_up_tables()
+    many_callers(captain)
+    largest_visit(captain)
+except BaseException:
+    print("".join(open("server.log").readlines()[-20:]))
+    raise
+finally:
+    server.terminate()
+    server.wait()
+    for route, seconds in sorted(slowest.items()):
+        print(f"{seconds:6.2f} s  {route}")
