@@ -105,6 +105,35 @@ spec fn earned_on(rates: [Rate], capacity: Capacity, day: Int) -> Int {
   }
 }
 
+// Changing yachts neither gains nor loses a person any allowance.
+pub proof fn a_move_changes_nothing(
+  whole: Presence,
+  before: Presence,
+  after: Presence,
+  rates: [Rate],
+  through: Date,
+) {
+  require before == Presence { ..whole, last_day: before.last_day }
+  require after == Presence { ..whole, first_day: after.first_day }
+  require before.last_day is some(eve) and eve.day_number() + 1 == after.first_day.day_number()
+  require whole.first_day.day_number() <= after.first_day.day_number()
+  require if whole.last_day is some(last) { after.first_day.day_number() <= last.day_number() }
+  claim earned_by(before, rates, through) + earned_by(after, rates, through)
+    == earned_by(whole, rates, through)
+
+  spec first = whole.first_day.day_number()
+  split_at_day(rates, whole.capacity, first, after.first_day.day_number(), end_of(whole, through))
+}
+
+proof fn split_at_day(rates: [Rate], capacity: Capacity, first: Int, cut: Int, end: Int) {
+  require first <= cut
+  decreases max(end - first, 0)
+  claim sum_of_days(rates, capacity, first, end)
+    == sum_of_days(rates, capacity, first, min(cut, end)) + sum_of_days(rates, capacity, cut, end)
+
+  if cut < end { split_at_day(rates, capacity, first, cut, end - 1) }
+}
+
 proof fn split_at_last_rate(rates: [Rate], capacity: Capacity, first: Int, end: Int) {
   require rates.size > 0
   decreases max(end - first, 0)
