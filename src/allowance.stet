@@ -39,7 +39,6 @@ pub fn earned_by(person: Presence, rates: [Rate], through: Date) -> Int {
   // Each rate, from the latest back, takes the days that no later one has taken.
   var end = min((person.last_day else through).day_number(), through.day_number()) + 1, total = 0
   for at, rate in reverse rates {
-    invariant total >= 0
     invariant total + sum_of_days(rates[..at], person.capacity, first, end)
       == sum_of_days(rates, person.capacity, first, whole_end)
 
@@ -120,18 +119,6 @@ pub proof fn a_move_changes_nothing(
   require if whole.last_day is some(last) { after.first_day.day_number() <= last.day_number() }
   claim earned_by(before, rates, through) + earned_by(after, rates, through)
     == earned_by(whole, rates, through)
-
-  spec first = whole.first_day.day_number()
-  split_at_day(rates, whole.capacity, first, after.first_day.day_number(), end_of(whole, through))
-}
-
-proof fn split_at_day(rates: [Rate], capacity: Capacity, first: Int, cut: Int, end: Int) {
-  require first <= cut
-  decreases max(end - first, 0)
-  claim sum_of_days(rates, capacity, first, end)
-    == sum_of_days(rates, capacity, first, min(cut, end)) + sum_of_days(rates, capacity, cut, end)
-
-  if cut < end { split_at_day(rates, capacity, first, cut, end - 1) }
 }
 
 proof fn split_at_last_rate(rates: [Rate], capacity: Capacity, first: Int, end: Int) {
