@@ -7,6 +7,7 @@ SPEC.md is a brief. These are the readings that the office should confirm.
 1. **May an allowance be released before it's earned?** Yes. The spec has releases depend on
    departure dates, so a yacht may draw what its people will have earned by its planned departure.
    If it then leaves early or loses crew, it owes duty on what it drew and didn't earn.
+   Nothing limits how far ahead a captain plans, so it's for the officer to release less.
 2. **Which yacht gets the day on which a person changes yachts?** The one that they join.
 3. **Do the days of arrival and departure count?** Both do, in full.
 4. **Does unused allowance cover stores that are missing with no explanation?** Yes, since duty
@@ -28,3 +29,45 @@ SPEC.md is a brief. These are the readings that the office should confirm.
 6. A captain sees and changes only their own yacht's records, and a supplier only their own
    deliveries.
 7. Once a yacht is cleared, its books and its duty never change.
+
+## Other rules
+
+People and days
+- Only an officer can add, end or cancel a stay in a way that changes a day before today.
+- A stay with no last day holds the person until it's ended or the yacht is cleared, whatever the
+  planned departure. Another yacht that declares them is told only that they're already aboard.
+- A stay may run past the planned departure, and earns nothing for those days.
+- A yacht that overstays goes on earning until it's cleared.
+- Case, spaces, dots and hyphens don't matter in a passport's or a registration's number. A country
+  is any three letters.
+- A yacht has one open visit at a time. Its day of arrival can't be in the future, or be changed.
+- A departure can be brought forward even if the yacht has already drawn more than it will earn.
+
+The office's tables
+- A category's first terms apply to all earlier days. New terms start tomorrow at the earliest, and
+  can be replaced until their day begins.
+
+Stores
+- Stores are counted by yacht and category, and not by locker.
+- A delivery counts at once, without the captain's consent. An officer can void a wrong one.
+- A loss is of sealed stores. A pending loss or transfer reserves nothing, and can be accepted only
+  if the stores are under seal then.
+- Either yacht's captain can reject a pending transfer. Accepting it doesn't need the receiver's
+  consent.
+- An entry can't be voided if that would leave less than nothing under seal, or if either of its
+  yachts has been cleared.
+
+Departure
+- A clearance is refused while a loss or a transfer in either direction is pending, or if a category
+  that should have stores isn't counted.
+- It may be dated back as far as the arrival. It ends every stay by that day, and drops those that
+  would have begun later.
+- A surplus in the lockers offsets what was released, and earns no refund.
+- The service assesses duty, and doesn't record its payment. Amounts have two decimal places.
+
+Accounts and limits
+- `ADMIN_TOKEN` signs in as account 1, and only changing that setting revokes it.
+- Dates are from 2000 to 9999. There can be 200 categories, 2,000 stays in a visit, 2,000 entries
+  by each account for a visit, and 500 lines of goods in a request.
+- A line has up to a million packs of up to a million units. A visit takes aboard up to 10^12 base
+  units of a category. A day's allowance is up to a million, and duty is up to 100,000 per 1,000.

@@ -1,4 +1,116 @@
 # Yacht Stores Under Seal
 
-An HTTP service on Postgres for an island's clearance office. It follows duty-free stores aboard
-visiting yachts. SPEC.md has the brief, and NOTES.md has the rules.
+An HTTP service on Postgres for an island's clearance office. It follows the duty-free stores in
+visiting yachts' sealed lockers, accrues allowances by person and day, decides how much an officer
+may release, and assesses the duty at departure. SPEC.md has the brief, and NOTES.md has the open
+questions and the rules.
+
+## Running it
+
+It needs Postgres 14 or later, with the btree_gist extension that comes with it.
+
+    export ADMIN_TOKEN=$(openssl rand -hex 16)
+    stet run        # serves http://127.0.0.1:8080, on a development database
+    stet release    # builds it in out/, to run on the Postgres that DATABASE_URL names
+
+Set `TZ` to the island's time zone, such as `America/Antigua`, since allowances go by the local day.
+`HOST` and `PORT` say where it listens, and `HOSTS` lists the names that it answers to.
+
+## A visit from start to end
+
+With the server running on an empty database, and the same `ADMIN_TOKEN`:
+
+```sh
+as() { curl -s "127.0.0.1:8080$2" -H "Authorization: Bearer $1" ${3:+--json "$3"}; echo; }
+
+# The office sets up its table, and gives a captain an account.
+as $ADMIN_TOKEN /categories '{"name": "wine", "base_unit": "ml",
+  "terms": {"crew": 500, "guest": 750, "child": 0, "duty_per_1000": 4.00}}'
+as $ADMIN_TOKEN /accounts '{"name": "Ann Reed", "role": "captain"}'
+ANN=$(as $ADMIN_TOKEN /accounts/2/token '{}' | cut -d '"' -f 4)
+
+# Her yacht arrives. She declares herself and 12 bottles.
+as $ADMIN_TOKEN /visits '{"yacht": "Tern", "registration": {"country": "CYM", "number": "740112"},
+  "captain_id": 2, "departs_on": "2099-01-31"}'
+as $ANN /visits/1/stays '{"name": "Ann Reed", "passport": {"country": "GBR", "number": "533380006"},
+  "capacity": "crew"}'
+as $ANN /visits/1/declarations '{"goods": [{"category_id": 1, "count": 12, "size": 0.75, "unit": "l"}]}'
+as $ANN /visits/1/statement
+
+# An officer releases 4 bottles. She leaves the same day, having earned 500 ml of those 3,000,
+# so she owes 10.00.
+as $ADMIN_TOKEN /visits/1/unsealings '{"locker": "aft", "new_seal": "S-77",
+  "goods": [{"category_id": 1, "count": 4, "size": 75, "unit": "cl"}]}'
+as $ADMIN_TOKEN /visits/1/clearance '{"counted": [{"category_id": 1, "count": 8, "size": 750, "unit": "ml"}]}'
+```
+
+## Routes
+
+An admin can do all that an officer can, and an officer can do for any yacht what its captain can.
+A field with `?` is optional, and a day that's left out is today, except for a `last_day`.
+
+| Route | Who | Body, or what it returns |
+|-|-|-|
+| `POST /accounts` | admin | `name`, `role` (supplier, captain, officer or admin) |
+| `POST`, `DELETE /accounts/:id/token` | admin | Issues a bearer token in place of the last, or revokes it |
+| `GET /accounts` | officer | |
+| `POST /categories` | admin | `name`, `base_unit` (ml, g or piece), `terms` |
+| `PUT /categories/:id/rates/:starts_on` | admin | The terms from that day on |
+| `GET /categories`, `GET /in-port` | any account | The office's tables, and the yachts in port |
+| `POST /visits` | officer | `yacht`, `registration`, `captain_id`, `arrived_on?`, `departs_on` |
+| `GET /visits`, `GET /visits/:id` | captain | |
+| `PUT /visits/:id/departure` | captain | `departs_on` |
+| `PUT /visits/:id/captain` | officer | `captain_id` |
+| `POST`, `GET /visits/:id/stays` | captain | `name`, `passport`, `capacity` (crew, guest or child), `first_day?`, `last_day?` |
+| `PUT /stays/:id/last-day` | captain | `last_day`, or null for "until the yacht leaves" |
+| `DELETE /stays/:id` | captain | |
+| `POST /stays/:id/transfer` | officer | `to_visit_id`, `first_day?`, `capacity?` |
+| `GET /stays/:id/allowance` | captain | What one person earns of each category |
+| `POST /visits/:id/declarations` | captain | `goods`, `note?` |
+| `POST /visits/:id/deliveries` | supplier | `goods`, `note?` |
+| `POST /visits/:id/unsealings` | officer | `locker`, `new_seal?`, `goods` (empty for an inspection), `note?` |
+| `POST /visits/:id/losses` | captain | `goods`, `note?`. It's pending until an officer accepts it |
+| `POST /visits/:id/transfers` | captain | `to_visit_id`, `goods`, `note?`. It's pending too |
+| `GET /entries?visit_id=&status=` | any account | The journal of those five, as far as the caller may see it |
+| `POST /entries/:id/accept`, `/void` | officer | Accepts a pending entry, or takes back an accepted one |
+| `POST /entries/:id/reject` | captain | Ends a pending entry |
+| `GET /visits/:id/statement` | captain | The books, and what may be released, for a yacht in port |
+| `POST /visits/:id/clearance/preview` | captain | As for a clearance, but it saves nothing |
+| `POST /visits/:id/clearance` | officer | `counted` (goods), `departs_on?`. This is final |
+| `GET /visits/:id/clearance` | captain | The report that the clearance gave |
+
+- **Terms** give what a `crew` member, a `guest` and a `child` earn in a day, in base units, and the
+  `duty_per_1000` base units, which is a litre, a kilogram or a thousand pieces.
+- **Goods** are lines of `category_id`, `count`, `size?` (1 by default) and `unit` (ml, cl, l, g, kg
+  or piece). Every quantity in a reply is in base units.
+- **A statement** has, for each category, what `should_remain` under seal, what's been `earned` up
+  to today, the `allowance` up to the planned departure, and what an officer `may_release` now.
+- **A clearance** has the `gap`, which is `should_remain` less `counted`. What's `dutiable` is what
+  was released, plus the gap, less what was earned. Accepted losses are already out of
+  `should_remain`. Its `may_release` is the unused allowance that could have been taken free of duty.
+- Lists are paged by `limit` and `after`, which takes the last page's `next`. A refusal is
+  `{"error": …}`, usually with a `code`. Send an `Idempotency-Key` header to make a retry safe.
+
+## What's proved, and what isn't
+
+**Proved,** of the calculations, for all inputs:
+- What people earn is the sum, over each of their days aboard, of the rate for that day. Splitting
+  a stay between two yachts doesn't change it.
+- Packs become base units with no rounding, or are refused.
+- A yacht's books never show less than nothing under seal. A release is allowed just when it fits
+  both what's under seal and what's left of the allowance.
+- A transfer takes from one yacht's books just what it adds to the other's, and changes neither's
+  releases or losses.
+- Duty is on just what's gone beyond the earned allowance and the accepted losses, rounded down by
+  less than a cent. It's never negative.
+
+Giving those calculations the right people, dates, rates and books, and saving and sending their
+answers, is only tested. So are the units' sizes, choosing the day's duty rate, and adding up a
+request's lines.
+
+**Checked by the database at each commit:** nobody has two stays on one day; the books equal the
+accepted entries; and a cleared visit, its books and its assessments can't be updated.
+
+**Only tested:** who may see and do what; that a passport has one spelling; that a cleared yacht's
+stays can't change; and races and retries. The tests also compare the whole server with a plain
+day-by-day model, send it generated requests, and run the built program at its limits.
