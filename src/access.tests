@@ -3,7 +3,7 @@ import keys { KeyChecks }
 import server/access_test { Customer }
 import server/request_search
 import server/scenarios
-import ./harbour { admin, count, goods, line, person, rule_on, wine, with_categories }
+import ./harbour { admin, count, goods, line, officer, person, rule_on, wine, with_categories }
 
 with scenarios
 with Keys, KeyChecks = harbour.test_keys()
@@ -13,7 +13,7 @@ fn set_up_captain(name: Str) -> Customer {
   captain = harbour.enrol(name, "captain")
   [yacht, tender, gone] = ["one", "two", "three"].map(which => {
     body = harbour.arrival("{name} {which}", captain.id, "2027-03-10").finish()
-    id = admin().post("/visits", body).int_at("id")
+    id = officer().post("/visits", body).int_at("id")
     harbour.Yacht { id, path: "/visits/{id}", captain: captain.client }
   }) else panic("there are three")
 
@@ -35,7 +35,7 @@ fn set_up_captain(name: Str) -> Customer {
 
   Customer {
     people: [captain.client, supplier],
-    staff: [admin()],
+    staff: [admin(), officer()],
     staff_only: [
       "/accounts/*",
       "POST /categories",

@@ -2,7 +2,8 @@ import keys { KeyChecks }
 import tasks
 import server/scenarios { day }
 import ./harbour {
-  admin, arrive, cigars, count, line, person, refusal, rule_on, skip, wine, with_categories,
+  admin, arrive, cigars, count, line, officer, person, refusal, rule_on, skip, wine,
+  with_categories,
 }
 
 with scenarios
@@ -69,7 +70,7 @@ test "a clearance frees the yacht, and frees its people from the next day" {
     expect tern.clear(count([]).put("departs_on", "2027-03-02")).status() == 201
 
     earlier = person("ann").put("first_day", "2027-03-02").finish()
-    expect refusal(admin().post("{skua.path}/stays", earlier)) == "409 already_aboard"
+    expect refusal(officer().post("{skua.path}/stays", earlier)) == "409 already_aboard"
     expect skua.board(person("ann")).status() == 201 and skua.board(person("bo")).status() == 201
     expect arrive("Tern").id == 3
   })
@@ -109,12 +110,12 @@ test "no route changes a yacht that has been cleared" {
       tern.send(skua.id, [line(wine, 1)]),
       tern.captain.post("{tern.path}/losses", one),
       tern.depart_on("2027-03-20"),
-      admin().put("{tern.path}/captain", `{"captain_id":3}`),
+      officer().put("{tern.path}/captain", `{"captain_id":3}`),
       tern.board(person("cy")),
-      harbour.end_stay(admin(), ann, "2027-03-20"),
-      admin().delete("/stays/{ann}"),
-      admin().post("/stays/{ann}/transfer", json.object().put("to_visit_id", skua.id).finish()),
-      admin().post("/stays/{bo}/transfer", json.object().put("to_visit_id", tern.id).finish()),
+      harbour.end_stay(officer(), ann, "2027-03-20"),
+      officer().delete("/stays/{ann}"),
+      officer().post("/stays/{ann}/transfer", json.object().put("to_visit_id", skua.id).finish()),
+      officer().post("/stays/{bo}/transfer", json.object().put("to_visit_id", tern.id).finish()),
       rule_on(declared, "void"),
       rule_on(received, "void"),
       tern.clear(count([line(wine, 1_000)])),

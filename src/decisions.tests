@@ -2,7 +2,7 @@ import keys { KeyChecks }
 import tasks
 import server/scenarios
 import ./harbour {
-  admin, arrive, enrol, goods, line, person, refusal, rule_on, wine, with_categories,
+  arrive, enrol, goods, line, officer, person, refusal, rule_on, wine, with_categories,
 }
 
 with scenarios
@@ -14,10 +14,10 @@ test "a loss counts once an officer accepts it, and only once" {
     _ = tern.declare([line(wine, 9_000)])
     id = tern.report_loss([line(wine, 750)])
     expect tern.figure("should_remain") == 9_000
-    expect admin().get("/entries?status=pending").int_at("items.0.id") == id
+    expect officer().get("/entries?status=pending").int_at("items.0.id") == id
 
     expect tern.captain.post("/entries/{id}/accept", "").status() == 403
-    expect rule_on(id, "accept").int_at("decided_by") == 1
+    expect rule_on(id, "accept").int_at("decided_by") == harbour.officer_id
     expect refusal(rule_on(id, "accept")) == "409 not_pending"
     expect refusal(rule_on(id, "reject")) == "409 not_pending"
     expect tern.figure("should_remain") == 8_250 and tern.figure("books.lost") == 750
@@ -99,11 +99,11 @@ test "an officer voids each kind of entry, unless its stores have since gone" {
       (delivered, 100, 0),
       (declared, 0, 0),
     ] {
-      expect rule_on(id, "void").int_at("voided_by") == 1
+      expect rule_on(id, "void").int_at("voided_by") == harbour.officer_id
       expect refusal(rule_on(id, "void")) == "409 not_accepted"
       expect tern.figure("should_remain") == on_tern and skua.figure("should_remain") == on_skua
     }
 
-    expect admin().get("/entries?status=voided").int_at("items.size") == 5
+    expect officer().get("/entries?status=voided").int_at("items.size") == 5
   })
 }

@@ -4,7 +4,7 @@ import server/scenarios
 import server/test_db
 import ./stock
 import ./harbour {
-  admin, arrive, cigars, enrol, goods, line, person, refusal, wine, with_categories,
+  arrive, cigars, enrol, goods, line, officer, person, refusal, wine, with_categories,
 }
 
 with scenarios
@@ -56,7 +56,7 @@ test "goods that don't fit their category are refused whole" {
 
     expect tern.declare([most]).status() == 201
     expect refusal(tern.declare([line(wine, 1)])) == "409 too_large"
-    expect admin().get("/entries").int_at("items.size") == 1
+    expect officer().get("/entries").int_at("items.size") == 1
   })
 }
 
@@ -67,8 +67,8 @@ test "a captain declares for their own yacht, and sees only its entries" {
     body = goods([line(wine, 5)]).finish()
     expect skua.captain.post("{tern.path}/declarations", body).status() == 404
     expect skua.captain.get("/entries?visit_id={tern.id}").int_at("items.size") == 0
-    expect admin().get("/entries?visit_id={tern.id}").int_at("items.size") == 1
-    expect admin().get("/entries?visit_id={skua.id}").int_at("items.size") == 0
+    expect officer().get("/entries?visit_id={tern.id}").int_at("items.size") == 1
+    expect officer().get("/entries?visit_id={skua.id}").int_at("items.size") == 0
   })
 }
 
@@ -108,7 +108,7 @@ test "an officer releases up to the allowance, and no more than is under seal" {
 
     body = goods([line(wine, 3_000)]).put("locker", "aft").put("new_seal", "S-77").finish()
     expect tern.captain.post("{tern.path}/unsealings", body).status() == 403
-    expect admin().post("{tern.path}/unsealings", body).text_at("new_seal") == "S-77"
+    expect officer().post("{tern.path}/unsealings", body).text_at("new_seal") == "S-77"
 
     expect refusal(tern.unseal([line(wine, 2_000), line(wine, 1)])) == "409 over_allowance"
     expect refusal(tern.unseal([line(wine, 2_000), line(cigars, 5)])) == "409 not_under_seal"

@@ -2,6 +2,7 @@
 // network and clock. The clock starts on 2027-03-01, just after 09:00 UTC.
 import json
 import keys { FakeKeys }
+import sql
 import server/db { Schema }
 import server/scenarios { Reply, TestClient, as_user, kill, start, wait }
 import server/test_db
@@ -16,9 +17,23 @@ pub fn test_keys() -> FakeKeys {
   FakeKeys.with_keys([("DATABASE_URL", "".bytes), ("ADMIN_TOKEN", admin_token.bytes)])
 }
 
+// Every scene starts with one officer, whose id is clear of those that `enrol` gives.
+pub const officer_id = 900
+
+const add_officer: Sql = """
+  insert into account (id, name, role, token_hash)
+  values (900, 'duty officer', 'officer', sha256('the token of the duty officer'))
+  """
+
 // The island is four hours behind UTC.
 pub fn with_server(scene: fn()) {
-  test_db.run(main.main, database.Migrations.steps, settings: ["TZ=AST4"], scene)
+  test_db.run(
+    main.main,
+    database.Migrations.steps,
+    settings: ["TZ=AST4"],
+    inserts: [add_officer],
+    scene,
+  )
 }
 
 // Time passes quickest while the server is off.
@@ -33,6 +48,8 @@ fn with_token(name: Str, token: Str) -> TestClient {
 }
 
 pub fn admin() -> TestClient { with_token("admin", admin_token) }
+
+pub fn officer() -> TestClient { with_token("duty officer", "the token of the duty officer") }
 
 pub data Account { id: Int, client: TestClient }
 
@@ -80,7 +97,7 @@ pub data Yacht { id: Int, path: Text, captain: TestClient }
 // Opens a visit with a captain of its own. By default it's for ten days, from 1 March.
 pub fn arrive(name: Str, departs_on: Str = "2027-03-10") -> Yacht {
   captain = enrol("captain of {name}", "captain")
-  id = admin().post("/visits", arrival(name, captain.id, departs_on).finish()).int_at("id")
+  id = officer().post("/visits", arrival(name, captain.id, departs_on).finish()).int_at("id")
   Yacht { id, path: "/visits/{id}", captain: captain.client }
 }
 
@@ -121,7 +138,7 @@ pub fn Yacht.figure(self, field: Str) -> Int {
 }
 
 pub fn Yacht.unseal(self, lines: List<Packs>) -> Reply {
-  admin().post("{@path}/unsealings", goods(lines).put("locker", "aft").finish())
+  officer().post("{@path}/unsealings", goods(lines).put("locker", "aft").finish())
 }
 
 // Returns the pending entry's id.
@@ -130,7 +147,7 @@ pub fn Yacht.report_loss(self, lines: List<Packs>) -> Int {
 }
 
 // Has an officer accept, reject or void an entry.
-pub fn rule_on(id: Int, verb: Str) -> Reply { admin().post("/entries/{id}/{verb}", "") }
+pub fn rule_on(id: Int, verb: Str) -> Reply { officer().post("/entries/{id}/{verb}", "") }
 
 pub fn Yacht.send(self, to_visit_id: Int, lines: List<Packs>) -> Reply {
   @captain.post("{@path}/transfers", goods(lines).put("to_visit_id", to_visit_id).finish())
@@ -139,5 +156,5 @@ pub fn Yacht.send(self, to_visit_id: Int, lines: List<Packs>) -> Reply {
 pub fn count(lines: List<Packs>) -> json.Writer { json.object().put("counted", lines) }
 
 pub fn Yacht.clear(self, take counted: json.Writer) -> Reply {
-  admin().post("{@path}/clearance", counted.finish())
+  officer().post("{@path}/clearance", counted.finish())
 }

@@ -5,7 +5,7 @@ import keys { KeyChecks }
 import random
 import time
 import server/scenarios { day }
-import ./harbour { Yacht, admin, count, goods, line, person, rule_on, wine }
+import ./harbour { Yacht, admin, count, goods, line, officer, person, rule_on, wine }
 
 with scenarios
 with Keys, KeyChecks = harbour.test_keys()
@@ -99,13 +99,13 @@ fn Model.step_people(edit self, action: Action, yacht: Yacht) {
   square = copy @squares.get((who, on)) else return
   if not @berths.any(berth => berth.yacht.id == square.yacht) { return }
   if action.verb is :sign_off {
-    expect harbour.end_stay(admin(), square.stay_id, date(on)).status() == 200
+    expect harbour.end_stay(officer(), square.stay_id, date(on)).status() == 200
     @squares.retain((key, each_square) => each_square.stay_id != square.stay_id or key.1 <= on)
     return
   }
 
   body = json.object().put("to_visit_id", yacht.id).put("first_day", date(on)).finish()
-  reply = admin().post("/stays/{square.stay_id}/transfer", body)
+  reply = officer().post("/stays/{square.stay_id}/transfer", body)
   expect reply.status() == if square.yacht == yacht.id { 400 } else { 201 }
   if square.yacht == yacht.id { return }
   for later in on..days {

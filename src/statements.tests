@@ -1,6 +1,6 @@
 import keys { KeyChecks }
 import server/scenarios { day }
-import ./harbour { admin, arrive, end_stay, line, person, skip, wine, with_categories }
+import ./harbour { admin, arrive, end_stay, line, officer, person, skip, wine, with_categories }
 
 with scenarios
 with Keys, KeyChecks = harbour.test_keys()
@@ -46,7 +46,7 @@ test "a person who changes yachts earns each day once" {
     first = tern.board(person("ann")).int_at("id")
     skip(day * 3)
     body = json.object().put("to_visit_id", skua.id).finish()
-    second = admin().post("/stays/{first}/transfer", body).int_at("id")
+    second = officer().post("/stays/{first}/transfer", body).int_at("id")
 
     expect tern.captain.get("/stays/{first}/allowance").json_at("lines.0")
       == `{"category_id":1,"base_unit":"ml","earned":1500,"allowance":1500}`

@@ -1,7 +1,7 @@
 import keys { KeyChecks }
 import tasks
 import server/scenarios { day }
-import ./harbour { admin, arrive, end_stay, person, refusal, skip, with_server }
+import ./harbour { arrive, end_stay, officer, person, refusal, skip, with_server }
 
 with scenarios
 with Keys, KeyChecks = harbour.test_keys()
@@ -56,15 +56,15 @@ test "only an officer changes who was aboard on a day that has passed" {
 
     late = person("bo").put("first_day", "2027-03-04").finish()
     expect refusal(tern.captain.post("{tern.path}/stays", late)) == "403 day_has_passed"
-    expect admin().post("{tern.path}/stays", late).status() == 201
+    expect officer().post("{tern.path}/stays", late).status() == 201
 
     expect refusal(end_stay(tern.captain, id, "2027-03-03")) == "403 day_has_passed"
     expect end_stay(tern.captain, id, "2027-03-04").status() == 200
-    expect end_stay(admin(), id, "2027-03-03").status() == 200
+    expect end_stay(officer(), id, "2027-03-03").status() == 200
     expect refusal(end_stay(tern.captain, id, "2027-03-09")) == "403 day_has_passed"
 
     expect refusal(tern.captain.delete("/stays/{id}")) == "403 day_has_passed"
-    expect admin().delete("/stays/{id}").status() == 204
+    expect officer().delete("/stays/{id}").status() == 204
   })
 }
 
@@ -90,15 +90,15 @@ test "an officer moves a person, who earns that day on the new yacht" {
 
     body = json.object().put("to_visit_id", skua.id).put("capacity", "guest").finish()
     expect tern.captain.post("/stays/{id}/transfer", body).status() == 403
-    moved = admin().post("/stays/{id}/transfer", body)
+    moved = officer().post("/stays/{id}/transfer", body)
     expect moved.text_at("first_day") == "2027-03-04" and moved.text_at("last_day") == "2027-03-08"
     expect moved.int_at("visit_id") == skua.id and moved.text_at("capacity") == "guest"
     expect tern.captain.get("{tern.path}/stays").text_at("items.0.last_day") == "2027-03-03"
-    expect refusal(admin().post("/stays/{id}/transfer", body)) == "400 bad_dates"
+    expect refusal(officer().post("/stays/{id}/transfer", body)) == "400 bad_dates"
 
     // Moving back on the same day leaves no day on the second yacht.
     back = json.object().put("to_visit_id", tern.id).finish()
-    expect admin().post("/stays/{moved.int_at("id")}/transfer", back).status() == 201
+    expect officer().post("/stays/{moved.int_at("id")}/transfer", back).status() == 201
     expect skua.captain.get("{skua.path}/stays").int_at("items.size") == 0
   })
 }
@@ -111,9 +111,9 @@ test "a move that's refused leaves the person where they were" {
     skua = arrive("Skua")
 
     too_early = json.object().put("to_visit_id", skua.id).put("first_day", "2027-03-02").finish()
-    expect refusal(admin().post("/stays/{id}/transfer", too_early)) == "400 bad_dates"
+    expect refusal(officer().post("/stays/{id}/transfer", too_early)) == "400 bad_dates"
     to_itself = json.object().put("to_visit_id", tern.id).finish()
-    expect refusal(admin().post("/stays/{id}/transfer", to_itself)) == "400 same_yacht"
+    expect refusal(officer().post("/stays/{id}/transfer", to_itself)) == "400 same_yacht"
     expect tern.captain.get("{tern.path}/stays").json_at("items.0.last_day") == "null"
   })
 }

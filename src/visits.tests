@@ -1,19 +1,19 @@
 import keys { KeyChecks }
 import server/scenarios
-import ./harbour { admin, arrival, arrive, enrol, refusal, with_server }
+import ./harbour { arrival, arrive, enrol, officer, refusal, with_server }
 
 with scenarios
 with Keys, KeyChecks = harbour.test_keys()
 
 test "an officer opens a visit, and a yacht has one at a time however it's spelled" {
   with_server(() => {
-    (officer, ann) = (enrol("olga", "officer"), enrol("ann", "captain"))
+    ann = enrol("ann", "captain")
     body = arrival("Tern 2", ann.id, "2027-03-10").finish()
     expect ann.client.post("/visits", body).status() == 403
-    expect officer.client.post("/visits", body).text_at("arrived_on") == "2027-03-01"
+    expect officer().post("/visits", body).text_at("arrived_on") == "2027-03-01"
 
     again = arrival("tern-2", ann.id, "2027-03-10").finish()
-    expect refusal(officer.client.post("/visits", again)) == "409 already_in_port"
+    expect refusal(officer().post("/visits", again)) == "409 already_in_port"
   })
 }
 
@@ -22,7 +22,7 @@ test "a visit needs a captain, and dates that can be true" {
     ann = enrol("ann", "captain")
     for id in [1, 99] {
       body = arrival("Tern", id, "2027-03-10").finish()
-      expect refusal(admin().post("/visits", body)) == "400 not_a_captain"
+      expect refusal(officer().post("/visits", body)) == "400 not_a_captain"
     }
 
     for (arrived_on, departs_on, status) in [
@@ -32,7 +32,7 @@ test "a visit needs a captain, and dates that can be true" {
       ("2027-02-20", "2027-03-01", 201),
     ] {
       body = arrival("Tern", ann.id, departs_on).put("arrived_on", arrived_on).finish()
-      expect admin().post("/visits", body).status() == status
+      expect officer().post("/visits", body).status() == status
     }
   })
 }
@@ -47,7 +47,7 @@ test "a captain moves their own departure, and sees only the names of other yach
 
     expect skua.captain.get(tern.path).status() == 404
     expect skua.captain.get("/visits").int_at("items.size") == 1
-    expect admin().get("/visits").int_at("items.size") == 2
+    expect officer().get("/visits").int_at("items.size") == 2
 
     supplier = enrol("sam", "supplier").client
     expect supplier.get("/visits").status() == 403
@@ -60,7 +60,7 @@ test "a captain who is replaced loses the visit" {
     (tern, relief) = (arrive("Tern"), enrol("relief", "captain"))
     body = json.object().put("captain_id", relief.id).finish()
     expect tern.captain.put("{tern.path}/captain", body).status() == 403
-    expect admin().put("{tern.path}/captain", body).status() == 200
+    expect officer().put("{tern.path}/captain", body).status() == 200
     expect relief.client.get(tern.path).status() == 200
     expect tern.captain.get(tern.path).status() == 404
   })
