@@ -4,8 +4,9 @@ import json
 import keys { KeyChecks }
 import random
 import time
-import server/scenarios { day }
-import ./harbour { Yacht, admin, count, goods, line, officer, person, rule_on, wine }
+import server/scenarios { Reply, day }
+import ./packs { Packs }
+import ./harbour { Yacht, admin, count, goods, line, officer, person, rule_on }
 
 with scenarios
 with Keys, KeyChecks = harbour.test_keys()
@@ -26,7 +27,7 @@ type Verb =
   | clear
 
 type Small = Int where 0 <= it < 12
-data Action { verb: Verb, yacht: Small, who: Small, n: Small }
+data Action { verb: Verb, yacht: Small, who: Small, n: Small, m: Small }
 
 // Days are numbered from 1 March, which is day 0.
 const days = 80
@@ -37,8 +38,29 @@ fn date(number: Int) -> Text {
 
 expect date(0) == "2027-03-01"
 
-data Square { stay_id: Int, yacht: Int, is_guest: Bool }
-data Movement { id: Int, verb: Verb, from: Int?, to: Int?, ml: Int }
+// The model's lists have an item for each of two categories, whose ids are 1 and 2.
+const kinds: List<Int> = [0, 1]
+
+fn lines_of(amounts: [Int]) -> List<Packs> { kinds.map(kind => line(kind + 1, amounts[kind])) }
+
+const capacities: List<Text> = ["crew", "guest", "child"]
+
+// `daily` is in the order of `capacities`.
+data Terms { daily: List<Int>, duty_per_1000: Int }
+
+fn Terms.body(self) -> json.Writer {
+  var body = json.object().put("duty_per_1000", @duty_per_1000)
+  for at, capacity in capacities { body = body.put(capacity, @daily[at]) }
+  body
+}
+
+const first_terms: List<Terms> = [
+  Terms { daily: [500, 750, 40], duty_per_1000: 4 },
+  Terms { daily: [3, 2, 1], duty_per_1000: 355 },
+]
+
+data Square { stay_id: Int, yacht: Int, capacity: Int }
+data Movement { id: Int, verb: Verb, from: Int?, to: Int?, amounts: List<Int> }
 data Berth { yacht: Yacht, departs: Int }
 
 type Model {
@@ -46,33 +68,47 @@ type Model {
   berths: List<Berth>,                       // The yachts that are in port.
   squares: Map<(Int, Int), Square> = Map(),  // By person and day.
   movements: List<Movement> = [],
-  crew_ml: List<Int> = List.filled(days, 500),
-  cents_a_litre: List<Int> = List.filled(days, 400),
+  revisions: Map<(Int, Int), Terms> = Map(),  // By category and the day that they start.
 }
 
-fn Model.earned(self, yacht: Int, through: Int) -> Int {
+fn Model.terms(self, kind: Int, on: Int) -> Terms {
+  for start in reverse 0..=on {
+    if @revisions.get((kind, start)) is some(terms) { return terms }
+  }
+
+  first_terms[kind]
+}
+
+fn Model.earned(self, yacht: Int, kind: Int, through: Int) -> Int {
   var total = 0
   for (_, on), square in @squares {
-    if square.yacht == yacht and on <= through {
-      total += if square.is_guest { 750 } else { @crew_ml[on] }
-    }
+    if square.yacht == yacht and on <= through { total += @terms(kind, on).daily[square.capacity] }
   }
 
   total
 }
 
-fn Model.sealed(self, yacht: Int) -> Int {
-  @movements.sum(m => if m.to == yacht { m.ml } else if m.from == yacht { -m.ml } else { 0 })
+fn Model.sealed(self, yacht: Int, kind: Int) -> Int {
+  @movements.sum(
+    m => m.amounts[kind] * if m.to == yacht { 1 } else if m.from == yacht { -1 } else { 0 }
+  )
 }
 
-fn Model.total(self, yacht: Int, verb: Verb) -> Int {
-  @movements.sum(m => if m.from == yacht and m.verb == verb { m.ml } else { 0 })
+fn Model.has(self, yacht: Int, amounts: [Int]) -> Bool {
+  kinds.all(kind => amounts[kind] <= @sealed(yacht, kind))
 }
 
-fn Model.may_release(self, berth: Berth) -> Int {
+fn Model.total(self, yacht: Int, kind: Int, verb: Verb) -> Int {
+  @movements.sum(m => if m.from == yacht and m.verb == verb { m.amounts[kind] } else { 0 })
+}
+
+fn Model.allowance(self, berth: Berth, kind: Int) -> Int {
+  @earned(berth.yacht.id, kind, max(berth.departs, @today))
+}
+
+fn Model.may_release(self, berth: Berth, kind: Int) -> Int {
   id = berth.yacht.id
-  left = @earned(id, max(berth.departs, @today)) - @total(id, :unseal)
-  left.clamp(0, @sealed(id))
+  (@allowance(berth, kind) - @total(id, kind, :unseal)).clamp(0, @sealed(id, kind))
 }
 
 fn Model.fill(edit self, who: Int, first: Int, square: Square) {
@@ -83,14 +119,12 @@ fn Model.fill(edit self, who: Int, first: Int, square: Square) {
 fn Model.step_people(edit self, action: Action, yacht: Yacht) {
   (who, on) = (action.who % 3, @today + action.n % 4)
   if action.verb is :board {
-    is_guest = action.n >= 6
-    reply = yacht.board(
-      person("p{who}", if is_guest { "guest" } else { "crew" }).put("first_day", date(on))
-    )
+    capacity = action.m % 3
+    reply = yacht.board(person("p{who}", capacities[capacity]).put("first_day", date(on)))
     is_taken = @squares.any((key, _) => key.0 == who and key.1 >= on)
     expect reply.status() == if is_taken { 409 } else { 201 }
     if not is_taken {
-      @fill(who, on, Square { stay_id: reply.int_at("id"), yacht: yacht.id, is_guest })
+      @fill(who, on, Square { stay_id: reply.int_at("id"), yacht: yacht.id, capacity })
     }
 
     return
@@ -117,7 +151,7 @@ fn Model.step_people(edit self, action: Action, yacht: Yacht) {
 
 // Settles a pending loss or transfer, which is accepted if the stores are there.
 fn Model.settle(edit self, movement: Movement, from: Int) {
-  fits = movement.ml <= @sealed(from)
+  fits = @has(from, movement.amounts)
   expect rule_on(movement.id, "accept").status() == if fits { 200 } else { 409 }
   if fits {
     @movements.push(movement)
@@ -130,22 +164,45 @@ fn Model.void(edit self, at: Int) {
   movement = @movements[at]
   ends = [movement.from, movement.to].filter_map(end => end)
   is_allowed = ends.all(id => @berths.any(berth => berth.yacht.id == id))
-    and (movement.to.map(id => @sealed(id) >= movement.ml) else true)
+    and (movement.to.map(id => @has(id, movement.amounts)) else true)
   expect rule_on(movement.id, "void").status() == if is_allowed { 200 } else { 409 }
   if is_allowed { _ = @movements.remove(at) }
 }
 
-// Another yacht takes the berth.
-fn Model.clear(edit self, at: Int, counted: Int) {
-  yacht = copy @berths[at].yacht
-  gone = @sealed(yacht.id) + @total(yacht.id, :unseal) + @total(yacht.id, :lose) - counted
-  dutiable = max(gone - @earned(yacht.id, @today) - @total(yacht.id, :lose), 0)
+// Checks a clearance's report, for a departure on that day.
+fn Model.check_report(self, report: Reply, yacht: Int, on: Int, counts: [Int]) {
+  var total = 0
+  for kind, counted in counts {
+    (sealed, earned) = (@sealed(yacht, kind), @earned(yacht, kind, on))
+    released = @total(yacht, kind, :unseal)
+    dutiable = max(released + sealed - counted - earned, 0)
+    cents = dutiable * @terms(kind, on).duty_per_1000 / 10
+    total += cents
 
-  report = yacht.clear(count([line(wine, counted)]))
-  expect report.int_at("lines.0.should_remain") == @sealed(yacht.id)
-  expect report.int_at("lines.0.dutiable") == dutiable
-  expect report.json_at("duty").replace(".", "").to_int()
-    == dutiable * @cents_a_litre[@today] / 1_000
+    // One more can be taken while it's in the books and the lockers, and the allowance covers it
+    // along with all that was released or is missing.
+    var free = 0
+    while free < min(sealed, counted) and released + max(sealed - counted, 0) + free < earned {
+      free += 1
+    }
+
+    fields = ["should_remain", "counted", "gap", "earned", "may_release", "dutiable", "books.lost"]
+    expect fields.map(field => report.int_at("lines.{kind}.{field}"))
+      == [sealed, counted, sealed - counted, earned, free, dutiable, @total(yacht, kind, :lose)]
+    expect cents_at(report, "lines.{kind}.duty") == cents
+  }
+
+  expect cents_at(report, "duty") == total and report.text_at("departs_on") == date(on)
+}
+
+fn cents_at(report: Reply, field: Str) -> Int? { report.json_at(field).replace(".", "").to_int() }
+
+// Another yacht takes the berth.
+fn Model.clear(edit self, at: Int, action: Action) {
+  yacht = copy @berths[at].yacht
+  missing = [action.n * 100 - 300, action.m - 3]
+  counts = kinds.map(kind => max(@sealed(yacht.id, kind) - missing[kind], 0))
+  @check_report(yacht.clear(count(lines_of(counts))), yacht.id, @today, counts)
 
   today = @today
   @squares.retain((key, square) => square.yacht != yacht.id or key.1 <= today)
@@ -154,14 +211,15 @@ fn Model.clear(edit self, at: Int, counted: Int) {
 
 fn new_berth(name: Str, today: Int) -> Berth {
   yacht = harbour.arrive(name, date(today + 3))
-  _ = yacht.declare([line(wine, 0)])
+  _ = yacht.declare(lines_of([0, 0]))
   Berth { yacht, departs: today + 3 }
 }
 
 fn Model.step(edit self, action: Action, supplier: scenarios.TestClient) {
-  (at, ml, verb) = (action.yacht % 2, action.n * 251, action.verb)
+  (at, verb) = (action.yacht % 2, action.verb)
+  amounts: List<Int> = [action.n * 251, action.m / 2]
   (yacht, other) = (copy @berths[at].yacht, @berths[1 - at].yacht.id)
-  lines = [line(wine, ml)]
+  lines = lines_of(amounts)
   match verb {
     :board | :sign_off | :move => @step_people(action, yacht)
     :replan => {
@@ -175,57 +233,79 @@ fn Model.step(edit self, action: Action, supplier: scenarios.TestClient) {
         supplier.post("{yacht.path}/deliveries", goods(lines).finish())
       }
 
-      @movements.push(Movement { id: reply.int_at("id"), verb, from: none, to: yacht.id, ml })
+      @movements.push(Movement { id: reply.int_at("id"), verb, from: none, to: yacht.id, amounts })
     }
     :unseal => {
-      (reply, fits) = (yacht.unseal(lines), ml <= @may_release(@berths[at]))
+      reply = yacht.unseal(lines)
+      fits = kinds.all(kind => amounts[kind] <= @may_release(@berths[at], kind))
       expect reply.status() == if fits { 201 } else { 409 }
       if fits {
-        @movements.push(Movement { id: reply.int_at("id"), verb, from: yacht.id, to: none, ml })
+        @movements.push(Movement {
+          id: reply.int_at("id"),
+          verb,
+          from: yacht.id,
+          to: none,
+          amounts,
+        })
       }
     }
     :lose => @settle(
-      Movement { id: yacht.report_loss(lines), verb, from: yacht.id, to: none, ml },
+      Movement { id: yacht.report_loss(lines), verb, from: yacht.id, to: none, amounts },
       yacht.id,
     )
     :send => @settle(
-      Movement { id: yacht.send(other, lines).int_at("id"), verb, from: yacht.id, to: other, ml },
+      Movement {
+        id: yacht.send(other, lines).int_at("id"),
+        verb,
+        from: yacht.id,
+        to: other,
+        amounts,
+      },
       yacht.id,
     )
     :void => if action.n < @movements.size { @void(@movements.size - 1 - action.n) }
     :revise => {
-      // Each revision starts tomorrow, so no later one is ever waiting.
-      terms = json.object()
-        .put("crew", action.n * 100)
-        .put("guest", 750)
-        .put("child", 0)
-        .put("duty_per_1000", action.who)
-      expect admin().put("/categories/{wine}/rates/{date(@today + 1)}", terms.finish()).status()
-        == 200
-      for on in @today + 1..days {
-        (@crew_ml[on], @cents_a_litre[on]) = (action.n * 100, action.who * 100)
-      }
+      (kind, start) = (action.yacht % 2, @today + 1 + action.who % 3)
+      scale = if kind == 0 { 100 } else { 1 }
+      daily = [action.n, action.m, action.who].map(n => n * scale)
+      terms = Terms { daily, duty_per_1000: (action.n + action.m) * 700 / scale }
+      path = "/categories/{kind + 1}/rates/{date(start)}"
+      expect admin().put(path, terms.body().finish()).status() == 200
+      @revisions[(kind, start)] = terms
     }
     :sleep => {
       harbour.skip(day)
       @today += 1
     }
-    :clear => @clear(at, max(@sealed(yacht.id) + 300 - action.n * 100, 0))
+    :clear => @clear(at, action)
+  }
+}
+
+fn Model.check_statement(self, berth: Berth) {
+  (id, statement) = (berth.yacht.id, berth.yacht.captain.get("{berth.yacht.path}/statement"))
+  for kind in kinds {
+    fields = ["should_remain", "earned", "allowance", "may_release"]
+    expect fields.map(field => statement.int_at("lines.{kind}.{field}")) == [
+      @sealed(id, kind),
+      @earned(id, kind, @today),
+      @allowance(berth, kind),
+      @may_release(berth, kind),
+    ]
   }
 }
 
 fn compare_with_model(actions: [Action]) {
-  harbour.with_categories(() => {
+  harbour.with_server(() => {
+    for kind, (name, base_unit) in [("wine", "ml"), ("eggs", "piece")] {
+      body = json.object().put("name", name).put("base_unit", base_unit)
+      _ = admin().post("/categories", body.object("terms", first_terms[kind].body()).finish())
+    }
+
     supplier = harbour.enrol("sam", "supplier").client
     var model = Model { berths: [new_berth("Tern", 0), new_berth("Skua", 0)] }
     for action in actions {
       model.step(action, supplier)
-      for berth in model.berths {
-        statement = berth.yacht.captain.get("{berth.yacht.path}/statement")
-        expect statement.int_at("lines.0.should_remain") == model.sealed(berth.yacht.id)
-        expect statement.int_at("lines.0.earned") == model.earned(berth.yacht.id, model.today)
-        expect statement.int_at("lines.0.may_release") == model.may_release(berth)
-      }
+      for berth in model.berths { model.check_statement(berth) }
     }
   })
 }
@@ -246,5 +326,6 @@ test "the server agrees with the model through a busy season" {
     yacht: rng.below(12),
     who: rng.below(12),
     n: rng.below(12),
+    m: rng.below(12),
   }))
 }
