@@ -6,7 +6,7 @@ import random
 import time
 import server/scenarios { Reply, day }
 import ./packs { Packs }
-import ./harbour { Yacht, admin, count, goods, line, officer, person, rule_on }
+import ./harbour { Yacht, admin, count, goods, line, officer, person, refusal, rule_on }
 
 with scenarios
 with Keys, KeyChecks = harbour.test_keys()
@@ -14,6 +14,7 @@ with Keys, KeyChecks = harbour.test_keys()
 type Verb =
   | board
   | sign_off
+  | cancel
   | move
   | replan
   | declare
@@ -21,15 +22,17 @@ type Verb =
   | unseal
   | lose
   | send
+  | decide
   | void
   | revise
   | sleep
+  | preview
   | clear
 
 type Small = Int where 0 <= it < 12
 data Action { verb: Verb, yacht: Small, who: Small, n: Small, m: Small }
 
-// Days are numbered from 1 March, which is day 0.
+// Days are numbered from 1 March, which is day 0. A stay with no last day fills them to the end.
 const days = 80
 
 fn date(number: Int) -> Text {
@@ -61,13 +64,15 @@ const first_terms: List<Terms> = [
 
 data Square { stay_id: Int, yacht: Int, capacity: Int }
 data Movement { id: Int, verb: Verb, from: Int?, to: Int?, amounts: List<Int> }
-data Berth { yacht: Yacht, departs: Int }
+data Berth { yacht: Yacht, arrived: Int, departs: Int }
 
 type Model {
   today: Int = 0,
   berths: List<Berth>,                       // The yachts that are in port.
   squares: Map<(Int, Int), Square> = Map(),  // By person and day.
   movements: List<Movement> = [],
+  pending: List<Movement> = [],
+  reports: List<(Yacht, Text)> = [],          // What each yacht that has left was told.
   revisions: Map<(Int, Int), Terms> = Map(),  // By category and the day that they start.
 }
 
@@ -111,53 +116,124 @@ fn Model.may_release(self, berth: Berth, kind: Int) -> Int {
   (@allowance(berth, kind) - @total(id, kind, :unseal)).clamp(0, @sealed(id, kind))
 }
 
-fn Model.fill(edit self, who: Int, first: Int, square: Square) {
-  for on in first..days { @squares[(who, on)] = square }
+// ## People
+
+// Each step checks that the server refuses just what the model does. This gives the status for a
+// change that leaves a stay with just the days `wanted`.
+fn Model.judge(self, who: Int, had: [Int], wanted: [Int], is_officer: Bool, success: Int) -> Int {
+  gained = wanted.filter(on => not had.has(on))
+  lost = had.filter(on => not wanted.has(on))
+  if not is_officer and (gained + lost).any(on => on < @today) { return 403 }
+  if gained.any(on => @squares.has((who, on))) { 409 } else { success }
 }
 
-// Each step checks that the server refuses just what the model does.
-fn Model.step_people(edit self, action: Action, yacht: Yacht) {
-  (who, on) = (action.who % 3, @today + action.n % 4)
-  if action.verb is :board {
-    capacity = action.m % 3
-    reply = yacht.board(person("p{who}", capacities[capacity]).put("first_day", date(on)))
-    is_taken = @squares.any((key, _) => key.0 == who and key.1 >= on)
-    expect reply.status() == if is_taken { 409 } else { 201 }
-    if not is_taken {
-      @fill(who, on, Square { stay_id: reply.int_at("id"), yacht: yacht.id, capacity })
-    }
+fn days_from(first: Int, last: Int) -> List<Int> {
+  List.filled_by(max(last + 1 - first, 0), n => first + n)
+}
 
-    return
-  }
+fn Model.days_of(self, stay_id: Int) -> List<Int> {
+  @squares
+    .filter_map((key, square) => if square.stay_id == stay_id { key.1 } else { none })
+    .sorted()
+}
 
-  square = copy @squares.get((who, on)) else return
-  if not @berths.any(berth => berth.yacht.id == square.yacht) { return }
-  if action.verb is :sign_off {
-    expect harbour.end_stay(officer(), square.stay_id, date(on)).status() == 200
-    @squares.retain((key, each_square) => each_square.stay_id != square.stay_id or key.1 <= on)
-    return
-  }
+fn Model.fill(edit self, who: Int, wanted: [Int], square: Square) {
+  @squares.retain((_, each_square) => each_square.stay_id != square.stay_id)
+  for on in wanted { @squares[(who, on)] = square }
+}
 
-  body = json.object().put("to_visit_id", yacht.id).put("first_day", date(on)).finish()
-  reply = officer().post("/stays/{square.stay_id}/transfer", body)
-  expect reply.status() == if square.yacht == yacht.id { 400 } else { 201 }
-  if square.yacht == yacht.id { return }
-  for later in on..days {
-    if @squares.get((who, later)) == square {
-      @squares[(who, later)] = Square { ..square, stay_id: reply.int_at("id"), yacht: yacht.id }
-    }
+fn Model.board(edit self, action: Action, berth: Berth) {
+  (who, first, capacity) = (action.who % 4, @today - 2 + action.n % 6, action.m % 3)
+  last: Int? = if action.who < 8 { none } else { first + action.n / 3 }
+  var body = person("p{who}", capacities[capacity]).put("first_day", date(first))
+  if last is some(on) { body = body.put("last_day", date(on)) }
+
+  is_officer = action.m >= 6
+  client = if is_officer { officer() } else { copy berth.yacht.captain }
+  reply = client.post("{berth.yacht.path}/stays", body.finish())
+  wanted = days_from(first, last else (days - 1))
+  expect reply.status()
+    == if first < berth.arrived { 400 } else { @judge(who, [], wanted, is_officer, 201) }
+  if reply.status() == 201 {
+    @fill(who, wanted, Square { stay_id: reply.int_at("id"), yacht: berth.yacht.id, capacity })
   }
 }
 
-// Settles a pending loss or transfer, which is accepted if the stores are there.
-fn Model.settle(edit self, movement: Movement, from: Int) {
-  fits = @has(from, movement.amounts)
-  expect rule_on(movement.id, "accept").status() == if fits { 200 } else { 409 }
-  if fits {
-    @movements.push(movement)
+// Ends, extends, cancels or moves one of the stays on a yacht.
+fn Model.change_stay(edit self, action: Action, berth: Berth, other: Berth) {
+  aboard = @stays_on(berth.yacht.id)
+  if aboard.is_empty() { return }
+  (who, square) = aboard[action.who % aboard.size]
+  (path, had) = ("/stays/{square.stay_id}", @days_of(square.stay_id))
+  (on, is_officer) = (@today - 3 + action.n % 8, action.m >= 6)
+  client = if is_officer { officer() } else { copy berth.yacht.captain }
+
+  if action.verb is :cancel {
+    status = client.delete(path).status()
+    expect status == @judge(who, had, [], is_officer, 204)
+    if status == 204 { @fill(who, [], square) }
+  } else if action.verb is :sign_off {
+    (last, body) = if action.n == 11 { (days - 1, "null") } else { (on, json.quote(date(on))) }
+    status = client.put("{path}/last-day", "\{\"last_day\":{body}}").status()
+    wanted = days_from(had[0], last)
+    expect status == if wanted.is_empty() { 400 } else { @judge(who, had, wanted, is_officer, 200) }
+    if status == 200 { @fill(who, wanted, square) }
   } else {
-    expect rule_on(movement.id, "reject").status() == 200
+    to = if action.m == 11 { berth } else { other }
+    var body = json.object().put("to_visit_id", to.yacht.id).put("first_day", date(on))
+    capacity = if action.m < 3 { action.m } else { square.capacity }
+    if action.m < 3 { body = body.put("capacity", capacities[capacity]) }
+
+    reply = officer().post("{path}/transfer", body.finish())
+    is_possible = to.yacht.id != square.yacht and had.has(on) and on >= to.arrived
+    expect reply.status() == if is_possible { 201 } else { 400 }
+    if is_possible {
+      moved = Square { stay_id: reply.int_at("id"), yacht: to.yacht.id, capacity }
+      @fill(who, had.filter(later => later >= on), moved)
+    }
   }
+}
+
+// Returns each stay once, with whose it is, in order of id.
+fn Model.stays_on(self, yacht: Int) -> List<(Int, Square)> {
+  var found = List<(Int, Square)>()
+  for (who, _), square in @squares {
+    if square.yacht == yacht { found.push_unique((who, square)) }
+  }
+
+  found.sorted_by(stay => stay.1.stay_id)
+}
+
+fn Model.check_stays(self, yacht: Yacht) {
+  (listed, aboard) = (yacht.captain.get("{yacht.path}/stays"), @stays_on(yacht.id))
+  expect listed.int_at("items.size") == aboard.size
+  for at, (_, square) in aboard {
+    had = @days_of(square.stay_id)
+    last = had[had.size - 1]
+    expect listed.text_at("items.{at}.first_day") == date(had[0])
+    expect listed.json_at("items.{at}.last_day")
+      == if last == days - 1 { "null" } else { json.quote(date(last)) }
+  }
+}
+
+// ## Stores
+
+// A loss or a transfer is often accepted at once, and is otherwise left for later.
+fn Model.request(edit self, take movement: Movement, action: Action) {
+  @pending.push(movement)
+  if action.who < 8 { @accept(@pending.size - 1) }
+}
+
+// One that doesn't fit stays pending, and may fit later.
+fn Model.accept(edit self, at: Int) {
+  movement = copy @pending[at]
+  fits = @has(movement.from else panic("it takes stores from a yacht"), movement.amounts)
+  expect rule_on(movement.id, "accept").status() == if fits { 200 } else { 409 }
+  if fits { @movements.push(@pending.remove(at)) }
+}
+
+fn Model.reject(edit self, at: Int) {
+  expect rule_on(@pending.remove(at).id, "reject").status() == 200
 }
 
 fn Model.void(edit self, at: Int) {
@@ -168,6 +244,8 @@ fn Model.void(edit self, at: Int) {
   expect rule_on(movement.id, "void").status() == if is_allowed { 200 } else { 409 }
   if is_allowed { _ = @movements.remove(at) }
 }
+
+// ## Departure
 
 // Checks a clearance's report, for a departure on that day.
 fn Model.check_report(self, report: Reply, yacht: Int, on: Int, counts: [Int]) {
@@ -197,23 +275,55 @@ fn Model.check_report(self, report: Reply, yacht: Int, on: Int, counts: [Int]) {
 
 fn cents_at(report: Reply, field: Str) -> Int? { report.json_at(field).replace(".", "").to_int() }
 
-// Another yacht takes the berth.
+fn Model.count_lockers(self, yacht: Int, action: Action) -> List<Int> {
+  missing = [action.n * 100 - 300, action.m - 3]
+  kinds.map(kind => max(@sealed(yacht, kind) - missing[kind], 0))
+}
+
+// A preview may be for any day since the arrival, and whatever is pending.
+fn Model.preview(self, berth: Berth, action: Action) {
+  (on, counts) = (@today - 2 + action.who, @count_lockers(berth.yacht.id, action))
+  body = count(lines_of(counts)).put("departs_on", date(on)).finish()
+  reply = berth.yacht.captain.post("{berth.yacht.path}/clearance/preview", body)
+  expect reply.status() == if on < berth.arrived { 400 } else { 200 }
+  if on >= berth.arrived { @check_report(reply, berth.yacht.id, on, counts) }
+}
+
+// If it's cleared, another yacht takes the berth.
 fn Model.clear(edit self, at: Int, action: Action) {
   yacht = copy @berths[at].yacht
-  missing = [action.n * 100 - 300, action.m - 3]
-  counts = kinds.map(kind => max(@sealed(yacht.id, kind) - missing[kind], 0))
-  @check_report(yacht.clear(count(lines_of(counts))), yacht.id, @today, counts)
+  (on, counts) = (@today - action.who % 4, @count_lockers(yacht.id, action))
+  body = count(lines_of(counts)).put("departs_on", date(on))
+  if on < @berths[at].arrived {
+    expect refusal(yacht.clear(body)) == "400 bad_dates"
+    return
+  }
 
-  today = @today
-  @squares.retain((key, square) => square.yacht != yacht.id or key.1 <= today)
-  @berths[at] = new_berth("after {yacht.id}", today)
+  while @pending.find_where(m => m.from == yacht.id or m.to == yacht.id) is some(found) {
+    expect refusal(yacht.clear(body)) == "409 pending_entries"
+    @reject(found)
+  }
+
+  report = yacht.clear(body)
+  @check_report(report, yacht.id, on, counts)
+  @reports.push((yacht, report.body))
+
+  @squares.retain((key, square) => square.yacht != yacht.id or key.1 <= on)
+  @check_stays(yacht)
+  @berths[at] = new_berth("after {yacht.id}", @today)
 }
 
+// A yacht may have been in port for two days before its visit is opened.
 fn new_berth(name: Str, today: Int) -> Berth {
-  yacht = harbour.arrive(name, date(today + 3))
+  (captain, arrived) = (harbour.enrol("captain of {name}", "captain"), max(today - 2, 0))
+  body = harbour.arrival(name, captain.id, date(today + 3)).put("arrived_on", date(arrived))
+  id = officer().post("/visits", body.finish()).int_at("id")
+  yacht = Yacht { id, path: "/visits/{id}", captain: captain.client }
   _ = yacht.declare(lines_of([0, 0]))
-  Berth { yacht, departs: today + 3 }
+  Berth { yacht, arrived, departs: today + 3 }
 }
+
+// ## The comparison
 
 fn Model.step(edit self, action: Action, supplier: scenarios.TestClient) {
   (at, verb) = (action.yacht % 2, action.verb)
@@ -221,7 +331,15 @@ fn Model.step(edit self, action: Action, supplier: scenarios.TestClient) {
   (yacht, other) = (copy @berths[at].yacht, @berths[1 - at].yacht.id)
   lines = lines_of(amounts)
   match verb {
-    :board | :sign_off | :move => @step_people(action, yacht)
+    :board | :sign_off | :cancel | :move => {
+      if verb is :board {
+        @board(action, @berths[at])
+      } else {
+        @change_stay(action, @berths[at], @berths[1 - at])
+      }
+
+      for berth in @berths { @check_stays(berth.yacht) }
+    }
     :replan => {
       @berths[at].departs = @today + action.n
       expect yacht.depart_on(date(@today + action.n)).status() == 200
@@ -249,20 +367,18 @@ fn Model.step(edit self, action: Action, supplier: scenarios.TestClient) {
         })
       }
     }
-    :lose => @settle(
-      Movement { id: yacht.report_loss(lines), verb, from: yacht.id, to: none, amounts },
-      yacht.id,
-    )
-    :send => @settle(
-      Movement {
-        id: yacht.send(other, lines).int_at("id"),
-        verb,
-        from: yacht.id,
-        to: other,
-        amounts,
-      },
-      yacht.id,
-    )
+    :lose => {
+      id = yacht.report_loss(lines)
+      @request(Movement { id, verb, from: yacht.id, to: none, amounts }, action)
+    }
+    :send => {
+      id = yacht.send(other, lines).int_at("id")
+      @request(Movement { id, verb, from: yacht.id, to: other, amounts }, action)
+    }
+    :decide => if not @pending.is_empty() {
+      chosen = action.n % @pending.size
+      if action.m < 8 { @accept(chosen) } else { @reject(chosen) }
+    }
     :void => if action.n < @movements.size { @void(@movements.size - 1 - action.n) }
     :revise => {
       (kind, start) = (action.yacht % 2, @today + 1 + action.who % 3)
@@ -277,6 +393,7 @@ fn Model.step(edit self, action: Action, supplier: scenarios.TestClient) {
       harbour.skip(day)
       @today += 1
     }
+    :preview => @preview(@berths[at], action)
     :clear => @clear(at, action)
   }
 }
@@ -307,6 +424,10 @@ fn compare_with_model(actions: [Action]) {
       model.step(action, supplier)
       for berth in model.berths { model.check_statement(berth) }
     }
+
+    for (yacht, report) in model.reports {
+      expect yacht.captain.get("{yacht.path}/clearance").body == report
+    }
   })
 }
 
@@ -321,8 +442,12 @@ test "the server agrees with the model" (actions: Actions) {
 test "the server agrees with the model through a busy season" {
   set_time_limit(5m)
   var rng = random.new(each(1, 2, 3))
-  compare_with_model(List.filled_by(250, _ => Action {
-    verb: Verb.all[rng.below(Verb.all.size)],
+
+  // Clearances come less often, so that a yacht has time to gather people and stores.
+  work = Verb.all.filter(verb => verb is not :clear)
+  verbs = work + work + [:board, :board, :declare, :declare, :deliver, :unseal, :move, :clear]
+  compare_with_model(List.filled_by(400, _ => Action {
+    verb: verbs[rng.below(verbs.size)],
     yacht: rng.below(12),
     who: rng.below(12),
     n: rng.below(12),
