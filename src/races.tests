@@ -1,0 +1,190 @@
+// Two requests at once have to end as they would if one of them had come first. Each pair is sent
+// one after the other both ways round, which shows what those two endings are, and then raced.
+import json
+import keys { KeyChecks }
+import tasks
+import server/scenarios { Reply, day }
+import ./harbour { Yacht, arrive, count, end_stay, line, officer, person, rule_on, wine }
+
+with scenarios
+with Keys, KeyChecks = harbour.test_keys()
+
+// It's 3 March. Each yacht has 9 l under seal and plans to leave on the 10th. Ann has been on Tern
+// since the 1st, and Bo on Skua, so each has earned 1.5 l of an allowance of 5 l.
+data Port { tern: Yacht, skua: Yacht, ann: Int, bo: Int, declared: Int }
+
+fn with_port(scene: fn(Port)) {
+  harbour.with_categories(() => {
+    (tern, skua) = (arrive("Tern"), arrive("Skua"))
+    (ann, bo) = (tern.board(person("ann")).int_at("id"), skua.board(person("bo")).int_at("id"))
+    _ = skua.declare([line(wine, 9_000)])
+    _ = tern.declare([line(wine, 8_000)])
+    declared = tern.declare([line(wine, 1_000)]).int_at("id")
+    scenarios.move_clock(day * 2)
+    scene(Port { tern, skua, ann, bo, declared })
+  })
+}
+
+type Order = as_listed | reversed | at_once
+
+fn Order.send(
+  self,
+  first: concurrent fn() -> Reply,
+  second: concurrent fn() -> Reply,
+) -> List<Reply> {
+  match self {
+    :as_listed => [first(), second()]
+    :reversed => [second(), first()].reversed()
+    :at_once =>
+      simulate(only: [], () => tasks.map_index(2, at => if at == 0 { first() } else { second() }))
+  }
+}
+
+fn Order.endings<T: Copy>(self, take as_listed: T, take reversed: T) -> List<T> {
+  match self {
+    :as_listed => [as_listed]
+    :reversed => [reversed]
+    :at_once => [as_listed, reversed]
+  }
+}
+
+fn move(stay_id: Int, to: Yacht) -> Reply {
+  officer().post("/stays/{stay_id}/transfer", json.object().put("to_visit_id", to.id).finish())
+}
+
+// ## An unsealing
+
+type Cut = end_stay | cancel_stay | move_away | leave_early
+
+test "an unsealing either comes before a cut in the allowance, or is held to it" {
+  set_time_limit(5m)
+  (cut, order) = (each(Cut.all), each(Order.all))
+  with_port(port => {
+    tern = port.tern
+    replies = order.send(
+      () => tern.unseal([line(wine, 4_000)]),
+      () => match cut {
+        :end_stay => end_stay(tern.captain, port.ann, "2027-03-04")
+        :cancel_stay => officer().delete("/stays/{port.ann}")
+        :move_away => move(port.ann, port.skua)
+        :leave_early => tern.depart_on("2027-03-05")
+      },
+    )
+
+    (status, allowance) = match cut {
+      :end_stay => (200, 2_000)
+      :cancel_stay => (204, 0)
+      :move_away => (201, 1_000)
+      :leave_early => (200, 2_500)
+    }
+
+    expect replies[1].status() == status and tern.figure("allowance") == allowance
+    outcome = (replies[0].status(), tern.figure("books.released"), tern.figure("may_release"))
+    expect order.endings((201, 4_000, 0), (409, 0, allowance)).has(outcome)
+  })
+}
+
+// Ann's days give 5 l before these changes, and the two people's 3 l after them. Only the old
+// departure and the new crew together would give 9 l.
+test "an unsealing can't combine a departure and a crew that never held together" {
+  order = each(Order.all)
+  with_port(port => {
+    replies = order.send(
+      () => port.tern.unseal([line(wine, 5_001)]),
+      () => {
+        expect port.tern.depart_on("2027-03-04").status() == 200
+        port.tern.board(person("cy"))
+      },
+    )
+
+    expect harbour.refusal(replies[0]) == "409 over_allowance" and replies[1].status() == 201
+    expect port.tern.figure("may_release") == 3_000
+  })
+}
+
+test "an unsealing has the days of someone who moves aboard only if the move came first" {
+  order = each(Order.all)
+  with_port(port => {
+    tern = port.tern
+    replies = order.send(() => tern.unseal([line(wine, 9_000)]), () => move(port.bo, tern))
+    expect replies[1].status() == 201
+    expect order.endings((409, 9_000), (201, 0))
+      .has((replies[0].status(), tern.figure("may_release")))
+    expect (tern.figure("allowance"), port.skua.figure("allowance")) == (9_000, 1_000)
+  })
+}
+
+// ## A clearance
+
+type Rival =
+  | unseal
+  | declare
+  | void
+  | report_loss
+  | receive_stores
+  | board
+  | end_stay
+  | cancel_stay
+  | move_away
+  | move_aboard
+  | clear_again
+
+fn Rival.send(self, port: Port) -> Reply {
+  tern = port.tern
+  match self {
+    :unseal => tern.unseal([line(wine, 4_000)])
+    :declare => tern.declare([line(wine, 500)])
+    :void => rule_on(port.declared, "void")
+    :report_loss =>
+      tern.captain.post("{tern.path}/losses", harbour.goods([line(wine, 500)]).finish())
+    :receive_stores => port.skua.send(tern.id, [line(wine, 500)])
+    :board => tern.board(person("cy"))
+    :end_stay => end_stay(officer(), port.ann, "2027-03-01")
+    :cancel_stay => officer().delete("/stays/{port.ann}")
+    :move_away => move(port.ann, port.skua)
+    :move_aboard => move(port.bo, tern)
+    :clear_again => tern.clear(count([line(wine, 9_000)]))
+  }
+}
+
+// The statuses of the rival and the clearance, and then the gap and the earnings that are saved.
+type Outcome = (Int, Int, Int?, Int?)
+
+// The officer counts 5 l.
+table if_it_comes_first(rival: Rival) -> Outcome {
+  :unseal         => (201, 201, 0, 1_500)
+  :declare        => (201, 201, 4_500, 1_500)
+  :void           => (200, 201, 3_000, 1_500)
+  :report_loss    => (201, 409, none, none)
+  :receive_stores => (201, 409, none, none)
+  :board          => (201, 201, 4_000, 2_000)
+  :end_stay       => (200, 201, 4_000, 500)
+  :cancel_stay    => (204, 201, 4_000, 0)
+  :move_away      => (201, 201, 4_000, 1_000)
+  :move_aboard    => (201, 201, 4_000, 2_000)
+  :clear_again    => (201, 409, 0, 1_500)
+}
+
+test "a change during a clearance is either assessed or refused" {
+  set_time_limit(5m)
+  (rival, order) = (each(Rival.all), each(Order.all))
+  with_port(port => {
+    tern = port.tern
+    replies = order.send(() => rival.send(port), () => tern.clear(count([line(wine, 5_000)])))
+    saved = tern.captain.get("{tern.path}/clearance")
+    [gap, earned] = ["gap", "earned"].map(field => if saved.status() == 200 {
+      some(saved.int_at("lines.0.{field}"))
+    } else {
+      none
+    }) else panic("there are two")
+
+    outcome = (replies[0].status(), replies[1].status(), gap, earned)
+    too_late: Outcome = (if rival is :receive_stores { 404 } else { 409 }, 201, 4_000, 1_500)
+    expect order.endings(if_it_comes_first(rival), too_late).has(outcome)
+    if replies[1].status() == 201 { expect saved.body == replies[1].body }
+
+    // Nobody is left aboard a yacht that has gone.
+    stays = tern.captain.get("{tern.path}/stays")
+    if saved.status() == 200 { expect not stays.contains(`"last_day":null`) }
+  })
+}
