@@ -201,5 +201,95 @@ pub Migrations is db.Schema {
     db_rules.on_update("assessment_is_final", "assessment", "false"),
     db_rules.on_delete("assessment_is_kept", "assessment", "false"),
     db_rules.on_delete("amount_is_kept", "entry_amount", "false"),
+
+    // A clearance ends the stays that run past it, and drops those that begin later. It leaves none
+    // of either, so after it these rules allow no change at all.
+    db_rules.on_update(
+      "clearance_ends_stays",
+      "visit",
+      """
+        not new.is_cleared or not exists (
+          select 1 from stay
+          where stay.visit_id = new.id and (stay.last_day is null or stay.last_day > new.departs_on))
+        """,
+    ),
+    db_rules.on_insert(
+      "no_stay_after_clearance",
+      "stay",
+      "not (select visit.is_cleared from visit where visit.id = new.visit_id)",
+    ),
+    db_rules.on_update(
+      "cleared_stay_is_final",
+      "stay",
+      """
+        new.visit_id = old.visit_id and exists (
+          select 1 from visit
+          where visit.id = old.visit_id and (not visit.is_cleared or (
+            (old.last_day is null or old.last_day > visit.departs_on)
+            and new.last_day = visit.departs_on)))
+        """,
+    ),
+    db_rules.on_delete(
+      "cleared_stay_is_kept",
+      "stay",
+      """
+        not exists (
+          select 1 from visit
+          where visit.id = old.visit_id and visit.is_cleared and old.first_day <= visit.departs_on)
+        """,
+    ),
+    // A row's xmin is the transaction that last wrote it, which for a cleared visit is its
+    // clearance.
+    db_rules.on_insert(
+      "assessed_only_at_clearance",
+      "assessment",
+      """
+        exists (
+          select 1 from assessment saved join visit on visit.id = saved.visit_id
+          where saved.visit_id = new.visit_id and saved.category_id = new.category_id
+            and visit.is_cleared and visit.xmin = saved.xmin)
+        """,
+    ),
+    db_rules.on_update(
+      "clearance_leaves_nothing_pending",
+      "visit",
+      """
+        not new.is_cleared or not (
+          exists (select 1 from entry where entry.visit_id = new.id and entry.status = 'pending')
+          or exists (select 1 from entry where entry.to_visit_id = new.id and entry.status = 'pending'))
+        """,
+    ),
+    db_rules.on_update(
+      "cleared_entry_is_final",
+      "entry",
+      """
+        (new.kind, new.visit_id, new.to_visit_id)
+          is not distinct from (old.kind, old.visit_id, old.to_visit_id)
+        and not exists (select 1 from visit where visit.id = old.visit_id and visit.is_cleared)
+        and not exists (select 1 from visit where visit.id = old.to_visit_id and visit.is_cleared)
+        """,
+    ),
+    db_rules.on_insert(
+      "no_amount_after_clearance",
+      "entry_amount",
+      """
+        not exists (
+          select 1 from entry join visit on visit.id in (entry.visit_id, entry.to_visit_id)
+          where entry.id = new.entry_id and visit.is_cleared)
+        """,
+    ),
+    db_rules.on_insert(
+      "no_stock_after_clearance",
+      "stock",
+      "not (select visit.is_cleared from visit where visit.id = new.visit_id)",
+    ),
+    db_rules.on_update(
+      "stock_keeps_its_key",
+      "stock",
+      "new.visit_id = old.visit_id and new.category_id = old.category_id",
+    ),
+    db_rules.on_delete("stock_is_kept", "stock", "false"),
+    db_rules.on_delete("entry_is_kept", "entry", "false"),
+    db_rules.on_delete("visit_is_kept", "visit", "false"),
   ]
 }

@@ -3,7 +3,7 @@ import keys { KeyChecks }
 import sql
 import server/scenarios
 import server/test_db
-import ./harbour { arrive, count, line, rule_on, wine, with_categories }
+import ./harbour { arrive, count, line, person, rule_on, wine, with_categories }
 
 with scenarios
 with Keys, KeyChecks = harbour.test_keys()
@@ -54,7 +54,7 @@ test "a cleared yacht's books and duty can't be rewritten" {
     ])
     expect breaks("assessment_is_final", ["update assessment set duty = 0"])
     expect breaks("assessment_is_kept", ["delete from assessment"])
-    expect breaks("amount_is_kept", ["delete from stock", "delete from entry_amount"])
+    expect breaks("amount_is_kept", ["delete from entry_amount", "delete from stock"])
     expect breaks("cleared_stock_is_final", [
       "update entry set status = 'voided'",
       "update stock set declared = 0",
@@ -62,5 +62,74 @@ test "a cleared yacht's books and duty can't be rewritten" {
     expect breaks("no_entry_after_clearance", [
       "insert into entry (kind, status, visit_id, note, recorded_by) values ('loss', 'pending', 1, '', 1)",
     ])
+  })
+}
+
+test "nothing can be added to a cleared yacht's records, or taken from them" {
+  with_categories(() => {
+    (tern, skua, auk) = (arrive("Tern"), arrive("Skua"), arrive("Auk"))
+    _ = skua.declare([line(wine, 900), line(harbour.cigars, 0)])
+    _ = rule_on(skua.send(tern.id, [line(wine, 900)]).int_at("id"), "accept")
+    _ = rule_on(tern.report_loss([line(wine, 1)]), "reject")
+    _ = tern.unseal([])
+    _ = tern.clear(count([line(wine, 0)]))
+    _ = auk.clear(count([]))
+
+    // This line's figures agree with the books, so only its coming late is wrong with it.
+    expect breaks("assessed_only_at_clearance", [
+      "insert into assessment values (1, 2, 0, 5, -5, 0, 0, 0, 350, 0)",
+    ])
+    expect breaks("assessed_only_at_clearance", [
+      "insert into assessment values (2, 2, 0, 5, -5, 0, 0, 0, 350, 0)",
+    ])
+    expect breaks("no_stock_after_clearance", ["insert into stock values (1, 2, 0, 0, 0, 0, 0, 0)"])
+    expect breaks("stock_keeps_its_key", ["update stock set visit_id = 1 where category_id = 2"])
+    expect breaks("stock_is_kept", ["delete from stock where visit_id = 1"])
+    expect breaks("no_amount_after_clearance", ["insert into entry_amount values (2, 2, 0)"])
+    expect breaks("no_amount_after_clearance", ["insert into entry_amount values (3, 2, 7)"])
+    expect breaks("cleared_entry_is_final", ["update entry set note = 'new' where id = 2"])
+    expect breaks("cleared_entry_is_final", ["update entry set status = 'pending' where id = 3"])
+    expect breaks("entry_is_kept", ["delete from entry where id = 4"])
+    expect breaks("visit_is_kept", ["delete from visit where id = 3"])
+  })
+}
+
+test "a cleared yacht's stays can't change" {
+  with_categories(() => {
+    (tern, skua) = (arrive("Tern"), arrive("Skua"))
+    _ = tern.board(person("ann"))
+    _ = skua.board(person("bo"))
+    harbour.skip(scenarios.day * 2)
+    _ = tern.board(person("cy"))
+    expect tern.clear(count([])).status() == 201
+
+    rule = "cleared_stay_is_final"
+    expect breaks(rule, ["update stay set last_day = '2027-03-02' where name = 'ann'"])
+    expect breaks(rule, ["update stay set last_day = null where name = 'ann'"])
+    expect breaks(rule, ["update stay set capacity = 'guest' where name = 'ann'"])
+    expect breaks(rule, ["update stay set visit_id = 2 where name = 'ann'"])
+    expect breaks(rule, ["update stay set visit_id = 1 where name = 'bo'"])
+    expect breaks("cleared_stay_is_kept", ["delete from stay where name = 'cy'"])
+    expect breaks("no_stay_after_clearance", [
+      """
+        insert into stay (visit_id, name, country, number, capacity, first_day, last_day)
+        values (1, 'di', 'GBR', 'DI', 'crew', '2027-03-01', '2027-03-01')
+        """,
+    ])
+  })
+}
+
+test "a clearance can't leave anyone aboard, or anything pending" {
+  with_categories(() => {
+    (tern, skua, auk) = (arrive("Tern"), arrive("Skua"), arrive("Auk"))
+    _ = tern.board(person("ann"))
+    _ = skua.send(auk.id, [line(wine, 1)])
+    for (rule, id) in [
+      ("clearance_ends_stays", tern.id),
+      ("clearance_leaves_nothing_pending", skua.id),
+      ("clearance_leaves_nothing_pending", auk.id),
+    ] {
+      expect breaks(rule, ["update visit set is_cleared = true, cleared_by = 1 where id = {id}"])
+    }
   })
 }
