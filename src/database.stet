@@ -291,5 +291,69 @@ pub Migrations is db.Schema {
     db_rules.on_delete("stock_is_kept", "stock", "false"),
     db_rules.on_delete("entry_is_kept", "entry", "false"),
     db_rules.on_delete("visit_is_kept", "visit", "false"),
+
+    // This works the assessment out again from the saved rows, and shares no code with the server.
+    db_rules.on_insert(
+      "assessment_has_what_was_earned",
+      "assessment",
+      """
+        new.earned = (
+          select coalesce(sum(
+            people.heads
+            * greatest(
+              least(people.last_day, terms.ends_on, visit.departs_on)
+                - greatest(people.first_day, terms.starts_on) + 1,
+              0)
+            * case people.capacity
+              when 'crew' then terms.crew when 'guest' then terms.guest else terms.child end), 0)
+          from visit,
+            (select capacity, first_day, last_day, count(*) as heads from stay
+              where stay.visit_id = new.visit_id group by capacity, first_day, last_day) people,
+            (select starts_on, lead(starts_on) over (order by starts_on) - 1 as ends_on,
+                crew, guest, child
+              from rate where rate.category_id = new.category_id) terms
+          where visit.id = new.visit_id)
+        """,
+    ),
+    db_rules.on_insert(
+      "assessment_has_the_days_rate",
+      "assessment",
+      """
+        new.duty_per_1000 = (
+          select rate.duty_per_1000 from rate, visit
+          where rate.category_id = new.category_id and visit.id = new.visit_id
+            and rate.starts_on <= visit.departs_on
+          order by rate.starts_on desc limit 1)
+        """,
+    ),
+    db_rules.on_insert(
+      "assessment_follows_the_books",
+      "assessment",
+      """
+        (select new.counted >= 0
+          and new.should_remain = books.kept - books.released
+          and new.gap = new.should_remain - new.counted
+          and new.dutiable = greatest(books.kept - new.counted - new.earned, 0)
+          and new.duty = trunc(new.dutiable * new.duty_per_1000 * 0.001, 2)
+          and new.may_release = greatest(0, least(
+            new.counted, new.should_remain, new.earned - books.released - greatest(new.gap, 0)))
+        from (
+          select coalesce(sum(released), 0) as released,
+            coalesce(sum(declared + delivered + transferred_in - transferred_out - lost), 0) as kept
+          from stock
+          where stock.visit_id = new.visit_id and stock.category_id = new.category_id) books)
+        """,
+    ),
+    db_rules.on_update(
+      "clearance_assesses_all_books",
+      "visit",
+      """
+        not new.is_cleared or not exists (
+          select 1 from stock
+          where stock.visit_id = new.id and not exists (
+            select 1 from assessment
+            where assessment.visit_id = new.id and assessment.category_id = stock.category_id))
+        """,
+    ),
   ]
 }

@@ -1,4 +1,5 @@
 // The database keeps its rules even against statements that no route would send.
+import json
 import keys { KeyChecks }
 import sql
 import server/scenarios
@@ -8,12 +9,16 @@ import ./harbour { arrive, count, line, person, rule_on, wine, with_categories }
 with scenarios
 with Keys, KeyChecks = harbour.test_keys()
 
+fn commit(statements: [sql.Statement]) {
+  with db.Pool = db.new_pool(), db.Db = test_db.of_scene() {
+    db.transaction(tx => for statement in statements { tx.execute(statement) })
+  }
+}
+
 // Tells whether the statements, in one transaction, are refused by the rule with this name.
 fn breaks(rule: Str, statements: [sql.Statement]) -> Bool {
-  with db.Pool = db.new_pool(), db.Db = test_db.of_scene() {
-    db.transaction(tx => for statement in statements { tx.execute(statement) }) catch e {
-      return e.cause == :constraint(rule) or "{e}" == "it broke the rule {rule}"
-    }
+  commit(statements) catch e {
+    return e.cause == :constraint(rule) or "{e}" == "it broke the rule {rule}"
   }
 
   false
@@ -131,5 +136,65 @@ test "a clearance can't leave anyone aboard, or anything pending" {
     ] {
       expect breaks(rule, ["update visit set is_cleared = true, cleared_by = 1 where id = {id}"])
     }
+  })
+}
+
+data Figures {
+  should_remain: Int = 5_250,
+  counted: Int = 5_000,
+  gap: Int = 250,
+  earned: Int = 2_660,
+  may_release: Int = 0,
+  dutiable: Int = 590,
+  duty_per_1000: Int = 6,
+  cents: Int = 354,
+}
+
+// The statements that clear visit 1 on 3 March, with these figures for its wine.
+fn clearance(line: Figures) -> List<sql.Statement> {
+  [
+    """
+      insert into assessment values (1, 1, {line.should_remain}, {line.counted}, {line.gap},
+        {line.earned}, {line.may_release}, {line.dutiable}, {line.duty_per_1000}, {line.cents} * 0.01)
+      """,
+    "update stay set last_day = '2027-03-03' where last_day is null",
+    "update visit set is_cleared = true, cleared_by = 1, departs_on = '2027-03-03'",
+  ]
+}
+
+test "an assessment has to agree with the saved stays, rates and books" {
+  with_categories(() => {
+    tern = arrive("Tern")
+    _ = tern.declare([line(wine, 9_000)])
+    _ = tern.board(person("ann"))
+    _ = tern.board(person("bo", "guest").put("last_day", "2027-03-02"))
+    _ = tern.board(person("cy", "child").put("first_day", "2027-03-02"))
+    _ = tern.unseal([line(wine, 3_000)])
+    _ = rule_on(tern.report_loss([line(wine, 750)]), "accept")
+    for (starts_on, duty) in [("2027-03-03", 6), ("2027-03-04", 9)] {
+      terms = json.object().put("crew", 150).put("guest", 7).put("child", 10)
+      path = "/categories/{wine}/rates/{starts_on}"
+      _ = harbour.admin().put(path, terms.put("duty_per_1000", duty).finish())
+    }
+
+    // Each of these has one mistake, and is right in all that follows from it.
+    for (rule, wrong) in [
+      ("assessment_has_what_was_earned", Figures { earned: 2_661, dutiable: 589, cents: 353 }),
+      ("assessment_has_what_was_earned", Figures { earned: 2_659, dutiable: 591 }),
+      ("assessment_has_the_days_rate", Figures { duty_per_1000: 4, cents: 236 }),
+      ("assessment_has_the_days_rate", Figures { duty_per_1000: 9, cents: 531 }),
+      ("assessment_follows_the_books", Figures { should_remain: 5_251, gap: 251 }),
+      ("assessment_follows_the_books", Figures { gap: 0 }),
+      ("assessment_follows_the_books", Figures { dutiable: 1_340, cents: 804 }),
+      ("assessment_follows_the_books", Figures { dutiable: 340, cents: 204 }),
+      ("assessment_follows_the_books", Figures { cents: 355 }),
+      ("assessment_follows_the_books", Figures { may_release: 1 }),
+    ] {
+      expect breaks(rule, clearance(wrong))
+    }
+
+    expect breaks("clearance_assesses_all_books", clearance(Figures {})[1..])
+    commit(clearance(Figures {}))
+    expect tern.captain.get("{tern.path}/clearance").json_at("duty") == "3.54"
   })
 }
