@@ -73,7 +73,7 @@ fn assess(caller: Party, edit tx: Tx, cleared: Visit, goods: Goods) -> List<Asse
   amounts = packs.add_up(goods, categories.load(edit tx))
   counts = Map.of(amounts, amount => (amount.category_id, amount.quantity))
   all_books = ledger.load(edit tx, visit_id)
-  accrued = statements.accrual(caller, edit tx, cleared)
+  accrued = statements.accrual(caller, edit tx, cleared, calendar.today())
 
   Set.of(all_books.keys() + counts.keys()).keys().sorted().map(category_id => {
     books = all_books.get(category_id) else stock.empty

@@ -355,5 +355,44 @@ pub Migrations is db.Schema {
             where assessment.visit_id = new.id and assessment.category_id = stock.category_id))
         """,
     ),
+
+    // The database doesn't know the island's day, so an unsealing says. That's at most a day past
+    // UTC's.
+    db.step(
+      "add_unsealed_on",
+      """
+        alter table entry add unsealed_on date constraint unsealed_by_today
+          check (unsealed_on <= (recorded_at at time zone 'UTC')::date + 1)
+        """,
+    ),
+    // An allowance may shrink later, so it's only checked when more is released. An earlier build
+    // saves no day, and its unsealings get the latest that it could have been.
+    db_rules.on_update(
+      "release_within_allowance",
+      "stock",
+      """
+        new.released <= old.released or new.released <= (
+          select coalesce(sum(
+            people.heads
+            * greatest(
+              least(people.last_day, terms.ends_on, horizon.last_day)
+                - greatest(people.first_day, terms.starts_on) + 1,
+              0)
+            * case people.capacity
+              when 'crew' then terms.crew when 'guest' then terms.guest else terms.child end), 0)
+          from
+            (select max(greatest(visit.departs_on, (
+                select coalesce(entry.unsealed_on, (entry.recorded_at at time zone 'UTC')::date + 1)
+                from entry where entry.visit_id = new.visit_id and entry.kind = 'unsealing'
+                order by entry.id desc limit 1))) as last_day
+              from visit where visit.id = new.visit_id) horizon,
+            (select capacity, first_day, last_day, count(*) as heads from stay
+              where stay.visit_id = new.visit_id group by capacity, first_day, last_day) people,
+            (select starts_on, lead(starts_on) over (order by starts_on) - 1 as ends_on,
+                crew, guest, child
+              from rate where rate.category_id = new.category_id) terms)
+        """,
+    ),
+    db_rules.on_insert("new_books_have_no_release", "stock", "new.released = 0"),
   ]
 }

@@ -198,3 +198,67 @@ test "an assessment has to agree with the saved stays, rates and books" {
     expect tern.captain.get("{tern.path}/clearance").json_at("duty") == "3.54"
   })
 }
+
+// The statements that release wine from visit 1, on a day of the island's.
+fn release(ml: Int, day: Str?) -> List<sql.Statement> {
+  [
+    """
+      insert into entry (kind, status, visit_id, locker, note, recorded_by, unsealed_on)
+      values ('unsealing', 'accepted', 1, 'aft', '', 1, {day}::text::date)
+      """,
+    "insert into entry_amount select max(id), 1, {ml} from entry",
+    """
+      insert into stock values (1, 1, 9000, 0, 0, 0, {ml}, 0)
+      on conflict (visit_id, category_id) do update set released = stock.released + {ml}
+      """,
+  ]
+}
+
+test "a release has to fit what the saved stays and rates allow" {
+  with_categories(() => {
+    (tern, skua) = (arrive("Tern", "2027-03-03"), arrive("Skua"))
+    _ = tern.declare([line(wine, 9_000)])
+    _ = skua.board(person("di"))
+    _ = tern.board(person("ann"))
+    _ = tern.board(person("bo", "guest").put("last_day", "2027-03-02"))
+    _ = tern.board(person("cy", "child").put("first_day", "2027-03-02"))
+    terms = `{"crew":150,"guest":7,"child":10,"duty_per_1000":4}`
+    _ = harbour.admin().put("/categories/{wine}/rates/2027-03-03", terms)
+
+    rule = "release_within_allowance"
+    expect breaks(rule, release(2_661, "2027-03-01"))
+    commit(release(2_660, "2027-03-01"))
+    expect breaks(rule, release(1, "2027-03-01"))
+    expect breaks("unsealed_by_today", release(1, "2027-03-04"))
+
+    // It overstays by a day. An unsealing with no day gets one more, in case that has begun.
+    harbour.skip(scenarios.day * 3)
+    expect breaks(rule, release(161, "2027-03-04"))
+    last = tern.unseal([line(wine, 160)]).int_at("id")
+    expect breaks(rule, release(161, none))
+    commit(release(160, none))
+
+    // The yacht is left overdrawn, and a mistake can still be voided.
+    expect harbour.officer().delete("/stays/2").status() == 204
+    expect rule_on(last, "void").status() == 200
+    expect breaks(rule, [
+      "update entry set status = 'accepted' where id = {last}",
+      "update stock set released = released + 160",
+    ])
+  })
+}
+
+test "books can't be opened with a release already in them" {
+  with_categories(() => {
+    _ = arrive("Tern")
+    declaration: List<sql.Statement> = [
+      """
+        insert into entry (kind, status, visit_id, note, recorded_by)
+        values ('declaration', 'accepted', 1, '', 1)
+        """,
+      "insert into entry_amount values (1, 1, 9000)",
+    ]
+
+    expect breaks("new_books_have_no_release", declaration + release(1, "2027-03-01"))
+  })
+}

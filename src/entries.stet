@@ -3,6 +3,7 @@
 import error
 import json { Json }
 import sql { Row }
+import time { Date }
 import server/db { Page, Tx }
 import server/http { Created }
 import server/owned
@@ -10,6 +11,7 @@ import server/row
 import server/row_ids { Id }
 import server/verbs { Verbs }
 import ./access { Entries, Officer, Party, Supplier, User }
+import ./calendar
 import ./categories
 import ./ledger
 import ./packs { Amount, Goods }
@@ -72,6 +74,7 @@ data Draft {
   to_visit_id: Int? = none,
   locker: Text? = none,
   new_seal: Text? = none,
+  unsealed_on: Date? = none,  // The database checks a release against the allowance on that day.
   note: Text,
 }
 
@@ -99,10 +102,20 @@ data Unsealing is Json { locker: Label, new_seal: Label?, goods: Goods, note: No
 fn unseal(officer: Officer, edit tx: Tx, id: Int, new: Unsealing) -> Created<Entry> {
   visit = visits.find_open(officer.as_party(), edit tx, id)
   Unsealing { locker, new_seal, goods, note } = new
-  draft = Draft { kind: :unsealing, status: :accepted, visit_id: id, locker, new_seal, note }
+  today = calendar.today()
+  draft = Draft {
+    kind: :unsealing,
+    status: :accepted,
+    visit_id: id,
+    locker,
+    new_seal,
+    unsealed_on: today,
+    note,
+  }
+
   entry = record(officer.user, edit tx, draft, goods)
 
-  accrued = statements.accrual(officer.as_party(), edit tx, visit)
+  accrued = statements.accrual(officer.as_party(), edit tx, visit, today)
   ledger.post(edit tx, id, entry.amounts, (books, amount) => {
     books.with_released(amount.quantity, accrued.planned(amount.category_id))
   })
@@ -151,9 +164,10 @@ fn record(user: User, edit tx: Tx, draft: Draft, goods: Goods) -> Entry {
   }
 
   entry = row.required(tx.execute_one<Entry>("""
-    insert into {entries} (kind, status, visit_id, to_visit_id, locker, new_seal, note, recorded_by)
+    insert into {entries}
+      (kind, status, visit_id, to_visit_id, locker, new_seal, unsealed_on, note, recorded_by)
     values ({draft.kind}, {draft.status}, {draft.visit_id}, {draft.to_visit_id}, {draft.locker},
-      {draft.new_seal}, {draft.note}, {user.id})
+      {draft.new_seal}, {draft.unsealed_on}, {draft.note}, {user.id})
     returning *
     """))
   rows = amounts.map(amount => AmountRow { entry_id: entry.id.value, amount })

@@ -24,8 +24,7 @@ pub fn add_routes(edit router: http.Router<Text>) {
 data Horizon is Json { earned_through: Date, allowance_through: Date }
 
 // A yacht that stays past its planned departure goes on earning until it's cleared.
-fn horizon_of(visit: Visit) -> Horizon {
-  today = calendar.today()
+fn horizon_of(visit: Visit, today: Date) -> Horizon {
   last = if visit.is_cleared { visit.departs_on } else { max(visit.departs_on, today) }
   Horizon { earned_through: min(today, last), allowance_through: last }
 }
@@ -33,11 +32,11 @@ fn horizon_of(visit: Visit) -> Horizon {
 // All that decides a visit's allowances.
 pub type Accrual { known: Map<Int, Category>, people: List<Presence>, horizon: Horizon }
 
-pub fn accrual(caller: Party, edit tx: Tx, visit: Visit) -> Accrual {
+pub fn accrual(caller: Party, edit tx: Tx, visit: Visit, today: Date) -> Accrual {
   Accrual {
     known: categories.load(edit tx),
     people: stays.people(caller, edit tx, visit),
-    horizon: horizon_of(visit),
+    horizon: horizon_of(visit, today),
   }
 }
 
@@ -70,7 +69,7 @@ Report<T: Json> is Json
 
 fn show_statement(caller: Party, edit tx: Tx, id: Int) -> Report<Line> {
   visit = visits.find_open(caller, edit tx, id)
-  accrued = accrual(caller, edit tx, visit)
+  accrued = accrual(caller, edit tx, visit, calendar.today())
   lines = ledger.load(edit tx, id).map((category_id, books) => {
     planned = accrued.planned(category_id)
     Line {
@@ -91,7 +90,7 @@ data Earnings is Json { category_id: Int, base_unit: BaseUnit, earned: Int, allo
 
 fn show_allowance(caller: Party, edit tx: Tx, id: Int) -> Report<Earnings> {
   stay = stays.find(caller, edit tx, id)
-  horizon = horizon_of(visits.find(caller, edit tx, stay.visit_id))
+  horizon = horizon_of(visits.find(caller, edit tx, stay.visit_id), calendar.today())
   person = Presence { capacity: stay.capacity, first_day: stay.first_day, last_day: stay.last_day }
   Report {
     days: format.Flat(horizon),
