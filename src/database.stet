@@ -394,5 +394,65 @@ pub Migrations is db.Schema {
         """,
     ),
     db_rules.on_insert("new_books_have_no_release", "stock", "new.released = 0"),
+
+    // The books' own rules only look at the rows that there are. These say that none is missing.
+    db_rules.on_insert(
+      "accepted_amount_has_books",
+      "entry_amount",
+      """
+        not exists (
+          select 1 from entry
+          where entry.id = new.entry_id and entry.status = 'accepted'
+            and num_nonnulls(entry.visit_id, entry.to_visit_id) > (
+              select count(*) from stock
+              where stock.category_id = new.category_id
+                and stock.visit_id in (entry.visit_id, entry.to_visit_id)))
+        """,
+    ),
+    db_rules.on_update(
+      "accepted_entry_has_books",
+      "entry",
+      """
+        new.status <> 'accepted' or not exists (
+          select 1 from entry_amount amount
+          where amount.entry_id = new.id and num_nonnulls(new.visit_id, new.to_visit_id) > (
+            select count(*) from stock
+            where stock.category_id = amount.category_id
+              and stock.visit_id in (new.visit_id, new.to_visit_id)))
+        """,
+    ),
+    db_rules.on_insert(
+      "only_officers_take_stores_out",
+      "entry",
+      """
+        new.kind in ('declaration', 'delivery')
+        or (new.kind in ('loss', 'transfer') and new.status = 'pending')
+        or (select role in ('officer', 'admin') from account where account.id = new.recorded_by)
+        """,
+    ),
+    db_rules.on_update(
+      "only_officers_accept",
+      "entry",
+      """
+        new.status <> 'accepted' or old.status = 'accepted'
+        or (select role in ('officer', 'admin') from account where account.id = new.decided_by)
+        """,
+    ),
+    db_rules.on_update(
+      "only_officers_clear",
+      "visit",
+      """
+        not new.is_cleared
+        or (select role in ('officer', 'admin') from account where account.id = new.cleared_by)
+        """,
+    ),
+    // one_yacht_a_day compares passports by their spelling.
+    db.step(
+      "spell_passports_one_way",
+      """
+        alter table stay add constraint passport_has_one_spelling
+          check (country collate "C" ~ '^[A-Z]\{3}$' and number collate "C" ~ '^[A-Z0-9]+$')
+        """,
+    ),
   ]
 }

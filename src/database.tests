@@ -242,7 +242,7 @@ test "a release has to fit what the saved stays and rates allow" {
     expect harbour.officer().delete("/stays/2").status() == 204
     expect rule_on(last, "void").status() == 200
     expect breaks(rule, [
-      "update entry set status = 'accepted' where id = {last}",
+      "update entry set status = 'accepted', decided_by = 1 where id = {last}",
       "update stock set released = released + 160",
     ])
   })
@@ -260,5 +260,63 @@ test "books can't be opened with a release already in them" {
     ]
 
     expect breaks("new_books_have_no_release", declaration + release(1, "2027-03-01"))
+  })
+}
+
+test "an accepted entry can't be left out of the books" {
+  with_categories(() => {
+    (tern, skua) = (arrive("Tern"), arrive("Skua"))
+    _ = tern.declare([line(wine, 900)])
+    sent = tern.send(skua.id, [line(wine, 100)]).int_at("id")
+
+    expect breaks("accepted_amount_has_books", ["insert into entry_amount values (1, 2, 5)"])
+
+    // The stores leave Tern, and never reach Skua, which has no books yet.
+    expect breaks("accepted_entry_has_books", [
+      "update entry set status = 'accepted', decided_by = 1 where id = {sent}",
+      "update stock set transferred_out = 100",
+    ])
+  })
+}
+
+test "the records can't have a captain unseal, accept or clear" {
+  with_categories(() => {
+    (tern, _, captain_id) = (arrive("Tern"), arrive("Skua"), 2)
+    lost = tern.report_loss([line(wine, 0)])
+    for (kind, locker) in [("unsealing", some("aft")), ("loss", none)] {
+      expect breaks("only_officers_take_stores_out", [
+        """
+          insert into entry (kind, status, visit_id, locker, note, recorded_by)
+          values ({kind}, 'accepted', 1, {locker}, '', {captain_id})
+          """,
+      ])
+    }
+
+    _ = tern.declare([line(wine, 1)])
+    expect breaks("only_officers_accept", [
+      "update entry set status = 'accepted', decided_by = {captain_id} where id = {lost}",
+    ])
+    expect breaks("only_officers_accept", [
+      "update entry set status = 'accepted' where id = {lost}",
+    ])
+    expect breaks("only_officers_clear", [
+      "update visit set is_cleared = true, cleared_by = {captain_id} where id = 2",
+    ])
+  })
+}
+
+test "a passport can't be saved in a second spelling" {
+  with_categories(() => {
+    _ = arrive("Tern").board(person("AB12"))
+    for (country, number) in [
+      ("gbr", "AB12"),
+      ("GBR", "ab12"),
+      ("GBR", "AB-12"),
+      ("GBR", "AB 12"),
+    ] {
+      expect breaks("passport_has_one_spelling", [
+        "update stay set country = {country}, number = {number}",
+      ])
+    }
   })
 }
