@@ -16,6 +16,8 @@ SPEC.md is a brief. These are the readings that the office should confirm.
    rounded down to the cent once for each category.
 6. **Who is "a person"?** A passport: its country and its number. Someone who shows two passports
    is two people to the service, and only an officer can notice that.
+7. **May ids show how busy the port is?** They do. Accounts, visits, stays and entries are numbered
+   across the port, so the gaps in one's own show how many others there are, but not whose.
 
 ## Rules that must always hold
 
@@ -65,9 +67,18 @@ Departure
 - A surplus in the lockers offsets what was released, and earns no refund.
 - The service assesses duty, and doesn't record its payment. Amounts have two decimal places.
 
+What a captain or a supplier can learn of another yacht
+- Its visit's id, its name and its country, and whether it's still in port.
+- The whole entry of a transfer with their own yacht, or of their own delivery, and what becomes of it.
+- That a person whom they declare is aboard some yacht on one of those days. By trying other days,
+  a captain can find out which days those are.
+- That its books are full. A supplier can only find that if others have put over 8 × 10^11 base
+  units of a category in them.
+
 Accounts and limits
 - `ADMIN_TOKEN` signs in as account 1, and only changing that setting revokes it.
 - Dates are from 2000 to 9999. There can be 200 categories, 2,000 stays in a visit, 2,000 entries
   by each account for a visit, and 500 lines of goods in a request.
+- A delivery has up to 10^8 base units of a category, which is 100,000 litres or 100 tonnes.
 - A line has up to a million packs of up to a million units. A visit takes aboard up to 10^12 base
   units of a category. A day's allowance is up to a million, and duty is up to 100,000 per 1,000.

@@ -3,17 +3,10 @@ import json
 import keys { KeyChecks }
 import sql
 import server/scenarios
-import server/test_db
-import ./harbour { arrive, count, line, person, rule_on, wine, with_categories }
+import ./harbour { arrive, commit, count, line, person, rule_on, wine, with_categories }
 
 with scenarios
 with Keys, KeyChecks = harbour.test_keys()
-
-fn commit(statements: [sql.Statement]) {
-  with db.Pool = db.new_pool(), db.Db = test_db.of_scene() {
-    db.transaction(tx => for statement in statements { tx.execute(statement) })
-  }
-}
 
 // Tells whether the statements, in one transaction, are refused by the rule with this name.
 fn breaks(rule: Str, statements: [sql.Statement]) -> Bool {

@@ -16,6 +16,7 @@ import ./categories
 import ./ledger
 import ./packs { Amount, Goods }
 import ./statements
+import ./units
 import ./visits
 
 pub fn add_routes(edit router: http.Router<Text>) {
@@ -29,6 +30,12 @@ pub fn add_routes(edit router: http.Router<Text>) {
 
 // Each account has its own quota, so that nobody can use up an officer's or a captain's.
 const max_entries_each = 2_000
+
+// Of a category, in base units. A supplier who could reach the limit of a yacht's books would learn
+// what it has from what's refused. With their quota of entries, they can only fill a fifth of them.
+const max_delivery = 100_000_000
+
+expect max_delivery * max_entries_each * 5 <= units.max_quantity
 
 pub type Kind = declaration | delivery | unsealing | loss | transfer
 pub Kind is Json
@@ -90,6 +97,13 @@ fn deliver(supplier: Supplier, edit tx: Tx, id: Int, new: NewGoods) -> Created<E
   visits.check_in_port(edit tx, id)
   draft = Draft { kind: :delivery, status: :accepted, visit_id: id, note: new.note }
   entry = record(supplier.user, edit tx, draft, new.goods)
+  if entry.amounts.any(amount => amount.quantity > max_delivery) {
+    fail error.bad_request(
+      "a delivery can have {max_delivery} base units of a category",
+      code: "too_large",
+    )
+  }
+
   ledger.post(edit tx, id, entry.amounts, (books, amount) => books.with_delivered(amount.quantity))
   Created(entry)
 }

@@ -89,6 +89,23 @@ test "a supplier delivers to any yacht in port, and sees only their own deliveri
   })
 }
 
+test "a delivery is too large or not, whatever the yacht already has" {
+  with_categories(() => {
+    (tern, skua, sam) = (arrive("Tern"), arrive("Skua"), enrol("sam", "supplier").client)
+    tanks = packs.Packs { category_id: wine, count: 100, size: 1_000, unit: :l }
+    _ = tern.declare([packs.Packs { ..tanks, count: 800_000 }])
+    for yacht in [tern, skua] {
+      path = "{yacht.path}/deliveries"
+      expect sam.post(path, goods([tanks, line(cigars, 1)]).finish()).status() == 201
+      for more in [line(wine, 1), packs.Packs { ..tanks, count: 500_000 }] {
+        expect refusal(sam.post(path, goods([tanks, more]).finish())) == "400 too_large"
+      }
+    }
+
+    expect sealed(skua.id) == 100_000_000
+  })
+}
+
 test "a retry doesn't deliver twice, even if a reply is lost" {
   with_categories(() => {
     (tern, sam) =

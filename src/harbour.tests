@@ -36,6 +36,13 @@ pub fn with_server(scene: fn()) {
   )
 }
 
+// Sends statements straight to the scene's database, in one transaction.
+pub fn commit(statements: [sql.Statement]) {
+  with db.Pool = db.new_pool(), db.Db = test_db.of_scene() {
+    db.transaction(tx => for statement in statements { tx.execute(statement) })
+  }
+}
+
 // Time passes quickest while the server is off.
 pub fn skip(time: Duration) {
   kill()
