@@ -22,7 +22,23 @@ pub data Rate is Json, Row { starts_on: Date, terms: Terms }
 
 // Returns the rate that's in force on a day, from a table that's in order of date.
 pub fn in_force(rates: [Rate], day: Date) -> read Rate? {
+  claim (result is none) == rates.all(rate => rate.starts_on > day)
+  claim if result is some(rate) and is_in_order(rates) { is_in_force(rate, rates, day) }
+
   rates.last_where(rate => rate.starts_on <= day)
+}
+
+pub spec fn is_in_order(rates: [Rate]) -> Bool {
+  every later in 0..rates.size {
+    every earlier in 0..later { rates[earlier].starts_on < rates[later].starts_on }
+  }
+}
+
+// It has started by that day, and no later one has.
+pub spec fn is_in_force(rate: Rate, rates: [Rate], day: Date) -> Bool {
+  rates.has(rate)
+    and rate.starts_on <= day
+    and every other in rates { other.starts_on <= rate.starts_on or other.starts_on > day }
 }
 
 // The days that a person is aboard. With no last day, they stay until the yacht leaves.
@@ -57,6 +73,7 @@ pub fn earned_by(person: Presence, rates: [Rate], through: Date) -> Int {
 
 pub fn earned_by_all(people: [Presence], rates: [Rate], through: Date) -> Int {
   claim result == people.sum(person => earned_day_by_day(person, rates, through))
+  claim result >= 0
 
   var total = 0
   for person in people { total += earned_by(person, rates, through) }
@@ -73,7 +90,7 @@ fn Terms.daily(self, capacity: Capacity) -> Daily {
 
 // ## The same, a day at a time
 
-spec fn earned_day_by_day(person: Presence, rates: [Rate], through: Date) -> Int {
+pub spec fn earned_day_by_day(person: Presence, rates: [Rate], through: Date) -> Int {
   sum_of_days(rates, person.capacity, person.first_day.day_number(), end_of(person, through))
 }
 

@@ -15,7 +15,6 @@ import ./duty { Assessment }
 import ./entries
 import ./ledger
 import ./packs { Goods }
-import ./statements
 import ./stays
 import ./stock { Stock }
 import ./units { BaseUnit }
@@ -70,10 +69,11 @@ fn as_cleared(visit: Visit, count: Count) -> Visit {
 // Assesses each category that's in the books or in the count.
 fn assess(caller: Party, edit tx: Tx, cleared: Visit, goods: Goods) -> List<Assessed> {
   visit_id = cleared.id.value
-  amounts = packs.add_up(goods, categories.load(edit tx))
+  known = categories.load(edit tx)
+  amounts = packs.add_up(goods, known)
   counts = Map.of(amounts, amount => (amount.category_id, amount.quantity))
   all_books = ledger.load(edit tx, visit_id)
-  accrued = statements.accrual(caller, edit tx, cleared, calendar.today())
+  people = stays.people(caller, edit tx, cleared)
 
   Set.of(all_books.keys() + counts.keys()).keys().sorted().map(category_id => {
     books = all_books.get(category_id) else stock.empty
@@ -83,10 +83,10 @@ fn assess(caller: Party, edit tx: Tx, cleared: Visit, goods: Goods) -> List<Asse
       fail error.bad_request("category {category_id} has to be counted", code: "not_counted")
     }
 
-    rate = allowance.in_force(accrued.category(category_id).rates, cleared.departs_on)
-      else panic("a category's first rate starts before any visit")
+    category = known.get(category_id) else panic("a category is never deleted")
     counted = counts.get(category_id) else 0
-    assessment = duty.assess(books, counted, accrued.planned(category_id), rate.terms.duty_per_1000)
+    assessment = duty.assess_departure(books, counted, people, category.rates, cleared.departs_on)
+      else panic("a category's first rate starts before any visit")
     Assessed { visit_id, category_id, assessment }
   })
 }

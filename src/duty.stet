@@ -1,7 +1,8 @@
 // What a yacht owes on one category when it leaves.
 import json { Json }
 import sql { Row }
-import ./allowance { DutyRate, Money }
+import time { Date }
+import ./allowance { DutyRate, Money, Presence, Rate }
 import ./stock { Stock }
 import ./units { Quantity }
 
@@ -61,4 +62,30 @@ pub fn assess(books: Stock, counted: Quantity, earned: Int, rate: DutyRate) -> A
     duty_per_1000: rate,
     duty: Money(rate).mul_div(dutiable, 1_000, :down) else panic("the most duty fits in Money"),
   }
+}
+
+// Assesses one category for a yacht that leaves on that day. Returns none if no rate had started.
+pub fn assess_departure(
+  books: Stock,
+  counted: Quantity,
+  people: [Presence],
+  rates: [Rate],
+  departs_on: Date,
+) -> Assessment? {
+  claim (result is none) == rates.all(rate => rate.starts_on > departs_on)
+  claim if result is some(found) {
+    found.earned == people.sum(person => allowance.earned_day_by_day(person, rates, departs_on))
+      and found == assess(books, counted, found.earned, found.duty_per_1000)
+  }
+
+  claim if result is some(found) and allowance.is_in_order(rates) {
+    any rate in rates {
+      allowance.is_in_force(rate, rates, departs_on)
+        and found.duty_per_1000 == rate.terms.duty_per_1000
+    }
+  }
+
+  rate = try allowance.in_force(rates, departs_on)
+  earned = allowance.earned_by_all(people, rates, departs_on)
+  assess(books, counted, earned, rate.terms.duty_per_1000)
 }

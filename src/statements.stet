@@ -25,6 +25,14 @@ data Horizon is Json { earned_through: Date, allowance_through: Date }
 
 // A yacht that stays past its planned departure goes on earning until it's cleared.
 fn horizon_of(visit: Visit, today: Date) -> Horizon {
+  claim result.allowance_through
+    == if visit.is_cleared or today <= visit.departs_on { visit.departs_on } else { today }
+  claim result.earned_through
+    == if visit.is_cleared and visit.departs_on < today { visit.departs_on } else { today }
+
+  // No day is earned before it begins, and the allowance includes each day that has been earned.
+  claim result.earned_through <= today and result.earned_through <= result.allowance_through
+
   last = if visit.is_cleared { visit.departs_on } else { max(visit.departs_on, today) }
   Horizon { earned_through: min(today, last), allowance_through: last }
 }
@@ -40,18 +48,27 @@ pub fn accrual(caller: Party, edit tx: Tx, visit: Visit, today: Date) -> Accrual
   }
 }
 
-pub fn Accrual.category(self, id: Int) -> read Category {
+fn Accrual.category(self, id: Int) -> read Category {
   @known.get(id) else panic("a category is never deleted")
 }
 
 // What the yacht's people have earned so far.
-pub fn Accrual.earned(self, category_id: Int) -> Int {
+fn Accrual.earned(self, category_id: Int) -> Int {
+  claim result == @day_by_day(category_id, @horizon.earned_through)
+
   allowance.earned_by_all(@people, @category(category_id).rates, @horizon.earned_through)
 }
 
 // What they will have earned when it leaves, if nothing changes.
 pub fn Accrual.planned(self, category_id: Int) -> Int {
+  claim result == @day_by_day(category_id, @horizon.allowance_through)
+
   allowance.earned_by_all(@people, @category(category_id).rates, @horizon.allowance_through)
+}
+
+spec fn Accrual.day_by_day(self, category_id: Int, through: Date) -> Int {
+  category = @known.get(category_id) else return 0
+  @people.sum(person => allowance.earned_day_by_day(person, category.rates, through))
 }
 
 data Line is Json {
