@@ -14,8 +14,30 @@ pub data Amount is Json, Row { category_id: Int, quantity: Quantity }
 
 // Returns one amount for each category that the goods name, in order of id.
 pub fn add_up(goods: [Packs], known: Map<Int, Category>) -> List<Amount> {
+  claim succeeds == every packs in goods {
+    fits(packs, known) and total_of(goods, packs.category_id) <= units.max_quantity * 1_000
+  }
+
+  // Each line is counted once, under its own category, and nothing is rounded.
+  claim if succeeds {
+    every amount in result {
+      amount.quantity * 1_000 == total_of(goods, amount.category_id)
+        and goods.any(packs => packs.category_id == amount.category_id)
+    }
+  }
+
+  claim if succeeds {
+    every packs in goods {
+      result.count(amount => amount.category_id == packs.category_id) == 1
+    }
+  }
+
   var totals = Map<Int, Quantity>()
   for at, packs in goods {
+    invariant every done in goods[..at] { fits(done, known) and totals.has(done.category_id) }
+    invariant every id: Int { (totals.get(id) else 0) * 1_000 == total_of(goods[..at], id) }
+    invariant every id, _ in totals { goods[..at].any(done => done.category_id == id) }
+
     category = known.get(packs.category_id)
       else fail error.bad_request("goods[{at}] names no category", code: "unknown_category")
     quantity = units.to_base(packs.count, packs.size, packs.unit, category.base_unit) catch misfit {
@@ -29,6 +51,19 @@ pub fn add_up(goods: [Packs], known: Map<Int, Category>) -> List<Amount> {
   totals
     .map((category_id, quantity) => Amount { category_id, quantity })
     .sorted_by(amount => amount.category_id)
+}
+
+// These amounts are in thousandths of a base unit.
+spec fn exact(packs: Packs) -> Int { packs.count * packs.size.units * packs.unit.in_base }
+
+spec fn total_of(goods: [Packs], category_id: Int) -> Int {
+  goods.sum(packs => if packs.category_id == category_id { exact(packs) } else { 0 })
+}
+
+spec fn fits(packs: Packs, known: Map<Int, Category>) -> Bool {
+  known.get(packs.category_id) is some(category)
+    and packs.unit.base == category.base_unit
+    and exact(packs) % 1_000 == 0
 }
 
 fn explain(misfit: units.Misfit, at: Int) -> error.Error {
