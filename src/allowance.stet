@@ -44,6 +44,34 @@ pub spec fn is_in_force(rate: Rate, rates: [Rate], day: Date) -> Bool {
 // The days that a person is aboard. With no last day, they stay until the yacht leaves.
 pub data Presence is Row { capacity: Capacity, first_day: Date, last_day: Date? }
 
+pub spec fn Presence.has(self, day: Int) -> Bool {
+  @first_day.day_number() <= day and if @last_day is some(last) { day <= last.day_number() }
+}
+
+// `before` is none if the person moves on their first day.
+pub data Split { before: Presence?, after: Presence }
+
+// Divides a stay at the day of a move. Returns none if the person isn't aboard on that day.
+pub fn Presence.split(self, first_day: Date) -> Split? {
+  claim never panics
+  claim (result is not none) == @has(first_day.day_number())
+
+  // Each of the stay's days goes to one part, and the day of the move goes to the second.
+  claim if result is some(parts) {
+    every day: Int {
+      (parts.before is some(before) and before.has(day))
+          == (@has(day) and day < first_day.day_number())
+        and parts.after.has(day) == (@has(day) and day >= first_day.day_number())
+    }
+  }
+
+  if first_day < @first_day or (@last_day is some(last) and last < first_day) { return none }
+  after = Presence { ..self, first_day }
+  if first_day == @first_day { return Split { before: none, after } }
+  last_day = first_day.plus_days(-1) else panic("the stay has an earlier day")
+  Split { before: Presence { ..self, last_day }, after }
+}
+
 // Returns what a person earns of one category, up to and including the day `through`.
 pub fn earned_by(person: Presence, rates: [Rate], through: Date) -> Int {
   claim result == earned_day_by_day(person, rates, through)
@@ -136,6 +164,19 @@ pub proof fn a_move_changes_nothing(
   require if whole.last_day is some(last) { after.first_day.day_number() <= last.day_number() }
   claim earned_by(before, rates, through) + earned_by(after, rates, through)
     == earned_by(whole, rates, through)
+}
+
+// That holds of the two parts that `split` makes.
+pub proof fn a_split_changes_nothing(whole: Presence, day: Date, rates: [Rate], through: Date) {
+  claim if whole.split(day) is some(parts) {
+    earned_by(whole, rates, through)
+      == earned_by(parts.after, rates, through)
+        + if parts.before is some(before) { earned_by(before, rates, through) } else { 0 }
+  }
+
+  if whole.split(day) is some(parts) and parts.before is some(before) {
+    a_move_changes_nothing(whole, before, parts.after, rates, through)
+  }
 }
 
 proof fn split_at_last_rate(rates: [Rate], capacity: Capacity, first: Int, end: Int) {

@@ -108,7 +108,7 @@ data Earnings is Json { category_id: Int, base_unit: BaseUnit, earned: Int, allo
 fn show_allowance(caller: Party, edit tx: Tx, id: Int) -> Report<Earnings> {
   stay = stays.find(caller, edit tx, id)
   horizon = horizon_of(visits.find(caller, edit tx, stay.visit_id), calendar.today())
-  person = Presence { capacity: stay.capacity, first_day: stay.first_day, last_day: stay.last_day }
+  person = stay.presence()
   Report {
     days: format.Flat(horizon),
     lines: categories.load(edit tx).map((category_id, category) => Earnings {

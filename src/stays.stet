@@ -40,6 +40,10 @@ pub data Stay is Row {
 pub Stay is Json { writes_null = true }
 pub Stay is row_ids.Searchable { skip passport }
 
+pub fn Stay.presence(self) -> Presence {
+  Presence { capacity: @capacity, first_day: @first_day, last_day: @last_day }
+}
+
 // Puts the database's refusal of overlapping stays into a captain's words.
 pub fn explain(e: error.Error) -> error.Error {
   if e.cause != :duplicate("one_yacht_a_day") { return e }
@@ -120,6 +124,13 @@ fn find_open(caller: Party, edit tx: Tx, id: Int) -> Stay {
   stay
 }
 
+// The routes' claims say what they pass to these two.
+fn save(caller: Party, edit tx: Tx, stay: Stay, changed: Stay) {
+  tx.save(access.stays(caller), stay, changed)
+}
+
+fn remove(caller: Party, edit tx: Tx, stay: Stay) { tx.delete(access.stays(caller), stay) }
+
 data LastDay is Json { last_day: Day?? }
 
 fn set_last_day(caller: Party, edit tx: Tx, id: Int, new: LastDay) -> Stay {
@@ -129,7 +140,7 @@ fn set_last_day(caller: Party, edit tx: Tx, id: Int, new: LastDay) -> Stay {
   if first_changed_day(stay.last_day, last_day) is some(day) { check_may_change(caller, day) }
 
   changed = Stay { ..stay, last_day }
-  tx.save(access.stays(caller), stay, changed)
+  save(caller, edit tx, stay, changed)
   changed
 }
 
@@ -142,13 +153,50 @@ fn first_changed_day(before: Date?, after: Date?) -> Date? {
 fn cancel_stay(caller: Party, edit tx: Tx, id: Int) {
   stay = find_open(caller, edit tx, id)
   check_may_change(caller, stay.first_day)
-  tx.delete(access.stays(caller), stay)
+  remove(caller, edit tx, stay)
 }
 
 data Transfer is Json { to_visit_id: Int, first_day: Day?, capacity: Capacity? }
 
 // Hands the rest of a stay to another yacht. The day of the move is earned on the new one.
 fn transfer(officer: Officer, edit tx: Tx, id: Int, move: Transfer) -> Created<Stay> {
+  // The stay is split on the day that was asked for.
+  claim before Presence.split(whole, day) {
+    (last find_open(_, _, found_id) returned found and found_id == id and whole == found.presence())
+      and if move.first_day is some(asked) { day == asked } else { calendar.today() returned day }
+  }
+
+  // Its first part is left on the old yacht, and the same person joins the new one for the second.
+  claim if succeeds {
+    any find_open(_, _, _) returned found {
+      any Presence.split(_, _) returned some(parts) {
+        if parts.before is some(before) {
+          any save(_, _, from, to) returned _ {
+            from == found and to == Stay { ..found, last_day: before.last_day }
+          }
+        } else {
+          remove(_, _, found) returned _
+        }
+      }
+    }
+  }
+
+  claim if succeeds {
+    join.calls.size == 1 and save.calls.size + remove.calls.size == 1
+  }
+
+  claim before join(_, _, visit, new) {
+    (last visits.find_open(_, _, move.to_visit_id) returned visit)
+      and any find_open(_, _, _) returned found {
+        any Presence.split(_, _) returned some(parts) {
+          new.first_day == parts.after.first_day
+            and new.last_day == parts.after.last_day
+            and new.passport == found.passport
+            and new.capacity == (move.capacity else found.capacity)
+        }
+      }
+  }
+
   caller = officer.as_party()
   stay = find_open(caller, edit tx, id)
   destination = visits.find_open(caller, edit tx, move.to_visit_id)
@@ -156,24 +204,20 @@ fn transfer(officer: Officer, edit tx: Tx, id: Int, move: Transfer) -> Created<S
     fail error.bad_request("a transfer has to be to another yacht", code: "same_yacht")
   }
 
-  first_day = move.first_day else calendar.today()
-  if first_day < stay.first_day or (stay.last_day is some(last) and last < first_day) {
-    fail error.bad_request("the person isn't aboard on that day", code: "bad_dates")
-  }
-
-  if first_day == stay.first_day {
-    tx.delete(access.stays(caller), stay)
+  parts = stay.presence().split(move.first_day else calendar.today())
+    else fail error.bad_request("the person isn't aboard on that day", code: "bad_dates")
+  if parts.before is some(before) {
+    save(caller, edit tx, stay, Stay { ..stay, last_day: before.last_day })
   } else {
-    last_day = first_day.plus_days(-1) else panic("the stay has an earlier day")
-    tx.save(access.stays(caller), stay, Stay { ..stay, last_day })
+    remove(caller, edit tx, stay)
   }
 
   Created(join(caller, edit tx, destination, NewStay {
     name: stay.name,
     passport: stay.passport,
     capacity: move.capacity else stay.capacity,
-    first_day,
-    last_day: stay.last_day,
+    first_day: parts.after.first_day,
+    last_day: parts.after.last_day,
   }))
 }
 
