@@ -41,6 +41,8 @@ pub Stay is Json { writes_null = true }
 pub Stay is row_ids.Searchable { skip passport }
 
 pub fn Stay.presence(self) -> Presence {
+  claim (result.capacity, result.first_day, result.last_day) == (@capacity, @first_day, @last_day)
+
   Presence { capacity: @capacity, first_day: @first_day, last_day: @last_day }
 }
 
@@ -68,6 +70,11 @@ fn add_stay(caller: Party, edit tx: Tx, id: Int, new: NewStay) -> Created<Stay> 
 }
 
 fn join(caller: Party, edit tx: Tx, visit: Visit, new: NewStay) -> Stay {
+  claim if succeeds and new.first_day is some(first) {
+    first >= visit.arrived_on
+      and (is_office(caller) or any calendar.today() returned today { today <= first })
+  }
+
   first_day = new.first_day else calendar.today()
   if first_day < visit.arrived_on {
     fail error.bad_request("a stay can't begin before the yacht arrived", code: "bad_dates")
@@ -98,10 +105,14 @@ fn check_order(first_day: Date, last_day: Date?) {
 
 // Otherwise a captain who had drawn too much could escape the duty by backdating a crew.
 fn check_may_change(caller: Party, day: Date) {
+  claim any calendar.today() returned today { succeeds == (is_office(caller) or today <= day) }
+
   if day < calendar.today() and not caller.user.is_officer() {
     fail error.forbidden("only an officer can change a day that has passed", code: "day_has_passed")
   }
 }
+
+spec fn is_office(caller: Party) -> Bool { caller.user.role is :officer | :admin }
 
 fn list_stays(caller: Party, edit tx: Tx, id: Int, paging: owned.Wanted<100>) -> Page<Stay> {
   _ = visits.find(caller, edit tx, id)
@@ -134,6 +145,17 @@ fn remove(caller: Party, edit tx: Tx, stay: Stay) { tx.delete(access.stays(calle
 data LastDay is Json { last_day: Day?? }
 
 fn set_last_day(caller: Party, edit tx: Tx, id: Int, new: LastDay) -> Stay {
+  // Whatever a captain saves, the same people were aboard on each day that has passed.
+  claim before save(_, _, from, to) {
+    find_open(_, _, id) returned from
+      and to == Stay { ..from, last_day: to.last_day }
+      and every day: Date {
+        is_office(caller)
+          or reaches(from.last_day, day) == reaches(to.last_day, day)
+          or any calendar.today() returned today { today <= day }
+      }
+  }
+
   stay = find_open(caller, edit tx, id)
   last_day: Date? = error.check_field("last_day", new.last_day, "is needed, though it may be null")
   check_order(stay.first_day, last_day)
@@ -146,11 +168,26 @@ fn set_last_day(caller: Party, edit tx: Tx, id: Int, new: LastDay) -> Stay {
 
 // Returns the first day that a stay gains or loses when its last day moves.
 fn first_changed_day(before: Date?, after: Date?) -> Date? {
+  // Stays that end on these two days agree on every earlier day, and differ on that one.
+  claim every day: Date {
+    if reaches(before, day) != reaches(after, day) { result is some(first) and first <= day }
+  }
+
+  claim if result is some(first) { reaches(before, first) != reaches(after, first) }
+
   if before == after { return none }
-  (try [before, after].filter_map(day => day).min()).plus_days(1)
+  either = try (before else after)
+  min(before else either, after else either).plus_days(1)
 }
 
+spec fn reaches(last_day: Date?, day: Date) -> Bool { day <= (last_day else day) }
+
 fn cancel_stay(caller: Party, edit tx: Tx, id: Int) {
+  claim before remove(_, _, stay) {
+    find_open(_, _, id) returned stay
+      and (is_office(caller) or any calendar.today() returned today { today <= stay.first_day })
+  }
+
   stay = find_open(caller, edit tx, id)
   check_may_change(caller, stay.first_day)
   remove(caller, edit tx, stay)
