@@ -218,10 +218,30 @@ fn Model.check_stays(self, yacht: Yacht) {
 
 // ## Stores
 
+// Half of these ask for all that may be released of one category, or for one unit more.
+fn Model.unseal(edit self, berth: Berth, action: Action, usual: [Int]) {
+  most = kinds.map(kind => @may_release(berth, kind))
+  amounts = kinds.map(kind => if action.who < 6 {
+    usual[kind]
+  } else if kind == action.who % 2 {
+    most[kind] + action.n % 2
+  } else {
+    0
+  })
+
+  reply = berth.yacht.unseal(lines_of(amounts))
+  fits = kinds.all(kind => amounts[kind] <= most[kind])
+  expect reply.status() == if fits { 201 } else { 409 }
+  if fits {
+    id = reply.int_at("id")
+    @movements.push(Movement { id, verb: :unseal, from: berth.yacht.id, to: none, amounts })
+  }
+}
+
 // A loss or a transfer is often accepted at once, and is otherwise left for later.
 fn Model.request(edit self, take movement: Movement, action: Action) {
   @pending.push(movement)
-  if action.who < 8 { @accept(@pending.size - 1) }
+  if action.who < 6 { @accept(@pending.size - 1) }
 }
 
 // One that doesn't fit stays pending, and may fit later.
@@ -299,7 +319,10 @@ fn Model.clear(edit self, at: Int, action: Action) {
     return
   }
 
-  while @pending.find_where(m => m.from == yacht.id or m.to == yacht.id) is some(found) {
+  // What's on its way to the yacht is left until last, to show that it's enough by itself.
+  while (@pending.find_where(m => m.from == yacht.id)
+        else @pending.find_where(m => m.to == yacht.id))
+      is some(found) {
     expect refusal(yacht.clear(body)) == "409 pending_entries"
     @reject(found)
   }
@@ -327,7 +350,8 @@ fn new_berth(name: Str, today: Int) -> Berth {
 
 fn Model.step(edit self, action: Action, supplier: scenarios.TestClient) {
   (at, verb) = (action.yacht % 2, action.verb)
-  amounts: List<Int> = [action.n * 251, action.m / 2]
+  times = if verb is :declare { 4 } else { 1 }
+  amounts: List<Int> = [action.n * 251 * times, action.m / 2 * times]
   (yacht, other) = (copy @berths[at].yacht, @berths[1 - at].yacht.id)
   lines = lines_of(amounts)
   match verb {
@@ -353,20 +377,7 @@ fn Model.step(edit self, action: Action, supplier: scenarios.TestClient) {
 
       @movements.push(Movement { id: reply.int_at("id"), verb, from: none, to: yacht.id, amounts })
     }
-    :unseal => {
-      reply = yacht.unseal(lines)
-      fits = kinds.all(kind => amounts[kind] <= @may_release(@berths[at], kind))
-      expect reply.status() == if fits { 201 } else { 409 }
-      if fits {
-        @movements.push(Movement {
-          id: reply.int_at("id"),
-          verb,
-          from: yacht.id,
-          to: none,
-          amounts,
-        })
-      }
-    }
+    :unseal => @unseal(@berths[at], action, amounts)
     :lose => {
       id = yacht.report_loss(lines)
       @request(Movement { id, verb, from: yacht.id, to: none, amounts }, action)
