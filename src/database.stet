@@ -454,5 +454,6 @@ pub Migrations is db.Schema {
           check (country collate "C" ~ '^[A-Z]\{3}$' and number collate "C" ~ '^[A-Z0-9]+$')
         """,
     ),
+    db_rules.on_insert("new_visit_is_open", "visit", "not new.is_cleared"),
   ]
 }

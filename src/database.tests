@@ -295,6 +295,13 @@ test "the records can't have a captain unseal, accept or clear" {
     expect breaks("only_officers_clear", [
       "update visit set is_cleared = true, cleared_by = {captain_id} where id = 2",
     ])
+    expect breaks("new_visit_is_open", [
+      """
+        insert into visit
+          (yacht, country, number, captain_id, arrived_on, departs_on, is_cleared, cleared_by)
+        values ('Auk', 'CYM', 'AUK', 2, '2027-03-01', '2027-03-01', true, {captain_id})
+        """,
+    ])
   })
 }
 
