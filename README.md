@@ -93,24 +93,61 @@ A field with `?` is optional, and a day that's left out is today, except for a `
 
 ## What's proved, and what isn't
 
+The numbers are those of the rules in NOTES.md.
+
 **Proved,** of the calculations, for all inputs:
-- What people earn is the sum, over each of their days aboard, of the rate for that day. Splitting
-  a stay between two yachts doesn't change it.
-- Packs become base units with no rounding, or are refused.
+- What people earn is the sum, over each of their days aboard, of the rate for that day.
+- An allowance runs to the planned departure, or to today if the yacht has overstayed. What's been
+  earned runs to today. Neither runs past the departure of a yacht that's been cleared.
+- Packs become base units with no rounding. A request's lines are each counted once, under their own
+  category, and are refused only if one doesn't fit its category or a total is too large (3).
 - A yacht's books never show less than nothing under seal. A release is allowed just when it fits
-  both what's under seal and what's left of the allowance.
+  both what's under seal and what's left of the allowance (2).
 - A transfer takes from one yacht's books just what it adds to the other's, and changes neither's
-  releases or losses.
-- Duty is on just what's gone beyond the earned allowance and the accepted losses, rounded down by
-  less than a cent. It's never negative.
+  releases or losses (3).
+- Duty is on just what's gone beyond the accepted losses and what was earned up to the day of
+  departure. It's at the rate in force on that day, rounded down by less than a cent, and is never
+  negative (4).
+- Splitting a stay puts each of its days in just one part, with the day of the move in the second,
+  and the parts earn what the whole would have at the same rates and in the same capacity (1).
 
-Giving those calculations the right people, dates, rates and books, and saving and sending their
-answers, is only tested. So are the units' sizes, choosing the day's duty rate, and adding up a
-request's lines.
+**Proved,** of the routes for stays:
+- A move splits the stay on the day that was asked for, leaves the first part on the old yacht, and
+  has the same passport join the new one for the second.
+- A captain can't give a new stay a first day that has passed, or end, extend or cancel a stay in a
+  way that changes such a day.
 
-**Checked by the database at each commit:** nobody has two stays on one day; the books equal the
-accepted entries; and a cleared visit, its books and its assessments can't be updated.
+The proofs stop at SQL, HTTP and the clock. They don't show that the right rows are read or written,
+that a category's rates are read in order of date, that the caller's role or the island's day is
+right, or that the other routes pass the calculations the right figures and send their answers.
 
-**Only tested:** who may see and do what; that a passport has one spelling; that a cleared yacht's
-stays can't change; and races and retries. The tests also compare the whole server with a plain
-day-by-day model, send it generated requests, and run the built program at its limits.
+**Checked by the database at each commit,** whichever route or program made the change:
+- Nobody has two stays on one day, and a passport is saved in only one spelling (1).
+- Each release fits the allowance, which it works out again from the saved stays and rates (2). For
+  a yacht that has overstayed, it takes the server's word for the island's day, as long as that's at
+  most a day past UTC's.
+- The books equal the accepted entries, on both yachts of a transfer, and never show less than
+  nothing under seal (2, 3).
+- A clearance assesses every category in the books, and each figure of it follows from the count and
+  the saved stays, rates and books (4).
+- The account that's recorded as unsealing, accepting or clearing is an officer's or an admin's (5).
+- A clearance leaves nobody aboard and nothing pending. After it, nothing can be added to, changed in
+  or deleted from the visit, its stays, its entries, its books or its assessments (7).
+
+The tests show each of those refusing a bad write. They don't stop someone who can drop them or
+turn off the database's triggers.
+
+**Only tested:**
+- Who may use each route, as each of the four roles, and whose records they reach (5, 6).
+- That a captain's or a supplier's replies, refusals included, depend on another yacht's records
+  only as NOTES.md allows (6). Three scenes are each played with and without a difference in those
+  records. How long a reply takes isn't compared.
+- That valid requests are accepted, and that replies have the right figures. The whole server is
+  compared with a plain day-by-day model, which has two categories, all three capacities, changing
+  rates, backdating and pending entries.
+- Races: an unsealing against each cut in the allowance, and a clearance against each kind of change
+  to its stores or its people. Each is tried in about a dozen orders.
+- The units' sizes, that the saved count is the officer's, that a rate is fixed once its day begins,
+  and retries.
+
+The tests also send the server generated requests, and run the built program at its limits.
