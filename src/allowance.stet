@@ -173,10 +173,6 @@ pub proof fn a_split_changes_nothing(whole: Presence, day: Date, rates: [Rate], 
       == earned_by(parts.after, rates, through)
         + if parts.before is some(before) { earned_by(before, rates, through) } else { 0 }
   }
-
-  if whole.split(day) is some(parts) and parts.before is some(before) {
-    a_move_changes_nothing(whole, before, parts.after, rates, through)
-  }
 }
 
 proof fn split_at_last_rate(rates: [Rate], capacity: Capacity, first: Int, end: Int) {
