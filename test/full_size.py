@@ -1,51 +1,20 @@
 #!/usr/bin/env python3
 """Runs the built server at its limits, and with many callers at once."""
-import json, os, subprocess, sys, time, urllib.error, urllib.request
+import sys
 from concurrent.futures import ThreadPoolExecutor
+from server import arrive, call, ml, serving, slowest, terms
 
-URL, TOKEN = os.environ["URL"], "a token for the full-size test"
 CATEGORIES, STAYS, LINES = 200, 2000, 500
 
 # Each write checks the visit's books against all of its entries, so many more than this take
 # minutes. To try that, give their number as an argument.
 ENTRIES = int(sys.argv[1]) if len(sys.argv) > 1 else 20
-slowest = {}
-
-
-def call(method, path, body=None, expect=(200, 201)):
-    request = urllib.request.Request(
-        URL + path, None if body is None else json.dumps(body).encode(), method=method,
-        headers={"authorization": "Bearer " + TOKEN, "content-type": "application/json"})
-    began = time.monotonic()
-    try:
-        reply = urllib.request.urlopen(request, timeout=60)
-    except urllib.error.HTTPError as refusal:
-        reply = refusal
-    text = reply.read()
-    route = method + " " + "/".join(":" if part[:1].isdigit() else part for part in path.split("/"))
-    slowest[route] = max(slowest.get(route, 0), time.monotonic() - began)
-    assert reply.status in expect, (route, reply.status, text)
-    return json.loads(text)
-
-
-def arrive(name, captain, departs_on="9999-12-31"):
-    return call("POST", "/visits", {
-        "yacht": name, "registration": {"country": "CYM", "number": name},
-        "captain_id": captain, "departs_on": departs_on})["id"]
 
 
 def board(visit, name, **days):
     return call("POST", f"/visits/{visit}/stays", {
         "name": name, "passport": {"country": "GBR", "number": name}, "capacity": "crew", **days},
         expect=(201, 409))
-
-
-def ml(quantity, category=1):
-    return {"category_id": category, "count": quantity, "unit": "ml"}
-
-
-def terms(daily):
-    return {"crew": daily, "guest": daily, "child": 0, "duty_per_1000": 100000}
 
 
 def set_up_tables():
@@ -111,28 +80,11 @@ def largest_visit(captain):
     assert call("GET", f"/visits/{visit}/clearance") == report
 
 
-def wait_until_up():
-    for _ in range(300):
-        try:
-            return urllib.request.urlopen(URL + "/healthz", timeout=5)
-        except OSError:
-            time.sleep(0.1)
-    sys.exit("the server didn't start")
-
-
-server = subprocess.Popen(
-    [os.environ["PROGRAM"]], env={**os.environ, "ADMIN_TOKEN": TOKEN}, stderr=open("server.log", "w"))
-try:
-    wait_until_up()
+with serving():
     captain = call("POST", "/accounts", {"name": "ann", "role": "captain"})["id"]
     set_up_tables()
     many_callers(captain)
     largest_visit(captain)
-except BaseException:
-    print("".join(open("server.log").readlines()[-20:]))
-    raise
-finally:
-    server.terminate()
-    server.wait()
-    for route, seconds in sorted(slowest.items()):
-        print(f"{seconds:6.2f} s  {route}")
+
+for route, seconds in sorted(slowest.items()):
+    print(f"{seconds:6.2f} s  {route}")
