@@ -2,9 +2,12 @@
 """Runs the built server at its limits, and with many callers at once."""
 import sys
 from concurrent.futures import ThreadPoolExecutor
-from server import arrive, call, ml, serving, slowest, terms
+from server import arrive, call, ml, serving, slowest, sql, terms
 
 CATEGORIES, STAYS, LINES = 200, 2000, 500
+
+# A category's rates have no limit. This is one a month for ten years.
+PAST_RATES = 120
 
 # Each write checks the visit's books against all of its entries, so many more than this take
 # minutes. To try that, give their number as an argument.
@@ -51,6 +54,10 @@ def largest_visit(captain):
     for category in range(1, CATEGORIES + 1):
         for year in range(9000, 9003):
             call("PUT", f"/categories/{category}/rates/{year}-01-01", terms(1000000))
+    sql(f"""
+        insert into rate
+        select id, date '2010-01-01' + make_interval(months => n), 1000, 1000, 0, 100000
+        from category, generate_series(1, {PAST_RATES}) n""")
 
     visit, other = arrive("largest", captain), arrive("other", captain)
     for n in range(STAYS):
