@@ -15,15 +15,18 @@ import ./duty { Assessment }
 import ./entries
 import ./ledger
 import ./packs { Goods }
+import ./statements
 import ./stays
 import ./stock { Stock }
 import ./units { BaseUnit }
 import ./visits { Visit }
 
 pub fn add_routes(edit router: http.Router<Text>) {
-  router.change("POST /visits/:id/clearance", clear)
   router.query("GET /visits/:id/clearance", show_clearance)
-  router.query("POST /visits/:id/clearance/preview", preview)
+  router.with(statements.whole_visit_limits(), group => {
+    group.change("POST /visits/:id/clearance", clear)
+    group.query("POST /visits/:id/clearance/preview", preview)
+  })
 }
 
 data Count is Json { counted: Goods, departs_on: Day? }

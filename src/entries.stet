@@ -22,10 +22,12 @@ import ./visits
 pub fn add_routes(edit router: http.Router<Text>) {
   router.change("POST /visits/:id/declarations", declare)
   router.change("POST /visits/:id/deliveries", deliver)
-  router.change("POST /visits/:id/unsealings", unseal)
   router.change("POST /visits/:id/losses", report_loss)
   router.change("POST /visits/:id/transfers", request_transfer)
   router.query("GET /entries", list_entries)
+  router.with(statements.whole_visit_limits(), group => {
+    group.change("POST /visits/:id/unsealings", unseal)
+  })
 }
 
 // Each account has its own quota, so that nobody can use up an officer's or a captain's.

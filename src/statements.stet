@@ -15,8 +15,15 @@ import ./stock { Stock }
 import ./units { BaseUnit }
 import ./visits { Visit }
 
+// For a route that adds up a whole visit's allowances, which goes through every rate of every
+// category for each stay. At the largest size, that takes longer than the default 250 ms.
+pub fn whole_visit_limits() -> http.Options { http.Options { cpu: 10s } }
+
 pub fn add_routes(edit router: http.Router<Text>) {
-  router.query("GET /visits/:id/statement", show_statement)
+  router.with(
+    whole_visit_limits(),
+    group => group.query("GET /visits/:id/statement", show_statement),
+  )
   router.query("GET /stays/:id/allowance", show_allowance)
 }
 
