@@ -1,0 +1,79 @@
+#!/usr/bin/env python3
+"""Checks that today's work doesn't read through the records of yachts that have long since left."""
+import itertools, time
+from server import arrive, call, ml, serving, sql, terms
+
+PAST_VISITS = 5000
+TABLES = ["visit", "stay", "entry", "entry_amount", "stock", "assessment"]
+
+# Postgres may change a statement's plan after its fifth use on a connection.
+ROUNDS = 8
+names = (f"n{n}" for n in itertools.count())
+
+
+def enrol(role):
+    account = call("POST", "/accounts", {"name": role, "role": role})["id"]
+    return account, call("POST", f"/accounts/{account}/token")["token"]
+
+
+def add_history(supplier):
+    """Adds cleared visits, each with its own captain. The rules would refuse those."""
+    sql(";".join(f"alter table {table} disable trigger user" for table in TABLES))
+    sql(f"""
+        insert into account (name, role) select 'past', 'captain' from generate_series(1, {PAST_VISITS});
+        insert into visit
+          (yacht, country, number, captain_id, arrived_on, departs_on, is_cleared, cleared_by)
+        select 'past', 'CYM', id, id, '2020-01-01', '2020-01-01', true, 1 from account where name = 'past';
+        insert into stay (visit_id, name, country, number, capacity, first_day, last_day)
+        select id, 'past', 'GBR', id, 'crew', arrived_on, departs_on from visit;
+        insert into entry (kind, status, visit_id, note, recorded_by)
+        select kind, 'accepted', id, '', author from visit,
+          lateral (values ('declaration', captain_id), ('delivery', {supplier})) made (kind, author);
+        insert into entry_amount select id, 1, 10 from entry;
+        insert into stock select id, 1, 10, 10, 0, 0, 0, 0 from visit;
+        insert into assessment select id, 1, 20, 20, 0, 1000, 20, 0, 100000, 0 from visit;
+        analyze account, {", ".join(TABLES)}""")
+    sql(";".join(f"alter table {table} enable trigger user" for table in TABLES))
+
+
+def rows_read():
+    """Counts by table. A connection has reported all of its reads by the time that it's gone."""
+    others = "select 1 from pg_stat_activity where datname = current_database() " \
+        "and backend_type = 'client backend' and pid <> pg_backend_pid()"
+    for _ in range(300):
+        if not sql(others):
+            break
+        time.sleep(0.1)
+
+    return {table: int(count) for table, count in sql("""
+        select relname, seq_tup_read + (
+          select coalesce(sum(idx_tup_read), 0) from pg_stat_user_indexes i where i.relid = t.relid)
+        from pg_stat_user_tables t""")}
+
+
+def one_visit():
+    path = f"/visits/{arrive(next(names), captain_id)}"
+    person = {"name": "ann", "passport": {"country": "GBR", "number": next(names)}, "capacity": "crew"}
+    goods = {"goods": [ml(10), ml(10, 2)]}
+    call("POST", path + "/stays", person, token=captain)
+    call("POST", path + "/declarations", goods, token=captain)
+    call("POST", path + "/unsealings", {"locker": "aft", **goods}, token=officer)
+    call("GET", "/entries", token=captain)
+
+
+with serving():
+    for name in ["wine", "rum"]:
+        call("POST", "/categories", {"name": name, "base_unit": "ml", "terms": terms(1000)})
+    (captain_id, captain), (_, officer) = enrol("captain"), enrol("officer")
+    supplier_id, supplier = enrol("supplier")
+
+add_history(supplier_id)
+before = rows_read()
+with serving():
+    for _ in range(ROUNDS):
+        one_visit()
+
+# All of that together reads fewer rows of a table than one pass through its history would.
+read = {table: count - before[table] for table, count in rows_read().items()}
+print(read)
+assert all(count < PAST_VISITS for count in read.values()), read
