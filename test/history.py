@@ -1,9 +1,9 @@
 #!/usr/bin/env python3
 """Checks that today's work doesn't read through the records of yachts that have long since left."""
-import itertools, time
+import functools, itertools, time
 from server import arrive, call, ml, serving, sql, terms
 
-PAST_VISITS = 5000
+PAST_VISITS = 50000
 TABLES = ["visit", "stay", "entry", "entry_amount", "stock", "assessment"]
 
 # Postgres may change a statement's plan after its fifth use on a connection.
@@ -20,7 +20,8 @@ def add_history(supplier):
     """Adds cleared visits, each with its own captain. The rules would refuse those."""
     sql(";".join(f"alter table {table} disable trigger user" for table in TABLES))
     sql(f"""
-        insert into account (name, role) select 'past', 'captain' from generate_series(1, {PAST_VISITS});
+        insert into account (name, role)
+        select 'past', 'captain' from generate_series(1, {PAST_VISITS});
         insert into visit
           (yacht, country, number, captain_id, arrived_on, departs_on, is_cleared, cleared_by)
         select 'past', 'CYM', id, id, '2020-01-01', '2020-01-01', true, 1 from account where name = 'past';
@@ -52,13 +53,48 @@ def rows_read():
 
 
 def one_visit():
-    path = f"/visits/{arrive(next(names), captain_id)}"
-    person = {"name": "ann", "passport": {"country": "GBR", "number": next(names)}, "capacity": "crew"}
+    """Uses each route that reaches a visit's records, as each role that can."""
     goods = {"goods": [ml(10), ml(10, 2)]}
-    call("POST", path + "/stays", person, token=captain)
-    call("POST", path + "/declarations", goods, token=captain)
-    call("POST", path + "/unsealings", {"locker": "aft", **goods}, token=officer)
-    call("GET", "/entries", token=captain)
+    count = {"counted": goods["goods"]}
+    visit, other = arrive(next(names), captain_id), arrive(next(names), captain_id)
+    path = f"/visits/{visit}"
+    call("POST", path + "/deliveries", goods, token=supplier)
+
+    for token in [captain, officer]:
+        send = functools.partial(call, token=token)
+        call("PUT", path + "/captain", {"captain_id": captain_id}, token=officer)
+        send("PUT", path + "/departure", {"departs_on": "9000-01-01"})
+        stay, moved, cancelled = ["/stays/%d" % send("POST", path + "/stays", {
+            "name": "ann", "passport": {"country": "GBR", "number": next(names)}, "capacity": "crew",
+        })["id"] for _ in range(3)]
+        send("PUT", stay + "/last-day", {"last_day": "9000-01-01"})
+        call("POST", moved + "/transfer", {"to_visit_id": other}, token=officer)
+        send("DELETE", cancelled, expect=(204,))
+
+        send("POST", path + "/declarations", goods)
+        for kind, body in [("/losses", goods), ("/transfers", {"to_visit_id": other, **goods})]:
+            accepted, rejected, _ = [
+                "/entries/%d" % send("POST", path + kind, body)["id"] for _ in range(3)]
+            call("POST", accepted + "/accept", token=officer)
+            call("POST", accepted + "/void", token=officer)
+            send("POST", rejected + "/reject")
+
+        call("POST", path + "/unsealings", {"locker": "aft", **goods}, token=officer)
+        send("POST", path + "/clearance/preview", count)
+        for page in [path, path + "/stays", path + "/statement", stay + "/allowance", "/visits?limit=5"]:
+            send("GET", page)
+
+    for token in [captain, officer, supplier]:
+        call("GET", "/in-port?limit=5", token=token)
+        for yacht, status in itertools.product(["", visit], ["", "pending", "accepted", "voided"]):
+            call("GET", f"/entries?limit=5&visit_id={yacht}&status={status}", token=token)
+
+    for entry in call("GET", f"/entries?visit_id={visit}&status=pending", token=officer)["items"]:
+        call("POST", f"/entries/{entry['id']}/reject", token=officer)
+    for each in [visit, other]:
+        call("POST", f"/visits/{each}/clearance", count, token=officer)
+        for token in [captain, officer]:
+            call("GET", f"/visits/{each}/clearance", token=token)
 
 
 with serving():
@@ -74,6 +110,6 @@ with serving():
         one_visit()
 
 # All of that together reads fewer rows of a table than one pass through its history would.
-read = {table: count - before[table] for table, count in rows_read().items()}
+read = {table: count - before[table] for table, count in rows_read().items() if table in TABLES}
 print(read)
 assert all(count < PAST_VISITS for count in read.values()), read
