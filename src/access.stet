@@ -200,9 +200,11 @@ pub fn entries(user: User) -> sql.Writable<Entries, sql.Everyone> {
     :officer | :admin => Entries.rows()
     :supplier => Entries.rows().restrict_to("recorded_by = {user.id}")
     :captain => {
+      // With `in` on each side of the `or`, Postgres would use neither column's index.
       own = visits(Party { user })
       Entries.rows().restrict_to("""
-        visit_id in (select visit.id from {own}) or to_visit_id in (select visit.id from {own})
+        visit_id = any(array(select visit.id from {own}))
+        or to_visit_id = any(array(select visit.id from {own}))
         """)
     }
   }
@@ -212,7 +214,9 @@ pub type EntryAmounts {}
 EntryAmounts is tables.Shared { name = "entry_amount" }
 
 pub fn entry_amounts(user: User) -> sql.Writable<EntryAmounts, sql.Everyone> {
-  EntryAmounts.rows().restrict_to("entry_id in (select entry.id from {entries(user)})")
+  // With `in`, an insert would first list every entry that the user can see.
+  EntryAmounts.rows()
+    .restrict_to("exists (select 1 from {entries(user)} where entry.id = entry_amount.entry_id)")
 }
 
 pub type Stocks {}

@@ -455,5 +455,9 @@ pub Migrations is db.Schema {
         """,
     ),
     db_rules.on_insert("new_visit_is_open", "visit", "not new.is_cleared"),
+    db.step(
+      "index_entry_by_status",
+      "create index concurrently if not exists entry_by_status on entry (status, id)",
+    ),
   ]
 }

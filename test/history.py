@@ -1,5 +1,5 @@
 #!/usr/bin/env python3
-"""Checks that today's work doesn't read through the records of yachts that have long since left."""
+"""Checks that today's work doesn't read through other people's past records."""
 import functools, itertools, time
 from server import arrive, call, ml, serving, sql, terms
 
@@ -101,9 +101,9 @@ with serving():
     for name in ["wine", "rum"]:
         call("POST", "/categories", {"name": name, "base_unit": "ml", "terms": terms(1000)})
     (captain_id, captain), (_, officer) = enrol("captain"), enrol("officer")
-    supplier_id, supplier = enrol("supplier")
+    (_, supplier), (past_supplier_id, _) = enrol("supplier"), enrol("supplier")
 
-add_history(supplier_id)
+add_history(past_supplier_id)
 before = rows_read()
 with serving():
     for _ in range(ROUNDS):
