@@ -305,6 +305,14 @@ test "the records can't have a captain unseal, accept or clear" {
   })
 }
 
+test "an unsealing can't be put in a captain's name afterward" {
+  with_categories(() => {
+    (tern, captain_id) = (arrive("Tern"), 2)
+    _ = tern.unseal([])
+    expect breaks("entry_keeps_its_author", ["update entry set recorded_by = {captain_id}"])
+  })
+}
+
 test "a passport can't be saved in a second spelling" {
   with_categories(() => {
     _ = arrive("Tern").board(person("AB12"))
