@@ -3,6 +3,7 @@ import json
 import keys { KeyChecks }
 import sql
 import server/scenarios
+import server/test_db
 import ./harbour { arrive, commit, count, line, person, rule_on, wine, with_categories }
 
 with scenarios
@@ -310,6 +311,57 @@ test "an unsealing can't be put in a captain's name afterward" {
     (tern, captain_id) = (arrive("Tern"), 2)
     _ = tern.unseal([])
     expect breaks("entry_keeps_its_author", ["update entry set recorded_by = {captain_id}"])
+  })
+}
+
+// Returns the entries that say that a seal was opened, or a request accepted, by no officer.
+fn unauthorized() -> List<Int> {
+  with db.Pool = db.new_pool(), db.Db = test_db.of_scene() {
+    db.transaction(tx => tx.all<Int>("""
+      select id from entry
+      where status in ('accepted', 'voided') and kind in ('unsealing', 'loss', 'transfer')
+        and (coalesce(decided_by, recorded_by) <> {harbour.officer_id}
+          or (kind = 'unsealing' and recorded_by <> {harbour.officer_id}))
+      """))
+  }
+}
+
+test "whatever is written to an entry, it's an officer who unsealed or accepted it" {
+  status = each("pending", "accepted", "rejected", "voided")
+  with_categories(() => {
+    (tern, skua, captain_id) = (arrive("Tern"), arrive("Skua"), 2)
+
+    // These move nothing, so that the books agree with any status.
+    nothing = [line(wine, 0)]
+    _ = (tern.declare(nothing), skua.declare(nothing))
+    var ids: List<Int> = [tern.unseal([]).int_at("id"), tern.unseal([]).int_at("id")]
+    _ = rule_on(ids[0], "void")
+    for verbs in ["", "accept", "accept void", "reject"] {
+      for id in [tern.report_loss(nothing), tern.send(skua.id, nothing).int_at("id")] {
+        ids.push(id)
+        for verb in verbs.words() { expect rule_on(id, verb).status() == 200 }
+      }
+    }
+
+    for id in ids {
+      writes: List<sql.Statement> = [
+        "update entry set status = {status} where id = {id}",
+        "update entry set status = {status}, recorded_by = {captain_id} where id = {id}",
+        "update entry set status = {status}, decided_by = {captain_id} where id = {id}",
+        "update entry set status = {status}, decided_by = null where id = {id}",
+        """
+          insert into entry (kind, status, visit_id, to_visit_id, locker, note, recorded_by, decided_by)
+          select kind, {status}, visit_id, to_visit_id, locker, note, recorded_by, {captain_id}
+          from entry where id = {id}
+          """,
+      ]
+
+      // It may be refused or harmless.
+      for write in writes {
+        commit([write]) catch _ {}
+        expect unauthorized() == []
+      }
+    }
   })
 }
 
