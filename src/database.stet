@@ -459,5 +459,21 @@ pub Migrations is db.Schema {
       "index_entry_by_status",
       "create index concurrently if not exists entry_by_status on entry (status, id)",
     ),
+
+    // The only_officers rules look at the write that unseals or accepts. These keep what it said.
+    db_rules.on_update("entry_keeps_its_author", "entry", "new.recorded_by = old.recorded_by"),
+    db_rules.on_insert(
+      "new_entry_is_undecided",
+      "entry",
+      "new.decided_by is null and new.status in ('pending', 'accepted')",
+    ),
+    db_rules.on_update(
+      "entry_keeps_who_accepted",
+      "entry",
+      """
+        (old.status <> 'accepted' and new.status <> 'voided')
+        or (old.status = 'accepted' and new.decided_by is not distinct from old.decided_by)
+        """,
+    ),
   ]
 }
