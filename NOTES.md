@@ -8,7 +8,8 @@ SPEC.md is a brief. These are the readings that the office should confirm.
    departure dates, so a yacht may draw what its people will have earned by its planned departure.
    If it then leaves early or loses crew, it owes duty on what it drew and didn't earn.
    Nothing limits how far ahead a captain plans, so it's for the officer to release less.
-2. **Which yacht gets the day on which a person changes yachts?** The one that they join.
+2. **Which yacht gets the day on which a person changes yachts?** The one that they join. But if
+   the old yacht is cleared before the move is recorded, it keeps the day of its departure.
 3. **Do the days of arrival and departure count?** Both do, in full.
 4. **Does unused allowance cover stores that are missing with no explanation?** Yes, since duty
    applies "only" beyond the allowance and accepted losses. It only covers its own category.
@@ -18,6 +19,21 @@ SPEC.md is a brief. These are the readings that the office should confirm.
    is two people to the service, and only an officer can notice that.
 7. **May ids show how busy the port is?** They do. Accounts, visits, stays and entries are numbered
    across the port, so the gaps in one's own show how many others there are, but not whose.
+8. **Should a surplus in the lockers offset what was released?** It does, though it earns no refund.
+   So declaring too little pays. A yacht has 9 l, draws 5 l and earns 0.5 l: it owes duty on 4.5 l if
+   it declared all 9, and on 0.5 l if it declared 5. The alternative is to ignore a surplus.
+9. **Should an officer confirm who's aboard?** Nobody does. A captain who has drawn too much can
+   declare guests on the last day, and owe nothing. A passport under another three letters is
+   another person. A captain can also hold any passport's future days, which blocks other yachts,
+   and an officer can only find that stay by looking through each visit's.
+10. **Should a yacht have to agree to stores that are sent to it?** It doesn't. A wrong delivery is
+    charged as missing unless an officer voids it before the clearance, which is final. Any captain
+    can hold up another's clearance with transfers, until each is rejected.
+11. **May a clearance be dated before the yacht's last entry?** It may, and then takes that day's
+    rate and drops the stays that began later. A yacht's next visit may be dated to overlap it, too.
+12. **Are 2,000 entries by each account too many?** Each entry checks the visit's books against all
+    of its entries, and other yachts' entries wait for that. It takes 0.05 s with 500 entries of 15
+    categories, but 4 s with 2,000 of 200, which one supplier or captain could record.
 
 ## Rules that must always hold
 
@@ -64,7 +80,6 @@ Departure
   that should have stores isn't counted.
 - It may be dated back as far as the arrival. It ends every stay by that day, and drops those that
   would have begun later.
-- A surplus in the lockers offsets what was released, and earns no refund.
 - The service assesses duty, and doesn't record its payment. Amounts have two decimal places.
 
 What a captain or a supplier can learn of another yacht
