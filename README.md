@@ -106,7 +106,8 @@ The numbers are those of the rules in NOTES.md.
 - A transfer takes from one yacht's books just what it adds to the other's, and changes neither's
   releases or losses (3).
 - Duty is on just what's gone beyond the accepted losses and what was earned up to the day of
-  departure. It's at the rate in force on that day, rounded down by less than a cent, and is never
+  departure. What's gone is measured from the books, so stores that were never declared can hide
+  it. Duty is at the rate in force on that day, rounded down by less than a cent, and is never
   negative (4).
 - Splitting a stay puts each of its days in just one part, with the day of the move in the second,
   and the parts earn what the whole would have at the same rates and in the same capacity (1).
@@ -114,8 +115,9 @@ The numbers are those of the rules in NOTES.md.
 **Proved,** of the routes for stays:
 - A move splits the stay on the day that was asked for, leaves the first part on the old yacht, and
   has the same passport join the new one for the second.
-- A captain can't give a new stay a first day that has passed, or end, extend or cancel a stay in a
-  way that changes such a day.
+- A captain can't end, extend or cancel a stay in a way that changes a day that has passed.
+- The check on a new stay refuses a captain who names such a day as its first. That the route makes
+  this check, and that a first day that's left out is today, are only tested.
 
 The proofs stop at SQL, HTTP and the clock. They don't show that the right rows are read or written,
 that a category's rates are read in order of date, that the caller's role or the island's day is
@@ -124,13 +126,13 @@ right, or that the other routes pass the calculations the right figures and send
 **Checked by the database at each commit,** whichever route or program made the change:
 - Nobody has two stays on one day, and a passport is saved in only one spelling (1).
 - Each release fits the allowance, which it works out again from the saved stays and rates (2). For
-  a yacht that has overstayed, it takes the server's word for the island's day, as long as that's at
-  most a day past UTC's.
+  a yacht that has overstayed, it takes the writer's word for the day.
 - The books equal the accepted entries, on both yachts of a transfer, and never show less than
   nothing under seal (2, 3).
 - A clearance assesses every category in the books, and each figure of it follows from the count and
   the saved stays, rates and books (4).
-- The account that's recorded as unsealing, accepting or clearing is an officer's or an admin's (5).
+- The account that's recorded as unsealing, accepting or clearing was an officer's or an admin's
+  at the time, and can't be swapped for anyone else's (5).
 - A clearance leaves nobody aboard and nothing pending. After it, nothing can be added to, changed in
   or deleted from the visit, its stays, its entries, its books or its assessments (7).
 
@@ -150,4 +152,6 @@ turn off the database's triggers.
 - The units' sizes, that the saved count is the officer's, that a rate is fixed once its day begins,
   and retries.
 
-The tests also send the server generated requests, and run the built program at its limits.
+The tests also send the server generated requests. One script runs the built program with the most
+categories, stays and lines, and 124 rates a category, but only 20 entries. Another checks that a
+visit's work doesn't read through 50,000 past ones. The scripts need `psql`.
