@@ -39,6 +39,42 @@ test "a yacht that leaves early owes duty on what it didn't earn or lose" {
   })
 }
 
+test "a yacht that declares too little owes as much as one that declares everything" {
+  with_categories(() => {
+    for (name, declared, gap) in [("Tern", 5_000, -4_000), ("Skua", 9_000, 0)] {
+      yacht = arrive(name)
+      _ = yacht.declare([line(wine, declared)])
+      _ = yacht.board(person(name))
+      _ = yacht.unseal([line(wine, 5_000)])
+
+      previewed = yacht.preview(count([line(wine, 4_000)]))
+      cleared = yacht.clear(count([line(wine, 4_000)]))
+      expect (cleared.int_at("lines.0.gap"), cleared.int_at("lines.0.dutiable")) == (gap, 4_500)
+      expect cleared.json_at("duty") == "18.00" and previewed.body == cleared.body
+    }
+  })
+}
+
+test "a shortfall adds to the duty, and a surplus takes nothing from it" {
+  (released, counted, gap, duty) = each(
+    (5_000, 4_001, -1, "18.00"),
+    (5_000, 4_000, 0, "18.00"),
+    (5_000, 3_000, 1_000, "22.00"),
+    (500, 9_500, -1_000, "0.00"),
+  )
+
+  with_categories(() => {
+    tern = arrive("Tern")
+    _ = tern.declare([line(wine, 9_000)])
+    _ = tern.board(person("ann"))
+    _ = tern.unseal([line(wine, released)])
+
+    previewed = tern.preview(count([line(wine, counted)]))
+    expect previewed.int_at("lines.0.gap") == gap and previewed.json_at("duty") == duty
+    expect tern.clear(count([line(wine, counted)])).body == previewed.body
+  })
+}
+
 test "a clearance needs a full count, a possible day and nothing pending" {
   with_categories(() => {
     (tern, skua) = (arrive("Tern"), arrive("Skua"))

@@ -165,3 +165,7 @@ pub fn count(lines: List<Packs>) -> json.Writer { json.object().put("counted", l
 pub fn Yacht.clear(self, take counted: json.Writer) -> Reply {
   officer().post("{@path}/clearance", counted.finish())
 }
+
+pub fn Yacht.preview(self, take counted: json.Writer) -> Reply {
+  @captain.post("{@path}/clearance/preview", counted.finish())
+}
