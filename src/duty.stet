@@ -32,6 +32,9 @@ pub fn assess(books: Stock, counted: Quantity, earned: Int, rate: DutyRate) -> A
   // Duty applies to just what's beyond both the allowance and the accepted losses.
   claim result.dutiable == max(gone(books, counted) - earned - books.lost, 0)
 
+  // All that was released beyond what was earned is charged, whatever is counted.
+  claim result.dutiable >= books.released - earned
+
   // It's rounded down, by less than a cent.
   spec exact = result.dutiable * rate.units
   claim result.duty.units * 1_000 <= exact < (result.duty.units + 1) * 1_000
@@ -62,6 +65,18 @@ pub fn assess(books: Stock, counted: Quantity, earned: Int, rate: DutyRate) -> A
     duty_per_1000: rate,
     duty: Money(rate).mul_div(dutiable, 1_000, :down) else panic("the most duty fits in Money"),
   }
+}
+
+// A yacht that leaves some of its stores out of its declaration pays no less on what it draws.
+pub proof fn hiding_stores_saves_nothing(
+  honest: Stock,
+  hiding: Stock,
+  earned: Int,
+  rate: DutyRate,
+) {
+  require earned >= 0, hiding.released == honest.released
+  claim assess(hiding, honest.sealed(), earned, rate).dutiable
+    >= assess(honest, honest.sealed(), earned, rate).dutiable
 }
 
 // Assesses one category for a yacht that leaves on that day. Returns none if no rate had started.
