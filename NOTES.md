@@ -19,9 +19,6 @@ SPEC.md is a brief. These are the readings that the office should confirm.
    is two people to the service, and only an officer can notice that.
 7. **May ids show how busy the port is?** They do. Accounts, visits, stays and entries are numbered
    across the port, so the gaps in one's own show how many others there are, but not whose.
-8. **Should a surplus in the lockers offset what was released?** It does, though it earns no refund.
-   So declaring too little pays. A yacht has 9 l, draws 5 l and earns 0.5 l: it owes duty on 4.5 l if
-   it declared all 9, and on 0.5 l if it declared 5. The alternative is to ignore a surplus.
 9. **Should an officer confirm who's aboard?** Nobody does. A captain who has drawn too much can
    declare guests on the last day, and owe nothing. A passport under another three letters is
    another person. A captain can also hold any passport's future days, which blocks other yachts,
@@ -42,7 +39,7 @@ SPEC.md is a brief. These are the readings that the office should confirm.
 3. Stores are counted once, in exact base units. What leaves one yacht in a transfer is just what
    reaches the other, and it's still untaxed.
 4. Nobody pays duty on what their allowance or an accepted loss covers, and all that's gone beyond
-   those is charged.
+   those is charged. All that was released beyond what was earned is charged, whatever is counted.
 5. Only an officer opens a seal, accepts a loss or clears a yacht.
 6. A captain sees and changes only their own yacht's records, and a supplier only their own
    deliveries.

@@ -86,8 +86,11 @@ A field with `?` is optional, and a day that's left out is today, except for a `
 - **A statement** has, for each category, what `should_remain` under seal, what's been `earned` up
   to today, the `allowance` up to the planned departure, and what an officer `may_release` now.
 - **A clearance** has the `gap`, which is `should_remain` less `counted`. What's `dutiable` is what
-  was released, plus the gap, less what was earned. Accepted losses are already out of
-  `should_remain`. Its `may_release` is the unused allowance that could have been taken free of duty.
+  was released, plus any shortfall, less what was earned, and never below zero. Accepted losses are
+  already out of `should_remain`. Its `may_release` is the unused allowance that could have been
+  taken free of duty.
+- **Released bottles stay released,** even if they're put back, since a count can't tell them from
+  undeclared ones. A surplus shows as a negative `gap`, and offsets nothing.
 - Lists are paged by `limit` and `after`, which takes the last page's `next`. A refusal is
   `{"error": …}`, usually with a `code`. Send an `Idempotency-Key` header to make a retry safe.
 
@@ -105,10 +108,12 @@ The numbers are those of the rules in NOTES.md.
   both what's under seal and what's left of the allowance (2).
 - A transfer takes from one yacht's books just what it adds to the other's, and changes neither's
   releases or losses (3).
-- Duty is on just what's gone beyond the accepted losses and what was earned up to the day of
-  departure. What's gone is measured from the books, so stores that were never declared can hide
-  it. Duty is at the rate in force on that day, rounded down by less than a cent, and is never
-  negative (4).
+- Duty is on just what was released or is short at the count, beyond what was earned up to the day
+  of departure. An accepted loss isn't a shortfall. Duty is at the rate in force on that day,
+  rounded down by less than a cent, and is never negative (4).
+- All that was released beyond what was earned is charged, whatever is counted, so declaring too
+  little saves nothing on it (4). A shortfall is measured from the books, so stores that were never
+  declared can still hide one.
 - Splitting a stay puts each of its days in just one part, with the day of the move in the second,
   and the parts earn what the whole would have at the same rates and in the same capacity (1).
 

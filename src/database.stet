@@ -475,5 +475,26 @@ pub Migrations is db.Schema {
         or (old.status = 'accepted' and new.decided_by is not distinct from old.decided_by)
         """,
     ),
+
+    // A surplus at the count offsets nothing. Saved assessments aren't checked again.
+    db_rules.on_insert(
+      "assessment_follows_books_and_count",
+      "assessment",
+      """
+        (select new.counted >= 0
+          and new.should_remain = books.kept - books.released
+          and new.gap = new.should_remain - new.counted
+          and new.dutiable = greatest(books.released + greatest(new.gap, 0) - new.earned, 0)
+          and new.duty = trunc(new.dutiable * new.duty_per_1000 * 0.001, 2)
+          and new.may_release = greatest(0, least(
+            new.counted, new.should_remain, new.earned - books.released - greatest(new.gap, 0)))
+        from (
+          select coalesce(sum(released), 0) as released,
+            coalesce(sum(declared + delivered + transferred_in - transferred_out - lost), 0) as kept
+          from stock
+          where stock.visit_id = new.visit_id and stock.category_id = new.category_id) books)
+        """,
+    ),
+    db_rules.drop("assessment_follows_the_books"),
   ]
 }

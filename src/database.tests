@@ -5,6 +5,7 @@ import sql
 import server/scenarios
 import server/test_db
 import ./harbour { arrive, commit, count, line, person, rule_on, wine, with_categories }
+import ./main
 
 with scenarios
 with Keys, KeyChecks = harbour.test_keys()
@@ -177,12 +178,16 @@ test "an assessment has to agree with the saved stays, rates and books" {
       ("assessment_has_what_was_earned", Figures { earned: 2_659, dutiable: 591 }),
       ("assessment_has_the_days_rate", Figures { duty_per_1000: 4, cents: 236 }),
       ("assessment_has_the_days_rate", Figures { duty_per_1000: 9, cents: 531 }),
-      ("assessment_follows_the_books", Figures { should_remain: 5_251, gap: 251 }),
-      ("assessment_follows_the_books", Figures { gap: 0 }),
-      ("assessment_follows_the_books", Figures { dutiable: 1_340, cents: 804 }),
-      ("assessment_follows_the_books", Figures { dutiable: 340, cents: 204 }),
-      ("assessment_follows_the_books", Figures { cents: 355 }),
-      ("assessment_follows_the_books", Figures { may_release: 1 }),
+      ("assessment_follows_books_and_count", Figures { should_remain: 5_251, gap: 251 }),
+      ("assessment_follows_books_and_count", Figures { gap: 0 }),
+      ("assessment_follows_books_and_count", Figures { dutiable: 1_340, cents: 804 }),
+      ("assessment_follows_books_and_count", Figures { dutiable: 340, cents: 204 }),
+      ("assessment_follows_books_and_count", Figures { cents: 355 }),
+      ("assessment_follows_books_and_count", Figures { may_release: 1 }),
+      (
+        "assessment_follows_books_and_count",
+        Figures { counted: 5_350, gap: -100, dutiable: 240, cents: 144 },
+      ),
     ] {
       expect breaks(rule, clearance(wrong))
     }
@@ -190,6 +195,37 @@ test "an assessment has to agree with the saved stays, rates and books" {
     expect breaks("clearance_assesses_all_books", clearance(Figures {})[1..])
     commit(clearance(Figures {}))
     expect tern.captain.get("{tern.path}/clearance").json_at("duty") == "3.54"
+  })
+}
+
+// Tern drew 5 l and earned 0.5 l, and its surplus of 4 l was taken off what was dutiable. Each
+// `do` block is one transaction.
+const earlier_clearance: Sql = """
+  do $$ begin
+  insert into category (name, base_unit) values ('wine', 'ml');
+  insert into rate values (1, '2000-01-01', 500, 750, 0, 4);
+  insert into visit (yacht, country, number, captain_id, arrived_on, departs_on)
+  values ('Tern', 'CYM', 'TERN', 1, '2027-02-01', '2027-02-10');
+  insert into stay (visit_id, name, country, number, capacity, first_day)
+  values (1, 'ann', 'GBR', 'ANN', 'crew', '2027-02-01');
+  insert into entry (kind, status, visit_id, locker, note, recorded_by)
+  values ('declaration', 'accepted', 1, null, '', 1), ('unsealing', 'accepted', 1, 'aft', '', 1);
+  insert into entry_amount values (1, 1, 5000), (2, 1, 5000);
+  insert into stock values (1, 1, 5000, 0, 0, 0, 0, 0);
+  update stock set released = 5000;
+  end $$;
+  do $$ begin
+  insert into assessment values (1, 1, 0, 4000, -4000, 500, 0, 500, 4, 2);
+  update stay set last_day = '2027-02-01';
+  update visit set is_cleared = true, cleared_by = 1, departs_on = '2027-02-01';
+  end $$
+  """
+
+test "a clearance that was given while a surplus offset releases keeps its figures" {
+  // The server runs the later migrations as it starts.
+  test_db.run(main.main, Migrations.steps[..52], inserts: [earlier_clearance], () => {
+    report = harbour.admin().get("/visits/1/clearance")
+    expect report.int_at("lines.0.dutiable") == 500 and report.json_at("duty") == "2.00"
   })
 }
 

@@ -29,8 +29,9 @@ pub fn assess(books: Stock, counted: Quantity, earned: Int, rate: DutyRate) -> A
   claim result.should_remain == books.sealed() and result.gap == books.sealed() - counted
   claim result.counted == counted and result.earned == earned and result.duty_per_1000 == rate
 
-  // Duty applies to just what's beyond both the allowance and the accepted losses.
-  claim result.dutiable == max(gone(books, counted) - earned - books.lost, 0)
+  // Duty applies to just what's beyond both the allowance and the accepted losses. What was
+  // released stays released, even if the count has more than the books.
+  claim result.dutiable == max(max(books.released, gone(books, counted) - books.lost) - earned, 0)
 
   // All that was released beyond what was earned is charged, whatever is counted.
   claim result.dutiable >= books.released - earned
@@ -53,14 +54,15 @@ pub fn assess(books: Stock, counted: Quantity, earned: Int, rate: DutyRate) -> A
     or max(books.released, gone(books, counted) - books.lost) + result.may_release >= earned
 
   gap = books.sealed() - counted
-  used = books.released + gap
+  shortfall = max(gap, 0)
+  used = books.released + shortfall
   dutiable = if used > earned { used - earned } else { 0 }
   Assessment {
     should_remain: books.sealed(),
     counted,
     gap,
     earned,
-    may_release: min(books.may_release(earned - max(gap, 0)), counted),
+    may_release: min(books.may_release(earned - shortfall), counted),
     dutiable,
     duty_per_1000: rate,
     duty: Money(rate).mul_div(dutiable, 1_000, :down) else panic("the most duty fits in Money"),

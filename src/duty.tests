@@ -7,7 +7,7 @@ test "duty is charged on what's gone beyond the allowance and the accepted losse
     (6_000, 1_000, 0, 0, 2_000, 850),       // it left early
     (5_000, 5_000, 1_000, 1_000, 0, 0),     // unused allowance covers what's missing
     (3_001, 5_000, 2_999, 0, 999, 424),     // but only that much, and 4.24575 rounds down
-    (8_000, 1_000, -2_000, 0, 0, 0),        // what it drew too early was put back
+    (8_000, 1_000, -2_000, 0, 2_000, 850),  // putting back what it drew saves nothing
     (50_000, 5_000, -44_000, 2_000, 0, 0),  // a surplus earns no refund
     (0, 0, 6_000, 0, 9_000, 3_825),
   ] {

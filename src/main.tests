@@ -273,7 +273,7 @@ fn Model.check_report(self, report: Reply, yacht: Int, on: Int, counts: [Int]) {
   for kind, counted in counts {
     (sealed, earned) = (@sealed(yacht, kind), @earned(yacht, kind, on))
     released = @total(yacht, kind, :unseal)
-    dutiable = max(released + sealed - counted - earned, 0)
+    dutiable = max(released + max(sealed - counted, 0) - earned, 0)
     cents = dutiable * @terms(kind, on).duty_per_1000 / 10
     total += cents
 
