@@ -108,9 +108,11 @@ pub fn arrive(name: Str, departs_on: Str = "2027-03-10") -> Yacht {
   Yacht { id, path: "/visits/{id}", captain: captain.client }
 }
 
-pub fn Yacht.depart_on(self, day: Str) -> Reply {
-  @captain.put("{@path}/departure", json.object().put("departs_on", day).finish())
+pub fn Yacht.replan(self, client: TestClient, day: Str) -> Reply {
+  client.put("{@path}/departure", json.object().put("departs_on", day).finish())
 }
+
+pub fn Yacht.depart_on(self, day: Str) -> Reply { @replan(@captain, day) }
 
 // Returns the body that declares a person, whose name is also their passport's number.
 pub fn person(name: Str, capacity: Str = "crew") -> json.Writer {

@@ -1,6 +1,8 @@
 import keys { KeyChecks }
 import server/scenarios
-import ./harbour { arrival, arrive, enrol, officer, refusal, with_server }
+import ./harbour {
+  arrival, arrive, enrol, line, officer, person, refusal, wine, with_categories, with_server,
+}
 
 with scenarios
 with Keys, KeyChecks = harbour.test_keys()
@@ -52,6 +54,26 @@ test "a captain moves their own departure, and sees only the names of other yach
     supplier = enrol("sam", "supplier").client
     expect supplier.get("/visits").status() == 403
     expect supplier.get("/in-port").json_at("items.0") == `{"id":1,"yacht":"Tern","country":"CYM"}`
+  })
+}
+
+test "only an officer can raise an allowance by putting the departure later" {
+  with_categories(() => {
+    (tern, skua) = (arrive("Tern", "2027-03-07"), arrive("Skua"))
+    _ = tern.declare([line(wine, 900_000)])
+    _ = tern.board(person("ann"))
+    expect tern.figure("may_release") == 3_500
+    expect refusal(tern.depart_on("2027-03-08")) == "403 officer_only"
+    expect tern.figure("may_release") == 3_500
+
+    expect tern.depart_on("2027-03-07").status() == 200
+    expect tern.depart_on("2027-03-04").status() == 200
+    expect tern.figure("may_release") == 2_000
+    expect refusal(tern.depart_on("2027-03-07")) == "403 officer_only"
+
+    expect tern.replan(officer(), "2027-03-14").status() == 200
+    expect tern.figure("may_release") == 7_000
+    expect tern.replan(skua.captain, "2027-03-21").status() == 404
   })
 }
 
