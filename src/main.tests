@@ -267,6 +267,21 @@ fn Model.void(edit self, at: Int) {
 
 // ## Departure
 
+fn Model.replan(edit self, at: Int, action: Action) {
+  edit berth = @berths[at]
+  (on, is_officer) = (@today - action.who % 3 + action.n, action.m >= 6)
+  reply =
+    berth.yacht.replan(if is_officer { officer() } else { copy berth.yacht.captain }, date(on))
+  if on > berth.departs and not is_officer {
+    expect refusal(reply) == "403 officer_only"
+  } else if on < @today {
+    expect refusal(reply) == "400 bad_dates"
+  } else {
+    expect reply.status() == 200
+    berth.departs = on
+  }
+}
+
 // Checks a clearance's report, for a departure on that day.
 fn Model.check_report(self, report: Reply, yacht: Int, on: Int, counts: [Int]) {
   var total = 0
@@ -364,10 +379,7 @@ fn Model.step(edit self, action: Action, supplier: scenarios.TestClient) {
 
       for berth in @berths { @check_stays(berth.yacht) }
     }
-    :replan => {
-      @berths[at].departs = @today + action.n
-      expect yacht.depart_on(date(@today + action.n)).status() == 200
-    }
+    :replan => @replan(at, action)
     :declare | :deliver => {
       reply = if verb is :declare {
         yacht.declare(lines)
@@ -410,6 +422,7 @@ fn Model.step(edit self, action: Action, supplier: scenarios.TestClient) {
 }
 
 fn Model.check_statement(self, berth: Berth) {
+  expect berth.yacht.captain.get(berth.yacht.path).text_at("departs_on") == date(berth.departs)
   (id, statement) = (berth.yacht.id, berth.yacht.captain.get("{berth.yacht.path}/statement"))
   for kind in kinds {
     fields = ["should_remain", "earned", "allowance", "may_release"]

@@ -52,6 +52,18 @@ fn move(stay_id: Int, to: Yacht) -> Reply {
   officer().post("/stays/{stay_id}/transfer", json.object().put("to_visit_id", to.id).finish())
 }
 
+// ## A departure
+
+test "a captain can't undo an officer's earlier departure by asking at the same time" {
+  order = each(Order.all)
+  with_port(port => {
+    tern = port.tern
+    replies = order.send(() => tern.depart_on("2027-03-08"), () => tern.replan(officer(), "2027-03-05"))
+    expect order.endings(200, 403).has(replies[0].status()) and replies[1].status() == 200
+    expect tern.captain.get(tern.path).text_at("departs_on") == "2027-03-05"
+  })
+}
+
 // ## An unsealing
 
 type Cut = end_stay | cancel_stay | move_away | leave_early

@@ -115,11 +115,23 @@ data Departure is Json { departs_on: Day }
 
 // This is allowed even if more has been released than the shorter visit earns. Duty settles that.
 fn set_departure(caller: Party, edit tx: Tx, id: Int, new: Departure) -> Visit {
+  // A captain never makes a planned departure later.
+  claim before save(_, _, from, to) {
+    find_open(_, _, id) returned from
+      and to == Visit { ..from, departs_on: new.departs_on }
+      and (caller.user.role is :officer | :admin or to.departs_on <= from.departs_on)
+  }
+
   visit = find_open(caller, edit tx, id)
   check_departure(new.departs_on)
   changed = Visit { ..visit, departs_on: new.departs_on }
-  tx.save(access.visits(caller), visit, changed)
+  save(caller, edit tx, visit, changed)
   changed
+}
+
+// The claim above says what's passed to this.
+fn save(caller: Party, edit tx: Tx, visit: Visit, changed: Visit) {
+  tx.save(access.visits(caller), visit, changed)
 }
 
 data NewCaptain is Json { captain_id: Int }
@@ -128,7 +140,7 @@ fn set_captain(officer: Officer, edit tx: Tx, id: Int, new: NewCaptain) -> Visit
   visit = find_open(officer.as_party(), edit tx, id)
   check_captain(officer, edit tx, new.captain_id)
   changed = Visit { ..visit, captain_id: new.captain_id }
-  tx.save(access.visits(officer.as_party()), visit, changed)
+  save(officer.as_party(), edit tx, visit, changed)
   changed
 }
 
