@@ -7,7 +7,6 @@ SPEC.md is a brief. These are the readings that the office should confirm.
 1. **May an allowance be released before it's earned?** Yes. The spec has releases depend on
    departure dates, so a yacht may draw what its people will have earned by its planned departure.
    If it then leaves early or loses crew, it owes duty on what it drew and didn't earn.
-   Nothing limits how far ahead a captain plans, so it's for the officer to release less.
 2. **Which yacht gets the day on which a person changes yachts?** The one that they join. But if
    the old yacht is cleared before the move is recorded, it keeps the day of its departure.
 3. **Do the days of arrival and departure count?** Both do, in full.
@@ -44,6 +43,7 @@ SPEC.md is a brief. These are the readings that the office should confirm.
 6. A captain sees and changes only their own yacht's records, and a supplier only their own
    deliveries.
 7. Once a yacht is cleared, its books and its duty never change.
+8. A captain never makes a planned departure later.
 
 ## Other rules
 
@@ -57,6 +57,9 @@ People and days
   is any three letters.
 - A yacht has one open visit at a time. Its day of arrival can't be in the future, or be changed.
 - A departure can be brought forward even if the yacht has already drawn more than it will earn.
+- A captain who asks for any day after the planned one gets `officer_only`, even if that day has
+  passed. Nobody can plan for a day that has passed, so once a yacht has overstayed, only an officer
+  can change its plan.
 
 The office's tables
 - A category's first terms apply to all earlier days. New terms start tomorrow at the earliest, and

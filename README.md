@@ -59,7 +59,7 @@ A field with `?` is optional, and a day that's left out is today, except for a `
 | `GET /categories`, `GET /in-port` | any account | The office's tables, and the yachts in port |
 | `POST /visits` | officer | `yacht`, `registration`, `captain_id`, `arrived_on?`, `departs_on` |
 | `GET /visits`, `GET /visits/:id` | captain | |
-| `PUT /visits/:id/departure` | captain | `departs_on` |
+| `PUT /visits/:id/departure` | captain | `departs_on`. Only an officer may put it later |
 | `PUT /visits/:id/captain` | officer | `captain_id` |
 | `POST`, `GET /visits/:id/stays` | captain | `name`, `passport`, `capacity` (crew, guest or child), `first_day?`, `last_day?` |
 | `PUT /stays/:id/last-day` | captain | `last_day`, or null for "until the yacht leaves" |
@@ -117,7 +117,9 @@ The numbers are those of the rules in NOTES.md.
 - Splitting a stay puts each of its days in just one part, with the day of the move in the second,
   and the parts earn what the whole would have at the same rates and in the same capacity (1).
 
-**Proved,** of the routes for stays:
+**Proved,** of the routes for departures and stays:
+- The route that changes a planned departure never saves a later one for a captain (8). That no
+  other route moves it is only tested.
 - A move splits the stay on the day that was asked for, leaves the first part on the old yacht, and
   has the same passport join the new one for the second.
 - A captain can't end, extend or cancel a stay in a way that changes a day that has passed.

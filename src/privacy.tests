@@ -43,7 +43,7 @@ fn Quay.probe(self) {
   for yacht in [@skua, @tern] {
     _ = @skua.captain.post("{yacht.path}/clearance/preview", count([line(wine, 1_800)]).finish())
     _ = @skua.captain.post("{yacht.path}/losses", goods([line(wine, 1)]).finish())
-    _ = @skua.captain.put("{yacht.path}/departure", `{"departs_on":"2027-03-15"}`)
+    for day in ["2027-03-15", "2027-03-09"] { _ = yacht.replan(@skua.captain, day) }
   }
 
   _ = @skua.captain.post("/entries/{@skua.report_loss([line(wine, 1)])}/reject", "")
@@ -53,7 +53,7 @@ fn Quay.have_a_busy_day(self) -> Reply {
   ann = @tern.board(person("ann")).int_at("id")
   _ = @tern.board(person("cy", "guest"))
   _ = harbour.end_stay(@tern.captain, ann, "2027-03-06")
-  _ = @tern.depart_on("2027-03-20")
+  _ = @tern.replan(officer(), "2027-03-20")
   _ = @tern.declare([line(wine, 9_000), line(cigars, 50)])
   _ = @tern.unseal([line(wine, 4_000)])
   _ = rule_on(@tern.report_loss([line(cigars, 5)]), "accept")

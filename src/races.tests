@@ -58,7 +58,8 @@ test "a captain can't undo an officer's earlier departure by asking at the same 
   order = each(Order.all)
   with_port(port => {
     tern = port.tern
-    replies = order.send(() => tern.depart_on("2027-03-08"), () => tern.replan(officer(), "2027-03-05"))
+    replies =
+      order.send(() => tern.depart_on("2027-03-08"), () => tern.replan(officer(), "2027-03-05"))
     expect order.endings(200, 403).has(replies[0].status()) and replies[1].status() == 200
     expect tern.captain.get(tern.path).text_at("departs_on") == "2027-03-05"
   })

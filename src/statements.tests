@@ -25,7 +25,7 @@ test "what may be released follows the crew, the departure and the office's tabl
     _ = admin().put("/categories/{wine}/rates/2027-03-05", terms)
     expect tern.figure("may_release") == 4 * 500 + 2 * 100
 
-    _ = tern.depart_on("9999-12-31")
+    _ = tern.replan(officer(), "9999-12-31")
     expect tern.figure("may_release") == 20_000 and tern.figure("should_remain") == 20_000
   })
 }

@@ -113,7 +113,8 @@ fn show_visit(caller: Party, edit tx: Tx, id: Int) -> Visit { find(caller, edit 
 
 data Departure is Json { departs_on: Day }
 
-// This is allowed even if more has been released than the shorter visit earns. Duty settles that.
+// A later day raises what may be released. An earlier one is allowed even if more has been released
+// than the shorter visit earns, since duty settles that.
 fn set_departure(caller: Party, edit tx: Tx, id: Int, new: Departure) -> Visit {
   // A captain never makes a planned departure later.
   claim before save(_, _, from, to) {
@@ -123,6 +124,10 @@ fn set_departure(caller: Party, edit tx: Tx, id: Int, new: Departure) -> Visit {
   }
 
   visit = find_open(caller, edit tx, id)
+  if new.departs_on > visit.departs_on and not caller.user.is_officer() {
+    fail error.forbidden("only an officer can put a departure later", code: "officer_only")
+  }
+
   check_departure(new.departs_on)
   changed = Visit { ..visit, departs_on: new.departs_on }
   save(caller, edit tx, visit, changed)
