@@ -48,6 +48,29 @@ test "a stay has to begin after the arrival, and end after it begins" {
   })
 }
 
+test "only an officer adds a stay that begins after the yacht should have left" {
+  with_server(() => {
+    tern = arrive("Tern", "2027-03-07")
+    guest = person("ann", "guest")
+    expect refusal(tern.board(guest.put("first_day", "2027-03-08"))) == "400 bad_dates"
+    expect tern.board(guest.put("first_day", "2027-03-07")).status() == 201
+
+    years_ahead = person("bo").put("first_day", "2031-01-01").finish()
+    expect refusal(tern.captain.post("{tern.path}/stays", years_ahead)) == "400 bad_dates"
+    saved = officer().post("{tern.path}/stays", years_ahead).int_at("id")
+
+    // A stay that's saved is left alone, and its captain can still end it.
+    expect tern.depart_on("2027-03-02").status() == 200
+    expect end_stay(tern.captain, saved, "2031-01-09").status() == 200
+    expect tern.captain.get("{tern.path}/stays").int_at("items.size") == 2
+
+    skip(day * 4)  // It's 5 March, so the yacht has overstayed.
+    expect refusal(tern.board(person("cy").put("first_day", "2027-03-06"))) == "400 bad_dates"
+    expect tern.board(person("cy").put("first_day", "2027-03-05")).status() == 201
+    expect tern.board(person("di")).status() == 201
+  })
+}
+
 test "only an officer changes who was aboard on a day that has passed" {
   with_server(() => {
     tern = arrive("Tern")
