@@ -152,8 +152,8 @@ fn Model.board(edit self, action: Action, berth: Berth) {
   client = if is_officer { officer() } else { copy berth.yacht.captain }
   reply = client.post("{berth.yacht.path}/stays", body.finish())
   wanted = days_from(first, last else (days - 1))
-  expect reply.status()
-    == if first < berth.arrived { 400 } else { @judge(who, [], wanted, is_officer, 201) }
+  is_possible = first >= berth.arrived and (is_officer or first <= max(berth.departs, @today))
+  expect reply.status() == if is_possible { @judge(who, [], wanted, is_officer, 201) } else { 400 }
   if reply.status() == 201 {
     @fill(who, wanted, Square { stay_id: reply.int_at("id"), yacht: berth.yacht.id, capacity })
   }

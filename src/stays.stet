@@ -75,6 +75,11 @@ fn join(caller: Party, edit tx: Tx, visit: Visit, new: NewStay) -> Stay {
       and (is_office(caller) or any calendar.today() returned today { today <= first })
   }
 
+  // A captain's stay begins on a day when the yacht is in port, or plans to be.
+  claim if succeeds and new.first_day is some(first) and not is_office(caller) {
+    first <= visit.departs_on or any calendar.today() returned today { first <= today }
+  }
+
   first_day = new.first_day else calendar.today()
   if first_day < visit.arrived_on {
     fail error.bad_request("a stay can't begin before the yacht arrived", code: "bad_dates")
