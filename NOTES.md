@@ -52,6 +52,8 @@ People and days
 - A stay with no last day holds the person until it's ended or the yacht is cleared, whatever the
   planned departure. Another yacht that declares them is told only that they're already aboard.
 - A stay may run past the planned departure, and earns nothing for those days.
+- Only an officer can add a stay that begins after the planned departure, or after today if the yacht
+  has overstayed. A stay that's saved is left alone, even if the departure is then brought forward.
 - A yacht that overstays goes on earning until it's cleared.
 - Case, spaces, dots and hyphens don't matter in a passport's or a registration's number. A country
   is any three letters.

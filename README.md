@@ -123,8 +123,9 @@ The numbers are those of the rules in NOTES.md.
 - A move splits the stay on the day that was asked for, leaves the first part on the old yacht, and
   has the same passport join the new one for the second.
 - A captain can't end, extend or cancel a stay in a way that changes a day that has passed.
-- The check on a new stay refuses a captain who names such a day as its first. That the route makes
-  this check, and that a first day that's left out is today, are only tested.
+- The check on a new stay refuses a captain who names such a day as its first, or a day that's after
+  both the planned departure and today. That the route makes this check, and that a first day that's
+  left out is today, are only tested.
 
 The proofs stop at SQL, HTTP and the clock. They don't show that the right rows are read or written,
 that a category's rates are read in order of date, that the caller's role or the island's day is

@@ -80,9 +80,17 @@ fn join(caller: Party, edit tx: Tx, visit: Visit, new: NewStay) -> Stay {
     first <= visit.departs_on or any calendar.today() returned today { first <= today }
   }
 
-  first_day = new.first_day else calendar.today()
+  today = calendar.today()
+  first_day = new.first_day else today
   if first_day < visit.arrived_on {
     fail error.bad_request("a stay can't begin before the yacht arrived", code: "bad_dates")
+  }
+
+  if first_day > max(visit.departs_on, today) and not caller.user.is_officer() {
+    fail error.bad_request(
+      "only an officer can add a stay that begins after the planned departure",
+      code: "bad_dates",
+    )
   }
 
   check_order(first_day, new.last_day)

@@ -8,7 +8,7 @@ with Keys, KeyChecks = harbour.test_keys()
 
 test "a person is aboard one yacht a day, however their passport is spelled" {
   with_server(() => {
-    (tern, skua) = (arrive("Tern"), arrive("Skua"))
+    (tern, skua) = (arrive("Tern"), arrive("Skua", "2031-01-01"))
     id = tern.board(person("AB12")).int_at("id")
     expect refusal(tern.board(person("AB12", "guest"))) == "409 already_aboard"
     expect refusal(skua.board(person("ab 1-2").put("first_day", "2031-01-01")))
