@@ -70,6 +70,15 @@ pub fn enrol(name: Str, role: Str) -> Account {
 // Returns the status and the code of a refusal, as in "409 name_taken".
 pub fn refusal(reply: Reply) -> Text { "{reply.status()} {reply.text_at("code")}" }
 
+// The body of the refusal that a captain gets for a person who's aboard already.
+pub const already_aboard: Str =
+  `{"error":"that person is already aboard a yacht on one of those days","code":"already_aboard"}`
+
+// The body that an officer gets instead.
+pub fn already_aboard_in(stay_id: Int, visit_id: Int) -> Text {
+  already_aboard.replace("those days", "those days, in stay {stay_id} of visit {visit_id}")
+}
+
 // The ids of the categories that `add_categories` adds.
 pub const wine = 1
 pub const cigars = 2

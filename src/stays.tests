@@ -1,7 +1,9 @@
 import keys { KeyChecks }
 import tasks
 import server/scenarios { day }
-import ./harbour { arrive, end_stay, officer, person, refusal, skip, with_server }
+import ./harbour {
+  already_aboard, already_aboard_in, arrive, end_stay, officer, person, refusal, skip, with_server,
+}
 
 with scenarios
 with Keys, KeyChecks = harbour.test_keys()
@@ -68,6 +70,29 @@ test "only an officer adds a stay that begins after the yacht should have left" 
     expect refusal(tern.board(person("cy").put("first_day", "2027-03-06"))) == "400 bad_dates"
     expect tern.board(person("cy").put("first_day", "2027-03-05")).status() == 201
     expect tern.board(person("di")).status() == 201
+  })
+}
+
+test "an officer or an admin is told which stay is in the way, and a captain isn't" {
+  with_server(() => {
+    office = if each(true, false) { officer() } else { harbour.admin() }
+    (gull, tern) = (arrive("Gull", "2027-03-07"), arrive("Tern", "2027-03-07"))
+    guest = tern.board(person("ann", "guest").put("first_day", "2027-03-07")).int_at("id")
+    named = already_aboard_in(guest, tern.id)
+
+    expect gull.board(person("ann")).body == already_aboard
+    refused = office.post("{gull.path}/stays", person("ann").finish())
+    expect refused.status() == 409 and refused.body == named
+
+    until_then = person("ann").put("last_day", "2027-03-06").finish()
+    id = office.post("{gull.path}/stays", until_then).int_at("id")
+    extended = end_stay(office, id, "2027-03-07")
+    expect extended.status() == 409 and extended.body == named
+    expect end_stay(gull.captain, id, "2027-03-07").body == already_aboard
+
+    // Of two, it names the one that begins first, though that was saved second.
+    expect office.post("{tern.path}/stays", person("a.n.n").finish()).body
+      == already_aboard_in(id, gull.id)
   })
 }
 
