@@ -127,6 +127,18 @@ fn Model.judge(self, who: Int, had: [Int], wanted: [Int], is_officer: Bool, succ
   if gained.any(on => @squares.has((who, on))) { 409 } else { success }
 }
 
+// Only an officer is told which stay has the first of the days that are wanted.
+fn Model.check_clash(self, reply: Reply, who: Int, had: [Int], wanted: [Int], is_officer: Bool) {
+  if reply.status() != 409 { return }
+  taken = wanted.filter(on => not had.has(on)).filter_map(on => copy @squares.get((who, on)))
+  expect reply.body
+    == if is_officer {
+      harbour.already_aboard_in(taken[0].stay_id, taken[0].yacht)
+    } else {
+      harbour.already_aboard
+    }
+}
+
 fn days_from(first: Int, last: Int) -> List<Int> {
   List.filled_by(max(last + 1 - first, 0), n => first + n)
 }
@@ -154,6 +166,7 @@ fn Model.board(edit self, action: Action, berth: Berth) {
   wanted = days_from(first, last else (days - 1))
   is_possible = first >= berth.arrived and (is_officer or first <= max(berth.departs, @today))
   expect reply.status() == if is_possible { @judge(who, [], wanted, is_officer, 201) } else { 400 }
+  @check_clash(reply, who, [], wanted, is_officer)
   if reply.status() == 201 {
     @fill(who, wanted, Square { stay_id: reply.int_at("id"), yacht: berth.yacht.id, capacity })
   }
@@ -174,9 +187,10 @@ fn Model.change_stay(edit self, action: Action, berth: Berth, other: Berth) {
     if status == 204 { @fill(who, [], square) }
   } else if action.verb is :sign_off {
     (last, body) = if action.n == 11 { (days - 1, "null") } else { (on, json.quote(date(on))) }
-    status = client.put("{path}/last-day", "\{\"last_day\":{body}}").status()
-    wanted = days_from(had[0], last)
+    reply = client.put("{path}/last-day", "\{\"last_day\":{body}}")
+    (status, wanted) = (reply.status(), days_from(had[0], last))
     expect status == if wanted.is_empty() { 400 } else { @judge(who, had, wanted, is_officer, 200) }
+    @check_clash(reply, who, had, wanted, is_officer)
     if status == 200 { @fill(who, wanted, square) }
   } else {
     to = if action.m == 11 { berth } else { other }

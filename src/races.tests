@@ -65,6 +65,34 @@ test "a captain can't undo an officer's earlier departure by asking at the same 
   })
 }
 
+// ## A stay
+
+test "an officer who loses a race for a person is told which stay won" {
+  set_time_limit(5m)
+  (is_extension, order) = (each(true, false), each(Order.all))
+  with_port(port => {
+    (tern, skua) = (port.tern, port.skua)
+    _ = end_stay(tern.captain, port.ann, "2027-03-04")
+    later = person("ann").put("first_day", "2027-03-06")
+    replies = order.send(
+      () => if is_extension {
+        end_stay(officer(), port.ann, "2027-03-06")
+      } else {
+        officer().post("{tern.path}/stays", later.finish())
+      },
+      () => skua.board(later),
+    )
+
+    expect order.endings((if is_extension { 200 } else { 201 }, 409), (409, 201))
+      .has((replies[0].status(), replies[1].status()))
+    if replies[0].status() == 409 {
+      expect replies[0].body == harbour.already_aboard_in(replies[1].int_at("id"), skua.id)
+    } else {
+      expect replies[1].body == harbour.already_aboard
+    }
+  })
+}
+
 // ## An unsealing
 
 type Cut = end_stay | cancel_stay | move_away | leave_early
