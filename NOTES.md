@@ -50,7 +50,7 @@ SPEC.md is a brief. These are the readings that the office should confirm.
 People and days
 - Only an officer can add, end or cancel a stay in a way that changes a day before today.
 - A stay with no last day holds the person until it's ended or the yacht is cleared, whatever the
-  planned departure. Another yacht that declares them is told only that they're already aboard.
+  planned departure. Another captain who declares them is told only that they're already aboard.
 - A stay may run past the planned departure, and earns nothing for those days.
 - Only an officer can add a stay that begins after the planned departure, or after today if the yacht
   has overstayed. A stay that's saved is left alone, even if the departure is then brought forward.

@@ -83,6 +83,8 @@ A field with `?` is optional, and a day that's left out is today, except for a `
   `duty_per_1000` base units, which is a litre, a kilogram or a thousand pieces.
 - **Goods** are lines of `category_id`, `count`, `size?` (1 by default) and `unit` (ml, cl, l, g, kg
   or piece). Every quantity in a reply is in base units.
+- **A stay** that shares a day with another of that person's is refused with `already_aboard`. For an
+  officer, the `error` ends by naming the earliest that's in the way, as in `in stay 7 of visit 3`.
 - **A statement** has, for each category, what `should_remain` under seal, what's been `earned` up
   to today, the `allowance` up to the planned departure, and what an officer `may_release` now.
 - **A clearance** has the `gap`, which is `should_remain` less `counted`. What's `dutiable` is what

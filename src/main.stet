@@ -65,7 +65,7 @@ pub fn main() {
         port,
         http_config,
         request => access.sign_in(request, admin_token),
-        (request, e) => http.json_errors(request, stays.explain(e)),
+        http.json_errors,
         add_routes,
       )
     }

@@ -46,15 +46,6 @@ pub fn Stay.presence(self) -> Presence {
   Presence { capacity: @capacity, first_day: @first_day, last_day: @last_day }
 }
 
-// Puts the database's refusal of overlapping stays into a captain's words.
-pub fn explain(e: error.Error) -> error.Error {
-  if e.cause != :duplicate("one_yacht_a_day") { return e }
-  error.conflict(
-    "that person is already aboard a yacht on one of those days",
-    code: "already_aboard",
-  )
-}
-
 type Name = Text where 1 <= it.char_count() <= 100
 
 data NewStay is Json {
@@ -103,11 +94,40 @@ fn join(caller: Party, edit tx: Tx, visit: Visit, new: NewStay) -> Stay {
   }
 
   paper = new.passport.canonical()
-  row.required(tx.execute_one<Stay>("""
+  tx.execute_one<Stay>("""
     insert into {stays} (visit_id, name, country, number, capacity, first_day, last_day)
     values ({visit.id}, {new.name}, {paper.country}, {paper.number}, {new.capacity}, {first_day}, {new.last_day})
-    returning *
+    on conflict do nothing returning *
+    """)
+    else fail explain_clash(caller, edit tx, paper, first_day, new.last_day)
+}
+
+// The refusal for a stay that an insert skipped. If the stay that's in the way was saved after this
+// transaction began, `on conflict` has the transaction run again, so it can always be found here.
+fn explain_clash(
+  caller: Party,
+  edit tx: Tx,
+  passport: Paper,
+  first_day: Date,
+  last_day: Date?,
+) -> error.Error {
+  if not caller.user.is_officer() {
+    return error.conflict(
+      "that person is already aboard a yacht on one of those days",
+      code: "already_aboard",
+    )
+  }
+
+  other = row.required(tx.one<Stay>("""
+    select * from {access.stays(caller)}
+    where number = {passport.number} and country = {passport.country}
+      and daterange(first_day, last_day, '[]') && daterange({first_day}, {last_day}, '[]')
+    order by first_day limit 1
     """))
+  error.conflict(
+    "that person is already aboard a yacht on one of those days, in stay {other.id.value} of visit {other.visit_id}",
+    code: "already_aboard",
+  )
 }
 
 fn check_order(first_day: Date, last_day: Date?) {
@@ -150,7 +170,17 @@ fn find_open(caller: Party, edit tx: Tx, id: Int) -> Stay {
 
 // The routes' claims say what they pass to these two.
 fn save(caller: Party, edit tx: Tx, stay: Stay, changed: Stay) {
-  tx.save(access.stays(caller), stay, changed)
+  // An update has no `on conflict`, so the row is put back under the same id.
+  Stay { id, visit_id, name, passport, capacity, first_day, last_day } = changed
+  tx.delete(access.stays(caller), stay)
+  added = tx.execute_and_count("""
+    insert into {access.stays(caller)} (id, visit_id, name, country, number, capacity, first_day, last_day)
+    values ({id}, {visit_id}, {name}, {passport.country}, {passport.number}, {capacity}, {first_day}, {last_day})
+    on conflict do nothing
+    """)
+  if added == 0 {
+    fail explain_clash(caller, edit tx, passport, first_day, last_day)
+  }
 }
 
 fn remove(caller: Party, edit tx: Tx, stay: Stay) { tx.delete(access.stays(caller), stay) }

@@ -64,9 +64,12 @@ def one_visit():
         send = functools.partial(call, token=token)
         call("PUT", path + "/captain", {"captain_id": captain_id}, token=officer)
         send("PUT", path + "/departure", {"departs_on": "9000-01-01"})
-        stay, moved, cancelled = ["/stays/%d" % send("POST", path + "/stays", {
+        people = [{
             "name": "ann", "passport": {"country": "GBR", "number": next(names)}, "capacity": "crew",
-        })["id"] for _ in range(3)]
+        } for _ in range(3)]
+        stay, moved, cancelled = [
+            "/stays/%d" % send("POST", path + "/stays", person)["id"] for person in people]
+        send("POST", path + "/stays", people[0], expect=(409,))
         send("PUT", stay + "/last-day", {"last_day": "9000-01-01"})
         call("POST", moved + "/transfer", {"to_visit_id": other}, token=officer)
         send("DELETE", cancelled, expect=(204,))
