@@ -97,6 +97,25 @@ test "a clearance needs a full count, a possible day and nothing pending" {
   })
 }
 
+test "a yacht can't leave before an officer opened its locker, unless that's voided" {
+  with_categories(() => {
+    (tern, sam) = (arrive("Tern"), harbour.enrol("sam", "supplier").client)
+    _ = tern.declare([line(wine, 9_000)])
+    _ = tern.board(person("ann"))
+    skip(day * 5)  // It's 6 March.
+    unsealed = tern.unseal([line(wine, 1_000)]).int_at("id")
+    _ = sam.post("{tern.path}/deliveries", harbour.goods([line(wine, 1_000)]).finish())
+
+    yesterday = count([line(wine, 10_000)]).put("departs_on", "2027-03-05")
+    expect refusal(tern.preview(yesterday)) == "400 bad_dates"
+    expect refusal(tern.clear(yesterday)) == "400 bad_dates"
+
+    _ = rule_on(unsealed, "void")
+    cleared = tern.clear(yesterday)
+    expect cleared.status() == 201 and cleared.json_at("duty") == "0.00"
+  })
+}
+
 test "a clearance frees the yacht, and frees its people from the next day" {
   with_categories(() => {
     (tern, skua) = (arrive("Tern"), arrive("Skua"))
