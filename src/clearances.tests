@@ -116,6 +116,39 @@ test "a yacht can't leave before an officer opened its locker, unless that's voi
   })
 }
 
+// An earlier build didn't save the day of an unsealing, but only its time.
+test "the last inspection counts by the island's day, whichever build recorded it" {
+  has_day = each(true, false)
+  (time, too_early, first_allowed) = each(
+    (42h, "2027-03-01", "2027-03-02"),  // It's 23:00 on 2 March, though it's the 3rd in UTC.
+    (44h, "2027-03-02", "2027-03-03"),
+  )
+
+  with_categories(() => {
+    (tern, skua) = (arrive("Tern"), arrive("Skua"))
+    _ = tern.unseal([])
+    skip(time)
+    last = tern.unseal([]).int_at("id")
+    if not has_day {
+      harbour.commit(["update entry set unsealed_on = null where id = {last}"])
+    }
+
+    // None of these matters.
+    skip(day * 2)
+    _ = skua.unseal([])
+    _ = rule_on(tern.unseal([]).int_at("id"), "void")
+    _ = tern.declare([line(wine, 2)])
+    _ = rule_on(tern.report_loss([line(wine, 1)]), "accept")
+    _ = rule_on(tern.send(skua.id, [line(wine, 1)]).int_at("id"), "accept")
+
+    (early, allowed) =
+      (count([]).put("departs_on", too_early), count([]).put("departs_on", first_allowed))
+    expect refusal(tern.preview(early)) == "400 bad_dates"
+    expect refusal(tern.clear(early)) == "400 bad_dates"
+    expect tern.preview(allowed).status() == 200 and tern.clear(allowed).status() == 201
+  })
+}
+
 test "a clearance frees the yacht, and frees its people from the next day" {
   with_categories(() => {
     (tern, skua) = (arrive("Tern"), arrive("Skua"))

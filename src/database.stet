@@ -496,5 +496,15 @@ pub Migrations is db.Schema {
         """,
     ),
     db_rules.drop("assessment_follows_the_books"),
+    db_rules.on_update(
+      "clearance_follows_unsealings",
+      "visit",
+      """
+        not new.is_cleared or not exists (
+          select 1 from entry
+          where entry.visit_id = new.id and entry.status = 'accepted'
+            and entry.unsealed_on > new.departs_on)
+        """,
+    ),
   ]
 }

@@ -134,6 +134,21 @@ test "a clearance can't leave anyone aboard, or anything pending" {
   })
 }
 
+test "a clearance can't be dated before an accepted unsealing" {
+  with_categories(() => {
+    tern = arrive("Tern")
+    harbour.skip(scenarios.day)
+    id = tern.unseal([]).int_at("id")
+    clear: List<sql.Statement> = [
+      "update visit set is_cleared = true, cleared_by = 1, departs_on = '2027-03-01'",
+    ]
+
+    expect breaks("clearance_follows_unsealings", clear)
+    _ = rule_on(id, "void")
+    commit(clear)
+  })
+}
+
 data Figures {
   should_remain: Int = 5_250,
   counted: Int = 5_000,

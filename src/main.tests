@@ -63,7 +63,16 @@ const first_terms: List<Terms> = [
 ]
 
 data Square { stay_id: Int, yacht: Int, capacity: Int }
-data Movement { id: Int, verb: Verb, from: Int?, to: Int?, amounts: List<Int> }
+
+data Movement {
+  id: Int,
+  verb: Verb,
+  from: Int?,
+  to: Int?,
+  amounts: List<Int>,
+  unsealed_on: Int? = none,
+}
+
 data Berth { yacht: Yacht, arrived: Int, departs: Int }
 
 type Model {
@@ -248,7 +257,14 @@ fn Model.unseal(edit self, berth: Berth, action: Action, usual: [Int]) {
   expect reply.status() == if fits { 201 } else { 409 }
   if fits {
     id = reply.int_at("id")
-    @movements.push(Movement { id, verb: :unseal, from: berth.yacht.id, to: none, amounts })
+    @movements.push(Movement {
+      id,
+      verb: :unseal,
+      from: berth.yacht.id,
+      to: none,
+      amounts,
+      unsealed_on: @today,
+    })
   }
 }
 
@@ -329,13 +345,18 @@ fn Model.count_lockers(self, yacht: Int, action: Action) -> List<Int> {
   kinds.map(kind => max(@sealed(yacht, kind) - missing[kind], 0))
 }
 
-// A preview may be for any day since the arrival, and whatever is pending.
+fn Model.could_leave(self, berth: Berth, on: Int) -> Bool {
+  on >= berth.arrived
+    and @movements.all(m => m.from != berth.yacht.id or (m.unsealed_on else on) <= on)
+}
+
+// A preview may be for a later day too, and whatever is pending.
 fn Model.preview(self, berth: Berth, action: Action) {
   (on, counts) = (@today - 2 + action.who, @count_lockers(berth.yacht.id, action))
   body = count(lines_of(counts)).put("departs_on", date(on)).finish()
   reply = berth.yacht.captain.post("{berth.yacht.path}/clearance/preview", body)
-  expect reply.status() == if on < berth.arrived { 400 } else { 200 }
-  if on >= berth.arrived { @check_report(reply, berth.yacht.id, on, counts) }
+  expect reply.status() == if @could_leave(berth, on) { 200 } else { 400 }
+  if reply.status() == 200 { @check_report(reply, berth.yacht.id, on, counts) }
 }
 
 // If it's cleared, another yacht takes the berth.
@@ -343,7 +364,7 @@ fn Model.clear(edit self, at: Int, action: Action) {
   yacht = copy @berths[at].yacht
   (on, counts) = (@today - action.who % 4, @count_lockers(yacht.id, action))
   body = count(lines_of(counts)).put("departs_on", date(on))
-  if on < @berths[at].arrived {
+  if not @could_leave(@berths[at], on) {
     expect refusal(yacht.clear(body)) == "400 bad_dates"
     return
   }

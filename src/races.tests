@@ -206,6 +206,15 @@ table if_it_comes_first(rival: Rival) -> Outcome {
   :clear_again    => (201, 409, 0, 1_500)
 }
 
+test "an unsealing today and a clearance for yesterday can't both be saved" {
+  order = each(Order.all)
+  with_port(port => {
+    yesterday = count([line(wine, 9_000)]).put("departs_on", "2027-03-02")
+    replies = order.send(() => port.tern.unseal([]), () => port.tern.clear(yesterday))
+    expect order.endings((201, 400), (409, 201)).has((replies[0].status(), replies[1].status()))
+  })
+}
+
 test "a change during a clearance is either assessed or refused" {
   set_time_limit(5m)
   (rival, order) = (each(Rival.all), each(Order.all))
