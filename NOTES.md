@@ -25,8 +25,7 @@ SPEC.md is a brief. These are the readings that the office should confirm.
 10. **Should a yacht have to agree to stores that are sent to it?** It doesn't. A wrong delivery is
     charged as missing unless an officer voids it before the clearance, which is final. Any captain
     can hold up another's clearance with transfers, until each is rejected.
-11. **May a clearance be dated before the yacht's last entry?** It may, and then takes that day's
-    rate and drops the stays that began later. A yacht's next visit may be dated to overlap it, too.
+11. **May a yacht's next visit be dated to overlap its last?** It may.
 12. **Are 2,000 entries by each account too many?** Each entry checks the visit's books against all
     of its entries, and other yachts' entries wait for that. It takes 0.05 s with 500 entries of 15
     categories, but 4 s with 2,000 of 200, which one supplier or captain could record.
@@ -80,8 +79,10 @@ Stores
 Departure
 - A clearance is refused while a loss or a transfer in either direction is pending, or if a category
   that should have stores isn't counted.
-- It may be dated back as far as the arrival. It ends every stay by that day, and drops those that
-  would have begun later.
+- It may be dated back as far as the arrival, but not before the island's day of the last accepted
+  unsealing, and so may a preview. An inspection counts. A voided unsealing doesn't, and nor do
+  other entries, which may be recorded late.
+- It ends every stay by its day, and drops those that would have begun later.
 - The service assesses duty, and doesn't record its payment. Amounts have two decimal places.
 
 What a captain or a supplier can learn of another yacht

@@ -143,6 +143,8 @@ right, or that the other routes pass the calculations the right figures and send
   the saved stays, rates and books (4).
 - The account that's recorded as unsealing, accepting or clearing was an officer's or an admin's
   at the time, and can't be swapped for anyone else's (5).
+- A clearance isn't dated before the saved day of an accepted unsealing. For an old one that has only
+  a time, the server's check is only tested.
 - A clearance leaves nobody aboard and nothing pending. After it, nothing can be added to, changed in
   or deleted from the visit, its stays, its entries, its books or its assessments (7).
 

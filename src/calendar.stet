@@ -8,4 +8,6 @@ pub type Day = Date where it.year >= 2000, "must be in 2000 or later"
 
 pub const earliest: Day = Date { year: 2000, month: 1, day: 1 }
 
-pub fn today() -> Date { settings.Given<Zone>.get().to_local(Clock.now()).date }
+pub fn day_of(moment: Moment) -> Date { settings.Given<Zone>.get().to_local(moment).date }
+
+pub fn today() -> Date { day_of(Clock.now()) }

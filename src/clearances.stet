@@ -36,7 +36,7 @@ data Assessed is Row { visit_id: Int, category_id: Int, assessment: Assessment }
 fn clear(officer: Officer, edit tx: Tx, id: Int, count: Count) -> Created<Report> {
   caller = officer.as_party()
   visit = visits.find_open(caller, edit tx, id)
-  cleared = as_cleared(visit, count)
+  cleared = as_cleared(caller, edit tx, visit, count)
   if cleared.departs_on > calendar.today() {
     fail error.bad_request("a yacht can't be cleared for a later day", code: "bad_dates")
   }
@@ -55,15 +55,21 @@ fn clear(officer: Officer, edit tx: Tx, id: Int, count: Count) -> Created<Report
 
 // Reports what a clearance would, on any day of departure, and saves nothing.
 fn preview(caller: Party, edit tx: Tx, id: Int, count: Count) -> Report {
-  cleared = as_cleared(visits.find_open(caller, edit tx, id), count)
+  cleared = as_cleared(caller, edit tx, visits.find_open(caller, edit tx, id), count)
   assessed = assess(caller, edit tx, cleared, count.counted)
   report(edit tx, cleared, assessed)
 }
 
-fn as_cleared(visit: Visit, count: Count) -> Visit {
+fn as_cleared(caller: Party, edit tx: Tx, visit: Visit, count: Count) -> Visit {
   departs_on = count.departs_on else calendar.today()
   if departs_on < visit.arrived_on {
     fail error.bad_request("a yacht can't leave before it arrived", code: "bad_dates")
+  }
+
+  // Other entries may be recorded late, so they don't show that the yacht was still here.
+  if entries.last_unsealed_on(caller.user, edit tx, visit.id.value) is some(day)
+      and departs_on < day {
+    fail error.bad_request("a yacht can't leave before its last unsealing", code: "bad_dates")
   }
 
   Visit { ..visit, departs_on, is_cleared: true }

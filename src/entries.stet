@@ -207,6 +207,18 @@ pub fn has_pending(user: User, edit tx: Tx, visit_id: Int) -> Bool {
   first is not none
 }
 
+data Unsealed is Row { unsealed_on: Date?, recorded_at: Moment }
+
+// Returns the day of a visit's last accepted unsealing. An earlier build saved only its time.
+pub fn last_unsealed_on(user: User, edit tx: Tx, visit_id: Int) -> Date? {
+  tx.all<Unsealed>("""
+    select unsealed_on, recorded_at from {access.entries(user)}
+    where visit_id = {visit_id} and kind = 'unsealing' and status = 'accepted'
+    """)
+    .map(found => found.unsealed_on else calendar.day_of(found.recorded_at))
+    .max()
+}
+
 data Filter is http.Query { visit_id: Int?, status: Status? }
 
 fn list_entries(user: User, edit tx: Tx, filter: Filter, paging: owned.Wanted<100>) -> Page<Entry> {
