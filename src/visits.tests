@@ -39,6 +39,22 @@ test "a visit needs a captain, and dates that can be true" {
   })
 }
 
+// Opens a visit for the scene's first captain.
+fn open(name: Str, arrived_on: Str) -> scenarios.Reply {
+  officer().post("/visits", arrival(name, 2, "2027-03-10").put("arrived_on", arrived_on).finish())
+}
+
+test "a yacht can come back on the day that it left, but not before" {
+  with_server(() => {
+    tern = arrive("Tern")
+    harbour.skip(scenarios.day * 5)  // It's 6 March.
+    _ = tern.clear(harbour.count([]).put("departs_on", "2027-03-05"))
+
+    expect refusal(open("Tern", "2027-03-04")) == "400 bad_dates"
+    expect open("Tern", "2027-03-05").status() == 201
+  })
+}
+
 test "a captain moves their own departure, and sees only the names of other yachts" {
   with_server(() => {
     (tern, skua) = (arrive("Tern"), arrive("Skua"))
