@@ -506,5 +506,19 @@ pub Migrations is db.Schema {
             and entry.unsealed_on > new.departs_on)
         """,
     ),
+    db.step(
+      "index_visit_by_registration",
+      "create index concurrently if not exists visit_by_registration on visit (number, country)",
+    ),
+    db_rules.on_insert(
+      "arrival_follows_departures",
+      "visit",
+      """
+        not exists (
+          select 1 from visit earlier
+          where earlier.country = new.country and earlier.number = new.number
+            and earlier.id <> new.id and earlier.is_cleared and earlier.departs_on > new.arrived_on)
+        """,
+    ),
   ]
 }

@@ -149,6 +149,24 @@ test "a clearance can't be dated before an accepted unsealing" {
   })
 }
 
+fn tern_arrives(country: Str, day: Str) -> List<sql.Statement> {
+  [
+    """
+      insert into visit (yacht, country, number, captain_id, arrived_on, departs_on)
+      values ('Tern', {country}, 'TERN', 2, {day}::text::date, '2027-03-10')
+      """,
+  ]
+}
+
+test "a visit can't arrive before the same yacht's last departure" {
+  with_categories(() => {
+    _ = arrive("Tern").clear(count([]))
+    expect breaks("arrival_follows_departures", tern_arrives("CYM", "2027-02-28"))
+    commit(tern_arrives("CYM", "2027-03-01"))
+    commit(tern_arrives("GBR", "2027-02-28"))
+  })
+}
+
 data Figures {
   should_remain: Int = 5_250,
   counted: Int = 5_000,

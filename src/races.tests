@@ -215,6 +215,19 @@ test "an unsealing today and a clearance for yesterday can't both be saved" {
   })
 }
 
+test "a yacht's next visit can't be dated to overlap one that's being cleared" {
+  order = each(Order.all)
+  with_port(port => {
+    body = harbour.arrival("Tern", 2, "2027-03-10").put("arrived_on", "2027-03-02").finish()
+    replies = order.send(
+      () => officer().post("/visits", body),
+      () => port.tern.clear(count([line(wine, 9_000)])),
+    )
+
+    expect order.endings(409, 400).has(replies[0].status()) and replies[1].status() == 201
+  })
+}
+
 test "a change during a clearance is either assessed or refused" {
   set_time_limit(5m)
   (rival, order) = (each(Rival.all), each(Order.all))

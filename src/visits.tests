@@ -55,6 +55,33 @@ test "a yacht can come back on the day that it left, but not before" {
   })
 }
 
+test "a yacht's visits share no day but the one on which it leaves and comes back" {
+  with_server(() => {
+    _ = enrol("ann", "captain")
+    harbour.skip(scenarios.day * 8)  // It's 9 March.
+
+    for (arrives, leaves) in [(1, 3), (3, 3), (3, 4), (6, 9), (9, 9)] {
+      id = open("Tern", "2027-03-0{arrives}").int_at("id")
+      for day in 1..=9 {
+        expect refusal(open("Tern", "2027-03-0{day}")) == "409 already_in_port"
+      }
+
+      body = harbour.count([]).put("departs_on", "2027-03-0{leaves}").finish()
+      expect officer().post("/visits/{id}/clearance", body).status() == 201
+      for day in 1..leaves {
+        for name in ["Tern", "t.e.r.n"] {
+          expect refusal(open(name, "2027-03-0{day}")) == "400 bad_dates"
+        }
+      }
+    }
+
+    // Another number, or the same one in another country, is another yacht.
+    expect open("Skua", "2027-03-01").status() == 201
+    abroad = arrival("Tern", 2, "2027-03-10").put("arrived_on", "2027-03-01").finish()
+    expect officer().post("/visits", abroad.replace("CYM", "GBR")).status() == 201
+  })
+}
+
 test "a captain moves their own departure, and sees only the names of other yachts" {
   with_server(() => {
     (tern, skua) = (arrive("Tern"), arrive("Skua"))
