@@ -25,7 +25,6 @@ SPEC.md is a brief. These are the readings that the office should confirm.
 10. **Should a yacht have to agree to stores that are sent to it?** It doesn't. A wrong delivery is
     charged as missing unless an officer voids it before the clearance, which is final. Any captain
     can hold up another's clearance with transfers, until each is rejected.
-11. **May a yacht's next visit be dated to overlap its last?** It may.
 12. **Are 2,000 entries by each account too many?** Each entry checks the visit's books against all
     of its entries, and other yachts' entries wait for that. It takes 0.05 s with 500 entries of 15
     categories, but 4 s with 2,000 of 200, which one supplier or captain could record.
@@ -57,6 +56,8 @@ People and days
 - Case, spaces, dots and hyphens don't matter in a passport's or a registration's number. A country
   is any three letters.
 - A yacht has one open visit at a time. Its day of arrival can't be in the future, or be changed.
+- A yacht can come back on the day that it last departed, but not before. While it's in port, another
+  visit gets `already_in_port`, even if it's also dated too early.
 - A departure can be brought forward even if the yacht has already drawn more than it will earn.
 - A captain who asks for any day after the planned one gets `officer_only`, even if that day has
   passed. Nobody can plan for a day that has passed, so once a yacht has overstayed, only an officer

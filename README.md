@@ -145,6 +145,7 @@ right, or that the other routes pass the calculations the right figures and send
   at the time, and can't be swapped for anyone else's (5).
 - A clearance isn't dated before the saved day of an accepted unsealing. For an old one that has only
   a time, the server's check is only tested.
+- A new visit doesn't arrive before a saved departure of the same registration.
 - A clearance leaves nobody aboard and nothing pending. After it, nothing can be added to, changed in
   or deleted from the visit, its stays, its entries, its books or its assessments (7).
 

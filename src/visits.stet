@@ -78,6 +78,7 @@ fn open_visit(officer: Officer, edit tx: Tx, new: NewVisit) -> Created<Visit> {
   check_captain(officer, edit tx, new.captain_id)
 
   paper = new.registration.canonical()
+  check_has_left(officer, edit tx, paper, arrived_on)
   Created(
     tx.execute_one<Visit>("""
       insert into {access.visits(officer.as_party())}
@@ -86,8 +87,27 @@ fn open_visit(officer: Officer, edit tx: Tx, new: NewVisit) -> Created<Visit> {
         ({new.yacht}, {paper.country}, {paper.number}, {new.captain_id}, {arrived_on}, {new.departs_on})
       on conflict do nothing returning *
       """)
-      else fail error.conflict("that yacht is in port already", code: "already_in_port")
+      else fail already_in_port()
   )
+}
+
+fn already_in_port() -> error.Error {
+  error.conflict("that yacht is in port already", code: "already_in_port")
+}
+
+// An open visit is refused here too. If it were cleared meanwhile, the insert would find no
+// conflict, and its day of departure would go unchecked.
+fn check_has_left(officer: Officer, edit tx: Tx, registration: Paper, by: Date) {
+  last = tx.one<Visit>("""
+    select * from {access.visits(officer.as_party())}
+    where country = {registration.country} and number = {registration.number}
+    order by is_cleared, departs_on desc limit 1
+    """)
+    else return
+  if not last.is_cleared { fail already_in_port() }
+  if by < last.departs_on {
+    fail error.bad_request("a yacht can't arrive before it last departed", code: "bad_dates")
+  }
 }
 
 fn check_departure(departs_on: Date) {

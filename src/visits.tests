@@ -1,4 +1,5 @@
 import keys { KeyChecks }
+import tasks
 import server/scenarios
 import ./harbour {
   arrival, arrive, enrol, line, officer, person, refusal, wine, with_categories, with_server,
@@ -16,6 +17,14 @@ test "an officer opens a visit, and a yacht has one at a time however it's spell
 
     again = arrival("tern-2", ann.id, "2027-03-10").finish()
     expect refusal(officer().post("/visits", again)) == "409 already_in_port"
+  })
+}
+
+test "when several officers open a visit for one yacht at once, one of them does" {
+  with_server(() => {
+    body = arrival("Tern", enrol("ann", "captain").id, "2027-03-10").finish()
+    statuses = tasks.map_index(3, _ => officer().post("/visits", body).status())
+    expect statuses.sorted() == [201, 409, 409]
   })
 }
 
