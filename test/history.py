@@ -1,7 +1,7 @@
 #!/usr/bin/env python3
 """Checks that today's work doesn't read through other people's past records."""
 import functools, itertools, time
-from server import arrive, call, ml, serving, sql, terms
+from server import arrive, call, enrol, ml, serving, sql, terms
 
 PAST_VISITS = 50000
 TABLES = ["visit", "stay", "entry", "entry_amount", "stock", "assessment"]
@@ -9,11 +9,6 @@ TABLES = ["visit", "stay", "entry", "entry_amount", "stock", "assessment"]
 # Postgres may change a statement's plan after its fifth use on a connection.
 ROUNDS = 8
 names = (f"n{n}" for n in itertools.count())
-
-
-def enrol(role):
-    account = call("POST", "/accounts", {"name": role, "role": role})["id"]
-    return account, call("POST", f"/accounts/{account}/token")["token"]
 
 
 def add_history(supplier):

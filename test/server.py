@@ -28,6 +28,11 @@ def sql(statements):
     return [line.split("|") for line in output.splitlines()]
 
 
+def enrol(role):
+    account = call("POST", "/accounts", {"name": role, "role": role})["id"]
+    return account, call("POST", f"/accounts/{account}/token")["token"]
+
+
 def arrive(name, captain, departs_on="9999-12-31"):
     return call("POST", "/visits", {
         "yacht": name, "registration": {"country": "CYM", "number": name},
