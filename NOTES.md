@@ -25,9 +25,6 @@ SPEC.md is a brief. These are the readings that the office should confirm.
 10. **Should a yacht have to agree to stores that are sent to it?** It doesn't. A wrong delivery is
     charged as missing unless an officer voids it before the clearance, which is final. Any captain
     can hold up another's clearance with transfers, until each is rejected.
-12. **Are 2,000 entries by each account too many?** Each entry checks the visit's books against all
-    of its entries, and other yachts' entries wait for that. It takes 0.05 s with 500 entries of 15
-    categories, but 4 s with 2,000 of 200, which one supplier or captain could record.
 
 ## Rules that must always hold
 
@@ -98,6 +95,9 @@ Accounts and limits
 - `ADMIN_TOKEN` signs in as account 1, and only changing that setting revokes it.
 - Dates are from 2000 to 9999. There can be 200 categories, 2,000 stays in a visit, 2,000 entries
   by each account for a visit, and 500 lines of goods in a request.
+- One account's entries for a visit can hold 20,000 amounts in all, whatever their status. An amount
+  is one category in one entry, and a transfer counts for the visit that sends it. An inspection has
+  none, so this limit never refuses one.
 - A delivery has up to 10^8 base units of a category, which is 100,000 litres or 100 tonnes.
 - A line has up to a million packs of up to a million units. A visit takes aboard up to 10^12 base
   units of a category. A day's allowance is up to a million, and duty is up to 100,000 per 1,000.

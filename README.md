@@ -166,5 +166,6 @@ turn off the database's triggers.
   and retries.
 
 The tests also send the server generated requests. One script runs the built program with the most
-categories, stays and lines, and 124 rates a category, but only 20 entries. Another checks that a
-visit's work doesn't read through 50,000 past ones. The scripts need `psql`.
+categories, stays and lines, 124 rates a category, and one account's 20,000 amounts. Another fills a
+supplier's quota, and a third checks that a visit's work doesn't read through 50,000 past ones. The
+scripts need `psql`.

@@ -33,6 +33,10 @@ pub fn add_routes(edit router: http.Router<Text>) {
 // Each account has its own quota, so that nobody can use up an officer's or a captain's.
 const max_entries_each = 2_000
 
+// An amount is one category in one entry. The database checks each new entry against the visit's
+// amounts, and other yachts' entries wait for that.
+const max_amounts_each = 20_000
+
 // Of a category, in base units. A supplier who could reach the limit of a yacht's books would learn
 // what it has from what's refused. With their quota of entries, they can only fill a fifth of them.
 const max_delivery = 100_000_000
@@ -167,20 +171,10 @@ fn record(user: User, edit tx: Tx, draft: Draft, goods: Goods) -> Entry {
   }
 
   amounts = packs.add_up(goods, categories.load(edit tx))
-
-  entries = access.entries(user)
-  count = row.required(tx.one<Int>("""
-    select count(*) from {entries} where visit_id = {draft.visit_id} and recorded_by = {user.id}
-    """))
-  if count >= max_entries_each {
-    fail error.conflict(
-      "an account can record {max_entries_each} entries for a visit",
-      code: "over_quota",
-    )
-  }
+  check_quota(user, edit tx, draft.visit_id, amounts.size)
 
   entry = row.required(tx.execute_one<Entry>("""
-    insert into {entries}
+    insert into {access.entries(user)}
       (kind, status, visit_id, to_visit_id, locker, new_seal, unsealed_on, note, recorded_by)
     values ({draft.kind}, {draft.status}, {draft.visit_id}, {draft.to_visit_id}, {draft.locker},
       {draft.new_seal}, {draft.unsealed_on}, {draft.note}, {user.id})
@@ -189,6 +183,31 @@ fn record(user: User, edit tx: Tx, draft: Draft, goods: Goods) -> Entry {
   rows = amounts.map(amount => AmountRow { entry_id: entry.id.value, amount })
   _ = tx.insert_all(access.entry_amounts(user), rows)
   Entry { ..entry, amounts }
+}
+
+data Used is Row { entries: Int, amounts: Int }
+
+// Entries count whatever their status. One with no amounts can't pass that limit, even for an
+// account that was over it before there was one.
+fn check_quota(user: User, edit tx: Tx, visit_id: Int, new_amounts: Int) {
+  used = row.required(tx.one<Used>("""
+    select count(*) as entries, coalesce(sum(
+        (select count(*) from {access.entry_amounts(user)} where entry_id = entry.id)), 0)::bigint as amounts
+    from {access.entries(user)} where visit_id = {visit_id} and recorded_by = {user.id}
+    """))
+  if used.entries >= max_entries_each {
+    fail error.conflict(
+      "an account can record {max_entries_each} entries for a visit",
+      code: "over_quota",
+    )
+  }
+
+  if new_amounts > 0 and used.amounts + new_amounts > max_amounts_each {
+    fail error.conflict(
+      "an account's entries for a visit can have {max_amounts_each} amounts in all",
+      code: "over_quota",
+    )
+  }
 }
 
 // ## Reading

@@ -1,6 +1,5 @@
 #!/usr/bin/env python3
 """Runs the built server at its limits, and with many callers at once."""
-import sys
 from concurrent.futures import ThreadPoolExecutor
 from server import arrive, call, ml, serving, slowest, sql, terms
 
@@ -9,9 +8,8 @@ CATEGORIES, STAYS, LINES = 200, 2000, 500
 # A category's rates have no limit. This is one a month for ten years.
 PAST_RATES = 120
 
-# Each write checks the visit's books against all of its entries, so many more than this take
-# minutes. To try that, give their number as an argument.
-ENTRIES = int(sys.argv[1]) if len(sys.argv) > 1 else 20
+# With an unsealing, a loss and a transfer, this many declarations fill an account's 20,000 amounts.
+ENTRIES = 97
 
 
 def board(visit, name, **days):
@@ -72,6 +70,7 @@ def largest_visit(captain):
     for path, extra in [("losses", {}), ("transfers", {"to_visit_id": other})]:
         entry = call("POST", f"/visits/{visit}/{path}", {"goods": goods, **extra})
         call("POST", f"/entries/{entry['id']}/accept")
+    call("POST", f"/visits/{visit}/declarations", {"goods": [ml(1)]}, expect=(409,))
 
     lines = call("GET", f"/visits/{visit}/statement")["lines"]
     assert sum(line["should_remain"] for line in lines) == (ENTRIES - 4) * LINES * 1000000
