@@ -2,29 +2,7 @@
 
 ## Open questions
 
-SPEC.md is a brief. These are the readings that the office should confirm.
-
-1. **May an allowance be released before it's earned?** Yes. The spec has releases depend on
-   departure dates, so a yacht may draw what its people will have earned by its planned departure.
-   If it then leaves early or loses crew, it owes duty on what it drew and didn't earn.
-2. **Which yacht gets the day on which a person changes yachts?** The one that they join. But if
-   the old yacht is cleared before the move is recorded, it keeps the day of its departure.
-3. **Do the days of arrival and departure count?** Both do, in full.
-4. **Does unused allowance cover stores that are missing with no explanation?** Yes, since duty
-   applies "only" beyond the allowance and accepted losses. It only covers its own category.
-5. **Which duty rate applies, and how is it rounded?** The one in force on the day of departure,
-   rounded down to the cent once for each category.
-6. **Who is "a person"?** A passport: its country and its number. Someone who shows two passports
-   is two people to the service, and only an officer can notice that.
-7. **May ids show how busy the port is?** They do. Accounts, visits, stays and entries are numbered
-   across the port, so the gaps in one's own show how many others there are, but not whose.
-9. **Should an officer confirm who's aboard?** Nobody does. A captain who has drawn too much can
-   declare guests on the last day, and owe nothing. A passport under another three letters is
-   another person. A captain can also hold any passport's future days, which blocks other yachts,
-   and an officer can only find that stay by looking through each visit's.
-10. **Should a yacht have to agree to stores that are sent to it?** It doesn't. A wrong delivery is
-    charged as missing unless an officer voids it before the clearance, which is final. Any captain
-    can hold up another's clearance with transfers, until each is rejected.
+There are none.
 
 ## Rules that must always hold
 
@@ -36,13 +14,19 @@ SPEC.md is a brief. These are the readings that the office should confirm.
    those is charged. All that was released beyond what was earned is charged, whatever is counted.
 5. Only an officer opens a seal, accepts a loss or clears a yacht.
 6. A captain sees and changes only their own yacht's records, and a supplier only their own
-   deliveries.
+   deliveries. They learn no more of another yacht than is listed below.
 7. Once a yacht is cleared, its books and its duty never change.
 8. A captain never makes a planned departure later.
 
 ## Other rules
 
 People and days
+- A person is a passport: its country and its number. Someone who shows two passports, or one under
+  two countries, is two people to the service.
+- A captain's word is taken for who's aboard. It's for the officer to check that before clearing.
+- The days of arrival and departure both count in full.
+- The day on which a person changes yachts goes to the one that they join. But if the old yacht is
+  cleared before the move is recorded, it keeps the day of its departure.
 - Only an officer can add, end or cancel a stay in a way that changes a day before today.
 - A stay with no last day holds the person until it's ended or the yacht is cleared, whatever the
   planned departure. Another captain who declares them is told only that they're already aboard.
@@ -66,7 +50,10 @@ The office's tables
 
 Stores
 - Stores are counted by yacht and category, and not by locker.
-- A delivery counts at once, without the captain's consent. An officer can void a wrong one.
+- A yacht may draw what its people will have earned by its planned departure. If it then leaves
+  early or loses crew, it owes duty on what it drew and didn't earn.
+- A delivery counts at once, without the captain's consent. A wrong one is charged as missing, unless
+  an officer voids it before the clearance.
 - A loss is of sealed stores. A pending loss or transfer reserves nothing, and can be accepted only
   if the stores are under seal then.
 - Either yacht's captain can reject a pending transfer. Accepting it doesn't need the receiver's
@@ -81,6 +68,9 @@ Departure
   unsealing, and so may a preview. An inspection counts. A voided unsealing doesn't, and nor do
   other entries, which may be recorded late.
 - It ends every stay by its day, and drops those that would have begun later.
+- Unused allowance covers stores that are missing with no explanation, in its own category only.
+- Duty is at the rate in force on the day of departure, rounded down to the cent once for each
+  category.
 - The service assesses duty, and doesn't record its payment. Amounts have two decimal places.
 
 What a captain or a supplier can learn of another yacht
@@ -88,6 +78,8 @@ What a captain or a supplier can learn of another yacht
 - The whole entry of a transfer with their own yacht, or of their own delivery, and what becomes of it.
 - That a person whom they declare is aboard some yacht on one of those days. By trying other days,
   a captain can find out which days those are.
+- How busy the port is. Accounts, visits, stays and entries are numbered across the port, so the gaps
+  in one's own show how many others there are, but not whose.
 - That its books are full. A supplier can only find that if others have put over 8 × 10^11 base
   units of a category in them.
 

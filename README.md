@@ -2,8 +2,7 @@
 
 An HTTP service on Postgres for an island's clearance office. It follows the duty-free stores in
 visiting yachts' sealed lockers, accrues allowances by person and day, decides how much an officer
-may release, and assesses the duty at departure. SPEC.md has the brief, and NOTES.md has the open
-questions and the rules.
+may release, and assesses the duty at departure. SPEC.md has the brief, and NOTES.md has the rules.
 
 ## Running it
 
@@ -43,6 +42,15 @@ as $ADMIN_TOKEN /visits/1/unsealings '{"locker": "aft", "new_seal": "S-77",
   "goods": [{"category_id": 1, "count": 4, "size": 75, "unit": "cl"}]}'
 as $ADMIN_TOKEN /visits/1/clearance '{"counted": [{"category_id": 1, "count": 8, "size": 750, "unit": "ml"}]}'
 ```
+
+## Before clearing a yacht
+
+A clearance is final, and the service takes a captain's and a supplier's word. So the officer checks:
+- **Who's aboard,** against the visit's stays and the passports. Each declared person earns an
+  allowance, even one who's added on the last day.
+- **Any wrong delivery,** and voids it, or it's charged as missing.
+- **Any unwanted transfer,** and rejects it, or voids it if it was accepted. A pending one holds up
+  the clearance.
 
 ## Routes
 
@@ -161,7 +169,10 @@ turn off the database's triggers.
   compared with a plain day-by-day model, which has two categories, all three capacities, changing
   rates, backdating and pending entries.
 - Races: an unsealing against each cut in the allowance, and a clearance against each kind of change
-  to its stores or its people. Each is tried in about a dozen orders.
+  to its stores or its people, and against the yacht's next visit. Also a captain against an officer,
+  for the planned departure or for one person. Each is tried in a dozen or two orders.
+- That an officer's `already_aboard` names the right stay, and that a captain's names none (6).
+- The quota of amounts, for each kind of entry, and that a preview isn't dated before an unsealing.
 - The units' sizes, that the saved count is the officer's, that a rate is fixed once its day begins,
   and retries.
 
