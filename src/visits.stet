@@ -3,7 +3,7 @@ import error
 import json { Json }
 import sql { Row }
 import time { Date }
-import server/db { Page, Tx }
+import server/db { Db, Page, Tx }
 import server/http { Created }
 import server/owned
 import server/row_ids { Id }
@@ -142,6 +142,8 @@ fn set_departure(caller: Party, edit tx: Tx, id: Int, new: Departure) -> Visit {
       and to == Visit { ..from, departs_on: new.departs_on }
       and (caller.user.role is :officer | :admin or to.departs_on <= from.departs_on)
   }
+
+  claim never uses Db.write except [save]
 
   visit = find_open(caller, edit tx, id)
   if new.departs_on > visit.departs_on and not caller.user.is_officer() {
