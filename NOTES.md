@@ -2,21 +2,31 @@
 
 ## Open questions
 
-There are none.
+- An old unsealing may name a locker with only spaces, dots or hyphens. It counts as a locker, and a
+  clearance needs its seal, but a request can't name it. If that seal is broken, the officer has to
+  void the unsealing and record it again under a real name. Should an inspection accept that name?
+- An officer can void a breach after the locker has been opened again. The later entries stand, so
+  only the voided entry then shows that a seal was wrong. Should that void be refused?
 
 ## Rules that must always hold
 
 1. Nobody earns an allowance on two yachts for the same day.
-2. Nothing is released beyond the yacht's allowance, or beyond what it has under seal.
+2. No unsealing releases more than the yacht's allowance leaves, or more than it has under seal.
+   While the yacht has an accepted breach, what it has earned up to today takes the allowance's place.
 3. Stores are counted once, in exact base units. What leaves one yacht in a transfer is just what
    reaches the other, and it's still untaxed.
 4. Nobody pays duty on what their allowance or an accepted loss covers, and all that's gone beyond
-   those is charged. All that was released beyond what was earned is charged, whatever is counted.
-5. Only an officer opens a seal, accepts a loss or clears a yacht.
+   those is charged. All that was released beyond what was earned is charged, whatever is counted,
+   unless an officer put it back under seal.
+5. Only an officer seals or opens a locker, accepts a loss or clears a yacht.
 6. A captain sees and changes only their own yacht's records, and a supplier only their own
    deliveries. They learn no more of another yacht than is listed below.
 7. Once a yacht is cleared, its books and its duty never change.
 8. A captain never makes a planned departure later.
+9. A seal's number is never accepted while another accepted entry has it.
+10. No locker is opened or resealed, and no yacht is cleared, past a wrong or missing seal without a
+    breach on record.
+11. No more is put back than was released, and putting back never creates stores.
 
 ## Other rules
 
@@ -58,15 +68,29 @@ Stores
   if the stores are under seal then.
 - Either yacht's captain can reject a pending transfer. Accepting it doesn't need the receiver's
   consent.
-- An entry can't be voided if that would leave less than nothing under seal, or if either of its
-  yachts has been cleared.
+- An entry can't be voided if that would leave less than nothing under seal or released, or if
+  either of its yachts has been cleared. Voiding a sealing needs no allowance, since duty settles that.
+
+Lockers and seals
+- Case (A to Z), spaces, dots and hyphens don't matter in a locker's name or a seal's number. One
+  with nothing else gets 400, even in a preview. Each is shown as it was written.
+- A locker that no accepted entry names should have no seal, so finding one there is `wrong_seal`.
+- An entry with `breach` true is a breach even if it found the right seal.
+- Only a `new_seal` uses a number up. It stays used after the seal is cut or the yacht is cleared.
+- A voided entry no longer counts for its goods, its locker's seal or its breach, and its number is
+  free. Later entries for that locker stand, and aren't checked again.
+- A sealing or an unsealing is refused first for `over_quota`, then `wrong_seal`, then `seal_used`,
+  and last with a 409 about its goods.
+- Unsealings from before seals were checked count for lockers and used numbers, even if they share a
+  number. None is a breach, and a blank seal in one is no seal.
 
 Departure
 - A clearance is refused while a loss or a transfer in either direction is pending, or if a category
-  that should have stores isn't counted.
+  that should have stores isn't counted. After those, it's refused unless its `seals` are just the
+  ones that the lockers should have, even if the yacht has a breach.
 - It may be dated back as far as the arrival, but not before the island's day of the last accepted
-  unsealing, and so may a preview. An inspection counts. A voided unsealing doesn't, and nor do
-  other entries, which may be recorded late.
+  sealing or unsealing, and so may a preview. An inspection counts. A voided entry doesn't, and nor
+  do other kinds, which may be recorded late.
 - It ends every stay by its day, and drops those that would have begun later.
 - Unused allowance covers stores that are missing with no explanation, in its own category only.
 - Duty is at the rate in force on the day of departure, rounded down to the cent once for each
@@ -85,11 +109,11 @@ What a captain or a supplier can learn of another yacht
 
 Accounts and limits
 - `ADMIN_TOKEN` signs in as account 1, and only changing that setting revokes it.
-- Dates are from 2000 to 9999. There can be 200 categories, 2,000 stays in a visit, 2,000 entries
-  by each account for a visit, and 500 lines of goods in a request.
+- Dates are from 2000 to 9999. There can be 200 categories, 2,000 stays and 100 lockers in a visit,
+  2,000 entries by each account for a visit, and 500 lines of goods in a request.
 - One account's entries for a visit can hold 20,000 amounts in all, whatever their status. An amount
   is one category in one entry, and a transfer counts for the visit that sends it. An inspection has
-  none, so this limit never refuses one.
+  none, and nor has a sealing that puts nothing back, so this limit never refuses those.
 - A delivery has up to 10^8 base units of a category, which is 100,000 litres or 100 tonnes.
 - A line has up to a million packs of up to a million units. A visit takes aboard up to 10^12 base
   units of a category. A day's allowance is up to a million, and duty is up to 100,000 per 1,000.
