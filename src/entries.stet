@@ -15,6 +15,7 @@ import ./calendar
 import ./categories
 import ./ledger
 import ./packs { Amount, Goods }
+import ./seals { Label }
 import ./statements
 import ./units
 import ./visits
@@ -113,8 +114,6 @@ fn deliver(supplier: Supplier, edit tx: Tx, id: Int, new: NewGoods) -> Created<E
   ledger.post(edit tx, id, entry.amounts, (books, amount) => books.with_delivered(amount.quantity))
   Created(entry)
 }
-
-type Label = Text where 1 <= it.char_count() <= 100
 
 // An inspection releases no goods, and a locker that's left empty needs no new seal.
 data Unsealing is Json { locker: Label, new_seal: Label?, goods: Goods, note: Note = "" }

@@ -155,8 +155,25 @@ pub fn Yacht.figure(self, field: Str) -> Int {
   @captain.get("{@path}/statement").int_at("lines.0.{field}")
 }
 
-pub fn Yacht.unseal(self, lines: List<Packs>) -> Reply {
-  officer().post("{@path}/unsealings", goods(lines).put("locker", "aft").finish())
+pub fn Yacht.unseal(self, lines: List<Packs>) -> Reply { @open(at_locker("aft"), lines) }
+
+// Returns the body of an entry for a locker, without its goods.
+pub fn at_locker(name: Str, new_seal: Str? = none) -> json.Writer {
+  var body = json.object().put("locker", name)
+  if new_seal is some(number) { body = body.put("new_seal", number) }
+  body
+}
+
+pub fn Yacht.open(self, take locker: json.Writer, lines: List<Packs> = []) -> Reply {
+  officer().post("{@path}/unsealings", locker.put("goods", lines).finish())
+}
+
+// Returns the captain's list, as in ["aft: A-1", "fore: none"].
+pub fn Yacht.lockers(self) -> List<Text> {
+  listed = json.parse(@captain.get("{@path}/lockers").body)
+  listed.at("lockers").items().map(item => {
+    "{item.at("locker").text()}: {item.at("seal").opt_text() else "none"}"
+  })
 }
 
 // Returns the pending entry's id.

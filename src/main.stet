@@ -18,6 +18,7 @@ import ./clearances
 import ./decisions
 import ./statements
 import ./entries
+import ./lockers
 import ./stays
 import ./visits
 
@@ -27,6 +28,7 @@ fn add_routes(edit router: http.Router<Text>) {
   visits.add_routes(edit router)
   stays.add_routes(edit router)
   entries.add_routes(edit router)
+  lockers.add_routes(edit router)
   statements.add_routes(edit router)
   decisions.add_routes(edit router)
   clearances.add_routes(edit router)

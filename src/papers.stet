@@ -21,10 +21,13 @@ pub data Paper is Json, Row { country: Country, number: Number }
 
 // Returns the spelling that's stored and compared.
 pub fn Paper.canonical(self) -> Paper {
-  Paper {
-    country: @country.upper_ascii(),
-    number: @number.replace(" ", "").replace(".", "").replace("-", "").upper_ascii(),
-  }
+  Paper { country: @country.upper_ascii(), number: spelling(@number) }
+}
+
+// Case (A to Z), spaces, dots and hyphens don't matter. Lockers and seals are compared this way
+// too.
+pub fn spelling(text: Str) -> Text {
+  text.replace(" ", "").replace(".", "").replace("-", "").upper_ascii()
 }
 
 expect Paper { country: "gbr", number: " ab-12.3 4" }.canonical()

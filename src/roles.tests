@@ -76,6 +76,7 @@ test "each route works for just the roles that README.md lists" {
       (officers, "POST /entries/{sent}/accept", ""),
       (captains, "POST /entries/{found}/reject", ""),
       (officers, "POST /entries/{mistake}/void", ""),
+      (captains, "GET {tern.path}/lockers", ""),
       (captains, "GET {tern.path}/statement", ""),
       (captains, "POST {tern.path}/clearance/preview", counted),
       (officers, "POST {skua.path}/clearance", counted),

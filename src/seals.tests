@@ -1,0 +1,8 @@
+expect [" ", "-", "", " .-"].all(blank => Label.of(blank) is none)
+expect Label.of("é".repeat(100)) is not none and Label.of("a".repeat(101)) is none
+
+test "only the case of A to Z, spaces, dots and hyphens don't matter in a name" {
+  names: List<Text> = ["aft 1", "A.F.T-1", "aft_1", "aft\t1", "é", "É"]
+  lockers = follow(names.map(locker => Event { locker, new_seal: none }))
+  expect lockers.values().map(found => found.locker) == ["aft 1", "aft_1", "aft\t1", "é", "É"]
+}
