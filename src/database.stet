@@ -520,5 +520,39 @@ pub Migrations is db.Schema {
             and earlier.id <> new.id and earlier.is_cleared and earlier.departs_on > new.arrived_on)
         """,
     ),
+    db.step(
+      "add_found_seals",
+      """
+        alter table entry add found_seal text, add breach boolean not null default false,
+          add constraint only_lockers_have_seals
+            check (locker is not null or (new_seal is null and found_seal is null and not breach))
+        """,
+    ),
+    // This spells names and numbers as papers.spelling does. Saved entries aren't checked.
+    db_rules.on_insert(
+      "wrong_seal_is_a_breach",
+      "entry",
+      """
+        new.locker is null or new.breach
+        or upper(translate(new.found_seal, ' .-', '') collate "C") is not distinct from (
+          select nullif(upper(translate(earlier.new_seal, ' .-', '') collate "C"), '')
+          from entry earlier
+          where earlier.visit_id = new.visit_id and earlier.id <> new.id
+            and earlier.status = 'accepted'
+            and upper(translate(earlier.locker, ' .-', '') collate "C")
+              = upper(translate(new.locker, ' .-', '') collate "C")
+          order by earlier.id desc limit 1)
+        """,
+    ),
+    // A locker's entry is only checked as it's added, so it can't be changed or accepted later.
+    db_rules.on_update(
+      "locker_entry_is_checked_once",
+      "entry",
+      """
+        (new.locker, new.found_seal, new.breach, new.new_seal)
+          is not distinct from (old.locker, old.found_seal, old.breach, old.new_seal)
+        and (new.locker is null or new.status <> 'accepted' or old.status = 'accepted')
+        """,
+    ),
   ]
 }

@@ -449,3 +449,44 @@ test "a passport can't be saved in a second spelling" {
     }
   })
 }
+
+// The statement that records an inspection of a locker.
+fn inspect(
+  visit_id: Int,
+  locker: Str,
+  found: Str?,
+  new_seal: Str? = none,
+  breach: Bool = false,
+) -> List<sql.Statement> {
+  [
+    """
+      insert into entry (kind, status, visit_id, locker, found_seal, new_seal, breach, note, recorded_by)
+      values ('unsealing', 'accepted', {visit_id}, {locker}, {found}, {new_seal}, {breach}, '', 1)
+      """,
+  ]
+}
+
+test "the records can't have a locker opened past a wrong or missing seal, unless it's a breach" {
+  with_categories(() => {
+    _ = (arrive("Tern"), arrive("Skua"), arrive("Auk").declare([line(wine, 1)]))
+    commit(inspect(1, "aft", none, "A-1"))
+    commit(inspect(1, "A.F.T", "a 1", "A-2"))
+    commit(inspect(2, "aft", none, "A-3"))
+    for (locker, found) in [("AFT", none), ("aft", some("A-1")), ("aft", "A-3"), ("bar", "A-2")] {
+      expect breaks("wrong_seal_is_a_breach", inspect(1, locker, found))
+    }
+
+    commit(inspect(1, "aft", none, breach: true))
+    commit(["update entry set status = 'voided' where new_seal = 'A-3'"])
+    writes: List<sql.Statement> = [
+      "update entry set breach = false where breach",
+      "update entry set found_seal = 'A-9' where new_seal = 'A-2'",
+      "update entry set new_seal = 'A-9' where new_seal = 'A-2'",
+      "update entry set locker = 'bar' where new_seal = 'A-2'",
+      "update entry set status = 'accepted', decided_by = 1 where new_seal = 'A-3'",
+    ]
+
+    for write in writes { expect breaks("locker_entry_is_checked_once", [write]) }
+    expect breaks("only_lockers_have_seals", ["update entry set breach = true where id = 1"])
+  })
+}

@@ -14,8 +14,9 @@ import ./access { Entries, Officer, Party, Supplier, User }
 import ./calendar
 import ./categories
 import ./ledger
+import ./lockers
 import ./packs { Amount, Goods }
-import ./seals { Label }
+import ./seals { Label, Opening }
 import ./statements
 import ./units
 import ./visits
@@ -59,6 +60,8 @@ pub data Entry is Json {
   visit_id: Int,
   to_visit_id: Int?,  // A transfer is one entry, which both yachts share.
   locker: Text?,
+  found_seal: Text?,
+  breach: Bool,
   new_seal: Text?,
   note: Text,
   recorded_by: Int,
@@ -86,8 +89,7 @@ data Draft {
   status: Status,
   visit_id: Int,
   to_visit_id: Int? = none,
-  locker: Text? = none,
-  new_seal: Text? = none,
+  opening: Opening? = none,
   unsealed_on: Date? = none,  // The database checks a release against the allowance on that day.
   note: Text,
 }
@@ -116,18 +118,24 @@ fn deliver(supplier: Supplier, edit tx: Tx, id: Int, new: NewGoods) -> Created<E
 }
 
 // An inspection releases no goods, and a locker that's left empty needs no new seal.
-data Unsealing is Json { locker: Label, new_seal: Label?, goods: Goods, note: Note = "" }
+data Unsealing is Json {
+  locker: Label,
+  found_seal: Label?,
+  breach: Bool = false,
+  new_seal: Label?,
+  goods: Goods,
+  note: Note = "",
+}
 
 fn unseal(officer: Officer, edit tx: Tx, id: Int, new: Unsealing) -> Created<Entry> {
   visit = visits.find_open(officer.as_party(), edit tx, id)
-  Unsealing { locker, new_seal, goods, note } = new
+  Unsealing { locker, found_seal, breach, new_seal, goods, note } = new
   today = calendar.today()
   draft = Draft {
     kind: :unsealing,
     status: :accepted,
     visit_id: id,
-    locker,
-    new_seal,
+    opening: Opening { locker, found_seal, breach, new_seal },
     unsealed_on: today,
     note,
   }
@@ -165,18 +173,22 @@ fn request_transfer(caller: Party, edit tx: Tx, id: Int, new: NewTransfer) -> Cr
 
 // Adds an entry to the journal. If it's accepted, the caller has to post it to the books.
 fn record(user: User, edit tx: Tx, draft: Draft, goods: Goods) -> Entry {
-  if goods.is_empty() and draft.kind != :unsealing {
+  if goods.is_empty() and draft.opening is none {
     fail error.bad_request("goods can't be empty", code: "no_goods")
   }
 
   amounts = packs.add_up(goods, categories.load(edit tx))
   check_quota(user, edit tx, draft.visit_id, amounts.size)
+  opening = draft.opening
+  if opening is some(found) { lockers.check_opening(user, edit tx, draft.visit_id, found) }
 
   entry = row.required(tx.execute_one<Entry>("""
     insert into {access.entries(user)}
-      (kind, status, visit_id, to_visit_id, locker, new_seal, unsealed_on, note, recorded_by)
-    values ({draft.kind}, {draft.status}, {draft.visit_id}, {draft.to_visit_id}, {draft.locker},
-      {draft.new_seal}, {draft.unsealed_on}, {draft.note}, {user.id})
+      (kind, status, visit_id, to_visit_id, locker, found_seal, breach, new_seal, unsealed_on, note,
+        recorded_by)
+    values ({draft.kind}, {draft.status}, {draft.visit_id}, {draft.to_visit_id}, {opening?.locker},
+      {opening?.found_seal}, {opening?.breach else false}, {opening?.new_seal}, {draft.unsealed_on},
+      {draft.note}, {user.id})
     returning *
     """))
   rows = amounts.map(amount => AmountRow { entry_id: entry.id.value, amount })

@@ -126,6 +126,7 @@ test "an officer releases up to the allowance, and no more than is under seal" {
     body = goods([line(wine, 3_000)]).put("locker", "aft").put("new_seal", "S-77").finish()
     expect tern.captain.post("{tern.path}/unsealings", body).status() == 403
     expect officer().post("{tern.path}/unsealings", body).text_at("new_seal") == "S-77"
+    expect tern.open(harbour.at_locker("aft", found: "S-77")).status() == 201
 
     expect refusal(tern.unseal([line(wine, 2_000), line(wine, 1)])) == "409 over_allowance"
     expect refusal(tern.unseal([line(wine, 2_000), line(cigars, 5)])) == "409 not_under_seal"

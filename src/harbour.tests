@@ -158,8 +158,9 @@ pub fn Yacht.figure(self, field: Str) -> Int {
 pub fn Yacht.unseal(self, lines: List<Packs>) -> Reply { @open(at_locker("aft"), lines) }
 
 // Returns the body of an entry for a locker, without its goods.
-pub fn at_locker(name: Str, new_seal: Str? = none) -> json.Writer {
+pub fn at_locker(name: Str, found: Str? = none, new_seal: Str? = none) -> json.Writer {
   var body = json.object().put("locker", name)
+  if found is some(number) { body = body.put("found_seal", number) }
   if new_seal is some(number) { body = body.put("new_seal", number) }
   body
 }

@@ -3,6 +3,6 @@ expect Label.of("é".repeat(100)) is not none and Label.of("a".repeat(101)) is n
 
 test "only the case of A to Z, spaces, dots and hyphens don't matter in a name" {
   names: List<Text> = ["aft 1", "A.F.T-1", "aft_1", "aft\t1", "é", "É"]
-  lockers = follow(names.map(locker => Event { locker, new_seal: none }))
+  lockers = follow(names.map(locker => Event { id: 1, locker, new_seal: none, breach: false }))
   expect lockers.values().map(found => found.locker) == ["aft 1", "aft_1", "aft\t1", "é", "É"]
 }
