@@ -554,5 +554,24 @@ pub Migrations is db.Schema {
         and (new.locker is null or new.status <> 'accepted' or old.status = 'accepted')
         """,
     ),
+    // It can't be unique, since unsealings that were saved before may share a number.
+    db.step(
+      "index_entry_by_seal",
+      """
+        create index concurrently if not exists entry_by_seal
+          on entry (upper(translate(new_seal, ' .-', '') collate "C")) where new_seal is not null
+        """,
+    ),
+    db_rules.on_insert(
+      "new_seal_is_unused",
+      "entry",
+      """
+        new.new_seal is null or 0 = (
+          select count(*) from entry other
+          where upper(translate(other.new_seal, ' .-', '') collate "C")
+              = upper(translate(new.new_seal, ' .-', '') collate "C")
+            and other.status = 'accepted' and other.id <> new.id)
+        """,
+    ),
   ]
 }

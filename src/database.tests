@@ -490,3 +490,15 @@ test "the records can't have a locker opened past a wrong or missing seal, unles
     expect breaks("only_lockers_have_seals", ["update entry set breach = true where id = 1"])
   })
 }
+
+test "the records can't have a seal's number accepted twice" {
+  with_categories(() => {
+    _ = (arrive("Tern"), arrive("Skua"))
+    rule = "new_seal_is_unused"
+    commit(inspect(1, "aft", none, "A-1"))
+    expect breaks(rule, inspect(2, "aft", none, "a. 1"))
+    expect breaks(rule, inspect(1, "bar", none, "A-2") + inspect(2, "bar", none, "A-2"))
+    commit(["update entry set status = 'voided'"])
+    commit(inspect(2, "aft", none, "a. 1"))
+  })
+}

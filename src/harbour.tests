@@ -20,7 +20,7 @@ pub fn test_keys() -> FakeKeys {
 // Every scene starts with one officer, whose id is clear of those that `enrol` gives.
 pub const officer_id = 900
 
-const add_officer: Sql = """
+pub const add_officer: Sql = """
   insert into account (id, name, role, token_hash)
   values (900, 'duty officer', 'officer', sha256('the token of the duty officer'))
   """

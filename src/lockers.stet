@@ -5,7 +5,8 @@ import server/db { Tx }
 import server/http
 import server/verbs { Verbs }
 import ./access { Party, User }
-import ./seals { Event, Locker, Opening }
+import ./papers
+import ./seals { Event, Label, Locker, Opening }
 import ./visits
 
 pub fn add_routes(edit router: http.Router<Text>) {
@@ -29,6 +30,24 @@ pub fn check_opening(user: User, edit tx: Tx, visit_id: Int, opening: Opening) {
       :wrong_seal =>
         error.conflict("what was found isn't what the locker should have", code: "wrong_seal")
     }
+  }
+
+  if opening.new_seal is some(number) { check_unused(user, edit tx, number) }
+}
+
+// The expression is that of the index entry_by_seal. Old unsealings may share a number, and then
+// the first is named.
+fn check_unused(user: User, edit tx: Tx, number: Label) {
+  require user.is_officer()  // Nobody else sees every visit's entries.
+
+  used_on = tx.all<Int>("""
+    select visit_id from {access.entries(user)}
+    where upper(translate(new_seal, ' .-', '') collate "C") = {papers.spelling(number)}
+      and status = 'accepted'
+    order by id
+    """)
+  if used_on.first() is some(visit_id) {
+    fail error.conflict("that seal's number has been used, on visit {visit_id}", code: "seal_used")
   }
 }
 

@@ -1,7 +1,13 @@
 import keys { KeyChecks }
+import sql
 import tasks
 import server/scenarios
-import ./harbour { arrive, at_locker, count, enrol, officer, refusal, rule_on, with_categories }
+import server/test_db
+import ./harbour {
+  Yacht, arrive, at_locker, count, enrol, line, officer, refusal, rule_on, wine, with_categories,
+}
+import ./database
+import ./main
 
 with scenarios
 with Keys, KeyChecks = harbour.test_keys()
@@ -87,5 +93,85 @@ test "a visit can have 100 lockers" {
     _ = rule_on(ids[0], "void")
     statuses = tasks.map_index(3, n => tern.open(at_locker("more {n}")).status())
     expect statuses.sorted() == [201, 409, 409] and tern.lockers().size == 100
+  })
+}
+
+test "a number is used once in the whole port, until its entry is voided" {
+  with_categories(() => {
+    (tern, skua) = (arrive("Tern"), arrive("Skua"))
+    first = skua.open(at_locker("aft", new_seal: "é-A 1")).int_at("id")
+    again = at_locker("bar", new_seal: "é.a1")
+    for yacht in [tern, skua] {
+      expect yacht.open(again).body
+        == `{"error":"that seal's number has been used, on visit 2","code":"seal_used"}`
+    }
+
+    expect tern.open(at_locker("fore", new_seal: "É-A 1")).status() == 201
+
+    // Cutting the seal doesn't free its number, and finding one doesn't use it.
+    expect refusal(skua.open(at_locker("aft", "éA1", "éA1"))) == "409 seal_used"
+    expect skua.open(at_locker("aft", found: "éA1")).status() == 201
+    expect refusal(tern.open(again.put("breach", true))) == "409 seal_used"
+    _ = rule_on(first, "void")
+    expect tern.open(again).status() == 201
+  })
+}
+
+test "a wrong seal is refused before a used one, and both before the goods" {
+  with_categories(() => {
+    (tern, too_much) = (arrive("Tern"), [line(wine, 1)])
+    _ = tern.open(at_locker("aft", new_seal: "A-1"))
+    expect refusal(tern.open(at_locker("aft", none, "A-1"), too_much)) == "409 wrong_seal"
+    expect refusal(tern.open(at_locker("aft", "A-1", "A-1"), too_much)) == "409 seal_used"
+    expect refusal(tern.open(at_locker("aft", "A-1", "A-2"), too_much)) == "409 not_under_seal"
+    expect tern.lockers() == ["aft: A-1"]
+    expect tern.open(at_locker("aft", "A-1", "A-2")).status() == 201
+  })
+}
+
+// An earlier build took any name and any number, and checked neither. Tern has 101 lockers.
+const earlier_unsealings: Sql = """
+  insert into visit (yacht, country, number, captain_id, arrived_on, departs_on)
+  values ('Tern', 'CYM', 'TERN', 1, '2027-02-01', '2027-03-10'),
+    ('Skua', 'CYM', 'SKUA', 1, '2027-02-01', '2027-03-10');
+  insert into entry (kind, status, visit_id, locker, new_seal, note, recorded_by)
+  select 'unsealing', 'accepted', visit_id, locker, new_seal, '', 1
+  from (values (2, 'aft', 'S-1'), (2, 'AFT', 's 2'), (2, 'fore', 'S2'), (2, 'bar', 'S-3'),
+    (2, 'bar', ' - '), (2, ' ', 'S-4'), (1, 'aft', 'S-1')) made (visit_id, locker, new_seal);
+  insert into entry (kind, status, visit_id, locker, note, recorded_by)
+  select 'unsealing', 'accepted', 1, n, '', 1 from generate_series(1, 100) n
+  """
+
+// The server runs the later migrations as it starts. Visit 1 is Tern's, and 2 is Skua's.
+fn with_earlier_unsealings(scene: fn(Yacht, Yacht)) {
+  steps = database.Migrations.steps[..57]
+  test_db.run(
+    main.main,
+    steps,
+    inserts: [harbour.add_officer, earlier_unsealings],
+    () => scene(
+      Yacht { id: 1, path: "/visits/1", captain: harbour.admin() },
+      Yacht { id: 2, path: "/visits/2", captain: harbour.admin() },
+    ),
+  )
+}
+
+test "unsealings that were saved before count for lockers and numbers, and aren't breaches" {
+  with_earlier_unsealings((tern, skua) => {
+    expect skua.lockers() == ["aft: s 2", "fore: S2", "bar: none", " : S-4"]
+    expect officer().get("/entries").json_at("items.0.breach") == "false"
+    expect skua.open(at_locker("bar")).status() == 201
+
+    expect refusal(tern.open(at_locker("one more"))) == "409 over_quota"
+    expect tern.open(at_locker("100")).status() == 201
+
+    // A shared number stays used until the last entry that has it is voided.
+    reuse = at_locker("bar", new_seal: "s1")
+    for (holder, visit_id) in [(1, skua.id), (7, tern.id)] {
+      expect skua.open(reuse).text_at("error").ends_with("on visit {visit_id}")
+      expect rule_on(holder, "void").status() == 200
+    }
+
+    expect skua.open(reuse).status() == 201
   })
 }
