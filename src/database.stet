@@ -573,5 +573,41 @@ pub Migrations is db.Schema {
             and other.status = 'accepted' and other.id <> new.id)
         """,
     ),
+
+    // This is on an unsealing's amounts and not on the books, since voiding an entry needs no
+    // allowance. With a breach, the yacht may only draw what it has earned by the unsealing's day.
+    db_rules.on_insert(
+      "unsealing_within_credit",
+      "entry_amount",
+      """
+        new.quantity = 0 or not exists (
+          select 1 from entry join stock on stock.visit_id = entry.visit_id
+          where entry.id = new.entry_id and entry.kind = 'unsealing' and entry.status = 'accepted'
+            and stock.category_id = new.category_id and stock.released > (
+              select coalesce(sum(
+                people.heads
+                * greatest(
+                  least(people.last_day, terms.ends_on, horizon.last_day)
+                    - greatest(people.first_day, terms.starts_on) + 1,
+                  0)
+                * case people.capacity
+                  when 'crew' then terms.crew when 'guest' then terms.guest else terms.child end), 0)
+              from
+                (select max(greatest(
+                    coalesce(entry.unsealed_on, (entry.recorded_at at time zone 'UTC')::date + 1),
+                    case when not exists (
+                        select 1 from entry other
+                        where other.visit_id = entry.visit_id and other.status = 'accepted'
+                          and other.breach)
+                      then visit.departs_on end)) as last_day
+                  from visit where visit.id = entry.visit_id) horizon,
+                (select capacity, first_day, last_day, count(*) as heads from stay
+                  where stay.visit_id = entry.visit_id group by capacity, first_day, last_day) people,
+                (select starts_on, lead(starts_on) over (order by starts_on) - 1 as ends_on,
+                    crew, guest, child
+                  from rate where rate.category_id = new.category_id) terms))
+        """,
+    ),
+    db_rules.drop("release_within_allowance"),
   ]
 }

@@ -288,7 +288,7 @@ test "a release has to fit what the saved stays and rates allow" {
     terms = `{"crew":150,"guest":7,"child":10,"duty_per_1000":4}`
     _ = harbour.admin().put("/categories/{wine}/rates/2027-03-03", terms)
 
-    rule = "release_within_allowance"
+    rule = "unsealing_within_credit"
     expect breaks(rule, release(2_661, "2027-03-01"))
     commit(release(2_660, "2027-03-01"))
     expect breaks(rule, release(1, "2027-03-01"))
@@ -304,10 +304,26 @@ test "a release has to fit what the saved stays and rates allow" {
     // The yacht is left overdrawn, and a mistake can still be voided.
     expect harbour.officer().delete("/stays/2").status() == 204
     expect rule_on(last, "void").status() == 200
-    expect breaks(rule, [
+    expect breaks("locker_entry_is_checked_once", [
       "update entry set status = 'accepted', decided_by = 1 where id = {last}",
       "update stock set released = released + 160",
     ])
+  })
+}
+
+test "while a yacht has a breach, a release has to fit what it has earned" {
+  with_categories(() => {
+    (tern, skua, breach) =
+      (arrive("Tern"), arrive("Skua"), harbour.at_locker("bar").put("breach", true))
+    _ = tern.declare([line(wine, 9_000)])
+    _ = tern.board(person("ann"))
+    _ = skua.open(breach)
+    reported = tern.open(breach).int_at("id")
+
+    expect breaks("unsealing_within_credit", release(501, "2027-03-01"))
+    commit(release(500, "2027-03-01"))
+    _ = rule_on(reported, "void")
+    commit(release(4_500, "2027-03-01"))
   })
 }
 

@@ -142,9 +142,10 @@ fn unseal(officer: Officer, edit tx: Tx, id: Int, new: Unsealing) -> Created<Ent
 
   entry = record(officer.user, edit tx, draft, goods)
 
+  // This comes after the entry is saved, so that its own breach counts.
   accrued = statements.accrual(officer.as_party(), edit tx, visit, today)
   ledger.post(edit tx, id, entry.amounts, (books, amount) => {
-    books.with_released(amount.quantity, accrued.planned(amount.category_id))
+    books.with_released(amount.quantity, accrued.may_draw(amount.category_id))
   })
 
   Created(entry)

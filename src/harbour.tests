@@ -123,6 +123,18 @@ pub fn Yacht.replan(self, client: TestClient, day: Str) -> Reply {
 
 pub fn Yacht.depart_on(self, day: Str) -> Reply { @replan(@captain, day) }
 
+// A yacht as the ticket about seals has it. It's in port until 10 March, has had one crew member
+// since it arrived, and has declared its wine.
+pub fn arrive_stocked(name: Str, arrived_on: Str = "2027-03-01", ml: Int = 9_000) -> Yacht {
+  captain = enrol("captain of {name}", "captain")
+  body = arrival(name, captain.id, "2027-03-10").put("arrived_on", arrived_on)
+  id = officer().post("/visits", body.finish()).int_at("id")
+  yacht = Yacht { id, path: "/visits/{id}", captain: captain.client }
+  _ = officer().post("{yacht.path}/stays", person(name).put("first_day", arrived_on).finish())
+  _ = yacht.declare([line(wine, ml)])
+  yacht
+}
+
 // Returns the body that declares a person, whose name is also their passport's number.
 pub fn person(name: Str, capacity: Str = "crew") -> json.Writer {
   json.object()
@@ -153,6 +165,10 @@ pub fn Yacht.declare(self, lines: List<Packs>) -> Reply {
 // Returns a field of the statement's first line.
 pub fn Yacht.figure(self, field: Str) -> Int {
   @captain.get("{@path}/statement").int_at("lines.0.{field}")
+}
+
+pub fn Yacht.is_breached(self) -> Bool {
+  @captain.get("{@path}/statement").json_at("breached") == "true"
 }
 
 pub fn Yacht.unseal(self, lines: List<Packs>) -> Reply { @open(at_locker("aft"), lines) }

@@ -3,6 +3,7 @@ import error
 import json { Json }
 import server/db { Tx }
 import server/http
+import server/row
 import server/verbs { Verbs }
 import ./access { Party, User }
 import ./papers
@@ -49,6 +50,14 @@ fn check_unused(user: User, edit tx: Tx, number: Label) {
   if used_on.first() is some(visit_id) {
     fail error.conflict("that seal's number has been used, on visit {visit_id}", code: "seal_used")
   }
+}
+
+pub fn is_breached(user: User, edit tx: Tx, visit_id: Int) -> Bool {
+  breaches = row.required(tx.one<Int>("""
+    select count(*) from {access.entries(user)}
+    where visit_id = {visit_id} and status = 'accepted' and breach
+    """))
+  breaches > 0
 }
 
 data Listed is Json { lockers: List<Locker> }

@@ -10,6 +10,7 @@ import ./allowance { Presence }
 import ./calendar
 import ./categories { Category }
 import ./ledger
+import ./lockers
 import ./stays
 import ./stock { Stock }
 import ./units { BaseUnit }
@@ -44,14 +45,20 @@ fn horizon_of(visit: Visit, today: Date) -> Horizon {
   Horizon { earned_through: min(today, last), allowance_through: last }
 }
 
-// All that decides a visit's allowances.
-pub type Accrual { known: Map<Int, Category>, people: List<Presence>, horizon: Horizon }
+// All that decides a visit's allowances, and how much of them it may draw.
+pub type Accrual {
+  known: Map<Int, Category>,
+  people: List<Presence>,
+  horizon: Horizon,
+  is_breached: Bool,
+}
 
 pub fn accrual(caller: Party, edit tx: Tx, visit: Visit, today: Date) -> Accrual {
   Accrual {
     known: categories.load(edit tx),
     people: stays.people(caller, edit tx, visit),
     horizon: horizon_of(visit, today),
+    is_breached: lockers.is_breached(caller.user, edit tx, visit.id.value),
   }
 }
 
@@ -67,10 +74,18 @@ fn Accrual.earned(self, category_id: Int) -> Int {
 }
 
 // What they will have earned when it leaves, if nothing changes.
-pub fn Accrual.planned(self, category_id: Int) -> Int {
+fn Accrual.planned(self, category_id: Int) -> Int {
   claim result == @day_by_day(category_id, @horizon.allowance_through)
 
   allowance.earned_by_all(@people, @category(category_id).rates, @horizon.allowance_through)
+}
+
+// The most that an unsealing may leave released. A breach ends the yacht's credit.
+pub fn Accrual.may_draw(self, category_id: Int) -> Int {
+  spec through = if @is_breached { @horizon.earned_through } else { @horizon.allowance_through }
+  claim result == @day_by_day(category_id, through)
+
+  if @is_breached { @earned(category_id) } else { @planned(category_id) }
 }
 
 spec fn Accrual.day_by_day(self, category_id: Int, through: Date) -> Int {
@@ -86,33 +101,44 @@ data Line is Json {
   earned: Int,
   allowance: Int,
   may_release: Int,
+  overdrawn: Int,
 }
 
-data Report<T> { days: format.Flat<Horizon>, lines: List<T> }
-Report<T: Json> is Json
+fn Accrual.line(self, category_id: Int, books: Stock) -> Line {
+  // A statement offers just what an unsealing would be allowed.
+  claim result.may_release == books.may_release(@may_draw(category_id))
 
-fn show_statement(caller: Party, edit tx: Tx, id: Int) -> Report<Line> {
+  // A breach changes neither the allowance nor what's overdrawn.
+  claim result.allowance == @planned(category_id)
+  claim result.overdrawn == max(books.released - result.allowance, 0)
+
+  // These are slow for a large visit, so `may_draw` isn't left to work one out again.
+  (earned, planned) = (@earned(category_id), @planned(category_id))
+  Line {
+    category_id,
+    base_unit: @category(category_id).base_unit,
+    books,
+    should_remain: books.sealed(),
+    earned,
+    allowance: planned,
+    may_release: books.may_release(if @is_breached { earned } else { planned }),
+    overdrawn: max(books.released - planned, 0),
+  }
+}
+
+data Statement is Json { days: format.Flat<Horizon>, breached: Bool, lines: List<Line> }
+
+fn show_statement(caller: Party, edit tx: Tx, id: Int) -> Statement {
   visit = visits.find_open(caller, edit tx, id)
   accrued = accrual(caller, edit tx, visit, calendar.today())
-  lines = ledger.load(edit tx, id).map((category_id, books) => {
-    planned = accrued.planned(category_id)
-    Line {
-      category_id,
-      base_unit: accrued.category(category_id).base_unit,
-      books,
-      should_remain: books.sealed(),
-      earned: accrued.earned(category_id),
-      allowance: planned,
-      may_release: books.may_release(planned),
-    }
-  })
-
-  Report { days: format.Flat(accrued.horizon), lines }
+  lines = ledger.load(edit tx, id).map((category_id, books) => accrued.line(category_id, books))
+  Statement { days: format.Flat(accrued.horizon), breached: accrued.is_breached, lines }
 }
 
 data Earnings is Json { category_id: Int, base_unit: BaseUnit, earned: Int, allowance: Int }
+data Report is Json { days: format.Flat<Horizon>, lines: List<Earnings> }
 
-fn show_allowance(caller: Party, edit tx: Tx, id: Int) -> Report<Earnings> {
+fn show_allowance(caller: Party, edit tx: Tx, id: Int) -> Report {
   stay = stays.find(caller, edit tx, id)
   horizon = horizon_of(visits.find(caller, edit tx, stay.visit_id), calendar.today())
   person = stay.presence()

@@ -1,6 +1,9 @@
 import keys { KeyChecks }
 import server/scenarios { day }
-import ./harbour { admin, arrive, end_stay, line, officer, person, skip, wine, with_categories }
+import ./harbour {
+  admin, arrive, arrive_stocked, at_locker, end_stay, line, officer, person, refusal, rule_on, skip,
+  wine, with_categories,
+}
 
 with scenarios
 with Keys, KeyChecks = harbour.test_keys()
@@ -54,5 +57,48 @@ test "a person who changes yachts earns each day once" {
       == `{"category_id":2,"base_unit":"piece","earned":1,"allowance":7}`
     expect tern.captain.get("/stays/{second}/allowance").status() == 404
     expect tern.captain.get("{skua.path}/statement").status() == 404
+  })
+}
+
+test "a breach ends a yacht's credit, from the unsealing that reports it until that's voided" {
+  with_categories(() => {
+    (tern, skua) = (arrive_stocked("Tern", "2027-02-27"), arrive_stocked("Skua"))
+    _ = tern.open(at_locker("aft", new_seal: "B-1"))
+    broken = at_locker("aft", new_seal: "B-2").put("breach", true)
+    expect refusal(tern.open(broken, [line(wine, 1_501)])) == "409 over_allowance"
+    expect not tern.is_breached()
+
+    id = tern.open(broken, [line(wine, 1_000)]).int_at("id")
+    expect tern.is_breached() and not skua.is_breached()
+    expect ["allowance", "may_release", "overdrawn"].map(field => tern.figure(field))
+      == [6_000, 500, 0]
+    expect tern.captain.get("{tern.path}/lockers").json_at("lockers.0.breaches") == "[{id}]"
+    expect refusal(tern.open(at_locker("fore"), [line(wine, 501)])) == "409 over_allowance"
+
+    _ = rule_on(id, "void")
+    expect not tern.is_breached() and tern.figure("may_release") == 6_000
+    expect tern.lockers() == ["aft: B-1"]
+  })
+}
+
+test "a yacht that drew ahead can still report a breach, and draws again once it has caught up" {
+  with_categories(() => {
+    tern = arrive_stocked("Tern")
+    _ = tern.unseal([line(wine, 1_200)])
+    expect tern.open(at_locker("aft").put("breach", true), [line(wine, 0)]).status() == 201
+    expect tern.figure("may_release") == 0 and tern.figure("overdrawn") == 0
+
+    skip(day * 2)
+    expect tern.figure("may_release") == 300 and tern.unseal([line(wine, 300)]).status() == 201
+  })
+}
+
+test "a yacht that will earn less than it has drawn is overdrawn" {
+  with_categories(() => {
+    tern = arrive_stocked("Tern")
+    _ = tern.unseal([line(wine, 5_000)])
+    expect tern.figure("overdrawn") == 0
+    _ = tern.depart_on("2027-03-02")
+    expect tern.figure("overdrawn") == 4_000
   })
 }
