@@ -25,7 +25,7 @@ fn set_up_captain(name: Str) -> Customer {
   _ = harbour.end_stay(captain.client, stay, "2027-03-08")
   _ = yacht.depart_on("2027-03-09")
   _ = yacht.unseal([line(wine, 500)])
-  _ = yacht.open(harbour.at_locker("bar of {name}"))
+  _ = yacht.seal(harbour.at_locker("bar of {name}", new_seal: name), [line(wine, 100)])
   _ = rule_on(yacht.report_loss([line(wine, 100)]), "accept")
   _ = captain.client.post("/entries/{yacht.report_loss([line(wine, 100)])}/reject", "")
   _ = yacht.send(tender.id, [line(wine, 100)])
@@ -43,6 +43,7 @@ fn set_up_captain(name: Str) -> Customer {
       "PUT /categories/:id/rates/:starts_on",
       "POST /visits",
       "PUT /visits/:id/captain",
+      "POST /visits/:id/sealings",
       "POST /visits/:id/unsealings",
       "POST /visits/:id/clearance",
       "POST /stays/:id/transfer",

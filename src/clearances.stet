@@ -69,7 +69,10 @@ fn as_cleared(caller: Party, edit tx: Tx, visit: Visit, count: Count) -> Visit {
   // Other entries may be recorded late, so they don't show that the yacht was still here.
   if entries.last_unsealed_on(caller.user, edit tx, visit.id.value) is some(day)
       and departs_on < day {
-    fail error.bad_request("a yacht can't leave before its last unsealing", code: "bad_dates")
+    fail error.bad_request(
+      "a yacht can't leave before its last sealing or unsealing",
+      code: "bad_dates",
+    )
   }
 
   Visit { ..visit, departs_on, is_cleared: true }

@@ -195,6 +195,7 @@ test "no route changes a yacht that has been cleared" {
     for reply in [
       tern.declare([line(wine, 1)]),
       tern.unseal([]),
+      tern.seal(harbour.at_locker("aft", new_seal: "A-1")),
       tern.send(skua.id, [line(wine, 1)]),
       tern.captain.post("{tern.path}/losses", one),
       tern.depart_on("2027-03-20"),

@@ -609,5 +609,42 @@ pub Migrations is db.Schema {
         """,
     ),
     db_rules.drop("release_within_allowance"),
+
+    // These two constraints had the names that Postgres gave them. A sealing saves its day in
+    // unsealed_on, so clearance_follows_unsealings covers it.
+    db.step(
+      "add_sealings",
+      """
+        alter table entry drop constraint entry_kind_check, drop constraint entry_check2,
+          add constraint entry_kind_check
+            check (kind in ('declaration', 'delivery', 'sealing', 'unsealing', 'loss', 'transfer')),
+          add constraint entry_check2
+            check ((kind in ('sealing', 'unsealing')) = (locker is not null)),
+          add constraint sealing_has_seal_and_day
+            check (kind <> 'sealing' or (new_seal is not null and unsealed_on is not null))
+        """,
+    ),
+    db.step(
+      "limit_putting_back",
+      "alter table stock add constraint put_back_was_released check (released >= 0)",
+    ),
+    db_rules.always(
+      "stock_follows_journal",
+      "stock",
+      """
+        (declared, delivered, transferred_out, released, lost) = (
+          select
+            coalesce(sum(amount.quantity) filter (where entry.kind = 'declaration'), 0),
+            coalesce(sum(amount.quantity) filter (where entry.kind = 'delivery'), 0),
+            coalesce(sum(amount.quantity) filter (where entry.kind = 'transfer'), 0),
+            coalesce(sum(amount.quantity) filter (where entry.kind = 'unsealing'), 0)
+              - coalesce(sum(amount.quantity) filter (where entry.kind = 'sealing'), 0),
+            coalesce(sum(amount.quantity) filter (where entry.kind = 'loss'), 0)
+          from entry join entry_amount amount on amount.entry_id = entry.id
+          where entry.visit_id = stock.visit_id and amount.category_id = stock.category_id
+            and entry.status = 'accepted')
+        """,
+    ),
+    db_rules.drop("stock_matches_journal"),
   ]
 }

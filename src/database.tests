@@ -25,12 +25,16 @@ test "the books can't disagree with the journal" {
     _ = tern.declare([line(wine, 900)])
     _ = rule_on(tern.send(skua.id, [line(wine, 100)]).int_at("id"), "accept")
 
-    expect breaks("stock_matches_journal", ["update stock set declared = 901 where visit_id = 1"])
+    expect breaks("stock_follows_journal", ["update stock set declared = 901 where visit_id = 1"])
     expect breaks("transfers_arrive_whole", [
       "update stock set transferred_in = 200 where visit_id = 2",
     ])
-    expect breaks("stock_matches_journal", [
+    expect breaks("transfers_arrive_whole", [
       "update entry set status = 'voided' where kind = 'transfer'",
+    ])
+    expect breaks("stock_follows_journal", [
+      "update entry set status = 'voided' where kind = 'transfer'",
+      "update stock set transferred_in = 0 where visit_id = 2",
     ])
     expect breaks("stock_check", [
       "update entry set status = 'voided' where kind = 'declaration'",
@@ -134,11 +138,13 @@ test "a clearance can't leave anyone aboard, or anything pending" {
   })
 }
 
-test "a clearance can't be dated before an accepted unsealing" {
+test "a clearance can't be dated before an accepted sealing or unsealing" {
+  is_sealing = each(true, false)
   with_categories(() => {
     tern = arrive("Tern")
     harbour.skip(scenarios.day)
-    id = tern.unseal([]).int_at("id")
+    aft = harbour.at_locker("aft", new_seal: "A-1")
+    id = (if is_sealing { tern.seal(aft) } else { tern.open(aft) }).int_at("id")
     clear: List<sql.Statement> = [
       "update visit set is_cleared = true, cleared_by = 1, departs_on = '2027-03-01'",
     ]
@@ -516,5 +522,30 @@ test "the records can't have a seal's number accepted twice" {
     expect breaks(rule, inspect(1, "bar", none, "A-2") + inspect(2, "bar", none, "A-2"))
     commit(["update entry set status = 'voided'"])
     commit(inspect(2, "aft", none, "a. 1"))
+  })
+}
+
+// The statements that put wine back on visit 1, and take `off_books` from what's released.
+fn put_back(ml: Int, off_books: Int, by: Int = 1, new_seal: Str? = "A-1") -> List<sql.Statement> {
+  [
+    """
+      insert into entry (kind, status, visit_id, locker, new_seal, note, recorded_by, unsealed_on)
+      values ('sealing', 'accepted', 1, 'aft', {new_seal}, '', {by}, '2027-03-01')
+      """,
+    "insert into entry_amount select max(id), 1, {ml} from entry",
+    "update stock set released = released - {off_books}",
+  ]
+}
+
+test "the records can't have more put back than was released, or by anyone but an officer" {
+  with_categories(() => {
+    (tern, captain_id) = (harbour.arrive_stocked("Tern"), 2)
+    _ = tern.unseal([line(wine, 500)])
+    expect breaks("put_back_was_released", put_back(501, 501))
+    expect breaks("stock_follows_journal", put_back(400, 500))
+    expect breaks("stock_follows_journal", put_back(501, 500))
+    expect breaks("only_officers_take_stores_out", put_back(500, 500, by: captain_id))
+    expect breaks("sealing_has_seal_and_day", put_back(500, 500, new_seal: none))
+    commit(put_back(500, 500))
   })
 }

@@ -23,7 +23,8 @@ fn accept(officer: Officer, edit tx: Tx, id: Int) -> Entry {
     :loss => ledger.post(edit tx, entry.visit_id, entry.amounts, (books, amount) => {
       books.with_lost(amount.quantity)
     })
-    :declaration | :delivery | :unsealing => panic("only losses and transfers are ever pending")
+    :declaration | :delivery | :sealing | :unsealing =>
+      panic("only losses and transfers are ever pending")
   }
 
   entry
@@ -51,7 +52,7 @@ fn decide(user: User, edit tx: Tx, id: Int, status: Status) -> Entry {
   entries.find(user, edit tx, id)
 }
 
-// The entry stays in the journal. This is refused if the stores that it brought have since gone.
+// The entry stays in the journal. This is refused if the stores that it moved have moved again.
 fn void(officer: Officer, edit tx: Tx, id: Int) -> Entry {
   entry = entries.find(officer.user, edit tx, id)
   if entry.status != :accepted {
@@ -66,7 +67,8 @@ fn void(officer: Officer, edit tx: Tx, id: Int) -> Entry {
     ledger.post(edit tx, entry.visit_id, entry.amounts, (books, amount) => match entry.kind {
       :declaration => books.with_declared(-amount.quantity)
       :delivery => books.with_delivered(-amount.quantity)
-      :unsealing => books.with_released(-amount.quantity, allowance: 0)
+      :sealing => books.with_put_back(-amount.quantity)
+      :unsealing => books.with_put_back(amount.quantity)
       :loss => books.with_lost(-amount.quantity)
       :transfer => panic("a transfer has a receiver")
     })

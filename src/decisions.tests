@@ -2,7 +2,7 @@ import keys { KeyChecks }
 import tasks
 import server/scenarios
 import ./harbour {
-  arrive, enrol, goods, line, officer, person, refusal, rule_on, wine, with_categories,
+  arrive, at_locker, enrol, goods, line, officer, person, refusal, rule_on, wine, with_categories,
 }
 
 with scenarios
@@ -105,5 +105,30 @@ test "an officer voids each kind of entry, unless its stores have since gone" {
     }
 
     expect officer().get("/entries?status=voided").int_at("items.size") == 5
+  })
+}
+
+test "a void can't leave less than nothing released or under seal, but needs no allowance" {
+  with_categories(() => {
+    for (name, declared) in [("Tern", 9_000), ("Skua", 5_000)] {
+      yacht = harbour.arrive_stocked(name, ml: declared)
+      drawn = yacht.unseal([line(wine, 5_000)]).int_at("id")
+      sealing = at_locker("aft", new_seal: "{name} 1")
+      put_back = yacht.seal(sealing, [line(wine, 3_000)]).int_at("id")
+      expect yacht.figure("may_release") == 3_000
+      expect refusal(rule_on(drawn, "void")) == "409 not_released"
+
+      expect yacht.open(at_locker("aft", "{name} 1", "{name} 2"), [line(wine, 3_000)]).status()
+        == 201
+      if declared == 5_000 {
+        expect refusal(rule_on(put_back, "void")) == "409 not_under_seal"
+      } else {
+        expect rule_on(put_back, "void").status() == 200
+        expect ["books.released", "should_remain", "overdrawn"].map(field => yacht.figure(field))
+          == [8_000, 1_000, 3_000]
+      }
+
+      expect yacht.lockers() == ["aft: {name} 2"]
+    }
   })
 }

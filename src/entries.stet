@@ -24,6 +24,7 @@ import ./visits
 pub fn add_routes(edit router: http.Router<Text>) {
   router.change("POST /visits/:id/declarations", declare)
   router.change("POST /visits/:id/deliveries", deliver)
+  router.change("POST /visits/:id/sealings", seal)
   router.change("POST /visits/:id/losses", report_loss)
   router.change("POST /visits/:id/transfers", request_transfer)
   router.query("GET /entries", list_entries)
@@ -45,7 +46,7 @@ const max_delivery = 100_000_000
 
 expect max_delivery * max_entries_each * 5 <= units.max_quantity
 
-pub type Kind = declaration | delivery | unsealing | loss | transfer
+pub type Kind = declaration | delivery | sealing | unsealing | loss | transfer
 pub Kind is Json
 pub Kind is Row
 
@@ -90,7 +91,7 @@ data Draft {
   visit_id: Int,
   to_visit_id: Int? = none,
   opening: Opening? = none,
-  unsealed_on: Date? = none,  // The database checks a release against the allowance on that day.
+  unsealed_on: Date? = none,  // The day of the opening, by which the database checks it.
   note: Text,
 }
 
@@ -114,6 +115,33 @@ fn deliver(supplier: Supplier, edit tx: Tx, id: Int, new: NewGoods) -> Created<E
   }
 
   ledger.post(edit tx, id, entry.amounts, (books, amount) => books.with_delivered(amount.quantity))
+  Created(entry)
+}
+
+// Its goods are released stores that go back under the seal.
+data Sealing is Json {
+  locker: Label,
+  found_seal: Label?,
+  breach: Bool = false,
+  new_seal: Label,
+  goods: Goods = [],
+  note: Note = "",
+}
+
+fn seal(officer: Officer, edit tx: Tx, id: Int, new: Sealing) -> Created<Entry> {
+  _ = visits.find_open(officer.as_party(), edit tx, id)
+  Sealing { locker, found_seal, breach, new_seal, goods, note } = new
+  draft = Draft {
+    kind: :sealing,
+    status: :accepted,
+    visit_id: id,
+    opening: Opening { locker, found_seal, breach, new_seal },
+    unsealed_on: calendar.today(),
+    note,
+  }
+
+  entry = record(officer.user, edit tx, draft, goods)
+  ledger.post(edit tx, id, entry.amounts, (books, amount) => books.with_put_back(amount.quantity))
   Created(entry)
 }
 
@@ -240,11 +268,12 @@ pub fn has_pending(user: User, edit tx: Tx, visit_id: Int) -> Bool {
 
 data Unsealed is Row { unsealed_on: Date?, recorded_at: Moment }
 
-// Returns the day of a visit's last accepted unsealing. An earlier build saved only its time.
+// Returns the day of a visit's last accepted sealing or unsealing. An earlier build saved only an
+// unsealing's time.
 pub fn last_unsealed_on(user: User, edit tx: Tx, visit_id: Int) -> Date? {
   tx.all<Unsealed>("""
     select unsealed_on, recorded_at from {access.entries(user)}
-    where visit_id = {visit_id} and kind = 'unsealing' and status = 'accepted'
+    where visit_id = {visit_id} and kind in ('sealing', 'unsealing') and status = 'accepted'
     """)
     .map(found => found.unsealed_on else calendar.day_of(found.recorded_at))
     .max()

@@ -184,17 +184,25 @@ test "every kind of entry is held to its author's 20,000 amounts, whatever becam
       :loss => (captain_id, captain, "losses", json.object())
       :transfer => (captain_id, captain, "transfers", json.object().put("to_visit_id", skua.id))
       :delivery => (sam.id, sam.client, "deliveries", json.object())
+      :sealing => (harbour.officer_id, officer(), "sealings", json.object())
       :unsealing =>
         (harbour.officer_id, officer(), "unsealings", json.object().put("locker", "aft"))
     }
 
     use_quota(author_id, 19_998)
     path = "{tern.path}/{route}"
-    one = extra.put("goods", [line(wine, 0), line(wine, 0)]).finish()
-    three = extra.put("goods", [line(wine, 0), line(cigars, 0), line(3, 0)]).finish()
+    extras = List.filled_by(4, n => if kind is :sealing {
+      harbour.at_locker("{n}", new_seal: "{n}")
+    } else {
+      extra
+    })
+
+    ones = extras.map(body => body.put("goods", [line(wine, 0), line(wine, 0)]).finish())
+    three = extras[0].put("goods", [line(wine, 0), line(cigars, 0), line(3, 0)]).finish()
 
     expect refusal(author.post(path, three)) == "409 over_quota"
-    expect tasks.map_index(4, _ => author.post(path, one).status()).sorted() == [201, 201, 409, 409]
+    expect tasks.map_index(4, n => author.post(path, ones[n]).status()).sorted()
+      == [201, 201, 409, 409]
 
     // Others have their own quota, and an inspection has no amounts.
     expect harbour.admin()
@@ -202,5 +210,6 @@ test "every kind of entry is held to its author's 20,000 amounts, whatever becam
         .status()
       == 201
     expect tern.unseal([]).status() == 201
+    expect tern.seal(harbour.at_locker("aft", new_seal: "A-1")).status() == 201
   })
 }

@@ -185,6 +185,11 @@ pub fn Yacht.open(self, take locker: json.Writer, lines: List<Packs> = []) -> Re
   officer().post("{@path}/unsealings", locker.put("goods", lines).finish())
 }
 
+pub fn Yacht.seal(self, take locker: json.Writer, lines: List<Packs> = []) -> Reply {
+  body = if lines.is_empty() { locker } else { locker.put("goods", lines) }
+  officer().post("{@path}/sealings", body.finish())
+}
+
 // Returns the captain's list, as in ["aft: A-1", "fore: none"].
 pub fn Yacht.lockers(self) -> List<Text> {
   listed = json.parse(@captain.get("{@path}/lockers").body)

@@ -72,6 +72,10 @@ fn explain(refusal: stock.Refusal, category_id: Int) -> error.Error {
       "that's more of category {category_id} than is under seal",
       code: "not_under_seal",
     )
+    :not_released => error.conflict(
+      "that's more of category {category_id} than has been released",
+      code: "not_released",
+    )
     :over_allowance => error.conflict(
       "that's more of category {category_id} than the allowance leaves",
       code: "over_allowance",

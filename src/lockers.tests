@@ -4,7 +4,8 @@ import tasks
 import server/scenarios
 import server/test_db
 import ./harbour {
-  Yacht, arrive, at_locker, count, enrol, line, officer, refusal, rule_on, wine, with_categories,
+  Yacht, arrive, arrive_stocked, at_locker, count, enrol, line, officer, refusal, rule_on, wine,
+  with_categories,
 }
 import ./database
 import ./main
@@ -86,6 +87,7 @@ test "a visit can have 100 lockers" {
     (tern, skua) = (arrive("Tern"), arrive("Skua"))
     ids = List.filled_by(100, n => tern.open(at_locker("locker {n}")).int_at("id"))
     expect refusal(tern.open(at_locker("one more"))) == "409 over_quota"
+    expect refusal(tern.seal(at_locker("one more", new_seal: "A-1"))) == "409 over_quota"
     expect tern.open(at_locker("LOCKER99")).status() == 201
     expect skua.open(at_locker("one more")).status() == 201
 
@@ -173,5 +175,72 @@ test "unsealings that were saved before count for lockers and numbers, and aren'
     }
 
     expect skua.open(reuse).status() == 201
+  })
+}
+
+// ## Sealings
+
+test "an officer seals lockers, each with a number of its own" {
+  with_categories(() => {
+    (tern, skua) = (arrive_stocked("Tern"), arrive_stocked("Skua"))
+    before = tern.captain.get("{tern.path}/statement").body
+    sealed = tern.seal(at_locker("aft", new_seal: "A-1").put("note", "On arrival"))
+    expect ["kind", "status", "note"].map(field => sealed.text_at(field))
+      == ["sealing", "accepted", "On arrival"]
+    expect tern.seal(at_locker("fore", new_seal: "A-2")).status() == 201
+    expect tern.captain.get("{tern.path}/lockers").json_at("lockers")
+      == `[{"locker":"aft","seal":"A-1","breaches":[]},{"locker":"fore","seal":"A-2","breaches":[]}]`
+    expect tern.captain.get("{tern.path}/statement").body == before
+
+    for yacht in [tern, skua] {
+      expect refusal(yacht.seal(at_locker("bar", new_seal: "a 1"))) == "409 seal_used"
+    }
+
+    for bad in [
+      at_locker(" ", new_seal: "A-3"),
+      at_locker("bar", new_seal: "-"),
+      at_locker("bar"),
+    ] {
+      expect tern.seal(bad).status() == 400
+    }
+
+    bar = at_locker("bar", new_seal: "A-3").finish()
+    expect tern.captain.post("{tern.path}/sealings", bar).status() == 403
+  })
+}
+
+test "an unsealing cuts a sealing's seal, and voiding it brings that back" {
+  with_categories(() => {
+    (tern, litre) = (arrive_stocked("Tern"), [line(wine, 1_000)])
+    _ = tern.seal(at_locker("aft", new_seal: "A-1"))
+    _ = tern.seal(at_locker("fore", new_seal: "A-2"))
+    for found in [some("A-2"), none] {
+      expect refusal(tern.open(at_locker("AFT", found, "A-3"), litre)) == "409 wrong_seal"
+      expect tern.lockers() == ["aft: A-1", "fore: A-2"] and tern.figure("may_release") == 5_000
+    }
+
+    id = tern.open(at_locker("AFT", "a1", "A-3"), litre).int_at("id")
+    expect tern.lockers() == ["aft: A-3", "fore: A-2"] and tern.figure("may_release") == 4_000
+    _ = rule_on(id, "void")
+    expect tern.lockers() == ["aft: A-1", "fore: A-2"] and tern.figure("may_release") == 5_000
+    expect tern.open(at_locker("AFT", "a1", "A-3"), litre).status() == 201
+
+    _ = tern.open(at_locker("fore", found: "A-2"))
+    expect tern.lockers() == ["aft: A-3", "fore: none"]
+    expect refusal(tern.seal(at_locker("fore", new_seal: "A-2"))) == "409 seal_used"
+  })
+}
+
+test "a sealing is checked as an unsealing is, and can report a breach" {
+  with_categories(() => {
+    (tern, too_much) = (arrive_stocked("Tern"), [line(wine, 1)])
+    _ = tern.seal(at_locker("aft", new_seal: "A-1"))
+    expect refusal(tern.seal(at_locker("aft", none, "A-1"), too_much)) == "409 wrong_seal"
+    expect refusal(tern.seal(at_locker("aft", "A-1", "A-1"), too_much)) == "409 seal_used"
+    expect refusal(tern.seal(at_locker("aft", "A-1", "A-2"), too_much)) == "409 not_released"
+
+    reported = tern.seal(at_locker("aft", "Z-9", "A-2").put("breach", true))
+    expect reported.text_at("found_seal") == "Z-9" and reported.json_at("breach") == "true"
+    expect tern.is_breached() and tern.figure("may_release") == 500
   })
 }

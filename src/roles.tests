@@ -72,6 +72,7 @@ test "each route works for just the roles that README.md lists" {
       (captains, "POST {tern.path}/declarations", one.finish()),
       (suppliers, "POST {tern.path}/deliveries", one.finish()),
       (officers, "POST {tern.path}/unsealings", one.put("locker", "aft").finish()),
+      (officers, "POST {tern.path}/sealings", `{"locker":"aft","new_seal":"A-1"}`),
       (officers, "POST /entries/{lost}/accept", ""),
       (officers, "POST /entries/{sent}/accept", ""),
       (captains, "POST /entries/{found}/reject", ""),

@@ -19,7 +19,7 @@ pub type Stock {
 pub Stock is Json
 pub Stock is Row
 
-pub type Refusal = not_under_seal | over_allowance | too_large
+pub type Refusal = not_under_seal | not_released | over_allowance | too_large
 
 pub const empty = Stock {}
 
@@ -70,7 +70,7 @@ pub fn Stock.with_lost(self, change: Change) -> Stock {
   Stock { ..self, lost: @lost + change }
 }
 
-pub fn Stock.with_released(self, change: Change, allowance: Int) -> Stock {
+pub fn Stock.with_released(self, change: Quantity, allowance: Int) -> Stock {
   claim succeeds == (change <= @may_release(allowance))
   claim if succeeds { result == Stock { ..self, released: @released + change } }
 
@@ -80,6 +80,22 @@ pub fn Stock.with_released(self, change: Change, allowance: Int) -> Stock {
   @check_out(change)
   if change > @may_release(allowance) { fail Refusal.over_allowance }
   Stock { ..self, released: @released + change }
+}
+
+// Takes released stores back under seal. Undoing that needs no allowance, since duty settles it.
+pub fn Stock.with_put_back(self, change: Change) -> Stock {
+  claim succeeds == (-@sealed() <= change <= @released)
+  claim if succeeds { result == Stock { ..self, released: @released - change } }
+
+  // No stores appear or vanish, and the lockers never hold more than came aboard and stayed.
+  claim if succeeds { result.sealed() + result.released == @sealed() + @released }
+  claim if succeeds {
+    result.sealed() <= @taken_aboard() - @transferred_out - @lost
+  }
+
+  if change > @released { fail Refusal.not_released }
+  @check_out(-change)
+  Stock { ..self, released: @released - change }
 }
 
 // Returns the sender's books and the receiver's.

@@ -15,3 +15,11 @@ test "a transfer can be taken back only while its stores are still under seal" {
 test "the totals have a limit" {
   expect empty.with_declared(max_quantity).with_delivered(1) fails :too_large
 }
+
+test "what's put back was released, and can only be undone while it's under seal" {
+  stock = empty.with_declared(100).with_released(60, 60)
+  expect stock.with_put_back(60) == empty.with_declared(100)
+  expect stock.with_put_back(61) fails :not_released
+  expect stock.with_put_back(-40).released == 100
+  expect stock.with_put_back(-41) fails :not_under_seal
+}
