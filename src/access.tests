@@ -18,7 +18,8 @@ fn set_up_captain(name: Str) -> Customer {
   }) else panic("there are three")
 
   for each_yacht in [yacht, gone] { _ = each_yacht.declare([line(wine, 2_000)]) }
-  _ = gone.clear(count([line(wine, 1_000)]))
+  _ = gone.seal(harbour.at_locker("aft", new_seal: "{name} gone"))
+  _ = gone.clear(count([line(wine, 1_000)]).put("seals", ["{name} gone"]))
 
   stay = yacht.board(person("{name} a")).int_at("id")
   _ = yacht.board(person("{name} b"))

@@ -14,7 +14,9 @@ import ./categories
 import ./duty { Assessment }
 import ./entries
 import ./ledger
+import ./lockers
 import ./packs { Goods }
+import ./seals { Label }
 import ./statements
 import ./stays
 import ./stock { Stock }
@@ -23,13 +25,15 @@ import ./visits { Visit }
 
 pub fn add_routes(edit router: http.Router<Text>) {
   router.query("GET /visits/:id/clearance", show_clearance)
-  router.with(statements.whole_visit_limits(), group => {
+
+  // This leaves room beside the count for 100 of the longest seals, however JSON escapes them.
+  router.with(http.Options { ..statements.whole_visit_limits(), max_body: 192 << 10 }, group => {
     group.change("POST /visits/:id/clearance", clear)
     group.query("POST /visits/:id/clearance/preview", preview)
   })
 }
 
-data Count is Json { counted: Goods, departs_on: Day? }
+data Count is Json { counted: Goods, departs_on: Day?, seals: List<Label> = [] }
 
 data Assessed is Row { visit_id: Int, category_id: Int, assessment: Assessment }
 
@@ -47,13 +51,15 @@ fn clear(officer: Officer, edit tx: Tx, id: Int, count: Count) -> Created<Report
   }
 
   assessed = assess(caller, edit tx, cleared, count.counted)
+  lockers.check_intact(officer, edit tx, id, count.seals)
   _ = tx.insert_all(access.editable_assessments(officer), assessed)
   stays.end_all(officer, edit tx, id, cleared.departs_on)
   tx.save(access.visits(caller), visit, Visit { ..cleared, cleared_by: officer.user.id })
   Created(report(edit tx, cleared, assessed))
 }
 
-// Reports what a clearance would, on any day of departure, and saves nothing.
+// Reports what a clearance would, on any day of departure and whatever the seals, and saves
+// nothing.
 fn preview(caller: Party, edit tx: Tx, id: Int, count: Count) -> Report {
   cleared = as_cleared(caller, edit tx, visits.find_open(caller, edit tx, id), count)
   assessed = assess(caller, edit tx, cleared, count.counted)

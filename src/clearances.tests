@@ -2,8 +2,8 @@ import keys { KeyChecks }
 import tasks
 import server/scenarios { day }
 import ./harbour {
-  admin, arrive, cigars, count, line, officer, person, refusal, rule_on, skip, wine,
-  with_categories,
+  admin, arrive, arrive_stocked, at_locker, cigars, count, line, officer, person, refusal, rule_on,
+  skip, wine, with_categories,
 }
 
 with scenarios
@@ -230,5 +230,75 @@ test "a delivery during a clearance is either assessed or refused" {
 
     expect (replies[0].status(), replies[1].int_at("lines.0.gap")) is (201, 500) | (404, 0)
     expect tern.captain.get("{tern.path}/clearance").body == replies[1].body
+  })
+}
+
+test "stores that an officer puts back under seal aren't charged as released" {
+  with_categories(() => {
+    tern = arrive_stocked("Tern")
+    _ = tern.unseal([line(wine, 5_000)])
+    _ = tern.depart_on("2027-03-02")
+    expect tern.figure("overdrawn") == 4_000
+
+    aft = at_locker("aft", new_seal: "A-1")
+    expect refusal(tern.seal(aft, [line(wine, 5_001)])) == "409 not_released"
+    expect refusal(tern.seal(aft, [line(wine, 1), line(cigars, 1)])) == "409 not_released"
+    expect tern.seal(aft, [line(wine, 3_750)]).status() == 201
+    fields = ["books.released", "should_remain", "overdrawn", "may_release"]
+    expect fields.map(field => tern.figure(field)) == [1_250, 7_750, 250, 0]
+
+    expect tern.preview(count([line(wine, 9_000)])).json_at("duty") == "3.00"
+    expect tern.preview(count([line(wine, 7_000)])).json_at("duty") == "6.00"
+    cleared = tern.clear(count([line(wine, 7_750)]).put("seals", ["A-1"]))
+    expect cleared.int_at("lines.0.dutiable") == 750 and cleared.json_at("duty") == "3.00"
+  })
+}
+
+fn with_seals(seals: List<Text>) -> json.Writer { count([line(wine, 9_000)]).put("seals", seals) }
+
+test "a clearance needs just the seals that the lockers should have" {
+  with_categories(() => {
+    (tern, skua) = (arrive_stocked("Tern", "2027-02-26"), arrive_stocked("Skua"))
+    _ = tern.seal(at_locker("aft", new_seal: "C-1"))
+    _ = tern.seal(at_locker("fore", new_seal: "C-2"))
+    expect refusal(tern.clear(with_seals(["C-1", "C-2"]).put("departs_on", "2027-02-28")))
+      == "400 bad_dates"
+    expect tern.clear(with_seals(["C-1", "C-2", "-"])).status() == 400
+
+    none_given = count([line(wine, 9_000)])
+    for wrong in [
+      none_given,
+      with_seals(["C-1"]),
+      with_seals(["C-1", "c1"]),
+      with_seals(["C-1", "C-2", "C-9"]),
+    ] {
+      expect refusal(tern.clear(wrong)) == "409 wrong_seal"
+      expect tern.preview(wrong).status() == 200
+    }
+
+    expect refusal(skua.clear(with_seals(["C-1"]))) == "409 wrong_seal"
+    cleared = tern.clear(with_seals(["c2", "C-1"]))
+    expect cleared.status() == 201 and cleared.json_at("duty") == "0.00"
+    expect refusal(tern.seal(at_locker("bar", new_seal: "C-3"))) == "409 cleared"
+    expect tern.lockers() == ["aft: C-1", "fore: C-2"]
+    expect refusal(skua.seal(at_locker("aft", new_seal: "C-1"))) == "409 seal_used"
+  })
+}
+
+test "a clearance's seals are checked last, and a broken one is reported first" {
+  with_categories(() => {
+    tern = arrive_stocked("Tern")
+    _ = tern.seal(at_locker("aft", new_seal: "C-1"))
+    _ = tern.seal(at_locker("fore", new_seal: "C-2"))
+    pending = tern.report_loss([line(wine, 1)])
+    expect refusal(tern.clear(with_seals([]))) == "409 pending_entries"
+    _ = rule_on(pending, "reject")
+    expect refusal(tern.clear(count([]))) == "400 not_counted"
+
+    // The breach doesn't excuse the other locker, and duty is as it would have been.
+    expect tern.open(at_locker("aft").put("breach", true)).status() == 201
+    expect refusal(tern.clear(with_seals([]))) == "409 wrong_seal"
+    expect refusal(tern.clear(with_seals(["C-1", "C-2"]))) == "409 wrong_seal"
+    expect tern.clear(with_seals(["C-2", "c.2"])).json_at("duty") == "0.00"
   })
 }

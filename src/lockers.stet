@@ -5,7 +5,7 @@ import server/db { Tx }
 import server/http
 import server/row
 import server/verbs { Verbs }
-import ./access { Party, User }
+import ./access { Officer, Party, User }
 import ./papers
 import ./seals { Event, Label, Locker, Opening }
 import ./visits
@@ -49,6 +49,12 @@ fn check_unused(user: User, edit tx: Tx, number: Label) {
     """)
   if used_on.first() is some(visit_id) {
     fail error.conflict("that seal's number has been used, on visit {visit_id}", code: "seal_used")
+  }
+}
+
+pub fn check_intact(officer: Officer, edit tx: Tx, visit_id: Int, found: [Label]) {
+  if not seals.are_intact(load(officer.user, edit tx, visit_id).values(), found) {
+    fail error.conflict("those aren't the seals that the lockers should have", code: "wrong_seal")
   }
 }
 

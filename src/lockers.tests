@@ -178,6 +178,13 @@ test "unsealings that were saved before count for lockers and numbers, and aren'
   })
 }
 
+test "a clearance needs an old unsealing's seal, once if it's shared and not if it's blank" {
+  with_earlier_unsealings((_, skua) => {
+    expect refusal(skua.clear(count([]).put("seals", ["S-2"]))) == "409 wrong_seal"
+    expect skua.clear(count([]).put("seals", ["S-2", "S-4"])).status() == 201
+  })
+}
+
 // ## Sealings
 
 test "an officer seals lockers, each with a number of its own" {

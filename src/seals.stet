@@ -50,3 +50,9 @@ pub fn check_opening(lockers: Map<Text, Locker>, opening: Opening) {
     fail Refusal.wrong_seal
   }
 }
+
+// Tells whether the numbers that were found are just the seals that the lockers should have.
+pub fn are_intact(lockers: [Locker], found: [Label]) -> Bool {
+  expected = lockers.filter_map(locker => locker.seal.map(number => spelling(number)))
+  Set.of(found.map(number => spelling(number))) == Set.of(expected)
+}
