@@ -19,6 +19,7 @@ type Verb =
   | replan
   | declare
   | deliver
+  | seal
   | unseal
   | lose
   | send
@@ -30,7 +31,16 @@ type Verb =
   | clear
 
 type Small = Int where 0 <= it < 12
-data Action { verb: Verb, yacht: Small, who: Small, n: Small, m: Small }
+
+data Action {
+  verb: Verb,
+  yacht: Small,
+  who: Small,
+  n: Small,
+  m: Small,
+  door: Small,
+  finding: Small,
+}
 
 // Days are numbered from 1 March, which is day 0. A stay with no last day fills them to the end.
 const days = 80
@@ -64,13 +74,20 @@ const first_terms: List<Terms> = [
 
 data Square { stay_id: Int, yacht: Int, capacity: Int }
 
+// Lockers and seals are numbers here, which requests spell in several ways.
+data Call { yacht: Int, day: Int, locker: Int, new_seal: Int?, is_breach: Bool, style: Int }
+
+fn written(prefix: Str, number: Int, style: Int) -> Text {
+  ["{prefix}{number}", "{prefix.upper_ascii()}-{number}", " {prefix}. {number}"][style % 3]
+}
+
 data Movement {
   id: Int,
   verb: Verb,
   from: Int?,
   to: Int?,
   amounts: List<Int>,
-  unsealed_on: Int? = none,
+  call: Call? = none,  // For a sealing or an unsealing.
 }
 
 data Berth { yacht: Yacht, arrived: Int, departs: Int }
@@ -81,6 +98,7 @@ type Model {
   squares: Map<(Int, Int), Square> = Map(),  // By person and day.
   movements: List<Movement> = [],
   pending: List<Movement> = [],
+  seals_made: Int = 0,
   reports: List<(Yacht, Text)> = [],          // What each yacht that has left was told.
   revisions: Map<(Int, Int), Terms> = Map(),  // By category and the day that they start.
 }
@@ -120,9 +138,55 @@ fn Model.allowance(self, berth: Berth, kind: Int) -> Int {
   @earned(berth.yacht.id, kind, max(berth.departs, @today))
 }
 
-fn Model.may_release(self, berth: Berth, kind: Int) -> Int {
+fn Model.released(self, yacht: Int, kind: Int) -> Int {
+  @total(yacht, kind, :unseal)
+    - @movements.sum(m => if m.to == yacht and m.verb is :seal { m.amounts[kind] } else { 0 })
+}
+
+fn Model.may_release(self, berth: Berth, kind: Int, reports_breach: Bool = false) -> Int {
   id = berth.yacht.id
-  (@allowance(berth, kind) - @total(id, kind, :unseal)).clamp(0, @sealed(id, kind))
+  credit = if reports_breach or @is_breached(id) {
+    @earned(id, kind, @today)
+  } else {
+    @allowance(berth, kind)
+  }
+
+  (credit - @released(id, kind)).clamp(0, @sealed(id, kind))
+}
+
+// ## Lockers
+
+// Returns a yacht's accepted sealings and unsealings, with their ids.
+fn Model.calls(self, yacht: Int) -> List<(Int, Call)> {
+  @movements.filter_map(m => if m.call is some(call) and call.yacht == yacht {
+    (m.id, call)
+  } else {
+    none
+  })
+}
+
+fn Model.is_breached(self, yacht: Int) -> Bool { @calls(yacht).any(((_, call)) => call.is_breach) }
+
+fn Model.seal_on(self, yacht: Int, locker: Int) -> Int? {
+  (try @calls(yacht).last_where(((_, call)) => call.locker == locker)).1.new_seal
+}
+
+const doors: List<Int> = [0, 1, 2]
+
+fn Model.check_lockers(self, yacht: Yacht) {
+  (listed, calls) = (yacht.captain.get("{yacht.path}/lockers"), @calls(yacht.id))
+  var named = List<Int>()
+  for (_, call) in calls { named.push_unique(call.locker) }
+  expect listed.int_at("lockers.size") == named.size
+  for at, locker in named {
+    own = calls.filter(((_, call)) => call.locker == locker)
+    (first, last) = (own[0].1, own[own.size - 1].1)
+    breaches = own.filter(((_, call)) => call.is_breach).map(((id, _)) => id)
+    expect listed.text_at("lockers.{at}.locker") == written("door", locker, first.style)
+    expect listed.json_at("lockers.{at}.seal")
+      == (last.new_seal.map(number => json.quote(written("s", number, last.style))) else "null")
+    expect listed.json_at("lockers.{at}.breaches") == json.encode(breaches)
+  }
 }
 
 // ## People
@@ -241,9 +305,39 @@ fn Model.check_stays(self, yacht: Yacht) {
 
 // ## Stores
 
-// Half of these ask for all that may be released of one category, or for one unit more.
-fn Model.unseal(edit self, berth: Berth, action: Action, usual: [Int]) {
-  most = kinds.map(kind => @may_release(berth, kind))
+// A sealing or an unsealing. Half of these ask for all that may be moved of one category, or for
+// one unit more. Most find the right seal, and leave one that's new.
+fn Model.call_at_locker(edit self, berth: Berth, action: Action, usual: [Int]) {
+  (id, locker, is_sealing) = (berth.yacht.id, action.door % 3, action.verb is :seal)
+  expected = @seal_on(id, locker)
+  found: Int? = match action.finding {
+    8 => @seals_made
+    9 | 10 => none
+    else => expected
+  }
+
+  @seals_made += 1
+  new_seal: Int? = match action.door / 3 {
+    0 if not is_sealing => none
+    1 if action.m < 6 => max(@seals_made - 1 - action.m, 0)
+    else => @seals_made
+  }
+
+  call = Call {
+    yacht: id,
+    day: @today,
+    locker,
+    new_seal,
+    is_breach: action.finding >= 10,
+    style: action.n,
+  }
+
+  most = kinds.map(kind => if is_sealing {
+    @released(id, kind)
+  } else {
+    @may_release(berth, kind, call.is_breach)
+  })
+
   amounts = kinds.map(kind => if action.who < 6 {
     usual[kind]
   } else if kind == action.who % 2 {
@@ -252,19 +346,37 @@ fn Model.unseal(edit self, berth: Berth, action: Action, usual: [Int]) {
     0
   })
 
-  reply = berth.yacht.unseal(lines_of(amounts))
-  fits = kinds.all(kind => amounts[kind] <= most[kind])
-  expect reply.status() == if fits { 201 } else { 409 }
-  if fits {
-    id = reply.int_at("id")
-    @movements.push(Movement {
-      id,
-      verb: :unseal,
-      from: berth.yacht.id,
-      to: none,
-      amounts,
-      unsealed_on: @today,
-    })
+  var body =
+    json.object().put("locker", written("door", locker, call.style)).put("breach", call.is_breach)
+  if found is some(number) {
+    body = body.put("found_seal", written("s", number, action.m))
+  }
+
+  if new_seal is some(number) {
+    body = body.put("new_seal", written("s", number, call.style))
+  }
+
+  lines = lines_of(amounts)
+  reply = if is_sealing { berth.yacht.seal(body, lines) } else { berth.yacht.open(body, lines) }
+
+  if found != expected and not call.is_breach {
+    expect refusal(reply) == "409 wrong_seal"
+  } else if new_seal is not none and @movements.any(m => m.call?.new_seal == new_seal) {
+    expect refusal(reply) == "409 seal_used"
+  } else if kinds.first_where(kind => amounts[kind] > most[kind]) is some(kind) {
+    is_there = amounts[kind] <= @sealed(id, kind)
+    expect refusal(reply)
+      == if is_sealing {
+        "409 not_released"
+      } else if is_there {
+        "409 over_allowance"
+      } else {
+        "409 not_under_seal"
+      }
+  } else {
+    expect reply.status() == 201
+    (from, to): (Int?, Int?) = if is_sealing { (none, id) } else { (id, none) }
+    @movements.push(Movement { id: reply.int_at("id"), verb: action.verb, from, to, amounts, call })
   }
 }
 
@@ -291,6 +403,8 @@ fn Model.void(edit self, at: Int) {
   ends = [movement.from, movement.to].filter_map(end => end)
   is_allowed = ends.all(id => @berths.any(berth => berth.yacht.id == id))
     and (movement.to.map(id => @has(id, movement.amounts)) else true)
+    and (movement.verb is not :unseal
+      or kinds.all(kind => movement.amounts[kind] <= @released(ends[0], kind)))
   expect rule_on(movement.id, "void").status() == if is_allowed { 200 } else { 409 }
   if is_allowed { _ = @movements.remove(at) }
 }
@@ -317,7 +431,7 @@ fn Model.check_report(self, report: Reply, yacht: Int, on: Int, counts: [Int]) {
   var total = 0
   for kind, counted in counts {
     (sealed, earned) = (@sealed(yacht, kind), @earned(yacht, kind, on))
-    released = @total(yacht, kind, :unseal)
+    released = @released(yacht, kind)
     dutiable = max(released + max(sealed - counted, 0) - earned, 0)
     cents = dutiable * @terms(kind, on).duty_per_1000 / 10
     total += cents
@@ -346,8 +460,7 @@ fn Model.count_lockers(self, yacht: Int, action: Action) -> List<Int> {
 }
 
 fn Model.could_leave(self, berth: Berth, on: Int) -> Bool {
-  on >= berth.arrived
-    and @movements.all(m => m.from != berth.yacht.id or (m.unsealed_on else on) <= on)
+  on >= berth.arrived and @calls(berth.yacht.id).all(((_, call)) => call.day <= on)
 }
 
 // A preview may be for a later day too, and whatever is pending.
@@ -377,12 +490,20 @@ fn Model.clear(edit self, at: Int, action: Action) {
     @reject(found)
   }
 
-  report = yacht.clear(body)
+  intact = doors
+    .filter_map(locker => @seal_on(yacht.id, locker))
+    .map(number => written("s", number, action.m))
+  if not intact.is_empty() {
+    expect refusal(yacht.clear(body.put("seals", copy intact[1..]))) == "409 wrong_seal"
+  }
+
+  report = yacht.clear(body.put("seals", intact))
   @check_report(report, yacht.id, on, counts)
   @reports.push((yacht, report.body))
 
   @squares.retain((key, square) => square.yacht != yacht.id or key.1 <= on)
   @check_stays(yacht)
+  @check_lockers(yacht)
   @berths[at] = new_berth("after {yacht.id}", @today)
 }
 
@@ -424,7 +545,10 @@ fn Model.step(edit self, action: Action, supplier: scenarios.TestClient) {
 
       @movements.push(Movement { id: reply.int_at("id"), verb, from: none, to: yacht.id, amounts })
     }
-    :unseal => @unseal(@berths[at], action, amounts)
+    :seal | :unseal => {
+      @call_at_locker(@berths[at], action, amounts)
+      @check_lockers(yacht)
+    }
     :lose => {
       id = yacht.report_loss(lines)
       @request(Movement { id, verb, from: yacht.id, to: none, amounts }, action)
@@ -437,7 +561,10 @@ fn Model.step(edit self, action: Action, supplier: scenarios.TestClient) {
       chosen = action.n % @pending.size
       if action.m < 8 { @accept(chosen) } else { @reject(chosen) }
     }
-    :void => if action.n < @movements.size { @void(@movements.size - 1 - action.n) }
+    :void => if action.n < @movements.size {
+      @void(@movements.size - 1 - action.n)
+      for berth in @berths { @check_lockers(berth.yacht) }
+    }
     :revise => {
       (kind, start) = (action.yacht % 2, @today + 1 + action.who % 3)
       scale = if kind == 0 { 100 } else { 1 }
@@ -459,13 +586,16 @@ fn Model.step(edit self, action: Action, supplier: scenarios.TestClient) {
 fn Model.check_statement(self, berth: Berth) {
   expect berth.yacht.captain.get(berth.yacht.path).text_at("departs_on") == date(berth.departs)
   (id, statement) = (berth.yacht.id, berth.yacht.captain.get("{berth.yacht.path}/statement"))
+  expect statement.json_at("breached") == "{@is_breached(id)}"
   for kind in kinds {
-    fields = ["should_remain", "earned", "allowance", "may_release"]
+    fields = ["should_remain", "earned", "allowance", "may_release", "books.released", "overdrawn"]
     expect fields.map(field => statement.int_at("lines.{kind}.{field}")) == [
       @sealed(id, kind),
       @earned(id, kind, @today),
       @allowance(berth, kind),
       @may_release(berth, kind),
+      @released(id, kind),
+      max(@released(id, kind) - @allowance(berth, kind), 0),
     ]
   }
 }
@@ -504,12 +634,15 @@ test "the server agrees with the model through a busy season" {
 
   // Clearances come less often, so that a yacht has time to gather people and stores.
   work = Verb.all.filter(verb => verb is not :clear)
-  verbs = work + work + [:board, :board, :declare, :declare, :deliver, :unseal, :move, :clear]
+  verbs =
+    work + work + [:board, :board, :declare, :declare, :deliver, :unseal, :unseal, :move, :clear]
   compare_with_model(List.filled_by(400, _ => Action {
     verb: verbs[rng.below(verbs.size)],
     yacht: rng.below(12),
     who: rng.below(12),
     n: rng.below(12),
     m: rng.below(12),
+    door: rng.below(12),
+    finding: rng.below(12),
   }))
 }
