@@ -4,7 +4,7 @@ import json
 import keys { KeyChecks }
 import tasks
 import server/scenarios { Reply, day }
-import ./harbour { Yacht, arrive, count, end_stay, line, officer, person, rule_on, wine }
+import ./harbour { Yacht, arrive, at_locker, count, end_stay, line, officer, person, rule_on, wine }
 
 with scenarios
 with Keys, KeyChecks = harbour.test_keys()
@@ -152,6 +152,87 @@ test "an unsealing has the days of someone who moves aboard only if the move cam
     expect order.endings((409, 9_000), (201, 0))
       .has((replies[0].status(), tern.figure("may_release")))
     expect (tern.figure("allowance"), port.skua.figure("allowance")) == (9_000, 1_000)
+  })
+}
+
+// ## A seal
+
+// Returns each reply's status, with the code of a refusal.
+fn verdicts(replies: [Reply]) -> Text {
+  replies
+    .map(reply => if reply.status() < 400 { "{reply.status()}" } else { harbour.refusal(reply) })
+    .join(", ")
+}
+
+test "of two officers who use one number at once, one is refused" {
+  order = each(Order.all)
+  with_port(port => {
+    aft = at_locker("aft", new_seal: "D-1")
+    replies = order.send(
+      () => port.tern.seal(aft),
+      () => harbour.admin().post("{port.skua.path}/sealings", aft.finish()),
+    )
+    expect order.endings("201, 409 seal_used", "409 seal_used, 201").has(verdicts(replies))
+  })
+}
+
+test "of two officers who cut one seal at once, one is refused" {
+  order = each(Order.all)
+  with_port(port => {
+    tern = port.tern
+    _ = tern.seal(at_locker("aft", new_seal: "D-1"))
+    replies = order.send(
+      () => tern.open(at_locker("aft", "D-1", "D-2")),
+      () => tern.open(at_locker("aft", "D-1", "D-3")),
+    )
+
+    expect order.endings("201, 409 wrong_seal, aft: D-2", "409 wrong_seal, 201, aft: D-3")
+      .has("{verdicts(replies)}, {tern.lockers()[0]}")
+  })
+}
+
+test "a release either comes before a breach, or is held to what's been earned" {
+  order = each(Order.all)
+  with_port(port => {
+    replies = order.send(
+      () => port.tern.unseal([line(wine, 1_501)]),
+      () => port.tern.open(at_locker("fore").put("breach", true)),
+    )
+
+    expect order.endings("201, 201", "409 over_allowance, 201").has(verdicts(replies))
+  })
+}
+
+test "released stores can't be both put back and voided" {
+  order = each(Order.all)
+  with_port(port => {
+    (tern, litre) = (port.tern, [line(wine, 1_000)])
+    drawn = tern.unseal(litre).int_at("id")
+    replies = order.send(
+      () => tern.seal(at_locker("fore", new_seal: "D-1"), litre),
+      () => rule_on(drawn, "void"),
+    )
+    expect order.endings("201, 409 not_released", "409 not_released, 200").has(verdicts(replies))
+    expect tern.figure("should_remain") == 9_000
+  })
+}
+
+test "a yacht isn't cleared on a seal that's replaced or voided at the same time" {
+  (is_void, order) = (each(true, false), each(Order.all))
+  with_port(port => {
+    tern = port.tern
+    sealed = tern.seal(at_locker("aft", new_seal: "D-1")).int_at("id")
+    replies = order.send(
+      () => tern.clear(count([line(wine, 9_000)]).put("seals", ["D-1"])),
+      () => if is_void {
+        rule_on(sealed, "void")
+      } else {
+        tern.seal(at_locker("aft", "D-1", "D-2"))
+      },
+    )
+
+    expect order.endings("201, 409 cleared", "409 wrong_seal, {if is_void { 200 } else { 201 }}")
+      .has(verdicts(replies))
   })
 }
 
