@@ -1,9 +1,9 @@
 #!/usr/bin/env python3
 """Runs the built server at its limits, and with many callers at once."""
 from concurrent.futures import ThreadPoolExecutor
-from server import arrive, call, ml, serving, slowest, sql, terms
+from server import arrive, call, enrol, ml, serving, slowest, sql, terms
 
-CATEGORIES, STAYS, LINES = 200, 2000, 500
+CATEGORIES, STAYS, LINES, LOCKERS = 200, 2000, 500, 100
 
 # A category's rates have no limit. This is one a month for ten years.
 PAST_RATES = 120
@@ -48,6 +48,27 @@ def many_callers(captain):
     assert codes.count(None) == 10 and codes.count("over_allowance") == 14, codes
 
 
+def longest(n):
+    """A name or a number that takes 1,200 bytes of JSON."""
+    return chr(0x1F300 + n) * 100
+
+
+def use_up_entries(visit, officer_id, officer, goods):
+    """Brings an officer's entries to 2,000, and leaves the books and the seals as they were."""
+    path = f"/visits/{visit}"
+    sql(f"""
+        insert into entry (kind, status, visit_id, locker, breach, note, recorded_by)
+        select 'unsealing', 'accepted', {visit}, '{longest(0)}', true, '', {officer_id}
+        from generate_series(1, {2000 - LOCKERS - 2})""")
+    door = {"locker": longest(0), "new_seal": longest(LOCKERS)}
+    put_back = call("POST", path + "/sealings", {**door, "goods": goods}, token=officer)
+    call("POST", f"/entries/{put_back['id']}/void")
+    drawn = call("POST", path + "/unsealings", {**door, "goods": [ml(0)]}, token=officer)
+    assert drawn["new_seal"] == longest(LOCKERS)
+    full = call("POST", path + "/sealings", {"locker": longest(0), "new_seal": "1"}, (409,), officer)
+    assert full["code"] == "over_quota"
+
+
 def largest_visit(captain):
     for category in range(1, CATEGORIES + 1):
         for year in range(9000, 9003):
@@ -62,15 +83,25 @@ def largest_visit(captain):
         stay = board(visit, f"p{n}")["id"]
     assert board(visit, "one more")["code"] == "over_quota"
 
+    officer_id, officer = enrol("officer")
+    for n in range(LOCKERS + 1):
+        call("POST", f"/visits/{visit}/sealings", {"locker": longest(n), "new_seal": longest(n)},
+             expect=(201 if n < LOCKERS else 409,), token=officer)
+
     goods = [ml(1000000, n % CATEGORIES + 1) for n in range(LINES)]
     for _ in range(ENTRIES):
         entry = call("POST", f"/visits/{visit}/declarations", {"goods": goods})
     call("POST", f"/entries/{entry['id']}/void")
-    call("POST", f"/visits/{visit}/unsealings", {"locker": "aft", "goods": goods})
+    call("POST", f"/visits/{visit}/unsealings",
+         {"locker": longest(0), "found_seal": longest(0), "goods": goods})
     for path, extra in [("losses", {}), ("transfers", {"to_visit_id": other})]:
         entry = call("POST", f"/visits/{visit}/{path}", {"goods": goods, **extra})
         call("POST", f"/entries/{entry['id']}/accept")
     call("POST", f"/visits/{visit}/declarations", {"goods": [ml(1)]}, expect=(409,))
+
+    use_up_entries(visit, officer_id, officer, goods)
+    seals = [locker["seal"] for locker in call("GET", f"/visits/{visit}/lockers")["lockers"]]
+    assert seals == [longest(n) for n in [LOCKERS, *range(1, LOCKERS)]]
 
     lines = call("GET", f"/visits/{visit}/statement")["lines"]
     assert sum(line["should_remain"] for line in lines) == (ENTRIES - 4) * LINES * 1000000
@@ -78,7 +109,7 @@ def largest_visit(captain):
                  f"/stays/{stay}/allowance"]:
         call("GET", path)
 
-    count = {"counted": [ml(0, n % CATEGORIES + 1) for n in range(LINES)]}
+    count = {"counted": [ml(0, n % CATEGORIES + 1) for n in range(LINES)], "seals": seals}
     call("POST", f"/visits/{visit}/clearance/preview", count)
     report = call("POST", f"/visits/{visit}/clearance", count)
     earned = sum(line["earned"] for line in report["lines"])

@@ -26,6 +26,8 @@ def add_history(supplier):
         select kind, 'accepted', id, '', author from visit,
           lateral (values ('declaration', captain_id), ('delivery', {supplier})) made (kind, author);
         insert into entry_amount select id, 1, 10 from entry;
+        insert into entry (kind, status, visit_id, locker, new_seal, unsealed_on, note, recorded_by)
+        select 'sealing', 'accepted', id, 'aft', 'past ' || id, arrived_on, '', 1 from visit;
         insert into stock select id, 1, 10, 10, 0, 0, 0, 0 from visit;
         insert into assessment select id, 1, 20, 20, 0, 1000, 20, 0, 100000, 0 from visit;
         analyze account, {", ".join(TABLES)}""")
@@ -78,9 +80,15 @@ def one_visit():
             send("POST", rejected + "/reject")
 
         call("POST", path + "/unsealings", {"locker": "aft", **goods}, token=officer)
+        send("GET", path + "/lockers")
         send("POST", path + "/clearance/preview", count)
         for page in [path, path + "/stays", path + "/statement", stay + "/allowance", "/visits?limit=5"]:
             send("GET", page)
+
+    call("POST", path + "/sealings", {"locker": "aft", "new_seal": "PAST-9"}, (409,), officer)
+    sealing = {"locker": "aft", "new_seal": next(names), "breach": True, **goods}
+    sealed = call("POST", path + "/sealings", sealing, token=officer)
+    call("POST", f"/entries/{sealed['id']}/void", token=officer)
 
     for token in [captain, officer, supplier]:
         call("GET", "/in-port?limit=5", token=token)
