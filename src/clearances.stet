@@ -38,6 +38,9 @@ data Count is Json { counted: Goods, departs_on: Day?, seals: List<Label> = [] }
 data Assessed is Row { visit_id: Int, category_id: Int, assessment: Assessment }
 
 fn clear(officer: Officer, edit tx: Tx, id: Int, count: Count) -> Created<Report> {
+  // A refusal rolls everything back, so no yacht is cleared past a wrong or missing seal.
+  claim if succeeds { lockers.check_intact(_, _, id, count.seals) returned _ }
+
   caller = officer.as_party()
   visit = visits.find_open(caller, edit tx, id)
   cleared = as_cleared(caller, edit tx, visit, count)

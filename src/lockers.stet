@@ -53,6 +53,12 @@ fn check_unused(user: User, edit tx: Tx, number: Label) {
 }
 
 pub fn check_intact(officer: Officer, edit tx: Tx, visit_id: Int, found: [Label]) {
+  claim if succeeds {
+    any load(_, _, id) returned lockers {
+      id == visit_id and seals.are_intact(lockers.values(), found)
+    }
+  }
+
   if not seals.are_intact(load(officer.user, edit tx, visit_id).values(), found) {
     fail error.conflict("those aren't the seals that the lockers should have", code: "wrong_seal")
   }
