@@ -36,11 +36,17 @@ as $ANN /visits/1/stays '{"name": "Ann Reed", "passport": {"country": "GBR", "nu
 as $ANN /visits/1/declarations '{"goods": [{"category_id": 1, "count": 12, "size": 0.75, "unit": "l"}]}'
 as $ANN /visits/1/statement
 
-# An officer releases 4 bottles. She leaves the same day, having earned 500 ml of those 3,000,
-# so she owes 10.00.
-as $ADMIN_TOKEN /visits/1/unsealings '{"locker": "aft", "new_seal": "S-77",
+# An officer seals her locker, and later releases 4 bottles.
+as $ADMIN_TOKEN /visits/1/sealings '{"locker": "aft", "new_seal": "S-76"}'
+as $ADMIN_TOKEN /visits/1/unsealings '{"locker": "aft", "found_seal": "S-76", "new_seal": "S-77",
   "goods": [{"category_id": 1, "count": 4, "size": 75, "unit": "cl"}]}'
-as $ADMIN_TOKEN /visits/1/clearance '{"counted": [{"category_id": 1, "count": 8, "size": 750, "unit": "ml"}]}'
+
+# She leaves the same day, so the officer puts 2 back. She has earned 500 ml of the other 1,500,
+# and owes 4.00.
+as $ADMIN_TOKEN /visits/1/sealings '{"locker": "aft", "found_seal": "S-77", "new_seal": "S-78",
+  "goods": [{"category_id": 1, "count": 2, "size": 75, "unit": "cl"}]}'
+as $ADMIN_TOKEN /visits/1/clearance '{"seals": ["S-78"],
+  "counted": [{"category_id": 1, "count": 10, "size": 750, "unit": "ml"}]}'
 ```
 
 ## Before clearing a yacht
@@ -51,6 +57,8 @@ A clearance is final, and the service takes a captain's and a supplier's word. S
 - **Any wrong delivery,** and voids it, or it's charged as missing.
 - **Any unwanted transfer,** and rejects it, or voids it if it was accepted. A pending one holds up
   the clearance.
+- **Each locker's seal.** The officer first reports a broken, wrong or missing one, by an inspection
+  with `breach` true. The clearance then takes the numbers that were found intact.
 
 ## Routes
 
@@ -76,15 +84,17 @@ A field with `?` is optional, and a day that's left out is today, except for a `
 | `GET /stays/:id/allowance` | captain | What one person earns of each category |
 | `POST /visits/:id/declarations` | captain | `goods`, `note?` |
 | `POST /visits/:id/deliveries` | supplier | `goods`, `note?` |
-| `POST /visits/:id/unsealings` | officer | `locker`, `new_seal?`, `goods` (empty for an inspection), `note?` |
+| `POST /visits/:id/sealings` | officer | `locker`, `found_seal?`, `breach?`, `new_seal`, `goods?` (to put back), `note?` |
+| `POST /visits/:id/unsealings` | officer | `locker`, `found_seal?`, `breach?`, `new_seal?`, `goods` (empty for an inspection), `note?` |
 | `POST /visits/:id/losses` | captain | `goods`, `note?`. It's pending until an officer accepts it |
 | `POST /visits/:id/transfers` | captain | `to_visit_id`, `goods`, `note?`. It's pending too |
-| `GET /entries?visit_id=&status=` | any account | The journal of those five, as far as the caller may see it |
+| `GET /entries?visit_id=&status=` | any account | The journal of those six, as far as the caller may see it |
 | `POST /entries/:id/accept`, `/void` | officer | Accepts a pending entry, or takes back an accepted one |
 | `POST /entries/:id/reject` | captain | Ends a pending entry |
+| `GET /visits/:id/lockers` | captain | `lockers`, each with its `locker`, `seal` and `breaches` (entry ids), even after clearance |
 | `GET /visits/:id/statement` | captain | The books, and what may be released, for a yacht in port |
-| `POST /visits/:id/clearance/preview` | captain | As for a clearance, but it saves nothing |
-| `POST /visits/:id/clearance` | officer | `counted` (goods), `departs_on?`. This is final |
+| `POST /visits/:id/clearance/preview` | captain | As for a clearance, but it ignores `seals` and saves nothing |
+| `POST /visits/:id/clearance` | officer | `counted` (goods), `seals?`, `departs_on?`. This is final |
 | `GET /visits/:id/clearance` | captain | The report that the clearance gave |
 
 - **Terms** give what a `crew` member, a `guest` and a `child` earn in a day, in base units, and the
@@ -95,12 +105,21 @@ A field with `?` is optional, and a day that's left out is today, except for a `
   officer, the `error` ends by naming the earliest that's in the way, as in `in stay 7 of visit 3`.
 - **A statement** has, for each category, what `should_remain` under seal, what's been `earned` up
   to today, the `allowance` up to the planned departure, and what an officer `may_release` now.
+  What's `overdrawn` is `released` less `allowance`, and never below zero.
+- **A locker** should have the `new_seal` of its last accepted entry, or no seal if that has none.
+  Leave `found_seal` out if none was found. Finding anything else gets `wrong_seal`, unless `breach`
+  is true. A `new_seal` that any accepted entry has gets `seal_used`, whose `error` ends by naming
+  the visit, as in `on visit 3`.
+- **A breach** ends the yacht's credit. While its statement says `breached`, it may draw only what's
+  been `earned`. Duty is worked out in the same way.
 - **A clearance** has the `gap`, which is `should_remain` less `counted`. What's `dutiable` is what
   was released, plus any shortfall, less what was earned, and never below zero. Accepted losses are
   already out of `should_remain`. Its `may_release` is the unused allowance that could have been
   taken free of duty.
-- **Released bottles stay released,** even if they're put back, since a count can't tell them from
-  undeclared ones. A surplus shows as a negative `gap`, and offsets nothing.
+- **Putting stores back** takes them off `released`, so they can be drawn again and aren't charged as
+  released. The officer vouches that a sealing's goods are the same stores, unopened.
+- **Other released bottles stay released,** even if they're in the locker, since a count can't tell
+  them from undeclared ones. A surplus shows as a negative `gap`, and offsets nothing.
 - Lists are paged by `limit` and `after`, which takes the last page's `next`. A refusal is
   `{"error": …}`, usually with a `code`. Send an `Idempotency-Key` header to make a retry safe.
 
@@ -115,7 +134,14 @@ The numbers are those of the rules in NOTES.md.
 - Packs become base units with no rounding. A request's lines are each counted once, under their own
   category, and are refused only if one doesn't fit its category or a total is too large (3).
 - A yacht's books never show less than nothing under seal. A release is allowed just when it fits
-  both what's under seal and what's left of the allowance (2).
+  both what's under seal and what's left of the allowance (2). For a yacht with a breach, what's been
+  earned takes the allowance's place, in a statement too. Finding its breaches is only tested.
+- Stores can be put back just when that many are released, and that can be undone just when they're
+  under seal. Neither changes the total of what's released and under seal (11).
+- A locker has the seal of the last entry that names it, and all of their breaches. Within the limit
+  of 100 lockers, one may be opened just when it's found as it should be, or a breach is reported.
+  A clearance's numbers pass just when none is missing and none is extra (10). Which spellings count
+  as the same is only tested.
 - A transfer takes from one yacht's books just what it adds to the other's, and changes neither's
   releases or losses (3).
 - Duty is on just what was released or is short at the count, beyond what was earned up to the day
@@ -128,6 +154,8 @@ The numbers are those of the rules in NOTES.md.
   and the parts earn what the whole would have at the same rates and in the same capacity (1).
 
 **Proved,** of the routes for departures and stays:
+- The route that clears a yacht only succeeds if its `seals` passed that check, against the lockers
+  that it read for that visit (10).
 - The route that changes a planned departure never saves a later one for a captain (8). That no
   other route moves it is only tested.
 - A move splits the stay on the day that was asked for, leaves the first part on the old yacht, and
@@ -143,16 +171,20 @@ right, or that the other routes pass the calculations the right figures and send
 
 **Checked by the database at each commit,** whichever route or program made the change:
 - Nobody has two stays on one day, and a passport is saved in only one spelling (1).
-- Each release fits the allowance, which it works out again from the saved stays and rates (2). For
-  a yacht that has overstayed, it takes the writer's word for the day.
+- Each unsealing fits the allowance, or with a breach what's been earned, which it works out again
+  from the saved stays and rates (2). It takes the writer's word for the day.
+- A new seal's number is in no other accepted entry (9).
+- A new sealing or unsealing found just what its locker should have, or is a breach (10). Its seals
+  can't be changed afterward, and it can't be brought back once it's voided. A clearance's seals
+  aren't saved, so only the server checks those.
 - The books equal the accepted entries, on both yachts of a transfer, and never show less than
-  nothing under seal (2, 3).
+  nothing under seal or released (2, 3, 11).
 - A clearance assesses every category in the books, and each figure of it follows from the count and
   the saved stays, rates and books (4).
-- The account that's recorded as unsealing, accepting or clearing was an officer's or an admin's
+- The account that's recorded as sealing, unsealing, accepting or clearing was an officer's or an admin's
   at the time, and can't be swapped for anyone else's (5).
-- A clearance isn't dated before the saved day of an accepted unsealing. For an old one that has only
-  a time, the server's check is only tested.
+- A clearance isn't dated before the saved day of an accepted sealing or unsealing. For an old one
+  that has only a time, the server's check is only tested.
 - A new visit doesn't arrive before a saved departure of the same registration.
 - A clearance leaves nobody aboard and nothing pending. After it, nothing can be added to, changed in
   or deleted from the visit, its stays, its entries, its books or its assessments (7).
@@ -167,16 +199,19 @@ turn off the database's triggers.
   records. How long a reply takes isn't compared.
 - That valid requests are accepted, and that replies have the right figures. The whole server is
   compared with a plain day-by-day model, which has two categories, all three capacities, changing
-  rates, backdating and pending entries.
+  rates, backdating, pending entries, seals, breaches and putting back.
 - Races: an unsealing against each cut in the allowance, and a clearance against each kind of change
   to its stores or its people, and against the yacht's next visit. Also a captain against an officer,
-  for the planned departure or for one person. Each is tried in a dozen or two orders.
+  for the planned departure or for one person. Also two officers for one number or one seal, a
+  release against a breach, putting back against a void, and a clearance against a change of seal.
+  Each is tried in a dozen or two orders.
+- That unsealings from before seals were checked count for lockers and used numbers.
 - That an officer's `already_aboard` names the right stay, and that a captain's names none (6).
 - The quota of amounts, for each kind of entry, and that a preview isn't dated before an unsealing.
 - The units' sizes, that the saved count is the officer's, that a rate is fixed once its day begins,
   and retries.
 
 The tests also send the server generated requests. One script runs the built program with the most
-categories, stays and lines, 124 rates a category, and one account's 20,000 amounts. Another fills a
-supplier's quota, and a third checks that a visit's work doesn't read through 50,000 past ones. The
-scripts need `psql`.
+categories, stays and lines, 124 rates a category, 100 lockers, one account's 20,000 amounts and
+another's 2,000 entries. Others fill a supplier's quota, have eight officers seal at once, and check
+that a visit's work doesn't read through 50,000 past ones. The scripts need `psql`.
