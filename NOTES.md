@@ -114,6 +114,7 @@ Accounts and limits
 - One account's entries for a visit can hold 20,000 amounts in all, whatever their status. An amount
   is one category in one entry, and a transfer counts for the visit that sends it. An inspection has
   none, and nor has a sealing that puts nothing back, so this limit never refuses those.
+- A request's body can have 64 KiB, or 192 KiB for a clearance or a preview.
 - A delivery has up to 10^8 base units of a category, which is 100,000 litres or 100 tonnes.
 - A line has up to a million packs of up to a million units. A visit takes aboard up to 10^12 base
   units of a category. A day's allowance is up to a million, and duty is up to 100,000 per 1,000.
