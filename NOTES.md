@@ -2,11 +2,10 @@
 
 ## Open questions
 
-- An old unsealing may name a locker with only spaces, dots or hyphens. It counts as a locker, and a
-  clearance needs its seal, but a request can't name it. If that seal is broken, the officer has to
-  void the unsealing and record it again under a real name. Should an inspection accept that name?
-- An officer can void a breach after the locker has been opened again. The later entries stand, so
-  only the voided entry then shows that a seal was wrong. Should that void be refused?
+- The ticket for the list of yachts in port doesn't say who sees its new fields, and any account can
+  read that list. Rule 6 keeps a yacht's plans, breaches and books from other captains and from
+  suppliers, so they get neither those fields nor a `due_by` that would reveal them. Should a
+  supplier be told when a yacht plans to leave? That would have to be added to what they can learn.
 
 ## Rules that must always hold
 
@@ -27,6 +26,9 @@
 10. No locker is opened or resealed, and no yacht is cleared, past a wrong or missing seal without a
     breach on record.
 11. No more is put back than was released, and putting back never creates stores.
+12. What the list of yachts in port says of a yacht agrees with its visit and its statement at that
+    moment.
+13. An officer who follows that list's pages sees each yacht that's due, just once.
 
 ## Other rules
 
@@ -78,11 +80,22 @@ Lockers and seals
 - An entry with `breach` true is a breach even if it found the right seal.
 - Only a `new_seal` uses a number up. It stays used after the seal is cut or the yacht is cleared.
 - A voided entry no longer counts for its goods, its locker's seal or its breach, and its number is
-  free. Later entries for that locker stand, and aren't checked again.
+  free. Later entries for that locker stand, and aren't checked again. So a breach can be voided
+  after its locker has been opened again, and the voided entry stays in the journal.
 - A sealing or an unsealing is refused first for `over_quota`, then `wrong_seal`, then `seal_used`,
   and last with a 409 about its goods.
 - Unsealings from before seals were checked count for lockers and used numbers, even if they share a
   number. None is a breach, and a blank seal in one is no seal.
+- A request can't name an old locker whose name is blank, though a clearance needs its seal. The
+  officer voids that unsealing and records it again.
+
+The list of yachts in port
+- An officer sees `departs_on`, `overdue`, `breached` and `overdrawn` for every yacht, and a captain
+  for their own. They're left out for any other yacht, and for a supplier.
+- With `due_by`, a captain's list has only their own yachts, and a supplier gets 403.
+- An empty `due_by` isn't a date, so it gets 400.
+- Each page is of one moment. A yacht that arrives or changes its plan while an officer is paging is
+  listed if it's due when its page is read.
 
 Departure
 - A clearance is refused while a loss or a transfer in either direction is pending, or if a category
