@@ -61,6 +61,10 @@ pub Supplier is verbs.Caller<Text> {
 
 pub fn Officer.as_party(self) -> Party { Party { user: @user } }
 
+pub fn User.as_party(self) -> Party? {
+  if @role is :supplier { none } else { Party { user: self } }
+}
+
 pub fn User.is_officer(self) -> Bool { @role is :officer | :admin }
 
 fn user_of(caller: SignedIn<Text>) -> User {

@@ -18,6 +18,7 @@ import ./clearances
 import ./decisions
 import ./statements
 import ./entries
+import ./in_port
 import ./lockers
 import ./stays
 import ./visits
@@ -26,6 +27,7 @@ fn add_routes(edit router: http.Router<Text>) {
   accounts.add_routes(edit router)
   categories.add_routes(edit router)
   visits.add_routes(edit router)
+  in_port.add_routes(edit router)
   stays.add_routes(edit router)
   entries.add_routes(edit router)
   lockers.add_routes(edit router)

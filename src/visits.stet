@@ -8,7 +8,7 @@ import server/http { Created }
 import server/owned
 import server/row_ids { Id }
 import server/verbs { Verbs }
-import ./access { Account, Party, Officer, Role, User, Visits, YachtInPort }
+import ./access { Account, Party, Officer, Role, Visits, YachtInPort }
 import ./calendar { Day }
 import ./papers { Paper }
 
@@ -18,7 +18,6 @@ pub fn add_routes(edit router: http.Router<Text>) {
   router.query("GET /visits/:id", show_visit)
   router.change("PUT /visits/:id/departure", set_departure)
   router.change("PUT /visits/:id/captain", set_captain)
-  router.read("GET /in-port", list_in_port)
 }
 
 pub data Visit is Json, Row {
@@ -37,6 +36,11 @@ pub Visit is row_ids.Searchable { skip registration }
 // Another captain's visit gets 404, as if it didn't exist.
 pub fn find(caller: Party, edit tx: Tx, id: Int) -> Visit {
   error.found(tx.find<Visit>(access.visits(caller), id))
+}
+
+// Returns those of the visits that the caller may see.
+pub fn find_all(caller: Party, edit tx: Tx, ids: [Int]) -> List<Visit> {
+  tx.all<Visit>("select * from {access.visits(caller)} where id = any({ids})")
 }
 
 // Every change to a visit's records starts here, or with `check_in_port`.
@@ -169,8 +173,4 @@ fn set_captain(officer: Officer, edit tx: Tx, id: Int, new: NewCaptain) -> Visit
   changed = Visit { ..visit, captain_id: new.captain_id }
   save(officer.as_party(), edit tx, visit, changed)
   changed
-}
-
-fn list_in_port(_: User, paging: owned.Wanted<100>) -> Page<YachtInPort> {
-  db.page<YachtInPort>(access.yachts_in_port(), "id", paging.page())
 }
