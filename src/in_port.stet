@@ -9,22 +9,44 @@ import server/owned
 import server/verbs { Verbs }
 import ./access { Party, User, YachtInPort }
 import ./calendar
+import ./ledger
+import ./statements { Accrual }
+import ./stock { Stock }
 import ./visits { Visit }
 
-pub fn add_routes(edit router: http.Router<Text>) { router.query("GET /in-port", list_in_port) }
+pub fn add_routes(edit router: http.Router<Text>) {
+  router.with(statements.whole_visit_limits(), group => group.query("GET /in-port", list_in_port))
+}
 
 // Whether a yacht needs a call. These are all left out for a caller who can't see its visit.
-data Standing is Json { departs_on: Date? = none, overdue: Bool? = none }
+data Standing is Json {
+  departs_on: Date? = none,
+  overdue: Bool? = none,
+  breached: Bool? = none,
+  overdrawn: Bool? = none,
+}
 
-fn standing_of(visit: Visit, today: Date) -> Standing {
-  Standing { departs_on: visit.departs_on, overdue: visit.departs_on < today }
+fn standing_of(visit: Visit, today: Date, accrued: Accrual, books: Map<Int, Stock>) -> Standing {
+  Standing {
+    departs_on: visit.departs_on,
+    overdue: visit.departs_on < today,
+    breached: accrued.is_breached,
+    overdrawn: accrued.is_overdrawn(books),
+  }
 }
 
 // Returns the standing of each of those visits that the caller may see, by its id.
 fn standings(caller: Party, edit tx: Tx, ids: [Int]) -> Map<Int, Standing> {
-  today = calendar.today()
   seen = visits.find_all(caller, edit tx, ids)
-  Map.of(seen, visit => (visit.id.value, standing_of(visit, today)))
+  if seen.is_empty() { return Map() }
+
+  today = calendar.today()
+  accruals = statements.accruals(caller, edit tx, seen, today)
+  books = ledger.load_all(edit tx, seen.map(visit => visit.id.value))
+  Map.of(seen, visit => {
+    id = visit.id.value
+    (id, standing_of(visit, today, accruals[id], books.get(id) else Map()))
+  })
 }
 
 data Listed is Json { yacht: format.Flat<YachtInPort>, standing: format.Flat<Standing> }

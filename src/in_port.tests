@@ -1,6 +1,10 @@
 import keys { KeyChecks }
-import server/scenarios { TestClient, day }
-import ./harbour { admin, arrive, arrive_stocked, enrol, officer, skip, with_categories }
+import server/scenarios
+import ./harbour {
+  admin, arrive, arrive_stocked, at_locker, end_stay, enrol, line, officer, rule_on, skip, wine,
+  with_categories,
+}
+import ./packs { Packs }
 
 with scenarios
 with Keys, KeyChecks = harbour.test_keys()
@@ -11,12 +15,11 @@ fn first(field: Str) -> Text { officer().get("/in-port").json_at("items.0.{field
 test "a yacht that has released nothing needs no call, and nor does an empty one" {
   with_categories(() => {
     _ = (arrive_stocked("Tern"), arrive("Skua"))
+    rest = `"departs_on":"2027-03-10","overdue":false,"breached":false,"overdrawn":false}`
     for client in [officer(), admin()] {
       listed = client.get("/in-port")
-      expect listed.json_at("items.0")
-        == `{"id":1,"yacht":"Tern","country":"CYM","departs_on":"2027-03-10","overdue":false}`
-      expect listed.json_at("items.1")
-        == `{"id":2,"yacht":"Skua","country":"CYM","departs_on":"2027-03-10","overdue":false}`
+      expect listed.json_at("items.0") == `{"id":1,"yacht":"Tern","country":"CYM",` + rest
+      expect listed.json_at("items.1") == `{"id":2,"yacht":"Skua","country":"CYM",` + rest
     }
   })
 }
@@ -31,9 +34,65 @@ test "a yacht is overdue once its day has ended on the island" {
   })
 }
 
+test "a yacht that will leave early is overdrawn until enough is put back" {
+  with_categories(() => {
+    tern = arrive_stocked("Tern")
+    _ = tern.unseal([line(wine, 5_000)])
+    expect first("overdrawn") == "false"
+    _ = tern.depart_on("2027-03-02")
+    expect first("departs_on") == `"2027-03-02"` and first("overdrawn") == "true"
+
+    expect tern.seal(at_locker("aft", new_seal: "A-1"), [line(wine, 3_999)]).status() == 201
+    expect first("overdrawn") == "true"
+    _ = tern.seal(at_locker("aft", "A-1", "A-2"), [line(wine, 1)])
+    expect first("overdrawn") == "false"
+  })
+}
+
+test "unused beer doesn't make up for overdrawn wine" {
+  with_categories(() => {
+    terms = `{"crew":1000,"guest":0,"child":0,"duty_per_1000":1}`
+    body = "\{\"name\":\"beer\",\"base_unit\":\"ml\",\"terms\":{terms}}"
+    beer = admin().post("/categories", body).int_at("id")
+    tern = arrive_stocked("Tern")
+    expect tern.declare([Packs { category_id: beer, count: 9_000, unit: :ml }]).status() == 201
+    _ = tern.unseal([line(wine, 5_000)])
+    expect first("overdrawn") == "false"
+    _ = end_stay(tern.captain, 1, "2027-03-09")
+    expect first("overdrawn") == "true"
+  })
+}
+
+test "a yacht that has lost all of its crew is overdrawn" {
+  with_categories(() => {
+    tern = arrive_stocked("Tern")
+    _ = tern.unseal([line(wine, 1)])
+    _ = tern.captain.delete("/stays/1")
+    expect first("overdrawn") == "true"
+  })
+}
+
+test "a breach is listed until it's voided, and doesn't make a yacht overdrawn" {
+  with_categories(() => {
+    (tern, _) = (arrive_stocked("Tern"), arrive_stocked("Skua"))
+    _ = tern.unseal([line(wine, 5_000)])
+    inspection = tern.open(at_locker("aft").put("breach", true)).int_at("id")
+    expect first("breached") == "true" and first("overdrawn") == "false"
+    expect officer().get("/in-port").json_at("items.1.breached") == "false"
+
+    _ = rule_on(inspection, "void")
+    expect first("breached") == "false"
+  })
+}
+
 test "a captain sees the standing of their own yacht only, and a supplier of none" {
   with_categories(() => {
     (tern, _) = (arrive_stocked("Tern"), arrive_stocked("Skua"))
+    _ = tern.unseal([line(wine, 5_000)])
+    _ = tern.open(at_locker("aft").put("breach", true))
+    _ = tern.depart_on("2027-03-02")
+    expect first("breached") == "true" and first("overdrawn") == "true"
+
     listed = tern.captain.get("/in-port")
     expect listed.json_at("items.0") == officer().get("/in-port").json_at("items.0")
     expect listed.json_at("items.1") == `{"id":2,"yacht":"Skua","country":"CYM"}`

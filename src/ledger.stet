@@ -16,6 +16,17 @@ pub fn load(edit tx: Tx, visit_id: Int) -> Map<Int, Stock> {
   Map.of(rows, found => (found.category_id, found.stock))
 }
 
+// Returns the books of several visits, by visit. One that has never had stores is left out.
+pub fn load_all(edit tx: Tx, visit_ids: [Int]) -> Map<Int, Map<Int, Stock>> {
+  var books = Map<Int, Map<Int, Stock>>()
+  rows = tx.all<StockRow>("select * from {access.all_stock()} where visit_id = any({visit_ids})")
+  for found in rows {
+    books.get_or_insert(found.visit_id, Map())[found.category_id] = found.stock
+  }
+
+  books
+}
+
 // Changes a visit's books for each amount. If one is refused, the whole transaction fails.
 pub fn post(
   edit tx: Tx,

@@ -72,6 +72,14 @@ pub fn is_breached(user: User, edit tx: Tx, visit_id: Int) -> Bool {
   breaches > 0
 }
 
+// Returns those of the visits that have a breach.
+pub fn breached_among(user: User, edit tx: Tx, visit_ids: [Int]) -> Set<Int> {
+  Set.of(tx.all<Int>("""
+    select distinct visit_id from {access.entries(user)}
+    where visit_id = any({visit_ids}) and status = 'accepted' and breach
+    """))
+}
+
 data Listed is Json { lockers: List<Locker> }
 
 fn list_lockers(caller: Party, edit tx: Tx, id: Int) -> Listed {

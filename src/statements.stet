@@ -47,19 +47,39 @@ fn horizon_of(visit: Visit, today: Date) -> Horizon {
 
 // All that decides a visit's allowances, and how much of them it may draw.
 pub type Accrual {
-  known: Map<Int, Category>,
+  known: Frozen<Map<Int, Category>>,
   people: List<Presence>,
   horizon: Horizon,
-  is_breached: Bool,
+  pub readonly is_breached: Bool,
 }
 
 pub fn accrual(caller: Party, edit tx: Tx, visit: Visit, today: Date) -> Accrual {
   Accrual {
-    known: categories.load(edit tx),
+    known: Frozen.of(categories.load(edit tx)),
     people: stays.people(caller, edit tx, visit),
     horizon: horizon_of(visit, today),
     is_breached: lockers.is_breached(caller.user, edit tx, visit.id.value),
   }
+}
+
+// The same for several visits, by id. The number of statements doesn't grow with theirs.
+pub fn accruals(caller: Party, edit tx: Tx, wanted: [Visit], today: Date) -> Map<Int, Accrual> {
+  ids = wanted.map(visit => visit.id.value)
+  known = Frozen.of(categories.load(edit tx))
+  people = stays.people_of_all(caller, edit tx, ids)
+  breached = lockers.breached_among(caller.user, edit tx, ids)
+  Map.of(
+    wanted,
+    visit => (
+      visit.id.value,
+      Accrual {
+        known,
+        people: people.get(visit.id.value) else [],
+        horizon: horizon_of(visit, today),
+        is_breached: breached.has(visit.id.value),
+      },
+    ),
+  )
 }
 
 fn Accrual.category(self, id: Int) -> read Category {
@@ -124,6 +144,12 @@ fn Accrual.line(self, category_id: Int, books: Stock) -> Line {
     may_release: books.may_release(if @is_breached { earned } else { planned }),
     overdrawn: max(books.released - planned, 0),
   }
+}
+
+// Tells whether any line of a statement would be overdrawn. It skips the slow sum for a category
+// that has nothing released.
+pub fn Accrual.is_overdrawn(self, books: Map<Int, Stock>) -> Bool {
+  books.any((category_id, held) => held.released > 0 and held.released > @planned(category_id))
 }
 
 data Statement is Json { days: format.Flat<Horizon>, breached: Bool, lines: List<Line> }

@@ -158,6 +158,22 @@ pub fn people(caller: Party, edit tx: Tx, visit: Visit) -> List<Presence> {
   )
 }
 
+data Aboard is Row { visit_id: Int, person: Presence }
+
+// Returns the people of several visits, by visit. One that has no stays is left out.
+pub fn people_of_all(caller: Party, edit tx: Tx, visit_ids: [Int]) -> Map<Int, List<Presence>> {
+  var by_visit = Map<Int, List<Presence>>()
+  rows = tx.all<Aboard>("""
+    select visit_id, capacity, first_day, last_day from {access.stays(caller)}
+    where visit_id = any({visit_ids})
+    """)
+  for found in rows {
+    by_visit.get_or_insert(found.visit_id, []).push(found.person)
+  }
+
+  by_visit
+}
+
 pub fn find(caller: Party, edit tx: Tx, id: Int) -> Stay {
   error.found(tx.find<Stay>(access.stays(caller), id))
 }
