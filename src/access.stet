@@ -5,6 +5,7 @@ import error
 import json { Json }
 import keys
 import sql { Row }
+import time { Date }
 import server/auth
 import server/http { SignedIn, Staff }
 import server/row_ids
@@ -166,6 +167,11 @@ pub data YachtInPort is Json, Row { id: Int, yacht: Text, country: Text }
 // What anyone on the quay can see, so that a delivery or a transfer can name its visit.
 pub fn yachts_in_port() -> sql.Rows<YachtInPort> {
   "select id, yacht, country from {Visits.rows()} where not is_cleared"
+}
+
+// A captain gets only their own, since trying each day would show when any other means to leave.
+pub fn yachts_due(caller: Party, day: Date) -> sql.Rows<YachtInPort> {
+  "select id, yacht, country from {visits(caller)} where not is_cleared and departs_on <= {day}"
 }
 
 pub type Stays {}

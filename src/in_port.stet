@@ -1,5 +1,6 @@
 // The list of yachts in port. Any account can read it, so what it says of a yacht beyond its name
 // comes from `access.visits`, which has only those that the caller may see.
+import error
 import format
 import json { Json }
 import time { Date }
@@ -8,7 +9,7 @@ import server/http
 import server/owned
 import server/verbs { Verbs }
 import ./access { Party, User, YachtInPort }
-import ./calendar
+import ./calendar { Day }
 import ./ledger
 import ./statements { Accrual }
 import ./stock { Stock }
@@ -51,8 +52,23 @@ fn standings(caller: Party, edit tx: Tx, ids: [Int]) -> Map<Int, Standing> {
 
 data Listed is Json { yacht: format.Flat<YachtInPort>, standing: format.Flat<Standing> }
 
-fn list_in_port(user: User, edit tx: Tx, paging: owned.Wanted<100>) -> Page<Listed> {
-  page = tx.page<YachtInPort>(access.yachts_in_port(), "id", paging.page())
+data Filter { due_by: Day? }
+Filter is http.Query { null_is_none = false }
+
+fn list_in_port(
+  user: User,
+  edit tx: Tx,
+  filter: Filter,
+  paging: owned.Wanted<100>,
+) -> Page<Listed> {
+  yachts = if filter.due_by is some(day) {
+    // An empty list would tell a supplier that no yacht is due.
+    access.yachts_due(user.as_party() else fail error.forbidden(), day)
+  } else {
+    access.yachts_in_port()
+  }
+
+  page = tx.page<YachtInPort>(yachts, "id", paging.page())
   known = if user.as_party() is some(caller) {
     standings(caller, edit tx, page.items.map(yacht => yacht.id))
   } else {

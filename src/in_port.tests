@@ -1,8 +1,9 @@
+import json
 import keys { KeyChecks }
-import server/scenarios
+import server/scenarios { TestClient, day }
 import ./harbour {
-  admin, arrive, arrive_stocked, at_locker, end_stay, enrol, line, officer, rule_on, skip, wine,
-  with_categories,
+  admin, arrive, arrive_stocked, at_locker, count, end_stay, enrol, line, officer, rule_on, skip,
+  wine, with_categories,
 }
 import ./packs { Packs }
 
@@ -103,6 +104,90 @@ test "a captain sees the standing of their own yacht only, and a supplier of non
     for client in [copy tern.captain, enrol("sam", "supplier").client] {
       expect client.get("/in-port").json_at("items")
         == `[{"id":1,"yacht":"Tern","country":"CYM"},{"id":2,"yacht":"Skua","country":"CYM"}]`
+    }
+  })
+}
+
+// ## Which are due
+
+// Follows a list to its end, and returns the yachts' names on each page.
+fn pages(client: TestClient, query: Str) -> List<List<Text>> {
+  var found = List<List<Text>>(), after = ""
+  loop {
+    page = json.parse(client.get("/in-port?{query}&after={after}").body)
+    found.push(page.at("items").items().map(item => item.at("yacht").text()))
+    after = page.at("next").opt_text() else return found
+  }
+}
+
+fn due_by(on: Str) -> List<Text> { pages(officer(), "due_by={on}").flat_map(page => page) }
+
+test "due_by lists the yachts that plan to leave on or before a day, in order of id" {
+  with_categories(() => {
+    _ = (arrive("Auk", "2027-03-04"), arrive("Skua", "2027-03-01"), arrive("Tern", "2027-03-02"))
+    expect due_by("2027-02-28") == [] and due_by("2000-01-01") == []
+    expect due_by("2027-03-01") == ["Skua"]
+    expect officer().get("/in-port?due_by=2027-03-01").json_at("items.0.overdue") == "false"
+    expect due_by("2027-03-02") == ["Skua", "Tern"]
+    expect due_by("2027-03-04") == ["Auk", "Skua", "Tern"]
+    expect due_by("9999-12-31") == ["Auk", "Skua", "Tern"]
+    expect pages(officer(), "due_by=2027-03-02&limit=1") == [["Skua"], ["Tern"]]
+  })
+}
+
+test "a yacht that overstays is due until its departure is put off, and is listed until it's cleared" {
+  with_categories(() => {
+    tern = arrive_stocked("Tern")
+    _ = tern.depart_on("2027-03-01")
+    expect tern.unseal([line(wine, 500)]).status() == 201
+    skip(day)
+    expect ["departs_on", "overdue", "overdrawn"].map(field => first(field))
+      == [`"2027-03-01"`, "true", "false"]
+    expect due_by("2027-03-01") == ["Tern"]
+
+    // It goes on earning, so it isn't overdrawn by taking today's allowance too.
+    expect tern.unseal([line(wine, 500)]).status() == 201 and first("overdrawn") == "false"
+
+    _ = tern.replan(officer(), "2027-03-05")
+    expect first("overdue") == "false" and due_by("2027-03-04") == []
+
+    expect tern.clear(count([line(wine, 8_000)])).status() == 201
+    expect pages(officer(), "") == [[]] and due_by("2027-03-05") == []
+  })
+}
+
+test "due_by has to be a date from 2000 to 9999" {
+  with_categories(() => {
+    for wrong in [
+      "tomorrow", "2027-02-30", "1999-12-31", "10000-01-01", "2027-03-05T00:00:00Z", "",
+    ] {
+      expect officer().get("/in-port?due_by={wrong}").status() == 400
+    }
+  })
+}
+
+test "clearing a yacht between two pages neither hides nor repeats another" {
+  with_categories(() => {
+    (auk, _, _) = (arrive("Auk"), arrive("Skua"), arrive("Tern"))
+    path = "/in-port?due_by=2027-03-10&limit=2"
+    next = officer().get(path).text_at("next")
+    expect auk.clear(count([])).status() == 201
+
+    rest = officer().get("{path}&after={next}")
+    expect rest.int_at("items.size") == 1 and rest.text_at("items.0.yacht") == "Tern"
+  })
+}
+
+test "due_by gives a captain only their own yachts, and is refused to a supplier" {
+  with_categories(() => {
+    (_, tern, _) = (arrive("Auk"), arrive("Tern"), arrive("Skua"))
+    expect pages(tern.captain, "due_by=2027-03-10&limit=1") == [["Tern"]]
+    expect pages(tern.captain, "due_by=2027-03-09") == [[]]
+
+    sam = enrol("sam", "supplier").client
+    expect sam.get("/in-port?due_by=2027-03-10").status() == 403
+    for client in [copy tern.captain, sam] {
+      expect pages(client, "limit=2") == [["Auk", "Tern"], ["Skua"]]
     }
   })
 }

@@ -74,6 +74,7 @@ test "others can't tell who or what a yacht has aboard, or when it means to leav
     level_ids()
     quay.probe()
     worlds.also_get(["/entries?limit=1", "/entries?status=pending", "/entries?visit_id=1"])
+    worlds.also_get(["/in-port?due_by=2027-03-10", "/in-port?due_by=2027-03-10&limit=1"])
   })
 }
 

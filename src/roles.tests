@@ -58,6 +58,7 @@ test "each route works for just the roles that README.md lists" {
       (admins, "PUT /categories/{wine}/rates/2027-04-01", terms),
       (anyone, "GET /categories", ""),
       (anyone, "GET /in-port", ""),
+      (captains, "GET /in-port?due_by=2027-03-10", ""),
       (anyone, "GET /entries", ""),
       (officers, "POST /visits", harbour.arrival("Gull", spare.id, "2027-03-10").finish()),
       (captains, "GET /visits", ""),
