@@ -600,6 +600,26 @@ fn Model.check_statement(self, berth: Berth) {
   }
 }
 
+// An officer's list of the yachts in port, or of those that are due by a day.
+fn Model.check_list(self, due_by: Int?) {
+  listed = officer().get("/in-port" + (due_by.map(on => "?due_by={date(on)}") else ""))
+  due = @berths
+    .filter(berth => due_by.map(on => berth.departs <= on) else true)
+    .sorted_by(berth => berth.yacht.id)
+  expect listed.int_at("items.size") == due.size
+  for at, berth in due {
+    id = berth.yacht.id
+    expect listed.int_at("items.{at}.id") == id
+    expect listed.text_at("items.{at}.departs_on") == date(berth.departs)
+    expect ["overdue", "breached", "overdrawn"].map(field => listed.json_at("items.{at}.{field}"))
+      == [
+        "{berth.departs < @today}",
+        "{@is_breached(id)}",
+        "{kinds.any(kind => @released(id, kind) > @allowance(berth, kind))}",
+      ]
+  }
+}
+
 fn compare_with_model(actions: [Action]) {
   harbour.with_server(() => {
     for kind, (name, base_unit) in [("wine", "ml"), ("eggs", "piece")] {
@@ -612,6 +632,7 @@ fn compare_with_model(actions: [Action]) {
     for action in actions {
       model.step(action, supplier)
       for berth in model.berths { model.check_statement(berth) }
+      model.check_list(if action.door < 6 { none } else { model.today - 3 + action.finding })
     }
 
     for (yacht, report) in model.reports {

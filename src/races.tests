@@ -332,3 +332,30 @@ test "a change during a clearance is either assessed or refused" {
     if saved.status() == 200 { expect not stays.contains(`"last_day":null`) }
   })
 }
+
+// ## The list of yachts in port
+
+test "the list shows all of a change or none of it" {
+  set_time_limit(5m)
+  (is_clearance, order) = (each(true, false), each(Order.all))
+  with_port(port => {
+    tern = port.tern
+    _ = tern.unseal([line(wine, 5_000)])
+    _ = tern.depart_on("2027-03-04")
+
+    // Each of these changes more than one of the tables that the list reads.
+    earlier = officer().get("/in-port").body
+    replies = order.send(
+      () => officer().get("/in-port"),
+      () => if is_clearance {
+        tern.clear(count([line(wine, 4_000)]))
+      } else {
+        tern.seal(at_locker("aft", new_seal: "A-1").put("breach", true), [line(wine, 3_000)])
+      },
+    )
+
+    later = officer().get("/in-port").body
+    expect replies[1].status() == 201 and later != earlier
+    expect order.endings(earlier, later).has(replies[0].body)
+  })
+}
