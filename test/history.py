@@ -84,6 +84,7 @@ def one_visit():
         send("POST", path + "/clearance/preview", count)
         for page in [path, path + "/stays", path + "/statement", stay + "/allowance", "/visits?limit=5"]:
             send("GET", page)
+        send("GET", "/in-port?limit=5&due_by=9999-12-31")
 
     call("POST", path + "/sealings", {"locker": "aft", "new_seal": "PAST-9"}, (409,), officer)
     sealing = {"locker": "aft", "new_seal": next(names), "breach": True, **goods}
