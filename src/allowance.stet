@@ -1,7 +1,10 @@
 // What people earn under the office's tables.
+part roster
+
 import json { Json }
 import sql { Row }
 import time { Date }
+import ./marks { Marks }
 
 pub type Money = Decimal(2)
 

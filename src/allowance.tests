@@ -20,11 +20,21 @@ test "each day is earned at the rate that's in force on it" {
     (Presence { ..crew("2028-02-26"), capacity: :child }, "2028-03-03", 0),
   ] {
     expect earned_by(person, rates, date(through)) == expected
+    expect Roster([person]).earned(rates, date(through)) == expected
   }
 }
 
 test "the largest crew can stay until the end of the calendar" {
   people = List.filled(2_000, crew("2000-01-01"))
-  expect earned_by_all(people, [rate("2000-01-01", 1_000_000)], date("9999-12-31"))
-    == 2_000 * 2_921_940 * 1_000_000
+  (rates, through) = ([rate("2000-01-01", 1_000_000)], date("9999-12-31"))
+  expect earned_by_all(people, rates, through) == 2_000 * 2_921_940 * 1_000_000
+  expect Roster(people).earned(rates, through) == 2_000 * 2_921_940 * 1_000_000
+}
+
+test "a roster earns what its people do one by one" (
+  people: List<Presence>,
+  rates: List<Rate>,
+  through: Date,
+) {
+  expect Roster(people).earned(rates, through) == earned_by_all(people, rates, through)
 }

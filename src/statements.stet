@@ -6,7 +6,7 @@ import server/db { Tx }
 import server/http
 import server/verbs { Verbs }
 import ./access { Party }
-import ./allowance { Presence }
+import ./allowance { Roster }
 import ./calendar
 import ./categories { Category }
 import ./ledger
@@ -48,7 +48,7 @@ fn horizon_of(visit: Visit, today: Date) -> Horizon {
 // All that decides a visit's allowances, and how much of them it may draw.
 pub type Accrual {
   known: Frozen<Map<Int, Category>>,
-  people: List<Presence>,
+  roster: Roster,
   horizon: Horizon,
   pub readonly is_breached: Bool,
 }
@@ -56,7 +56,7 @@ pub type Accrual {
 pub fn accrual(caller: Party, edit tx: Tx, visit: Visit, today: Date) -> Accrual {
   Accrual {
     known: Frozen.of(categories.load(edit tx)),
-    people: stays.people(caller, edit tx, visit),
+    roster: Roster(stays.people(caller, edit tx, visit)),
     horizon: horizon_of(visit, today),
     is_breached: lockers.is_breached(caller.user, edit tx, visit.id.value),
   }
@@ -74,7 +74,7 @@ pub fn accruals(caller: Party, edit tx: Tx, wanted: [Visit], today: Date) -> Map
       visit.id.value,
       Accrual {
         known,
-        people: people.get(visit.id.value) else [],
+        roster: Roster(people.get(visit.id.value) else []),
         horizon: horizon_of(visit, today),
         is_breached: breached.has(visit.id.value),
       },
@@ -90,14 +90,14 @@ fn Accrual.category(self, id: Int) -> read Category {
 fn Accrual.earned(self, category_id: Int) -> Int {
   claim result == @day_by_day(category_id, @horizon.earned_through)
 
-  allowance.earned_by_all(@people, @category(category_id).rates, @horizon.earned_through)
+  @roster.earned(@category(category_id).rates, @horizon.earned_through)
 }
 
 // What they will have earned when it leaves, if nothing changes.
 fn Accrual.planned(self, category_id: Int) -> Int {
   claim result == @day_by_day(category_id, @horizon.allowance_through)
 
-  allowance.earned_by_all(@people, @category(category_id).rates, @horizon.allowance_through)
+  @roster.earned(@category(category_id).rates, @horizon.allowance_through)
 }
 
 // The most that an unsealing may leave released. A breach ends the yacht's credit.
@@ -110,7 +110,7 @@ pub fn Accrual.may_draw(self, category_id: Int) -> Int {
 
 spec fn Accrual.day_by_day(self, category_id: Int, through: Date) -> Int {
   category = @known.get(category_id) else return 0
-  @people.sum(person => allowance.earned_day_by_day(person, category.rates, through))
+  @roster.people.sum(person => allowance.earned_day_by_day(person, category.rates, through))
 }
 
 data Line is Json {
