@@ -28,6 +28,9 @@ data Standing is Json {
 }
 
 fn standing_of(visit: Visit, today: Date, accrued: Accrual, books: Map<Int, Stock>) -> Standing {
+  claim result.departs_on == visit.departs_on and result.overdue == (today > visit.departs_on)
+  claim result.breached == accrued.is_breached and result.overdrawn == accrued.is_overdrawn(books)
+
   Standing {
     departs_on: visit.departs_on,
     overdue: visit.departs_on < today,
@@ -38,6 +41,13 @@ fn standing_of(visit: Visit, today: Date, accrued: Accrual, books: Map<Int, Stoc
 
 // Returns the standing of each of those visits that the caller may see, by its id.
 fn standings(caller: Party, edit tx: Tx, ids: [Int]) -> Map<Int, Standing> {
+  // Nothing is said of a visit that wasn't found among the caller's.
+  claim if succeeds {
+    any visits.find_all(asker, _, _) returned found {
+      asker == caller and every id, _ in result { found.any(visit => visit.id.value == id) }
+    }
+  }
+
   seen = visits.find_all(caller, edit tx, ids)
   if seen.is_empty() { return Map() }
 
@@ -61,6 +71,9 @@ fn list_in_port(
   filter: Filter,
   paging: owned.Wanted<100>,
 ) -> Page<Listed> {
+  // No yacht's plan or standing is read for a supplier.
+  claim if user.role is :supplier { standings never called and access.yachts_due never called }
+
   yachts = if filter.due_by is some(day) {
     // An empty list would tell a supplier that no yacht is due.
     access.yachts_due(user.as_party() else fail error.forbidden(), day)

@@ -16,8 +16,8 @@ import ./stock { Stock }
 import ./units { BaseUnit }
 import ./visits { Visit }
 
-// For a route that adds up a whole visit's allowances, which goes through every rate of every
-// category for each stay. At the largest size, that takes longer than the default 250 ms.
+// For a route that adds up a whole visit's allowances, which goes through every stay, and every
+// rate of every category. At the largest size, that can take longer than the default 250 ms.
 pub fn whole_visit_limits() -> http.Options { http.Options { cpu: 10s } }
 
 pub fn add_routes(edit router: http.Router<Text>) {
@@ -132,7 +132,7 @@ fn Accrual.line(self, category_id: Int, books: Stock) -> Line {
   claim result.allowance == @planned(category_id)
   claim result.overdrawn == max(books.released - result.allowance, 0)
 
-  // These are slow for a large visit, so `may_draw` isn't left to work one out again.
+  // Each goes through all of the rates, so `may_draw` isn't left to work one out again.
   (earned, planned) = (@earned(category_id), @planned(category_id))
   Line {
     category_id,
@@ -146,10 +146,23 @@ fn Accrual.line(self, category_id: Int, books: Stock) -> Line {
   }
 }
 
-// Tells whether any line of a statement would be overdrawn. It skips the slow sum for a category
-// that has nothing released.
 pub fn Accrual.is_overdrawn(self, books: Map<Int, Stock>) -> Bool {
-  books.any((category_id, held) => held.released > 0 and held.released > @planned(category_id))
+  // It's true just when a line of the statement is overdrawn.
+  claim result or every category_id, held in books {
+    if @line(category_id, held) returns shown { shown.overdrawn == 0 }
+  }
+
+  claim not result or any category_id, held in books {
+    if @line(category_id, held) returns shown { shown.overdrawn > 0 }
+  }
+
+  // A yacht that has drawn more of anything than it will earn is never passed over, and no other
+  // is sent a call for it.
+  claim result == any category_id, held in books {
+    held.released > @day_by_day(category_id, @horizon.allowance_through)
+  }
+
+  books.any((category_id, held) => held.released > @planned(category_id))
 }
 
 data Statement is Json { days: format.Flat<Horizon>, breached: Bool, lines: List<Line> }
