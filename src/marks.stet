@@ -22,8 +22,6 @@ pub fn Marks.days_until(self, day: Int) -> Int {
 
   passed = @days.partition_point(mark => mark < day)
   proof all_have_passed(@days[..passed], day)
-  prove @days[passed..].sum(mark => max(day - mark, 0)) == 0
-  proof sum_join(@days[..passed], @days[passed..], mark => max(day - mark, 0))
   passed * day - @running_totals[passed]
 }
 

@@ -51,7 +51,6 @@ pub fn Roster.earned(self, rates: [Rate], through: Date) -> Int {
   for at, rate in reverse rates {
     invariant total + all_days(@people, rates[..at], end)
       == all_days(@people, rates, through.day_number() + 1)
-    invariant total >= 0
 
     proof split_all_at_last_rate(@people, rates[..at + 1], end)
 
