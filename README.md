@@ -41,6 +41,9 @@ as $ADMIN_TOKEN /visits/1/sealings '{"locker": "aft", "new_seal": "S-76"}'
 as $ADMIN_TOKEN /visits/1/unsealings '{"locker": "aft", "found_seal": "S-76", "new_seal": "S-77",
   "goods": [{"category_id": 1, "count": 4, "size": 75, "unit": "cl"}]}'
 
+# An officer plans the day's round, from the yachts that are due to leave by tomorrow. Hers isn't.
+as $ADMIN_TOKEN "/in-port?due_by=$(date -d tomorrow +%F)"
+
 # She leaves the same day, so the officer puts 2 back. She has earned 500 ml of the other 1,500,
 # and owes 4.00.
 as $ADMIN_TOKEN /visits/1/sealings '{"locker": "aft", "found_seal": "S-77", "new_seal": "S-78",
@@ -72,7 +75,9 @@ A field with `?` is optional, and a day that's left out is today, except for a `
 | `GET /accounts` | officer | |
 | `POST /categories` | admin | `name`, `base_unit` (ml, g or piece), `terms` |
 | `PUT /categories/:id/rates/:starts_on` | admin | The terms from that day on |
-| `GET /categories`, `GET /in-port` | any account | The office's tables, and the yachts in port |
+| `GET /categories` | any account | The office's tables |
+| `GET /in-port` | any account | The yachts in port, by id |
+| `GET /in-port?due_by=` | captain | Those that plan to leave on or before that day. A captain gets only their own |
 | `POST /visits` | officer | `yacht`, `registration`, `captain_id`, `arrived_on?`, `departs_on` |
 | `GET /visits`, `GET /visits/:id` | captain | |
 | `PUT /visits/:id/departure` | captain | `departs_on`. Only an officer may put it later |
@@ -106,6 +111,9 @@ A field with `?` is optional, and a day that's left out is today, except for a `
 - **A statement** has, for each category, what `should_remain` under seal, what's been `earned` up
   to today, the `allowance` up to the planned departure, and what an officer `may_release` now.
   What's `overdrawn` is `released` less `allowance`, and never below zero.
+- **A yacht in port** is listed with its `id`, `yacht` and `country`. An officer and its own captain
+  also get its planned `departs_on`, whether that has passed (`overdue`), whether it's `breached`, and
+  whether any line of its statement is `overdrawn`. For anyone else, those four are left out.
 - **A locker** should have the `new_seal` of its last accepted entry, or no seal if that has none.
   Leave `found_seal` out if none was found. Finding anything else gets `wrong_seal`, unless `breach`
   is true. A `new_seal` that any accepted entry has gets `seal_used`, whose `error` ends by naming
@@ -150,10 +158,16 @@ The numbers are those of the rules in NOTES.md.
 - All that was released beyond what was earned is charged, whatever is counted, so declaring too
   little saves nothing on it (4). A shortfall is measured from the books, so stores that were never
   declared can still hide one.
+- Given the same visit, people, rates, books and day, the list of yachts in port shows the planned
+  departure, `overdue` just when that's before the day, and `overdrawn` just when a line of the
+  statement is (12). That it reads the same records and breaches as a statement is only tested.
 - Splitting a stay puts each of its days in just one part, with the day of the move in the second,
   and the parts earn what the whole would have at the same rates and in the same capacity (1).
 
-**Proved,** of the routes for departures and stays:
+**Proved,** of the routes for departures, stays and the list of yachts in port:
+- The list never works out those four fields, or which yachts are due, for a supplier. It works the
+  fields out only for visits that it looked up as the caller (6). That the lookup and `due_by` find just a
+  captain's own is only tested.
 - The route that clears a yacht only succeeds if its `seals` passed that check, against the lockers
   that it read for that visit (10).
 - The route that changes a planned departure never saves a later one for a captain (8). That no
@@ -199,12 +213,14 @@ turn off the database's triggers.
   records. How long a reply takes isn't compared.
 - That valid requests are accepted, and that replies have the right figures. The whole server is
   compared with a plain day-by-day model, which has two categories, all three capacities, changing
-  rates, backdating, pending entries, seals, breaches and putting back.
+  rates, backdating, pending entries, seals, breaches, putting back and the list of yachts in port.
 - Races: an unsealing against each cut in the allowance, and a clearance against each kind of change
   to its stores or its people, and against the yacht's next visit. Also a captain against an officer,
   for the planned departure or for one person. Also two officers for one number or one seal, a
   release against a breach, putting back against a void, and a clearance against a change of seal.
   Each is tried in a dozen or two orders.
+- That `due_by` and the pages list each yacht that's due just once (13), and that a page shows all of
+  a sealing or a clearance that races it, or none (12).
 - That unsealings from before seals were checked count for lockers and used numbers.
 - That an officer's `already_aboard` names the right stay, and that a captain's names none (6).
 - The quota of amounts, for each kind of entry, and that a preview isn't dated before an unsealing.
@@ -213,5 +229,6 @@ turn off the database's triggers.
 
 The tests also send the server generated requests. One script runs the built program with the most
 categories, stays and lines, 124 rates a category, 100 lockers, one account's 20,000 amounts and
-another's 2,000 entries. Others fill a supplier's quota, have eight officers seal at once, and check
-that a visit's work doesn't read through 50,000 past ones. The scripts need `psql`.
+another's 2,000 entries. Others fill a supplier's quota, have eight officers seal at once, page through
+300 yachts, list 100 that each have the most stays and categories, and check that a visit's work
+doesn't read through 50,000 past ones. The scripts need `psql`.
