@@ -142,46 +142,49 @@ The numbers are those of the rules in NOTES.md.
 - Packs become base units with no rounding. A request's lines are each counted once, under their own
   category, and are refused only if one doesn't fit its category or a total is too large (3).
 - A yacht's books never show less than nothing under seal. A release is allowed just when it fits
-  both what's under seal and what's left of the allowance (2). For a yacht with a breach, what's been
-  earned takes the allowance's place, in a statement too. Finding its breaches is only tested.
+  both what's under seal and what's left of the allowance. After a breach, what's been earned takes
+  the allowance's place. A statement's `may_release` follows the same rule (2).
 - Stores can be put back just when that many are released, and that can be undone just when they're
   under seal. Neither changes the total of what's released and under seal (11).
-- A locker has the seal of the last entry that names it, and all of their breaches. Within the limit
-  of 100 lockers, one may be opened just when it's found as it should be, or a breach is reported.
-  A clearance's numbers pass just when none is missing and none is extra (10). Which spellings count
-  as the same is only tested.
+- A locker has the seal of the last accepted entry that names it, and lists each breach reported on
+  it. It passes the check for opening just when that seal is what's found, or a breach is reported,
+  within the limit of 100 lockers. A clearance's seals pass just when none is missing and none is
+  extra (10). Which spellings count as the same is only tested, and nothing requires that stores
+  are ever sealed.
 - A transfer takes from one yacht's books just what it adds to the other's, and changes neither's
   releases or losses (3).
-- Duty is on just what was released or is short at the count, beyond what was earned up to the day
-  of departure. An accepted loss isn't a shortfall. Duty is at the rate in force on that day,
-  rounded down by less than a cent, and is never negative (4).
-- All that was released beyond what was earned is charged, whatever is counted, so declaring too
-  little saves nothing on it (4). A shortfall is measured from the books, so stores that were never
-  declared can still hide one.
-- Given the same visit, people, rates, books and day, the list of yachts in port shows the planned
-  departure, `overdue` just when that's before the day, and `overdrawn` just when a line of the
-  statement is (12). That it reads the same records and breaches as a statement is only tested.
-- Splitting a stay puts each of its days in just one part, with the day of the move in the second,
-  and the parts earn what the whole would have at the same rates and in the same capacity (1).
+- A category's duty is on what was released, plus any shortfall at the count, less what was earned up
+  to the day of departure. An accepted loss isn't a shortfall. The duty is at that day's rate, is
+  rounded down by less than a cent, and is never negative (4). Adding up the categories is only tested.
+- All that was released beyond what was earned is charged, whatever is counted or declared (4). But a
+  shortfall is measured from the books, so stores that were never declared can hide one.
+- In the list of yachts in port, `departs_on` is the planned departure, and `overdue` is true just
+  when that's before today. `overdrawn` is true just when a statement from the same records would
+  have an overdrawn line (12).
+- When a person changes yachts, each day of their stay goes to just one of them, and the day of the
+  move goes to the new one. Up to any day, the two parts earn what the whole stay would have, if
+  their capacity is the same (1).
 
-**Proved,** of the routes for departures, stays and the list of yachts in port:
-- The list never works out those four fields, or which yachts are due, for a supplier. It works the
-  fields out only for visits that it looked up as the caller (6). That the lookup and `due_by` find just a
-  captain's own is only tested.
-- The route that clears a yacht only succeeds if its `seals` passed that check, against the lockers
-  that it read for that visit (10).
-- The route that changes a planned departure never saves a later one for a captain (8). That no
-  other route moves it is only tested.
-- A move splits the stay on the day that was asked for, leaves the first part on the old yacht, and
-  has the same passport join the new one for the second.
-- A captain can't end, extend or cancel a stay in a way that changes a day that has passed.
-- The check on a new stay refuses a captain who names such a day as its first, or a day that's after
-  both the planned departure and today. That the route makes this check, and that a first day that's
-  left out is today, are only tested.
+**Proved,** of particular routes:
+- The list of yachts in port never works out `departs_on`, `overdue`, `breached`, `overdrawn` or who's
+  due for a supplier. It works those fields out only for visits that it looked up as the caller (6).
+- A clearance succeeds only if its `seals` match the lockers that were read for that visit (10).
+- Changing a planned departure never saves a later one for a captain (8).
+- Moving a person splits their stay on the day that was asked for. The earlier days stay with the
+  old yacht, and the same passport joins the new one for the rest.
+- Ending, extending or cancelling a stay never lets a captain change a day before today.
+- The check on a new stay refuses a captain whose `first_day` is before today, or is after both today
+  and the planned departure. That the route makes this check, and that a `first_day` that's left out
+  is today, are only tested.
 
-The proofs stop at SQL, HTTP and the clock. They don't show that the right rows are read or written,
-that a category's rates are read in order of date, that the caller's role or the island's day is
-right, or that the other routes pass the calculations the right figures and send their answers.
+**The proofs don't show:**
+- That the right rows are read or written. That includes finding a yacht's breaches, reading rates in
+  order of date, finding just a captain's own visits, and giving the list of yachts in port the same
+  records as a statement.
+- That the caller's role or the island's day is right.
+- That a route gives the calculations the right figures, and sends back their answers. That goes for
+  a clearance's duty too.
+- That no other route gets round a route's rule, as by letting a captain move a departure or a person.
 
 **Checked by the database at each commit,** whichever route or program made the change:
 - Nobody has two stays on one day, and a passport is saved in only one spelling (1).
