@@ -62,3 +62,71 @@ All of it was on the built program and Postgres.
 - An overstay, by restarting in a time zone that's a day ahead, and a misspelt `TZ`, which is refused.
 - An upgrade from the build before seals, with shared and blank numbers and a cleared yacht.
 - README.md's example, which owes 4.00 as it says.
+
+## 2027-01-09, a second look, at 5ec44ee
+
+The code is as it was above, and that review's bug and questions still stand. This one found one
+more small bug, at a size that few ports would reach. It found no wrong duty, lost data or leak.
+
+### Bug
+
+**1. The largest yacht can't be cleared once the office's tables are long.** Above, it was only slow.
+
+Input: 200 categories, each with a new rate on each of the last 365 days. A yacht arrived 400 days
+ago, has 2,000 stays of 1 to 5 days, no two with the same days, and declares 9,000 ml of each category.
+An officer clears it, counting 8,999 ml of each. The past rates were added by SQL, since the route
+only takes later days. The rest went through the routes.
+
+Right answer: 201 with the report, in seconds. The yacht is within NOTES.md's limits, which put none
+on rates, and its preview gives that report in 2 s.
+
+The program's: 503 after 31 s, three times out of three, and the yacht stays in port. Each try held
+up another yacht's declaration for 27 s. Releasing 1 ml of each category gets the same 503.
+
+On a like yacht with 120 rates a category, both succeeded in about 13 s. With 1,500, the preview gets
+503 too. A yacht with 8 stays and 10 categories was cleared in under 2 s, even with 1,500.
+
+### For the owner to decide
+
+README.md or NOTES.md allows each of these. Each was tried, and could hurt someone.
+
+- **The records can change between the officer's check and the clearance,** which is final and gives
+  no warning. After a preview of 18.00, the captain added nine crew, and the same count was cleared
+  at nothing. After a preview of nothing, a supplier recorded 90 l, and the same count was cleared at
+  358.00. So the checks in "Before clearing a yacht" can't prevent either. Should a clearance be
+  refused if it differs from the preview that the officer saw?
+- **A slip in a category's first terms stands for today and all earlier days.** With a duty of 400
+  typed for 4.00, the correction for today got `day_has_begun`, though nothing had used the category.
+  A missing litre was then charged 400.00.
+- **An `arrived_on` that's left out by mistake can't be put right,** even by clearing the yacht and
+  opening its visit again. For a yacht that came three days ago, each way got `bad_dates`, so its
+  people lose those days' allowance.
+- **A transfer needs no locker to be opened.** All 9 l passed between two sealed yachts, and both kept
+  their seals. The sender was then cleared, owing nothing, and the transfer could no longer be voided.
+  If the stores never came, the receiver owes 34.00, unless an officer accepts them as a loss.
+- **Correcting an earlier unsealing frees a cut seal's number.** A locker went from T1 to T2 to T3,
+  and the unsealing that put on T2 was voided for a wrong amount. Another yacht was then sealed with
+  T2, though an accepted entry had found and cut it. Nor could the right amount be recorded under the
+  intact T3, which gets `seal_used`.
+- **`wine`, `Wine` and `wine ` can be three categories,** each with its own allowance, and none can
+  be renamed or removed.
+- **`/healthz` says `ok` while the database can't be reached,** and other requests get 503.
+
+### What was tried, and held
+
+All of it was on the built program and Postgres.
+- Two copies of the server on one database, with 979 of their connections to it cut at random, some
+  at a commit. 400 yachts went from arrival to clearance, retrying under an `Idempotency-Key`. Each
+  entry was saved once, and each duty was right. The failed tries got 503, but for one 500.
+- The island's midnight passing while two copies ran, with a new rate starting and ten clearances
+  sent across it. Each had one day's allowance and that same day's duty.
+- 1,900 more visits with 10 categories, from 8 and from 100 callers at once. None got a 5xx, though
+  with 100 the slowest reply took 17 s. A captain who flooded their own yacht from 16 connections
+  didn't keep an officer from reporting a breach or clearing it.
+- A dump and a restore, after which the visits, books, lockers, clearances and journal read the same,
+  and a used seal was still refused.
+- Numbers with exponents, extra decimals or over 64 bits, misspelt and repeated fields, a NUL, and half
+  of a surrogate pair. None was rounded or got a 5xx. A misspelt name in a query, such as `dueby`, is
+  ignored.
+- One list's `next` in another list, one account's key from another, a repeat after its stay had moved
+  yachts, and a token that was revoked on the other copy.
