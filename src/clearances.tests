@@ -302,3 +302,65 @@ test "a clearance's seals are checked last, and a broken one is reported first" 
     expect tern.clear(with_seals(["C-2", "c.2"])).json_at("duty") == "0.00"
   })
 }
+
+// ## The duty that the officer expects
+
+fn expecting(duty: Str, ml: Int) -> json.Writer {
+  amount = json.decode<json.RawJson>(duty) catch _ { panic("a duty is a number") }
+  count([line(wine, ml)]).put("expected_duty", amount)
+}
+
+test "crew who are added after the preview don't lower the duty unseen" {
+  with_categories(() => {
+    tern = arrive_stocked("Tern")
+    expect tern.preview(count([line(wine, 4_000)])).json_at("duty") == "18.00"
+    added = List.filled_by(9, n => tern.board(person("hand {n}")).int_at("id"))
+
+    expect refusal(tern.clear(expecting("18.00", 4_000))) == "409 duty_changed"
+    expect tern.captain.get(tern.path).json_at("is_cleared") == "false"
+    expect tern.captain.get("{tern.path}/stays").body.count(`"last_day":null`) == 10
+
+    for id in added { _ = officer().delete("/stays/{id}") }
+    cleared = tern.clear(expecting("18.00", 4_000))
+    expect cleared.status() == 201 and cleared.json_at("duty") == "18.00"
+  })
+}
+
+test "a delivery after the preview doesn't raise the duty unseen" {
+  with_categories(() => {
+    (tern, sam) = (arrive_stocked("Tern"), harbour.enrol("sam", "supplier").client)
+    expect tern.preview(count([line(wine, 9_000)])).json_at("duty") == "0.00"
+    _ = sam.post("{tern.path}/deliveries", harbour.goods([line(wine, 90_000)]).finish())
+
+    expect refusal(tern.clear(expecting("0", 9_000))) == "409 duty_changed"
+    cleared = tern.clear(count([line(wine, 9_000)]))
+    expect cleared.status() == 201 and cleared.json_at("duty") == "358.00"
+  })
+}
+
+test "an expected duty is whole cents, and only a clearance with nothing else wrong compares it" {
+  with_categories(() => {
+    tern = arrive_stocked("Tern")
+    _ = tern.seal(at_locker("aft", new_seal: "S-1"))
+    for bad in ["-1", "-0.01", "18.001"] {
+      body = expecting(bad, 4_000).put("seals", ["S-1"])
+      expect tern.clear(body).status() == 400 and tern.preview(body).status() == 400
+    }
+
+    too_low = expecting("17.99", 4_000)
+    expect tern.preview(too_low).json_at("duty") == "18.00"
+    expect refusal(tern.clear(too_low.put("departs_on", "2027-03-02"))) == "400 bad_dates"
+    pending = tern.report_loss([line(wine, 1)])
+    expect refusal(tern.clear(too_low)) == "409 pending_entries"
+    _ = rule_on(pending, "reject")
+    expect refusal(tern.clear(count([]).put("expected_duty", 1))) == "400 not_counted"
+    expect refusal(tern.clear(too_low)) == "409 wrong_seal"
+
+    for near in ["17.99", "18.01"] {
+      expect refusal(tern.clear(expecting(near, 4_000).put("seals", ["S-1"]))) == "409 duty_changed"
+    }
+
+    expect tern.clear(expecting("18", 4_000).put("seals", ["S-1"])).status() == 201
+    expect refusal(tern.clear(too_low)) == "409 cleared"
+  })
+}
