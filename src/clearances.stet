@@ -33,13 +33,28 @@ pub fn add_routes(edit router: http.Router<Text>) {
   })
 }
 
-data Count is Json { counted: Goods, departs_on: Day?, seals: List<Label> = [] }
+type Owed = Money where it >= 0
+
+data Count is Json {
+  counted: Goods,
+  departs_on: Day?,
+  seals: List<Label> = [],
+  expected_duty: Owed?,
+}
 
 data Assessed is Row { visit_id: Int, category_id: Int, assessment: Assessment }
 
 fn clear(officer: Officer, edit tx: Tx, id: Int, count: Count) -> Created<Report> {
   // A refusal rolls everything back, so no yacht is cleared past a wrong or missing seal.
   claim if succeeds { lockers.check_intact(_, _, id, count.seals) returned _ }
+
+  // Nor at any duty but the one that the officer expects, in its report or in what's saved.
+  claim if succeeds and count.expected_duty is some(expected) { result.value.duty == expected }
+  claim before save_assessments(_, _, saved) {
+    if count.expected_duty is some(expected) {
+      saved.sum(line => line.assessment.duty) == expected
+    }
+  }
 
   caller = officer.as_party()
   visit = visits.find_open(caller, edit tx, id)
@@ -55,10 +70,15 @@ fn clear(officer: Officer, edit tx: Tx, id: Int, count: Count) -> Created<Report
 
   assessed = assess(caller, edit tx, cleared, count.counted)
   lockers.check_intact(officer, edit tx, id, count.seals)
-  _ = tx.insert_all(access.editable_assessments(officer), assessed)
+  save_assessments(officer, edit tx, assessed)
   stays.end_all(officer, edit tx, id, cleared.departs_on)
   tx.save(access.visits(caller), visit, Visit { ..cleared, cleared_by: officer.user.id })
   Created(report(edit tx, cleared, assessed))
+}
+
+// The claim above says what's passed to this.
+fn save_assessments(officer: Officer, edit tx: Tx, assessed: [Assessed]) {
+  _ = tx.insert_all(access.editable_assessments(officer), assessed)
 }
 
 // Reports what a clearance would, on any day of departure and whatever the seals, and saves

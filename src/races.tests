@@ -333,6 +333,33 @@ test "a change during a clearance is either assessed or refused" {
   })
 }
 
+// An unsealing only turns what was missing into what's released.
+table after_the_preview(rival: Rival) -> Str {
+  :unseal                         => "201"
+  :report_loss or :receive_stores => "409 pending_entries"
+  :clear_again                    => "409 cleared"
+  else                            => "409 duty_changed"
+}
+
+test "whatever changes after a preview, a yacht is cleared at that duty or not at all" {
+  set_time_limit(5m)
+  (rival, order) = (each(Rival.all), each(Order.as_listed, Order.at_once))
+  with_port(port => {
+    (tern, counted) = (port.tern, count([line(wine, 5_000)]))
+    expect tern.preview(counted).json_at("duty") == "10.00"
+    replies = order.send(() => rival.send(port), () => tern.clear(counted.put("expected_duty", 10)))
+
+    came_first = replies[0].status() < 400
+    expect verdicts(replies[1..]) == if came_first { after_the_preview(rival) } else { "201" }
+    saved = tern.captain.get("{tern.path}/clearance")
+    if replies[1].status() == 201 {
+      expect saved.json_at("duty") == "10.00"
+    } else if rival is not :clear_again {
+      expect saved.status() == 404
+    }
+  })
+}
+
 // ## The list of yachts in port
 
 test "the list shows all of a change or none of it" {
