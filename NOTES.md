@@ -2,10 +2,7 @@
 
 ## Open questions
 
-- The ticket for the list of yachts in port doesn't say who sees its new fields, and any account can
-  read that list. Rule 6 keeps a yacht's plans, breaches and books from other captains and from
-  suppliers, so they get neither those fields nor a `due_by` that would reveal them. Should a
-  supplier be told when a yacht plans to leave? That would have to be added to what they can learn.
+None.
 
 ## Rules that must always hold
 
@@ -29,6 +26,7 @@
 12. What the list of yachts in port says of a yacht agrees with its visit and its statement at that
     moment.
 13. An officer who follows that list's pages sees each yacht that's due, just once.
+14. A yacht is never cleared at a duty other than the `expected_duty` that was given.
 
 ## Other rules
 
@@ -100,7 +98,10 @@ The list of yachts in port
 Departure
 - A clearance is refused while a loss or a transfer in either direction is pending, or if a category
   that should have stores isn't counted. After those, it's refused unless its `seals` are just the
-  ones that the lockers should have, even if the yacht has a breach.
+  ones that the lockers should have, even if the yacht has a breach. Last of all, it's refused if
+  the total duty isn't its `expected_duty`. Changes that leave that total alone aren't noticed.
+- An `expected_duty` that's negative or has a fraction of a cent gets 400, even in a preview. One
+  that's null is as good as left out.
 - It may be dated back as far as the arrival, but not before the island's day of the last accepted
   sealing or unsealing, and so may a preview. An inspection counts. A voided entry doesn't, and nor
   do other kinds, which may be recorded late.

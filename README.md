@@ -45,16 +45,19 @@ as $ADMIN_TOKEN /visits/1/unsealings '{"locker": "aft", "found_seal": "S-76", "n
 as $ADMIN_TOKEN "/in-port?due_by=$(date -d tomorrow +%F)"
 
 # She leaves the same day, so the officer puts 2 back. She has earned 500 ml of the other 1,500,
-# and owes 4.00.
+# and the preview shows that she owes 4.00. After the checks below, she's cleared at that duty.
 as $ADMIN_TOKEN /visits/1/sealings '{"locker": "aft", "found_seal": "S-77", "new_seal": "S-78",
   "goods": [{"category_id": 1, "count": 2, "size": 75, "unit": "cl"}]}'
-as $ADMIN_TOKEN /visits/1/clearance '{"seals": ["S-78"],
+as $ADMIN_TOKEN /visits/1/clearance/preview '{
+  "counted": [{"category_id": 1, "count": 10, "size": 750, "unit": "ml"}]}'
+as $ADMIN_TOKEN /visits/1/clearance '{"seals": ["S-78"], "expected_duty": 4.00,
   "counted": [{"category_id": 1, "count": 10, "size": 750, "unit": "ml"}]}'
 ```
 
 ## Before clearing a yacht
 
-A clearance is final, and the service takes a captain's and a supplier's word. So the officer checks:
+A clearance is final, and the service takes a captain's and a supplier's word, up to the last moment.
+So the officer first **previews** the clearance, and then checks:
 - **Who's aboard,** against the visit's stays and the passports. Each declared person earns an
   allowance, even one who's added on the last day.
 - **Any wrong delivery,** and voids it, or it's charged as missing.
@@ -62,6 +65,10 @@ A clearance is final, and the service takes a captain's and a supplier's word. S
   the clearance.
 - **Each locker's seal.** The officer first reports a broken, wrong or missing one, by an inspection
   with `breach` true. The clearance then takes the numbers that were found intact.
+
+Last, the officer **clears the yacht with the preview's `duty` as `expected_duty`.** If the total is
+now anything else, the clearance gets `duty_changed` and saves nothing. The officer then starts again
+from the preview, and does so too after correcting any record.
 
 ## Routes
 
@@ -98,8 +105,8 @@ A field with `?` is optional, and a day that's left out is today, except for a `
 | `POST /entries/:id/reject` | captain | Ends a pending entry |
 | `GET /visits/:id/lockers` | captain | `lockers`, each with its `locker`, `seal` and `breaches` (entry ids), even after clearance |
 | `GET /visits/:id/statement` | captain | The books, and what may be released, for a yacht in port |
-| `POST /visits/:id/clearance/preview` | captain | As for a clearance, but it ignores `seals` and saves nothing |
-| `POST /visits/:id/clearance` | officer | `counted` (goods), `seals?`, `departs_on?`. This is final |
+| `POST /visits/:id/clearance/preview` | captain | As for a clearance, but it compares neither `seals` nor `expected_duty`, and saves nothing |
+| `POST /visits/:id/clearance` | officer | `counted` (goods), `seals?`, `departs_on?`, `expected_duty?`. This is final |
 | `GET /visits/:id/clearance` | captain | The report that the clearance gave |
 
 - **Terms** give what a `crew` member, a `guest` and a `child` earn in a day, in base units, and the
@@ -169,6 +176,8 @@ The numbers are those of the rules in NOTES.md.
 - The list of yachts in port never works out `departs_on`, `overdue`, `breached`, `overdrawn` or who's
   due for a supplier. It works those fields out only for visits that it looked up as the caller (6).
 - A clearance succeeds only if its `seals` match the lockers that were read for that visit (10).
+- A clearance that's given an `expected_duty` reports just that duty, and the assessments that it
+  saves add up to it (14). That it's accepted when the duty does match is only tested.
 - Changing a planned departure never saves a later one for a captain (8).
 - Moving a person splits their stay on the day that was asked for. The earlier days stay with the
   old yacht, and the same passport joins the new one for the rest.

@@ -51,9 +51,7 @@ fn clear(officer: Officer, edit tx: Tx, id: Int, count: Count) -> Created<Report
   // Nor at any duty but the one that the officer expects, in its report or in what's saved.
   claim if succeeds and count.expected_duty is some(expected) { result.value.duty == expected }
   claim before save_assessments(_, _, saved) {
-    if count.expected_duty is some(expected) {
-      saved.sum(line => line.assessment.duty) == expected
-    }
+    if count.expected_duty is some(expected) { saved.sum(line => line.assessment.duty) == expected }
   }
 
   caller = officer.as_party()
@@ -70,10 +68,15 @@ fn clear(officer: Officer, edit tx: Tx, id: Int, count: Count) -> Created<Report
 
   assessed = assess(caller, edit tx, cleared, count.counted)
   lockers.check_intact(officer, edit tx, id, count.seals)
+  found = report(edit tx, cleared, assessed)
+  if count.expected_duty is some(expected) and found.duty != expected {
+    fail error.conflict("the duty isn't the one that was expected", code: "duty_changed")
+  }
+
   save_assessments(officer, edit tx, assessed)
   stays.end_all(officer, edit tx, id, cleared.departs_on)
   tx.save(access.visits(caller), visit, Visit { ..cleared, cleared_by: officer.user.id })
-  Created(report(edit tx, cleared, assessed))
+  Created(found)
 }
 
 // The claim above says what's passed to this.
@@ -81,8 +84,8 @@ fn save_assessments(officer: Officer, edit tx: Tx, assessed: [Assessed]) {
   _ = tx.insert_all(access.editable_assessments(officer), assessed)
 }
 
-// Reports what a clearance would, on any day of departure and whatever the seals, and saves
-// nothing.
+// Reports what a clearance would, on any day of departure and whatever the seals or the expected
+// duty, and saves nothing.
 fn preview(caller: Party, edit tx: Tx, id: Int, count: Count) -> Report {
   cleared = as_cleared(caller, edit tx, visits.find_open(caller, edit tx, id), count)
   assessed = assess(caller, edit tx, cleared, count.counted)
@@ -144,6 +147,8 @@ data Line is Json {
 data Report is Json { visit_id: Int, departs_on: Date, lines: List<Line>, duty: Money }
 
 fn report(edit tx: Tx, cleared: Visit, assessed: [Assessed]) -> Report {
+  claim if succeeds { result.duty == assessed.sum(line => line.assessment.duty) }
+
   (known, all_books) = (categories.load(edit tx), ledger.load(edit tx, cleared.id.value))
   Report {
     visit_id: cleared.id.value,

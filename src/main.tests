@@ -5,6 +5,7 @@ import keys { KeyChecks }
 import random
 import time
 import server/scenarios { Reply, day }
+import ./allowance { Money }
 import ./packs { Packs }
 import ./harbour { Yacht, admin, count, goods, line, officer, person, refusal, rule_on }
 
@@ -426,8 +427,8 @@ fn Model.replan(edit self, at: Int, action: Action) {
   }
 }
 
-// Checks a clearance's report, for a departure on that day.
-fn Model.check_report(self, report: Reply, yacht: Int, on: Int, counts: [Int]) {
+// Checks a clearance's report, for a departure on that day. Returns its duty in cents.
+fn Model.check_report(self, report: Reply, yacht: Int, on: Int, counts: [Int]) -> Int {
   var total = 0
   for kind, counted in counts {
     (sealed, earned) = (@sealed(yacht, kind), @earned(yacht, kind, on))
@@ -450,6 +451,7 @@ fn Model.check_report(self, report: Reply, yacht: Int, on: Int, counts: [Int]) {
   }
 
   expect cents_at(report, "duty") == total and report.text_at("departs_on") == date(on)
+  total
 }
 
 fn cents_at(report: Reply, field: Str) -> Int? { report.json_at(field).replace(".", "").to_int() }
@@ -469,7 +471,7 @@ fn Model.preview(self, berth: Berth, action: Action) {
   body = count(lines_of(counts)).put("departs_on", date(on)).finish()
   reply = berth.yacht.captain.post("{berth.yacht.path}/clearance/preview", body)
   expect reply.status() == if @could_leave(berth, on) { 200 } else { 400 }
-  if reply.status() == 200 { @check_report(reply, berth.yacht.id, on, counts) }
+  if reply.status() == 200 { _ = @check_report(reply, berth.yacht.id, on, counts) }
 }
 
 // If it's cleared, another yacht takes the berth.
@@ -497,8 +499,18 @@ fn Model.clear(edit self, at: Int, action: Action) {
     expect refusal(yacht.clear(body.put("seals", copy intact[1..]))) == "409 wrong_seal"
   }
 
-  report = yacht.clear(body.put("seals", intact))
-  @check_report(report, yacht.id, on, counts)
+  // Half of the officers expect the preview's duty, and first try a cent too many or too few.
+  var last_try = body.put("seals", intact)
+  if action.door < 6 {
+    cents = @check_report(yacht.preview(body), yacht.id, on, counts)
+    wrong = if cents > 0 and action.door < 3 { cents - 1 } else { cents + 1 }
+    expect refusal(yacht.clear(last_try.put("expected_duty", Money.units(wrong))))
+      == "409 duty_changed"
+    last_try = last_try.put("expected_duty", Money.units(cents))
+  }
+
+  report = yacht.clear(last_try)
+  _ = @check_report(report, yacht.id, on, counts)
   @reports.push((yacht, report.body))
 
   @squares.retain((key, square) => square.yacht != yacht.id or key.1 <= on)
