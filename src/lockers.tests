@@ -251,3 +251,75 @@ test "a sealing is checked as an unsealing is, and can report a breach" {
     expect tern.is_breached() and tern.figure("may_release") == 500
   })
 }
+
+// ## Pasted text
+
+test "a no-break space or a typeset hyphen doesn't make another seal or another locker" {
+  with_categories(() => {
+    (tern, glass) = (arrive_stocked("Tern"), [line(wine, 100)])
+    _ = tern.seal(at_locker("aft store", new_seal: "S-760"))
+    for between in ["\u{a0}", "\u{2010}", "\u{2011}", "\u{2013}", "\u{200b}"] {
+      expect refusal(tern.seal(at_locker("bar", new_seal: "S{between}760"))) == "409 seal_used"
+    }
+
+    expect refusal(tern.seal(at_locker("bar", new_seal: "S-760\n"))) == "409 seal_used"
+    expect tern.seal(at_locker("bar", new_seal: "S_760")).status() == 201
+
+    expect refusal(tern.open(at_locker("aft\u{a0}store"), glass)) == "409 wrong_seal"
+    expect tern.open(at_locker("aft\u{a0}store", found: "s\u{2212}760"), glass).status() == 201
+    expect tern.lockers() == ["aft store: none", "bar: S_760"]
+
+    for blank in ["\u{a0}", "\t"] {
+      expect tern.seal(at_locker(blank, new_seal: "S-761")).status() == 400
+      expect tern.seal(at_locker("fore", new_seal: blank)).status() == 400
+    }
+  })
+}
+
+// An earlier build took these for different names and numbers, and none of them for blank.
+const pasted_sealings: Sql = """
+  insert into visit (yacht, country, number, captain_id, arrived_on, departs_on)
+  select name, 'CYM', name, 1, '2027-02-01', '2027-03-10'
+  from unnest(array['TERN', 'SKUA', 'AUK']) name;
+  insert into entry (kind, status, visit_id, locker, new_seal, unsealed_on, note, recorded_by)
+  select 'sealing', 'accepted', visit_id, locker, new_seal, '2027-02-01', '', 1
+  from (values (1, 'aft', 'T\u{2011}770'), (2, 'aft', 'T\u{a0}770'),
+    (3, 'aft store', 'U-1'), (3, 'aft\u{a0}store', 'U-2'), (3, 'bar', '\u{200b}'),
+    (3, '\u{a0}', 'U-3')) made (visit_id, locker, new_seal)
+  """
+
+// The server runs the later migrations as it starts.
+fn with_pasted_sealings(scene: fn(Yacht, Yacht, Yacht)) {
+  steps = database.Migrations.steps[..68]
+  test_db.run(main.main, steps, inserts: [harbour.add_officer, pasted_sealings], () => {
+    [tern, skua, auk] = [1, 2, 3].map(id => Yacht {
+      id,
+      path: "/visits/{id}",
+      captain: harbour.admin(),
+    }) else panic("there are three")
+
+    scene(tern, skua, auk)
+  })
+}
+
+test "pasted numbers that were saved before are shown as written, and compared in the new way" {
+  with_pasted_sealings((tern, skua, auk) => {
+    expect tern.lockers() == ["aft: T\u{2011}770"] and skua.lockers() == ["aft: T\u{a0}770"]
+    expect auk.seal(at_locker("fore", new_seal: "T770")).body
+      == `{"error":"that seal's number has been used, on visit 1","code":"seal_used"}`
+    for yacht in [tern, skua] {
+      expect yacht.clear(count([]).put("seals", ["T-770"])).status() == 201
+    }
+  })
+}
+
+test "saved entries stand, even if they now share a locker or are blank" {
+  with_pasted_sealings((_, _, auk) => {
+    expect auk.lockers() == ["aft store: U-2", "bar: none", "\u{a0}: U-3"]
+    expect refusal(auk.open(at_locker("aft store", found: "U-1"))) == "409 wrong_seal"
+    expect auk.open(at_locker("aft store", "U-2", "U-4")).status() == 201
+    expect auk.open(at_locker("bar")).status() == 201
+    expect refusal(auk.clear(count([]).put("seals", ["U-4"]))) == "409 wrong_seal"
+    expect auk.clear(count([]).put("seals", ["U-3", "U-4"])).status() == 201
+  })
+}
