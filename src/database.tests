@@ -525,6 +525,23 @@ test "the records can't have a seal's number accepted twice" {
   })
 }
 
+test "the records ignore just the characters that don't matter in a name or a number" {
+  with_categories(() => {
+    _ = arrive("Tern")
+    for n, mark in harbour.ignored_chars() {
+      commit(inspect(1, "aft{mark}{n}", none, "A{mark}{n}"))
+      expect breaks("new_seal_is_unused", inspect(1, "bar", none, "{mark}a{n}{mark}"))
+      expect breaks("wrong_seal_is_a_breach", inspect(1, "{mark}aft{n}{mark}", none))
+      commit(inspect(1, "aft{n}", "a{n}{mark}{mark}"))
+    }
+
+    commit(inspect(1, "fore", none, "B1"))
+    for mark in harbour.near_misses() {
+      expect breaks("wrong_seal_is_a_breach", inspect(1, "fore", "B{mark}1"))
+    }
+  })
+}
+
 // The statements that put wine back on visit 1, and take `off_books` from what's released.
 fn put_back(ml: Int, off_books: Int, by: Int = 1, new_seal: Str? = "A-1") -> List<sql.Statement> {
   [

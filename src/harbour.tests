@@ -219,3 +219,37 @@ pub fn Yacht.clear(self, take counted: json.Writer) -> Reply {
 pub fn Yacht.preview(self, take counted: json.Writer) -> Reply {
   @captain.post("{@path}/clearance/preview", counted.finish())
 }
+
+// The characters that don't matter in a locker's name or a seal's number, as runs of code points.
+// The first ten are Unicode's white space.
+const ignored_runs: List<(u32, u32)> = [
+  (0x9, 0xd),
+  (0x20, 0x20),
+  (0x85, 0x85),
+  (0xa0, 0xa0),
+  (0x1680, 0x1680),
+  (0x2000, 0x200a),
+  (0x2028, 0x2029),
+  (0x202f, 0x202f),
+  (0x205f, 0x205f),
+  (0x3000, 0x3000),
+  (0x2d, 0x2e),
+  (0xad, 0xad),
+  (0x200b, 0x2015),
+  (0x2060, 0x2060),
+  (0x2212, 0x2212),
+  (0xfeff, 0xfeff),
+]
+
+fn text_of(code: u32) -> Text { "{Char.of(code) else panic("it isn't a surrogate")}" }
+
+pub fn ignored_chars() -> List<Text> {
+  ignored_runs.flat_map(((low, high)) => List.filled_by(high - low + 1, n => text_of(low + u32(n))))
+}
+
+// Those on either side of each run, and some other blanks, dashes and dots. All of them matter.
+pub fn near_misses() -> List<Text> {
+  others: List<Text> = ["_", "\\", "\u{b7}", "\u{180e}", "\u{2043}", "\u{2800}", "\u{ff0d}"]
+  beside = ignored_runs.flat_map(((low, high)) => [text_of(low - 1), text_of(high + 1)])
+  Set.of(others + beside).difference(Set.of(ignored_chars())).keys()
+}

@@ -323,3 +323,42 @@ test "saved entries stand, even if they now share a locker or are blank" {
     expect auk.clear(count([]).put("seals", ["U-3", "U-4"])).status() == 201
   })
 }
+
+test "each character that doesn't matter is ignored in every check" {
+  with_categories(() => {
+    for n, mark in harbour.ignored_chars() {
+      yacht = arrive("yacht {n}")
+      (locker, first, second) = ("{mark}aft{mark}", "a{mark}{mark}{n}", "b{n}{mark}")
+      for blank in [at_locker(mark), at_locker("aft", mark), at_locker("aft", none, mark)] {
+        expect yacht.open(blank).status() == 400
+      }
+
+      // What's saved is plain and what's sent is pasted, and then the other way round.
+      _ = yacht.seal(at_locker("aft", new_seal: "A{n}"))
+      expect refusal(yacht.seal(at_locker("bar", new_seal: first))) == "409 seal_used"
+      expect refusal(yacht.open(at_locker(locker))) == "409 wrong_seal"
+      expect yacht.open(at_locker(locker, first, second)).status() == 201
+
+      expect refusal(yacht.seal(at_locker("bar", new_seal: "B{n}"))) == "409 seal_used"
+      expect refusal(yacht.open(at_locker("aft"))) == "409 wrong_seal"
+      expect yacht.open(at_locker("aft", "B{n}", "c{mark}{n}")).status() == 201
+
+      expect yacht.lockers() == ["aft: c{mark}{n}"]
+      expect yacht.clear(count([]).put("seals", [mark])).status() == 400
+      expect yacht.clear(count([]).put("seals", ["C{n}", "{mark}c{n}"])).status() == 201
+    }
+  })
+}
+
+test "any other character makes another locker and another seal" {
+  with_categories(() => {
+    tern = arrive("Tern")
+    _ = tern.seal(at_locker("aft", new_seal: "A1"))
+    for mark in harbour.near_misses() {
+      expect refusal(tern.open(at_locker("aft", found: "A{mark}1"))) == "409 wrong_seal"
+      expect tern.seal(at_locker("aft{mark}", new_seal: "A{mark}1")).status() == 201
+    }
+
+    expect tern.lockers().size == harbour.near_misses().size + 1
+  })
+}

@@ -79,7 +79,12 @@ data Square { stay_id: Int, yacht: Int, capacity: Int }
 data Call { yacht: Int, day: Int, locker: Int, new_seal: Int?, is_breach: Bool, style: Int }
 
 fn written(prefix: Str, number: Int, style: Int) -> Text {
-  ["{prefix}{number}", "{prefix.upper_ascii()}-{number}", " {prefix}. {number}"][style % 3]
+  [
+    "{prefix}{number}",
+    "{prefix.upper_ascii()}-{number}",
+    " {prefix}. {number}",
+    "{prefix}\u{2011}\u{a0}{number}\n",
+  ][style % 4]
 }
 
 data Movement {
