@@ -27,6 +27,8 @@ None.
     moment.
 13. An officer who follows that list's pages sees each yacht that's due, just once.
 14. A yacht is never cleared at a duty other than the `expected_duty` that was given.
+15. Spellings that differ only in characters that don't matter are one seal or one locker, in every
+    check.
 
 ## Other rules
 
@@ -72,8 +74,8 @@ Stores
   either of its yachts has been cleared. Voiding a sealing needs no allowance, since duty settles that.
 
 Lockers and seals
-- Case (A to Z), spaces, dots and hyphens don't matter in a locker's name or a seal's number. One
-  with nothing else gets 400, even in a preview. Each is shown as it was written.
+- A name or a number that has only characters that don't matter (README.md lists them) gets 400, even
+  in a preview. Each is shown as it was written, and all of its characters count toward the 100.
 - A locker that no accepted entry names should have no seal, so finding one there is `wrong_seal`.
 - An entry with `breach` true is a breach even if it found the right seal.
 - Only a `new_seal` uses a number up. It stays used after the seal is cut or the yacht is cleared.
@@ -82,10 +84,13 @@ Lockers and seals
   after its locker has been opened again, and the voided entry stays in the journal.
 - A sealing or an unsealing is refused first for `over_quota`, then `wrong_seal`, then `seal_used`,
   and last with a 409 about its goods.
-- Unsealings from before seals were checked count for lockers and used numbers, even if they share a
-  number. None is a breach, and a blank seal in one is no seal.
+- Entries that an earlier build saved count for lockers and used numbers, and are compared as new ones
+  are, even if they share a number. A blank seal in one is no seal. An unsealing from before seals
+  were checked is never a breach.
+- Old lockers whose names are spelled alike are one locker, which should have only its last entry's
+  seal. The other seals' numbers stay used.
 - A request can't name an old locker whose name is blank, though a clearance needs its seal. The
-  officer voids that unsealing and records it again.
+  officer voids that entry and records it again.
 
 The list of yachts in port
 - An officer sees `departs_on`, `overdue`, `breached` and `overdrawn` for every yacht, and a captain

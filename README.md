@@ -6,7 +6,8 @@ may release, and assesses the duty at departure. SPEC.md has the brief, and NOTE
 
 ## Running it
 
-It needs Postgres 14 or later, with the btree_gist extension that comes with it.
+It needs Postgres 14 or later, with the btree_gist extension that comes with it, and a database whose
+encoding is UTF8.
 
     export ADMIN_TOKEN=$(openssl rand -hex 16)
     stet run        # serves http://127.0.0.1:8080, on a development database
@@ -125,6 +126,9 @@ A field with `?` is optional, and a day that's left out is today, except for a `
   Leave `found_seal` out if none was found. Finding anything else gets `wrong_seal`, unless `breach`
   is true. A `new_seal` that any accepted entry has gets `seal_used`, whose `error` ends by naming
   the visit, as in `on visit 3`.
+- **Lockers' names and seals' numbers** are compared without the case of A to Z, dots, hyphens, any
+  Unicode white space, U+00AD, U+200B to U+2015, U+2060, U+2212 and U+FEFF. Other look-alikes stay
+  different, such as `O` and `0`, a Latin and a Cyrillic `A`, or a full-width hyphen and a plain one.
 - **A breach** ends the yacht's credit. While its statement says `breached`, it may draw only what's
   been `earned`. Duty is worked out in the same way.
 - **A clearance** has the `gap`, which is `should_remain` less `counted`. What's `dutiable` is what
@@ -233,7 +237,9 @@ turn off the database's triggers.
   Each is tried in a dozen or two orders.
 - That `due_by` and the pages list each yacht that's due just once (13), and that a page shows all of
   a sealing or a clearance that races it, or none (12).
-- That unsealings from before seals were checked count for lockers and used numbers.
+- Which spellings are one seal or one locker (15). The server's spelling is tried on every character,
+  and each check, the database's too, on each that doesn't matter and on those beside them.
+- That entries that an earlier build saved count for lockers and used numbers.
 - That an officer's `already_aboard` names the right stay, and that a captain's names none (6).
 - The quota of amounts, for each kind of entry, and that a preview isn't dated before an unsealing.
 - The units' sizes, that the saved count is the officer's, that a rate is fixed once its day begins,

@@ -646,5 +646,56 @@ pub Migrations is db.Schema {
         """,
     ),
     db_rules.drop("stock_matches_journal"),
+
+    // These spell names and numbers as seals.spelling does. Saved entries aren't checked, so some
+    // may now share a locker or a number, or be blank. Under "C", [:space:] and upper only know
+    // ASCII.
+    db.step(
+      "index_entry_by_spelling",
+      """
+        create index concurrently if not exists entry_by_spelling
+          on entry (upper(regexp_replace(new_seal collate "C",
+            '[[:space:].\u{85}\u{a0}\u{ad}\u{1680}\u{2000}-\u{2015}\u{2028}\u{2029}\u{202f}\u{205f}\u{2060}\u{2212}\u{3000}\u{feff}-]',
+            '', 'g')))
+          where new_seal is not null
+        """,
+    ),
+    db_rules.on_insert(
+      "new_seal_is_unused_in_any_spelling",
+      "entry",
+      """
+        new.new_seal is null or 0 = (
+          select count(*) from entry other
+          where upper(regexp_replace(other.new_seal collate "C",
+                '[[:space:].\u{85}\u{a0}\u{ad}\u{1680}\u{2000}-\u{2015}\u{2028}\u{2029}\u{202f}\u{205f}\u{2060}\u{2212}\u{3000}\u{feff}-]',
+                '', 'g'))
+              = upper(regexp_replace(new.new_seal collate "C",
+                '[[:space:].\u{85}\u{a0}\u{ad}\u{1680}\u{2000}-\u{2015}\u{2028}\u{2029}\u{202f}\u{205f}\u{2060}\u{2212}\u{3000}\u{feff}-]',
+                '', 'g'))
+            and other.status = 'accepted' and other.id <> new.id)
+        """,
+    ),
+    db_rules.on_insert(
+      "seal_is_as_left_or_a_breach",
+      "entry",
+      """
+        new.locker is null or new.breach or (
+          select upper(regexp_replace(new.found_seal collate "C", marks.ignored, '', 'g'))
+            is not distinct from (
+              select nullif(upper(regexp_replace(earlier.new_seal collate "C", marks.ignored, '', 'g')), '')
+              from entry earlier
+              where earlier.visit_id = new.visit_id and earlier.id <> new.id
+                and earlier.status = 'accepted'
+                and upper(regexp_replace(earlier.locker collate "C", marks.ignored, '', 'g'))
+                  = upper(regexp_replace(new.locker collate "C", marks.ignored, '', 'g'))
+              order by earlier.id desc limit 1)
+          from (select
+            '[[:space:].\u{85}\u{a0}\u{ad}\u{1680}\u{2000}-\u{2015}\u{2028}\u{2029}\u{202f}\u{205f}\u{2060}\u{2212}\u{3000}\u{feff}-]'
+            as ignored) marks)
+        """,
+    ),
+    db_rules.drop("new_seal_is_unused"),
+    db_rules.drop("wrong_seal_is_a_breach"),
+    db.step("drop_entry_by_seal", "drop index concurrently if exists entry_by_seal"),
   ]
 }

@@ -495,7 +495,7 @@ test "the records can't have a locker opened past a wrong or missing seal, unles
     commit(inspect(1, "A.F.T", "a 1", "A-2"))
     commit(inspect(2, "aft", none, "A-3"))
     for (locker, found) in [("AFT", none), ("aft", some("A-1")), ("aft", "A-3"), ("bar", "A-2")] {
-      expect breaks("wrong_seal_is_a_breach", inspect(1, locker, found))
+      expect breaks("seal_is_as_left_or_a_breach", inspect(1, locker, found))
     }
 
     commit(inspect(1, "aft", none, breach: true))
@@ -516,7 +516,7 @@ test "the records can't have a locker opened past a wrong or missing seal, unles
 test "the records can't have a seal's number accepted twice" {
   with_categories(() => {
     _ = (arrive("Tern"), arrive("Skua"))
-    rule = "new_seal_is_unused"
+    rule = "new_seal_is_unused_in_any_spelling"
     commit(inspect(1, "aft", none, "A-1"))
     expect breaks(rule, inspect(2, "aft", none, "a. 1"))
     expect breaks(rule, inspect(1, "bar", none, "A-2") + inspect(2, "bar", none, "A-2"))
@@ -530,14 +530,17 @@ test "the records ignore just the characters that don't matter in a name or a nu
     _ = arrive("Tern")
     for n, mark in harbour.ignored_chars() {
       commit(inspect(1, "aft{mark}{n}", none, "A{mark}{n}"))
-      expect breaks("new_seal_is_unused", inspect(1, "bar", none, "{mark}a{n}{mark}"))
-      expect breaks("wrong_seal_is_a_breach", inspect(1, "{mark}aft{n}{mark}", none))
+      expect breaks(
+        "new_seal_is_unused_in_any_spelling",
+        inspect(1, "bar", none, "{mark}a{n}{mark}"),
+      )
+      expect breaks("seal_is_as_left_or_a_breach", inspect(1, "{mark}aft{n}{mark}", none))
       commit(inspect(1, "aft{n}", "a{n}{mark}{mark}"))
     }
 
     commit(inspect(1, "fore", none, "B1"))
     for mark in harbour.near_misses() {
-      expect breaks("wrong_seal_is_a_breach", inspect(1, "fore", "B{mark}1"))
+      expect breaks("seal_is_as_left_or_a_breach", inspect(1, "fore", "B{mark}1"))
     }
   })
 }

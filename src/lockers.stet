@@ -6,7 +6,6 @@ import server/http
 import server/row
 import server/verbs { Verbs }
 import ./access { Officer, Party, User }
-import ./papers
 import ./seals { Event, Label, Locker, Opening }
 import ./visits
 
@@ -36,14 +35,16 @@ pub fn check_opening(user: User, edit tx: Tx, visit_id: Int, opening: Opening) {
   if opening.new_seal is some(number) { check_unused(user, edit tx, number) }
 }
 
-// The expression is that of the index entry_by_seal. Old unsealings may share a number, and then
+// The expression is that of the index entry_by_spelling. Old entries may share a number, and then
 // the first is named.
 fn check_unused(user: User, edit tx: Tx, number: Label) {
   require user.is_officer()  // Nobody else sees every visit's entries.
 
   used_on = tx.all<Int>("""
     select visit_id from {access.entries(user)}
-    where upper(translate(new_seal, ' .-', '') collate "C") = {papers.spelling(number)}
+    where upper(regexp_replace(new_seal collate "C",
+        '[[:space:].\u{85}\u{a0}\u{ad}\u{1680}\u{2000}-\u{2015}\u{2028}\u{2029}\u{202f}\u{205f}\u{2060}\u{2212}\u{3000}\u{feff}-]',
+        '', 'g')) = {seals.spelling(number)}
       and status = 'accepted'
     order by id
     """)

@@ -24,9 +24,8 @@ pub fn Paper.canonical(self) -> Paper {
   Paper { country: @country.upper_ascii(), number: spelling(@number) }
 }
 
-// Case (A to Z), spaces, dots and hyphens don't matter. Lockers and seals are compared this way
-// too.
-pub fn spelling(text: Str) -> Text {
+// Case, spaces, dots and hyphens don't matter.
+fn spelling(text: Str) -> Text {
   text.replace(" ", "").replace(".", "").replace("-", "").upper_ascii()
 }
 

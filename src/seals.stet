@@ -1,12 +1,28 @@
 // Which seal each of a yacht's lockers should have.
 import json { Json }
 import sql { Row }
-import ./papers { spelling }
 
 // A locker's name or a seal's number. It's kept as it was written, and compared by its spelling.
 pub type Label = Text
   where it.char_count() <= 100 and not spelling(it).is_empty(),
     "must be up to 100 characters, and not just spaces, dots or hyphens"
+
+// Drops the characters that don't matter, and the case of A to Z. The database's rules and
+// `lockers.check_unused` do the same in SQL.
+pub fn spelling(label: Str) -> Text {
+  var kept = ""
+  for char in label.chars {
+    if not is_ignored(char) { kept.push_char(char.upper_ascii()) }
+  }
+
+  kept
+}
+
+// Besides spaces, dots and hyphens, pasted text can have typeset dashes and marks with no width.
+fn is_ignored(char: Char) -> Bool {
+  char.is_space()
+    or char is '.' | '-' | '\u{ad}' | '\u{200b}'..='\u{2015}' | '\u{2060}' | '\u{2212}' | '\u{feff}'
+}
 
 // An accepted entry that names a locker. An earlier build allowed a blank name or number.
 pub data Event is Row { id: Int, locker: Text, new_seal: Text?, breach: Bool }
