@@ -1,7 +1,10 @@
 import keys { KeyChecks }
 import server/scenarios { Reply, TestClient, anonymous }
 import ./allowance { Daily }
-import ./harbour { enrol, admin, refusal, skip, wine, with_server }
+import ./harbour {
+  admin, arrive_stocked, count, enrol, line, officer, refusal, skip, wine, with_server,
+}
+import ./packs { Packs }
 
 with scenarios
 with Keys, KeyChecks = harbour.test_keys()
@@ -49,5 +52,49 @@ test "a day's rate can't change once the day has begun on the island" {
     expect put_rate(admin(), "2027-03-02", 1).status() == 200
     skip(1h)
     expect refusal(put_rate(admin(), "2027-03-02", 2)) == "409 day_has_begun"
+  })
+}
+
+// ## Correcting the first terms
+
+fn correct(category_id: Int, first: Terms, client: TestClient = admin()) -> Reply {
+  client.put("/categories/{category_id}/rates/2000-01-01", json.encode(first))
+}
+
+fn add(name: Str, first: Terms) -> Int {
+  body = json.object().put("name", name).put("base_unit", "ml").put("terms", first)
+  admin().post("/categories", body.finish()).int_at("id")
+}
+
+test "a duty that was mistyped in the first terms can be corrected until a yacht is cleared" {
+  with_server(() => {
+    meant = Terms { ..terms(500), duty_per_1000: 4 }
+    _ = add("wine", Terms { ..meant, duty_per_1000: 400 })
+    later = put_rate(admin(), "2027-03-06", 7).json_at("rates.1")
+    (tern, counted) = (arrive_stocked("Tern"), count([line(wine, 8_000)]))
+    _ = tern.unseal([line(wine, 1_000)])
+    expect tern.preview(counted).json_at("duty") == "200.00"
+
+    expect refusal(correct(wine, Terms { ..meant, crew: 499 })) == "409 day_has_begun"
+    corrected = correct(wine, meant)
+    expect corrected.status() == 200 and corrected.int_at("rates.size") == 2
+    expect corrected.json_at("rates.1") == later
+    expect tern.preview(counted).json_at("duty") == "2.00"
+
+    expect tern.clear(counted).json_at("duty") == "2.00"
+    for again in [meant, Terms { ..meant, crew: 501 }, Terms { ..meant, duty_per_1000: 3 }] {
+      expect refusal(correct(wine, again)) == "409 day_has_begun"
+    }
+
+    beer = add("beer", terms(900))
+    _ = harbour.arrive("Skua").declare([Packs { category_id: beer, count: 5, unit: :l }])
+    expect correct(beer, terms(800), officer()).status() == 403
+    expect correct(beer, terms(800)).int_at("rates.0.terms.crew") == 800
+    for day in ["2027-03-01", "2000-01-02", "1999-12-31"] {
+      expect refusal(admin().put("/categories/{beer}/rates/{day}", json.encode(terms(800))))
+        == "409 day_has_begun"
+    }
+
+    expect correct(9, meant).status() == 404
   })
 }
