@@ -1,8 +1,9 @@
 import keys { KeyChecks }
 import server/scenarios { Reply, TestClient, anonymous }
-import ./allowance { Daily }
+import ./allowance { Daily, Money }
 import ./harbour {
-  admin, arrive_stocked, count, enrol, line, officer, refusal, skip, wine, with_server,
+  admin, arrive_stocked, cigars, count, enrol, line, officer, refusal, rule_on, skip, wine,
+  with_server,
 }
 import ./packs { Packs }
 
@@ -96,5 +97,90 @@ test "a duty that was mistyped in the first terms can be corrected until a yacht
     }
 
     expect correct(9, meant).status() == 404
+  })
+}
+
+// What has become of a yacht's wine.
+type History =
+  | declared
+  | previewed
+  | inspected
+  | released
+  | released_nothing
+  | released_cigars
+  | voided
+  | put_back
+  | lost
+  | cleared
+  | counted_undeclared
+  | cleared_without
+
+fn History.play(self) {
+  (tern, skua, glass) = (arrive_stocked("Tern"), harbour.arrive("Skua"), [line(wine, 100)])
+  _ = tern.declare([line(cigars, 1)])
+  last = match self {
+    :declared => tern.declare(glass)
+    :previewed => tern.preview(count(glass + [line(cigars, 1)]))
+    :inspected => tern.unseal([])
+    :released => tern.unseal(glass)
+    :released_nothing => tern.unseal([line(wine, 0)])
+    :released_cigars => tern.unseal([line(cigars, 1)])
+    :voided => rule_on(tern.unseal(glass).int_at("id"), "void")
+    :put_back => {
+      _ = tern.unseal(glass)
+      tern.seal(harbour.at_locker("aft", new_seal: "A-1"), glass)
+    }
+    :lost => rule_on(tern.report_loss(glass), "accept")
+    :cleared => tern.clear(count(glass + [line(cigars, 1)]))
+    :counted_undeclared => skua.clear(count(glass))
+    :cleared_without => skua.clear(count([line(cigars, 1)]))
+  }
+
+  expect last.status() < 300
+}
+
+table History.allows(self, is_lower: Bool) -> Bool {
+  :cleared or :counted_undeclared | _                => false
+  :released or :released_nothing or :put_back | true => false
+  _                               | _                => true
+}
+
+test "first terms can be corrected in any way that takes nothing from what's been relied on" {
+  history = each(History.all)
+  harbour.with_categories(() => {
+    history.play()
+    reports = [1, 2].map(id => officer().get("/visits/{id}/clearance").body)
+    var saved = Terms { crew: 500, guest: 750, child: 0, duty_per_1000: 4 }
+
+    // These are changes to the crew's, a guest's and a child's allowance, and to the duty.
+    for (crew, guest, child, duty) in [
+      (0, 0, 0, 0),
+      (1, 1, 9, 0),
+      (0, 0, 0, 1),
+      (0, 0, 0, -2),
+      (-1, 0, 0, 0),
+      (0, -1, 0, 0),
+      (0, 0, -1, 0),
+      (9, 9, -1, 0),
+    ] {
+      wanted = Terms {
+        crew: saved.crew + crew,
+        guest: saved.guest + guest,
+        child: max(saved.child + child, 0),
+        duty_per_1000: saved.duty_per_1000 + Money.units(duty),
+      }
+
+      reply = correct(wine, wanted)
+      if history.allows(crew < 0 or guest < 0 or child < 0) {
+        expect reply.status() == 200
+        saved = wanted
+      } else {
+        expect refusal(reply) == "409 day_has_begun"
+      }
+
+      expect officer().get("/categories").json_at("items.0.rates")
+        == json.encode([Rate { starts_on: calendar.earliest, terms: saved }])
+      expect [1, 2].map(id => officer().get("/visits/{id}/clearance").body) == reports
+    }
   })
 }

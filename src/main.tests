@@ -27,6 +27,7 @@ type Verb =
   | decide
   | void
   | revise
+  | correct
   | sleep
   | preview
   | clear
@@ -107,6 +108,7 @@ type Model {
   seals_made: Int = 0,
   reports: List<(Yacht, Text)> = [],          // What each yacht that has left was told.
   revisions: Map<(Int, Int), Terms> = Map(),  // By category and the day that they start.
+  first: List<Terms> = first_terms,
 }
 
 fn Model.terms(self, kind: Int, on: Int) -> Terms {
@@ -114,7 +116,23 @@ fn Model.terms(self, kind: Int, on: Int) -> Terms {
     if @revisions.get((kind, start)) is some(terms) { return terms }
   }
 
-  first_terms[kind]
+  @first[kind]
+}
+
+// Here every clearance has a line for both categories, and every unsealing names both.
+fn Model.correct(edit self, kind: Int, action: Action) {
+  changes = [action.n, action.m, action.who].map(n => n % 6 - 1)
+  daily = List.filled_by(3, at => max(@first[kind].daily[at] + changes[at], 0))
+  terms = Terms { daily, duty_per_1000: action.door * 50 }
+  reply = admin().put("/categories/{kind + 1}/rates/2000-01-01", terms.body().finish())
+
+  is_lower = [0, 1, 2].any(at => daily[at] < @first[kind].daily[at])
+  if not @reports.is_empty() or (is_lower and @movements.any(m => m.verb is :unseal)) {
+    expect refusal(reply) == "409 day_has_begun"
+  } else {
+    expect reply.status() == 200
+    @first[kind] = terms
+  }
 }
 
 fn Model.earned(self, yacht: Int, kind: Int, through: Int) -> Int {
@@ -591,6 +609,7 @@ fn Model.step(edit self, action: Action, supplier: scenarios.TestClient) {
       expect admin().put(path, terms.body().finish()).status() == 200
       @revisions[(kind, start)] = terms
     }
+    :correct => @correct(action.yacht % 2, action)
     :sleep => {
       harbour.skip(day)
       @today += 1
