@@ -29,6 +29,7 @@ None.
 14. A yacht is never cleared at a duty other than the `expected_duty` that was given.
 15. Spellings that differ only in characters that don't matter are one seal or one locker, in every
     check.
+16. No correction changes a cleared yacht's report.
 
 ## Other rules
 
@@ -59,6 +60,14 @@ People and days
 The office's tables
 - A category's first terms apply to all earlier days. New terms start tomorrow at the earliest, and
   can be replaced until their day begins.
+- A correction of the first terms applies to every day before the category's next rate, so it can
+  change what a yacht in port has earned, and its duty.
+- A clearance's line stops all corrections, even one that changes nothing, and even if the yacht only
+  counted stores that it never declared.
+- An accepted unsealing stops a lower allowance even if it released none of the category that it names,
+  or the stores were put back. A voided one doesn't.
+- One person's allowance is always worked out from the present tables. So on a cleared yacht, it can
+  change for a category that the clearance has no line for.
 
 Stores
 - Stores are counted by yacht and category, and not by locker.

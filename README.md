@@ -82,7 +82,7 @@ A field with `?` is optional, and a day that's left out is today, except for a `
 | `POST`, `DELETE /accounts/:id/token` | admin | Issues a bearer token in place of the last, or revokes it |
 | `GET /accounts` | officer | |
 | `POST /categories` | admin | `name`, `base_unit` (ml, g or piece), `terms` |
-| `PUT /categories/:id/rates/:starts_on` | admin | The terms from that day on |
+| `PUT /categories/:id/rates/:starts_on` | admin | The terms from that day on. That's a day after today, or `2000-01-01` to correct the first terms |
 | `GET /categories` | any account | The office's tables |
 | `GET /in-port` | any account | The yachts in port, by id |
 | `GET /in-port?due_by=` | captain | Those that plan to leave on or before that day. A captain gets only their own |
@@ -112,6 +112,9 @@ A field with `?` is optional, and a day that's left out is today, except for a `
 
 - **Terms** give what a `crew` member, a `guest` and a `child` earn in a day, in base units, and the
   `duty_per_1000` base units, which is a litre, a kilogram or a thousand pieces.
+- **A category's first terms** can be corrected until any clearance has a line for it. While an
+  accepted unsealing names it, none of the three allowances can be lowered. Both refusals are
+  `day_has_begun`. Later rates are left alone.
 - **Goods** are lines of `category_id`, `count`, `size?` (1 by default) and `unit` (ml, cl, l, g, kg
   or piece). Every quantity in a reply is in base units.
 - **A stay** that shares a day with another of that person's is refused with `already_aboard`. For an
@@ -182,6 +185,9 @@ The numbers are those of the rules in NOTES.md.
 - A clearance succeeds only if its `seals` match the lockers that were read for that visit (10).
 - A clearance that's given an `expected_duty` reports just that duty, and the assessments that it
   saves add up to it (14). That it's accepted when the duty does match is only tested.
+- Setting a rate saves one only for a day after today, or as the first terms. It corrects those only
+  if no clearance was found to have a line for the category, and lowers an allowance only if no
+  unsealing was found to name it (16). Finding them is only tested.
 - Changing a planned departure never saves a later one for a captain (8).
 - Moving a person splits their stay on the day that was asked for. The earlier days stay with the
   old yacht, and the same passport joins the new one for the rest.
@@ -242,8 +248,7 @@ turn off the database's triggers.
 - That entries that an earlier build saved count for lockers and used numbers.
 - That an officer's `already_aboard` names the right stay, and that a captain's names none (6).
 - The quota of amounts, for each kind of entry, and that a preview isn't dated before an unsealing.
-- The units' sizes, that the saved count is the officer's, that a rate is fixed once its day begins,
-  and retries.
+- The units' sizes, that the saved count is the officer's, which corrections are accepted, and retries.
 
 The tests also send the server generated requests. One script runs the built program with the most
 categories, stays and lines, 124 rates a category, 100 lockers, one account's 20,000 amounts and

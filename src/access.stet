@@ -76,6 +76,11 @@ fn user_of(caller: SignedIn<Text>) -> User {
 // An officer who also manages the accounts and the office's tables.
 pub type Admin = Staff<Text>
 
+pub fn as_officer(admin: Admin) -> Officer {
+  id = admin.id.to_int() else panic("sign_in gives an account's id")
+  Officer { user: User { id, role: :admin } }
+}
+
 // The first migration adds this account, which is an admin.
 const admin_id: Str = "1"
 

@@ -20,6 +20,12 @@ pub type DutyRate = Money where 0 <= it <= 100_000
 
 pub data Terms is Json, Row { crew: Daily, guest: Daily, child: Daily, duty_per_1000: DutyRate }
 
+pub fn Terms.gives_less_than(self, other: Terms) -> Bool {
+  claim result == any capacity: Capacity { @daily(capacity) < other.daily(capacity) }
+
+  @crew < other.crew or @guest < other.guest or @child < other.child
+}
+
 // A row of a category's table, which is in force until a later one starts.
 pub data Rate is Json, Row { starts_on: Date, terms: Terms }
 

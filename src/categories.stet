@@ -8,9 +8,11 @@ import server/http { Created }
 import server/row
 import server/row_ids { Id }
 import server/verbs { Verbs }
-import ./access { Admin, Categories, User }
+import ./access { Admin, Categories, Officer, User }
 import ./allowance { Rate, Terms }
 import ./calendar
+import ./clearances
+import ./entries
 import ./units { BaseUnit }
 
 pub fn add_routes(edit router: http.Router<Text>) {
@@ -66,16 +68,54 @@ fn add_category(admin: Admin, edit tx: Tx, new: NewCategory) -> Created<Category
   Created(error.found(load(edit tx).get(id)))
 }
 
-// A day that has begun keeps its rate, so that what people have earned stays earned.
+// A day that has begun keeps its rate, so that what people have earned stays earned. Only a slip in
+// the first terms can be corrected.
 fn set_rate(admin: Admin, edit tx: Tx, id: Int, starts_on: Date, terms: Terms) -> Category {
+  claim before save_rate(_, _, category_id, rate) {
+    (any calendar.today() returned today { today < rate.starts_on })
+      or (rate.starts_on == calendar.earliest
+        and check_correction(_, _, category_id, rate.terms) returned _)
+  }
+
   _ = error.found(tx.find<CategoryRow>(access.categories(), id))
-  if starts_on <= calendar.today() {
-    fail error.conflict("a rate has to start after today", code: "day_has_begun")
+  if starts_on == calendar.earliest {
+    check_correction(access.as_officer(admin), edit tx, id, terms)
+  } else if starts_on <= calendar.today() {
+    fail day_has_begun("a rate has to start after today")
   }
 
   save_rate(admin, edit tx, id, Rate { starts_on, terms })
   error.found(load(edit tx).get(id))
 }
+
+fn check_correction(officer: Officer, edit tx: Tx, id: Int, terms: Terms) {
+  // A clearance's terms stand, and a release doesn't lose the allowance that it was made under.
+  claim if succeeds {
+    clearances.has_assessed(_, _, id) returned false
+      and any first_terms(_, category_id) returned first {
+        category_id == id
+          and (not terms.gives_less_than(first) or entries.has_unsealed(_, _, id) returned false)
+      }
+  }
+
+  if clearances.has_assessed(officer, edit tx, id) {
+    fail day_has_begun("a clearance has a line for this category, so its first terms stand")
+  }
+
+  if terms.gives_less_than(first_terms(edit tx, id))
+      and entries.has_unsealed(officer, edit tx, id) {
+    fail day_has_begun("an unsealing names this category, so its first allowances can't be lowered")
+  }
+}
+
+fn first_terms(edit tx: Tx, category_id: Int) -> Terms {
+  row.required(tx.one<Terms>("""
+    select * from {access.rates()}
+    where category_id = {category_id} and starts_on = {calendar.earliest}
+    """))
+}
+
+fn day_has_begun(why: error.Sentence) -> error.Error { error.conflict(why, code: "day_has_begun") }
 
 fn save_rate(admin: Admin, edit tx: Tx, category_id: Int, rate: Rate) {
   rates = access.editable_rates(admin)

@@ -135,6 +135,15 @@ fn assess(caller: Party, edit tx: Tx, cleared: Visit, goods: Goods) -> List<Asse
   })
 }
 
+// Tells whether any yacht's clearance has a line for the category.
+pub fn has_assessed(officer: Officer, edit tx: Tx, category_id: Int) -> Bool {
+  first = tx.one<Int>("""
+    select visit_id from {access.assessments(officer.as_party())}
+    where category_id = {category_id} limit 1
+    """)
+  first is not none
+}
+
 // ## The report
 
 data Line is Json {

@@ -266,6 +266,17 @@ pub fn has_pending(user: User, edit tx: Tx, visit_id: Int) -> Bool {
   first is not none
 }
 
+// Tells whether any yacht has an accepted unsealing that names the category.
+pub fn has_unsealed(officer: Officer, edit tx: Tx, category_id: Int) -> Bool {
+  first = tx.one<Int>("""
+    select id from {access.entries(officer.user)}
+    where kind = 'unsealing' and status = 'accepted' and id in (
+      select entry_id from {access.entry_amounts(officer.user)} where category_id = {category_id})
+    limit 1
+    """)
+  first is not none
+}
+
 data Unsealed is Row { unsealed_on: Date?, recorded_at: Moment }
 
 // Returns the day of a visit's last accepted sealing or unsealing. An earlier build saved only an
