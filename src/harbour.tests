@@ -123,6 +123,10 @@ pub fn Yacht.replan(self, client: TestClient, day: Str) -> Reply {
 
 pub fn Yacht.depart_on(self, day: Str) -> Reply { @replan(@captain, day) }
 
+pub fn Yacht.move_arrival(self, day: Str, client: TestClient = officer()) -> Reply {
+  client.put("{@path}/arrival", json.object().put("arrived_on", day).finish())
+}
+
 // A yacht as the ticket about seals has it. It's in port until 10 March, has had one crew member
 // since it arrived, and has declared its wine.
 pub fn arrive_stocked(name: Str, arrived_on: Str = "2027-03-01", ml: Int = 9_000) -> Yacht {

@@ -139,3 +139,43 @@ test "a captain who is replaced loses the visit" {
     expect tern.captain.get(tern.path).status() == 404
   })
 }
+
+// ## Correcting an arrival
+
+test "an officer puts back a forgotten day of arrival, and then adds its people's days" {
+  with_categories(() => {
+    (tern, counted) = (arrive("Tern"), harbour.count([line(wine, 7_000)]))
+    _ = tern.board(person("ann"))
+    _ = tern.declare([line(wine, 9_000)])
+    expect tern.preview(counted).json_at("duty") == "6.00"
+
+    expect tern.move_arrival("2027-02-26", tern.captain).status() == 403
+    moved = tern.move_arrival("2027-02-26")
+    expect moved.status() == 200 and moved.text_at("arrived_on") == "2027-02-26"
+    expect tern.captain.get(tern.path).body == moved.body and tern.figure("earned") == 500
+
+    earlier = person("ann").put("first_day", "2027-02-26").put("last_day", "2027-02-28").finish()
+    expect refusal(tern.captain.post("{tern.path}/stays", earlier)) == "403 day_has_passed"
+    expect officer().post("{tern.path}/stays", earlier).status() == 201
+    expect tern.figure("earned") == 2_000 and tern.preview(counted).json_at("duty") == "0.00"
+
+    expect tern.move_arrival("2027-02-26").status() == 200
+    expect refusal(tern.move_arrival("2027-02-27")) == "400 bad_dates"
+    expect tern.move_arrival("1999-12-31").status() == 400
+    expect officer().put("/visits/9/arrival", `{"arrived_on":"2027-02-26"}`).status() == 404
+  })
+}
+
+test "an arrival can be moved back to the yacht's last departure, and not once it's cleared" {
+  with_categories(() => {
+    past = harbour.arrive_stocked("Tern", "2027-02-24")
+    _ = past.clear(harbour.count([line(wine, 9_000)]).put("departs_on", "2027-02-27"))
+    tern = arrive("Tern")
+    expect refusal(tern.move_arrival("2027-02-26")) == "400 bad_dates"
+    expect tern.move_arrival("2027-02-27").status() == 200
+
+    for day in ["2027-02-23", "2027-02-24", "2027-03-02"] {
+      expect refusal(past.move_arrival(day)) == "409 cleared"
+    }
+  })
+}
