@@ -697,5 +697,19 @@ pub Migrations is db.Schema {
     db_rules.drop("new_seal_is_unused"),
     db_rules.drop("wrong_seal_is_a_breach"),
     db.step("drop_entry_by_seal", "drop index concurrently if exists entry_by_seal"),
+
+    // A visit from before arrival_follows_departures may overlap another, and can still be changed
+    // in other ways.
+    db_rules.on_update(
+      "moved_arrival_follows_departures",
+      "visit",
+      """
+        new.arrived_on = old.arrived_on or not exists (
+          select 1 from visit earlier
+          where earlier.country = new.country and earlier.number = new.number
+            and earlier.id <> new.id and earlier.is_cleared and earlier.departs_on > new.arrived_on)
+        """,
+    ),
+    db_rules.on_update("arrival_is_never_later", "visit", "new.arrived_on <= old.arrived_on"),
   ]
 }

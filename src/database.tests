@@ -173,6 +173,41 @@ test "a visit can't arrive before the same yacht's last departure" {
   })
 }
 
+fn arrives_on(visit_id: Int, day: Str) -> List<sql.Statement> {
+  ["update visit set arrived_on = {day}::text::date where id = {visit_id}"]
+}
+
+test "an arrival can't be made later, or moved to before the same yacht's last departure" {
+  with_categories(() => {
+    _ = arrive("Tern").clear(count([]))
+    (tern, skua) = (arrive("Tern"), arrive("Skua"))
+    expect breaks("moved_arrival_follows_departures", arrives_on(tern.id, "2027-02-28"))
+    expect breaks("arrival_is_never_later", arrives_on(tern.id, "2027-03-02"))
+    expect breaks("cleared_visit_is_final", arrives_on(1, "2027-02-28"))
+    commit(arrives_on(skua.id, "2027-02-28"))
+  })
+}
+
+// An earlier build let Tern come back before it had left.
+const overlapping_visits: Sql = """
+  do $$ begin
+  insert into visit (yacht, country, number, captain_id, arrived_on, departs_on)
+  values ('Tern', 'CYM', 'TERN', 1, '2027-02-01', '2027-02-10');
+  update visit set is_cleared = true, cleared_by = 1;
+  insert into visit (yacht, country, number, captain_id, arrived_on, departs_on)
+  values ('Tern', 'CYM', 'TERN', 1, '2027-02-05', '2027-03-10');
+  end $$
+  """
+
+test "a visit that already overlaps the yacht's last one can still be cleared" {
+  inserts = [harbour.add_officer, overlapping_visits]
+  test_db.run(main.main, Migrations.steps[..42], inserts: inserts, () => {
+    tern = harbour.Yacht { id: 2, path: "/visits/2", captain: harbour.admin() }
+    expect harbour.refusal(tern.move_arrival("2027-02-04")) == "400 bad_dates"
+    expect tern.clear(count([])).status() == 201
+  })
+}
+
 data Figures {
   should_remain: Int = 5_250,
   counted: Int = 5_000,

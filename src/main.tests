@@ -18,6 +18,7 @@ type Verb =
   | cancel
   | move
   | replan
+  | backdate
   | declare
   | deliver
   | seal
@@ -97,7 +98,7 @@ data Movement {
   call: Call? = none,  // For a sealing or an unsealing.
 }
 
-data Berth { yacht: Yacht, arrived: Int, departs: Int }
+data Berth { yacht: Yacht, name: Text, last_left: Int?, arrived: Int, departs: Int }
 
 type Model {
   today: Int = 0,
@@ -433,7 +434,19 @@ fn Model.void(edit self, at: Int) {
   if is_allowed { _ = @movements.remove(at) }
 }
 
-// ## Departure
+// ## Arrival and departure
+
+fn Model.backdate(edit self, at: Int, action: Action) {
+  edit berth = @berths[at]
+  on = berth.arrived + 1 - action.n % 5
+  reply = berth.yacht.move_arrival(date(on))
+  if on > berth.arrived or on < (berth.last_left else on) {
+    expect refusal(reply) == "400 bad_dates"
+  } else {
+    expect reply.text_at("arrived_on") == date(on)
+    berth.arrived = on
+  }
+}
 
 fn Model.replan(edit self, at: Int, action: Action) {
   edit berth = @berths[at]
@@ -497,7 +510,7 @@ fn Model.preview(self, berth: Berth, action: Action) {
   if reply.status() == 200 { _ = @check_report(reply, berth.yacht.id, on, counts) }
 }
 
-// If it's cleared, another yacht takes the berth.
+// If it's cleared, it comes back or another yacht takes the berth.
 fn Model.clear(edit self, at: Int, action: Action) {
   yacht = copy @berths[at].yacht
   (on, counts) = (@today - action.who % 4, @count_lockers(yacht.id, action))
@@ -539,17 +552,22 @@ fn Model.clear(edit self, at: Int, action: Action) {
   @squares.retain((key, square) => square.yacht != yacht.id or key.1 <= on)
   @check_stays(yacht)
   @check_lockers(yacht)
-  @berths[at] = new_berth("after {yacht.id}", @today)
+  @berths[at] = if action.finding < 6 {
+    new_berth("after {yacht.id}", @today)
+  } else {
+    new_berth(@berths[at].name, @today, last_left: on)
+  }
 }
 
 // A yacht may have been in port for two days before its visit is opened.
-fn new_berth(name: Str, today: Int) -> Berth {
-  (captain, arrived) = (harbour.enrol("captain of {name}", "captain"), max(today - 2, 0))
+fn new_berth(name: Str, today: Int, last_left: Int? = none) -> Berth {
+  captain = harbour.enrol("captain of {name}", "captain")
+  arrived = max(today - 2, last_left else 0)
   body = harbour.arrival(name, captain.id, date(today + 3)).put("arrived_on", date(arrived))
   id = officer().post("/visits", body.finish()).int_at("id")
   yacht = Yacht { id, path: "/visits/{id}", captain: captain.client }
   _ = yacht.declare(lines_of([0, 0]))
-  Berth { yacht, arrived, departs: today + 3 }
+  Berth { yacht, name, last_left, arrived, departs: today + 3 }
 }
 
 // ## The comparison
@@ -571,6 +589,7 @@ fn Model.step(edit self, action: Action, supplier: scenarios.TestClient) {
       for berth in @berths { @check_stays(berth.yacht) }
     }
     :replan => @replan(at, action)
+    :backdate => @backdate(at, action)
     :declare | :deliver => {
       reply = if verb is :declare {
         yacht.declare(lines)

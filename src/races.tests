@@ -387,6 +387,30 @@ test "a yacht is cleared under the corrected first terms, or they can't be corre
   })
 }
 
+test "of two corrections of an arrival at once, the earlier day stands" {
+  order = each(Order.all)
+  with_port(port => {
+    tern = port.tern
+    replies =
+      order.send(() => tern.move_arrival("2027-02-27"), () => tern.move_arrival("2027-02-26"))
+    expect order.endings("200, 200", "400 bad_dates, 200").has(verdicts(replies))
+    expect tern.captain.get(tern.path).text_at("arrived_on") == "2027-02-26"
+  })
+}
+
+test "an arrival is corrected before the yacht's clearance, or not at all" {
+  order = each(Order.all)
+  with_port(port => {
+    tern = port.tern
+    replies = order.send(
+      () => tern.move_arrival("2027-02-26"),
+      () => tern.clear(count([line(wine, 9_000)])),
+    )
+    expect order.endings("200, 201: 2027-02-26", "409 cleared, 201: 2027-03-01")
+      .has("{verdicts(replies)}: {tern.captain.get(tern.path).text_at("arrived_on")}")
+  })
+}
+
 // ## The list of yachts in port
 
 test "the list shows all of a change or none of it" {

@@ -64,6 +64,7 @@ test "each route works for just the roles that README.md lists" {
       (captains, "GET /visits", ""),
       (captains, "GET {tern.path}", ""),
       (captains, "PUT {tern.path}/departure", `{"departs_on":"2027-03-09"}`),
+      (officers, "PUT {tern.path}/arrival", `{"arrived_on":"2027-02-28"}`),
       (captains, "POST {tern.path}/stays", person("cy").finish()),
       (captains, "GET {tern.path}/stays", ""),
       (captains, "PUT /stays/{ann}/last-day", `{"last_day":"2027-03-05"}`),

@@ -179,3 +179,40 @@ test "an arrival can be moved back to the yacht's last departure, and not once i
     }
   })
 }
+
+test "an arrival can move to just the days from the yacht's latest departure to the saved one" {
+  departures: List<Int> = each([], [2], [2, 4], [4, 4], [2, 6])
+  with_server(() => {
+    captain = enrol("ann", "captain").client
+    harbour.skip(scenarios.day * 7)  // It's 8 March.
+
+    // The last two are other yachts, which leave later and don't matter.
+    var reports = List<(Int, Text)>()
+    for (name, country, day) in departures.map(day => ("t.e.r.n", "CYM", day))
+        + [("Skua", "CYM", 7), ("Tern", "GBR", 7)] {
+      body = arrival(name, 2, "2027-03-10").put("arrived_on", "2027-03-0{day}").finish()
+      id = officer().post("/visits", body.replace("CYM", country)).int_at("id")
+      counted = harbour.count([]).put("departs_on", "2027-03-0{day}").finish()
+      reports.push((id, officer().post("/visits/{id}/clearance", counted).body))
+    }
+
+    id = open("Tern", "2027-03-06").int_at("id")
+    tern = harbour.Yacht { id, path: "/visits/{id}", captain }
+    var saved = 6
+    for day in [9, 7, 6, 5, 6, 4, 3, 2, 1, 2] {
+      reply = tern.move_arrival("2027-03-0{day}")
+      if day <= saved and departures.all(left => left <= day) {
+        expect reply.status() == 200
+        saved = day
+      } else {
+        expect refusal(reply) == "400 bad_dates"
+      }
+
+      expect captain.get(tern.path).text_at("arrived_on") == "2027-03-0{saved}"
+    }
+
+    for (past, report) in reports {
+      expect captain.get("/visits/{past}/clearance").body == report
+    }
+  })
+}
