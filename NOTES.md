@@ -29,7 +29,7 @@ None.
 14. A yacht is never cleared at a duty other than the `expected_duty` that was given.
 15. Spellings that differ only in characters that don't matter are one seal or one locker, in every
     check.
-16. No correction changes a cleared yacht's report.
+16. No correction changes a cleared yacht's report, or makes a yacht arrive before it last departed.
 
 ## Other rules
 
@@ -49,7 +49,8 @@ People and days
 - A yacht that overstays goes on earning until it's cleared.
 - Case, spaces, dots and hyphens don't matter in a passport's or a registration's number. A country
   is any three letters.
-- A yacht has one open visit at a time. Its day of arrival can't be in the future, or be changed.
+- A yacht has one open visit at a time. Its day of arrival can't be in the future, and is never put
+  later, so a correction that goes back too far can't be undone.
 - A yacht can come back on the day that it last departed, but not before. While it's in port, another
   visit gets `already_in_port`, even if it's also dated too early.
 - A departure can be brought forward even if the yacht has already drawn more than it will earn.

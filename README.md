@@ -88,6 +88,7 @@ A field with `?` is optional, and a day that's left out is today, except for a `
 | `GET /in-port?due_by=` | captain | Those that plan to leave on or before that day. A captain gets only their own |
 | `POST /visits` | officer | `yacht`, `registration`, `captain_id`, `arrived_on?`, `departs_on` |
 | `GET /visits`, `GET /visits/:id` | captain | |
+| `PUT /visits/:id/arrival` | officer | `arrived_on`. It can only be put earlier, and not before the yacht last departed. No stay changes, so the officer then adds the earlier days |
 | `PUT /visits/:id/departure` | captain | `departs_on`. Only an officer may put it later |
 | `PUT /visits/:id/captain` | officer | `captain_id` |
 | `POST`, `GET /visits/:id/stays` | captain | `name`, `passport`, `capacity` (crew, guest or child), `first_day?`, `last_day?` |
@@ -188,6 +189,8 @@ The numbers are those of the rules in NOTES.md.
 - Setting a rate saves one only for a day after today, or as the first terms. It corrects those only
   if no clearance was found to have a line for the category, and lowers an allowance only if no
   unsealing was found to name it (16). Finding them is only tested.
+- Correcting an arrival changes nothing else, never puts it later, and only follows the check against
+  the yacht's last departure (16). What that check finds is tested, and checked by the database.
 - Changing a planned departure never saves a later one for a captain (8).
 - Moving a person splits their stay on the day that was asked for. The earlier days stay with the
   old yacht, and the same passport joins the new one for the rest.
@@ -221,7 +224,8 @@ The numbers are those of the rules in NOTES.md.
   at the time, and can't be swapped for anyone else's (5).
 - A clearance isn't dated before the saved day of an accepted sealing or unsealing. For an old one
   that has only a time, the server's check is only tested.
-- A new visit doesn't arrive before a saved departure of the same registration.
+- A new or a corrected arrival isn't before a saved departure of the same registration (16), and no
+  arrival is put later.
 - A clearance leaves nobody aboard and nothing pending. After it, nothing can be added to, changed in
   or deleted from the visit, its stays, its entries, its books or its assessments (7).
 
@@ -240,7 +244,8 @@ turn off the database's triggers.
   to its stores or its people, and against the yacht's next visit. Also a captain against an officer,
   for the planned departure or for one person. Also two officers for one number or one seal, a
   release against a breach, putting back against a void, and a clearance against a change of seal.
-  Each is tried in a dozen or two orders.
+  Also a correction of first terms against an unsealing or a clearance, and a correction of an arrival
+  against another or a clearance. Each is tried in a dozen or two orders.
 - That `due_by` and the pages list each yacht that's due just once (13), and that a page shows all of
   a sealing or a clearance that races it, or none (12).
 - Which spellings are one seal or one locker (15). The server's spelling is tried on every character,

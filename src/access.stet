@@ -151,11 +151,7 @@ pub fn editable_rates(_: Admin) -> sql.Writable<Rates, sql.Everyone> { Rates.row
 // ## Visits
 
 pub type Visits {}
-
-Visits is tables.Shared {
-  name = "visit"
-  fixed = ["arrived_on"]
-}
+Visits is tables.Shared { name = "visit" }
 
 pub Visits is row_ids.Table {
   Key = Int

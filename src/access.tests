@@ -24,6 +24,7 @@ fn set_up_captain(name: Str) -> Customer {
   stay = yacht.board(person("{name} a")).int_at("id")
   _ = yacht.board(person("{name} b"))
   _ = harbour.end_stay(captain.client, stay, "2027-03-08")
+  _ = yacht.move_arrival("2027-02-28")
   _ = yacht.depart_on("2027-03-09")
   _ = yacht.unseal([line(wine, 500)])
   _ = yacht.seal(harbour.at_locker("bar of {name}", new_seal: name), [line(wine, 100)])
@@ -43,6 +44,7 @@ fn set_up_captain(name: Str) -> Customer {
       "POST /categories",
       "PUT /categories/:id/rates/:starts_on",
       "POST /visits",
+      "PUT /visits/:id/arrival",
       "PUT /visits/:id/captain",
       "POST /visits/:id/sealings",
       "POST /visits/:id/unsealings",

@@ -16,6 +16,7 @@ pub fn add_routes(edit router: http.Router<Text>) {
   router.change("POST /visits", open_visit)
   router.read("GET /visits", list_visits)
   router.query("GET /visits/:id", show_visit)
+  router.change("PUT /visits/:id/arrival", set_arrival)
   router.change("PUT /visits/:id/departure", set_departure)
   router.change("PUT /visits/:id/captain", set_captain)
 }
@@ -82,7 +83,7 @@ fn open_visit(officer: Officer, edit tx: Tx, new: NewVisit) -> Created<Visit> {
   check_captain(officer, edit tx, new.captain_id)
 
   paper = new.registration.canonical()
-  check_has_left(officer, edit tx, paper, arrived_on)
+  check_has_left(officer, edit tx, paper, arrived_on, besides: none)
   Created(
     tx.execute_one<Visit>("""
       insert into {access.visits(officer.as_party())}
@@ -99,12 +100,14 @@ fn already_in_port() -> error.Error {
   error.conflict("that yacht is in port already", code: "already_in_port")
 }
 
-// An open visit is refused here too. If it were cleared meanwhile, the insert would find no
-// conflict, and its day of departure would go unchecked.
-fn check_has_left(officer: Officer, edit tx: Tx, registration: Paper, by: Date) {
+// Looks at the yacht's visits, apart from the one with the id `besides`. An open one is refused
+// here too. If it were cleared meanwhile, an insert would find no conflict, and its day of
+// departure would go unchecked.
+fn check_has_left(officer: Officer, edit tx: Tx, registration: Paper, by: Date, besides: Int?) {
   last = tx.one<Visit>("""
     select * from {access.visits(officer.as_party())}
     where country = {registration.country} and number = {registration.number}
+      and id is distinct from {besides}
     order by is_cleared, departs_on desc limit 1
     """)
     else return
@@ -135,6 +138,30 @@ fn list_visits(caller: Party, paging: owned.Wanted<100>) -> Page<Visit> {
 
 fn show_visit(caller: Party, edit tx: Tx, id: Int) -> Visit { find(caller, edit tx, id) }
 
+data Arrival is Json { arrived_on: Day }
+
+// It only moves back, so no stay or entry is left before it.
+fn set_arrival(officer: Officer, edit tx: Tx, id: Int, new: Arrival) -> Visit {
+  claim before save(_, _, from, to) {
+    find_open(_, _, id) returned from
+      and to == Visit { ..from, arrived_on: new.arrived_on }
+      and to.arrived_on <= from.arrived_on
+      and check_has_left(_, _, from.registration, to.arrived_on, _) returned _
+  }
+
+  claim never uses Db.write except [save]
+
+  visit = find_open(officer.as_party(), edit tx, id)
+  if new.arrived_on > visit.arrived_on {
+    fail error.bad_request("an arrival can't be put later", code: "bad_dates")
+  }
+
+  check_has_left(officer, edit tx, visit.registration, new.arrived_on, besides: id)
+  changed = Visit { ..visit, arrived_on: new.arrived_on }
+  save(officer.as_party(), edit tx, visit, changed)
+  changed
+}
+
 data Departure is Json { departs_on: Day }
 
 // A later day raises what may be released. An earlier one is allowed even if more has been released
@@ -160,7 +187,7 @@ fn set_departure(caller: Party, edit tx: Tx, id: Int, new: Departure) -> Visit {
   changed
 }
 
-// The claim above says what's passed to this.
+// The claims above say what's passed to this.
 fn save(caller: Party, edit tx: Tx, visit: Visit, changed: Visit) {
   tx.save(access.visits(caller), visit, changed)
 }

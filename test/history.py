@@ -60,6 +60,7 @@ def one_visit():
     for token in [captain, officer]:
         send = functools.partial(call, token=token)
         call("PUT", path + "/captain", {"captain_id": captain_id}, token=officer)
+        call("PUT", path + "/arrival", {"arrived_on": "2020-01-01"}, token=officer)
         send("PUT", path + "/departure", {"departs_on": "9000-01-01"})
         people = [{
             "name": "ann", "passport": {"country": "GBR", "number": next(names)}, "capacity": "crew",
