@@ -1,9 +1,12 @@
 // The database keeps its rules even against statements that no route would send.
 import json
 import keys { KeyChecks }
+import random
 import sql
+import time { Date }
 import server/scenarios
 import server/test_db
+import ./allowance { Capacity }
 import ./harbour { arrive, commit, count, line, person, rule_on, wine, with_categories }
 import ./main
 
@@ -366,6 +369,109 @@ test "while a yacht has a breach, a release has to fit what it has earned" {
     _ = rule_on(reported, "void")
     commit(release(4_500, "2027-03-01"))
   })
+}
+
+// Days are numbered from 20 February here, so today is 9.
+fn date_of(number: Int) -> Date {
+  Date { year: 2027, month: 2, day: 20 }.plus_days(number) else panic("it's in range")
+}
+
+data Aboard { capacity: Capacity, first: Int, nights: Int? }
+data Revision { starts: Int, crew: Int, guest: Int, child: Int }
+
+fn earned_through(last: Int, people: [Aboard], revisions: [Revision]) -> Int {
+  var total = 0
+  for on in 0..=last {
+    rate = revisions.sorted_by(each_one => each_one.starts).last_where(found => found.starts <= on)
+      else Revision { starts: 0, crew: 5, guest: 7, child: 1 }
+    for one in people.filter(who => who.first <= on and on <= who.first + (who.nights else 99)) {
+      total += match one.capacity {
+        :crew => rate.crew
+        :guest => rate.guest
+        :child => rate.child
+      }
+    }
+  }
+
+  total
+}
+
+// The statements that clear visit 1, with none of its wine left.
+fn clearance_on(day: Date, earned: Int, released: Int) -> List<sql.Statement> {
+  [
+    """
+      insert into assessment
+      values (1, 1, {9_000 - released}, 0, {9_000 - released}, {earned}, 0, {9_000 - earned}, 0, 0)
+      """,
+    "delete from stay where first_day > {day}",
+    "update stay set last_day = {day} where last_day is null or last_day > {day}",
+    "update visit set is_cleared = true, cleared_by = 1, departs_on = {day}",
+  ]
+}
+
+fn check_earnings(people: [Aboard], revisions: [Revision], last: Int) {
+  harbour.with_server(() => {
+    terms = `{"crew":5,"guest":7,"child":1,"duty_per_1000":0}`
+    _ = harbour.admin()
+      .post("/categories", `{"name":"wine","base_unit":"ml","terms":` + terms + "}")
+    tern = arrive("Tern", "2027-03-04")
+    _ = tern.declare([line(wine, 9_000)])
+
+    var rows: List<sql.Statement> = ["update visit set arrived_on = '2027-02-20'"]
+    for n, one in people {
+      rows.push("""
+        insert into stay (visit_id, name, country, number, capacity, first_day, last_day)
+        values (1, 'ann', 'GBR', {n}::bigint::text, {one.capacity}, {date_of(one.first)},
+          {one.nights.map(nights => date_of(one.first + nights))})
+        """)
+    }
+
+    for rate in revisions {
+      rows.push("""
+        insert into rate
+        values (1, {date_of(rate.starts)}, {rate.crew}, {rate.guest}, {rate.child}, 0)
+        on conflict (category_id, starts_on) do update
+        set crew = excluded.crew, guest = excluded.guest, child = excluded.child
+        """)
+    }
+
+    commit(rows)
+    (earned, planned) =
+      (earned_through(last, people, revisions), earned_through(12, people, revisions))
+    day = date_of(last).text()
+
+    breach = tern.open(harbour.at_locker("bar").put("breach", true)).int_at("id")
+    expect breaks("unsealing_within_credit", release(earned + 1, day))
+    commit(release(earned, day))
+    _ = rule_on(breach, "void")
+    expect breaks("unsealing_within_credit", release(planned - earned + 1, day))
+    commit(release(planned - earned, day))
+
+    for wrong in [earned - 1, earned + 1] {
+      expect breaks("assessment_has_what_was_earned", clearance_on(date_of(last), wrong, planned))
+    }
+
+    commit(clearance_on(date_of(last), earned, planned))
+  })
+}
+
+test "whatever the stays and rates, the records take what was earned and not a unit more" {
+  set_time_limit(5m)
+  var rng = random.new(each(0..24))
+  people = List.filled_by(rng.below(12), _ => Aboard {
+    capacity: Capacity.all[rng.below(3)],
+    first: rng.below(16),
+    nights: if rng.below(4) == 0 { none } else { rng.below(8) },
+  })
+
+  revisions = List.filled_by(rng.below(12), _ => Revision {
+    starts: rng.below(16),
+    crew: rng.below(10),
+    guest: rng.below(10),
+    child: rng.below(10),
+  })
+
+  check_earnings(people, revisions, rng.below(10))
 }
 
 test "books can't be opened with a release already in them" {

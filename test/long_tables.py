@@ -1,10 +1,27 @@
 #!/usr/bin/env python3
-"""Releases from and clears the largest yacht, when each category has a new rate every day."""
-import datetime
-from server import call, enrol, ml, serving, slowest, sql, terms
+"""Takes the largest yachts from arrival to clearance, when each category has a new rate every day.
+No request may take 10 s, and nor may those of another yacht that's declaring all the while.
+To try longer tables by hand, give the number of rates as an argument."""
+import collections, datetime, sys, threading
+from concurrent.futures import ThreadPoolExecutor
+from server import arrive, call, enrol, ml, serving, slowest, sql, terms
 
-CATEGORIES, RATES, STAYS, SECONDS = 200, 730, 2000, 10
+CATEGORIES, STAYS, SECONDS = 200, 2000, 10
+RATES = int(sys.argv[1]) if sys.argv[1:] else 730
 TODAY = datetime.date.today()
+CAPACITIES = ["crew", "guest", "child"]
+
+
+# Each of these gives a stay's capacity, first day and last day. Day 0 is today.
+
+def short_stay(n):
+    """Five begin on each of 400 days, and last from one day to five."""
+    return "crew", -404 + n // 5, -404 + n // 5 + n % 5
+
+
+def long_stay(n):
+    """No two begin or end on the same day, and most span most of the rates."""
+    return CAPACITIES[n % 3], -2001 + n, 1 + n if n % 10 else None
 
 
 def day(number):
@@ -19,31 +36,60 @@ def set_up_tables():
     for n in range(CATEGORIES):
         call("POST", "/categories", {"name": f"c{n}", "base_unit": "ml", "terms": terms(500)})
     sql(f"""
-        insert into rate select id, date '{TODAY}' - n, 500 + n % 2, 750, 0, 4
+        insert into rate select id, date '{TODAY}' - n, 500 + n % 2, 750 + n % 3, n % 5, 4
         from category, generate_series(0, {RATES - 1}) n""")
 
 
-def largest_yacht(captain):
-    """Five stays begin on each of its first 400 days, and last from one day to five."""
+def earned(stays):
+    """What they have earned of one category, a day at a time."""
+    aboard = collections.Counter(
+        (capacity, -on) for capacity, first, last in stays for on in range(first, min(last or 0, 0) + 1))
+    return sum(
+        heads * ({"crew": 500 + n % 2, "guest": 750 + n % 3, "child": n % 5} if n < RATES else terms(500))[capacity]
+        for (capacity, n), heads in aboard.items())
+
+
+def largest_yacht(captain, shape):
+    stays, name = [shape(n) for n in range(STAYS)], shape.__name__.replace("_", " ")
     visit = call("POST", "/visits", {
-        "yacht": "largest", "registration": {"country": "CYM", "number": "1"},
-        "captain_id": captain, "arrived_on": day(-404), "departs_on": day(9)})["id"]
+        "yacht": name, "registration": {"country": "CYM", "number": name},
+        "captain_id": captain, "arrived_on": day(stays[0][1]), "departs_on": day(9)})["id"]
+    rows = ",".join(f"('{capacity}',{first},{last or 'null'})" for capacity, first, last in stays)
     sql(f"""
         insert into stay (visit_id, name, country, number, capacity, first_day, last_day)
-        select {visit}, 'ann', 'GBR', n, 'crew', first_day, first_day + n % 5
-        from generate_series(0, {STAYS - 1}) n, lateral (select date '{day(-404)}' + n / 5) began (first_day)""")
+        select {visit}, 'ann', 'GBR', {visit * STAYS} + row_number() over (), capacity,
+          date '{TODAY}' + first, date '{TODAY}' + last
+        from (values {rows}) given (capacity, first, last)""")
 
-    path = f"/visits/{visit}"
+    path, count = f"/visits/{visit}", {"counted": each(8999), "departs_on": day(0)}
     call("POST", path + "/declarations", {"goods": each(9000)})
     call("POST", path + "/unsealings", {"locker": "aft", "goods": each(1)}, expect=(201,))
-    preview = call("POST", path + "/clearance/preview", {"counted": each(8999)})
-    report = call("POST", path + "/clearance", {"counted": each(8999)}, expect=(201,))
-    assert report == preview and report["duty"] == 0
+    for page in [path + "/statement", "/in-port"]:
+        call("GET", page)
+
+    preview = call("POST", path + "/clearance/preview", count)
+    report = call("POST", path + "/clearance", {**count, "expected_duty": 0}, expect=(201,))
+    assert report == preview == call("GET", path + "/clearance") and report["duty"] == 0
+    assert [line["earned"] for line in report["lines"]] == [earned(stays)] * CATEGORIES
 
 
-with serving():
+def keep_declaring(visit, done):
+    while not done.wait(0.5):
+        call("POST", f"/visits/{visit}/declarations", {"goods": [ml(1)]})
+
+
+with serving(), ThreadPoolExecutor(1) as pool:
     set_up_tables()
-    largest_yacht(enrol("captain")[0])
+    captain, done = enrol("captain")[0], threading.Event()
+    bystander = pool.submit(keep_declaring, arrive("bystander", captain), done)
+    try:
+        # Postgres may plan a check differently once it has statistics.
+        largest_yacht(captain, short_stay)
+        sql("analyze")
+        largest_yacht(captain, long_stay)
+    finally:
+        done.set()
+    bystander.result()
 
 for route, seconds in sorted(slowest.items()):
     print(f"{seconds:6.2f} s  {route}")
