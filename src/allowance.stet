@@ -108,15 +108,6 @@ pub fn earned_by(person: Presence, rates: [Rate], through: Date) -> Int {
   total
 }
 
-pub fn earned_by_all(people: [Presence], rates: [Rate], through: Date) -> Int {
-  claim result == people.sum(person => earned_day_by_day(person, rates, through))
-  claim result >= 0
-
-  var total = 0
-  for person in people { total += earned_by(person, rates, through) }
-  total
-}
-
 fn Terms.daily(self, capacity: Capacity) -> Daily {
   match capacity {
     :crew => @crew

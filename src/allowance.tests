@@ -8,6 +8,10 @@ fn crew(first_day: Str, last_day: Str? = none) -> Presence {
   Presence { capacity: :crew, first_day: date(first_day), last_day: last_day.map(day => date(day)) }
 }
 
+fn earned_by_all(people: [Presence], rates: [Rate], through: Date) -> Int {
+  people.sum(person => earned_by(person, rates, through))
+}
+
 test "each day is earned at the rate that's in force on it" {
   rates = [rate("2000-01-01", 100), rate("2028-02-28", 10), rate("2028-03-02", 1)]
   for (person, through, expected) in [

@@ -8,7 +8,7 @@ import server/db { Tx }
 import server/http { Created }
 import server/verbs { Verbs }
 import ./access { Officer, Party }
-import ./allowance { Money }
+import ./allowance { Money, Roster }
 import ./calendar { Day }
 import ./categories
 import ./duty { Assessment }
@@ -117,7 +117,7 @@ fn assess(caller: Party, edit tx: Tx, cleared: Visit, goods: Goods) -> List<Asse
   amounts = packs.add_up(goods, known)
   counts = Map.of(amounts, amount => (amount.category_id, amount.quantity))
   all_books = ledger.load(edit tx, visit_id)
-  people = stays.people(caller, edit tx, cleared)
+  roster = Roster(stays.people(caller, edit tx, cleared))
 
   Set.of(all_books.keys() + counts.keys()).keys().sorted().map(category_id => {
     books = all_books.get(category_id) else stock.empty
@@ -129,7 +129,7 @@ fn assess(caller: Party, edit tx: Tx, cleared: Visit, goods: Goods) -> List<Asse
 
     category = known.get(category_id) else panic("a category is never deleted")
     counted = counts.get(category_id) else 0
-    assessment = duty.assess_departure(books, counted, people, category.rates, cleared.departs_on)
+    assessment = duty.assess_departure(books, counted, roster, category.rates, cleared.departs_on)
       else panic("a category's first rate starts before any visit")
     Assessed { visit_id, category_id, assessment }
   })

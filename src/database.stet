@@ -711,5 +711,83 @@ pub Migrations is db.Schema {
         """,
     ),
     db_rules.on_update("arrival_is_never_later", "visit", "new.arrived_on <= old.arrived_on"),
+
+    // These two check what the rules that they replace did, without pairing each stay with each
+    // rate. They list, in order of date, each change in who's aboard and in what one person earns.
+    // Running totals then give both for each span of days between one change and the next.
+    db_rules.on_insert(
+      "assessment_has_each_days_earnings",
+      "assessment",
+      """
+        new.earned = (
+          select coalesce(sum(span.days * (
+            span.crew * span.per_crew + span.guests * span.per_guest + span.children * span.per_child)), 0)
+          from (
+            select lead(change.day, 1, visit.departs_on + 1) over (order by change.day) - change.day as days,
+              sum(change.crew) over (order by change.day) as crew,
+              sum(change.per_crew) over (order by change.day) as per_crew,
+              sum(change.guests) over (order by change.day) as guests,
+              sum(change.per_guest) over (order by change.day) as per_guest,
+              sum(change.children) over (order by change.day) as children,
+              sum(change.per_child) over (order by change.day) as per_child
+            from
+              visit,
+              (select edge.day, (stay.capacity = 'crew')::int * edge.heads as crew,
+                  (stay.capacity = 'guest')::int * edge.heads as guests,
+                  (stay.capacity = 'child')::int * edge.heads as children,
+                  0 as per_crew, 0 as per_guest, 0 as per_child
+                from stay, lateral (values (stay.first_day, 1), (stay.last_day + 1, -1)) edge (day, heads)
+                where stay.visit_id = new.visit_id
+                union all
+                select starts_on, 0, 0, 0, (crew - lag(crew, 1, 0) over (order by starts_on))::int,
+                  (guest - lag(guest, 1, 0) over (order by starts_on))::int,
+                  (child - lag(child, 1, 0) over (order by starts_on))::int
+                from rate where rate.category_id = new.category_id) change
+            where visit.id = new.visit_id and change.day <= visit.departs_on) span)
+        """,
+    ),
+    db_rules.on_insert(
+      "unsealing_within_each_days_credit",
+      "entry_amount",
+      """
+        new.quantity = 0 or not exists (
+          select 1 from entry join stock on stock.visit_id = entry.visit_id
+          where entry.id = new.entry_id and entry.kind = 'unsealing' and entry.status = 'accepted'
+            and stock.category_id = new.category_id and stock.released > (
+              select coalesce(sum(span.days * (
+                span.crew * span.per_crew + span.guests * span.per_guest + span.children * span.per_child)), 0)
+              from (
+                select lead(change.day, 1, horizon.last_day + 1) over (order by change.day) - change.day as days,
+                  sum(change.crew) over (order by change.day) as crew,
+                  sum(change.per_crew) over (order by change.day) as per_crew,
+                  sum(change.guests) over (order by change.day) as guests,
+                  sum(change.per_guest) over (order by change.day) as per_guest,
+                  sum(change.children) over (order by change.day) as children,
+                  sum(change.per_child) over (order by change.day) as per_child
+                from
+                  (select max(greatest(
+                      coalesce(entry.unsealed_on, (entry.recorded_at at time zone 'UTC')::date + 1),
+                      case when not exists (
+                          select 1 from entry other
+                          where other.visit_id = entry.visit_id and other.status = 'accepted'
+                            and other.breach)
+                        then visit.departs_on end)) as last_day
+                    from visit where visit.id = entry.visit_id) horizon,
+                  (select edge.day, (stay.capacity = 'crew')::int * edge.heads as crew,
+                      (stay.capacity = 'guest')::int * edge.heads as guests,
+                      (stay.capacity = 'child')::int * edge.heads as children,
+                      0 as per_crew, 0 as per_guest, 0 as per_child
+                    from stay, lateral (values (stay.first_day, 1), (stay.last_day + 1, -1)) edge (day, heads)
+                    where stay.visit_id = entry.visit_id
+                    union all
+                    select starts_on, 0, 0, 0, (crew - lag(crew, 1, 0) over (order by starts_on))::int,
+                      (guest - lag(guest, 1, 0) over (order by starts_on))::int,
+                      (child - lag(child, 1, 0) over (order by starts_on))::int
+                    from rate where rate.category_id = new.category_id) change
+                where change.day <= horizon.last_day) span))
+        """,
+    ),
+    db_rules.drop("assessment_has_what_was_earned"),
+    db_rules.drop("unsealing_within_credit"),
   ]
 }

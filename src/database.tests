@@ -251,8 +251,8 @@ test "an assessment has to agree with the saved stays, rates and books" {
 
     // Each of these has one mistake, and is right in all that follows from it.
     for (rule, wrong) in [
-      ("assessment_has_what_was_earned", Figures { earned: 2_661, dutiable: 589, cents: 353 }),
-      ("assessment_has_what_was_earned", Figures { earned: 2_659, dutiable: 591 }),
+      ("assessment_has_each_days_earnings", Figures { earned: 2_661, dutiable: 589, cents: 353 }),
+      ("assessment_has_each_days_earnings", Figures { earned: 2_659, dutiable: 591 }),
       ("assessment_has_the_days_rate", Figures { duty_per_1000: 4, cents: 236 }),
       ("assessment_has_the_days_rate", Figures { duty_per_1000: 9, cents: 531 }),
       ("assessment_follows_books_and_count", Figures { should_remain: 5_251, gap: 251 }),
@@ -332,7 +332,7 @@ test "a release has to fit what the saved stays and rates allow" {
     terms = `{"crew":150,"guest":7,"child":10,"duty_per_1000":4}`
     _ = harbour.admin().put("/categories/{wine}/rates/2027-03-03", terms)
 
-    rule = "unsealing_within_credit"
+    rule = "unsealing_within_each_days_credit"
     expect breaks(rule, release(2_661, "2027-03-01"))
     commit(release(2_660, "2027-03-01"))
     expect breaks(rule, release(1, "2027-03-01"))
@@ -364,7 +364,7 @@ test "while a yacht has a breach, a release has to fit what it has earned" {
     _ = skua.open(breach)
     reported = tern.open(breach).int_at("id")
 
-    expect breaks("unsealing_within_credit", release(501, "2027-03-01"))
+    expect breaks("unsealing_within_each_days_credit", release(501, "2027-03-01"))
     commit(release(500, "2027-03-01"))
     _ = rule_on(reported, "void")
     commit(release(4_500, "2027-03-01"))
@@ -441,14 +441,17 @@ fn check_earnings(people: [Aboard], revisions: [Revision], last: Int) {
     day = date_of(last).text()
 
     breach = tern.open(harbour.at_locker("bar").put("breach", true)).int_at("id")
-    expect breaks("unsealing_within_credit", release(earned + 1, day))
+    expect breaks("unsealing_within_each_days_credit", release(earned + 1, day))
     commit(release(earned, day))
     _ = rule_on(breach, "void")
-    expect breaks("unsealing_within_credit", release(planned - earned + 1, day))
+    expect breaks("unsealing_within_each_days_credit", release(planned - earned + 1, day))
     commit(release(planned - earned, day))
 
     for wrong in [earned - 1, earned + 1] {
-      expect breaks("assessment_has_what_was_earned", clearance_on(date_of(last), wrong, planned))
+      expect breaks(
+        "assessment_has_each_days_earnings",
+        clearance_on(date_of(last), wrong, planned),
+      )
     }
 
     commit(clearance_on(date_of(last), earned, planned))

@@ -2,7 +2,7 @@
 import json { Json }
 import sql { Row }
 import time { Date }
-import ./allowance { DutyRate, Money, Presence, Rate }
+import ./allowance { DutyRate, Money, Rate, Roster }
 import ./stock { Stock }
 import ./units { Quantity }
 
@@ -85,13 +85,13 @@ pub proof fn hiding_stores_saves_nothing(
 pub fn assess_departure(
   books: Stock,
   counted: Quantity,
-  people: [Presence],
+  roster: Roster,
   rates: [Rate],
   departs_on: Date,
 ) -> Assessment? {
   claim (result is none) == rates.all(rate => rate.starts_on > departs_on)
   claim if result is some(found) {
-    found.earned == people.sum(person => allowance.earned_day_by_day(person, rates, departs_on))
+    found.earned == roster.people.sum(person => allowance.earned_day_by_day(person, rates, departs_on))
       and found == assess(books, counted, found.earned, found.duty_per_1000)
   }
 
@@ -103,6 +103,6 @@ pub fn assess_departure(
   }
 
   rate = try allowance.in_force(rates, departs_on)
-  earned = allowance.earned_by_all(people, rates, departs_on)
+  earned = roster.earned(rates, departs_on)
   assess(books, counted, earned, rate.terms.duty_per_1000)
 }

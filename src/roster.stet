@@ -1,5 +1,5 @@
 // A yacht's people, arranged so that a category takes a few searches for each of its rates.
-// `earned_by_all` goes through every rate for every person, which is too slow for a page of yachts.
+// Going through every rate for every person would be too slow for a large yacht.
 part of allowance
 
 // When the people of one capacity join, and the first days on which they're gone.

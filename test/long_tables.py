@@ -85,7 +85,7 @@ with serving(), ThreadPoolExecutor(1) as pool:
     try:
         # Postgres may plan a check differently once it has statistics.
         largest_yacht(captain, short_stay)
-        sql("analyze")
+        sql("analyze rate, visit, stay, entry, entry_amount, stock")
         largest_yacht(captain, long_stay)
     finally:
         done.set()
