@@ -45,6 +45,12 @@ pub fn load(edit tx: Tx) -> Map<Int, Category> {
   categories
 }
 
+// For work that needs no rates, of which there may be very many.
+pub fn base_units(edit tx: Tx) -> Map<Int, BaseUnit> {
+  rows = tx.all<CategoryRow>("select * from {access.categories()}")
+  Map.of(rows, found => (found.id.value, found.base_unit))
+}
+
 data Listed is Json { items: List<Category> }
 
 fn list_categories(_: User, edit tx: Tx) -> Listed { Listed { items: load(edit tx).values() } }

@@ -114,7 +114,7 @@ fn as_cleared(caller: Party, edit tx: Tx, visit: Visit, count: Count) -> Visit {
 fn assess(caller: Party, edit tx: Tx, cleared: Visit, goods: Goods) -> List<Assessed> {
   visit_id = cleared.id.value
   known = categories.load(edit tx)
-  amounts = packs.add_up(goods, known)
+  amounts = packs.add_up(goods, categories.base_units(edit tx))
   counts = Map.of(amounts, amount => (amount.category_id, amount.quantity))
   all_books = ledger.load(edit tx, visit_id)
   roster = Roster(stays.people(caller, edit tx, cleared))
@@ -158,13 +158,13 @@ data Report is Json { visit_id: Int, departs_on: Date, lines: List<Line>, duty: 
 fn report(edit tx: Tx, cleared: Visit, assessed: [Assessed]) -> Report {
   claim if succeeds { result.duty == assessed.sum(line => line.assessment.duty) }
 
-  (known, all_books) = (categories.load(edit tx), ledger.load(edit tx, cleared.id.value))
+  (base_units, all_books) = (categories.base_units(edit tx), ledger.load(edit tx, cleared.id.value))
   Report {
     visit_id: cleared.id.value,
     departs_on: cleared.departs_on,
     lines: assessed.map(line => Line {
       category_id: line.category_id,
-      base_unit: (known.get(line.category_id) else panic("a category is never deleted")).base_unit,
+      base_unit: base_units.get(line.category_id) else panic("a category is never deleted"),
       books: all_books.get(line.category_id) else stock.empty,
       assessment: format.Flat(line.assessment),
     }),

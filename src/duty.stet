@@ -91,7 +91,8 @@ pub fn assess_departure(
 ) -> Assessment? {
   claim (result is none) == rates.all(rate => rate.starts_on > departs_on)
   claim if result is some(found) {
-    found.earned == roster.people.sum(person => allowance.earned_day_by_day(person, rates, departs_on))
+    found.earned
+        == roster.people.sum(person => allowance.earned_day_by_day(person, rates, departs_on))
       and found == assess(books, counted, found.earned, found.duty_per_1000)
   }
 

@@ -206,7 +206,7 @@ fn record(user: User, edit tx: Tx, draft: Draft, goods: Goods) -> Entry {
     fail error.bad_request("goods can't be empty", code: "no_goods")
   }
 
-  amounts = packs.add_up(goods, categories.load(edit tx))
+  amounts = packs.add_up(goods, categories.base_units(edit tx))
   check_quota(user, edit tx, draft.visit_id, amounts.size)
   opening = draft.opening
   if opening is some(found) { lockers.check_opening(user, edit tx, draft.visit_id, found) }

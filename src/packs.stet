@@ -2,8 +2,7 @@
 import error
 import json { Json }
 import sql { Row }
-import ./categories { Category }
-import ./units { PackCount, PackSize, Quantity, Unit }
+import ./units { BaseUnit, PackCount, PackSize, Quantity, Unit }
 
 // Such as 12 bottles of 0.75 l.
 pub data Packs is Json { category_id: Int, count: PackCount, size: PackSize = 1, unit: Unit }
@@ -13,7 +12,7 @@ pub type Goods = List<Packs> where it.size <= 500, "can have up to 500 lines"
 pub data Amount is Json, Row { category_id: Int, quantity: Quantity }
 
 // Returns one amount for each category that the goods name, in order of id.
-pub fn add_up(goods: [Packs], known: Map<Int, Category>) -> List<Amount> {
+pub fn add_up(goods: [Packs], known: Map<Int, BaseUnit>) -> List<Amount> {
   claim succeeds == every packs in goods {
     fits(packs, known) and total_of(goods, packs.category_id) <= units.max_quantity * 1_000
   }
@@ -38,9 +37,9 @@ pub fn add_up(goods: [Packs], known: Map<Int, Category>) -> List<Amount> {
     invariant every id: Int { (totals.get(id) else 0) * 1_000 == total_of(goods[..at], id) }
     invariant every id, _ in totals { goods[..at].any(done => done.category_id == id) }
 
-    category = known.get(packs.category_id)
+    base_unit = known.get(packs.category_id)
       else fail error.bad_request("goods[{at}] names no category", code: "unknown_category")
-    quantity = units.to_base(packs.count, packs.size, packs.unit, category.base_unit) catch misfit {
+    quantity = units.to_base(packs.count, packs.size, packs.unit, base_unit) catch misfit {
       fail explain(misfit, at)
     }
 
@@ -60,9 +59,9 @@ spec fn total_of(goods: [Packs], category_id: Int) -> Int {
   goods.sum(packs => if packs.category_id == category_id { exact(packs) } else { 0 })
 }
 
-spec fn fits(packs: Packs, known: Map<Int, Category>) -> Bool {
-  known.get(packs.category_id) is some(category)
-    and packs.unit.base == category.base_unit
+spec fn fits(packs: Packs, known: Map<Int, BaseUnit>) -> Bool {
+  known.get(packs.category_id) is some(base_unit)
+    and packs.unit.base == base_unit
     and exact(packs) % 1_000 == 0
 }
 
