@@ -1,8 +1,8 @@
 #!/usr/bin/env python3
 """Takes the largest yachts from arrival to clearance, when each category has a new rate every day.
-No request may take 10 s, and nor may those of another yacht that's declaring all the while.
+No request may take 10 s, and nor may another yacht's declaration during a release or a clearance.
 To try longer tables by hand, give the number of rates as an argument."""
-import collections, datetime, sys, threading
+import collections, datetime, sys, time
 from concurrent.futures import ThreadPoolExecutor
 from server import arrive, call, enrol, ml, serving, slowest, sql, terms
 
@@ -38,6 +38,7 @@ def set_up_tables():
     sql(f"""
         insert into rate select id, date '{TODAY}' - n, 500 + n % 2, 750 + n % 3, n % 5, 4
         from category, generate_series(0, {RATES - 1}) n""")
+    call("PUT", f"/categories/{CATEGORIES}/rates/2000-01-01", terms(500))
 
 
 def earned(stays):
@@ -49,7 +50,15 @@ def earned(stays):
         for (capacity, n), heads in aboard.items())
 
 
-def largest_yacht(captain, shape):
+def beside_a_declaration(other, path, body):
+    with ThreadPoolExecutor(1) as pool:
+        reply = pool.submit(call, "POST", path, body, expect=(201,))
+        time.sleep(0.5)
+        call("POST", f"/visits/{other}/declarations", {"goods": [ml(1)]})
+        return reply.result()
+
+
+def largest_yacht(captain, other, shape):
     stays, name = [shape(n) for n in range(STAYS)], shape.__name__.replace("_", " ")
     visit = call("POST", "/visits", {
         "yacht": name, "registration": {"country": "CYM", "number": name},
@@ -62,34 +71,27 @@ def largest_yacht(captain, shape):
         from (values {rows}) given (capacity, first, last)""")
 
     path, count = f"/visits/{visit}", {"counted": each(8999), "departs_on": day(0)}
+    call("PUT", path + "/arrival", {"arrived_on": day(stays[0][1] - 1)})
     call("POST", path + "/declarations", {"goods": each(9000)})
-    call("POST", path + "/unsealings", {"locker": "aft", "goods": each(1)}, expect=(201,))
+    beside_a_declaration(other, path + "/unsealings", {"locker": "aft", "goods": each(1)})
     for page in [path + "/statement", "/in-port"]:
         call("GET", page)
 
     preview = call("POST", path + "/clearance/preview", count)
-    report = call("POST", path + "/clearance", {**count, "expected_duty": 0}, expect=(201,))
+    report = beside_a_declaration(other, path + "/clearance", {**count, "expected_duty": 0})
     assert report == preview == call("GET", path + "/clearance") and report["duty"] == 0
     assert [line["earned"] for line in report["lines"]] == [earned(stays)] * CATEGORIES
 
 
-def keep_declaring(visit, done):
-    while not done.wait(0.5):
-        call("POST", f"/visits/{visit}/declarations", {"goods": [ml(1)]})
-
-
-with serving(), ThreadPoolExecutor(1) as pool:
+with serving():
     set_up_tables()
-    captain, done = enrol("captain")[0], threading.Event()
-    bystander = pool.submit(keep_declaring, arrive("bystander", captain), done)
-    try:
-        # Postgres may plan a check differently once it has statistics.
-        largest_yacht(captain, short_stay)
-        sql("analyze rate, visit, stay, entry, entry_amount, stock")
-        largest_yacht(captain, long_stay)
-    finally:
-        done.set()
-    bystander.result()
+    captain, _ = enrol("captain")
+    other = arrive("other", captain)
+    largest_yacht(captain, other, short_stay)
+
+    # Postgres may plan a check differently once it has statistics.
+    sql("analyze rate, visit, stay, entry, entry_amount, stock")
+    largest_yacht(captain, other, long_stay)
 
 for route, seconds in sorted(slowest.items()):
     print(f"{seconds:6.2f} s  {route}")
