@@ -13,11 +13,15 @@ import ./allowance { Rate, Terms }
 import ./calendar
 import ./clearances
 import ./entries
+import ./statements
 import ./units { BaseUnit }
 
 pub fn add_routes(edit router: http.Router<Text>) {
   router.change("POST /categories", add_category)
-  router.query("GET /categories", list_categories)
+  router.with(statements.whole_visit_limits(), group => {
+    group.query("GET /categories", list_categories)
+  })
+
   router.change("PUT /categories/:id/rates/:starts_on", set_rate)
 }
 
@@ -43,6 +47,15 @@ pub fn load(edit tx: Tx) -> Map<Int, Category> {
   }
 
   categories
+}
+
+fn find(edit tx: Tx, category_id: Int) -> Category {
+  CategoryRow { id, name, base_unit } =
+    error.found(tx.find<CategoryRow>(access.categories(), category_id))
+  rates = tx.all<Rate>(
+    "select * from {access.rates()} where category_id = {category_id} order by starts_on"
+  )
+  Category { id, name, base_unit, rates }
 }
 
 // For work that needs no rates, of which there may be very many.
@@ -71,7 +84,7 @@ fn add_category(admin: Admin, edit tx: Tx, new: NewCategory) -> Created<Category
     else fail error.conflict("another category has that name", code: "name_taken")
 
   save_rate(admin, edit tx, id, Rate { starts_on: calendar.earliest, terms: new.terms })
-  Created(error.found(load(edit tx).get(id)))
+  Created(find(edit tx, id))
 }
 
 // A day that has begun keeps its rate, so that what people have earned stays earned. Only a slip in
@@ -91,7 +104,7 @@ fn set_rate(admin: Admin, edit tx: Tx, id: Int, starts_on: Date, terms: Terms) -
   }
 
   save_rate(admin, edit tx, id, Rate { starts_on, terms })
-  error.found(load(edit tx).get(id))
+  find(edit tx, id)
 }
 
 fn check_correction(officer: Officer, edit tx: Tx, id: Int, terms: Terms) {

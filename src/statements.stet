@@ -16,16 +16,15 @@ import ./stock { Stock }
 import ./units { BaseUnit }
 import ./visits { Visit }
 
-// For a route that adds up a whole visit's allowances, which goes through every stay, and every
-// rate of every category. At the largest size, that can take longer than the default 250 ms.
+// For a route that goes through every rate of every category, as adding up a whole visit's
+// allowances does. At the largest size, that can take longer than the default 250 ms.
 pub fn whole_visit_limits() -> http.Options { http.Options { cpu: 10s } }
 
 pub fn add_routes(edit router: http.Router<Text>) {
-  router.with(
-    whole_visit_limits(),
-    group => group.query("GET /visits/:id/statement", show_statement),
-  )
-  router.query("GET /stays/:id/allowance", show_allowance)
+  router.with(whole_visit_limits(), group => {
+    group.query("GET /visits/:id/statement", show_statement)
+    group.query("GET /stays/:id/allowance", show_allowance)
+  })
 }
 
 // The last day that has been earned so far, and the last that's expected to be.

@@ -74,7 +74,8 @@ def largest_yacht(captain, other, shape):
     call("PUT", path + "/arrival", {"arrived_on": day(stays[0][1] - 1)})
     call("POST", path + "/declarations", {"goods": each(9000)})
     beside_a_declaration(other, path + "/unsealings", {"locker": "aft", "goods": each(1)})
-    for page in [path + "/statement", "/in-port"]:
+    stay = call("GET", path + "/stays")["items"][0]["id"]
+    for page in [path + "/statement", f"/stays/{stay}/allowance", "/in-port", "/categories"]:
         call("GET", page)
 
     preview = call("POST", path + "/clearance/preview", count)
