@@ -146,6 +146,20 @@ A field with `?` is optional, and a day that's left out is today, except for a `
 - Lists are paged by `limit` and `after`, which takes the last page's `next`. A refusal is
   `{"error": …}`, usually with a `code`. Send an `Idempotency-Key` header to make a retry safe.
 
+## Long tables
+
+A category's rates have no limit. These times are for 200 categories and a yacht with 2,000 different
+stays, on four cores that also ran Postgres. Other yachts' changes can wait for most of that time.
+
+| Rates in each category | A preview | Releasing some of each category, or a clearance |
+|-|-|-|
+| 730 | 0.2 s | 2 s |
+| 3,650, the most that was tried and worked | 1 s | 4 to 6 s |
+| 7,300 | Not tried | The release gets 500, for want of memory |
+
+If other yachts' changes never pause, one of those that closely follows another can take longer, which
+was up to 9 s at 730 rates.
+
 ## What's proved, and what isn't
 
 The numbers are those of the rules in NOTES.md.
@@ -229,7 +243,8 @@ The numbers are those of the rules in NOTES.md.
 - A clearance leaves nobody aboard and nothing pending. After it, nothing can be added to, changed in
   or deleted from the visit, its stays, its entries, its books or its assessments (7).
 
-The tests show each of those refusing a bad write. They don't stop someone who can drop them or
+The tests show each of those refusing a bad write, and compare the earnings that they work out with a
+day-by-day sum for drawn stays and rates. They don't stop someone who can drop them or
 turn off the database's triggers.
 
 **Only tested:**
@@ -258,5 +273,6 @@ turn off the database's triggers.
 The tests also send the server generated requests. One script runs the built program with the most
 categories, stays and lines, 124 rates a category, 100 lockers, one account's 20,000 amounts and
 another's 2,000 entries. Others fill a supplier's quota, have eight officers seal at once, page through
-300 yachts, list 100 that each have the most stays and categories, and check that a visit's work
-doesn't read through 50,000 past ones. The scripts need `psql`.
+300 yachts, list 100 that each have the most stays and categories, release from and clear the
+largest yachts within 10 s at 730 rates a category, and check that a visit's work doesn't read through
+50,000 past ones. The scripts need `psql`.
