@@ -732,12 +732,15 @@ pub Migrations is db.Schema {
               sum(change.per_child) over (order by change.day) as per_child
             from
               visit,
-              (select edge.day, (stay.capacity = 'crew')::int * edge.heads as crew,
-                  (stay.capacity = 'guest')::int * edge.heads as guests,
-                  (stay.capacity = 'child')::int * edge.heads as children,
+              (select edge.day, (people.capacity = 'crew')::int * edge.heads as crew,
+                  (people.capacity = 'guest')::int * edge.heads as guests,
+                  (people.capacity = 'child')::int * edge.heads as children,
                   0 as per_crew, 0 as per_guest, 0 as per_child
-                from stay, lateral (values (stay.first_day, 1), (stay.last_day + 1, -1)) edge (day, heads)
-                where stay.visit_id = new.visit_id
+                from
+                  (select capacity, first_day, last_day, count(*)::int as heads from stay
+                    where stay.visit_id = new.visit_id group by capacity, first_day, last_day) people,
+                  lateral (values (people.first_day, people.heads), (people.last_day + 1, -people.heads))
+                    edge (day, heads)
                 union all
                 select starts_on, 0, 0, 0, (crew - lag(crew, 1, 0) over (order by starts_on))::int,
                   (guest - lag(guest, 1, 0) over (order by starts_on))::int,
@@ -773,12 +776,15 @@ pub Migrations is db.Schema {
                             and other.breach)
                         then visit.departs_on end)) as last_day
                     from visit where visit.id = entry.visit_id) horizon,
-                  (select edge.day, (stay.capacity = 'crew')::int * edge.heads as crew,
-                      (stay.capacity = 'guest')::int * edge.heads as guests,
-                      (stay.capacity = 'child')::int * edge.heads as children,
+                  (select edge.day, (people.capacity = 'crew')::int * edge.heads as crew,
+                      (people.capacity = 'guest')::int * edge.heads as guests,
+                      (people.capacity = 'child')::int * edge.heads as children,
                       0 as per_crew, 0 as per_guest, 0 as per_child
-                    from stay, lateral (values (stay.first_day, 1), (stay.last_day + 1, -1)) edge (day, heads)
-                    where stay.visit_id = entry.visit_id
+                    from
+                      (select capacity, first_day, last_day, count(*)::int as heads from stay
+                        where stay.visit_id = entry.visit_id group by capacity, first_day, last_day) people,
+                      lateral (values (people.first_day, people.heads), (people.last_day + 1, -people.heads))
+                        edge (day, heads)
                     union all
                     select starts_on, 0, 0, 0, (crew - lag(crew, 1, 0) over (order by starts_on))::int,
                       (guest - lag(guest, 1, 0) over (order by starts_on))::int,
