@@ -115,12 +115,12 @@ Departure
   that should have stores isn't counted. After those, it's refused unless its `seals` are just the
   ones that the lockers should have, even if the yacht has a breach. Last of all, it's refused if
   the total duty isn't its `expected_duty`. Changes that leave that total alone aren't noticed.
-- An `expected_duty` that's negative or has a fraction of a cent gets 400, even in a preview. One
-  that's null is as good as left out.
 - It may be dated back as far as the arrival, but not before the island's day of the last accepted
   sealing or unsealing, and so may a preview. An inspection counts. A voided entry doesn't, and nor
   do other kinds, which may be recorded late.
 - It ends every stay by its day, and drops those that would have begun later.
+- An `expected_duty` that's negative or has a fraction of a cent gets 400, even in a preview. One
+  that's null is as good as left out.
 - Unused allowance covers stores that are missing with no explanation, in its own category only.
 - Duty is at the rate in force on the day of departure, rounded down to the cent once for each
   category.

@@ -184,7 +184,8 @@ The numbers are those of the rules in NOTES.md.
   releases or losses (3).
 - A category's duty is on what was released, plus any shortfall at the count, less what was earned up
   to the day of departure. An accepted loss isn't a shortfall. The duty is at that day's rate, is
-  rounded down by less than a cent, and is never negative (4). Adding up the categories is only tested.
+  rounded down by less than a cent, and is never negative (4). A report's total is the sum of the
+  duties that it's given.
 - All that was released beyond what was earned is charged, whatever is counted or declared (4). But a
   shortfall is measured from the books, so stores that were never declared can hide one.
 - In the list of yachts in port, `departs_on` is the planned departure, and `overdue` is true just
@@ -203,8 +204,8 @@ The numbers are those of the rules in NOTES.md.
 - Setting a rate saves one only for a day after today, or as the first terms. It corrects those only
   if no clearance was found to have a line for the category, and lowers an allowance only if no
   unsealing was found to name it (16). Finding them is only tested.
-- Correcting an arrival changes nothing else, never puts it later, and only follows the check against
-  the yacht's last departure (16). What that check finds is tested, and checked by the database.
+- Correcting an arrival changes nothing else, and never puts it later. It's saved only after the new
+  day has passed the check against the yacht's last departure (16). That check itself is only tested.
 - Changing a planned departure never saves a later one for a captain (8).
 - Moving a person splits their stay on the day that was asked for. The earlier days stay with the
   old yacht, and the same passport joins the new one for the rest.
@@ -243,9 +244,9 @@ The numbers are those of the rules in NOTES.md.
 - A clearance leaves nobody aboard and nothing pending. After it, nothing can be added to, changed in
   or deleted from the visit, its stays, its entries, its books or its assessments (7).
 
-The tests show each of those refusing a bad write, and compare the earnings that they work out with a
-day-by-day sum for drawn stays and rates. They don't stop someone who can drop them or
-turn off the database's triggers.
+The tests show each of those refusing a bad write, and compare the database's earnings with a day-by-day
+sum, for drawn stays and rates. These checks don't stop someone who can drop them or turn off the
+database's triggers.
 
 **Only tested:**
 - Who may use each route, as each of the four roles, and whose records they reach (5, 6).
@@ -264,7 +265,7 @@ turn off the database's triggers.
 - That `due_by` and the pages list each yacht that's due just once (13), and that a page shows all of
   a sealing or a clearance that races it, or none (12).
 - Which spellings are one seal or one locker (15). The server's spelling is tried on every character,
-  and each check, the database's too, on each that doesn't matter and on those beside them.
+  and each check, the database's too, on each that doesn't matter. Their neighbours are tried too.
 - That entries that an earlier build saved count for lockers and used numbers.
 - That an officer's `already_aboard` names the right stay, and that a captain's names none (6).
 - The quota of amounts, for each kind of entry, and that a preview isn't dated before an unsealing.

@@ -3,7 +3,7 @@ import error
 import json { Json }
 import sql { Row }
 import time { Date }
-import server/db { Tx }
+import server/db { Db, Tx }
 import server/http { Created }
 import server/row
 import server/row_ids { Id }
@@ -95,6 +95,8 @@ fn set_rate(admin: Admin, edit tx: Tx, id: Int, starts_on: Date, terms: Terms) -
       or (rate.starts_on == calendar.earliest
         and check_correction(_, _, category_id, rate.terms) returned _)
   }
+
+  claim never uses Db.write except [save_rate]
 
   _ = error.found(tx.find<CategoryRow>(access.categories(), id))
   if starts_on == calendar.earliest {
