@@ -1,9 +1,5 @@
 # Notes
 
-## Open questions
-
-None.
-
 ## Rules that must always hold
 
 1. Nobody earns an allowance on two yachts for the same day.
@@ -33,100 +29,83 @@ None.
 
 ## Other rules
 
-People and days
-- A person is a passport: its country and its number. Someone who shows two passports, or one under
-  two countries, is two people to the service.
-- A captain's word is taken for who's aboard. It's for the officer to check that before clearing.
-- The days of arrival and departure both count in full.
-- The day on which a person changes yachts goes to the one that they join. But if the old yacht is
-  cleared before the move is recorded, it keeps the day of its departure.
-- Only an officer can add, end or cancel a stay in a way that changes a day before today.
-- A stay with no last day holds the person until it's ended or the yacht is cleared, whatever the
-  planned departure. Another captain who declares them is told only that they're already aboard.
-- A stay may run past the planned departure, and earns nothing for those days.
-- Only an officer can add a stay that begins after the planned departure, or after today if the yacht
-  has overstayed. A stay that's saved is left alone, even if the departure is then brought forward.
-- A yacht that overstays goes on earning until it's cleared.
-- Case, spaces, dots and hyphens don't matter in a passport's or a registration's number. A country
-  is any three letters.
-- A yacht has one open visit at a time. Its day of arrival can't be in the future, and is never put
-  later, so a correction that goes back too far can't be undone.
-- A yacht can come back on the day that it last departed, but not before. While it's in port, another
-  visit gets `already_in_port`, even if it's also dated too early.
-- A departure can be brought forward even if the yacht has already drawn more than it will earn.
-- A captain who asks for any day after the planned one gets `officer_only`, even if that day has
-  passed. Nobody can plan for a day that has passed, so once a yacht has overstayed, only an officer
-  can change its plan.
+These are the ones that neither SPEC.md nor README.md gives.
 
-The office's tables
-- A category's first terms apply to all earlier days. New terms start tomorrow at the earliest, and
-  can be replaced until their day begins.
-- A correction of the first terms applies to every day before the category's next rate, so it can
-  change what a yacht in port has earned, and its duty.
-- A clearance's line stops all corrections, even one that changes nothing, and even if the yacht only
-  counted stores that it never declared.
-- An accepted unsealing stops a lower allowance even if it released none of the category that it names,
-  or the stores were put back. A voided one doesn't.
+### Visits
+- A person is a passport, and a yacht is a registration. Each is a country, which is any three
+  letters, and a number. Case doesn't matter in either, and nor do a number's spaces, dots and hyphens.
+  Someone who shows two passports, or one under two countries, is two people to the service.
+- A yacht has one open visit at a time, and can come back on the day that it last departed. While it's
+  in port, another visit gets `already_in_port`, even if it's also dated too early.
+- An arrival can't be in the future. One that's corrected too far back can't be put right.
+- A departure can be brought forward, even if the yacht has already drawn more than it will earn, but
+  not to a day that has passed. A captain who asks for any day after the planned one gets
+  `officer_only`, even if that day has passed. So only an officer can change an overstayer's plan.
+
+### Stays
+- The days of arrival and departure both count in full.
+- Only an officer can add, end or cancel a stay in a way that changes a day before today. Only an
+  officer can add one that begins after both today and the planned departure.
+- A stay's days may lie past the planned departure, and earn nothing unless the yacht stays for them.
+  A stay with no last day holds the person until it's ended or the yacht is cleared.
+- If a person's old yacht is cleared before their move is recorded, it keeps the day of its departure.
+
+### The office's tables
+- A category's first terms apply to every day before its next rate. So correcting them can change
+  what a yacht in port has earned, and its duty. Later terms can be replaced until their day begins.
+- Any clearance's line for a category stops every correction, even one that changes nothing, and even
+  if the yacht only counted stores that it never declared. An accepted unsealing stops a lower
+  allowance even if it released none of the category that it names, or the stores were put back.
 - One person's allowance is always worked out from the present tables. So on a cleared yacht, it can
   change for a category that the clearance has no line for.
 
-Stores
+### Stores
 - Stores are counted by yacht and category, and not by locker.
-- A yacht may draw what its people will have earned by its planned departure. If it then leaves
-  early or loses crew, it owes duty on what it drew and didn't earn.
-- A delivery counts at once, without the captain's consent. A wrong one is charged as missing, unless
-  an officer voids it before the clearance.
 - A loss is of sealed stores. A pending loss or transfer reserves nothing, and can be accepted only
   if the stores are under seal then.
 - Either yacht's captain can reject a pending transfer. Accepting it doesn't need the receiver's
   consent.
+- A voided entry stays in the journal, but no longer counts for its goods, its locker's seal or its
+  breach, and its seal's number is free. That holds even if the locker has been opened since, and
+  later entries aren't checked again.
 - An entry can't be voided if that would leave less than nothing under seal or released, or if
   either of its yachts has been cleared. Voiding a sealing needs no allowance, since duty settles that.
 
-Lockers and seals
+### Lockers and seals
 - A name or a number that has only characters that don't matter (README.md lists them) gets 400, even
-  in a preview. Each is shown as it was written, and all of its characters count toward the 100.
+  in a preview. Each is shown as it was written, and can have 100 characters, including those.
 - A locker that no accepted entry names should have no seal, so finding one there is `wrong_seal`.
 - An entry with `breach` true is a breach even if it found the right seal.
 - Only a `new_seal` uses a number up. It stays used after the seal is cut or the yacht is cleared.
-- A voided entry no longer counts for its goods, its locker's seal or its breach, and its number is
-  free. Later entries for that locker stand, and aren't checked again. So a breach can be voided
-  after its locker has been opened again, and the voided entry stays in the journal.
 - A sealing or an unsealing is refused first for `over_quota`, then `wrong_seal`, then `seal_used`,
   and last with a 409 about its goods.
-- Entries that an earlier build saved count for lockers and used numbers, and are compared as new ones
-  are, even if they share a number. A blank seal in one is no seal. An unsealing from before seals
-  were checked is never a breach.
-- Old lockers whose names are spelled alike are one locker, which should have only its last entry's
-  seal. The other seals' numbers stay used.
-- A request can't name an old locker whose name is blank, though a clearance needs its seal. The
-  officer voids that entry and records it again.
+- Entries that an earlier build saved count as new ones do, by today's spelling. So they may share a
+  number, or now name one locker, which should have only its last entry's seal. All of their numbers
+  are used. A blank seal is no seal, and an unsealing from before seals were checked is never a breach.
+  No request can name a blank locker, though a clearance needs its seal, so the officer voids that
+  entry and records it again.
 
-The list of yachts in port
-- An officer sees `departs_on`, `overdue`, `breached` and `overdrawn` for every yacht, and a captain
-  for their own. They're left out for any other yacht, and for a supplier.
-- With `due_by`, a captain's list has only their own yachts, and a supplier gets 403.
+### The list of yachts in port
 - An empty `due_by` isn't a date, so it gets 400.
 - Each page is of one moment. A yacht that arrives or changes its plan while an officer is paging is
   listed if it's due when its page is read.
 
-Departure
+### Departure
 - A clearance is refused while a loss or a transfer in either direction is pending, or if a category
   that should have stores isn't counted. After those, it's refused unless its `seals` are just the
-  ones that the lockers should have, even if the yacht has a breach. Last of all, it's refused if
-  the total duty isn't its `expected_duty`. Changes that leave that total alone aren't noticed.
-- It may be dated back as far as the arrival, but not before the island's day of the last accepted
-  sealing or unsealing, and so may a preview. An inspection counts. A voided entry doesn't, and nor
-  do other kinds, which may be recorded late.
-- It ends every stay by its day, and drops those that would have begun later.
+  ones that the lockers should have, even if the yacht has a breach. Its total duty is compared last,
+  and changes that leave that total alone aren't noticed.
 - An `expected_duty` that's negative or has a fraction of a cent gets 400, even in a preview. One
   that's null is as good as left out.
+- A clearance or a preview may be dated back as far as the arrival, but not before the island's day
+  of the last accepted sealing or unsealing. An inspection counts. Other kinds of entry don't, since
+  they may be recorded late.
+- A clearance ends every stay by its day, and drops those that would have begun later.
 - Unused allowance covers stores that are missing with no explanation, in its own category only.
-- Duty is at the rate in force on the day of departure, rounded down to the cent once for each
-  category.
-- The service assesses duty, and doesn't record its payment. Amounts have two decimal places.
+- Duty is rounded down to the cent once for each category. The service doesn't record its payment.
+  Sums of money have two decimal places.
 
-What a captain or a supplier can learn of another yacht
+### What a captain or a supplier can learn of another yacht
 - Its visit's id, its name and its country, and whether it's still in port.
 - The whole entry of a transfer with their own yacht, or of their own delivery, and what becomes of it.
 - That a person whom they declare is aboard some yacht on one of those days. By trying other days,
@@ -136,8 +115,10 @@ What a captain or a supplier can learn of another yacht
 - That its books are full. A supplier can only find that if others have put over 8 × 10^11 base
   units of a category in them.
 
-Accounts and limits
+### Accounts and limits
 - `ADMIN_TOKEN` signs in as account 1, and only changing that setting revokes it.
+- The name of an account, a category, a yacht or a person has 1 to 100 characters, and a note has up
+  to 500.
 - Dates are from 2000 to 9999. There can be 200 categories, 2,000 stays and 100 lockers in a visit,
   2,000 entries by each account for a visit, and 500 lines of goods in a request.
 - One account's entries for a visit can hold 20,000 amounts in all, whatever their status. An amount
