@@ -146,7 +146,15 @@ A field with `?` is optional, and a day that's left out is today, except for a `
 - Lists are paged by `limit` and `after`, which takes the last page's `next`. A refusal is
   `{"error": …}`, usually with a `code`. Send an `Idempotency-Key` header to make a retry safe.
 
-## Long tables
+## Limits
+
+- `GET /healthz` doesn't check the database. It says `ok` even while other requests get 503.
+- Categories' names are compared exactly, so `wine` and `Wine` are two categories, each with its own
+  allowance. A category can't be renamed or removed.
+- A transfer of stores needs no locker to be opened, so both yachts can keep their seals. The service
+  takes the word of the officer who accepts it that the stores moved.
+
+### Long tables
 
 A category's rates have no limit. These times are for 200 categories and a yacht with 2,000 different
 stays, on four cores that also ran Postgres. Other yachts' changes can wait for most of that time.
