@@ -11,11 +11,9 @@ with Keys, KeyChecks = harbour.test_keys()
 // A captain with a yacht in port, a second that it sends stores to, and a third that has left.
 fn set_up_captain(name: Str) -> Customer {
   captain = harbour.enrol(name, "captain")
-  [yacht, tender, gone] = ["one", "two", "three"].map(which => {
-    body = harbour.arrival("{name} {which}", captain.id, "2027-03-10").finish()
-    id = officer().post("/visits", body).int_at("id")
-    harbour.Yacht { id, path: "/visits/{id}", captain: captain.client }
-  }) else panic("there are three")
+  [yacht, tender, gone] = ["one", "two", "three"].map(
+    which => harbour.arrive("{name} {which}", captain: captain)
+  ) else panic("there are three")
 
   for each_yacht in [yacht, gone] { _ = each_yacht.declare([line(wine, 2_000)]) }
   _ = gone.seal(harbour.at_locker("aft", new_seal: "{name} gone"))

@@ -35,7 +35,8 @@ test "a yacht that leaves early owes duty on what it didn't earn or lose" {
 
     skip(day * 30)
     expect tern.captain.get("{tern.path}/clearance").body == cleared.body
-    expect arrive("Skua", "2027-12-31").captain.get("{tern.path}/clearance").status() == 404
+    expect arrive("Skua", departs_on: "2027-12-31").captain.get("{tern.path}/clearance").status()
+      == 404
   })
 }
 
@@ -258,7 +259,7 @@ fn with_seals(seals: List<Text>) -> json.Writer { count([line(wine, 9_000)]).put
 
 test "a clearance needs just the seals that the lockers should have" {
   with_categories(() => {
-    (tern, skua) = (arrive_stocked("Tern", "2027-02-26"), arrive_stocked("Skua"))
+    (tern, skua) = (arrive_stocked("Tern", arrived_on: "2027-02-26"), arrive_stocked("Skua"))
     _ = tern.seal(at_locker("aft", new_seal: "C-1"))
     _ = tern.seal(at_locker("fore", new_seal: "C-2"))
     expect refusal(tern.clear(with_seals(["C-1", "C-2"]).put("departs_on", "2027-02-28")))

@@ -205,7 +205,7 @@ const overlapping_visits: Sql = """
 test "a visit that already overlaps the yacht's last one can still be cleared" {
   inserts = [harbour.add_officer, overlapping_visits]
   test_db.run(main.main, Migrations.steps[..42], inserts: inserts, () => {
-    tern = harbour.Yacht { id: 2, path: "/visits/2", captain: harbour.admin() }
+    tern = harbour.Yacht(2, harbour.admin())
     expect harbour.refusal(tern.move_arrival("2027-02-04")) == "400 bad_dates"
     expect tern.clear(count([])).status() == 201
   })
@@ -323,7 +323,7 @@ fn release(ml: Int, day: Str?) -> List<sql.Statement> {
 
 test "a release has to fit what the saved stays and rates allow" {
   with_categories(() => {
-    (tern, skua) = (arrive("Tern", "2027-03-03"), arrive("Skua"))
+    (tern, skua) = (arrive("Tern", departs_on: "2027-03-03"), arrive("Skua"))
     _ = tern.declare([line(wine, 9_000)])
     _ = skua.board(person("di"))
     _ = tern.board(person("ann"))
@@ -414,7 +414,7 @@ fn check_earnings(people: [Aboard], revisions: [Revision], last: Int) {
     terms = `{"crew":5,"guest":7,"child":1,"duty_per_1000":0}`
     _ = harbour.admin()
       .post("/categories", `{"name":"wine","base_unit":"ml","terms":` + terms + "}")
-    tern = arrive("Tern", "2027-03-04")
+    tern = arrive("Tern", departs_on: "2027-03-04")
     _ = tern.declare([line(wine, 9_000)])
 
     var rows: List<sql.Statement> = ["update visit set arrived_on = '2027-02-20'"]

@@ -99,22 +99,53 @@ pub fn add_categories() {
   }
 }
 
-// Returns the body that opens a visit by the yacht with this name.
-pub fn arrival(name: Str, captain_id: Int, departs_on: Str) -> json.Writer {
-  json.object()
-    .put("yacht", name)
-    .object("registration", json.object().put("country", "CYM").put("number", name))
-    .put("captain_id", captain_id)
-    .put("departs_on", departs_on)
+// ## Visits
+
+// A visit, and a client who's signed in as its captain.
+pub type Yacht { pub readonly id: Int, pub readonly path: Text, pub readonly captain: TestClient }
+
+pub fn Yacht.new(id: Int, take captain: TestClient) -> Yacht {
+  Yacht { id, path: "/visits/{id}", captain }
 }
 
-pub data Yacht { id: Int, path: Text, captain: TestClient }
+// Returns the body that opens a visit. The yacht's name is also its registration's number.
+pub fn arrival(
+  name: Str,
+  captain_id: Int,
+  arrived_on: Str? = none,
+  departs_on: Str = "2027-03-10",
+  country: Str = "CYM",
+) -> json.Writer {
+  body = json.object()
+    .put("yacht", name)
+    .object("registration", json.object().put("country", country).put("number", name))
+    .put("captain_id", captain_id)
+    .put("departs_on", departs_on)
+  if arrived_on is some(day) { body.put("arrived_on", day) } else { body }
+}
 
-// Opens a visit with a captain of its own. By default it's for ten days, from 1 March.
-pub fn arrive(name: Str, departs_on: Str = "2027-03-10") -> Yacht {
-  captain = enrol("captain of {name}", "captain")
-  id = officer().post("/visits", arrival(name, captain.id, departs_on).finish()).int_at("id")
-  Yacht { id, path: "/visits/{id}", captain: captain.client }
+pub fn open_visit(take body: json.Writer, by: TestClient = officer()) -> Reply {
+  by.post("/visits", body.finish())
+}
+
+// Opens a visit that has nobody and nothing aboard. By default the yacht arrives today, plans to
+// leave on 10 March, and has a captain of its own.
+pub fn arrive(
+  name: Str,
+  arrived_on: Str? = none,
+  departs_on: Str = "2027-03-10",
+  captain: Account? = none,
+) -> Yacht {
+  account = captain else enrol("captain of {name}", "captain")
+  Yacht(open_visit(arrival(name, account.id, arrived_on, departs_on)).int_at("id"), account.client)
+}
+
+// The same, for a yacht that has had one crew member since it arrived, and has declared its wine.
+pub fn arrive_stocked(name: Str, arrived_on: Str = "2027-03-01", ml: Int = 9_000) -> Yacht {
+  yacht = arrive(name, arrived_on)
+  _ = officer().post("{yacht.path}/stays", person(name).put("first_day", arrived_on).finish())
+  _ = yacht.declare([line(wine, ml)])
+  yacht
 }
 
 pub fn Yacht.replan(self, client: TestClient, day: Str) -> Reply {
@@ -125,18 +156,6 @@ pub fn Yacht.depart_on(self, day: Str) -> Reply { @replan(@captain, day) }
 
 pub fn Yacht.move_arrival(self, day: Str, client: TestClient = officer()) -> Reply {
   client.put("{@path}/arrival", json.object().put("arrived_on", day).finish())
-}
-
-// A yacht as the ticket about seals has it. It's in port until 10 March, has had one crew member
-// since it arrived, and has declared its wine.
-pub fn arrive_stocked(name: Str, arrived_on: Str = "2027-03-01", ml: Int = 9_000) -> Yacht {
-  captain = enrol("captain of {name}", "captain")
-  body = arrival(name, captain.id, "2027-03-10").put("arrived_on", arrived_on)
-  id = officer().post("/visits", body.finish()).int_at("id")
-  yacht = Yacht { id, path: "/visits/{id}", captain: captain.client }
-  _ = officer().post("{yacht.path}/stays", person(name).put("first_day", arrived_on).finish())
-  _ = yacht.declare([line(wine, ml)])
-  yacht
 }
 
 // Returns the body that declares a person, whose name is also their passport's number.

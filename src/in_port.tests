@@ -27,7 +27,7 @@ test "a yacht that has released nothing needs no call, and nor does an empty one
 
 test "a yacht is overdue once its day has ended on the island" {
   with_categories(() => {
-    _ = arrive("Tern", "2027-03-01")
+    _ = arrive("Tern", departs_on: "2027-03-01")
     skip(18h)  // It's 2 March in UTC, and 23:00 on the island.
     expect first("overdue") == "false"
     skip(1h)
@@ -124,7 +124,11 @@ fn due_by(on: Str) -> List<Text> { pages(officer(), "due_by={on}").flat_map(page
 
 test "due_by lists the yachts that plan to leave on or before a day, in order of id" {
   with_categories(() => {
-    _ = (arrive("Auk", "2027-03-04"), arrive("Skua", "2027-03-01"), arrive("Tern", "2027-03-02"))
+    _ = (
+      arrive("Auk", departs_on: "2027-03-04"),
+      arrive("Skua", departs_on: "2027-03-01"),
+      arrive("Tern", departs_on: "2027-03-02"),
+    )
     expect due_by("2027-02-28") == [] and due_by("2000-01-01") == []
     expect due_by("2027-03-01") == ["Skua"]
     expect officer().get("/in-port?due_by=2027-03-01").json_at("items.0.overdue") == "false"

@@ -4,8 +4,8 @@ import tasks
 import server/scenarios
 import server/test_db
 import ./harbour {
-  Yacht, arrive, arrive_stocked, at_locker, count, enrol, line, officer, refusal, rule_on, wine,
-  with_categories,
+  Yacht, admin, arrive, arrive_stocked, at_locker, count, enrol, line, officer, refusal, rule_on,
+  wine, with_categories,
 }
 import ./database
 import ./main
@@ -151,10 +151,7 @@ fn with_earlier_unsealings(scene: fn(Yacht, Yacht)) {
     main.main,
     steps,
     inserts: [harbour.add_officer, earlier_unsealings],
-    () => scene(
-      Yacht { id: 1, path: "/visits/1", captain: harbour.admin() },
-      Yacht { id: 2, path: "/visits/2", captain: harbour.admin() },
-    ),
+    () => scene(Yacht(1, admin()), Yacht(2, admin())),
   )
 }
 
@@ -292,13 +289,7 @@ const pasted_sealings: Sql = """
 fn with_pasted_sealings(scene: fn(Yacht, Yacht, Yacht)) {
   steps = database.Migrations.steps[..68]
   test_db.run(main.main, steps, inserts: [harbour.add_officer, pasted_sealings], () => {
-    [tern, skua, auk] = [1, 2, 3].map(id => Yacht {
-      id,
-      path: "/visits/{id}",
-      captain: harbour.admin(),
-    }) else panic("there are three")
-
-    scene(tern, skua, auk)
+    scene(Yacht(1, admin()), Yacht(2, admin()), Yacht(3, admin()))
   })
 }
 

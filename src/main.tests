@@ -561,11 +561,8 @@ fn Model.clear(edit self, at: Int, action: Action) {
 
 // A yacht may have been in port for two days before its visit is opened.
 fn new_berth(name: Str, today: Int, last_left: Int? = none) -> Berth {
-  captain = harbour.enrol("captain of {name}", "captain")
   arrived = max(today - 2, last_left else 0)
-  body = harbour.arrival(name, captain.id, date(today + 3)).put("arrived_on", date(arrived))
-  id = officer().post("/visits", body.finish()).int_at("id")
-  yacht = Yacht { id, path: "/visits/{id}", captain: captain.client }
+  yacht = harbour.arrive(name, arrived_on: date(arrived), departs_on: date(today + 3))
   _ = yacht.declare(lines_of([0, 0]))
   Berth { yacht, name, last_left, arrived, departs: today + 3 }
 }

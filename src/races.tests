@@ -299,11 +299,9 @@ test "an unsealing today and a clearance for yesterday can't both be saved" {
 test "a yacht's next visit can't be dated to overlap one that's being cleared" {
   order = each(Order.all)
   with_port(port => {
-    body = harbour.arrival("Tern", 2, "2027-03-10").put("arrived_on", "2027-03-02").finish()
-    replies = order.send(
-      () => officer().post("/visits", body),
-      () => port.tern.clear(count([line(wine, 9_000)])),
-    )
+    body = harbour.arrival("Tern", 2, arrived_on: "2027-03-02")
+    replies =
+      order.send(() => harbour.open_visit(body), () => port.tern.clear(count([line(wine, 9_000)])))
 
     expect order.endings(409, 400).has(replies[0].status()) and replies[1].status() == 201
   })

@@ -29,7 +29,8 @@ fn send(client: TestClient, route: Str, body: Str) -> Reply {
 test "each route works for just the roles that README.md lists" {
   role = each(Role.all)
   harbour.with_categories(() => {
-    (tern, skua, spare) = (arrive("Tern"), arrive("Skua"), enrol("spare", "captain"))
+    (owner, spare) = (enrol("owner", "captain"), enrol("spare", "captain"))
+    (tern, skua) = (arrive("Tern", captain: owner), arrive("Skua"))
     client = match role {
       :supplier => enrol("sam", "supplier").client
       :captain => copy tern.captain
@@ -43,8 +44,8 @@ test "each route works for just the roles that README.md lists" {
     (ann, bo) = (tern.board(person("ann")).int_at("id"), tern.board(person("bo")).int_at("id"))
     (lost, found) = (tern.report_loss([line(wine, 5)]), tern.report_loss([line(wine, 6)]))
     sent = tern.send(skua.id, [line(wine, 7)]).int_at("id")
-    gone = officer().post("/visits", harbour.arrival("Auk", 2, "2027-03-10").finish()).int_at("id")
-    _ = officer().post("/visits/{gone}/clearance", count([]).finish())
+    gone = arrive("Auk", captain: owner)
+    _ = gone.clear(count([]))
 
     (one, counted) = (goods([line(wine, 1)]), count([line(wine, 17)]).finish())
     terms = `{"crew":1,"guest":1,"child":1,"duty_per_1000":1}`
@@ -60,7 +61,7 @@ test "each route works for just the roles that README.md lists" {
       (anyone, "GET /in-port", ""),
       (captains, "GET /in-port?due_by=2027-03-10", ""),
       (anyone, "GET /entries", ""),
-      (officers, "POST /visits", harbour.arrival("Gull", spare.id, "2027-03-10").finish()),
+      (officers, "POST /visits", harbour.arrival("Gull", spare.id).finish()),
       (captains, "GET /visits", ""),
       (captains, "GET {tern.path}", ""),
       (captains, "PUT {tern.path}/departure", `{"departs_on":"2027-03-09"}`),
@@ -83,7 +84,7 @@ test "each route works for just the roles that README.md lists" {
       (captains, "GET {tern.path}/statement", ""),
       (captains, "POST {tern.path}/clearance/preview", counted),
       (officers, "POST {skua.path}/clearance", counted),
-      (captains, "GET /visits/{gone}/clearance", ""),
+      (captains, "GET {gone.path}/clearance", ""),
       (captains, "POST {tern.path}/losses", one.finish()),
       (captains, "POST {tern.path}/transfers", one.put("to_visit_id", arrive("Loon").id).finish()),
       (officers, "PUT {tern.path}/captain", json.object().put("captain_id", spare.id).finish()),

@@ -35,7 +35,7 @@ test "what may be released follows the crew, the departure and the office's tabl
 
 test "a yacht that overstays goes on earning" {
   with_categories(() => {
-    tern = arrive("Tern", "2027-03-02")
+    tern = arrive("Tern", departs_on: "2027-03-02")
     _ = tern.declare([line(wine, 20_000)])
     _ = tern.board(person("ann"))
     skip(day * 4)
@@ -62,7 +62,7 @@ test "a person who changes yachts earns each day once" {
 
 test "a breach ends a yacht's credit, from the unsealing that reports it until that's voided" {
   with_categories(() => {
-    (tern, skua) = (arrive_stocked("Tern", "2027-02-27"), arrive_stocked("Skua"))
+    (tern, skua) = (arrive_stocked("Tern", arrived_on: "2027-02-27"), arrive_stocked("Skua"))
     _ = tern.open(at_locker("aft", new_seal: "B-1"))
     broken = at_locker("aft", new_seal: "B-2").put("breach", true)
     expect refusal(tern.open(broken, [line(wine, 1_501)])) == "409 over_allowance"

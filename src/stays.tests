@@ -10,7 +10,7 @@ with Keys, KeyChecks = harbour.test_keys()
 
 test "a person is aboard one yacht a day, however their passport is spelled" {
   with_server(() => {
-    (tern, skua) = (arrive("Tern"), arrive("Skua", "2031-01-01"))
+    (tern, skua) = (arrive("Tern"), arrive("Skua", departs_on: "2031-01-01"))
     id = tern.board(person("AB12")).int_at("id")
     expect refusal(tern.board(person("AB12", "guest"))) == "409 already_aboard"
     expect refusal(skua.board(person("ab 1-2").put("first_day", "2031-01-01")))
@@ -52,7 +52,7 @@ test "a stay has to begin after the arrival, and end after it begins" {
 
 test "only an officer adds a stay that begins after the yacht should have left" {
   with_server(() => {
-    tern = arrive("Tern", "2027-03-07")
+    tern = arrive("Tern", departs_on: "2027-03-07")
     guest = person("ann", "guest")
     expect refusal(tern.board(guest.put("first_day", "2027-03-08"))) == "400 bad_dates"
     expect tern.board(guest.put("first_day", "2027-03-07")).status() == 201
@@ -76,7 +76,8 @@ test "only an officer adds a stay that begins after the yacht should have left" 
 test "an officer or an admin is told which stay is in the way, and a captain isn't" {
   with_server(() => {
     office = if each(true, false) { officer() } else { harbour.admin() }
-    (gull, tern) = (arrive("Gull", "2027-03-07"), arrive("Tern", "2027-03-07"))
+    (gull, tern) =
+      (arrive("Gull", departs_on: "2027-03-07"), arrive("Tern", departs_on: "2027-03-07"))
     guest = tern.board(person("ann", "guest").put("first_day", "2027-03-07")).int_at("id")
     named = already_aboard_in(guest, tern.id)
 

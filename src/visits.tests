@@ -2,7 +2,8 @@ import keys { KeyChecks }
 import tasks
 import server/scenarios
 import ./harbour {
-  arrival, arrive, enrol, line, officer, person, refusal, wine, with_categories, with_server,
+  Yacht, arrival, arrive, count, enrol, line, officer, person, refusal, wine, with_categories,
+  with_server,
 }
 
 with scenarios
@@ -11,19 +12,17 @@ with Keys, KeyChecks = harbour.test_keys()
 test "an officer opens a visit, and a yacht has one at a time however it's spelled" {
   with_server(() => {
     ann = enrol("ann", "captain")
-    body = arrival("Tern 2", ann.id, "2027-03-10").finish()
-    expect ann.client.post("/visits", body).status() == 403
-    expect officer().post("/visits", body).text_at("arrived_on") == "2027-03-01"
-
-    again = arrival("tern-2", ann.id, "2027-03-10").finish()
-    expect refusal(officer().post("/visits", again)) == "409 already_in_port"
+    body = arrival("Tern 2", ann.id)
+    expect harbour.open_visit(body, by: ann.client).status() == 403
+    expect harbour.open_visit(body).text_at("arrived_on") == "2027-03-01"
+    expect refusal(harbour.open_visit(arrival("tern-2", ann.id))) == "409 already_in_port"
   })
 }
 
 test "when several officers open a visit for one yacht at once, one of them does" {
   with_server(() => {
-    body = arrival("Tern", enrol("ann", "captain").id, "2027-03-10").finish()
-    statuses = tasks.map_index(3, _ => officer().post("/visits", body).status())
+    body = arrival("Tern", enrol("ann", "captain").id)
+    statuses = tasks.map_index(3, _ => harbour.open_visit(body).status())
     expect statuses.sorted() == [201, 409, 409]
   })
 }
@@ -32,8 +31,7 @@ test "a visit needs a captain, and dates that can be true" {
   with_server(() => {
     ann = enrol("ann", "captain")
     for id in [1, 99] {
-      body = arrival("Tern", id, "2027-03-10").finish()
-      expect refusal(officer().post("/visits", body)) == "400 not_a_captain"
+      expect refusal(harbour.open_visit(arrival("Tern", id))) == "400 not_a_captain"
     }
 
     for (arrived_on, departs_on, status) in [
@@ -42,52 +40,49 @@ test "a visit needs a captain, and dates that can be true" {
       ("2027-02-20", "2027-02-28", 400),
       ("2027-02-20", "2027-03-01", 201),
     ] {
-      body = arrival("Tern", ann.id, departs_on).put("arrived_on", arrived_on).finish()
-      expect officer().post("/visits", body).status() == status
+      expect harbour.open_visit(arrival("Tern", ann.id, arrived_on, departs_on)).status() == status
     }
   })
 }
 
-// Opens a visit for the scene's first captain.
-fn open(name: Str, arrived_on: Str) -> scenarios.Reply {
-  officer().post("/visits", arrival(name, 2, "2027-03-10").put("arrived_on", arrived_on).finish())
+// Tries to open a visit for the scene's first captain.
+fn try_arriving(name: Str, arrived_on: Str, country: Str = "CYM") -> scenarios.Reply {
+  harbour.open_visit(arrival(name, 2, arrived_on, country: country))
 }
 
 test "a yacht can come back on the day that it left, but not before" {
   with_server(() => {
     tern = arrive("Tern")
     harbour.skip(scenarios.day * 5)  // It's 6 March.
-    _ = tern.clear(harbour.count([]).put("departs_on", "2027-03-05"))
+    _ = tern.clear(count([]).put("departs_on", "2027-03-05"))
 
-    expect refusal(open("Tern", "2027-03-04")) == "400 bad_dates"
-    expect open("Tern", "2027-03-05").status() == 201
+    expect refusal(try_arriving("Tern", "2027-03-04")) == "400 bad_dates"
+    expect try_arriving("Tern", "2027-03-05").status() == 201
   })
 }
 
 test "a yacht's visits share no day but the one on which it leaves and comes back" {
   with_server(() => {
-    _ = enrol("ann", "captain")
+    ann = enrol("ann", "captain")
     harbour.skip(scenarios.day * 8)  // It's 9 March.
 
     for (arrives, leaves) in [(1, 3), (3, 3), (3, 4), (6, 9), (9, 9)] {
-      id = open("Tern", "2027-03-0{arrives}").int_at("id")
+      tern = arrive("Tern", arrived_on: "2027-03-0{arrives}", captain: ann)
       for day in 1..=9 {
-        expect refusal(open("Tern", "2027-03-0{day}")) == "409 already_in_port"
+        expect refusal(try_arriving("Tern", "2027-03-0{day}")) == "409 already_in_port"
       }
 
-      body = harbour.count([]).put("departs_on", "2027-03-0{leaves}").finish()
-      expect officer().post("/visits/{id}/clearance", body).status() == 201
+      expect tern.clear(count([]).put("departs_on", "2027-03-0{leaves}")).status() == 201
       for day in 1..leaves {
         for name in ["Tern", "t.e.r.n"] {
-          expect refusal(open(name, "2027-03-0{day}")) == "400 bad_dates"
+          expect refusal(try_arriving(name, "2027-03-0{day}")) == "400 bad_dates"
         }
       }
     }
 
     // Another number, or the same one in another country, is another yacht.
-    expect open("Skua", "2027-03-01").status() == 201
-    abroad = arrival("Tern", 2, "2027-03-10").put("arrived_on", "2027-03-01").finish()
-    expect officer().post("/visits", abroad.replace("CYM", "GBR")).status() == 201
+    expect try_arriving("Skua", "2027-03-01").status() == 201
+    expect try_arriving("Tern", "2027-03-01", country: "GBR").status() == 201
   })
 }
 
@@ -111,7 +106,7 @@ test "a captain moves their own departure, and sees only the names of other yach
 
 test "only an officer can raise an allowance by putting the departure later" {
   with_categories(() => {
-    (tern, skua) = (arrive("Tern", "2027-03-07"), arrive("Skua"))
+    (tern, skua) = (arrive("Tern", departs_on: "2027-03-07"), arrive("Skua"))
     _ = tern.declare([line(wine, 900_000)])
     _ = tern.board(person("ann"))
     expect tern.figure("may_release") == 3_500
@@ -144,7 +139,7 @@ test "a captain who is replaced loses the visit" {
 
 test "an officer puts back a forgotten day of arrival, and then adds its people's days" {
   with_categories(() => {
-    (tern, counted) = (arrive("Tern"), harbour.count([line(wine, 7_000)]))
+    (tern, counted) = (arrive("Tern"), count([line(wine, 7_000)]))
     _ = tern.board(person("ann"))
     _ = tern.declare([line(wine, 9_000)])
     expect tern.preview(counted).json_at("duty") == "6.00"
@@ -168,8 +163,8 @@ test "an officer puts back a forgotten day of arrival, and then adds its people'
 
 test "an arrival can be moved back to the yacht's last departure, and not once it's cleared" {
   with_categories(() => {
-    past = harbour.arrive_stocked("Tern", "2027-02-24")
-    _ = past.clear(harbour.count([line(wine, 9_000)]).put("departs_on", "2027-02-27"))
+    past = harbour.arrive_stocked("Tern", arrived_on: "2027-02-24")
+    _ = past.clear(count([line(wine, 9_000)]).put("departs_on", "2027-02-27"))
     tern = arrive("Tern")
     expect refusal(tern.move_arrival("2027-02-26")) == "400 bad_dates"
     expect tern.move_arrival("2027-02-27").status() == 200
@@ -183,21 +178,18 @@ test "an arrival can be moved back to the yacht's last departure, and not once i
 test "an arrival can move to just the days from the yacht's latest departure to the saved one" {
   departures: List<Int> = each([], [2], [2, 4], [4, 4], [2, 6])
   with_server(() => {
-    captain = enrol("ann", "captain").client
+    ann = enrol("ann", "captain")
     harbour.skip(scenarios.day * 7)  // It's 8 March.
 
     // The last two are other yachts, which leave later and don't matter.
-    var reports = List<(Int, Text)>()
+    var reports = List<(Yacht, Text)>()
     for (name, country, day) in departures.map(day => ("t.e.r.n", "CYM", day))
         + [("Skua", "CYM", 7), ("Tern", "GBR", 7)] {
-      body = arrival(name, 2, "2027-03-10").put("arrived_on", "2027-03-0{day}").finish()
-      id = officer().post("/visits", body.replace("CYM", country)).int_at("id")
-      counted = harbour.count([]).put("departs_on", "2027-03-0{day}").finish()
-      reports.push((id, officer().post("/visits/{id}/clearance", counted).body))
+      past = Yacht(try_arriving(name, "2027-03-0{day}", country).int_at("id"), ann.client)
+      reports.push((past, past.clear(count([]).put("departs_on", "2027-03-0{day}")).body))
     }
 
-    id = open("Tern", "2027-03-06").int_at("id")
-    tern = harbour.Yacht { id, path: "/visits/{id}", captain }
+    tern = arrive("Tern", arrived_on: "2027-03-06", captain: ann)
     var saved = 6
     for day in [9, 7, 6, 5, 6, 4, 3, 2, 1, 2] {
       reply = tern.move_arrival("2027-03-0{day}")
@@ -208,11 +200,11 @@ test "an arrival can move to just the days from the yacht's latest departure to 
         expect refusal(reply) == "400 bad_dates"
       }
 
-      expect captain.get(tern.path).text_at("arrived_on") == "2027-03-0{saved}"
+      expect tern.captain.get(tern.path).text_at("arrived_on") == "2027-03-0{saved}"
     }
 
     for (past, report) in reports {
-      expect captain.get("/visits/{past}/clearance").body == report
+      expect past.captain.get("{past.path}/clearance").body == report
     }
   })
 }
