@@ -1,6 +1,6 @@
 import keys { KeyChecks }
 import server/scenarios
-import ./harbour { enrol, admin, with_server }
+import ./harbour { admin, enrol, with_server }
 
 with scenarios
 with Keys, KeyChecks = harbour.test_keys()

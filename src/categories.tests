@@ -1,44 +1,37 @@
 import keys { KeyChecks }
-import server/scenarios { Reply, TestClient, anonymous }
-import ./allowance { Daily, Money }
+import server/scenarios { anonymous }
+import ./allowance { Money }
 import ./harbour {
-  admin, arrive_stocked, cigars, count, enrol, line, officer, refusal, rule_on, skip, wine,
-  with_server,
+  arrive_stocked, cigars, count, earliest, enrol, line, officer, post_category, put_rate, refusal,
+  rule_on, skip, terms, wine, with_server,
 }
 import ./packs { Packs }
 
 with scenarios
 with Keys, KeyChecks = harbour.test_keys()
 
-fn terms(crew: Daily) -> Terms { Terms { crew, guest: 0, child: 0, duty_per_1000: 1.25 } }
-
-fn put_rate(client: TestClient, starts_on: Str, crew: Daily) -> Reply {
-  client.put("/categories/{wine}/rates/{starts_on}", json.encode(terms(crew)))
-}
-
 test "only an admin adds a category, and each has its own name" {
   with_server(() => {
-    tea = json.object().put("name", "tea").put("base_unit", "g").put("terms", terms(5)).finish()
-    expect anonymous().post("/categories", tea).status() == 401
+    expect post_category("tea", :g, terms(5), by: anonymous()).status() == 401
     for role in ["supplier", "captain", "officer"] {
-      expect enrol(role, role).client.post("/categories", tea).status() == 403
+      expect post_category("tea", :g, terms(5), by: enrol(role, role).client).status() == 403
     }
 
-    expect admin().post("/categories", tea).text_at("base_unit") == "g"
-    expect refusal(admin().post("/categories", tea)) == "409 name_taken"
+    expect post_category("tea", :g, terms(5)).text_at("base_unit") == "g"
+    expect refusal(post_category("tea", :g, terms(5))) == "409 name_taken"
   })
 }
 
 test "a table lists its rates by date, and a second rate for a day replaces the first" {
   with_server(() => {
     harbour.add_categories()
-    _ = put_rate(admin(), "2027-06-01", 1)
-    _ = put_rate(admin(), "2027-04-01", 2)
-    _ = put_rate(admin(), "2027-06-01", 3)
+    _ = put_rate(wine, "2027-06-01", terms(1))
+    _ = put_rate(wine, "2027-04-01", terms(2))
+    _ = put_rate(wine, "2027-06-01", terms(3))
 
     officer = enrol("olga", "officer").client
-    expect put_rate(officer, "2027-07-01", 4).status() == 403
-    expect admin().put("/categories/9/rates/2027-06-01", json.encode(terms(1))).status() == 404
+    expect put_rate(wine, "2027-07-01", terms(4), by: officer).status() == 403
+    expect put_rate(9, "2027-06-01", terms(1)).status() == 404
 
     listed = officer.get("/categories")
     expect listed.int_at("items.0.rates.size") == 3
@@ -50,53 +43,43 @@ test "a day's rate can't change once the day has begun on the island" {
   with_server(() => {
     harbour.add_categories()
     skip(18h)  // It's 03:00 on 2 March in UTC, and 23:00 on 1 March on the island.
-    expect put_rate(admin(), "2027-03-02", 1).status() == 200
+    expect put_rate(wine, "2027-03-02", terms(1)).status() == 200
     skip(1h)
-    expect refusal(put_rate(admin(), "2027-03-02", 2)) == "409 day_has_begun"
+    expect refusal(put_rate(wine, "2027-03-02", terms(2))) == "409 day_has_begun"
   })
 }
 
 // ## Correcting the first terms
 
-fn correct(category_id: Int, first: Terms, client: TestClient = admin()) -> Reply {
-  client.put("/categories/{category_id}/rates/2000-01-01", json.encode(first))
-}
-
-fn add(name: Str, first: Terms) -> Int {
-  body = json.object().put("name", name).put("base_unit", "ml").put("terms", first)
-  admin().post("/categories", body.finish()).int_at("id")
-}
-
 test "a duty that was mistyped in the first terms can be corrected until a yacht is cleared" {
   with_server(() => {
-    meant = Terms { ..terms(500), duty_per_1000: 4 }
-    _ = add("wine", Terms { ..meant, duty_per_1000: 400 })
-    later = put_rate(admin(), "2027-03-06", 7).json_at("rates.1")
+    meant = terms(500, duty: 4)
+    _ = post_category("wine", :ml, Terms { ..meant, duty_per_1000: 400 })
+    later = put_rate(wine, "2027-03-06", terms(7, duty: 1.25)).json_at("rates.1")
     (tern, counted) = (arrive_stocked("Tern"), count([line(wine, 8_000)]))
     _ = tern.unseal([line(wine, 1_000)])
     expect tern.preview(counted).json_at("duty") == "200.00"
 
-    expect refusal(correct(wine, Terms { ..meant, crew: 499 })) == "409 day_has_begun"
-    corrected = correct(wine, meant)
+    expect refusal(put_rate(wine, earliest, Terms { ..meant, crew: 499 })) == "409 day_has_begun"
+    corrected = put_rate(wine, earliest, meant)
     expect corrected.status() == 200 and corrected.int_at("rates.size") == 2
     expect corrected.json_at("rates.1") == later
     expect tern.preview(counted).json_at("duty") == "2.00"
 
     expect tern.clear(counted).json_at("duty") == "2.00"
     for again in [meant, Terms { ..meant, crew: 501 }, Terms { ..meant, duty_per_1000: 3 }] {
-      expect refusal(correct(wine, again)) == "409 day_has_begun"
+      expect refusal(put_rate(wine, earliest, again)) == "409 day_has_begun"
     }
 
-    beer = add("beer", terms(900))
+    beer = post_category("beer", :ml, terms(900)).int_at("id")
     _ = harbour.arrive("Skua").declare([Packs { category_id: beer, count: 5, unit: :l }])
-    expect correct(beer, terms(800), officer()).status() == 403
-    expect correct(beer, terms(800)).int_at("rates.0.terms.crew") == 800
+    expect put_rate(beer, earliest, terms(800), by: officer()).status() == 403
+    expect put_rate(beer, earliest, terms(800)).int_at("rates.0.terms.crew") == 800
     for day in ["2027-03-01", "2000-01-02", "1999-12-31"] {
-      expect refusal(admin().put("/categories/{beer}/rates/{day}", json.encode(terms(800))))
-        == "409 day_has_begun"
+      expect refusal(put_rate(beer, day, terms(800))) == "409 day_has_begun"
     }
 
-    expect correct(9, meant).status() == 404
+    expect put_rate(9, earliest, meant).status() == 404
   })
 }
 
@@ -170,7 +153,7 @@ test "first terms can be corrected in any way that takes nothing from what's bee
         duty_per_1000: saved.duty_per_1000 + Money.units(duty),
       }
 
-      reply = correct(wine, wanted)
+      reply = put_rate(wine, earliest, wanted)
       if history.allows(crew < 0 or guest < 0 or child < 0) {
         expect reply.status() == 200
         saved = wanted

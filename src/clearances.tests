@@ -2,8 +2,8 @@ import keys { KeyChecks }
 import tasks
 import server/scenarios { day }
 import ./harbour {
-  admin, arrive, arrive_stocked, at_locker, cigars, count, line, officer, person, refusal, rule_on,
-  skip, wine, with_categories,
+  arrive, arrive_stocked, at_locker, cigars, count, line, officer, person, refusal, rule_on, skip,
+  wine, with_categories,
 }
 
 with scenarios
@@ -16,11 +16,8 @@ test "a yacht that leaves early owes duty on what it didn't earn or lose" {
     _ = tern.board(person("ann"))
     _ = tern.unseal([line(wine, 5_000)])
     _ = rule_on(tern.report_loss([line(wine, 750)]), "accept")
-    for (starts_on, duty) in [("2027-03-04", 6), ("2027-03-05", 99)] {
-      terms = json.object().put("crew", 500).put("guest", 0).put("child", 0)
-      _ = admin()
-        .put("/categories/{wine}/rates/{starts_on}", terms.put("duty_per_1000", duty).finish())
-    }
+    _ = harbour.put_rate(wine, "2027-03-04", harbour.terms(500, duty: 6))
+    _ = harbour.put_rate(wine, "2027-03-05", harbour.terms(500, duty: 99))
 
     skip(day * 3)
     counted = count([line(wine, 3_000), line(cigars, 49)])

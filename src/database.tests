@@ -1,5 +1,4 @@
 // The database keeps its rules even against statements that no route would send.
-import json
 import keys { KeyChecks }
 import random
 import sql
@@ -7,7 +6,9 @@ import time { Date }
 import server/scenarios
 import server/test_db
 import ./allowance { Capacity }
-import ./harbour { arrive, commit, count, line, person, rule_on, wine, with_categories }
+import ./harbour {
+  arrive, commit, count, line, person, put_rate, rule_on, terms, wine, with_categories,
+}
 import ./main
 
 with scenarios
@@ -243,11 +244,8 @@ test "an assessment has to agree with the saved stays, rates and books" {
     _ = tern.board(person("cy", "child").put("first_day", "2027-03-02"))
     _ = tern.unseal([line(wine, 3_000)])
     _ = rule_on(tern.report_loss([line(wine, 750)]), "accept")
-    for (starts_on, duty) in [("2027-03-03", 6), ("2027-03-04", 9)] {
-      terms = json.object().put("crew", 150).put("guest", 7).put("child", 10)
-      path = "/categories/{wine}/rates/{starts_on}"
-      _ = harbour.admin().put(path, terms.put("duty_per_1000", duty).finish())
-    }
+    _ = put_rate(wine, "2027-03-03", terms(150, guest: 7, child: 10, duty: 6))
+    _ = put_rate(wine, "2027-03-04", terms(150, guest: 7, child: 10, duty: 9))
 
     // Each of these has one mistake, and is right in all that follows from it.
     for (rule, wrong) in [
@@ -329,8 +327,7 @@ test "a release has to fit what the saved stays and rates allow" {
     _ = tern.board(person("ann"))
     _ = tern.board(person("bo", "guest").put("last_day", "2027-03-02"))
     _ = tern.board(person("cy", "child").put("first_day", "2027-03-02"))
-    terms = `{"crew":150,"guest":7,"child":10,"duty_per_1000":4}`
-    _ = harbour.admin().put("/categories/{wine}/rates/2027-03-03", terms)
+    _ = put_rate(wine, "2027-03-03", terms(150, guest: 7, child: 10))
 
     rule = "unsealing_within_each_days_credit"
     expect breaks(rule, release(2_661, "2027-03-01"))
@@ -411,9 +408,7 @@ fn clearance_on(day: Date, earned: Int, released: Int) -> List<sql.Statement> {
 
 fn check_earnings(people: [Aboard], revisions: [Revision], last: Int) {
   harbour.with_server(() => {
-    terms = `{"crew":5,"guest":7,"child":1,"duty_per_1000":0}`
-    _ = harbour.admin()
-      .post("/categories", `{"name":"wine","base_unit":"ml","terms":` + terms + "}")
+    _ = harbour.post_category("wine", :ml, terms(5, guest: 7, child: 1, duty: 0))
     tern = arrive("Tern", departs_on: "2027-03-04")
     _ = tern.declare([line(wine, 9_000)])
 

@@ -6,9 +6,11 @@ import sql
 import server/db { Schema }
 import server/scenarios { Reply, TestClient, as_user, kill, start, wait }
 import server/test_db
+import ./allowance { Daily, DutyRate, Terms }
 import ./database
 import ./main
 import ./packs { Packs }
+import ./units { BaseUnit }
 
 const admin_token: Str = "the admin's token for tests"
 
@@ -79,6 +81,8 @@ pub fn already_aboard_in(stay_id: Int, visit_id: Int) -> Text {
   already_aboard.replace("those days", "those days, in stay {stay_id} of visit {visit_id}")
 }
 
+// ## The office's tables
+
 // The ids of the categories that `add_categories` adds.
 pub const wine = 1
 pub const cigars = 2
@@ -91,12 +95,29 @@ pub fn with_categories(scene: fn()) {
 }
 
 pub fn add_categories() {
-  for body in [
-    `{"name":"wine","base_unit":"ml","terms":{"crew":500,"guest":750,"child":0,"duty_per_1000":4}}`,
-    `{"name":"cigars","base_unit":"piece","terms":{"crew":1,"guest":2,"child":0,"duty_per_1000":350}}`,
-  ] {
-    expect admin().post("/categories", body).status() == 201
-  }
+  expect post_category("wine", :ml, terms(500, guest: 750)).status() == 201
+  expect post_category("cigars", :piece, terms(1, guest: 2, duty: 350)).status() == 201
+}
+
+pub fn terms(crew: Daily, guest: Daily = 0, child: Daily = 0, duty: DutyRate = 4) -> Terms {
+  Terms { crew, guest, child, duty_per_1000: duty }
+}
+
+pub fn post_category(
+  name: Str,
+  base_unit: BaseUnit,
+  first: Terms,
+  by: TestClient = admin(),
+) -> Reply {
+  body = json.object().put("name", name).put("base_unit", base_unit).put("terms", first)
+  by.post("/categories", body.finish())
+}
+
+// Setting a rate from this day corrects a category's first terms.
+pub const earliest: Str = "2000-01-01"
+
+pub fn put_rate(category_id: Int, starts_on: Str, new: Terms, by: TestClient = admin()) -> Reply {
+  by.put("/categories/{category_id}/rates/{starts_on}", json.encode(new))
 }
 
 // ## Visits

@@ -52,9 +52,7 @@ test "a yacht that will leave early is overdrawn until enough is put back" {
 
 test "unused beer doesn't make up for overdrawn wine" {
   with_categories(() => {
-    terms = `{"crew":1000,"guest":0,"child":0,"duty_per_1000":1}`
-    body = "\{\"name\":\"beer\",\"base_unit\":\"ml\",\"terms\":{terms}}"
-    beer = admin().post("/categories", body).int_at("id")
+    beer = harbour.post_category("beer", :ml, harbour.terms(1_000, duty: 1)).int_at("id")
     tern = arrive_stocked("Tern")
     expect tern.declare([Packs { category_id: beer, count: 9_000, unit: :ml }]).status() == 201
     _ = tern.unseal([line(wine, 5_000)])

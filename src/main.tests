@@ -7,7 +7,7 @@ import time
 import server/scenarios { Reply, day }
 import ./allowance { Money }
 import ./packs { Packs }
-import ./harbour { Yacht, admin, count, goods, line, officer, person, refusal, rule_on }
+import ./harbour { Yacht, count, goods, line, officer, person, refusal, rule_on }
 
 with scenarios
 with Keys, KeyChecks = harbour.test_keys()
@@ -64,10 +64,8 @@ const capacities: List<Text> = ["crew", "guest", "child"]
 // `daily` is in the order of `capacities`.
 data Terms { daily: List<Int>, duty_per_1000: Int }
 
-fn Terms.body(self) -> json.Writer {
-  var body = json.object().put("duty_per_1000", @duty_per_1000)
-  for at, capacity in capacities { body = body.put(capacity, @daily[at]) }
-  body
+fn Terms.as_sent(self) -> allowance.Terms {
+  harbour.terms(@daily[0], @daily[1], @daily[2], Money(@duty_per_1000))
 }
 
 const first_terms: List<Terms> = [
@@ -125,7 +123,7 @@ fn Model.correct(edit self, kind: Int, action: Action) {
   changes = [action.n, action.m, action.who].map(n => n % 6 - 1)
   daily = List.filled_by(3, at => max(@first[kind].daily[at] + changes[at], 0))
   terms = Terms { daily, duty_per_1000: action.door * 50 }
-  reply = admin().put("/categories/{kind + 1}/rates/2000-01-01", terms.body().finish())
+  reply = harbour.put_rate(kind + 1, harbour.earliest, terms.as_sent())
 
   is_lower = [0, 1, 2].any(at => daily[at] < @first[kind].daily[at])
   if not @reports.is_empty() or (is_lower and @movements.any(m => m.verb is :unseal)) {
@@ -621,8 +619,7 @@ fn Model.step(edit self, action: Action, supplier: scenarios.TestClient) {
       scale = if kind == 0 { 100 } else { 1 }
       daily = [action.n, action.m, action.who].map(n => n * scale)
       terms = Terms { daily, duty_per_1000: (action.n + action.m) * 700 / scale }
-      path = "/categories/{kind + 1}/rates/{date(start)}"
-      expect admin().put(path, terms.body().finish()).status() == 200
+      expect harbour.put_rate(kind + 1, date(start), terms.as_sent()).status() == 200
       @revisions[(kind, start)] = terms
     }
     :correct => @correct(action.yacht % 2, action)
@@ -674,10 +671,8 @@ fn Model.check_list(self, due_by: Int?) {
 
 fn compare_with_model(actions: [Action]) {
   harbour.with_server(() => {
-    for kind, (name, base_unit) in [("wine", "ml"), ("eggs", "piece")] {
-      body = json.object().put("name", name).put("base_unit", base_unit)
-      _ = admin().post("/categories", body.object("terms", first_terms[kind].body()).finish())
-    }
+    _ = harbour.post_category("wine", :ml, first_terms[0].as_sent())
+    _ = harbour.post_category("eggs", :piece, first_terms[1].as_sent())
 
     supplier = harbour.enrol("sam", "supplier").client
     var model = Model { berths: [new_berth("Tern", 0), new_berth("Skua", 0)] }

@@ -4,7 +4,10 @@ import json
 import keys { KeyChecks }
 import tasks
 import server/scenarios { Reply, day }
-import ./harbour { Yacht, arrive, at_locker, count, end_stay, line, officer, person, rule_on, wine }
+import ./harbour {
+  Yacht, arrive, at_locker, count, earliest, end_stay, line, officer, person, put_rate, rule_on,
+  terms, wine,
+}
 
 with scenarios
 with Keys, KeyChecks = harbour.test_keys()
@@ -360,16 +363,13 @@ test "whatever changes after a preview, a yacht is cleared at that duty or not a
 
 // ## A correction
 
-fn correct_wine(crew: Int, duty: Int) -> Reply {
-  terms = json.object().put("crew", crew).put("guest", 750).put("child", 0)
-  harbour.admin()
-    .put("/categories/{wine}/rates/2000-01-01", terms.put("duty_per_1000", duty).finish())
-}
-
 test "the first terms can't be lowered under an unsealing that needed them" {
   order = each(Order.all)
   with_port(port => {
-    replies = order.send(() => port.tern.unseal([line(wine, 5_000)]), () => correct_wine(499, 4))
+    replies = order.send(
+      () => port.tern.unseal([line(wine, 5_000)]),
+      () => put_rate(wine, earliest, terms(499, guest: 750)),
+    )
     expect order.endings("201, 409 day_has_begun", "409 over_allowance, 200").has(verdicts(replies))
   })
 }
@@ -377,8 +377,10 @@ test "the first terms can't be lowered under an unsealing that needed them" {
 test "a yacht is cleared under the corrected first terms, or they can't be corrected" {
   order = each(Order.all)
   with_port(port => {
-    replies =
-      order.send(() => port.tern.clear(count([line(wine, 5_000)])), () => correct_wine(500, 2))
+    replies = order.send(
+      () => port.tern.clear(count([line(wine, 5_000)])),
+      () => put_rate(wine, earliest, terms(500, guest: 750, duty: 2)),
+    )
     expect order.endings("201, 409 day_has_begun: 10.00", "201, 200: 5.00")
       .has("{verdicts(replies)}: {replies[0].json_at("duty")}")
     expect officer().get("{port.tern.path}/clearance").body == replies[0].body

@@ -1,8 +1,8 @@
 import keys { KeyChecks }
 import server/scenarios { day }
 import ./harbour {
-  admin, arrive, arrive_stocked, at_locker, end_stay, line, officer, person, refusal, rule_on, skip,
-  wine, with_categories,
+  arrive, arrive_stocked, at_locker, end_stay, line, officer, person, refusal, rule_on, skip, wine,
+  with_categories,
 }
 
 with scenarios
@@ -24,8 +24,7 @@ test "what may be released follows the crew, the departure and the office's tabl
     _ = end_stay(tern.captain, ann, "2027-03-06")
     expect tern.figure("may_release") == 6 * 500
 
-    terms = `{"crew":100,"guest":750,"child":0,"duty_per_1000":4}`
-    _ = admin().put("/categories/{wine}/rates/2027-03-05", terms)
+    _ = harbour.put_rate(wine, "2027-03-05", harbour.terms(100, guest: 750))
     expect tern.figure("may_release") == 4 * 500 + 2 * 100
 
     _ = tern.replan(officer(), "9999-12-31")
