@@ -3,7 +3,7 @@ import keys { KeyChecks }
 import server/access_test { Customer }
 import server/request_search
 import server/scenarios
-import ./harbour { admin, count, goods, line, officer, person, rule_on, wine, with_categories }
+import ./harbour { admin, count, line, officer, person, rule_on, wine, with_categories }
 
 with scenarios
 with Keys, KeyChecks = harbour.test_keys()
@@ -29,10 +29,10 @@ fn set_up_captain(name: Str) -> Customer {
   _ = rule_on(yacht.report_loss([line(wine, 100)]), "accept")
   _ = captain.client.post("/entries/{yacht.report_loss([line(wine, 100)])}/reject", "")
   _ = yacht.send(tender.id, [line(wine, 100)])
-  _ = captain.client.post("{yacht.path}/clearance/preview", count([line(wine, 900)]).finish())
+  _ = yacht.preview(count([line(wine, 900)]))
 
   supplier = harbour.enrol("chandler of {name}", "supplier").client
-  _ = supplier.post("{yacht.path}/deliveries", goods([line(wine, 100)]).put("note", name).finish())
+  _ = yacht.deliver([line(wine, 100)], by: supplier, note: name)
 
   Customer {
     people: [captain.client, supplier],

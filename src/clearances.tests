@@ -102,7 +102,7 @@ test "a yacht can't leave before an officer opened its locker, unless that's voi
     _ = tern.board(person("ann"))
     skip(day * 5)  // It's 6 March.
     unsealed = tern.unseal([line(wine, 1_000)]).int_at("id")
-    _ = sam.post("{tern.path}/deliveries", harbour.goods([line(wine, 1_000)]).finish())
+    _ = tern.deliver([line(wine, 1_000)], by: sam)
 
     yesterday = count([line(wine, 10_000)]).put("departs_on", "2027-03-05")
     expect refusal(tern.preview(yesterday)) == "400 bad_dates"
@@ -155,8 +155,8 @@ test "a clearance frees the yacht, and frees its people from the next day" {
     skip(day * 2)
     expect tern.clear(count([]).put("departs_on", "2027-03-02")).status() == 201
 
-    earlier = person("ann").put("first_day", "2027-03-02").finish()
-    expect refusal(officer().post("{skua.path}/stays", earlier)) == "409 already_aboard"
+    earlier = person("ann").put("first_day", "2027-03-02")
+    expect refusal(skua.board(earlier, by: officer())) == "409 already_aboard"
     expect skua.board(person("ann")).status() == 201 and skua.board(person("bo")).status() == 201
     expect arrive("Tern").id == 3
   })
@@ -201,8 +201,8 @@ test "no route changes a yacht that has been cleared" {
       tern.board(person("cy")),
       harbour.end_stay(officer(), ann, "2027-03-20"),
       officer().delete("/stays/{ann}"),
-      officer().post("/stays/{ann}/transfer", json.object().put("to_visit_id", skua.id).finish()),
-      officer().post("/stays/{bo}/transfer", json.object().put("to_visit_id", tern.id).finish()),
+      harbour.move_person(ann, skua),
+      harbour.move_person(bo, tern),
       rule_on(declared, "void"),
       rule_on(received, "void"),
       tern.clear(count([line(wine, 1_000)])),
@@ -210,7 +210,7 @@ test "no route changes a yacht that has been cleared" {
       expect refusal(reply) == "409 cleared"
     }
 
-    expect sam.post("{tern.path}/deliveries", one).status() == 404
+    expect tern.deliver([line(wine, 1)], by: sam).status() == 404
     expect skua.send(tern.id, [line(wine, 1)]).status() == 404
     expect tern.captain.get("{tern.path}/clearance").body == cleared.body
   })
@@ -220,9 +220,8 @@ test "a delivery during a clearance is either assessed or refused" {
   with_categories(() => {
     (tern, sam) = (arrive("Tern"), harbour.enrol("sam", "supplier").client)
     _ = tern.declare([line(wine, 1_000)])
-    body = harbour.goods([line(wine, 500)]).finish()
     replies = simulate(only: [], () => tasks.map_index(2, at => match at {
-      0 => sam.post("{tern.path}/deliveries", body)
+      0 => tern.deliver([line(wine, 500)], by: sam)
       else => tern.clear(count([line(wine, 1_000)]))
     }))
 
@@ -328,7 +327,7 @@ test "a delivery after the preview doesn't raise the duty unseen" {
   with_categories(() => {
     (tern, sam) = (arrive_stocked("Tern"), harbour.enrol("sam", "supplier").client)
     expect tern.preview(count([line(wine, 9_000)])).json_at("duty") == "0.00"
-    _ = sam.post("{tern.path}/deliveries", harbour.goods([line(wine, 90_000)]).finish())
+    _ = tern.deliver([line(wine, 90_000)], by: sam)
 
     expect refusal(tern.clear(expecting("0", 9_000))) == "409 duty_changed"
     cleared = tern.clear(count([line(wine, 9_000)]))

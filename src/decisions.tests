@@ -2,7 +2,7 @@ import keys { KeyChecks }
 import tasks
 import server/scenarios
 import ./harbour {
-  arrive, at_locker, enrol, goods, line, officer, person, refusal, rule_on, wine, with_categories,
+  arrive, at_locker, enrol, line, officer, person, refusal, rule_on, wine, with_categories,
 }
 
 with scenarios
@@ -80,7 +80,7 @@ test "an officer voids each kind of entry, unless its stores have since gone" {
     (tern, skua, sam) = (arrive("Tern"), arrive("Skua"), enrol("sam", "supplier").client)
     _ = skua.board(person("ann"))
     declared = tern.declare([line(wine, 100)]).int_at("id")
-    delivered = sam.post("{tern.path}/deliveries", goods([line(wine, 20)]).finish()).int_at("id")
+    delivered = tern.deliver([line(wine, 20)], by: sam).int_at("id")
     sent = tern.send(skua.id, [line(wine, 50)]).int_at("id")
     expect refusal(rule_on(sent, "void")) == "409 not_accepted"
     _ = rule_on(sent, "accept")

@@ -76,11 +76,12 @@ test "a supplier delivers to any yacht in port, and sees only their own deliveri
   with_categories(() => {
     (tern, sam, sue) = (arrive("Tern"), enrol("sam", "supplier"), enrol("sue", "supplier"))
     _ = tern.declare([line(wine, 5)])
-    body = goods([line(wine, 20)]).put("note", "Delivery note 114").finish()
-    expect tern.captain.post("{tern.path}/deliveries", body).status() == 403
-    expect sam.client.post("{tern.path}/declarations", body).status() == 403
-    expect sam.client.post("/visits/9/deliveries", body).status() == 404
-    expect sam.client.post("{tern.path}/deliveries", body).int_at("recorded_by") == sam.id
+    lines = [line(wine, 20)]
+    expect tern.deliver(lines, by: tern.captain).status() == 403
+    expect sam.client.post("{tern.path}/declarations", goods(lines).finish()).status() == 403
+    expect harbour.Yacht(9, tern.captain).deliver(lines, by: sam.client).status() == 404
+    delivered = tern.deliver(lines, by: sam.client, note: "Delivery note 114")
+    expect delivered.int_at("recorded_by") == sam.id
 
     expect sealed(tern.id) == 25
     expect [tern.captain, sam.client, sue.client].map(
@@ -95,10 +96,9 @@ test "a delivery is too large or not, whatever the yacht already has" {
     tanks = packs.Packs { category_id: wine, count: 100, size: 1_000, unit: :l }
     _ = tern.declare([packs.Packs { ..tanks, count: 800_000 }])
     for yacht in [tern, skua] {
-      path = "{yacht.path}/deliveries"
-      expect sam.post(path, goods([tanks, line(cigars, 1)]).finish()).status() == 201
+      expect yacht.deliver([tanks, line(cigars, 1)], by: sam).status() == 201
       for more in [line(wine, 1), packs.Packs { ..tanks, count: 500_000 }] {
-        expect refusal(sam.post(path, goods([tanks, more]).finish())) == "400 too_large"
+        expect refusal(yacht.deliver([tanks, more], by: sam)) == "400 too_large"
       }
     }
 
@@ -110,9 +110,8 @@ test "a retry doesn't deliver twice, even if a reply is lost" {
   with_categories(() => {
     (tern, sam) =
       (arrive("Tern"), enrol("sam", "supplier").client.with_header("idempotency-key", "k"))
-    body = goods([line(wine, 20)]).finish()
-    _ = simulate(only: [:lost_reply], () => sam.post("{tern.path}/deliveries", body))
-    expect sam.post("{tern.path}/deliveries", body).status() == 201
+    _ = simulate(only: [:lost_reply], () => tern.deliver([line(wine, 20)], by: sam))
+    expect tern.deliver([line(wine, 20)], by: sam).status() == 201
     expect sealed(tern.id) == 20
   })
 }

@@ -164,7 +164,7 @@ pub fn arrive(
 // The same, for a yacht that has had one crew member since it arrived, and has declared its wine.
 pub fn arrive_stocked(name: Str, arrived_on: Str = "2027-03-01", ml: Int = 9_000) -> Yacht {
   yacht = arrive(name, arrived_on)
-  _ = officer().post("{yacht.path}/stays", person(name).put("first_day", arrived_on).finish())
+  _ = yacht.board(person(name).put("first_day", arrived_on), by: officer())
   _ = yacht.declare([line(wine, ml)])
   yacht
 }
@@ -179,6 +179,8 @@ pub fn Yacht.move_arrival(self, day: Str, client: TestClient = officer()) -> Rep
   client.put("{@path}/arrival", json.object().put("arrived_on", day).finish())
 }
 
+// ## People
+
 // Returns the body that declares a person, whose name is also their passport's number.
 pub fn person(name: Str, capacity: Str = "crew") -> json.Writer {
   json.object()
@@ -187,13 +189,29 @@ pub fn person(name: Str, capacity: Str = "crew") -> json.Writer {
     .put("capacity", capacity)
 }
 
-pub fn Yacht.board(self, take who: json.Writer) -> Reply {
-  @captain.post("{@path}/stays", who.finish())
+// The yacht's captain declares them, unless `by` is given.
+pub fn Yacht.board(self, take who: json.Writer, by: TestClient? = none) -> Reply {
+  (by else @captain).post("{@path}/stays", who.finish())
+}
+
+pub fn move_person(
+  stay_id: Int,
+  to: Yacht,
+  first_day: Str? = none,
+  capacity: Str? = none,
+  by: TestClient = officer(),
+) -> Reply {
+  var body = json.object().put("to_visit_id", to.id)
+  if first_day is some(day) { body = body.put("first_day", day) }
+  if capacity is some(name) { body = body.put("capacity", name) }
+  by.post("/stays/{stay_id}/transfer", body.finish())
 }
 
 pub fn end_stay(client: TestClient, id: Int, last_day: Str) -> Reply {
   client.put("/stays/{id}/last-day", json.object().put("last_day", last_day).finish())
 }
+
+// ## Stores
 
 // A line of goods in the base unit of wine or of cigars.
 pub fn line(category_id: Int, quantity: Int) -> Packs {
@@ -204,6 +222,11 @@ pub fn goods(lines: List<Packs>) -> json.Writer { json.object().put("goods", lin
 
 pub fn Yacht.declare(self, lines: List<Packs>) -> Reply {
   @captain.post("{@path}/declarations", goods(lines).finish())
+}
+
+pub fn Yacht.deliver(self, lines: List<Packs>, by: TestClient, note: Str? = none) -> Reply {
+  body = if note is some(text) { goods(lines).put("note", text) } else { goods(lines) }
+  by.post("{@path}/deliveries", body.finish())
 }
 
 // Returns a field of the statement's first line.

@@ -7,7 +7,7 @@ import time
 import server/scenarios { Reply, day }
 import ./allowance { Money }
 import ./packs { Packs }
-import ./harbour { Yacht, count, goods, line, officer, person, refusal, rule_on }
+import ./harbour { Yacht, count, line, officer, person, refusal, rule_on }
 
 with scenarios
 with Keys, KeyChecks = harbour.test_keys()
@@ -258,7 +258,7 @@ fn Model.board(edit self, action: Action, berth: Berth) {
 
   is_officer = action.m >= 6
   client = if is_officer { officer() } else { copy berth.yacht.captain }
-  reply = client.post("{berth.yacht.path}/stays", body.finish())
+  reply = berth.yacht.board(body, by: client)
   wanted = days_from(first, last else (days - 1))
   is_possible = first >= berth.arrived and (is_officer or first <= max(berth.departs, @today))
   expect reply.status() == if is_possible { @judge(who, [], wanted, is_officer, 201) } else { 400 }
@@ -290,11 +290,9 @@ fn Model.change_stay(edit self, action: Action, berth: Berth, other: Berth) {
     if status == 200 { @fill(who, wanted, square) }
   } else {
     to = if action.m == 11 { berth } else { other }
-    var body = json.object().put("to_visit_id", to.yacht.id).put("first_day", date(on))
     capacity = if action.m < 3 { action.m } else { square.capacity }
-    if action.m < 3 { body = body.put("capacity", capacities[capacity]) }
-
-    reply = officer().post("{path}/transfer", body.finish())
+    asked: Text? = if action.m < 3 { capacities[capacity] } else { none }
+    reply = harbour.move_person(square.stay_id, to.yacht, date(on), asked)
     is_possible = to.yacht.id != square.yacht and had.has(on) and on >= to.arrived
     expect reply.status() == if is_possible { 201 } else { 400 }
     if is_possible {
@@ -502,8 +500,7 @@ fn Model.could_leave(self, berth: Berth, on: Int) -> Bool {
 // A preview may be for a later day too, and whatever is pending.
 fn Model.preview(self, berth: Berth, action: Action) {
   (on, counts) = (@today - 2 + action.who, @count_lockers(berth.yacht.id, action))
-  body = count(lines_of(counts)).put("departs_on", date(on)).finish()
-  reply = berth.yacht.captain.post("{berth.yacht.path}/clearance/preview", body)
+  reply = berth.yacht.preview(count(lines_of(counts)).put("departs_on", date(on)))
   expect reply.status() == if @could_leave(berth, on) { 200 } else { 400 }
   if reply.status() == 200 { _ = @check_report(reply, berth.yacht.id, on, counts) }
 }
@@ -589,7 +586,7 @@ fn Model.step(edit self, action: Action, supplier: scenarios.TestClient) {
       reply = if verb is :declare {
         yacht.declare(lines)
       } else {
-        supplier.post("{yacht.path}/deliveries", goods(lines).finish())
+        yacht.deliver(lines, by: supplier)
       }
 
       @movements.push(Movement { id: reply.int_at("id"), verb, from: none, to: yacht.id, amounts })

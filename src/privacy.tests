@@ -20,7 +20,7 @@ fn set_up() -> Quay {
   sam = enrol("sam", "supplier").client
   _ = skua.board(person("bo"))
   _ = skua.declare([line(wine, 2_000)])
-  _ = sam.post("{tern.path}/deliveries", goods([line(wine, 300)]).finish())
+  _ = tern.deliver([line(wine, 300)], by: sam)
   _ = rule_on(skua.send(tern.id, [line(wine, 200)]).int_at("id"), "accept")
   offered = tern.send(skua.id, [line(wine, 400)]).int_at("id")
   Quay { tern, skua, auk, sam, offered }
@@ -36,7 +36,7 @@ fn tanks(count: Int) -> List<Packs> { [Packs { category_id: wine, count, size: 1
 // The second of these would just fit the books if Tern had nothing secret.
 fn Quay.probe(self) {
   for lines in [tanks(100), tanks(999_899) + [line(wine, 999_500)], tanks(1_000_000)] {
-    _ = @sam.post("{@tern.path}/deliveries", goods(lines).finish())
+    _ = @tern.deliver(lines, by: @sam)
     _ = @skua.send(@tern.id, lines)
   }
 
@@ -67,7 +67,7 @@ test "others can't tell who or what a yacht has aboard, or when it means to leav
   two_worlds.run(with_categories, worlds => {
     (quay, sue) = (set_up(), enrol("sue", "supplier").client)
     _ = worlds.secretly(owner: quay.tern.captain, outsiders: [quay.skua.captain, quay.sam], () => {
-      _ = sue.post("{quay.tern.path}/deliveries", goods([line(cigars, 25)]).finish())
+      _ = quay.tern.deliver([line(cigars, 25)], by: sue)
       quay.have_a_busy_day()
     })
 

@@ -1,12 +1,11 @@
 // Two requests at once have to end as they would if one of them had come first. Each pair is sent
 // one after the other both ways round, which shows what those two endings are, and then raced.
-import json
 import keys { KeyChecks }
 import tasks
 import server/scenarios { Reply, day }
 import ./harbour {
-  Yacht, arrive, at_locker, count, earliest, end_stay, line, officer, person, put_rate, rule_on,
-  terms, wine,
+  Yacht, arrive, at_locker, count, earliest, end_stay, line, move_person, officer, person, put_rate,
+  rule_on, terms, wine,
 }
 
 with scenarios
@@ -51,10 +50,6 @@ fn Order.endings<T: Copy>(self, take as_listed: T, take reversed: T) -> List<T> 
   }
 }
 
-fn move(stay_id: Int, to: Yacht) -> Reply {
-  officer().post("/stays/{stay_id}/transfer", json.object().put("to_visit_id", to.id).finish())
-}
-
 // ## A departure
 
 test "a captain can't undo an officer's earlier departure by asking at the same time" {
@@ -81,7 +76,7 @@ test "an officer who loses a race for a person is told which stay won" {
       () => if is_extension {
         end_stay(officer(), port.ann, "2027-03-06")
       } else {
-        officer().post("{tern.path}/stays", later.finish())
+        tern.board(later, by: officer())
       },
       () => skua.board(later),
     )
@@ -110,7 +105,7 @@ test "an unsealing either comes before a cut in the allowance, or is held to it"
       () => match cut {
         :end_stay => end_stay(tern.captain, port.ann, "2027-03-04")
         :cancel_stay => officer().delete("/stays/{port.ann}")
-        :move_away => move(port.ann, port.skua)
+        :move_away => move_person(port.ann, port.skua)
         :leave_early => tern.depart_on("2027-03-05")
       },
     )
@@ -150,7 +145,7 @@ test "an unsealing has the days of someone who moves aboard only if the move cam
   order = each(Order.all)
   with_port(port => {
     tern = port.tern
-    replies = order.send(() => tern.unseal([line(wine, 9_000)]), () => move(port.bo, tern))
+    replies = order.send(() => tern.unseal([line(wine, 9_000)]), () => move_person(port.bo, tern))
     expect replies[1].status() == 201
     expect order.endings((409, 9_000), (201, 0))
       .has((replies[0].status(), tern.figure("may_release")))
@@ -266,8 +261,8 @@ fn Rival.send(self, port: Port) -> Reply {
     :board => tern.board(person("cy"))
     :end_stay => end_stay(officer(), port.ann, "2027-03-01")
     :cancel_stay => officer().delete("/stays/{port.ann}")
-    :move_away => move(port.ann, port.skua)
-    :move_aboard => move(port.bo, tern)
+    :move_away => move_person(port.ann, port.skua)
+    :move_aboard => move_person(port.bo, tern)
     :clear_again => tern.clear(count([line(wine, 9_000)]))
   }
 }

@@ -47,8 +47,7 @@ test "a person who changes yachts earns each day once" {
     (tern, skua) = (arrive("Tern"), arrive("Skua"))
     first = tern.board(person("ann")).int_at("id")
     skip(day * 3)
-    body = json.object().put("to_visit_id", skua.id).finish()
-    second = officer().post("/stays/{first}/transfer", body).int_at("id")
+    second = harbour.move_person(first, skua).int_at("id")
 
     expect tern.captain.get("/stays/{first}/allowance").json_at("lines.0")
       == `{"category_id":1,"base_unit":"ml","earned":1500,"allowance":1500}`

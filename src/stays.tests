@@ -2,7 +2,8 @@ import keys { KeyChecks }
 import tasks
 import server/scenarios { day }
 import ./harbour {
-  already_aboard, already_aboard_in, arrive, end_stay, officer, person, refusal, skip, with_server,
+  already_aboard, already_aboard_in, arrive, end_stay, move_person, officer, person, refusal, skip,
+  with_server,
 }
 
 with scenarios
@@ -57,9 +58,9 @@ test "only an officer adds a stay that begins after the yacht should have left" 
     expect refusal(tern.board(guest.put("first_day", "2027-03-08"))) == "400 bad_dates"
     expect tern.board(guest.put("first_day", "2027-03-07")).status() == 201
 
-    years_ahead = person("bo").put("first_day", "2031-01-01").finish()
-    expect refusal(tern.captain.post("{tern.path}/stays", years_ahead)) == "400 bad_dates"
-    saved = officer().post("{tern.path}/stays", years_ahead).int_at("id")
+    years_ahead = person("bo").put("first_day", "2031-01-01")
+    expect refusal(tern.board(years_ahead)) == "400 bad_dates"
+    saved = tern.board(years_ahead, by: officer()).int_at("id")
 
     // A stay that's saved is left alone, and its captain can still end it.
     expect tern.depart_on("2027-03-02").status() == 200
@@ -82,18 +83,17 @@ test "an officer or an admin is told which stay is in the way, and a captain isn
     named = already_aboard_in(guest, tern.id)
 
     expect gull.board(person("ann")).body == already_aboard
-    refused = office.post("{gull.path}/stays", person("ann").finish())
+    refused = gull.board(person("ann"), by: office)
     expect refused.status() == 409 and refused.body == named
 
-    until_then = person("ann").put("last_day", "2027-03-06").finish()
-    id = office.post("{gull.path}/stays", until_then).int_at("id")
+    until_then = person("ann").put("last_day", "2027-03-06")
+    id = gull.board(until_then, by: office).int_at("id")
     extended = end_stay(office, id, "2027-03-07")
     expect extended.status() == 409 and extended.body == named
     expect end_stay(gull.captain, id, "2027-03-07").body == already_aboard
 
     // Of two, it names the one that begins first, though that was saved second.
-    expect office.post("{tern.path}/stays", person("a.n.n").finish()).body
-      == already_aboard_in(id, gull.id)
+    expect tern.board(person("a.n.n"), by: office).body == already_aboard_in(id, gull.id)
   })
 }
 
@@ -103,9 +103,9 @@ test "only an officer changes who was aboard on a day that has passed" {
     id = tern.board(person("ann")).int_at("id")
     skip(day * 4)  // It's 5 March.
 
-    late = person("bo").put("first_day", "2027-03-04").finish()
-    expect refusal(tern.captain.post("{tern.path}/stays", late)) == "403 day_has_passed"
-    expect officer().post("{tern.path}/stays", late).status() == 201
+    late = person("bo").put("first_day", "2027-03-04")
+    expect refusal(tern.board(late)) == "403 day_has_passed"
+    expect tern.board(late, by: officer()).status() == 201
 
     expect refusal(end_stay(tern.captain, id, "2027-03-03")) == "403 day_has_passed"
     expect end_stay(tern.captain, id, "2027-03-04").status() == 200
@@ -122,7 +122,7 @@ test "a captain can cancel a stay that begins today, and can't reach another yac
     (tern, skua) = (arrive("Tern"), arrive("Skua"))
     id = tern.board(person("ann")).int_at("id")
     expect skua.captain.get("{tern.path}/stays").status() == 404
-    expect skua.captain.post("{tern.path}/stays", person("bo").finish()).status() == 404
+    expect tern.board(person("bo"), by: skua.captain).status() == 404
     expect end_stay(skua.captain, id, "2027-03-02").status() == 404
     expect skua.captain.delete("/stays/{id}").status() == 404
 
@@ -137,17 +137,15 @@ test "an officer moves a person, who earns that day on the new yacht" {
     id = tern.board(person("ann").put("last_day", "2027-03-08")).int_at("id")
     skip(day * 3)
 
-    body = json.object().put("to_visit_id", skua.id).put("capacity", "guest").finish()
-    expect tern.captain.post("/stays/{id}/transfer", body).status() == 403
-    moved = officer().post("/stays/{id}/transfer", body)
+    expect move_person(id, skua, capacity: "guest", by: tern.captain).status() == 403
+    moved = move_person(id, skua, capacity: "guest")
     expect moved.text_at("first_day") == "2027-03-04" and moved.text_at("last_day") == "2027-03-08"
     expect moved.int_at("visit_id") == skua.id and moved.text_at("capacity") == "guest"
     expect tern.captain.get("{tern.path}/stays").text_at("items.0.last_day") == "2027-03-03"
-    expect refusal(officer().post("/stays/{id}/transfer", body)) == "400 bad_dates"
+    expect refusal(move_person(id, skua, capacity: "guest")) == "400 bad_dates"
 
     // Moving back on the same day leaves no day on the second yacht.
-    back = json.object().put("to_visit_id", tern.id).finish()
-    expect officer().post("/stays/{moved.int_at("id")}/transfer", back).status() == 201
+    expect move_person(moved.int_at("id"), tern).status() == 201
     expect skua.captain.get("{skua.path}/stays").int_at("items.size") == 0
   })
 }
@@ -159,10 +157,8 @@ test "a move that's refused leaves the person where they were" {
     skip(day * 3)
     skua = arrive("Skua")
 
-    too_early = json.object().put("to_visit_id", skua.id).put("first_day", "2027-03-02").finish()
-    expect refusal(officer().post("/stays/{id}/transfer", too_early)) == "400 bad_dates"
-    to_itself = json.object().put("to_visit_id", tern.id).finish()
-    expect refusal(officer().post("/stays/{id}/transfer", to_itself)) == "400 same_yacht"
+    expect refusal(move_person(id, skua, first_day: "2027-03-02")) == "400 bad_dates"
+    expect refusal(move_person(id, tern)) == "400 same_yacht"
     expect tern.captain.get("{tern.path}/stays").json_at("items.0.last_day") == "null"
   })
 }

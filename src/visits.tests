@@ -149,9 +149,9 @@ test "an officer puts back a forgotten day of arrival, and then adds its people'
     expect moved.status() == 200 and moved.text_at("arrived_on") == "2027-02-26"
     expect tern.captain.get(tern.path).body == moved.body and tern.figure("earned") == 500
 
-    earlier = person("ann").put("first_day", "2027-02-26").put("last_day", "2027-02-28").finish()
-    expect refusal(tern.captain.post("{tern.path}/stays", earlier)) == "403 day_has_passed"
-    expect officer().post("{tern.path}/stays", earlier).status() == 201
+    earlier = person("ann").put("first_day", "2027-02-26").put("last_day", "2027-02-28")
+    expect refusal(tern.board(earlier)) == "403 day_has_passed"
+    expect tern.board(earlier, by: officer()).status() == 201
     expect tern.figure("earned") == 2_000 and tern.preview(counted).json_at("duty") == "0.00"
 
     expect tern.move_arrival("2027-02-26").status() == 200
