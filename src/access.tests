@@ -24,7 +24,7 @@ fn set_up_captain(name: Str) -> Customer {
   _ = harbour.end_stay(captain.client, stay, "2027-03-08")
   _ = yacht.move_arrival("2027-02-28")
   _ = yacht.depart_on("2027-03-09")
-  _ = yacht.unseal([line(wine, 500)])
+  _ = yacht.release([line(wine, 500)])
   _ = yacht.seal(harbour.at_locker("bar of {name}", new_seal: name), [line(wine, 100)])
   _ = rule_on(yacht.report_loss([line(wine, 100)]), "accept")
   _ = captain.client.post("/entries/{yacht.report_loss([line(wine, 100)])}/reject", "")

@@ -57,7 +57,7 @@ test "a duty that was mistyped in the first terms can be corrected until a yacht
     _ = post_category("wine", :ml, Terms { ..meant, duty_per_1000: 400 })
     later = put_rate(wine, "2027-03-06", terms(7, duty: 1.25)).json_at("rates.1")
     (tern, counted) = (arrive_stocked("Tern"), count([line(wine, 8_000)]))
-    _ = tern.unseal([line(wine, 1_000)])
+    _ = tern.release([line(wine, 1_000)])
     expect tern.preview(counted).json_at("duty") == "200.00"
 
     expect refusal(put_rate(wine, earliest, Terms { ..meant, crew: 499 })) == "409 day_has_begun"
@@ -104,13 +104,13 @@ fn History.play(self) {
   last = match self {
     :declared => tern.declare(glass)
     :previewed => tern.preview(count(glass + [line(cigars, 1)]))
-    :inspected => tern.unseal([])
-    :released => tern.unseal(glass)
-    :released_nothing => tern.unseal([line(wine, 0)])
-    :released_cigars => tern.unseal([line(cigars, 1)])
-    :voided => rule_on(tern.unseal(glass).int_at("id"), "void")
+    :inspected => tern.inspect()
+    :released => tern.release(glass)
+    :released_nothing => tern.release([line(wine, 0)])
+    :released_cigars => tern.release([line(cigars, 1)])
+    :voided => rule_on(tern.release(glass).int_at("id"), "void")
     :put_back => {
-      _ = tern.unseal(glass)
+      _ = tern.release(glass)
       tern.seal(harbour.at_locker("aft", new_seal: "A-1"), glass)
     }
     :lost => rule_on(tern.report_loss(glass), "accept")

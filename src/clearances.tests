@@ -14,7 +14,7 @@ test "a yacht that leaves early owes duty on what it didn't earn or lose" {
     tern = arrive("Tern")
     _ = tern.declare([line(wine, 9_000), line(cigars, 50)])
     _ = tern.board(person("ann"))
-    _ = tern.unseal([line(wine, 5_000)])
+    _ = tern.release([line(wine, 5_000)])
     _ = rule_on(tern.report_loss([line(wine, 750)]), "accept")
     _ = harbour.put_rate(wine, "2027-03-04", harbour.terms(500, duty: 6))
     _ = harbour.put_rate(wine, "2027-03-05", harbour.terms(500, duty: 99))
@@ -43,7 +43,7 @@ test "a yacht that declares too little owes as much as one that declares everyth
       yacht = arrive(name)
       _ = yacht.declare([line(wine, declared)])
       _ = yacht.board(person(name))
-      _ = yacht.unseal([line(wine, 5_000)])
+      _ = yacht.release([line(wine, 5_000)])
 
       previewed = yacht.preview(count([line(wine, 4_000)]))
       cleared = yacht.clear(count([line(wine, 4_000)]))
@@ -65,7 +65,7 @@ test "a shortfall adds to the duty, and a surplus takes nothing from it" {
     tern = arrive("Tern")
     _ = tern.declare([line(wine, 9_000)])
     _ = tern.board(person("ann"))
-    _ = tern.unseal([line(wine, released)])
+    _ = tern.release([line(wine, released)])
 
     previewed = tern.preview(count([line(wine, counted)]))
     expect previewed.int_at("lines.0.gap") == gap and previewed.json_at("duty") == duty
@@ -101,7 +101,7 @@ test "a yacht can't leave before an officer opened its locker, unless that's voi
     _ = tern.declare([line(wine, 9_000)])
     _ = tern.board(person("ann"))
     skip(day * 5)  // It's 6 March.
-    unsealed = tern.unseal([line(wine, 1_000)]).int_at("id")
+    unsealed = tern.release([line(wine, 1_000)]).int_at("id")
     _ = tern.deliver([line(wine, 1_000)], by: sam)
 
     yesterday = count([line(wine, 10_000)]).put("departs_on", "2027-03-05")
@@ -124,17 +124,17 @@ test "the last inspection counts by the island's day, whichever build recorded i
 
   with_categories(() => {
     (tern, skua) = (arrive("Tern"), arrive("Skua"))
-    _ = tern.unseal([])
+    _ = tern.inspect()
     skip(time)
-    last = tern.unseal([]).int_at("id")
+    last = tern.inspect().int_at("id")
     if not has_day {
       harbour.commit(["update entry set unsealed_on = null where id = {last}"])
     }
 
     // None of these matters.
     skip(day * 2)
-    _ = skua.unseal([])
-    _ = rule_on(tern.unseal([]).int_at("id"), "void")
+    _ = skua.inspect()
+    _ = rule_on(tern.inspect().int_at("id"), "void")
     _ = tern.declare([line(wine, 2)])
     _ = rule_on(tern.report_loss([line(wine, 1)]), "accept")
     _ = rule_on(tern.send(skua.id, [line(wine, 1)]).int_at("id"), "accept")
@@ -167,7 +167,7 @@ test "a captain can see what leaving on a day would cost" {
     tern = arrive("Tern")
     _ = tern.declare([line(wine, 9_000)])
     _ = tern.board(person("ann"))
-    _ = tern.unseal([line(wine, 5_000)])
+    _ = tern.release([line(wine, 5_000)])
 
     (path, counted) = ("{tern.path}/clearance/preview", count([line(wine, 4_000)]))
     later = count([line(wine, 4_000)]).put("departs_on", "2027-03-09").finish()
@@ -192,7 +192,7 @@ test "no route changes a yacht that has been cleared" {
     one = harbour.goods([line(wine, 1)]).finish()
     for reply in [
       tern.declare([line(wine, 1)]),
-      tern.unseal([]),
+      tern.inspect(),
       tern.seal(harbour.at_locker("aft", new_seal: "A-1")),
       tern.send(skua.id, [line(wine, 1)]),
       tern.captain.post("{tern.path}/losses", one),
@@ -233,7 +233,7 @@ test "a delivery during a clearance is either assessed or refused" {
 test "stores that an officer puts back under seal aren't charged as released" {
   with_categories(() => {
     tern = arrive_stocked("Tern")
-    _ = tern.unseal([line(wine, 5_000)])
+    _ = tern.release([line(wine, 5_000)])
     _ = tern.depart_on("2027-03-02")
     expect tern.figure("overdrawn") == 4_000
 
@@ -293,7 +293,7 @@ test "a clearance's seals are checked last, and a broken one is reported first" 
     expect refusal(tern.clear(count([]))) == "400 not_counted"
 
     // The breach doesn't excuse the other locker, and duty is as it would have been.
-    expect tern.open(at_locker("aft").put("breach", true)).status() == 201
+    expect tern.unseal(at_locker("aft").put("breach", true)).status() == 201
     expect refusal(tern.clear(with_seals([]))) == "409 wrong_seal"
     expect refusal(tern.clear(with_seals(["C-1", "C-2"]))) == "409 wrong_seal"
     expect tern.clear(with_seals(["C-2", "c.2"])).json_at("duty") == "0.00"

@@ -79,7 +79,7 @@ test "nothing can be added to a cleared yacht's records, or taken from them" {
     _ = skua.declare([line(wine, 900), line(harbour.cigars, 0)])
     _ = rule_on(skua.send(tern.id, [line(wine, 900)]).int_at("id"), "accept")
     _ = rule_on(tern.report_loss([line(wine, 1)]), "reject")
-    _ = tern.unseal([])
+    _ = tern.inspect()
     _ = tern.clear(count([line(wine, 0)]))
     _ = auk.clear(count([]))
 
@@ -148,7 +148,7 @@ test "a clearance can't be dated before an accepted sealing or unsealing" {
     tern = arrive("Tern")
     harbour.skip(scenarios.day)
     aft = harbour.at_locker("aft", new_seal: "A-1")
-    id = (if is_sealing { tern.seal(aft) } else { tern.open(aft) }).int_at("id")
+    id = (if is_sealing { tern.seal(aft) } else { tern.unseal(aft) }).int_at("id")
     clear: List<sql.Statement> = [
       "update visit set is_cleared = true, cleared_by = 1, departs_on = '2027-03-01'",
     ]
@@ -242,7 +242,7 @@ test "an assessment has to agree with the saved stays, rates and books" {
     _ = tern.board(person("ann"))
     _ = tern.board(person("bo", "guest").put("last_day", "2027-03-02"))
     _ = tern.board(person("cy", "child").put("first_day", "2027-03-02"))
-    _ = tern.unseal([line(wine, 3_000)])
+    _ = tern.release([line(wine, 3_000)])
     _ = rule_on(tern.report_loss([line(wine, 750)]), "accept")
     _ = put_rate(wine, "2027-03-03", terms(150, guest: 7, child: 10, duty: 6))
     _ = put_rate(wine, "2027-03-04", terms(150, guest: 7, child: 10, duty: 9))
@@ -305,7 +305,7 @@ test "a clearance that was given while a surplus offset releases keeps its figur
 }
 
 // The statements that release wine from visit 1, on a day of the island's.
-fn release(ml: Int, day: Str?) -> List<sql.Statement> {
+fn release_of(ml: Int, day: Str?) -> List<sql.Statement> {
   [
     """
       insert into entry (kind, status, visit_id, locker, note, recorded_by, unsealed_on)
@@ -330,17 +330,17 @@ test "a release has to fit what the saved stays and rates allow" {
     _ = put_rate(wine, "2027-03-03", terms(150, guest: 7, child: 10))
 
     rule = "unsealing_within_each_days_credit"
-    expect breaks(rule, release(2_661, "2027-03-01"))
-    commit(release(2_660, "2027-03-01"))
-    expect breaks(rule, release(1, "2027-03-01"))
-    expect breaks("unsealed_by_today", release(1, "2027-03-04"))
+    expect breaks(rule, release_of(2_661, "2027-03-01"))
+    commit(release_of(2_660, "2027-03-01"))
+    expect breaks(rule, release_of(1, "2027-03-01"))
+    expect breaks("unsealed_by_today", release_of(1, "2027-03-04"))
 
     // It overstays by a day. An unsealing with no day gets one more, in case that has begun.
     harbour.skip(scenarios.day * 3)
-    expect breaks(rule, release(161, "2027-03-04"))
-    last = tern.unseal([line(wine, 160)]).int_at("id")
-    expect breaks(rule, release(161, none))
-    commit(release(160, none))
+    expect breaks(rule, release_of(161, "2027-03-04"))
+    last = tern.release([line(wine, 160)]).int_at("id")
+    expect breaks(rule, release_of(161, none))
+    commit(release_of(160, none))
 
     // The yacht is left overdrawn, and a mistake can still be voided.
     expect harbour.officer().delete("/stays/2").status() == 204
@@ -358,13 +358,13 @@ test "while a yacht has a breach, a release has to fit what it has earned" {
       (arrive("Tern"), arrive("Skua"), harbour.at_locker("bar").put("breach", true))
     _ = tern.declare([line(wine, 9_000)])
     _ = tern.board(person("ann"))
-    _ = skua.open(breach)
-    reported = tern.open(breach).int_at("id")
+    _ = skua.unseal(breach)
+    reported = tern.unseal(breach).int_at("id")
 
-    expect breaks("unsealing_within_each_days_credit", release(501, "2027-03-01"))
-    commit(release(500, "2027-03-01"))
+    expect breaks("unsealing_within_each_days_credit", release_of(501, "2027-03-01"))
+    commit(release_of(500, "2027-03-01"))
     _ = rule_on(reported, "void")
-    commit(release(4_500, "2027-03-01"))
+    commit(release_of(4_500, "2027-03-01"))
   })
 }
 
@@ -435,12 +435,12 @@ fn check_earnings(people: [Aboard], revisions: [Revision], last: Int) {
       (earned_through(last, people, revisions), earned_through(12, people, revisions))
     day = date_of(last).text()
 
-    breach = tern.open(harbour.at_locker("bar").put("breach", true)).int_at("id")
-    expect breaks("unsealing_within_each_days_credit", release(earned + 1, day))
-    commit(release(earned, day))
+    breach = tern.unseal(harbour.at_locker("bar").put("breach", true)).int_at("id")
+    expect breaks("unsealing_within_each_days_credit", release_of(earned + 1, day))
+    commit(release_of(earned, day))
     _ = rule_on(breach, "void")
-    expect breaks("unsealing_within_each_days_credit", release(planned - earned + 1, day))
-    commit(release(planned - earned, day))
+    expect breaks("unsealing_within_each_days_credit", release_of(planned - earned + 1, day))
+    commit(release_of(planned - earned, day))
 
     for wrong in [earned - 1, earned + 1] {
       expect breaks(
@@ -483,7 +483,7 @@ test "books can't be opened with a release already in them" {
       "insert into entry_amount values (1, 1, 9000)",
     ]
 
-    expect breaks("new_books_have_no_release", declaration + release(1, "2027-03-01"))
+    expect breaks("new_books_have_no_release", declaration + release_of(1, "2027-03-01"))
   })
 }
 
@@ -539,21 +539,19 @@ test "the records can't have a captain unseal, accept or clear" {
 test "an unsealing can't be put in a captain's name afterward" {
   with_categories(() => {
     (tern, captain_id) = (arrive("Tern"), 2)
-    _ = tern.unseal([])
+    _ = tern.inspect()
     expect breaks("entry_keeps_its_author", ["update entry set recorded_by = {captain_id}"])
   })
 }
 
 // Returns the entries that say that a seal was opened, or a request accepted, by no officer.
-fn unauthorized() -> List<Int> {
-  with db.Pool = db.new_pool(), db.Db = test_db.of_scene() {
-    db.transaction(tx => tx.all<Int>("""
-      select id from entry
-      where status in ('accepted', 'voided') and kind in ('unsealing', 'loss', 'transfer')
-        and (coalesce(decided_by, recorded_by) <> {harbour.officer_id}
-          or (kind = 'unsealing' and recorded_by <> {harbour.officer_id}))
-      """))
-  }
+fn unauthorized() -> List<List<Text?>> {
+  test_db.rows("""
+    select id from entry
+    where status in ('accepted', 'voided') and kind in ('unsealing', 'loss', 'transfer')
+      and (coalesce(decided_by, recorded_by) <> {harbour.officer_id}
+        or (kind = 'unsealing' and recorded_by <> {harbour.officer_id}))
+    """)
 }
 
 test "whatever is written to an entry, it's an officer who unsealed or accepted it" {
@@ -564,7 +562,7 @@ test "whatever is written to an entry, it's an officer who unsealed or accepted 
     // These move nothing, so that the books agree with any status.
     nothing = [line(wine, 0)]
     _ = (tern.declare(nothing), skua.declare(nothing))
-    var ids: List<Int> = [tern.unseal([]).int_at("id"), tern.unseal([]).int_at("id")]
+    var ids: List<Int> = [tern.inspect().int_at("id"), tern.inspect().int_at("id")]
     _ = rule_on(ids[0], "void")
     for verbs in ["", "accept", "accept void", "reject"] {
       for id in [tern.report_loss(nothing), tern.send(skua.id, nothing).int_at("id")] {
@@ -612,7 +610,7 @@ test "a passport can't be saved in a second spelling" {
 }
 
 // The statement that records an inspection of a locker.
-fn inspect(
+fn inspection(
   visit_id: Int,
   locker: Str,
   found: Str?,
@@ -630,14 +628,14 @@ fn inspect(
 test "the records can't have a locker opened past a wrong or missing seal, unless it's a breach" {
   with_categories(() => {
     _ = (arrive("Tern"), arrive("Skua"), arrive("Auk").declare([line(wine, 1)]))
-    commit(inspect(1, "aft", none, "A-1"))
-    commit(inspect(1, "A.F.T", "a 1", "A-2"))
-    commit(inspect(2, "aft", none, "A-3"))
+    commit(inspection(1, "aft", none, "A-1"))
+    commit(inspection(1, "A.F.T", "a 1", "A-2"))
+    commit(inspection(2, "aft", none, "A-3"))
     for (locker, found) in [("AFT", none), ("aft", some("A-1")), ("aft", "A-3"), ("bar", "A-2")] {
-      expect breaks("seal_is_as_left_or_a_breach", inspect(1, locker, found))
+      expect breaks("seal_is_as_left_or_a_breach", inspection(1, locker, found))
     }
 
-    commit(inspect(1, "aft", none, breach: true))
+    commit(inspection(1, "aft", none, breach: true))
     commit(["update entry set status = 'voided' where new_seal = 'A-3'"])
     writes: List<sql.Statement> = [
       "update entry set breach = false where breach",
@@ -656,11 +654,11 @@ test "the records can't have a seal's number accepted twice" {
   with_categories(() => {
     _ = (arrive("Tern"), arrive("Skua"))
     rule = "new_seal_is_unused_in_any_spelling"
-    commit(inspect(1, "aft", none, "A-1"))
-    expect breaks(rule, inspect(2, "aft", none, "a. 1"))
-    expect breaks(rule, inspect(1, "bar", none, "A-2") + inspect(2, "bar", none, "A-2"))
+    commit(inspection(1, "aft", none, "A-1"))
+    expect breaks(rule, inspection(2, "aft", none, "a. 1"))
+    expect breaks(rule, inspection(1, "bar", none, "A-2") + inspection(2, "bar", none, "A-2"))
     commit(["update entry set status = 'voided'"])
-    commit(inspect(2, "aft", none, "a. 1"))
+    commit(inspection(2, "aft", none, "a. 1"))
   })
 }
 
@@ -668,18 +666,18 @@ test "the records ignore just the characters that don't matter in a name or a nu
   with_categories(() => {
     _ = arrive("Tern")
     for n, mark in harbour.ignored_chars() {
-      commit(inspect(1, "aft{mark}{n}", none, "A{mark}{n}"))
+      commit(inspection(1, "aft{mark}{n}", none, "A{mark}{n}"))
       expect breaks(
         "new_seal_is_unused_in_any_spelling",
-        inspect(1, "bar", none, "{mark}a{n}{mark}"),
+        inspection(1, "bar", none, "{mark}a{n}{mark}"),
       )
-      expect breaks("seal_is_as_left_or_a_breach", inspect(1, "{mark}aft{n}{mark}", none))
-      commit(inspect(1, "aft{n}", "a{n}{mark}{mark}"))
+      expect breaks("seal_is_as_left_or_a_breach", inspection(1, "{mark}aft{n}{mark}", none))
+      commit(inspection(1, "aft{n}", "a{n}{mark}{mark}"))
     }
 
-    commit(inspect(1, "fore", none, "B1"))
+    commit(inspection(1, "fore", none, "B1"))
     for mark in harbour.near_misses() {
-      expect breaks("seal_is_as_left_or_a_breach", inspect(1, "fore", "B{mark}1"))
+      expect breaks("seal_is_as_left_or_a_breach", inspection(1, "fore", "B{mark}1"))
     }
   })
 }
@@ -699,7 +697,7 @@ fn put_back(ml: Int, off_books: Int, by: Int = 1, new_seal: Str? = "A-1") -> Lis
 test "the records can't have more put back than was released, or by anyone but an officer" {
   with_categories(() => {
     (tern, captain_id) = (harbour.arrive_stocked("Tern"), 2)
-    _ = tern.unseal([line(wine, 500)])
+    _ = tern.release([line(wine, 500)])
     expect breaks("put_back_was_released", put_back(501, 501))
     expect breaks("stock_follows_journal", put_back(400, 500))
     expect breaks("stock_follows_journal", put_back(501, 500))

@@ -86,7 +86,7 @@ test "an officer voids each kind of entry, unless its stores have since gone" {
     _ = rule_on(sent, "accept")
     lost = tern.report_loss([line(wine, 5)])
     _ = rule_on(lost, "accept")
-    released = skua.unseal([line(wine, 1)]).int_at("id")
+    released = skua.release([line(wine, 1)]).int_at("id")
 
     expect tern.captain.post("/entries/{declared}/void", "").status() == 403
     expect refusal(rule_on(declared, "void")) == "409 not_under_seal"
@@ -112,13 +112,13 @@ test "a void can't leave less than nothing released or under seal, but needs no 
   with_categories(() => {
     for (name, declared) in [("Tern", 9_000), ("Skua", 5_000)] {
       yacht = harbour.arrive_stocked(name, ml: declared)
-      drawn = yacht.unseal([line(wine, 5_000)]).int_at("id")
+      drawn = yacht.release([line(wine, 5_000)]).int_at("id")
       sealing = at_locker("aft", new_seal: "{name} 1")
       put_back = yacht.seal(sealing, [line(wine, 3_000)]).int_at("id")
       expect yacht.figure("may_release") == 3_000
       expect refusal(rule_on(drawn, "void")) == "409 not_released"
 
-      expect yacht.open(at_locker("aft", "{name} 1", "{name} 2"), [line(wine, 3_000)]).status()
+      expect yacht.unseal(at_locker("aft", "{name} 1", "{name} 2"), [line(wine, 3_000)]).status()
         == 201
       if declared == 5_000 {
         expect refusal(rule_on(put_back, "void")) == "409 not_under_seal"

@@ -2,7 +2,6 @@ import keys { KeyChecks }
 import tasks
 import server/scenarios
 import server/test_db
-import ./stock
 import ./harbour {
   arrive, cigars, enrol, goods, line, officer, person, refusal, wine, with_categories,
 }
@@ -12,11 +11,11 @@ with Keys, KeyChecks = harbour.test_keys()
 
 // Returns what a visit has of a category under seal, as the database has it.
 fn sealed(visit_id: Int, category_id: Int = wine) -> Int {
-  with db.Pool = db.new_pool(), db.Db = test_db.of_scene() {
-    db.transaction(
-      tx => (ledger.load(edit tx, visit_id).get(category_id) else stock.empty).sealed()
-    )
-  }
+  found = test_db.rows("""
+    select declared + delivered + transferred_in - transferred_out - released - lost from stock
+    where visit_id = {visit_id} and category_id = {category_id}
+    """)
+  found[0][0]?.to_int() else panic("it's a number")
 }
 
 test "a declaration adds up its packs in base units" {
@@ -125,17 +124,17 @@ test "an officer releases up to the allowance, and no more than is under seal" {
     body = goods([line(wine, 3_000)]).put("locker", "aft").put("new_seal", "S-77").finish()
     expect tern.captain.post("{tern.path}/unsealings", body).status() == 403
     expect officer().post("{tern.path}/unsealings", body).text_at("new_seal") == "S-77"
-    expect tern.open(harbour.at_locker("aft", found: "S-77")).status() == 201
+    expect tern.unseal(harbour.at_locker("aft", found: "S-77")).status() == 201
 
-    expect refusal(tern.unseal([line(wine, 2_000), line(wine, 1)])) == "409 over_allowance"
-    expect refusal(tern.unseal([line(wine, 2_000), line(cigars, 5)])) == "409 not_under_seal"
+    expect refusal(tern.release([line(wine, 2_000), line(wine, 1)])) == "409 over_allowance"
+    expect refusal(tern.release([line(wine, 2_000), line(cigars, 5)])) == "409 not_under_seal"
     expect tern.figure("may_release") == 2_000 and tern.figure("should_remain") == 6_000
-    expect tern.unseal([line(wine, 2_000), line(cigars, 4)]).status() == 201
+    expect tern.release([line(wine, 2_000), line(cigars, 4)]).status() == 201
 
     // An earlier departure leaves the yacht overdrawn, but its locker can still be inspected.
     _ = tern.depart_on("2027-03-02")
     expect tern.figure("may_release") == 0
-    expect tern.unseal([]).status() == 201
+    expect tern.inspect().status() == 201
   })
 }
 
@@ -144,7 +143,7 @@ test "officers who unseal at once share one allowance" {
     tern = arrive("Tern")
     _ = tern.declare([line(wine, 9_000)])
     _ = tern.board(person("ann"))
-    statuses = tasks.map_index(4, _ => tern.unseal([line(wine, 2_000)]).status())
+    statuses = tasks.map_index(4, _ => tern.release([line(wine, 2_000)]).status())
     expect statuses.sorted() == [201, 201, 409, 409]
     expect sealed(tern.id) == 5_000
   })
@@ -208,7 +207,7 @@ test "every kind of entry is held to its author's 20,000 amounts, whatever becam
         .post("{tern.path}/declarations", goods([line(wine, 1)]).finish())
         .status()
       == 201
-    expect tern.unseal([]).status() == 201
+    expect tern.inspect().status() == 201
     expect tern.seal(harbour.at_locker("aft", new_seal: "A-1")).status() == 201
   })
 }

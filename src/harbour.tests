@@ -38,7 +38,8 @@ pub fn with_server(scene: fn()) {
   )
 }
 
-// Sends statements straight to the scene's database, in one transaction.
+// Sends statements straight to the scene's database, in one transaction. To read from it, use
+// `test_db.rows`.
 pub fn commit(statements: [sql.Statement]) {
   with db.Pool = db.new_pool(), db.Db = test_db.of_scene() {
     db.transaction(tx => for statement in statements { tx.execute(statement) })
@@ -229,6 +230,18 @@ pub fn Yacht.deliver(self, lines: List<Packs>, by: TestClient, note: Str? = none
   by.post("{@path}/deliveries", body.finish())
 }
 
+// Returns the pending entry's id.
+pub fn Yacht.report_loss(self, lines: List<Packs>) -> Int {
+  @captain.post("{@path}/losses", goods(lines).finish()).int_at("id")
+}
+
+// Has an officer accept, reject or void an entry.
+pub fn rule_on(id: Int, verb: Str) -> Reply { officer().post("/entries/{id}/{verb}", "") }
+
+pub fn Yacht.send(self, to_visit_id: Int, lines: List<Packs>) -> Reply {
+  @captain.post("{@path}/transfers", goods(lines).put("to_visit_id", to_visit_id).finish())
+}
+
 // Returns a field of the statement's first line.
 pub fn Yacht.figure(self, field: Str) -> Int {
   @captain.get("{@path}/statement").int_at("lines.0.{field}")
@@ -238,7 +251,7 @@ pub fn Yacht.is_breached(self) -> Bool {
   @captain.get("{@path}/statement").json_at("breached") == "true"
 }
 
-pub fn Yacht.unseal(self, lines: List<Packs>) -> Reply { @open(at_locker("aft"), lines) }
+// ## Lockers
 
 // Returns the body of an entry for a locker, without its goods.
 pub fn at_locker(name: Str, found: Str? = none, new_seal: Str? = none) -> json.Writer {
@@ -248,10 +261,17 @@ pub fn at_locker(name: Str, found: Str? = none, new_seal: Str? = none) -> json.W
   body
 }
 
-pub fn Yacht.open(self, take locker: json.Writer, lines: List<Packs> = []) -> Reply {
+// Has an officer record an unsealing, with a body from `at_locker`.
+pub fn Yacht.unseal(self, take locker: json.Writer, lines: List<Packs> = []) -> Reply {
   officer().post("{@path}/unsealings", locker.put("goods", lines).finish())
 }
 
+// These two are unsealings for a scene that isn't about seals. They find no seal on the locker
+// "aft", and leave none.
+pub fn Yacht.release(self, lines: List<Packs>) -> Reply { @unseal(at_locker("aft"), lines) }
+pub fn Yacht.inspect(self) -> Reply { @release([]) }
+
+// Has an officer record a sealing. Its lines are the stores that are put back.
 pub fn Yacht.seal(self, take locker: json.Writer, lines: List<Packs> = []) -> Reply {
   body = if lines.is_empty() { locker } else { locker.put("goods", lines) }
   officer().post("{@path}/sealings", body.finish())
@@ -265,17 +285,7 @@ pub fn Yacht.lockers(self) -> List<Text> {
   })
 }
 
-// Returns the pending entry's id.
-pub fn Yacht.report_loss(self, lines: List<Packs>) -> Int {
-  @captain.post("{@path}/losses", goods(lines).finish()).int_at("id")
-}
-
-// Has an officer accept, reject or void an entry.
-pub fn rule_on(id: Int, verb: Str) -> Reply { officer().post("/entries/{id}/{verb}", "") }
-
-pub fn Yacht.send(self, to_visit_id: Int, lines: List<Packs>) -> Reply {
-  @captain.post("{@path}/transfers", goods(lines).put("to_visit_id", to_visit_id).finish())
-}
+// ## Clearances
 
 pub fn count(lines: List<Packs>) -> json.Writer { json.object().put("counted", lines) }
 
@@ -286,6 +296,8 @@ pub fn Yacht.clear(self, take counted: json.Writer) -> Reply {
 pub fn Yacht.preview(self, take counted: json.Writer) -> Reply {
   @captain.post("{@path}/clearance/preview", counted.finish())
 }
+
+// ## Spellings
 
 // The characters that don't matter in a locker's name or a seal's number, as runs of code points.
 // The first ten are Unicode's white space.

@@ -38,7 +38,7 @@ test "a yacht is overdue once its day has ended on the island" {
 test "a yacht that will leave early is overdrawn until enough is put back" {
   with_categories(() => {
     tern = arrive_stocked("Tern")
-    _ = tern.unseal([line(wine, 5_000)])
+    _ = tern.release([line(wine, 5_000)])
     expect first("overdrawn") == "false"
     _ = tern.depart_on("2027-03-02")
     expect first("departs_on") == `"2027-03-02"` and first("overdrawn") == "true"
@@ -55,7 +55,7 @@ test "unused beer doesn't make up for overdrawn wine" {
     beer = harbour.post_category("beer", :ml, harbour.terms(1_000, duty: 1)).int_at("id")
     tern = arrive_stocked("Tern")
     expect tern.declare([Packs { category_id: beer, count: 9_000, unit: :ml }]).status() == 201
-    _ = tern.unseal([line(wine, 5_000)])
+    _ = tern.release([line(wine, 5_000)])
     expect first("overdrawn") == "false"
     _ = end_stay(tern.captain, 1, "2027-03-09")
     expect first("overdrawn") == "true"
@@ -65,7 +65,7 @@ test "unused beer doesn't make up for overdrawn wine" {
 test "a yacht that has lost all of its crew is overdrawn" {
   with_categories(() => {
     tern = arrive_stocked("Tern")
-    _ = tern.unseal([line(wine, 1)])
+    _ = tern.release([line(wine, 1)])
     _ = tern.captain.delete("/stays/1")
     expect first("overdrawn") == "true"
   })
@@ -74,8 +74,8 @@ test "a yacht that has lost all of its crew is overdrawn" {
 test "a breach is listed until it's voided, and doesn't make a yacht overdrawn" {
   with_categories(() => {
     (tern, _) = (arrive_stocked("Tern"), arrive_stocked("Skua"))
-    _ = tern.unseal([line(wine, 5_000)])
-    inspection = tern.open(at_locker("aft").put("breach", true)).int_at("id")
+    _ = tern.release([line(wine, 5_000)])
+    inspection = tern.unseal(at_locker("aft").put("breach", true)).int_at("id")
     expect first("breached") == "true" and first("overdrawn") == "false"
     expect officer().get("/in-port").json_at("items.1.breached") == "false"
 
@@ -87,8 +87,8 @@ test "a breach is listed until it's voided, and doesn't make a yacht overdrawn" 
 test "a captain sees the standing of their own yacht only, and a supplier of none" {
   with_categories(() => {
     (tern, _) = (arrive_stocked("Tern"), arrive_stocked("Skua"))
-    _ = tern.unseal([line(wine, 5_000)])
-    _ = tern.open(at_locker("aft").put("breach", true))
+    _ = tern.release([line(wine, 5_000)])
+    _ = tern.unseal(at_locker("aft").put("breach", true))
     _ = tern.depart_on("2027-03-02")
     expect first("breached") == "true" and first("overdrawn") == "true"
 
@@ -141,14 +141,14 @@ test "a yacht that overstays is due until its departure is put off, and is liste
   with_categories(() => {
     tern = arrive_stocked("Tern")
     _ = tern.depart_on("2027-03-01")
-    expect tern.unseal([line(wine, 500)]).status() == 201
+    expect tern.release([line(wine, 500)]).status() == 201
     skip(day)
     expect ["departs_on", "overdue", "overdrawn"].map(field => first(field))
       == [`"2027-03-01"`, "true", "false"]
     expect due_by("2027-03-01") == ["Tern"]
 
     // It goes on earning, so it isn't overdrawn by taking today's allowance too.
-    expect tern.unseal([line(wine, 500)]).status() == 201 and first("overdrawn") == "false"
+    expect tern.release([line(wine, 500)]).status() == 201 and first("overdrawn") == "false"
 
     _ = tern.replan(officer(), "2027-03-05")
     expect first("overdue") == "false" and due_by("2027-03-04") == []

@@ -17,14 +17,14 @@ test "a locker has its first accepted entry's name and place, and its last one's
   with_categories(() => {
     (tern, skua) = (arrive("Tern"), arrive("Skua"))
     expect tern.lockers() == []
-    first = tern.open(at_locker("fore")).int_at("id")
-    _ = tern.open(at_locker("aft", new_seal: "a 1"))
-    _ = skua.open(at_locker("bar", new_seal: "A-2"))
+    first = tern.unseal(at_locker("fore")).int_at("id")
+    _ = tern.unseal(at_locker("aft", new_seal: "a 1"))
+    _ = skua.unseal(at_locker("bar", new_seal: "A-2"))
     expect tern.captain.get("{tern.path}/lockers").body
       == `{"lockers":[{"locker":"fore","seal":null,"breaches":[]},`
         + `{"locker":"aft","seal":"a 1","breaches":[]}]}`
 
-    _ = tern.open(at_locker("F.O.R.E", new_seal: "A-3"))
+    _ = tern.unseal(at_locker("F.O.R.E", new_seal: "A-3"))
     expect tern.lockers() == ["fore: A-3", "aft: a 1"]
     _ = rule_on(first, "void")
     expect tern.lockers() == ["aft: a 1", "F.O.R.E: A-3"]
@@ -34,7 +34,7 @@ test "a locker has its first accepted entry's name and place, and its last one's
 test "the list is for the yacht's captain and officers, even after its clearance" {
   with_categories(() => {
     (tern, skua, sam) = (arrive("Tern"), arrive("Skua"), enrol("sam", "supplier").client)
-    _ = tern.open(at_locker("aft"))
+    _ = tern.unseal(at_locker("aft"))
     expect tern.clear(count([])).status() == 201
     expect tern.lockers() == ["aft: none"]
     expect [officer(), skua.captain, sam].map(who => who.get("{tern.path}/lockers").status())
@@ -45,9 +45,9 @@ test "the list is for the yacht's captain and officers, even after its clearance
 test "an unsealing can't have a blank name or number" {
   with_categories(() => {
     tern = arrive("Tern")
-    expect tern.open(at_locker(" ")).status() == 400
-    expect tern.open(at_locker("aft", new_seal: "-")).status() == 400
-    expect tern.open(at_locker("aft", found: ".").put("breach", true)).status() == 400
+    expect tern.unseal(at_locker(" ")).status() == 400
+    expect tern.unseal(at_locker("aft", new_seal: "-")).status() == 400
+    expect tern.unseal(at_locker("aft", found: ".").put("breach", true)).status() == 400
     expect tern.lockers() == []
   })
 }
@@ -55,19 +55,19 @@ test "an unsealing can't have a blank name or number" {
 test "a locker is opened only as it should be found, or with a breach on record" {
   with_categories(() => {
     tern = arrive("Tern")
-    expect refusal(tern.open(at_locker("aft", found: "A-1"))) == "409 wrong_seal"
-    _ = tern.open(at_locker("aft", new_seal: "A-1"))
-    _ = tern.open(at_locker("fore", new_seal: "A-2"))
+    expect refusal(tern.unseal(at_locker("aft", found: "A-1"))) == "409 wrong_seal"
+    _ = tern.unseal(at_locker("aft", new_seal: "A-1"))
+    _ = tern.unseal(at_locker("fore", new_seal: "A-2"))
     for found in [some("A-2"), some("A-11"), none] {
-      expect refusal(tern.open(at_locker("AFT", found))) == "409 wrong_seal"
+      expect refusal(tern.unseal(at_locker("AFT", found))) == "409 wrong_seal"
     }
 
-    intact = tern.open(at_locker("AFT", found: "a1", new_seal: "A-3"))
+    intact = tern.unseal(at_locker("AFT", found: "a1", new_seal: "A-3"))
     expect intact.text_at("found_seal") == "a1" and intact.json_at("breach") == "false"
 
     // Whatever was found, even the right seal, these are breaches.
     ids = [some("A-3"), some("A-2"), none].map(found => {
-      reported = tern.open(at_locker("aft", found).put("breach", true))
+      reported = tern.unseal(at_locker("aft", found).put("breach", true))
       expect reported.json_at("breach") == "true"
       reported.int_at("id")
     })
@@ -78,22 +78,22 @@ test "a locker is opened only as it should be found, or with a breach on record"
     expect listed.json_at("lockers.1.breaches") == "[]"
 
     // One breach doesn't excuse the next wrong seal.
-    expect refusal(tern.open(at_locker("aft", found: "A-3"))) == "409 wrong_seal"
+    expect refusal(tern.unseal(at_locker("aft", found: "A-3"))) == "409 wrong_seal"
   })
 }
 
 test "a visit can have 100 lockers" {
   with_categories(() => {
     (tern, skua) = (arrive("Tern"), arrive("Skua"))
-    ids = List.filled_by(100, n => tern.open(at_locker("locker {n}")).int_at("id"))
-    expect refusal(tern.open(at_locker("one more"))) == "409 over_quota"
+    ids = List.filled_by(100, n => tern.unseal(at_locker("locker {n}")).int_at("id"))
+    expect refusal(tern.unseal(at_locker("one more"))) == "409 over_quota"
     expect refusal(tern.seal(at_locker("one more", new_seal: "A-1"))) == "409 over_quota"
-    expect tern.open(at_locker("LOCKER99")).status() == 201
-    expect skua.open(at_locker("one more")).status() == 201
+    expect tern.unseal(at_locker("LOCKER99")).status() == 201
+    expect skua.unseal(at_locker("one more")).status() == 201
 
     // A void frees one place.
     _ = rule_on(ids[0], "void")
-    statuses = tasks.map_index(3, n => tern.open(at_locker("more {n}")).status())
+    statuses = tasks.map_index(3, n => tern.unseal(at_locker("more {n}")).status())
     expect statuses.sorted() == [201, 409, 409] and tern.lockers().size == 100
   })
 }
@@ -101,33 +101,33 @@ test "a visit can have 100 lockers" {
 test "a number is used once in the whole port, until its entry is voided" {
   with_categories(() => {
     (tern, skua) = (arrive("Tern"), arrive("Skua"))
-    first = skua.open(at_locker("aft", new_seal: "é-A 1")).int_at("id")
+    first = skua.unseal(at_locker("aft", new_seal: "é-A 1")).int_at("id")
     again = at_locker("bar", new_seal: "é.a1")
     for yacht in [tern, skua] {
-      expect yacht.open(again).body
+      expect yacht.unseal(again).body
         == `{"error":"that seal's number has been used, on visit 2","code":"seal_used"}`
     }
 
-    expect tern.open(at_locker("fore", new_seal: "É-A 1")).status() == 201
+    expect tern.unseal(at_locker("fore", new_seal: "É-A 1")).status() == 201
 
     // Cutting the seal doesn't free its number, and finding one doesn't use it.
-    expect refusal(skua.open(at_locker("aft", "éA1", "éA1"))) == "409 seal_used"
-    expect skua.open(at_locker("aft", found: "éA1")).status() == 201
-    expect refusal(tern.open(again.put("breach", true))) == "409 seal_used"
+    expect refusal(skua.unseal(at_locker("aft", "éA1", "éA1"))) == "409 seal_used"
+    expect skua.unseal(at_locker("aft", found: "éA1")).status() == 201
+    expect refusal(tern.unseal(again.put("breach", true))) == "409 seal_used"
     _ = rule_on(first, "void")
-    expect tern.open(again).status() == 201
+    expect tern.unseal(again).status() == 201
   })
 }
 
 test "a wrong seal is refused before a used one, and both before the goods" {
   with_categories(() => {
     (tern, too_much) = (arrive("Tern"), [line(wine, 1)])
-    _ = tern.open(at_locker("aft", new_seal: "A-1"))
-    expect refusal(tern.open(at_locker("aft", none, "A-1"), too_much)) == "409 wrong_seal"
-    expect refusal(tern.open(at_locker("aft", "A-1", "A-1"), too_much)) == "409 seal_used"
-    expect refusal(tern.open(at_locker("aft", "A-1", "A-2"), too_much)) == "409 not_under_seal"
+    _ = tern.unseal(at_locker("aft", new_seal: "A-1"))
+    expect refusal(tern.unseal(at_locker("aft", none, "A-1"), too_much)) == "409 wrong_seal"
+    expect refusal(tern.unseal(at_locker("aft", "A-1", "A-1"), too_much)) == "409 seal_used"
+    expect refusal(tern.unseal(at_locker("aft", "A-1", "A-2"), too_much)) == "409 not_under_seal"
     expect tern.lockers() == ["aft: A-1"]
-    expect tern.open(at_locker("aft", "A-1", "A-2")).status() == 201
+    expect tern.unseal(at_locker("aft", "A-1", "A-2")).status() == 201
   })
 }
 
@@ -159,19 +159,19 @@ test "unsealings that were saved before count for lockers and numbers, and aren'
   with_earlier_unsealings((tern, skua) => {
     expect skua.lockers() == ["aft: s 2", "fore: S2", "bar: none", " : S-4"]
     expect officer().get("/entries").json_at("items.0.breach") == "false"
-    expect skua.open(at_locker("bar")).status() == 201
+    expect skua.unseal(at_locker("bar")).status() == 201
 
-    expect refusal(tern.open(at_locker("one more"))) == "409 over_quota"
-    expect tern.open(at_locker("100")).status() == 201
+    expect refusal(tern.unseal(at_locker("one more"))) == "409 over_quota"
+    expect tern.unseal(at_locker("100")).status() == 201
 
     // A shared number stays used until the last entry that has it is voided.
     reuse = at_locker("bar", new_seal: "s1")
     for (holder, visit_id) in [(1, skua.id), (7, tern.id)] {
-      expect skua.open(reuse).text_at("error").ends_with("on visit {visit_id}")
+      expect skua.unseal(reuse).text_at("error").ends_with("on visit {visit_id}")
       expect rule_on(holder, "void").status() == 200
     }
 
-    expect skua.open(reuse).status() == 201
+    expect skua.unseal(reuse).status() == 201
   })
 }
 
@@ -219,17 +219,17 @@ test "an unsealing cuts a sealing's seal, and voiding it brings that back" {
     _ = tern.seal(at_locker("aft", new_seal: "A-1"))
     _ = tern.seal(at_locker("fore", new_seal: "A-2"))
     for found in [some("A-2"), none] {
-      expect refusal(tern.open(at_locker("AFT", found, "A-3"), litre)) == "409 wrong_seal"
+      expect refusal(tern.unseal(at_locker("AFT", found, "A-3"), litre)) == "409 wrong_seal"
       expect tern.lockers() == ["aft: A-1", "fore: A-2"] and tern.figure("may_release") == 5_000
     }
 
-    id = tern.open(at_locker("AFT", "a1", "A-3"), litre).int_at("id")
+    id = tern.unseal(at_locker("AFT", "a1", "A-3"), litre).int_at("id")
     expect tern.lockers() == ["aft: A-3", "fore: A-2"] and tern.figure("may_release") == 4_000
     _ = rule_on(id, "void")
     expect tern.lockers() == ["aft: A-1", "fore: A-2"] and tern.figure("may_release") == 5_000
-    expect tern.open(at_locker("AFT", "a1", "A-3"), litre).status() == 201
+    expect tern.unseal(at_locker("AFT", "a1", "A-3"), litre).status() == 201
 
-    _ = tern.open(at_locker("fore", found: "A-2"))
+    _ = tern.unseal(at_locker("fore", found: "A-2"))
     expect tern.lockers() == ["aft: A-3", "fore: none"]
     expect refusal(tern.seal(at_locker("fore", new_seal: "A-2"))) == "409 seal_used"
   })
@@ -262,8 +262,8 @@ test "a no-break space or a typeset hyphen doesn't make another seal or another 
     expect refusal(tern.seal(at_locker("bar", new_seal: "S-760\n"))) == "409 seal_used"
     expect tern.seal(at_locker("bar", new_seal: "S_760")).status() == 201
 
-    expect refusal(tern.open(at_locker("aft\u{a0}store"), glass)) == "409 wrong_seal"
-    expect tern.open(at_locker("aft\u{a0}store", found: "s\u{2212}760"), glass).status() == 201
+    expect refusal(tern.unseal(at_locker("aft\u{a0}store"), glass)) == "409 wrong_seal"
+    expect tern.unseal(at_locker("aft\u{a0}store", found: "s\u{2212}760"), glass).status() == 201
     expect tern.lockers() == ["aft store: none", "bar: S_760"]
 
     for blank in ["\u{a0}", "\t"] {
@@ -307,9 +307,9 @@ test "pasted numbers that were saved before are shown as written, and compared i
 test "saved entries stand, even if they now share a locker or are blank" {
   with_pasted_sealings((_, _, auk) => {
     expect auk.lockers() == ["aft store: U-2", "bar: none", "\u{a0}: U-3"]
-    expect refusal(auk.open(at_locker("aft store", found: "U-1"))) == "409 wrong_seal"
-    expect auk.open(at_locker("aft store", "U-2", "U-4")).status() == 201
-    expect auk.open(at_locker("bar")).status() == 201
+    expect refusal(auk.unseal(at_locker("aft store", found: "U-1"))) == "409 wrong_seal"
+    expect auk.unseal(at_locker("aft store", "U-2", "U-4")).status() == 201
+    expect auk.unseal(at_locker("bar")).status() == 201
     expect refusal(auk.clear(count([]).put("seals", ["U-4"]))) == "409 wrong_seal"
     expect auk.clear(count([]).put("seals", ["U-3", "U-4"])).status() == 201
   })
@@ -321,18 +321,18 @@ test "each character that doesn't matter is ignored in every check" {
       yacht = arrive("yacht {n}")
       (locker, first, second) = ("{mark}aft{mark}", "a{mark}{mark}{n}", "b{n}{mark}")
       for blank in [at_locker(mark), at_locker("aft", mark), at_locker("aft", none, mark)] {
-        expect yacht.open(blank).status() == 400
+        expect yacht.unseal(blank).status() == 400
       }
 
       // What's saved is plain and what's sent is pasted, and then the other way round.
       _ = yacht.seal(at_locker("aft", new_seal: "A{n}"))
       expect refusal(yacht.seal(at_locker("bar", new_seal: first))) == "409 seal_used"
-      expect refusal(yacht.open(at_locker(locker))) == "409 wrong_seal"
-      expect yacht.open(at_locker(locker, first, second)).status() == 201
+      expect refusal(yacht.unseal(at_locker(locker))) == "409 wrong_seal"
+      expect yacht.unseal(at_locker(locker, first, second)).status() == 201
 
       expect refusal(yacht.seal(at_locker("bar", new_seal: "B{n}"))) == "409 seal_used"
-      expect refusal(yacht.open(at_locker("aft"))) == "409 wrong_seal"
-      expect yacht.open(at_locker("aft", "B{n}", "c{mark}{n}")).status() == 201
+      expect refusal(yacht.unseal(at_locker("aft"))) == "409 wrong_seal"
+      expect yacht.unseal(at_locker("aft", "B{n}", "c{mark}{n}")).status() == 201
 
       expect yacht.lockers() == ["aft: c{mark}{n}"]
       expect yacht.clear(count([]).put("seals", [mark])).status() == 400
@@ -346,7 +346,7 @@ test "any other character makes another locker and another seal" {
     tern = arrive("Tern")
     _ = tern.seal(at_locker("aft", new_seal: "A1"))
     for mark in harbour.near_misses() {
-      expect refusal(tern.open(at_locker("aft", found: "A{mark}1"))) == "409 wrong_seal"
+      expect refusal(tern.unseal(at_locker("aft", found: "A{mark}1"))) == "409 wrong_seal"
       expect tern.seal(at_locker("aft{mark}", new_seal: "A{mark}1")).status() == 201
     }
 

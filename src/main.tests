@@ -378,7 +378,7 @@ fn Model.call_at_locker(edit self, berth: Berth, action: Action, usual: [Int]) {
   }
 
   lines = lines_of(amounts)
-  reply = if is_sealing { berth.yacht.seal(body, lines) } else { berth.yacht.open(body, lines) }
+  reply = if is_sealing { berth.yacht.seal(body, lines) } else { berth.yacht.unseal(body, lines) }
 
   if found != expected and not call.is_breach {
     expect refusal(reply) == "409 wrong_seal"

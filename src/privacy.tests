@@ -55,7 +55,7 @@ fn Quay.have_a_busy_day(self) -> Reply {
   _ = harbour.end_stay(@tern.captain, ann, "2027-03-06")
   _ = @tern.replan(officer(), "2027-03-20")
   _ = @tern.declare([line(wine, 9_000), line(cigars, 50)])
-  _ = @tern.unseal([line(wine, 4_000)])
+  _ = @tern.release([line(wine, 4_000)])
   _ = @tern.seal(harbour.at_locker("aft", new_seal: "A-1").put("breach", true), [line(wine, 750)])
   _ = rule_on(@tern.report_loss([line(cigars, 5)]), "accept")
   _ = rule_on(@tern.send(@auk.id, [line(wine, 100)]).int_at("id"), "accept")

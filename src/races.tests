@@ -101,7 +101,7 @@ test "an unsealing either comes before a cut in the allowance, or is held to it"
   with_port(port => {
     tern = port.tern
     replies = order.send(
-      () => tern.unseal([line(wine, 4_000)]),
+      () => tern.release([line(wine, 4_000)]),
       () => match cut {
         :end_stay => end_stay(tern.captain, port.ann, "2027-03-04")
         :cancel_stay => officer().delete("/stays/{port.ann}")
@@ -129,7 +129,7 @@ test "an unsealing can't combine a departure and a crew that never held together
   order = each(Order.all)
   with_port(port => {
     replies = order.send(
-      () => port.tern.unseal([line(wine, 5_001)]),
+      () => port.tern.release([line(wine, 5_001)]),
       () => {
         expect port.tern.depart_on("2027-03-04").status() == 200
         port.tern.board(person("cy"))
@@ -145,7 +145,7 @@ test "an unsealing has the days of someone who moves aboard only if the move cam
   order = each(Order.all)
   with_port(port => {
     tern = port.tern
-    replies = order.send(() => tern.unseal([line(wine, 9_000)]), () => move_person(port.bo, tern))
+    replies = order.send(() => tern.release([line(wine, 9_000)]), () => move_person(port.bo, tern))
     expect replies[1].status() == 201
     expect order.endings((409, 9_000), (201, 0))
       .has((replies[0].status(), tern.figure("may_release")))
@@ -180,8 +180,8 @@ test "of two officers who cut one seal at once, one is refused" {
     tern = port.tern
     _ = tern.seal(at_locker("aft", new_seal: "D-1"))
     replies = order.send(
-      () => tern.open(at_locker("aft", "D-1", "D-2")),
-      () => tern.open(at_locker("aft", "D-1", "D-3")),
+      () => tern.unseal(at_locker("aft", "D-1", "D-2")),
+      () => tern.unseal(at_locker("aft", "D-1", "D-3")),
     )
 
     expect order.endings("201, 409 wrong_seal, aft: D-2", "409 wrong_seal, 201, aft: D-3")
@@ -193,8 +193,8 @@ test "a release either comes before a breach, or is held to what's been earned" 
   order = each(Order.all)
   with_port(port => {
     replies = order.send(
-      () => port.tern.unseal([line(wine, 1_501)]),
-      () => port.tern.open(at_locker("fore").put("breach", true)),
+      () => port.tern.release([line(wine, 1_501)]),
+      () => port.tern.unseal(at_locker("fore").put("breach", true)),
     )
 
     expect order.endings("201, 201", "409 over_allowance, 201").has(verdicts(replies))
@@ -205,7 +205,7 @@ test "released stores can't be both put back and voided" {
   order = each(Order.all)
   with_port(port => {
     (tern, litre) = (port.tern, [line(wine, 1_000)])
-    drawn = tern.unseal(litre).int_at("id")
+    drawn = tern.release(litre).int_at("id")
     replies = order.send(
       () => tern.seal(at_locker("fore", new_seal: "D-1"), litre),
       () => rule_on(drawn, "void"),
@@ -252,7 +252,7 @@ type Rival =
 fn Rival.send(self, port: Port) -> Reply {
   tern = port.tern
   match self {
-    :unseal => tern.unseal([line(wine, 4_000)])
+    :unseal => tern.release([line(wine, 4_000)])
     :declare => tern.declare([line(wine, 500)])
     :void => rule_on(port.declared, "void")
     :report_loss =>
@@ -289,7 +289,7 @@ test "an unsealing today and a clearance for yesterday can't both be saved" {
   order = each(Order.all)
   with_port(port => {
     yesterday = count([line(wine, 9_000)]).put("departs_on", "2027-03-02")
-    replies = order.send(() => port.tern.unseal([]), () => port.tern.clear(yesterday))
+    replies = order.send(() => port.tern.inspect(), () => port.tern.clear(yesterday))
     expect order.endings((201, 400), (409, 201)).has((replies[0].status(), replies[1].status()))
   })
 }
@@ -362,7 +362,7 @@ test "the first terms can't be lowered under an unsealing that needed them" {
   order = each(Order.all)
   with_port(port => {
     replies = order.send(
-      () => port.tern.unseal([line(wine, 5_000)]),
+      () => port.tern.release([line(wine, 5_000)]),
       () => put_rate(wine, earliest, terms(499, guest: 750)),
     )
     expect order.endings("201, 409 day_has_begun", "409 over_allowance, 200").has(verdicts(replies))
@@ -413,7 +413,7 @@ test "the list shows all of a change or none of it" {
   (is_clearance, order) = (each(true, false), each(Order.all))
   with_port(port => {
     tern = port.tern
-    _ = tern.unseal([line(wine, 5_000)])
+    _ = tern.release([line(wine, 5_000)])
     _ = tern.depart_on("2027-03-04")
 
     // Each of these changes more than one of the tables that the list reads.

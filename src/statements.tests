@@ -61,17 +61,17 @@ test "a person who changes yachts earns each day once" {
 test "a breach ends a yacht's credit, from the unsealing that reports it until that's voided" {
   with_categories(() => {
     (tern, skua) = (arrive_stocked("Tern", arrived_on: "2027-02-27"), arrive_stocked("Skua"))
-    _ = tern.open(at_locker("aft", new_seal: "B-1"))
+    _ = tern.unseal(at_locker("aft", new_seal: "B-1"))
     broken = at_locker("aft", new_seal: "B-2").put("breach", true)
-    expect refusal(tern.open(broken, [line(wine, 1_501)])) == "409 over_allowance"
+    expect refusal(tern.unseal(broken, [line(wine, 1_501)])) == "409 over_allowance"
     expect not tern.is_breached()
 
-    id = tern.open(broken, [line(wine, 1_000)]).int_at("id")
+    id = tern.unseal(broken, [line(wine, 1_000)]).int_at("id")
     expect tern.is_breached() and not skua.is_breached()
     expect ["allowance", "may_release", "overdrawn"].map(field => tern.figure(field))
       == [6_000, 500, 0]
     expect tern.captain.get("{tern.path}/lockers").json_at("lockers.0.breaches") == "[{id}]"
-    expect refusal(tern.open(at_locker("fore"), [line(wine, 501)])) == "409 over_allowance"
+    expect refusal(tern.unseal(at_locker("fore"), [line(wine, 501)])) == "409 over_allowance"
 
     _ = rule_on(id, "void")
     expect not tern.is_breached() and tern.figure("may_release") == 6_000
@@ -82,19 +82,19 @@ test "a breach ends a yacht's credit, from the unsealing that reports it until t
 test "a yacht that drew ahead can still report a breach, and draws again once it has caught up" {
   with_categories(() => {
     tern = arrive_stocked("Tern")
-    _ = tern.unseal([line(wine, 1_200)])
-    expect tern.open(at_locker("aft").put("breach", true), [line(wine, 0)]).status() == 201
+    _ = tern.release([line(wine, 1_200)])
+    expect tern.unseal(at_locker("aft").put("breach", true), [line(wine, 0)]).status() == 201
     expect tern.figure("may_release") == 0 and tern.figure("overdrawn") == 0
 
     skip(day * 2)
-    expect tern.figure("may_release") == 300 and tern.unseal([line(wine, 300)]).status() == 201
+    expect tern.figure("may_release") == 300 and tern.release([line(wine, 300)]).status() == 201
   })
 }
 
 test "a yacht that will earn less than it has drawn is overdrawn" {
   with_categories(() => {
     tern = arrive_stocked("Tern")
-    _ = tern.unseal([line(wine, 5_000)])
+    _ = tern.release([line(wine, 5_000)])
     expect tern.figure("overdrawn") == 0
     _ = tern.depart_on("2027-03-02")
     expect tern.figure("overdrawn") == 4_000
