@@ -1,6 +1,6 @@
 #!/usr/bin/env python3
 """Lists a port of 300 yachts."""
-from server import arrive, call, enrol, ml, serving, slowest, terms
+from server import add_categories, arrive, call, crew, enrol, ml, serving, slowest
 
 YACHTS, CREW, CATEGORIES = 300, 8, 10
 
@@ -8,8 +8,7 @@ YACHTS, CREW, CATEGORIES = 300, 8, 10
 def add_yacht(name, captain):
     visit = arrive(name, captain)
     for n in range(CREW):
-        call("POST", f"/visits/{visit}/stays", {
-            "name": "ann", "passport": {"country": "GBR", "number": f"{name}p{n}"}, "capacity": "crew"})
+        call("POST", f"/visits/{visit}/stays", crew(f"{name}p{n}"))
     goods = [ml(9000, n + 1) for n in range(CATEGORIES)]
     call("POST", f"/visits/{visit}/declarations", {"goods": goods})
     call("POST", f"/visits/{visit}/unsealings", {"locker": "aft", "goods": goods})
@@ -24,8 +23,7 @@ def pages(query):
 
 
 with serving():
-    for n in range(CATEGORIES):
-        call("POST", "/categories", {"name": f"c{n}", "base_unit": "ml", "terms": terms(500)})
+    add_categories(CATEGORIES, daily=500)
     captain, _ = enrol("captain")
     visits = [add_yacht(f"y{n}", captain) for n in range(YACHTS)]
 

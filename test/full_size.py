@@ -1,7 +1,7 @@
 #!/usr/bin/env python3
 """Runs the built server at its limits, and with many callers at once."""
 from concurrent.futures import ThreadPoolExecutor
-from server import arrive, call, enrol, ml, serving, slowest, sql, terms
+from server import add_categories, arrive, call, crew, enrol, ml, serving, slowest, sql, terms
 
 CATEGORIES, STAYS, LINES, LOCKERS = 200, 2000, 500, 100
 
@@ -13,14 +13,11 @@ ENTRIES = 97
 
 
 def board(visit, name, **days):
-    return call("POST", f"/visits/{visit}/stays", {
-        "name": name, "passport": {"country": "GBR", "number": name}, "capacity": "crew", **days},
-        expect=(201, 409))
+    return call("POST", f"/visits/{visit}/stays", {**crew(name), **days}, expect=(201, 409))
 
 
 def set_up_tables():
-    for n in range(CATEGORIES):
-        call("POST", "/categories", {"name": f"c{n}", "base_unit": "ml", "terms": terms(1000)})
+    add_categories(CATEGORIES, daily=1000)
     call("POST", "/categories", {"name": "more", "base_unit": "ml", "terms": terms(1)}, expect=(409,))
 
 

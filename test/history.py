@@ -1,7 +1,7 @@
 #!/usr/bin/env python3
 """Checks that today's work doesn't read through other people's past records."""
 import functools, itertools, time
-from server import arrive, call, enrol, ml, serving, sql, terms
+from server import add_categories, arrive, call, crew, enrol, ml, serving, sql
 
 PAST_VISITS = 50000
 TABLES = ["visit", "stay", "entry", "entry_amount", "stock", "assessment"]
@@ -62,9 +62,7 @@ def one_visit():
         call("PUT", path + "/captain", {"captain_id": captain_id}, token=officer)
         call("PUT", path + "/arrival", {"arrived_on": "2020-01-01"}, token=officer)
         send("PUT", path + "/departure", {"departs_on": "9000-01-01"})
-        people = [{
-            "name": "ann", "passport": {"country": "GBR", "number": next(names)}, "capacity": "crew",
-        } for _ in range(3)]
+        people = [crew(next(names)) for _ in range(3)]
         stay, moved, cancelled = [
             "/stays/%d" % send("POST", path + "/stays", person)["id"] for person in people]
         send("POST", path + "/stays", people[0], expect=(409,))
@@ -106,8 +104,7 @@ def one_visit():
 
 
 with serving():
-    for name in ["wine", "rum"]:
-        call("POST", "/categories", {"name": name, "base_unit": "ml", "terms": terms(1000)})
+    add_categories(2, daily=1000)
     (captain_id, captain), (_, officer) = enrol("captain"), enrol("officer")
     (_, supplier), (past_supplier_id, _) = enrol("supplier"), enrol("supplier")
 

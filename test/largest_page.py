@@ -1,6 +1,6 @@
 #!/usr/bin/env python3
 """Lists a page of yachts that each have the most stays and categories."""
-from server import call, enrol, serving, slowest, sql, terms
+from server import add_categories, call, enrol, serving, slowest, sql
 
 YACHTS, STAYS, CATEGORIES = 100, 2000, 200
 
@@ -32,8 +32,7 @@ def add_yachts(captain):
 
 
 with serving():
-    for n in range(CATEGORIES):
-        call("POST", "/categories", {"name": f"c{n}", "base_unit": "ml", "terms": terms(1)})
+    add_categories(CATEGORIES, daily=1)
     add_yachts(enrol("captain")[0])
 
     yachts = call("GET", "/in-port")["items"]

@@ -4,7 +4,7 @@ No request may take 10 s, and nor may another yacht's declaration during a relea
 To try longer tables by hand, give the number of rates as an argument."""
 import collections, datetime, os, sys, time
 from concurrent.futures import ThreadPoolExecutor
-from server import arrive, call, enrol, ml, serving, slowest, sql, terms
+from server import add_categories, arrive, call, enrol, ml, serving, slowest, sql, terms
 
 CATEGORIES, STAYS, SECONDS = 200, 2000, 10
 RATES = int(sys.argv[1]) if sys.argv[1:] else 730
@@ -36,8 +36,7 @@ def each(quantity):
 
 
 def set_up_tables():
-    for n in range(CATEGORIES):
-        call("POST", "/categories", {"name": f"c{n}", "base_unit": "ml", "terms": terms(500)})
+    add_categories(CATEGORIES, daily=500)
     sql(f"""
         insert into rate select id, date '{TODAY}' - n, 500 + n % 2, 750 + n % 3, n % 5, 4
         from category, generate_series(0, {RATES - 1}) n""")
@@ -63,9 +62,7 @@ def beside_a_declaration(other, path, body):
 
 def largest_yacht(captain, other, shape):
     stays, name = [shape(n) for n in range(STAYS)], shape.__name__.replace("_", " ")
-    visit = call("POST", "/visits", {
-        "yacht": name, "registration": {"country": "CYM", "number": name},
-        "captain_id": captain, "arrived_on": day(stays[0][1]), "departs_on": day(9)})["id"]
+    visit = arrive(name, captain, arrived_on=day(stays[0][1]), departs_on=day(9))
     rows = ",".join(f"('{capacity}',{first},{last or 'null'})" for capacity, first, last in stays)
     sql(f"""
         insert into stay (visit_id, name, country, number, capacity, first_day, last_day)

@@ -1,6 +1,6 @@
 #!/usr/bin/env python3
 """Has one supplier fill their quota of amounts for a visit."""
-from server import arrive, call, enrol, ml, serving, slowest, sql, terms
+from server import add_categories, arrive, call, enrol, ml, serving, slowest, sql
 
 CATEGORIES = 200
 
@@ -11,8 +11,7 @@ def deliver(token, visit, categories, status=201):
 
 
 with serving():
-    for n in range(CATEGORIES):
-        call("POST", "/categories", {"name": f"c{n}", "base_unit": "ml", "terms": terms(1000)})
+    add_categories(CATEGORIES, daily=1000)
     (captain, _), (_, sam), (_, sue) = enrol("captain"), enrol("supplier"), enrol("supplier")
     tern, skua = arrive("tern", captain), arrive("skua", captain)
 

@@ -33,10 +33,15 @@ def enrol(role):
     return account, call("POST", f"/accounts/{account}/token")["token"]
 
 
-def arrive(name, captain, departs_on="9999-12-31"):
+def arrive(name, captain, departs_on="9999-12-31", **fields):
     return call("POST", "/visits", {
         "yacht": name, "registration": {"country": "CYM", "number": name},
-        "captain_id": captain, "departs_on": departs_on})["id"]
+        "captain_id": captain, "departs_on": departs_on, **fields})["id"]
+
+
+def crew(name):
+    """The body that declares a crew member, whose name is also their passport's number."""
+    return {"name": name, "passport": {"country": "GBR", "number": name}, "capacity": "crew"}
 
 
 def ml(quantity, category=1):
@@ -45,6 +50,12 @@ def ml(quantity, category=1):
 
 def terms(daily):
     return {"crew": daily, "guest": daily, "child": 0, "duty_per_1000": 100000}
+
+
+def add_categories(count, daily):
+    """They're kept in ml, and their ids start at 1."""
+    for n in range(count):
+        call("POST", "/categories", {"name": f"c{n}", "base_unit": "ml", "terms": terms(daily)})
 
 
 def wait_until_up():
