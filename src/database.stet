@@ -1,4 +1,43 @@
 // The tables. `stet test` checks every statement in the program against them.
+//
+// The steps below are a history, and those marked DROPPED no longer hold. These are the rules that
+// hold today, under the numbers of the rules in NOTES.md that they serve. Plain column checks and
+// keys aren't listed. When you add or drop a rule, change this list too.
+//
+// 1. Nobody earns on two yachts for one day
+//      one_yacht_a_day, passport_has_one_spelling
+// 2. A release fits the allowance, and what's under seal
+//      unsealing_within_each_days_credit, unsealed_by_today, new_books_have_no_release,
+//      stock_check (Postgres's name for the check in `create table stock`)
+// 3. Stores are counted once
+//      stock_follows_journal, transfers_arrive_whole, accepted_amount_has_books,
+//      accepted_entry_has_books, amount_is_final, amount_is_kept, entry_is_kept, stock_is_kept,
+//      stock_keeps_its_key
+// 4. Duty is on just what isn't covered
+//      assessment_follows_books_and_count, assessment_has_each_days_earnings,
+//      assessment_has_the_days_rate, clearance_assesses_all_books
+// 5. Only an officer seals, opens, accepts or clears
+//      only_officers_take_stores_out, only_officers_accept, only_officers_clear,
+//      entry_keeps_its_author, entry_keeps_who_accepted, new_entry_is_undecided, new_visit_is_open
+// 7. A cleared yacht's records never change
+//      clearance_ends_stays, clearance_leaves_nothing_pending, assessed_only_at_clearance,
+//      cleared_visit_is_final, cleared_stay_is_final, cleared_entry_is_final,
+//      cleared_stock_is_final, assessment_is_final, visit_is_kept, cleared_stay_is_kept,
+//      assessment_is_kept, no_stay_after_clearance, no_entry_after_clearance,
+//      no_amount_after_clearance, no_stock_after_clearance
+// 9 and 15. A seal's number is used once, in any spelling
+//      new_seal_is_unused_in_any_spelling
+// 10 and 15. A wrong or missing seal is a breach, in any spelling
+//      seal_is_as_left_or_a_breach, locker_entry_is_checked_once, only_lockers_have_seals
+// 11. No more is put back than was released
+//      put_back_was_released, stock_follows_journal
+// 16. A yacht never arrives before it last departed
+//      arrival_follows_departures, moved_arrival_follows_departures
+// Other rules, about a visit's days
+//      one_open_visit, arrival_is_never_later, clearance_follows_unsealings,
+//      sealing_has_seal_and_day
+//
+// Only the server keeps rules 6, 8, 12, 13 and 14.
 import server/db
 import server/db_rules
 import server/idempotency_sql
@@ -82,6 +121,7 @@ pub Migrations is db.Schema {
         create index stay_by_visit on stay (visit_id, id)
         """,
     ),
+    // add_sealings replaces the check on an entry's kind.
     db.step(
       "create_journal",
       """
@@ -120,6 +160,7 @@ pub Migrations is db.Schema {
         """,
     ),
     db_rules.on_update("amount_is_final", "entry_amount", "false"),
+    // DROPPED below, for stock_follows_journal.
     db_rules.always(
       "stock_matches_journal",
       "stock",
@@ -136,6 +177,7 @@ pub Migrations is db.Schema {
             and entry.status = 'accepted')
         """,
     ),
+    // add_sealings replaces this check.
     db.step(
       "add_seals",
       """
@@ -292,7 +334,7 @@ pub Migrations is db.Schema {
     db_rules.on_delete("entry_is_kept", "entry", "false"),
     db_rules.on_delete("visit_is_kept", "visit", "false"),
 
-    // This works the assessment out again from the saved rows, and shares no code with the server.
+    // DROPPED below, for assessment_has_each_days_earnings.
     db_rules.on_insert(
       "assessment_has_what_was_earned",
       "assessment",
@@ -326,6 +368,7 @@ pub Migrations is db.Schema {
           order by rate.starts_on desc limit 1)
         """,
     ),
+    // DROPPED below, for assessment_follows_books_and_count.
     db_rules.on_insert(
       "assessment_follows_the_books",
       "assessment",
@@ -365,8 +408,7 @@ pub Migrations is db.Schema {
           check (unsealed_on <= (recorded_at at time zone 'UTC')::date + 1)
         """,
     ),
-    // An allowance may shrink later, so it's only checked when more is released. An earlier build
-    // saves no day, and its unsealings get the latest that it could have been.
+    // DROPPED below, for a rule that's now unsealing_within_each_days_credit.
     db_rules.on_update(
       "release_within_allowance",
       "stock",
@@ -528,7 +570,7 @@ pub Migrations is db.Schema {
             check (locker is not null or (new_seal is null and found_seal is null and not breach))
         """,
     ),
-    // This spells names and numbers as papers.spelling does. Saved entries aren't checked.
+    // DROPPED below, for seal_is_as_left_or_a_breach.
     db_rules.on_insert(
       "wrong_seal_is_a_breach",
       "entry",
@@ -554,7 +596,7 @@ pub Migrations is db.Schema {
         and (new.locker is null or new.status <> 'accepted' or old.status = 'accepted')
         """,
     ),
-    // It can't be unique, since unsealings that were saved before may share a number.
+    // DROPPED below, for the index entry_by_spelling.
     db.step(
       "index_entry_by_seal",
       """
@@ -562,6 +604,7 @@ pub Migrations is db.Schema {
           on entry (upper(translate(new_seal, ' .-', '') collate "C")) where new_seal is not null
         """,
     ),
+    // DROPPED below, for new_seal_is_unused_in_any_spelling.
     db_rules.on_insert(
       "new_seal_is_unused",
       "entry",
@@ -574,8 +617,7 @@ pub Migrations is db.Schema {
         """,
     ),
 
-    // This is on an unsealing's amounts and not on the books, since voiding an entry needs no
-    // allowance. With a breach, the yacht may only draw what it has earned by the unsealing's day.
+    // DROPPED below, for unsealing_within_each_days_credit.
     db_rules.on_insert(
       "unsealing_within_credit",
       "entry_amount",
@@ -648,8 +690,8 @@ pub Migrations is db.Schema {
     db_rules.drop("stock_matches_journal"),
 
     // These spell names and numbers as seals.spelling does. Saved entries aren't checked, so some
-    // may now share a locker or a number, or be blank. Under "C", [:space:] and upper only know
-    // ASCII.
+    // may now share a locker or a number, or be blank, and the index can't be unique. Under "C",
+    // [:space:] and upper only know ASCII.
     db.step(
       "index_entry_by_spelling",
       """
@@ -712,9 +754,10 @@ pub Migrations is db.Schema {
     ),
     db_rules.on_update("arrival_is_never_later", "visit", "new.arrived_on <= old.arrived_on"),
 
-    // These two check what the rules that they replace did, without pairing each stay with each
-    // rate. They list, in order of date, each change in who's aboard and in what one person earns.
-    // Running totals then give both for each span of days between one change and the next.
+    // These two work out what's earned again from the saved rows, and share no code with the
+    // server. Pairing each stay with each rate would be too slow. So they list, in order of date,
+    // each change in who's aboard and in what one person earns. Running totals then give both for
+    // each span of days between one change and the next.
     db_rules.on_insert(
       "assessment_has_each_days_earnings",
       "assessment",
@@ -749,6 +792,9 @@ pub Migrations is db.Schema {
             where visit.id = new.visit_id and change.day <= visit.departs_on) span)
         """,
     ),
+    // This is on an unsealing's amounts and not on the books, since an allowance may shrink later,
+    // and voiding an entry needs none. With a breach, the yacht may only draw what it has earned by
+    // the unsealing's day. An earlier build saves no day, so it gets the latest that it could be.
     db_rules.on_insert(
       "unsealing_within_each_days_credit",
       "entry_amount",

@@ -9,7 +9,6 @@ import ./allowance { Capacity }
 import ./harbour {
   arrive, commit, count, line, person, put_rate, rule_on, terms, wine, with_categories,
 }
-import ./main
 
 with scenarios
 with Keys, KeyChecks = harbour.test_keys()
@@ -204,8 +203,7 @@ const overlapping_visits: Sql = """
   """
 
 test "a visit that already overlaps the yacht's last one can still be cleared" {
-  inserts = [harbour.add_officer, overlapping_visits]
-  test_db.run(main.main, Migrations.steps[..42], inserts: inserts, () => {
+  harbour.with_upgrade(before: :accepted_entry_has_books, saved: overlapping_visits, () => {
     tern = harbour.Yacht(2, harbour.admin())
     expect harbour.refusal(tern.move_arrival("2027-02-04")) == "400 bad_dates"
     expect tern.clear(count([])).status() == 201
@@ -297,11 +295,14 @@ const earlier_clearance: Sql = """
   """
 
 test "a clearance that was given while a surplus offset releases keeps its figures" {
-  // The server runs the later migrations as it starts.
-  test_db.run(main.main, Migrations.steps[..52], inserts: [earlier_clearance], () => {
-    report = harbour.admin().get("/visits/1/clearance")
-    expect report.int_at("lines.0.dutiable") == 500 and report.json_at("duty") == "2.00"
-  })
+  harbour.with_upgrade(
+    before: :assessment_follows_books_and_count,
+    saved: earlier_clearance,
+    () => {
+      report = harbour.admin().get("/visits/1/clearance")
+      expect report.int_at("lines.0.dutiable") == 500 and report.json_at("duty") == "2.00"
+    },
+  )
 }
 
 // The statements that release wine from visit 1, on a day of the island's.

@@ -22,7 +22,7 @@ pub fn test_keys() -> FakeKeys {
 // Every scene starts with one officer, whose id is clear of those that `enrol` gives.
 pub const officer_id = 900
 
-pub const add_officer: Sql = """
+const add_officer: Sql = """
   insert into account (id, name, role, token_hash)
   values (900, 'duty officer', 'officer', sha256('the token of the duty officer'))
   """
@@ -36,6 +36,22 @@ pub fn with_server(scene: fn()) {
     inserts: [add_officer],
     scene,
   )
+}
+
+// Earlier builds, each named for the first migration that it didn't have, with the number that it
+// did. Steps are only added at the end, so these numbers never change.
+pub table Before                     | steps: Int {
+  accepted_entry_has_books           | 42
+  assessment_follows_books_and_count | 52
+  add_found_seals                    | 57
+  index_entry_by_spelling            | 68
+}
+
+// Starts on the rows that an earlier build saved. The server runs the later migrations as it
+// starts.
+pub fn with_upgrade(before: Before, saved: Sql, scene: fn()) {
+  steps = database.Migrations.steps[..before.steps]
+  test_db.run(main.main, steps, inserts: [add_officer, saved], scene)
 }
 
 // Sends statements straight to the scene's database, in one transaction. To read from it, use

@@ -2,13 +2,10 @@ import keys { KeyChecks }
 import sql
 import tasks
 import server/scenarios
-import server/test_db
 import ./harbour {
   Yacht, admin, arrive, arrive_stocked, at_locker, count, enrol, line, officer, refusal, rule_on,
   wine, with_categories,
 }
-import ./database
-import ./main
 
 with scenarios
 with Keys, KeyChecks = harbour.test_keys()
@@ -144,15 +141,11 @@ const earlier_unsealings: Sql = """
   select 'unsealing', 'accepted', 1, n, '', 1 from generate_series(1, 100) n
   """
 
-// The server runs the later migrations as it starts. Visit 1 is Tern's, and 2 is Skua's.
+// Visit 1 is Tern's, and 2 is Skua's.
 fn with_earlier_unsealings(scene: fn(Yacht, Yacht)) {
-  steps = database.Migrations.steps[..57]
-  test_db.run(
-    main.main,
-    steps,
-    inserts: [harbour.add_officer, earlier_unsealings],
-    () => scene(Yacht(1, admin()), Yacht(2, admin())),
-  )
+  harbour.with_upgrade(before: :add_found_seals, saved: earlier_unsealings, () => {
+    scene(Yacht(1, admin()), Yacht(2, admin()))
+  })
 }
 
 test "unsealings that were saved before count for lockers and numbers, and aren't breaches" {
@@ -285,10 +278,8 @@ const pasted_sealings: Sql = """
     (3, '\u{a0}', 'U-3')) made (visit_id, locker, new_seal)
   """
 
-// The server runs the later migrations as it starts.
 fn with_pasted_sealings(scene: fn(Yacht, Yacht, Yacht)) {
-  steps = database.Migrations.steps[..68]
-  test_db.run(main.main, steps, inserts: [harbour.add_officer, pasted_sealings], () => {
+  harbour.with_upgrade(before: :index_entry_by_spelling, saved: pasted_sealings, () => {
     scene(Yacht(1, admin()), Yacht(2, admin()), Yacht(3, admin()))
   })
 }
