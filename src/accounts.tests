@@ -25,3 +25,21 @@ test "an officer lists the accounts until their token is revoked" {
     expect ann.client.get("/accounts").status() == 401
   })
 }
+
+test "an account, a category, a yacht and a person each have a name of 1 to 100 characters" {
+  (size, status) = each((0, 400), (100, 201), (101, 400))
+  with_server(() => {
+    (name, tern) = ("é".repeat(size), harbour.arrive("Tern"))
+    (named, paper) =
+      (json.object().put("name", name), json.object().put("country", "GBR").put("number", "1"))
+    visit = json.object().put("yacht", name).object("registration", paper).put("captain_id", 2)
+    for reply in [
+      admin().post("/accounts", named.put("role", "captain").finish()),
+      harbour.post_category(name, :ml, harbour.terms(1)),
+      harbour.open_visit(visit.put("departs_on", "2027-03-10")),
+      tern.board(named.object("passport", paper).put("capacity", "crew")),
+    ] {
+      expect reply.status() == status
+    }
+  })
+}

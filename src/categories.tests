@@ -83,6 +83,27 @@ test "a duty that was mistyped in the first terms can be corrected until a yacht
   })
 }
 
+test "a correction reaches a cleared yacht's people, if its report has no line for the category" {
+  harbour.with_categories(() => {
+    beer = post_category("beer", :ml, terms(1_000)).int_at("id")
+    tern = arrive_stocked("Tern", arrived_on: "2027-02-26")
+    report = tern.clear(count([line(wine, 9_000)]).put("departs_on", "2027-02-28"))
+    figures = ["lines.0.earned", "lines.0.allowance", "lines.2.earned", "lines.2.allowance"]
+
+    before = tern.captain.get("/stays/1/allowance")
+    for field in ["earned_through", "allowance_through"] {
+      expect before.text_at(field) == "2027-02-28"
+    }
+
+    expect figures.map(field => before.int_at(field)) == [1_500, 1_500, 3_000, 3_000]
+
+    expect put_rate(beer, earliest, terms(800)).status() == 200
+    after = tern.captain.get("/stays/1/allowance")
+    expect figures.map(field => after.int_at(field)) == [1_500, 1_500, 2_400, 2_400]
+    expect tern.captain.get("{tern.path}/clearance").body == report.body
+  })
+}
+
 // What has become of a yacht's wine.
 type History =
   | declared

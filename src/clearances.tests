@@ -2,9 +2,10 @@ import keys { KeyChecks }
 import tasks
 import server/scenarios { day }
 import ./harbour {
-  arrive, arrive_stocked, at_locker, cigars, count, line, officer, person, refusal, rule_on, skip,
-  wine, with_categories,
+  arrive, arrive_stocked, at_locker, cigars, count, line, officer, person, post_category, put_rate,
+  refusal, rule_on, skip, terms, wine, with_categories,
 }
+import ./packs { Packs }
 
 with scenarios
 with Keys, KeyChecks = harbour.test_keys()
@@ -16,8 +17,8 @@ test "a yacht that leaves early owes duty on what it didn't earn or lose" {
     _ = tern.board(person("ann"))
     _ = tern.release([line(wine, 5_000)])
     _ = rule_on(tern.report_loss([line(wine, 750)]), "accept")
-    _ = harbour.put_rate(wine, "2027-03-04", harbour.terms(500, duty: 6))
-    _ = harbour.put_rate(wine, "2027-03-05", harbour.terms(500, duty: 99))
+    _ = put_rate(wine, "2027-03-04", terms(500, duty: 6))
+    _ = put_rate(wine, "2027-03-05", terms(500, duty: 99))
 
     skip(day * 3)
     counted = count([line(wine, 3_000), line(cigars, 49)])
@@ -251,6 +252,35 @@ test "stores that an officer puts back under seal aren't charged as released" {
   })
 }
 
+test "duty is rounded down once for each category, and not for the total" {
+  harbour.with_server(() => {
+    ids = ["rum", "gin"].map(name => post_category(name, :ml, terms(0, duty: 4.25)).int_at("id"))
+    tern = arrive("Tern")
+    _ = tern.declare(ids.map(id => line(id, 1_000, :ml)))
+    expect tern.preview(count(ids.map(id => line(id, 998, :ml)))).json_at("duty") == "0.00"
+
+    cleared = tern.clear(count(ids.map(id => line(id, 996, :ml))))
+    expect ["lines.0.duty", "lines.1.duty", "duty"].map(field => cleared.json_at(field))
+      == ["0.01", "0.01", "0.02"]
+  })
+}
+
+test "packs of any size are released and counted in base units" {
+  harbour.with_server(() => {
+    tobacco = post_category("tobacco", :g, terms(25, duty: 120)).int_at("id")
+    tern = arrive("Tern")
+    _ = tern.board(person("ann"))
+    _ = tern.declare([Packs { category_id: tobacco, count: 4, size: 0.25, unit: :kg }])
+    expect refusal(tern.release([line(tobacco, 251, :g)])) == "409 over_allowance"
+    expect tern.release([Packs { category_id: tobacco, count: 5, size: 50, unit: :g }]).status()
+      == 201
+
+    cleared = tern.clear(count([Packs { category_id: tobacco, count: 1, size: 0.7, unit: :kg }]))
+    expect cleared.int_at("lines.0.gap") == 50 and cleared.int_at("lines.0.dutiable") == 275
+    expect cleared.json_at("duty") == "33.00"
+  })
+}
+
 fn with_seals(seals: List<Text>) -> json.Writer { count([line(wine, 9_000)]).put("seals", seals) }
 
 test "a clearance needs just the seals that the lockers should have" {
@@ -332,6 +362,22 @@ test "a delivery after the preview doesn't raise the duty unseen" {
     expect refusal(tern.clear(expecting("0", 9_000))) == "409 duty_changed"
     cleared = tern.clear(count([line(wine, 9_000)]))
     expect cleared.status() == 201 and cleared.json_at("duty") == "358.00"
+  })
+}
+
+test "changes that leave the total alone aren't noticed, and a null expects nothing" {
+  with_categories(() => {
+    (tern, sam) = (arrive_stocked("Tern"), harbour.enrol("sam", "supplier").client)
+    expect tern.preview(count([line(wine, 4_000)])).json_at("duty") == "18.00"
+    _ = tern.board(person("hand"))
+    _ = tern.deliver([line(wine, 500)], by: sam)
+
+    cleared = tern.clear(expecting("18.00", 4_000))
+    expect cleared.status() == 201
+    expect cleared.int_at("lines.0.gap") == 5_500 and cleared.int_at("lines.0.earned") == 1_000
+
+    unchecked = arrive_stocked("Skua").clear(expecting("null", 4_000))
+    expect unchecked.status() == 201 and unchecked.json_at("duty") == "18.00"
   })
 }
 

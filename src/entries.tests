@@ -59,6 +59,16 @@ test "goods that don't fit their category are refused whole" {
   })
 }
 
+test "a note can have 500 characters" {
+  with_categories(() => {
+    tern = arrive("Tern")
+    for (size, status) in [(500, 201), (501, 400)] {
+      body = goods([line(wine, 1)]).put("note", "é".repeat(size)).finish()
+      expect tern.captain.post("{tern.path}/declarations", body).status() == status
+    }
+  })
+}
+
 test "a captain declares for their own yacht, and sees only its entries" {
   with_categories(() => {
     (tern, skua) = (arrive("Tern"), arrive("Skua"))

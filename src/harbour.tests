@@ -10,7 +10,7 @@ import ./allowance { Daily, DutyRate, Terms }
 import ./database
 import ./main
 import ./packs { Packs }
-import ./units { BaseUnit }
+import ./units { BaseUnit, Unit }
 
 const admin_token: Str = "the admin's token for tests"
 
@@ -199,10 +199,10 @@ pub fn Yacht.move_arrival(self, day: Str, client: TestClient = officer()) -> Rep
 // ## People
 
 // Returns the body that declares a person, whose name is also their passport's number.
-pub fn person(name: Str, capacity: Str = "crew") -> json.Writer {
+pub fn person(name: Str, capacity: Str = "crew", country: Str = "GBR") -> json.Writer {
   json.object()
     .put("name", name)
-    .object("passport", json.object().put("country", "GBR").put("number", name))
+    .object("passport", json.object().put("country", country).put("number", name))
     .put("capacity", capacity)
 }
 
@@ -230,9 +230,13 @@ pub fn end_stay(client: TestClient, id: Int, last_day: Str) -> Reply {
 
 // ## Stores
 
-// A line of goods in the base unit of wine or of cigars.
-pub fn line(category_id: Int, quantity: Int) -> Packs {
-  Packs { category_id, count: quantity, unit: if category_id == wine { :ml } else { :piece } }
+// A line of goods. By default it's in the base unit of wine or of cigars.
+pub fn line(category_id: Int, quantity: Int, unit: Unit? = none) -> Packs {
+  Packs {
+    category_id,
+    count: quantity,
+    unit: unit else if category_id == wine { :ml } else { :piece },
+  }
 }
 
 pub fn goods(lines: List<Packs>) -> json.Writer { json.object().put("goods", lines) }

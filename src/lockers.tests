@@ -49,6 +49,13 @@ test "an unsealing can't have a blank name or number" {
   })
 }
 
+test "characters that don't matter count toward the length of a locker's name" {
+  with_categories(() => {
+    tern = arrive("Tern")
+    expect [99, 100].map(n => tern.unseal(at_locker("a" + "-".repeat(n))).status()) == [201, 400]
+  })
+}
+
 test "a locker is opened only as it should be found, or with a breach on record" {
   with_categories(() => {
     tern = arrive("Tern")
@@ -239,6 +246,25 @@ test "a sealing is checked as an unsealing is, and can report a breach" {
     reported = tern.seal(at_locker("aft", "Z-9", "A-2").put("breach", true))
     expect reported.text_at("found_seal") == "Z-9" and reported.json_at("breach") == "true"
     expect tern.is_breached() and tern.figure("may_release") == 500
+  })
+}
+
+test "a breach can be voided after its locker has been opened again, and stays in the journal" {
+  with_categories(() => {
+    tern = arrive_stocked("Tern")
+    _ = tern.seal(at_locker("aft", new_seal: "A-1"))
+    inspection = tern.unseal(at_locker("aft", new_seal: "A-2").put("breach", true)).int_at("id")
+    expect tern.unseal(at_locker("aft", "A-2", "A-3"), [line(wine, 500)]).status() == 201
+    expect tern.figure("may_release") == 0
+
+    expect rule_on(inspection, "void").status() == 200
+    expect tern.captain.get("{tern.path}/lockers").json_at("lockers")
+      == `[{"locker":"aft","seal":"A-3","breaches":[]}]`
+    expect tern.figure("may_release") == 4_500
+    expect officer().get("/entries?status=voided").json_at("items.0.breach") == "true"
+
+    cleared = tern.clear(count([line(wine, 8_500)]).put("seals", ["A-3"]))
+    expect cleared.status() == 201 and cleared.json_at("duty") == "0.00"
   })
 }
 

@@ -2,8 +2,8 @@ import keys { KeyChecks }
 import tasks
 import server/scenarios { day }
 import ./harbour {
-  already_aboard, already_aboard_in, arrive, end_stay, move_person, officer, person, refusal, skip,
-  with_server,
+  already_aboard, already_aboard_in, arrive, arrive_stocked, count, end_stay, line, move_person,
+  officer, person, refusal, skip, wine, with_server,
 }
 
 with scenarios
@@ -26,6 +26,16 @@ test "a person is aboard one yacht a day, however their passport is spelled" {
     expect refusal(tern.captain.put("/stays/{id}/last-day", `{"last_day":null}`))
       == "409 already_aboard"
     expect tern.captain.get("{tern.path}/stays").text_at("items.0.last_day") == "2027-03-04"
+  })
+}
+
+test "a passport is its country and its number, which can't have a no-break space" {
+  with_server(() => {
+    (tern, skua) = (arrive("Tern"), arrive("Skua"))
+    _ = tern.board(person("AB12"))
+    expect refusal(skua.board(person("ab-12", country: "gbr"))) == "409 already_aboard"
+    expect skua.board(person("AB\u{a0}12")).status() == 400
+    expect skua.board(person("AB12", country: "FRA")).status() == 201
   })
 }
 
@@ -160,5 +170,22 @@ test "a move that's refused leaves the person where they were" {
     expect refusal(move_person(id, skua, first_day: "2027-03-02")) == "400 bad_dates"
     expect refusal(move_person(id, tern)) == "400 same_yacht"
     expect tern.captain.get("{tern.path}/stays").json_at("items.0.last_day") == "null"
+  })
+}
+
+test "a move can be dated back once the new yacht's arrival has been" {
+  harbour.with_categories(() => {
+    (tern, skua) = (arrive_stocked("Tern", arrived_on: "2027-02-26"), arrive_stocked("Skua"))
+    expect refusal(move_person(1, skua, first_day: "2027-02-27")) == "400 bad_dates"
+    _ = skua.move_arrival("2027-02-27")
+    expect move_person(1, skua, first_day: "2027-02-27").status() == 201
+    expect tern.figure("earned") == 500 and skua.figure("earned") == 2_000
+
+    cleared = skua.clear(count([line(wine, 7_000)]).put("departs_on", "2027-02-28"))
+    expect cleared.int_at("lines.0.earned") == 1_000 and cleared.json_at("duty") == "4.00"
+    left = skua.captain.get("{skua.path}/stays")
+    expect left.int_at("items.size") == 1
+    expect ["first_day", "last_day"].map(field => left.text_at("items.0.{field}"))
+      == ["2027-02-27", "2027-02-28"]
   })
 }
