@@ -163,6 +163,12 @@ pub fn visits(caller: Party) -> sql.Writable<Visits, sql.Everyone> {
   Visits.rows().restrict_to("captain_id = {caller.user.id}")
 }
 
+// The condition that a row belongs to one of these visits. Postgres keeps its plan for `=`, but
+// plans a short `any` again each time, which would slow every request about a single visit.
+pub fn of_visits(ids: [Int]) -> sql.Fragment<Visits> {
+  if ids is [id] { "visit_id = {id}" } else { "visit_id = any({ids})" }
+}
+
 pub data YachtInPort is Json, Row { id: Int, yacht: Text, country: Text }
 
 // What anyone on the quay can see, so that a delivery or a transfer can name its visit.

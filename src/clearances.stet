@@ -117,7 +117,7 @@ fn assess(caller: Party, edit tx: Tx, cleared: Visit, goods: Goods) -> List<Asse
   amounts = packs.add_up(goods, categories.base_units(edit tx))
   counts = Map.of(amounts, amount => (amount.category_id, amount.quantity))
   all_books = ledger.load(edit tx, visit_id)
-  roster = Roster(stays.people(caller, edit tx, cleared))
+  roster = Roster(stays.people(caller, edit tx, [visit_id])[visit_id])
 
   Set.of(all_books.keys() + counts.keys()).keys().sorted().map(category_id => {
     books = all_books.get(category_id) else stock.empty

@@ -10,9 +10,8 @@ import server/owned
 import server/verbs { Verbs }
 import ./access { Party, User, YachtInPort }
 import ./calendar { Day }
-import ./ledger
+import ./ledger { Books }
 import ./statements { Accrual }
-import ./stock { Stock }
 import ./visits { Visit }
 
 pub fn add_routes(edit router: http.Router<Text>) {
@@ -27,7 +26,7 @@ data Standing is Json {
   overdrawn: Bool? = none,
 }
 
-fn standing_of(visit: Visit, today: Date, accrued: Accrual, books: Map<Int, Stock>) -> Standing {
+fn standing_of(visit: Visit, today: Date, accrued: Accrual, books: Books) -> Standing {
   claim result.departs_on == visit.departs_on and result.overdue == (today > visit.departs_on)
   claim result.breached == accrued.is_breached and result.overdrawn == accrued.is_overdrawn(books)
 
@@ -56,7 +55,7 @@ fn standings(caller: Party, edit tx: Tx, ids: [Int]) -> Map<Int, Standing> {
   books = ledger.load_all(edit tx, seen.map(visit => visit.id.value))
   Map.of(seen, visit => {
     id = visit.id.value
-    (id, standing_of(visit, today, accruals[id], books.get(id) else Map()))
+    (id, standing_of(visit, today, accruals[id], books[id]))
   })
 }
 

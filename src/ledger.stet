@@ -8,24 +8,21 @@ import ./stock { Stock }
 
 data StockRow is Row { visit_id: Int, category_id: Int, stock: Stock }
 
-// Returns a visit's books by category, for each category that it has ever had.
-pub fn load(edit tx: Tx, visit_id: Int) -> Map<Int, Stock> {
-  rows = tx.all<StockRow>(
-    "select * from {access.all_stock()} where visit_id = {visit_id} order by category_id"
-  )
-  Map.of(rows, found => (found.category_id, found.stock))
+// One visit's books, for each category that it has ever had, in order of the categories' ids.
+pub type Books = Map<Int, Stock>
+
+// Returns the books of each of the visits, by its id.
+pub fn load_all(edit tx: Tx, visit_ids: [Int]) -> Map<Int, Books> {
+  var by_visit = Map.of(visit_ids, id => (id, Books()))
+  rows = tx.all<StockRow>("""
+    select * from {access.all_stock()} where {access.of_visits(visit_ids)}
+    order by visit_id, category_id
+    """)
+  for found in rows { by_visit[found.visit_id][found.category_id] = found.stock }
+  by_visit
 }
 
-// Returns the books of several visits, by visit. One that has never had stores is left out.
-pub fn load_all(edit tx: Tx, visit_ids: [Int]) -> Map<Int, Map<Int, Stock>> {
-  var books = Map<Int, Map<Int, Stock>>()
-  rows = tx.all<StockRow>("select * from {access.all_stock()} where visit_id = any({visit_ids})")
-  for found in rows {
-    books.get_or_insert(found.visit_id, Map())[found.category_id] = found.stock
-  }
-
-  books
-}
+pub fn load(edit tx: Tx, visit_id: Int) -> Books { load_all(edit tx, [visit_id])[visit_id] }
 
 // Changes a visit's books for each amount. If one is refused, the whole transaction fails.
 pub fn post(

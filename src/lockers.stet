@@ -3,7 +3,6 @@ import error
 import json { Json }
 import server/db { Tx }
 import server/http
-import server/row
 import server/verbs { Verbs }
 import ./access { Officer, Party, User }
 import ./seals { Event, Label, Locker, Opening }
@@ -65,19 +64,11 @@ pub fn check_intact(officer: Officer, edit tx: Tx, visit_id: Int, found: [Label]
   }
 }
 
-pub fn is_breached(user: User, edit tx: Tx, visit_id: Int) -> Bool {
-  breaches = row.required(tx.one<Int>("""
-    select count(*) from {access.entries(user)}
-    where visit_id = {visit_id} and status = 'accepted' and breach
-    """))
-  breaches > 0
-}
-
 // Returns those of the visits that have a breach.
 pub fn breached_among(user: User, edit tx: Tx, visit_ids: [Int]) -> Set<Int> {
   Set.of(tx.all<Int>("""
     select distinct visit_id from {access.entries(user)}
-    where visit_id = any({visit_ids}) and status = 'accepted' and breach
+    where {access.of_visits(visit_ids)} and status = 'accepted' and breach
     """))
 }
 

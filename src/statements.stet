@@ -9,7 +9,7 @@ import ./access { Party }
 import ./allowance { Roster }
 import ./calendar
 import ./categories { Category }
-import ./ledger
+import ./ledger { Books }
 import ./lockers
 import ./stays
 import ./stock { Stock }
@@ -52,20 +52,13 @@ pub type Accrual {
   pub readonly is_breached: Bool,
 }
 
-pub fn accrual(caller: Party, edit tx: Tx, visit: Visit, today: Date) -> Accrual {
-  Accrual {
-    known: Frozen.of(categories.load(edit tx)),
-    roster: Roster(stays.people(caller, edit tx, visit)),
-    horizon: horizon_of(visit, today),
-    is_breached: lockers.is_breached(caller.user, edit tx, visit.id.value),
-  }
-}
-
-// The same for several visits, by id. The number of statements doesn't grow with theirs.
+// Returns the accrual of each of the visits, by its id. A statement, an unsealing and the list of
+// yachts in port all read through this, so they agree (rule 12). It sends as many SQL statements
+// for a page of visits as for one.
 pub fn accruals(caller: Party, edit tx: Tx, wanted: [Visit], today: Date) -> Map<Int, Accrual> {
   ids = wanted.map(visit => visit.id.value)
   known = Frozen.of(categories.load(edit tx))
-  people = stays.people_of_all(caller, edit tx, ids)
+  people = stays.people(caller, edit tx, ids)
   breached = lockers.breached_among(caller.user, edit tx, ids)
   Map.of(
     wanted,
@@ -73,12 +66,16 @@ pub fn accruals(caller: Party, edit tx: Tx, wanted: [Visit], today: Date) -> Map
       visit.id.value,
       Accrual {
         known,
-        roster: Roster(people.get(visit.id.value) else []),
+        roster: Roster(people[visit.id.value]),
         horizon: horizon_of(visit, today),
         is_breached: breached.has(visit.id.value),
       },
     ),
   )
+}
+
+pub fn accrual(caller: Party, edit tx: Tx, visit: Visit, today: Date) -> Accrual {
+  accruals(caller, edit tx, [visit], today)[visit.id.value]
 }
 
 fn Accrual.category(self, id: Int) -> read Category {
@@ -145,7 +142,7 @@ fn Accrual.line(self, category_id: Int, books: Stock) -> Line {
   }
 }
 
-pub fn Accrual.is_overdrawn(self, books: Map<Int, Stock>) -> Bool {
+pub fn Accrual.is_overdrawn(self, books: Books) -> Bool {
   // It's true just when a line of the statement is overdrawn.
   claim result or every category_id, held in books {
     if @line(category_id, held) returns shown { shown.overdrawn == 0 }

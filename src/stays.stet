@@ -152,25 +152,16 @@ fn list_stays(caller: Party, edit tx: Tx, id: Int, paging: owned.Wanted<100>) ->
   tx.page<Stay>(access.stays(caller).where("visit_id = {id}"), "id", paging.page())
 }
 
-pub fn people(caller: Party, edit tx: Tx, visit: Visit) -> List<Presence> {
-  tx.all<Presence>(
-    "select capacity, first_day, last_day from {access.stays(caller)} where visit_id = {visit.id}"
-  )
-}
-
 data Aboard is Row { visit_id: Int, person: Presence }
 
-// Returns the people of several visits, by visit. One that has no stays is left out.
-pub fn people_of_all(caller: Party, edit tx: Tx, visit_ids: [Int]) -> Map<Int, List<Presence>> {
-  var by_visit = Map<Int, List<Presence>>()
+// Returns the people of each of the visits, by its id.
+pub fn people(caller: Party, edit tx: Tx, visit_ids: [Int]) -> Map<Int, List<Presence>> {
+  var by_visit = Map.of(visit_ids, id => (id, List<Presence>()))
   rows = tx.all<Aboard>("""
     select visit_id, capacity, first_day, last_day from {access.stays(caller)}
-    where visit_id = any({visit_ids})
+    where {access.of_visits(visit_ids)}
     """)
-  for found in rows {
-    by_visit.get_or_insert(found.visit_id, []).push(found.person)
-  }
-
+  for found in rows { by_visit[found.visit_id].push(found.person) }
   by_visit
 }
 
