@@ -12,7 +12,6 @@ import ./access { Admin, Categories, Officer, User }
 import ./allowance { Rate, Terms }
 import ./calendar
 import ./clearances
-import ./entries
 import ./statements
 import ./units { BaseUnit }
 
@@ -115,7 +114,7 @@ fn check_correction(officer: Officer, edit tx: Tx, id: Int, terms: Terms) {
     clearances.has_assessed(_, _, id) returned false
       and any first_terms(_, category_id) returned first {
         category_id == id
-          and (not terms.gives_less_than(first) or entries.has_unsealed(_, _, id) returned false)
+          and (not terms.gives_less_than(first) or has_unsealed(_, _, id) returned false)
       }
   }
 
@@ -123,10 +122,20 @@ fn check_correction(officer: Officer, edit tx: Tx, id: Int, terms: Terms) {
     fail day_has_begun("a clearance has a line for this category, so its first terms stand")
   }
 
-  if terms.gives_less_than(first_terms(edit tx, id))
-      and entries.has_unsealed(officer, edit tx, id) {
+  if terms.gives_less_than(first_terms(edit tx, id)) and has_unsealed(officer, edit tx, id) {
     fail day_has_begun("an unsealing names this category, so its first allowances can't be lowered")
   }
+}
+
+// Tells whether any yacht has an accepted unsealing that names the category.
+fn has_unsealed(officer: Officer, edit tx: Tx, category_id: Int) -> Bool {
+  first = tx.one<Int>("""
+    select id from {access.entries(officer.user)}
+    where kind = 'unsealing' and status = 'accepted' and id in (
+      select entry_id from {access.entry_amounts(officer.user)} where category_id = {category_id})
+    limit 1
+    """)
+  first is not none
 }
 
 fn first_terms(edit tx: Tx, category_id: Int) -> Terms {

@@ -7,12 +7,11 @@ import time { Date }
 import server/db { Tx }
 import server/http { Created }
 import server/verbs { Verbs }
-import ./access { Officer, Party }
+import ./access { Officer, Party, User }
 import ./allowance { Money, Roster }
 import ./calendar { Day }
 import ./categories
 import ./duty { Assessment }
-import ./entries
 import ./ledger
 import ./lockers
 import ./packs { Goods }
@@ -62,7 +61,7 @@ fn clear(officer: Officer, edit tx: Tx, id: Int, count: Count) -> Created<Report
   }
 
   // Otherwise a captain could be charged for a loss that nobody had looked at.
-  if entries.has_pending(officer.user, edit tx, id) {
+  if has_pending(officer.user, edit tx, id) {
     fail error.conflict("a loss or a transfer is still pending", code: "pending_entries")
   }
 
@@ -77,6 +76,14 @@ fn clear(officer: Officer, edit tx: Tx, id: Int, count: Count) -> Created<Report
   stays.end_all(officer, edit tx, id, cleared.departs_on)
   tx.save(access.visits(caller), visit, Visit { ..cleared, cleared_by: officer.user.id })
   Created(found)
+}
+
+fn has_pending(user: User, edit tx: Tx, visit_id: Int) -> Bool {
+  first = tx.one<Int>("""
+    select id from {access.entries(user)}
+    where status = 'pending' and (visit_id = {visit_id} or to_visit_id = {visit_id}) limit 1
+    """)
+  first is not none
 }
 
 // The claim above says what's passed to this.
@@ -99,8 +106,7 @@ fn as_cleared(caller: Party, edit tx: Tx, visit: Visit, count: Count) -> Visit {
   }
 
   // Other entries may be recorded late, so they don't show that the yacht was still here.
-  if entries.last_unsealed_on(caller.user, edit tx, visit.id.value) is some(day)
-      and departs_on < day {
+  if last_opened_on(caller.user, edit tx, visit.id.value) is some(day) and departs_on < day {
     fail error.bad_request(
       "a yacht can't leave before its last sealing or unsealing",
       code: "bad_dates",
@@ -108,6 +114,19 @@ fn as_cleared(caller: Party, edit tx: Tx, visit: Visit, count: Count) -> Visit {
   }
 
   Visit { ..visit, departs_on, is_cleared: true }
+}
+
+data Opened is Row { unsealed_on: Date?, recorded_at: Moment }
+
+// Returns the day of a visit's last accepted sealing or unsealing. Both kinds save their day in the
+// column unsealed_on. An earlier build saved only an unsealing's time.
+fn last_opened_on(user: User, edit tx: Tx, visit_id: Int) -> Date? {
+  tx.all<Opened>("""
+    select unsealed_on, recorded_at from {access.entries(user)}
+    where visit_id = {visit_id} and kind in ('sealing', 'unsealing') and status = 'accepted'
+    """)
+    .map(found => found.unsealed_on else calendar.day_of(found.recorded_at))
+    .max()
 }
 
 // Assesses each category that's in the books or in the count.

@@ -211,6 +211,10 @@ test "no route changes a yacht that has been cleared" {
       expect refusal(reply) == "409 cleared"
     }
 
+    for verb in ["accept", "reject"] {
+      expect refusal(rule_on(received, verb)) == "409 not_pending"
+    }
+
     expect tern.deliver([line(wine, 1)], by: sam).status() == 404
     expect skua.send(tern.id, [line(wine, 1)]).status() == 404
     expect tern.captain.get("{tern.path}/clearance").body == cleared.body

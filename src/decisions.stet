@@ -39,6 +39,9 @@ fn reject(caller: Party, edit tx: Tx, id: Int) -> Entry {
   decide(caller.user, edit tx, id, :rejected)
 }
 
+// This needn't ask whether the yachts are in port. A clearance is refused while an entry to or from
+// its yacht is pending, and none can be added afterward, so a pending entry's visits are both open.
+// The database's rules clearance_leaves_nothing_pending and cleared_entry_is_final say the same.
 fn decide(user: User, edit tx: Tx, id: Int, status: Status) -> Entry {
   entry = entries.find(user, edit tx, id)
   if entry.status != :pending {

@@ -20,6 +20,8 @@ import ./statements
 import ./entries
 import ./in_port
 import ./lockers
+import ./movements
+import ./openings
 import ./stays
 import ./visits
 
@@ -29,6 +31,8 @@ fn add_routes(edit router: http.Router<Text>) {
   visits.add_routes(edit router)
   in_port.add_routes(edit router)
   stays.add_routes(edit router)
+  movements.add_routes(edit router)
+  openings.add_routes(edit router)
   entries.add_routes(edit router)
   lockers.add_routes(edit router)
   statements.add_routes(edit router)

@@ -1,6 +1,7 @@
 // Which seal each of a yacht's lockers should have.
 import json { Json }
 import sql { Row }
+import time { Date }
 
 // A locker's name or a seal's number. It's kept as it was written, and compared by its spelling.
 pub type Label = Text
@@ -72,8 +73,8 @@ spec fn is_up_to_date(locker: Locker, name: Text, events: [Event]) -> Bool {
 
 pub const max_lockers = 100
 
-// What an officer found on a locker, and what they left on it.
-pub data Opening { locker: Label, found_seal: Label?, breach: Bool, new_seal: Label? }
+// What an officer found on a locker, what they left on it, and on which of the island's days.
+pub data Opening { locker: Label, found_seal: Label?, breach: Bool, new_seal: Label?, day: Date }
 
 pub type Refusal = too_many_lockers | wrong_seal
 

@@ -44,7 +44,8 @@ pub fn find_all(caller: Party, edit tx: Tx, ids: [Int]) -> List<Visit> {
   tx.all<Visit>("select * from {access.visits(caller)} where id = any({ids})")
 }
 
-// Every change to a visit's records starts here, or with `check_in_port`.
+// A change to a visit's records starts here, or with `check_in_port`, so that a cleared yacht's
+// never change. Accepting and rejecting an entry need neither, as `decisions.decide` explains.
 pub fn find_open(caller: Party, edit tx: Tx, id: Int) -> Visit {
   visit = find(caller, edit tx, id)
   if visit.is_cleared {
