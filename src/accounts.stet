@@ -8,6 +8,7 @@ import server/owned
 import server/row
 import server/verbs { Verbs }
 import ./access { Account, Admin, Officer, Role }
+import ./names { Name }
 
 pub fn add_routes(edit router: http.Router<Text>) {
   router.change("POST /accounts", add_account)
@@ -17,8 +18,6 @@ pub fn add_routes(edit router: http.Router<Text>) {
   router.change("DELETE /accounts/:id/token", revoke_token)
   router.read("GET /accounts", list_accounts)
 }
-
-type Name = Text where 1 <= it.char_count() <= 100
 
 data NewAccount is Json { name: Name, role: Role }
 data Added is Json, Row { id: Int }

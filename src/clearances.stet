@@ -16,7 +16,6 @@ import ./ledger
 import ./lockers
 import ./packs { Goods }
 import ./seals { Label }
-import ./statements
 import ./stays
 import ./stock { Stock }
 import ./units { BaseUnit }
@@ -26,7 +25,7 @@ pub fn add_routes(edit router: http.Router<Text>) {
   router.query("GET /visits/:id/clearance", show_clearance)
 
   // This leaves room beside the count for 100 of the longest seals, however JSON escapes them.
-  router.with(http.Options { ..statements.whole_visit_limits(), max_body: 192 << 10 }, group => {
+  router.with(http.Options { ..categories.all_rates_limits(), max_body: 192 << 10 }, group => {
     group.change("POST /visits/:id/clearance", clear)
     group.query("POST /visits/:id/clearance/preview", preview)
   })
@@ -152,15 +151,6 @@ fn assess(caller: Party, edit tx: Tx, cleared: Visit, goods: Goods) -> List<Asse
       else panic("a category's first rate starts before any visit")
     Assessed { visit_id, category_id, assessment }
   })
-}
-
-// Tells whether any yacht's clearance has a line for the category.
-pub fn has_assessed(officer: Officer, edit tx: Tx, category_id: Int) -> Bool {
-  first = tx.one<Int>("""
-    select visit_id from {access.assessments(officer.as_party())}
-    where category_id = {category_id} limit 1
-    """)
-  first is not none
 }
 
 // ## The report

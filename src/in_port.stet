@@ -10,12 +10,13 @@ import server/owned
 import server/verbs { Verbs }
 import ./access { Party, User, YachtInPort }
 import ./calendar { Day }
+import ./categories
 import ./ledger { Books }
 import ./statements { Accrual }
 import ./visits { Visit }
 
 pub fn add_routes(edit router: http.Router<Text>) {
-  router.with(statements.whole_visit_limits(), group => group.query("GET /in-port", list_in_port))
+  router.with(categories.all_rates_limits(), group => group.query("GET /in-port", list_in_port))
 }
 
 // Whether a yacht needs a call. These are all left out for a caller who can't see its visit.

@@ -21,6 +21,7 @@ import ./entries
 import ./in_port
 import ./lockers
 import ./movements
+import ./office
 import ./openings
 import ./stays
 import ./visits
@@ -28,6 +29,7 @@ import ./visits
 fn add_routes(edit router: http.Router<Text>) {
   accounts.add_routes(edit router)
   categories.add_routes(edit router)
+  office.add_routes(edit router)
   visits.add_routes(edit router)
   in_port.add_routes(edit router)
   stays.add_routes(edit router)

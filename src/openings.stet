@@ -7,6 +7,7 @@ import server/http { Created }
 import server/verbs { Verbs }
 import ./access { Officer }
 import ./calendar
+import ./categories
 import ./entries { Draft, Entry, Kind, Note }
 import ./ledger
 import ./lockers
@@ -18,7 +19,7 @@ import ./visits
 
 pub fn add_routes(edit router: http.Router<Text>) {
   router.change("POST /visits/:id/sealings", seal)
-  router.with(statements.whole_visit_limits(), group => {
+  router.with(categories.all_rates_limits(), group => {
     group.change("POST /visits/:id/unsealings", unseal)
   })
 }

@@ -16,12 +16,8 @@ import ./stock { Stock }
 import ./units { BaseUnit }
 import ./visits { Visit }
 
-// For a route that goes through every rate of every category, as adding up a whole visit's
-// allowances does. At the largest size, that can take longer than the default 250 ms.
-pub fn whole_visit_limits() -> http.Options { http.Options { cpu: 10s } }
-
 pub fn add_routes(edit router: http.Router<Text>) {
-  router.with(whole_visit_limits(), group => {
+  router.with(categories.all_rates_limits(), group => {
     group.query("GET /visits/:id/statement", show_statement)
     group.query("GET /stays/:id/allowance", show_allowance)
   })
@@ -78,9 +74,7 @@ pub fn accrual(caller: Party, edit tx: Tx, visit: Visit, today: Date) -> Accrual
   accruals(caller, edit tx, [visit], today)[visit.id.value]
 }
 
-fn Accrual.category(self, id: Int) -> read Category {
-  @known.get(id) else panic("a category is never deleted")
-}
+fn Accrual.category(self, id: Int) -> read Category { categories.lookup(@known, id) }
 
 // What the yacht's people have earned so far.
 fn Accrual.earned(self, category_id: Int) -> Int {

@@ -14,6 +14,7 @@ import server/verbs { Verbs }
 import ./access { Officer, Party, Stays }
 import ./allowance { Capacity, Presence }
 import ./calendar { Day }
+import ./names { Name }
 import ./papers { Paper }
 import ./visits { Visit }
 
@@ -45,8 +46,6 @@ pub fn Stay.presence(self) -> Presence {
 
   Presence { capacity: @capacity, first_day: @first_day, last_day: @last_day }
 }
-
-type Name = Text where 1 <= it.char_count() <= 100
 
 data NewStay is Json {
   name: Name,

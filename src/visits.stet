@@ -10,6 +10,7 @@ import server/row_ids { Id }
 import server/verbs { Verbs }
 import ./access { Account, Party, Officer, Role, Visits, YachtInPort }
 import ./calendar { Day }
+import ./names { Name }
 import ./papers { Paper }
 
 pub fn add_routes(edit router: http.Router<Text>) {
@@ -61,8 +62,6 @@ pub fn check_in_port(edit tx: Tx, id: Int) {
     fail error.not_found("that yacht isn't in port")
   }
 }
-
-type Name = Text where 1 <= it.char_count() <= 100
 
 data NewVisit is Json {
   yacht: Name,
