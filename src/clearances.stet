@@ -12,7 +12,7 @@ import ./allowance { Money, Roster }
 import ./calendar { Day }
 import ./categories
 import ./duty { Assessment }
-import ./ledger
+import ./ledger { Books }
 import ./lockers
 import ./packs { Goods }
 import ./seals { Label }
@@ -64,9 +64,8 @@ fn clear(officer: Officer, edit tx: Tx, id: Int, count: Count) -> Created<Report
     fail error.conflict("a loss or a transfer is still pending", code: "pending_entries")
   }
 
-  assessed = assess(caller, edit tx, cleared, count.counted)
+  (assessed, found) = assess(caller, edit tx, cleared, count.counted)
   lockers.check_intact(officer, edit tx, id, count.seals)
-  found = report(edit tx, cleared, assessed)
   if count.expected_duty is some(expected) and found.duty != expected {
     fail error.conflict("the duty isn't the one that was expected", code: "duty_changed")
   }
@@ -94,8 +93,8 @@ fn save_assessments(officer: Officer, edit tx: Tx, assessed: [Assessed]) {
 // duty, and saves nothing.
 fn preview(caller: Party, edit tx: Tx, id: Int, count: Count) -> Report {
   cleared = as_cleared(caller, edit tx, visits.find_open(caller, edit tx, id), count)
-  assessed = assess(caller, edit tx, cleared, count.counted)
-  report(edit tx, cleared, assessed)
+  (_, found) = assess(caller, edit tx, cleared, count.counted)
+  found
 }
 
 fn as_cleared(caller: Party, edit tx: Tx, visit: Visit, count: Count) -> Visit {
@@ -128,16 +127,20 @@ fn last_opened_on(user: User, edit tx: Tx, visit_id: Int) -> Date? {
     .max()
 }
 
-// Assesses each category that's in the books or in the count.
-fn assess(caller: Party, edit tx: Tx, cleared: Visit, goods: Goods) -> List<Assessed> {
+// Assesses each category that's in the books or in the count. Returns the rows that a clearance
+// would save, and their report.
+fn assess(caller: Party, edit tx: Tx, cleared: Visit, goods: Goods) -> (List<Assessed>, Report) {
+  claim if succeeds { result.1.duty == result.0.sum(line => line.assessment.duty) }
+
   visit_id = cleared.id.value
   known = categories.load(edit tx)
-  amounts = packs.add_up(goods, categories.base_units(edit tx))
+  base_units = Map.of_pairs(known.map((id, category) => (id, category.base_unit)))
+  amounts = packs.add_up(goods, base_units)
   counts = Map.of(amounts, amount => (amount.category_id, amount.quantity))
   all_books = ledger.load(edit tx, visit_id)
   roster = Roster(stays.people(caller, edit tx, [visit_id])[visit_id])
 
-  Set.of(all_books.keys() + counts.keys()).keys().sorted().map(category_id => {
+  assessed = Set.of(all_books.keys() + counts.keys()).keys().sorted().map(category_id => {
     books = all_books.get(category_id) else stock.empty
 
     // A line that was forgotten mustn't be taken for an empty locker, or for a full one.
@@ -145,12 +148,15 @@ fn assess(caller: Party, edit tx: Tx, cleared: Visit, goods: Goods) -> List<Asse
       fail error.bad_request("category {category_id} has to be counted", code: "not_counted")
     }
 
-    category = known.get(category_id) else panic("a category is never deleted")
+    category = categories.lookup(known, category_id)
     counted = counts.get(category_id) else 0
     assessment = duty.assess_departure(books, counted, roster, category.rates, cleared.departs_on)
       else panic("a category's first rate starts before any visit")
     Assessed { visit_id, category_id, assessment }
   })
+
+  shown = report(cleared, assessed, base_units, all_books)
+  (assessed, shown)
 }
 
 // ## The report
@@ -164,16 +170,20 @@ data Line is Json {
 
 data Report is Json { visit_id: Int, departs_on: Date, lines: List<Line>, duty: Money }
 
-fn report(edit tx: Tx, cleared: Visit, assessed: [Assessed]) -> Report {
-  claim if succeeds { result.duty == assessed.sum(line => line.assessment.duty) }
+fn report(
+  cleared: Visit,
+  assessed: [Assessed],
+  base_units: Map<Int, BaseUnit>,
+  all_books: Books,
+) -> Report {
+  claim result.duty == assessed.sum(line => line.assessment.duty)
 
-  (base_units, all_books) = (categories.base_units(edit tx), ledger.load(edit tx, cleared.id.value))
   Report {
     visit_id: cleared.id.value,
     departs_on: cleared.departs_on,
     lines: assessed.map(line => Line {
       category_id: line.category_id,
-      base_unit: base_units.get(line.category_id) else panic("a category is never deleted"),
+      base_unit: categories.lookup(base_units, line.category_id),
       books: all_books.get(line.category_id) else stock.empty,
       assessment: format.Flat(line.assessment),
     }),
@@ -187,5 +197,5 @@ fn show_clearance(caller: Party, edit tx: Tx, id: Int) -> Report {
   assessed = tx.all<Assessed>(
     "select * from {access.assessments(caller)} where visit_id = {id} order by category_id"
   )
-  report(edit tx, visit, assessed)
+  report(visit, assessed, categories.base_units(edit tx), ledger.load(edit tx, id))
 }
