@@ -262,6 +262,15 @@ pub fn Yacht.send(self, to_visit_id: Int, lines: List<Packs>) -> Reply {
   @captain.post("{@path}/transfers", goods(lines).put("to_visit_id", to_visit_id).finish())
 }
 
+// Returns what a visit has of a category under seal, as the database has it.
+pub fn sealed(visit_id: Int, category_id: Int = wine) -> Int {
+  found = test_db.rows("""
+    select declared + delivered + transferred_in - transferred_out - released - lost from stock
+    where visit_id = {visit_id} and category_id = {category_id}
+    """)
+  found[0][0]?.to_int() else panic("it's a number")
+}
+
 // Returns a field of the statement's first line.
 pub fn Yacht.figure(self, field: Str) -> Int {
   @captain.get("{@path}/statement").int_at("lines.0.{field}")
