@@ -1,8 +1,35 @@
 # Yacht Stores Under Seal
 
-An HTTP service on Postgres for an island's clearance office. It follows the duty-free stores in
-visiting yachts' sealed lockers, accrues allowances by person and day, decides how much an officer
-may release, and assesses the duty at departure. SPEC.md has the brief, and NOTES.md has the rules.
+An island's clearance office lets visiting yachts keep untaxed drinks and provisions in sealed lockers.
+Each person aboard earns a daily allowance of them to use in port. This service follows those stores,
+tells an officer how much may be released, and works out the duty that a yacht owes when it leaves.
+It's an HTTP service, and keeps its data in Postgres. SPEC.md has the owner's brief, and NOTES.md has
+the rules.
+
+## The words that it uses
+
+Each account has one of four roles:
+- A **captain** declares the stores and the people on their own yacht.
+- A **supplier** records duty-free deliveries to any yacht in port.
+- An **officer** records arrivals, seals and opens lockers, and clears yachts to leave. An officer can
+  also do for any yacht what its captain can.
+- An **admin** is an officer who also manages the accounts and the office's tables.
+
+The service keeps these records:
+- A **category** is a kind of goods, such as wine. Its **terms** say what a person earns of it in a
+  day, and what its duty is. A **rate** is the terms from a given day on. The categories and their
+  rates are the office's **tables**.
+- A **visit** is one yacht's time in port. It begins with an arrival and a planned day of departure.
+  It ends with a **clearance**, when an officer counts the stores and the duty is assessed.
+- A **stay** is the run of days that one person spends on one yacht, as crew, a guest or a child.
+- An **entry** records one thing that happened to a yacht's stores. It's a captain's declaration, a
+  supplier's delivery, a sealing or an unsealing of a locker, a loss, or a transfer to another yacht.
+  A loss or a transfer is **pending** until an officer accepts it, and the others are accepted at once.
+- A yacht's **books** are the totals of its accepted entries, for each category.
+
+A yacht's **allowance** is what its people will have earned by its planned departure, or by today if
+it has overstayed. It may draw all of that in advance. If it then leaves early or loses crew, it owes
+duty on what it drew and didn't earn.
 
 ## Running it
 
@@ -16,85 +43,157 @@ encoding is UTF8.
 Set `TZ` to the island's time zone, such as `America/Antigua`, since allowances go by the local day.
 `HOST` and `PORT` say where it listens, and `HOSTS` lists the names that it answers to.
 
+To check a change, run `stet prove --thorough`, and then `stet test --thorough --scripts`. The scripts
+in test/ need Python and `psql`.
+
 ## A visit from start to end
 
-With the server running on an empty database, and the same `ADMIN_TOKEN`:
+Start the server on an empty database. Then run this in a shell that has `curl`, `jq`, and the same
+`ADMIN_TOKEN` and `TZ`. Each comment that begins with `#>` shows what's printed.
 
 ```sh
-as() { curl -s "127.0.0.1:8080$2" -H "Authorization: Bearer $1" ${3:+--json "$3"}; echo; }
+# `as TOKEN PATH` gets a path, and `as TOKEN PATH BODY` posts to it. `day N` is N days from today.
+as() {
+  curl -s "http://127.0.0.1:8080$2" -H "Authorization: Bearer $1" \
+    -H "Content-Type: application/json" ${3:+-d} ${3:+"$3"}
+}
+day() { jq -rn --argjson n "$1" 'now + $n * 86400 | strflocaltime("%Y-%m-%d")'; }
 
-# The office sets up its table, and gives a captain an account.
-as $ADMIN_TOKEN /categories '{"name": "wine", "base_unit": "ml",
-  "terms": {"crew": 500, "guest": 750, "child": 0, "duty_per_1000": 4.00}}'
-as $ADMIN_TOKEN /accounts '{"name": "Ann Reed", "role": "captain"}'
-ANN=$(as $ADMIN_TOKEN /accounts/2/token '{}' | cut -d '"' -f 4)
+# The admin adds wine, at 500 ml a day for crew and a duty of 4.25 a litre, and a captain's account.
+as "$ADMIN_TOKEN" /categories '{"name": "wine", "base_unit": "ml",
+  "terms": {"crew": 500, "guest": 750, "child": 0, "duty_per_1000": 4.25}}' | jq -c '{id}'
+#> {"id":1}
+as "$ADMIN_TOKEN" /accounts '{"name": "Ann Reed", "role": "captain"}' | jq -c '{id}'
+#> {"id":2}
+ANN=$(as "$ADMIN_TOKEN" /accounts/2/token '{}' | jq -r .token)
 
-# Her yacht arrives. She declares herself and 12 bottles.
-as $ADMIN_TOKEN /visits '{"yacht": "Tern", "registration": {"country": "CYM", "number": "740112"},
-  "captain_id": 2, "departs_on": "2099-01-31"}'
-as $ANN /visits/1/stays '{"name": "Ann Reed", "passport": {"country": "GBR", "number": "533380006"},
-  "capacity": "crew"}'
-as $ANN /visits/1/declarations '{"goods": [{"category_id": 1, "count": 12, "size": 0.75, "unit": "l"}]}'
-as $ANN /visits/1/statement
+# Her yacht arrives for ten days. The admin does the officer's work from here on.
+as "$ADMIN_TOKEN" /visits '{"yacht": "Tern", "registration": {"country": "CYM", "number": "740112"},
+  "captain_id": 2, "departs_on": "'$(day 9)'"}' | jq -c '{id}'
+#> {"id":1}
 
-# An officer seals her locker, and later releases 4 bottles.
-as $ADMIN_TOKEN /visits/1/sealings '{"locker": "aft", "new_seal": "S-76"}'
-as $ADMIN_TOKEN /visits/1/unsealings '{"locker": "aft", "found_seal": "S-76", "new_seal": "S-77",
-  "goods": [{"category_id": 1, "count": 4, "size": 75, "unit": "cl"}]}'
+# She declares herself and 12 bottles. She has earned one day's wine, and may draw ten days' worth.
+as "$ANN" /visits/1/stays '{"name": "Ann Reed", "passport": {"country": "GBR", "number": "533380006"},
+  "capacity": "crew"}' > /dev/null
+as "$ANN" /visits/1/declarations '{
+  "goods": [{"category_id": 1, "count": 12, "size": 0.75, "unit": "l"}]}' > /dev/null
+as "$ANN" /visits/1/statement | jq -c '.lines[0] | {should_remain, earned, may_release}'
+#> {"should_remain":9000,"earned":500,"may_release":5000}
 
-# An officer plans the day's round, from the yachts that are due to leave by tomorrow. Hers isn't.
-as $ADMIN_TOKEN "/in-port?due_by=$(date -d tomorrow +%F)"
+# The officer seals her locker. Later they open it, release 4 bottles and put on a new seal.
+as "$ADMIN_TOKEN" /visits/1/sealings '{"locker": "aft", "new_seal": "S-76"}' > /dev/null
+as "$ADMIN_TOKEN" /visits/1/unsealings '{"locker": "aft", "found_seal": "S-76", "new_seal": "S-77",
+  "goods": [{"category_id": 1, "count": 4, "size": 75, "unit": "cl"}]}' | jq -c .amounts
+#> [{"category_id":1,"quantity":3000}]
 
-# She leaves the same day, so the officer puts 2 back. She has earned 500 ml of the other 1,500,
-# and the preview shows that she owes 4.00. After the checks below, she's cleared at that duty.
-as $ADMIN_TOKEN /visits/1/sealings '{"locker": "aft", "found_seal": "S-77", "new_seal": "S-78",
-  "goods": [{"category_id": 1, "count": 2, "size": 75, "unit": "cl"}]}'
-as $ADMIN_TOKEN /visits/1/clearance/preview '{
-  "counted": [{"category_id": 1, "count": 10, "size": 750, "unit": "ml"}]}'
-as $ADMIN_TOKEN /visits/1/clearance '{"seals": ["S-78"], "expected_duty": 4.00,
-  "counted": [{"category_id": 1, "count": 10, "size": 750, "unit": "ml"}]}'
+# The officer lists the yachts that are due to leave within a fortnight.
+as "$ADMIN_TOKEN" "/in-port?due_by=$(day 14)" | jq -c '.items[] | {yacht, overdue, overdrawn}'
+#> {"yacht":"Tern","overdue":false,"overdrawn":false}
+
+# She decides to leave today, so the officer puts 2 unopened bottles back, and counts 10.
+as "$ADMIN_TOKEN" /visits/1/sealings '{"locker": "aft", "found_seal": "S-77", "new_seal": "S-78",
+  "goods": [{"category_id": 1, "count": 2, "size": 75, "unit": "cl"}]}' > /dev/null
+COUNTED='"counted": [{"category_id": 1, "count": 10, "size": 750, "unit": "ml"}]'
+
+# She has used 1,500 ml and earned 500, so the preview shows duty on a litre.
+as "$ADMIN_TOKEN" /visits/1/clearance/preview "{$COUNTED}" | jq -c '.lines[0] | {gap, dutiable, duty}'
+#> {"gap":0,"dutiable":1000,"duty":4.25}
+
+# After the checks in "Clearing a yacht", below, the officer clears her at that duty.
+as "$ADMIN_TOKEN" /visits/1/clearance '{'"$COUNTED"', "seals": ["S-78"], "expected_duty": 4.25}' |
+  jq -c '{duty}'
+#> {"duty":4.25}
 ```
 
-## Before clearing a yacht
+## An officer's work
 
-A clearance is final, and the service takes a captain's and a supplier's word, up to the last moment.
-So the officer first **previews** the clearance, and then checks:
-- **Who's aboard,** against the visit's stays and the passports. Each declared person earns an
+### Releasing stores
+
+Read the yacht's statement first. It has these figures for each category:
+
+| Figure | What it is |
+|-|-|
+| `should_remain` | What should be under seal |
+| `earned` | What the yacht's people have earned up to today |
+| `allowance` | What they will have earned by the planned departure |
+| `may_release` | What an officer may release now |
+| `overdrawn` | How far what's been `released` is above the `allowance`, or zero |
+
+Then record an unsealing. Give the seal that you found as `found_seal`, or leave that out if there was
+none, and give the one that you put on as `new_seal`. An unsealing with no goods is an **inspection**.
+
+A locker should have the `new_seal` of its last accepted entry, or no seal if that entry has none. If
+you find anything else, the entry gets `wrong_seal`, unless you report a **breach** by setting `breach`
+to true. While a yacht's statement says `breached`, it may draw only what it has `earned`. Its duty is
+worked out in the same way.
+
+To put released stores back, record a sealing that has them as its goods. You vouch that they're the
+same stores, unopened. They can then be drawn again, and aren't charged as released.
+
+### Planning the day's round
+
+`GET /in-port?due_by=` lists the yachts that plan to leave on or before a day. For each, it gives the
+planned `departs_on`, whether that has passed (`overdue`), whether the yacht is `breached`, and whether
+any line of its statement is `overdrawn`.
+
+### Clearing a yacht
+
+A clearance is final, and the service takes a captain's and a supplier's word up to the last moment.
+So first count the stores and **preview** the clearance. Then do these checks:
+- Compare who's aboard with the visit's stays and the passports. Each declared person earns an
   allowance, even one who's added on the last day.
-- **Any wrong delivery,** and voids it, or it's charged as missing.
-- **Any unwanted transfer,** and rejects it, or voids it if it was accepted. A pending one holds up
-  the clearance.
-- **Each locker's seal.** The officer first reports a broken, wrong or missing one, by an inspection
-  with `breach` true. The clearance then takes the numbers that were found intact.
+- Void any wrong delivery. It counts without the captain's consent, and would be charged as missing.
+- Reject any unwanted transfer, or void it if it was accepted. A pending one holds up the clearance.
+- Look at each locker's seal. Report a broken, wrong or missing one by an inspection with `breach`
+  true. The clearance then takes the numbers that were found intact, as its `seals`.
 
-Last, the officer **clears the yacht with the preview's `duty` as `expected_duty`.** If the total is
-now anything else, the clearance gets `duty_changed` and saves nothing. The officer then starts again
-from the preview, and does so too after correcting any record.
+Last, **clear the yacht with the preview's `duty` as `expected_duty`.** If the total is now anything
+else, the clearance gets `duty_changed` and saves nothing. Start again from the preview, and do so too
+after correcting any record.
+
+The report has these figures for each category:
+
+| Figure | What it is |
+|-|-|
+| `gap` | `should_remain` less what was `counted`. Accepted losses are already out of `should_remain` |
+| `dutiable` | What was released, plus any shortfall, less what was earned. It's never below zero |
+| `duty` | The duty on that, at the rate of the day of departure |
+| `may_release` | The unused allowance that could have been taken free of duty |
+
+### Correcting a mistake
+
+- To take back a wrong entry, **void** it, and then record the right one.
+- An arrival can be moved earlier, but not to before the yacht last departed. That changes no stay, so
+  add the people's earlier days afterward.
+- An admin can correct a category's first terms until any clearance has a line for it. While an
+  accepted unsealing names it, none of its three allowances can be lowered. Both refusals are
+  `day_has_begun`. A correction doesn't change later rates.
 
 ## Routes
 
-An admin can do all that an officer can, and an officer can do for any yacht what its captain can.
-A field with `?` is optional, and a day that's left out is today, except for a `last_day`.
+Each request has its account's token as `Authorization: Bearer`. A captain's routes are open to officers
+too, and an officer's to admins. A field with `?` is optional, and a day that's left out is today,
+except for a `last_day`.
 
 | Route | Who | Body, or what it returns |
 |-|-|-|
 | `POST /accounts` | admin | `name`, `role` (supplier, captain, officer or admin) |
 | `POST`, `DELETE /accounts/:id/token` | admin | Issues a bearer token in place of the last, or revokes it |
-| `GET /accounts` | officer | |
+| `GET /accounts` | officer | The accounts, without their tokens |
 | `POST /categories` | admin | `name`, `base_unit` (ml, g or piece), `terms` |
 | `PUT /categories/:id/rates/:starts_on` | admin | The terms from that day on. That's a day after today, or `2000-01-01` to correct the first terms |
 | `GET /categories` | any account | The office's tables |
 | `GET /in-port` | any account | The yachts in port, by id |
 | `GET /in-port?due_by=` | captain | Those that plan to leave on or before that day. A captain gets only their own |
 | `POST /visits` | officer | `yacht`, `registration`, `captain_id`, `arrived_on?`, `departs_on` |
-| `GET /visits`, `GET /visits/:id` | captain | |
-| `PUT /visits/:id/arrival` | officer | `arrived_on`. It can only be put earlier, and not before the yacht last departed. No stay changes, so the officer then adds the earlier days |
+| `GET /visits`, `GET /visits/:id` | captain | The visits that the caller may see, or one of them |
+| `PUT /visits/:id/arrival` | officer | `arrived_on` |
 | `PUT /visits/:id/departure` | captain | `departs_on`. Only an officer may put it later |
 | `PUT /visits/:id/captain` | officer | `captain_id` |
 | `POST`, `GET /visits/:id/stays` | captain | `name`, `passport`, `capacity` (crew, guest or child), `first_day?`, `last_day?` |
 | `PUT /stays/:id/last-day` | captain | `last_day`, or null for "until the yacht leaves" |
-| `DELETE /stays/:id` | captain | |
-| `POST /stays/:id/transfer` | officer | `to_visit_id`, `first_day?`, `capacity?` |
+| `DELETE /stays/:id` | captain | Cancels a stay |
+| `POST /stays/:id/transfer` | officer | `to_visit_id`, `first_day?`, `capacity?`. It moves the person to another yacht |
 | `GET /stays/:id/allowance` | captain | What one person earns of each category |
 | `POST /visits/:id/declarations` | captain | `goods`, `note?` |
 | `POST /visits/:id/deliveries` | supplier | `goods`, `note?` |
@@ -102,7 +201,7 @@ A field with `?` is optional, and a day that's left out is today, except for a `
 | `POST /visits/:id/unsealings` | officer | `locker`, `found_seal?`, `breach?`, `new_seal?`, `goods` (empty for an inspection), `note?` |
 | `POST /visits/:id/losses` | captain | `goods`, `note?`. It's pending until an officer accepts it |
 | `POST /visits/:id/transfers` | captain | `to_visit_id`, `goods`, `note?`. It's pending too |
-| `GET /entries?visit_id=&status=` | any account | The journal of those six, as far as the caller may see it |
+| `GET /entries?visit_id=&status=` | any account | The entries that the caller may see |
 | `POST /entries/:id/accept`, `/void` | officer | Accepts a pending entry, or takes back an accepted one |
 | `POST /entries/:id/reject` | captain | Ends a pending entry |
 | `GET /visits/:id/lockers` | captain | `lockers`, each with its `locker`, `seal` and `breaches` (entry ids), even after clearance |
@@ -111,40 +210,28 @@ A field with `?` is optional, and a day that's left out is today, except for a `
 | `POST /visits/:id/clearance` | officer | `counted` (goods), `seals?`, `departs_on?`, `expected_duty?`. This is final |
 | `GET /visits/:id/clearance` | captain | The report that the clearance gave |
 
-- **Terms** give what a `crew` member, a `guest` and a `child` earn in a day, in base units, and the
-  `duty_per_1000` base units, which is a litre, a kilogram or a thousand pieces.
-- **A category's first terms** can be corrected until any clearance has a line for it. While an
-  accepted unsealing names it, none of the three allowances can be lowered. Both refusals are
-  `day_has_begun`. Later rates are left alone.
-- **Goods** are lines of `category_id`, `count`, `size?` (1 by default) and `unit` (ml, cl, l, g, kg
-  or piece). Every quantity in a reply is in base units.
-- **A stay** that shares a day with another of that person's is refused with `already_aboard`. For an
-  officer, the `error` ends by naming the earliest that's in the way, as in `in stay 7 of visit 3`.
-- **A statement** has, for each category, what `should_remain` under seal, what's been `earned` up
-  to today, the `allowance` up to the planned departure, and what an officer `may_release` now.
-  What's `overdrawn` is `released` less `allowance`, and never below zero.
-- **A yacht in port** is listed with its `id`, `yacht` and `country`. An officer and its own captain
-  also get its planned `departs_on`, whether that has passed (`overdue`), whether it's `breached`, and
-  whether any line of its statement is `overdrawn`. For anyone else, those four are left out.
-- **A locker** should have the `new_seal` of its last accepted entry, or no seal if that has none.
-  Leave `found_seal` out if none was found. Finding anything else gets `wrong_seal`, unless `breach`
-  is true. A `new_seal` that any accepted entry has gets `seal_used`, whose `error` ends by naming
-  the visit, as in `on visit 3`.
-- **Lockers' names and seals' numbers** are compared without the case of A to Z, dots, hyphens, any
-  Unicode white space, U+00AD, U+200B to U+2015, U+2060, U+2212 and U+FEFF. Other look-alikes stay
-  different, such as `O` and `0`, a Latin and a Cyrillic `A`, or a full-width hyphen and a plain one.
-- **A breach** ends the yacht's credit. While its statement says `breached`, it may draw only what's
-  been `earned`. Duty is worked out in the same way.
-- **A clearance** has the `gap`, which is `should_remain` less `counted`. What's `dutiable` is what
-  was released, plus any shortfall, less what was earned, and never below zero. Accepted losses are
-  already out of `should_remain`. Its `may_release` is the unused allowance that could have been
-  taken free of duty.
-- **Putting stores back** takes them off `released`, so they can be drawn again and aren't charged as
-  released. The officer vouches that a sealing's goods are the same stores, unopened.
-- **Other released bottles stay released,** even if they're in the locker, since a count can't tell
-  them from undeclared ones. A surplus shows as a negative `gap`, and offsets nothing.
-- Lists are paged by `limit` and `after`, which takes the last page's `next`. A refusal is
-  `{"error": …}`, usually with a `code`. Send an `Idempotency-Key` header to make a retry safe.
+- Goods are lines of `category_id`, `count`, `size?` (1 by default) and `unit` (ml, cl, l, g, kg or
+  piece). Every quantity in a reply is in its category's base unit.
+- Terms give what a `crew` member, a `guest` and a `child` earn in a day, in base units. They also give
+  the `duty_per_1000` base units, which is a litre, a kilogram or a thousand pieces.
+- Lists are paged by `limit` and `after`, which takes the last page's `next`.
+- A refusal is `{"error": …}`, usually with a `code`.
+- To make a retry safe, send an `Idempotency-Key` header.
+
+### Fine points
+
+- A stay that shares a day with another of that person's gets `already_aboard`. For an officer, the
+  `error` ends by naming the earliest that's in the way, as in `in stay 7 of visit 3`.
+- A `new_seal` that any accepted entry has gets `seal_used`. The `error` ends by naming the visit, as
+  in `on visit 3`.
+- Lockers' names and seals' numbers are compared without the case of A to Z, dots, hyphens, any Unicode
+  white space, U+00AD, U+200B to U+2015, U+2060, U+2212 and U+FEFF. Other look-alikes stay different,
+  such as `O` and `0`, a Latin and a Cyrillic `A`, or a full-width hyphen and a plain one.
+- Released bottles that no officer put back stay released, even if they're in the locker, since a count
+  can't tell them from undeclared ones. A surplus shows as a negative `gap`, and offsets nothing.
+- Any account can list the `id`, `yacht` and `country` of the yachts in port. Only an officer and a
+  yacht's own captain get its `departs_on`, `overdue`, `breached` and `overdrawn`. A supplier who gives
+  `due_by` gets 403.
 
 ## Limits
 
@@ -170,118 +257,163 @@ was up to 9 s at 730 rates.
 
 ## What's proved, and what isn't
 
-The numbers are those of the rules in NOTES.md.
+A rule can be checked in three ways.
+- What's **proved** holds for all inputs. Each proof is about a calculation, or about the one route
+  that's named.
+- The **database** checks its rules at each commit, whichever route or program made the change. They're
+  listed at the top of src/database.stet, and the tests show each check below refusing a bad write.
+  They don't stop someone who can drop them, or turn off the database's triggers.
+- What's **only tested** has been tried on some inputs, and could be wrong for others.
 
-**Proved,** of the calculations, for all inputs:
-- What people earn is the sum, over each of their days aboard, of the rate for that day.
-- An allowance runs to the planned departure, or to today if the yacht has overstayed. What's been
-  earned runs to today. Neither runs past the departure of a yacht that's been cleared.
-- Packs become base units with no rounding. A request's lines are each counted once, under their own
-  category, and are refused only if one doesn't fit its category or a total is too large (3).
-- A yacht's books never show less than nothing under seal. A release is allowed just when it fits
-  both what's under seal and what's left of the allowance. After a breach, what's been earned takes
-  the allowance's place. A statement's `may_release` follows the same rule (2).
-- Stores can be put back just when that many are released, and that can be undone just when they're
-  under seal. Neither changes the total of what's released and under seal (11).
-- A locker has the seal of the last accepted entry that names it, and lists each breach reported on
-  it. It passes the check for opening just when that seal is what's found, or a breach is reported,
-  within the limit of 100 lockers. A clearance's seals pass just when none is missing and none is
-  extra (10). Which spellings count as the same is only tested, and nothing requires that stores
-  are ever sealed.
-- A transfer takes from one yacht's books just what it adds to the other's, and changes neither's
-  releases or losses (3).
-- A category's duty is on what was released, plus any shortfall at the count, less what was earned up
-  to the day of departure. An accepted loss isn't a shortfall. The duty is at that day's rate, is
-  rounded down by less than a cent, and is never negative (4). A report's total is the sum of the
-  duties that it's given.
-- All that was released beyond what was earned is charged, whatever is counted or declared (4). But a
-  shortfall is measured from the books, so stores that were never declared can hide one.
-- In the list of yachts in port, `departs_on` is the planned departure, and `overdue` is true just
-  when that's before today. `overdrawn` is true just when a statement from the same records would
-  have an overdrawn line (12).
-- When a person changes yachts, each day of their stay goes to just one of them, and the day of the
-  move goes to the new one. Up to any day, the two parts earn what the whole stay would have, if
-  their capacity is the same (1).
-
-**Proved,** of particular routes:
-- The list of yachts in port never works out `departs_on`, `overdue`, `breached`, `overdrawn` or who's
-  due for a supplier. It works those fields out only for visits that it looked up as the caller (6).
-- A clearance succeeds only if its `seals` match the lockers that were read for that visit (10).
-- A clearance that's given an `expected_duty` reports just that duty, and the assessments that it
-  saves add up to it (14). That it's accepted when the duty does match is only tested.
-- Setting a rate saves one only for a day after today, or as the first terms. It corrects those only
-  if no clearance was found to have a line for the category, and lowers an allowance only if no
-  unsealing was found to name it (16). Finding them is only tested.
-- Correcting an arrival changes nothing else, and never puts it later. It's saved only after the new
-  day has passed the check against the yacht's last departure (16). That check itself is only tested.
-- Changing a planned departure never saves a later one for a captain (8).
-- Moving a person splits their stay on the day that was asked for. The earlier days stay with the
-  old yacht, and the same passport joins the new one for the rest.
-- Ending, extending or cancelling a stay never lets a captain change a day before today.
-- The check on a new stay refuses a captain whose `first_day` is before today, or is after both today
-  and the planned departure. That the route makes this check, and that a `first_day` that's left out
-  is today, are only tested.
-
-**The proofs don't show:**
+The proofs don't show any of these, for any rule:
 - That the right rows are read or written. That includes finding a yacht's breaches, reading rates in
-  order of date, finding just a captain's own visits, and giving the list of yachts in port the same
-  records as a statement.
+  order of date, and finding just a captain's own visits.
 - That the caller's role or the island's day is right.
-- That a route gives the calculations the right figures, and sends back their answers. That goes for
-  a clearance's duty too.
+- That a route gives the calculations the right figures, and sends back their answers. That goes for a
+  clearance's duty too.
 - That no other route gets round a route's rule, as by letting a captain move a departure or a person.
 
-**Checked by the database at each commit,** whichever route or program made the change:
-- Nobody has two stays on one day, and a passport is saved in only one spelling (1).
-- Each unsealing fits the allowance, or with a breach what's been earned, which it works out again
-  from the saved stays and rates (2). It takes the writer's word for the day.
-- A new seal's number is in no other accepted entry (9).
-- A new sealing or unsealing found just what its locker should have, or is a breach (10). Its seals
-  can't be changed afterward, and it can't be brought back once it's voided. A clearance's seals
-  aren't saved, so only the server checks those.
-- The books equal the accepted entries, on both yachts of a transfer, and never show less than
-  nothing under seal or released (2, 3, 11).
-- A clearance assesses every category in the books, and each figure of it follows from the count and
-  the saved stays, rates and books (4).
-- The account that's recorded as sealing, unsealing, accepting or clearing was an officer's or an admin's
-  at the time, and can't be swapped for anyone else's (5).
-- A clearance isn't dated before the saved day of an accepted sealing or unsealing. For an old one
-  that has only a time, the server's check is only tested.
-- A new or a corrected arrival isn't before a saved departure of the same registration (16), and no
-  arrival is put later.
-- A clearance leaves nobody aboard and nothing pending. After it, nothing can be added to, changed in
-  or deleted from the visit, its stays, its entries, its books or its assessments (7).
+The numbers below are those of the rules in NOTES.md. A race is two requests sent at once, and each is
+tried in a dozen or two orders.
 
-The tests show each of those refusing a bad write, and compare the database's earnings with a day-by-day
-sum, for drawn stays and rates. These checks don't stop someone who can drop them or turn off the
-database's triggers.
+**What people earn,** which rules 1, 2 and 4 rely on
+- Proved: It's the sum, over each of their days aboard, of the rate for that day. An allowance runs to
+  the planned departure, or to today if the yacht has overstayed, and what's been earned runs to today.
+  Neither runs past the departure of a yacht that's been cleared.
+- Only tested: The database's own sum agrees with a day-by-day one, for drawn stays and rates.
 
-**Only tested:**
-- Who may use each route, as each of the four roles, and whose records they reach (5, 6).
-- That a captain's or a supplier's replies, refusals included, depend on another yacht's records
-  only as NOTES.md allows (6). Three scenes are each played with and without a difference in those
-  records. How long a reply takes isn't compared.
-- That valid requests are accepted, and that replies have the right figures. The whole server is
-  compared with a plain day-by-day model, which has two categories, all three capacities, changing
-  rates, backdating, pending entries, seals, breaches, putting back and the list of yachts in port.
-- Races: an unsealing against each cut in the allowance, and a clearance against each kind of change
-  to its stores or its people, and against the yacht's next visit. Also a captain against an officer,
-  for the planned departure or for one person. Also two officers for one number or one seal, a
-  release against a breach, putting back against a void, and a clearance against a change of seal.
-  Also a correction of first terms against an unsealing or a clearance, and a correction of an arrival
-  against another or a clearance. Each is tried in a dozen or two orders.
-- That `due_by` and the pages list each yacht that's due just once (13), and that a page shows all of
-  a sealing or a clearance that races it, or none (12).
-- Which spellings are one seal or one locker (15). The server's spelling is tried on every character,
-  and each check, the database's too, on each that doesn't matter. Their neighbours are tried too.
-- That entries that an earlier build saved count for lockers and used numbers.
-- That an officer's `already_aboard` names the right stay, and that a captain's names none (6).
-- The quota of amounts, for each kind of entry, and that a preview isn't dated before an unsealing.
-- The units' sizes, that the saved count is the officer's, which corrections are accepted, and retries.
+**1. Nobody earns on two yachts for one day.**
+- Proved: When a person changes yachts, each day of their stay goes to just one of them, and the day of
+  the move goes to the new one. Up to any day, the two parts earn what the whole stay would have, if
+  their capacity is the same. The route splits the stay on the day that was asked for, leaves the
+  earlier days with the old yacht, and has the same passport join the new one for the rest.
+- Database: Nobody has two stays on one day, and a passport is saved in only one spelling.
+- Only tested: A captain races an officer for one person.
 
-The tests also send the server generated requests. One script runs the built program with the most
-categories, stays and lines, 124 rates a category, 100 lockers, one account's 20,000 amounts and
-another's 2,000 entries. Others fill a supplier's quota, have eight officers seal at once, page through
-300 yachts, list 100 that each have the most stays and categories, release from and clear the
-largest yachts within 10 s at 730 rates a category, and check that a visit's work doesn't read through
-50,000 past ones. The scripts need `psql`.
+**2. A release fits the allowance, and what's under seal.**
+- Proved: A yacht's books never show less than nothing under seal. A release is allowed just when it
+  fits both what's under seal and what's left of the allowance. After a breach, what's been earned takes
+  the allowance's place. A statement's `may_release` follows the same rule.
+- Database: Each unsealing fits the allowance, or with a breach what's been earned, which it works out
+  again from the saved stays and rates. It takes the writer's word for the day. The books never show
+  less than nothing under seal.
+- Only tested: A release races a breach, and each kind of cut in the allowance.
+
+**3. Stores are counted once, exactly.**
+- Proved: Packs become base units with no rounding. A request's lines are each counted once, under their
+  own category, and are refused only if one doesn't fit its category or a total is too large. A transfer
+  takes from one yacht's books just what it adds to the other's, and changes neither's releases or losses.
+- Database: The books equal the accepted entries, on both yachts of a transfer.
+- Only tested: The units have the right sizes, and a retry isn't counted twice.
+
+**4. Duty is on just what isn't covered.**
+- Proved: A category's duty is on what was released, plus any shortfall at the count, less what was
+  earned up to the day of departure. An accepted loss isn't a shortfall. The duty is at that day's rate,
+  is rounded down by less than a cent, and is never negative. A report's total is the sum of the duties
+  that it's given. All that was released beyond what was earned is charged, whatever is counted or
+  declared. But a shortfall is measured from the books, so stores that were never declared can hide one.
+- Database: A clearance assesses every category in the books, and each figure of it follows from the
+  count and the saved stays, rates and books.
+- Only tested: The count that's saved is the officer's.
+
+**5. Only an officer seals, opens, accepts or clears.**
+- Database: The account that's recorded as doing so was an officer's or an admin's at the time, and
+  can't be swapped for anyone else's.
+- Only tested: Each route works for just the roles that are listed above.
+
+**6. Captains and suppliers reach only their own records.**
+- Proved: The list of yachts in port never works out `departs_on`, `overdue`, `breached`, `overdrawn`
+  or who's due for a supplier. It works those fields out only for visits that it looked up as the caller.
+- Only tested: Each route reaches just the caller's records. Their replies, refusals included, depend
+  on another yacht's records only as NOTES.md allows. For that, three scenes are each played with and
+  without a difference in those records, but how long a reply takes isn't compared. An officer's
+  `already_aboard` names the right stay, and a captain's names none.
+
+**7. A cleared yacht's records never change.**
+- Database: A clearance leaves nobody aboard and nothing pending. After it, nothing can be added to,
+  changed in or deleted from the visit, its stays, its entries, its books or its assessments.
+- Only tested: A clearance races each kind of change to its stores or its people.
+
+**8. A captain never makes a planned departure later.**
+- Proved: The route that changes a planned departure never saves a later one for a captain.
+- Only tested: A captain races an officer for the planned departure.
+
+**9. A seal's number is used once.**
+- Database: A new seal's number is in no other accepted entry.
+- Only tested: Two officers race for one number. Entries that an earlier build saved count too.
+
+**10. A wrong or missing seal is a breach.**
+- Proved: A locker has the seal of the last accepted entry that names it, and lists each breach reported
+  on it. It passes the check for opening just when that seal is what's found, or a breach is reported,
+  within the limit of 100 lockers. A clearance's seals pass just when none is missing and none is extra,
+  and the route succeeds only if they match the lockers that were read for that visit. But nothing
+  requires that stores are ever sealed.
+- Database: A new sealing or unsealing found just what its locker should have, or is a breach. Its seals
+  can't be changed afterward, and it can't be brought back once it's voided. A clearance's seals aren't
+  saved, so only the server checks those.
+- Only tested: Two officers race for one seal, and a clearance races a change of seal. Entries that an
+  earlier build saved count for their lockers.
+
+**11. No more is put back than was released.**
+- Proved: Stores can be put back just when that many are released, and that can be undone just when
+  they're under seal. Neither changes the total of what's released and under seal.
+- Database: The books never show less than nothing released.
+- Only tested: Putting back races a void.
+
+**12. The list of yachts in port agrees with each statement.**
+- Proved: `departs_on` is the planned departure, and `overdue` is true just when that's before today.
+  `overdrawn` is true just when a statement from the same records would have an overdrawn line.
+- Only tested: The list is given the same records as a statement. A page shows all of a sealing or a
+  clearance that races it, or none.
+
+**13. That list's pages have each yacht that's due, just once.**
+- Only tested: This is tried with `due_by`, and with a clearance between two pages.
+
+**14. A yacht is cleared only at the expected duty.**
+- Proved: A clearance that's given an `expected_duty` reports just that duty, and the assessments that
+  it saves add up to it.
+- Only tested: It's accepted when the duty does match.
+
+**15. Spellings that differ only in what doesn't matter are one seal or one locker.**
+- Only tested: The server's spelling is tried on every character. Each check, the database's too, is
+  tried on each character that doesn't matter, and on their neighbours.
+
+**16. A correction changes no report, and makes no visits overlap.**
+- Proved: The route that sets a rate saves one only for a day after today, or as the first terms. It
+  corrects those only if no clearance was found to have a line for the category, and lowers an allowance
+  only if no unsealing was found to name it. The route that corrects an arrival changes nothing else,
+  never puts it later, and saves it only after the check against the yacht's last departure has passed.
+- Database: A new or a corrected arrival isn't before a saved departure of the same registration, and
+  no arrival is put later.
+- Only tested: Those clearances and unsealings are found, the check on an arrival is right, and valid
+  corrections are accepted. A correction of first terms races an unsealing or a clearance, and one of an
+  arrival races another or a clearance. A clearance races the yacht's next visit.
+
+**The other rules**
+- Proved: The routes that end, extend or cancel a stay never let a captain change a day before today.
+  The check on a new stay refuses a captain whose `first_day` is before today, or is after both today
+  and the planned departure.
+- Database: A clearance isn't dated before the saved day of an accepted sealing or unsealing.
+- Only tested: The route for a new stay makes that check, and a `first_day` that's left out is today.
+  A clearance isn't dated before an old unsealing that has only a time, and a preview isn't dated before
+  any. Each kind of entry is held to the quota of amounts.
+
+### Tests of the whole server
+
+It's only tested that valid requests are accepted, and that replies have the right figures. For that,
+the whole server is compared with a plain day-by-day model. The model has two categories, all three
+capacities, changing rates, backdating, pending entries, seals, breaches, putting back and the list of
+yachts in port. The tests also send the server generated requests.
+
+The scripts in test/ run the built program:
+
+| Script | What it does |
+|-|-|
+| full_size.py | Uses the most categories, stays and lines, 124 rates a category, 100 lockers, one account's 20,000 amounts and another's 2,000 entries |
+| long_tables.py | Releases from and clears the largest yachts within 10 s, at 730 rates a category |
+| largest_page.py | Lists 100 yachts that each have the most stays and categories |
+| busy_port.py | Pages through 300 yachts |
+| history.py | Checks that a visit's work doesn't read through 50,000 past ones |
+| quota.py | Fills a supplier's quota |
+| sealers.py | Has eight officers seal at once |
+| readme.py | Runs the example above, and compares what it prints |

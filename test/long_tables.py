@@ -2,17 +2,15 @@
 """Takes the largest yachts from arrival to clearance, when each category has a new rate every day.
 No request may take 10 s, and nor may another yacht's declaration during a release or a clearance.
 To try longer tables by hand, give the number of rates as an argument."""
-import collections, datetime, os, sys, time
+import collections, datetime, sys, time
 from concurrent.futures import ThreadPoolExecutor
-from server import add_categories, arrive, call, enrol, ml, serving, slowest, sql, terms
+from server import add_categories, arrive, call, enrol, ml, pin_to_noon, serving, slowest, sql, terms
 
 CATEGORIES, STAYS, SECONDS = 200, 2000, 10
 RATES = int(sys.argv[1]) if sys.argv[1:] else 730
 CAPACITIES = ["crew", "guest", "child"]
 
-# The island is wherever it's about noon, so that its day doesn't end during the run.
-NOW = datetime.datetime.now(datetime.timezone.utc)
-TODAY, os.environ["TZ"] = NOW.date(), f"ISL{NOW.hour - 12}"
+TODAY = pin_to_noon()
 
 
 # Each of these gives a stay's capacity, first day and last day. Day 0 is today.

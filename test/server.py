@@ -1,5 +1,5 @@
 """What the scripts share: starting the built server, and reaching it and its database."""
-import contextlib, json, os, subprocess, sys, time, urllib.error, urllib.request
+import contextlib, datetime, json, os, subprocess, sys, time, urllib.error, urllib.request
 
 URL, ADMIN = os.environ["URL"], "the admin's token for the scripts"
 slowest = {}
@@ -56,6 +56,14 @@ def add_categories(count, daily):
     """They're kept in ml, and their ids start at 1."""
     for n in range(count):
         call("POST", "/categories", {"name": f"c{n}", "base_unit": "ml", "terms": terms(daily)})
+
+
+def pin_to_noon():
+    """Puts the island where it's about noon, so that its day doesn't end during the run. Call this
+    before `serving`. Returns the island's day."""
+    now = datetime.datetime.now(datetime.timezone.utc)
+    os.environ["TZ"] = f"ISL{now.hour - 12}"
+    return now.date()
 
 
 def wait_until_up():
